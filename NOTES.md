@@ -1,0 +1,15 @@
+# Notes
+
+## Open questions about the spec
+- **Should a message with no timely route still travel?** The spec only says to report it. It's reported, and sent by its earliest route in the room that the timely messages leave.
+- **Should a message travel when the timetable has no way back for its receipt?** There would be no due time to give it. It's held and reported until a return journey is added.
+- **May staff withdraw a message?** The spec says to keep each until its receipt comes, so there's no command for that. A message that can never be delivered is kept for good, and counts toward the depot's quota.
+- **Who gets the room when it's short?** The spec doesn't say. The earliest deadline goes first, and then the message that came first.
+
+## Rules that must always hold
+1. No box is planned to carry more than it holds, on any leg, counting both messages and receipts.
+2. Once the depot has accepted my message, it keeps it until my village's own receipt comes back. Nothing that a bus says or does counts as delivery.
+3. No second copy is sent until the receipt is overdue, and then one is.
+4. A receipt is never due before the timetable could have brought it back.
+5. A bus gets just the messages whose earliest available route begins with its trip, and every transfer on that route can be made.
+6. If my message isn't going to arrive by its deadline, that's reported.
