@@ -1,13 +1,14 @@
 // depot --listen HOST:PORT --data DIR
 //
 // Loads stored messages onto village buses, and keeps each until its receipt comes back. README.md
-// describes the protocol.
+// describes the protocol. STAFF_TOKENS and BUS_TOKENS say who may connect.
 import cli
 import net
 import system
 import tasks
 import server/listener
 import server/saved_state
+import ./access
 import ./state { database }
 import ./talk
 
@@ -16,13 +17,13 @@ data Options is cli.Cli {
   data: cli.File,       // the folder that holds the messages and the timetable
 }
 
-fn serve(address: net.Address) {
+fn serve(address: net.Address, tokens: access.Tokens) {
   has_listened = listener.serve(
     address.host,
     address.port,
     talk.options,
     port => Console.line("listening on {address.line_with_port(port)}"),
-    connection => talk.handle_connection(edit connection),
+    connection => talk.handle_connection(edit connection, tokens),
     talk.send_goodbye,
   )
   if not has_listened { tasks.quit(1) }
@@ -31,7 +32,8 @@ fn serve(address: net.Address) {
 fn main() {
   system.private_file_modes()  // so that this machine's other users can't read what it saves
   options = cli.read<Options>("depot")
+  tokens = access.tokens_from_env()
   with saved_state.Store = database.open_in(options.data.path()) {
-    database.upkeep().run(() => serve(options.listen))
+    database.upkeep().run(() => serve(options.listen, tokens))
   }
 }

@@ -1,4 +1,10 @@
 // Why a request was rejected. The client gets "ERR" and the case's name.
 pub type Rejection =
   | syntax  // The line isn't a command, or an argument is malformed or out of range.
+  | denied  // The token is wrong, or the command isn't for this kind of caller.
+  | busy    // The client should connect again later.
+  | down    // The store failed, so a write may or may not have been saved.
   | quota   // The depot already has as many of those as it allows.
+
+// After these the connection is closed, since what the client sent next may not be a command.
+pub fn Rejection.ends_connection(self) -> Bool { self is :syntax | :denied | :busy | :down }

@@ -1,8 +1,8 @@
 // Handles one connection. A write gets its reply only once it's on disk.
-import error
 import net
 import server/listener
 import server/rules
+import ./access
 import ./commands
 import ./protocol { Command }
 import ./rejection { Rejection }
@@ -15,20 +15,27 @@ pub const options: listener.Options = listener.Options {
   shutdown_timeout: 4s,
 }
 
-pub fn handle_connection(edit connection: listener.Connection) {
+pub fn handle_connection(edit connection: listener.Connection, tokens: access.Tokens) {
+  converse(edit connection, tokens) catch Rejection(reason) {
+    connection.send("ERR {reason.name}\n")
+  }
+}
+
+// Fails with the rejection that ends the connection.
+fn converse(edit connection: listener.Connection, tokens: access.Tokens) {
+  connection.mark_idle()
+  first_line = connection.read_line(max_line_size)
+  caller = access.sign_in(connection.socket, first_line, tokens)
+  connection.send("OK\n")
+
   loop {
     connection.mark_idle()  // A shutdown doesn't wait for a connection that is between requests.
-    line = connection.read_line(max_line_size)
-    reply = change(protocol.parse(line)) catch e {
-      match e {
-        // What follows a line that wasn't understood may be anything, so it mustn't run.
-        Rejection(:syntax) => return connection.send("ERR syntax\n")
-        Rejection(reason) => "ERR {reason.name}"
-        error.Error(failure) => {
-          Log.line("the store failed: {failure}")
-          return connection.send("ERR down\n")
-        }
-      }
+    command = protocol.parse(connection.read_line(max_line_size))
+    if not caller.may_send(command) { fail Rejection.denied }
+
+    reply = change(command) catch Rejection(reason) {
+      if reason.ends_connection() { fail reason }
+      "ERR {reason.name}"
     }
 
     connection.send("{reply}\n")
@@ -46,7 +53,10 @@ fn change(command: Command) -> Text {
     }
 
     Outcome.done(reply)
-  })
+  }) catch e {
+    Log.line("can't save a change: {e}")
+    fail Rejection.down
+  }
 
   match outcome {
     :done(reply) => reply

@@ -1,0 +1,53 @@
+// Who is on a connection, and what they may ask for.
+import net
+import server/auth_throttle
+import server/config
+import ./protocol { Command }
+import ./rejection { Rejection }
+import ./units { Name }
+
+pub type Caller = staff | bus(Name)
+
+// A bus's token is listed under the bus's name.
+pub type Tokens { staff: config.Tokens, buses: config.Tokens }
+
+pub fn tokens_from_env() -> Tokens {
+  staff = config.tokens_from_env("STAFF_TOKENS")
+  buses = config.tokens_from_env("BUS_TOKENS")
+  if staff.overlaps(buses) { fail config.exit_error(2, "a bus can't have a staff token") }
+  if buses.names().any(name => Name.of(name) is none) {
+    fail config.exit_error(2, "BUS_TOKENS has a name that no bus can have")
+  }
+
+  Tokens { staff, buses }
+}
+
+// Checks the first line of a connection.
+pub fn sign_in(socket: net.Conn, line: [u8], tokens: Tokens) -> Caller {
+  text = line.utf8() else fail Rejection.denied
+  match text.words().list() {
+    ["AUTH", "staff", token] => {
+      _ = owner_of(socket, token, tokens.staff)
+      :staff
+    }
+    ["AUTH", "bus", token] => {
+      name = owner_of(socket, token, tokens.buses)
+      :bus(Name.of(name) else panic("the names were checked at startup"))
+    }
+    else => fail Rejection.denied
+  }
+}
+
+fn owner_of(socket: net.Conn, token: Str, tokens: config.Tokens) -> Text {
+  match auth_throttle.verify_token_text(socket, token, tokens) {
+    :valid(name) => name
+    :invalid => fail Rejection.denied
+    :try_later => fail Rejection.busy
+  }
+}
+
+pub fn Caller.may_send(self, command: Command) -> Bool {
+  match command {
+    :set_box(_, _) => self is :staff
+  }
+}
