@@ -2,7 +2,7 @@
 import net
 import server/auth_throttle
 import server/config
-import ./protocol { Command }
+import ./protocol { Request }
 import ./rejection { Rejection }
 import ./units { Name }
 
@@ -46,8 +46,9 @@ fn owner_of(socket: net.Conn, token: Str, tokens: config.Tokens) -> Text {
   }
 }
 
-pub fn Caller.may_send(self, command: Command) -> Bool {
-  match command {
-    :set_box(_, _) => self is :staff
+pub fn Caller.may_send(self, request: Request) -> Bool {
+  match request {
+    :command(:set_village(_, _) | :set_box(_, _) | :add_trip(_, _, _)) | :query(:loads(_)) =>
+      self is :staff
   }
 }

@@ -4,9 +4,11 @@ import ./protocol { Command }
 import ./state { State }
 
 // Returns the reply.
-pub fn run(edit state: State, command: Command) -> Text {
+pub fn run(edit state: State, command: Command, now: Moment) -> Text {
   match command {
-    :set_box(bus, capacity) => state.set_box(bus, capacity)
+    :set_village(name, key) => state.timetable.set_village(name, key)
+    :set_box(bus, capacity) => state.timetable.set_box(bus, capacity)
+    :add_trip(id, bus, stops) => state.timetable.add_trip(id, bus, stops, now)
   }
 
   "OK"

@@ -1,7 +1,9 @@
-// These tests run the real main on a simulated network, disk and clock.
+// These tests run the real main on a simulated network, disk and clock, which starts just after
+// 09:00.
 import server/scenarios {
   checkpoint, close, power_loss, send_sigterm, start, stored_rows, write_bytes,
 }
+import ./helpers { key_of, with_dates, without_dates }
 
 with scenarios
 
@@ -27,21 +29,33 @@ fn sign_in_all() {
   for bus in ["blue", "red"] { sign_in(bus, "bus token-of-the-{bus}-bus") }
 }
 
+fn reconnect() {
+  for connection in ["office", "blue", "red"] { close(connection) }
+  sign_in_all()
+}
+
 fn sign_in(connection: Str, credentials: Str) {
   expect send(connection, "AUTH {credentials}") == "OK"
 }
 
 // Sends a request on the named connection, which stays open, and returns the reply.
 fn send(connection: Str, request: Str) -> Text {
-  write_bytes(connection, "{request}\n", 10s).bytes().utf8_lossy().trim_end()
+  reply = write_bytes(connection, "{with_dates(request)}\n", 10s)
+  without_dates(reply.bytes().utf8_lossy().trim_end())
 }
 
-test "a box survives a power failure" {
+fn set_up(requests: [Str]) {
+  for request in requests { expect send("office", request) == "OK" }
+}
+
+test "the timetable survives a power failure" {
   with_server(() => {
-    expect send("office", "BOX blue 1000") == "OK"
+    set_up(["VILLAGE ash {key_of("ash")}", "BOX blue 1000", "TRIP t1 blue depot@09:30 ash@10:00"])
     power_loss()
     start([])
-    expect stored_rows("buses").size == 1
+    reconnect()
+    expect stored_rows("timetable.buses").size == 1
+    expect send("office", "LOADS t1") == "OK 1\ndepot@09:30 ash@10:00 0 1000"
   })
 }
 
@@ -51,7 +65,7 @@ test "a line that isn't understood closes the connection, and the lines after it
     reply = write_bytes("office", "{line}\nBOX red 1\n", 1s)
     expect reply.bytes() == "ERR syntax\n"
     expect reply.is_closed()
-    expect stored_rows("buses").is_empty()
+    expect stored_rows("timetable.buses").is_empty()
   })
 }
 
@@ -76,7 +90,7 @@ test "nothing runs without the right token" {
     reply = write_bytes("stranger", "{line}\nBOX red 1\n", 1s)
     expect reply.bytes() == "ERR denied\n"
     expect reply.is_closed()
-    expect stored_rows("buses").is_empty()
+    expect stored_rows("timetable.buses").is_empty()
   })
 }
 

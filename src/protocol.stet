@@ -1,16 +1,52 @@
-// Parses a line into a request. README.md lists the commands.
+// Parses a line into a request, and gives replies their shape. README.md lists the commands.
+import time
 import ./rejection { Rejection }
-import ./units { Name, Room }
+import ./trips { Stop }
+import ./units { Name, Room, VillageKey }
 
-pub type Command = set_box(bus: Name, capacity: Room)
+pub type Request = query(Query) | command(Command)
 
-pub fn parse(line: [u8]) -> Command {
+pub type Query = loads(trip: Name)
+
+pub type Command =
+  | set_village(name: Name, key: VillageKey)
+  | set_box(bus: Name, capacity: Room)
+  | add_trip(id: Name, bus: Name, stops: List<Stop>)
+
+pub fn parse(line: [u8]) -> Request {
   text = line.utf8() else fail Rejection.syntax
-  match text.words().list() {
-    ["BOX", bus, capacity] => :set_box(parse_name(bus), parse_room(capacity))
+  words = text.words().list()
+  match words {
+    ["VILLAGE", name, key] => :command(:set_village(parse_name(name), parse_key(key)))
+    ["BOX", bus, capacity] => :command(:set_box(parse_name(bus), parse_room(capacity)))
+    ["TRIP", id, bus, ..] =>
+      :command(:add_trip(parse_name(id), parse_name(bus), words[3..].map(parse_stop)))
+    ["LOADS", trip] => :query(:loads(parse_name(trip)))
     else => fail Rejection.syntax
   }
 }
+
+// A reply of several lines, whose first says how many follow.
+pub fn listing(lines: [Text]) -> Text {
+  var reply = "OK {lines.size}"
+  for line in lines { reply.add("\n{line}") }
+  reply
+}
+
+// Reads NAME@TIME, or NAME@ARRIVAL/DEPARTURE.
+fn parse_stop(word: Str) -> Stop {
+  (name, times) = word.cut('@')
+  (arrival, departure) = (times else fail Rejection.syntax).cut('/')
+  Stop {
+    name: parse_name(name),
+    arrives: parse_time(arrival),
+    departs: parse_time(departure else arrival),
+  }
+}
+
+fn parse_time(word: Str) -> Moment { time.parse(word) else fail Rejection.syntax }
+
+fn parse_key(word: Str) -> VillageKey { VillageKey.of(word) else fail Rejection.syntax }
 
 fn parse_name(word: Str) -> Name { Name.of(word) else fail Rejection.syntax }
 

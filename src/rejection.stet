@@ -5,6 +5,13 @@ pub type Rejection =
   | busy    // The client should connect again later.
   | down    // The store failed, so a write may or may not have been saved.
   | quota   // The depot already has as many of those as it allows.
+  | exists  // That name is taken by something different.
+  | no_village
+  | no_bus
+  | no_trip
+  | stops    // A trip has under two stops, the same one twice in a row, or the depot in its middle.
+  | times    // A trip's times are out of order, in the past, or over a year away.
+  | overlap  // The bus is on another trip at that time.
 
 // After these the connection is closed, since what the client sent next may not be a command.
 pub fn Rejection.ends_connection(self) -> Bool { self is :syntax | :denied | :busy | :down }

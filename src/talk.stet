@@ -4,7 +4,8 @@ import server/listener
 import server/rules
 import ./access
 import ./commands
-import ./protocol { Command }
+import ./protocol { Command, Request }
+import ./queries
 import ./rejection { Rejection }
 import ./state { database }
 
@@ -30,10 +31,10 @@ fn converse(edit connection: listener.Connection, tokens: access.Tokens) {
 
   loop {
     connection.mark_idle()  // A shutdown doesn't wait for a connection that is between requests.
-    command = protocol.parse(connection.read_line(max_line_size))
-    if not caller.may_send(command) { fail Rejection.denied }
+    request = protocol.parse(connection.read_line(max_line_size))
+    if not caller.may_send(request) { fail Rejection.denied }
 
-    reply = change(command) catch Rejection(reason) {
+    reply = respond(request) catch Rejection(reason) {
       if reason.ends_connection() { fail reason }
       "ERR {reason.name}"
     }
@@ -42,12 +43,19 @@ fn converse(edit connection: listener.Connection, tokens: access.Tokens) {
   }
 }
 
+fn respond(request: Request) -> Text {
+  match request {
+    :query(query) => queries.run(database.state(), query)
+    :command(command) => change(command)
+  }
+}
+
 type Outcome = done(reply: Text) | rejected(Rejection)
 
 // Runs a command, and waits until its edits are on disk.
 fn change(command: Command) -> Text {
   outcome = database.change(rules.no_caller(), (state, tx) => {
-    reply = commands.run(edit state, command) catch reason {
+    reply = commands.run(edit state, command, tx.now) catch reason {
       tx.rollback()
       return Outcome.rejected(reason)
     }

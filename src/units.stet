@@ -1,4 +1,5 @@
 // Names and sizes. Each one's range is part of its type, so it's checked once, where it's read.
+import time
 
 pub type Name = Text where is_name(it)
 
@@ -8,3 +9,12 @@ fn is_name(text: Str) -> Bool {
 
 // An amount of room in a box, in bytes.
 pub type Room = Int where 0 <= it <= 1 << 50
+
+// The stop where this server is. Every other stop is a village.
+pub const depot: Name = "depot"
+
+// The secret that a village signs its receipts with.
+pub type VillageKey = Text where 16 <= it.size <= 128
+
+// In UTC, and with a fraction of a second only if it has one.
+pub fn show_time(moment: Moment) -> Text { time.Timestamp.of(moment).text() }

@@ -1,0 +1,62 @@
+// Lets a test send requests to a State, as talk.stet does, but with no connection and no disk.
+import time
+import server/saved_state
+import ./commands
+import ./protocol
+import ./queries
+import ./state { State }
+
+pub type Office { pub state: State = State.new(), pub now: Moment = at("07:30") }
+
+// A time on 2027-03-01, such as "08:15".
+pub fn at(clock: Str) -> Moment { time.parse(dated(clock)) else panic("not a time") }
+
+fn dated(clock: Str) -> Text { "2027-03-01T{clock}:00Z" }
+
+// Writes out each time of day in a request, so that a test can say just "08:15".
+pub fn with_dates(request: Str) -> Text {
+  var line = "", done = 0
+  for colon in 3..max(request.size - 2, 3) {
+    if request[colon] == ':' and request[colon - 3] is ' ' | '@' | '/' {
+      line.add("{request[done..colon - 2]}{dated(request[colon - 2..colon + 3])}")
+      done = colon + 3
+    }
+  }
+
+  line + request[done..]
+}
+
+pub fn without_dates(reply: Str) -> Text { reply.replace("2027-03-01T", "").replace(":00Z", "") }
+
+pub fn key_of(village: Str) -> Text { "the-secret-key-of-{village}" }
+
+// A depot with three villages and three buses, which has then been sent `requests`.
+pub fn office_with(requests: [Str]) -> Office {
+  var office = Office {}
+  for village in ["ash", "elm", "oak"] { office.set_up(["VILLAGE {village} {key_of(village)}"]) }
+  for bus in ["blue", "green", "red"] { office.set_up(["BOX {bus} 1000"]) }
+  office.set_up(requests)
+  office
+}
+
+pub fn Office.set_up(edit self, requests: [Str]) {
+  for request in requests { expect (request, @ask(request)) == (request, "OK") }
+}
+
+pub fn Office.ask(edit self, request: Str) -> Text {
+  without_dates(@respond(with_dates(request)) catch reason { "ERR {reason.name}" })
+}
+
+fn Office.respond(edit self, line: Str) -> Text {
+  match protocol.parse(line) {
+    :query(query) => queries.run(@state, query)
+    :command(command) => {
+      var draft = copy @state, tx = saved_state.fake_tx("", @now)
+      reply = commands.run(edit draft, command, @now)
+      saved_state.run_rules(@state, draft, edit tx)
+      expect tx.broken_rule is none
+      @state = draft
+      reply
+    }
+  }
+}

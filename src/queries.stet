@@ -1,0 +1,19 @@
+// The commands that only read.
+import ./protocol { listing, Query }
+import ./state { State }
+import ./trips { Trip }
+import ./units { show_time }
+
+// Returns the reply.
+pub fn run(state: State, query: Query) -> Text {
+  match query {
+    :loads(id) => listing(load_lines(state.timetable.trip(id)))
+  }
+}
+
+fn load_lines(trip: Trip) -> List<Text> {
+  List.filled_by(trip.legs.size, at => {
+    leg = trip.legs[at]
+    "{leg.from}@{show_time(leg.departs)} {leg.to}@{show_time(leg.arrives)} {trip.loads[at]} {trip.capacity}"
+  })
+}

@@ -1,0 +1,63 @@
+import ./helpers { office_with }
+
+test "a trip has a leg between each stop and the next, and a bus may wait at a stop" {
+  var office = office_with(["TRIP t1 blue depot@08:00 ash@09:00/09:10 depot@10:00"])
+  expect office.ask("LOADS t1")
+    == "OK 2\ndepot@08:00 ash@09:00 0 1000\nash@09:10 depot@10:00 0 1000"
+}
+
+test "a rejected request is told why" {
+  var office = office_with(["TRIP t1 blue depot@08:00 ash@09:00"])
+  for (request, rejection) in [
+    ("", "syntax"),
+    ("VILLAGE fir short", "syntax"),
+    ("VILLAGE depot a-key-that-is-long-enough", "exists"),
+    ("LOADS t2", "no_trip"),
+    ("TRIP t2 red depot ash@09:00", "syntax"),
+    ("TRIP t2 red depot@25:00 ash@09:00", "syntax"),
+    ("TRIP t2 pink depot@08:00 ash@09:00", "no_bus"),
+    ("TRIP t2 red depot@08:00 fir@09:00", "no_village"),
+    ("TRIP t2 red depot@08:00", "stops"),
+    ("TRIP t2 red ash@08:00 ash@09:00", "stops"),
+    ("TRIP t2 red ash@08:00 depot@09:00 elm@10:00", "stops"),
+    ("TRIP t2 red depot@08:00 ash@08:00", "times"),
+    ("TRIP t2 red depot@08:00 ash@09:00/08:59 elm@10:00", "times"),
+    ("TRIP t2 red depot@07:29 ash@09:00", "times"),
+    ("TRIP t2 red depot@08:00 ash@2072-03-01T09:00:00Z", "times"),
+    ("TRIP t1 blue depot@08:00 ash@09:01", "exists"),
+    ("TRIP t1 red depot@08:00 ash@09:00", "exists"),
+  ] {
+    expect (request, office.ask(request)) == (request, "ERR {rejection}")
+  }
+}
+
+test "a trip can be sent again" {
+  request = "TRIP t1 blue depot@08:00 ash@09:00"
+  expect office_with([request, request]).state.timetable.leg_count == 1
+}
+
+test "a bus can't be on two trips at once, but one may start as another ends" {
+  var office =
+    office_with(["TRIP t1 blue depot@09:00 ash@10:00", "TRIP t2 blue ash@12:00 elm@13:00"])
+  for (from, to) in [
+    ("08:00", "09:01"),
+    ("09:59", "11:00"),
+    ("09:10", "09:20"),
+    ("08:00", "14:00"),
+  ] {
+    expect office.ask("TRIP t3 blue ash@{from} oak@{to}") == "ERR overlap"
+  }
+
+  office.set_up(["TRIP t3 blue ash@10:00 oak@12:00", "TRIP t4 red ash@08:00 oak@14:00"])
+}
+
+test "the depot refuses a village or a bus that's over its quota, but can still change one" {
+  var office = office_with([])
+  for n in 3..1_000 {
+    office.set_up(["BOX b{n} 1", "VILLAGE v{n} a-key-that-is-long-enough"])
+  }
+
+  expect office.ask("BOX pink 1") == "ERR quota"
+  expect office.ask("VILLAGE fir a-key-that-is-long-enough") == "ERR quota"
+  office.set_up(["BOX blue 2", "VILLAGE ash a-key-that-is-long-enough"])
+}
