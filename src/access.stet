@@ -48,7 +48,8 @@ fn owner_of(socket: net.Conn, token: Str, tokens: config.Tokens) -> Text {
 
 pub fn Caller.may_send(self, request: Request) -> Bool {
   match request {
-    :command(:set_village(_, _) | :set_box(_, _) | :add_trip(_, _, _)) | :query(:loads(_)) =>
+    :command(:set_village(_, _) | :set_box(_, _) | :add_trip(_, _, _) | :cancel_trip(_)) =>
       self is :staff
+    :query(:loads(_)) => self is :staff
   }
 }

@@ -7,8 +7,9 @@ import ./state { State }
 pub fn run(edit state: State, command: Command, now: Moment) -> Text {
   match command {
     :set_village(name, key) => state.timetable.set_village(name, key)
-    :set_box(bus, capacity) => state.timetable.set_box(bus, capacity)
+    :set_box(bus, capacity) => state.timetable.set_box(bus, capacity, now)
     :add_trip(id, bus, stops) => state.timetable.add_trip(id, bus, stops, now)
+    :cancel_trip(id) => state.timetable.cancel_trip(id)
   }
 
   "OK"

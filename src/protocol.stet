@@ -12,6 +12,7 @@ pub type Command =
   | set_village(name: Name, key: VillageKey)
   | set_box(bus: Name, capacity: Room)
   | add_trip(id: Name, bus: Name, stops: List<Stop>)
+  | cancel_trip(id: Name)
 
 pub fn parse(line: [u8]) -> Request {
   text = line.utf8() else fail Rejection.syntax
@@ -21,6 +22,7 @@ pub fn parse(line: [u8]) -> Request {
     ["BOX", bus, capacity] => :command(:set_box(parse_name(bus), parse_room(capacity)))
     ["TRIP", id, bus, ..] =>
       :command(:add_trip(parse_name(id), parse_name(bus), words[3..].map(parse_stop)))
+    ["CANCEL", trip] => :command(:cancel_trip(parse_name(trip)))
     ["LOADS", trip] => :query(:loads(parse_name(trip)))
     else => fail Rejection.syntax
   }

@@ -1,5 +1,6 @@
 // The commands that only read.
 import ./protocol { listing, Query }
+import ./rejection { Rejection }
 import ./state { State }
 import ./trips { Trip }
 import ./units { show_time }
@@ -12,6 +13,7 @@ pub fn run(state: State, query: Query) -> Text {
 }
 
 fn load_lines(trip: Trip) -> List<Text> {
+  if trip.status is :canceled { fail Rejection.canceled }
   List.filled_by(trip.legs.size, at => {
     leg = trip.legs[at]
     "{leg.from}@{show_time(leg.departs)} {leg.to}@{show_time(leg.arrives)} {trip.loads[at]} {trip.capacity}"

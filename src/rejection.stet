@@ -9,9 +9,11 @@ pub type Rejection =
   | no_village
   | no_bus
   | no_trip
-  | stops    // A trip has under two stops, the same one twice in a row, or the depot in its middle.
-  | times    // A trip's times are out of order, in the past, or over a year away.
+  | canceled  // The trip has been canceled.
+  | stops  // A trip has under two stops, the same one twice in a row, or the depot in its middle.
+  | times  // A trip's times are out of order, in the past, or over a year away.
   | overlap  // The bus is on another trip at that time.
+  | loaded  // More than that capacity is already planned for one of the bus's trips.
 
 // After these the connection is closed, since what the client sent next may not be a command.
 pub fn Rejection.ends_connection(self) -> Bool { self is :syntax | :denied | :busy | :down }

@@ -11,13 +11,22 @@ const max_legs = 50_000
 // A mistyped year would otherwise give a receipt a due time that never comes.
 const horizon = 366 * 24h
 
+// How long a trip stays in the timetable once it's scheduled to end.
+const keep_ended_for = 1h
+
 pub data Village { key: VillageKey }
 pub data Bus { capacity: Room }
 
-pub data TripIndexes { by_bus: store.Index<(Name, Moment)> }
+pub data TripIndexes {
+  by_bus: store.Index<(Name, Moment)>,  // leaves out the canceled ones
+  by_end: store.Index<Moment>,
+}
 
 pub TripIndexes is store.Indexes<Name, Trip> {
-  fn add_keys(edit self, _id: Name, trip: Trip) { @by_bus.add((trip.bus, trip.departs())) }
+  fn add_keys(edit self, _id: Name, trip: Trip) {
+    if trip.status is not :canceled { @by_bus.add((trip.bus, trip.departs())) }
+    @by_end.add(trip.ends())
+  }
 }
 
 pub type Timetable {
@@ -39,9 +48,13 @@ pub fn Timetable.set_village(edit self, name: Name, key: VillageKey) {
   @villages.put(name, Village { key })
 }
 
-pub fn Timetable.set_box(edit self, bus: Name, capacity: Room) {
+pub fn Timetable.set_box(edit self, bus: Name, capacity: Room, now: Moment) {
   if not @buses.has(bus) and @buses.size() >= max_buses { fail Rejection.quota }
   @buses.put(bus, Bus { capacity })
+  @forget_ended_trips(now)
+  for id in @trips.all_by(it => it.by_bus).under(bus).keys() {
+    _ = @trips.update(id, trip => trip.set_capacity(capacity))
+  }
 }
 
 // Adding the same trip again changes nothing, so a client can retry.
@@ -52,8 +65,9 @@ pub fn Timetable.add_trip(edit self, id: Name, bus: Name, stops: [Stop], now: Mo
   }
 
   trip = Trip(bus, box.capacity, stops)
+  @forget_ended_trips(now)
   if @trips.get(id) is some(known) {
-    if known.bus == bus and known.legs == trip.legs { return }
+    if known.bus == bus and known.legs == trip.legs and known.status is not :canceled { return }
     fail Rejection.exists
   }
 
@@ -68,4 +82,17 @@ pub fn Timetable.add_trip(edit self, id: Name, bus: Name, stops: [Stop], now: Mo
 fn Timetable.is_bus_out_during(self, trip: Trip) -> Bool {
   earlier = @trips.all_by(it => it.by_bus).under(trip.bus).before((trip.bus, trip.ends()))
   earlier.reversed().limit(1).values().any(latest => latest.ends() > trip.departs())
+}
+
+// The trip keeps its name until it would have ended. Copies that were routed over it are still out
+// there, and a new trip of that name would pick them up without having room booked.
+pub fn Timetable.cancel_trip(edit self, id: Name) {
+  if not @trips.update(id, trip => trip.cancel()) { fail Rejection.no_trip }
+}
+
+fn Timetable.forget_ended_trips(edit self, now: Moment) {
+  for (id, trip) in @trips.all_by(it => it.by_end).before(now - keep_ended_for).to_list() {
+    @leg_count -= trip.legs.size
+    @trips.remove(id)
+  }
 }

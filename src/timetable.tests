@@ -1,4 +1,4 @@
-import ./helpers { office_with }
+import ./helpers { at, office_with }
 
 test "a trip has a leg between each stop and the next, and a bus may wait at a stop" {
   var office = office_with(["TRIP t1 blue depot@08:00 ash@09:00/09:10 depot@10:00"])
@@ -60,4 +60,31 @@ test "the depot refuses a village or a bus that's over its quota, but can still 
   expect office.ask("BOX pink 1") == "ERR quota"
   expect office.ask("VILLAGE fir a-key-that-is-long-enough") == "ERR quota"
   office.set_up(["BOX blue 2", "VILLAGE ash a-key-that-is-long-enough"])
+}
+
+test "a canceled trip frees its bus, but not its name" {
+  var office = office_with(["TRIP t1 blue depot@08:00 ash@09:00", "CANCEL t1", "CANCEL t1"])
+  expect office.ask("CANCEL t2") == "ERR no_trip"
+  expect office.ask("LOADS t1") == "ERR canceled"
+  expect office.ask("TRIP t1 blue depot@08:00 ash@09:00") == "ERR exists"
+  office.set_up(["TRIP t2 blue depot@08:10 ash@09:10"])
+}
+
+test "a new capacity applies to the trips that the bus already has" {
+  var office = office_with([
+    "TRIP t1 blue depot@08:00 ash@09:00",
+    "TRIP t2 red depot@08:00 elm@09:00",
+    "BOX blue 50",
+  ])
+  expect office.ask("LOADS t1").ends_with(" 0 50")
+  expect office.ask("LOADS t2").ends_with(" 0 1000")
+}
+
+test "a trip is forgotten an hour after it ends" {
+  var office = office_with(["TRIP t1 blue depot@08:00 ash@09:00 elm@09:30"])
+  office.now = at("10:30")
+  expect office.ask("TRIP t1 blue elm@11:00 depot@12:00") == "ERR exists"
+  office.now = at("10:31")
+  office.set_up(["TRIP t1 blue elm@11:00 depot@12:00"])
+  expect office.state.timetable.leg_count == 1
 }

@@ -8,11 +8,14 @@ pub data Stop { name: Name, arrives: Moment, departs: Moment }
 // The way from one stop to the next.
 pub data Leg { from: Name, to: Name, departs: Moment, arrives: Moment } where departs < arrives
 
+pub type TripStatus = scheduled | canceled
+
 pub type Trip {
   pub readonly bus: Name,
   pub readonly capacity: Room,
   pub readonly legs: List<Leg>,
   pub readonly loads: List<Room>,  // The bytes that are booked on each leg.
+  pub readonly status: TripStatus = :scheduled,
 }
   claim @legs.size >= 1 and @loads.size == @legs.size
   // **Capacity.** No leg's load is ever more than the box holds.
@@ -41,3 +44,37 @@ pub fn Trip.new(bus: Name, capacity: Room, stops: [Stop]) -> Trip {
 pub fn Trip.departs(self) -> Moment { @legs[0].departs }
 
 pub fn Trip.ends(self) -> Moment { @legs[@legs.size - 1].arrives }
+
+// Books room on the legs from `first` to `last`. Returns false if one of them hasn't enough.
+pub fn Trip.book(edit self, first: Size, last: Size, bytes: Room) -> Bool {
+  require first <= last < @legs.size
+  claim result == every at in first..=last { (old @loads)[at] + bytes <= @capacity }
+  claim every at, load in old @loads {
+    @loads[at] == if result and first <= at <= last { load + bytes } else { load }
+  }
+
+  claim @capacity == old @capacity
+
+  for at in first..last + 1 {
+    if @loads[at] + bytes > @capacity { return false }
+  }
+
+  @loads = List.filled_by(@loads.size, at => if first <= at <= last {
+    @loads[at] + bytes
+  } else {
+    @loads[at]
+  })
+
+  true
+}
+
+pub fn Trip.set_capacity(edit self, capacity: Room) {
+  claim succeeds == every load in @loads { load <= capacity }
+  claim if succeeds { @capacity == capacity }
+  claim @loads == old @loads
+
+  if @loads.any(load => load > capacity) { fail Rejection.loaded }
+  @capacity = capacity
+}
+
+pub fn Trip.cancel(edit self) { @status = :canceled }
