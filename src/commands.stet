@@ -1,6 +1,7 @@
 // The commands that write. Each edits a draft of the State, which is discarded if the command is
 // rejected, so a command doesn't have to undo its earlier edits.
 import ./protocol { Command }
+import ./rejection { Rejection }
 import ./state { State }
 
 // Returns the reply.
@@ -10,6 +11,10 @@ pub fn run(edit state: State, command: Command, now: Moment) -> Text {
     :set_box(bus, capacity) => state.timetable.set_box(bus, capacity, now)
     :add_trip(id, bus, stops) => state.timetable.add_trip(id, bus, stops, now)
     :cancel_trip(id) => state.timetable.cancel_trip(id)
+    :accept(id, envelope, payload) => {
+      if not state.timetable.villages.has(envelope.village) { fail Rejection.no_village }
+      state.custody.accept(id, envelope, payload)
+    }
   }
 
   "OK"

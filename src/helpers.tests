@@ -47,16 +47,21 @@ pub fn Office.ask(edit self, request: Str) -> Text {
   without_dates(@respond(with_dates(request)) catch reason { "ERR {reason.name}" })
 }
 
-fn Office.respond(edit self, line: Str) -> Text {
+// A payload is whatever follows the request's first line.
+fn Office.respond(edit self, request: Str) -> Text {
+  (line, payload) = request.cut('\n')
   match protocol.parse(line) {
     :query(query) => queries.run(@state, query)
-    :command(command) => {
-      var draft = copy @state, tx = saved_state.fake_tx("", @now)
-      reply = commands.run(edit draft, command, @now)
-      saved_state.run_rules(@state, draft, edit tx)
-      expect tx.broken_rule is none
-      @state = draft
-      reply
-    }
+    :command(command) => @change(command)
+    :send(id, envelope) => @change(:accept(id, envelope, copy (payload else "").bytes))
   }
+}
+
+fn Office.change(edit self, command: protocol.Command) -> Text {
+  var draft = copy @state, tx = saved_state.fake_tx("", @now)
+  reply = commands.run(edit draft, command, @now)
+  saved_state.run_rules(@state, draft, edit tx)
+  expect tx.broken_rule is none
+  @state = draft
+  reply
 }

@@ -8,6 +8,7 @@ import system
 import tasks
 import server/listener
 import server/saved_state
+import server/saved_state_disk
 import ./access
 import ./state { database }
 import ./talk
@@ -33,7 +34,7 @@ fn main() {
   system.private_file_modes()  // so that this machine's other users can't read what it saves
   options = cli.read<Options>("depot")
   tokens = access.tokens_from_env()
-  with saved_state.Store = database.open_in(options.data.path()) {
+  with saved_state.Store = saved_state_disk.open_in(database, options.data.path()) {
     database.upkeep().run(() => serve(options.listen, tokens))
   }
 }

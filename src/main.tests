@@ -1,8 +1,6 @@
 // These tests run the real main on a simulated network, disk and clock, which starts just after
 // 09:00.
-import server/scenarios {
-  checkpoint, close, power_loss, send_sigterm, start, stored_rows, write_bytes,
-}
+import server/scenarios { checkpoint, close, power_loss, send_sigterm, start, write_bytes }
 import ./helpers { key_of, with_dates, without_dates }
 
 with scenarios
@@ -48,13 +46,19 @@ fn set_up(requests: [Str]) {
   for request in requests { expect send("office", request) == "OK" }
 }
 
+// Asks without changing anything, since a trip with no stops is always rejected.
+fn has_box(bus: Str) -> Bool {
+  reconnect()
+  send("office", "TRIP probe {bus}") != "ERR no_bus"
+}
+
 test "the timetable survives a power failure" {
   with_server(() => {
     set_up(["VILLAGE ash {key_of("ash")}", "BOX blue 1000", "TRIP t1 blue depot@09:30 ash@10:00"])
     power_loss()
     start([])
     reconnect()
-    expect stored_rows("timetable.buses").size == 1
+    expect has_box("blue")
     expect send("office", "LOADS t1") == "OK 1\ndepot@09:30 ash@10:00 0 1000"
   })
 }
@@ -65,7 +69,7 @@ test "a line that isn't understood closes the connection, and the lines after it
     reply = write_bytes("office", "{line}\nBOX red 1\n", 1s)
     expect reply.bytes() == "ERR syntax\n"
     expect reply.is_closed()
-    expect stored_rows("timetable.buses").is_empty()
+    expect not has_box("red")
   })
 }
 
@@ -90,14 +94,41 @@ test "nothing runs without the right token" {
     reply = write_bytes("stranger", "{line}\nBOX red 1\n", 1s)
     expect reply.bytes() == "ERR denied\n"
     expect reply.is_closed()
-    expect stored_rows("timetable.buses").is_empty()
+    expect not has_box("red")
   })
 }
 
 test "a bus can't do the staff's work" {
   with_server(() => {
-    reply = write_bytes("blue", "BOX blue 1\n", 1s)
+    request = each(
+      "VILLAGE ash a-key-that-the-bus-chose",
+      "BOX blue 1",
+      "TRIP t1 blue depot@09:30 ash@10:00",
+      "CANCEL t1",
+      "LOADS t1",
+      "SEND m1 ash 12:00 2\nhi",
+      "STATUS m1",
+    )
+    reply = write_bytes("blue", "{with_dates(request)}\n", 1s)
     expect reply.bytes() == "ERR denied\n"
     expect reply.is_closed()
+  })
+}
+
+test "a payload is never run as a command, even if its message is rejected" {
+  with_server(() => {
+    expect send("office", "SEND m1 fir 12:00 10\nBOX red 1\n") == "ERR no_village"
+    expect send("office", "STATUS m1") == "ERR no_message"
+    expect not has_box("red")
+  })
+}
+
+test "a payload that's cut off, or longer than its size, isn't accepted" {
+  with_server(() => {
+    set_up(["VILLAGE ash {key_of("ash")}"])
+    (size, reply) = each((3, "ERR syntax"), (4, "ERR syntax"), (9, ""))
+    expect send("office", "SEND m1 ash 12:00 {size}\nhello") == reply
+    reconnect()
+    expect send("office", "STATUS m1") == "ERR no_message"
   })
 }

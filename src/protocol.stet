@@ -1,18 +1,23 @@
 // Parses a line into a request, and gives replies their shape. README.md lists the commands.
 import time
+import ./messages { Envelope }
 import ./rejection { Rejection }
 import ./trips { Stop }
-import ./units { Name, Room, VillageKey }
+import ./units { Name, PayloadSize, Room, VillageKey }
 
-pub type Request = query(Query) | command(Command)
+pub type Request =
+  | query(Query)
+  | command(Command)
+  | send(id: Name, envelope: Envelope)  // The payload follows the line, and makes it a command.
 
-pub type Query = loads(trip: Name)
+pub type Query = loads(trip: Name) | status(message: Name)
 
 pub type Command =
   | set_village(name: Name, key: VillageKey)
   | set_box(bus: Name, capacity: Room)
   | add_trip(id: Name, bus: Name, stops: List<Stop>)
   | cancel_trip(id: Name)
+  | accept(id: Name, envelope: Envelope, payload: List<u8>)
 
 pub fn parse(line: [u8]) -> Request {
   text = line.utf8() else fail Rejection.syntax
@@ -24,6 +29,9 @@ pub fn parse(line: [u8]) -> Request {
       :command(:add_trip(parse_name(id), parse_name(bus), words[3..].map(parse_stop)))
     ["CANCEL", trip] => :command(:cancel_trip(parse_name(trip)))
     ["LOADS", trip] => :query(:loads(parse_name(trip)))
+    ["SEND", id, village, deadline, size] =>
+      :send(parse_name(id), parse_envelope(village, deadline, size))
+    ["STATUS", id] => :query(:status(parse_name(id)))
     else => fail Rejection.syntax
   }
 }
@@ -43,6 +51,14 @@ fn parse_stop(word: Str) -> Stop {
     name: parse_name(name),
     arrives: parse_time(arrival),
     departs: parse_time(departure else arrival),
+  }
+}
+
+fn parse_envelope(village: Str, deadline: Str, size: Str) -> Envelope {
+  Envelope {
+    village: parse_name(village),
+    deadline: parse_time(deadline),
+    size: PayloadSize.of(parse_number(size)) else fail Rejection.syntax,
   }
 }
 

@@ -9,6 +9,10 @@ import ./units { show_time }
 pub fn run(state: State, query: Query) -> Text {
   match query {
     :loads(id) => listing(load_lines(state.timetable.trip(id)))
+    :status(id) => {
+      _ = state.custody.message(id)
+      "OK waiting"
+    }
   }
 }
 

@@ -9,6 +9,7 @@ pub type Rejection =
   | no_village
   | no_bus
   | no_trip
+  | no_message
   | canceled  // The trip has been canceled.
   | stops  // A trip has under two stops, the same one twice in a row, or the depot in its middle.
   | times  // A trip's times are out of order, in the past, or over a year away.

@@ -1,9 +1,10 @@
 // The stored data, and the rules that every change to it has to follow.
 import server/saved_state
 import server/store
+import ./custody { Custody }
 import ./timetable { Timetable }
 
-pub type State { pub timetable: Timetable = Timetable.new() }
+pub type State { pub timetable: Timetable = Timetable.new(), pub custody: Custody = Custody.new() }
 
 pub State is store.Tables
 

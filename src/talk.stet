@@ -34,7 +34,7 @@ fn converse(edit connection: listener.Connection, tokens: access.Tokens) {
     request = protocol.parse(connection.read_line(max_line_size))
     if not caller.may_send(request) { fail Rejection.denied }
 
-    reply = respond(request) catch Rejection(reason) {
+    reply = respond(edit connection, request) catch Rejection(reason) {
       if reason.ends_connection() { fail reason }
       "ERR {reason.name}"
     }
@@ -43,10 +43,17 @@ fn converse(edit connection: listener.Connection, tokens: access.Tokens) {
   }
 }
 
-fn respond(request: Request) -> Text {
+fn respond(edit connection: listener.Connection, request: Request) -> Text {
   match request {
     :query(query) => queries.run(database.state(), query)
     :command(command) => change(command)
+    :send(id, envelope) => {
+      payload = connection.read_exact(envelope.size)
+
+      // If the line doesn't end here, the size was wrong, and so is the payload.
+      if not connection.read_line(1).is_empty() { fail Rejection.syntax }
+      change(:accept(id, envelope, payload))
+    }
   }
 }
 

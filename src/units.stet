@@ -10,6 +10,12 @@ fn is_name(text: Str) -> Bool {
 // An amount of room in a box, in bytes.
 pub type Room = Int where 0 <= it <= 1 << 50
 
+pub const max_payload_size = 8 << 20
+
+pub type PayloadSize = Int where 0 <= it <= max_payload_size
+
+pub type Digest = [u8; 32]
+
 // The stop where this server is. Every other stop is a village.
 pub const depot: Name = "depot"
 
