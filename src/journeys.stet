@@ -1,0 +1,49 @@
+// The way that one copy of a message travels, and the way that its receipt comes back.
+import ./units { depot, Name }
+
+// The time that a stop needs to pass something from one bus to another, or to write a receipt.
+pub const handover = 5m
+
+// How long the depot waits for a receipt after the bus that carries it should have arrived.
+const grace = 1h
+
+// A stretch on one trip, from its leg `first` to its leg `last`.
+pub data Ride {
+  trip: Name,
+  first: Size,
+  last: Size,
+  from: Name,
+  departs: Moment,
+  to: Name,
+  arrives: Moment,
+} where first <= last and departs < arrives
+
+// Rides in which each starts where the one before it ends, with time to change buses.
+pub data Route { rides: List<Ride> }
+  where rides.size >= 1 and every at in 1..rides.size {
+    rides[at].from == rides[at - 1].to and rides[at].departs >= rides[at - 1].arrives + handover
+  }
+
+pub fn Route.first(self) -> read Ride { @rides[0] }
+
+pub fn Route.last(self) -> read Ride { @rides[@rides.size - 1] }
+
+pub fn Route.arrives(self) -> Moment { @last().arrives }
+
+pub data Journey { outward: Route, back: Route }
+  where outward.first().from == depot
+    and back.first().from == outward.last().to
+    and back.first().departs >= outward.arrives() + handover
+    and back.last().to == depot
+
+// When the receipt is due at the depot.
+pub fn Journey.due(self) -> Moment {
+  // **Due times.** The depot waits for an hour after the receipt's last bus is scheduled to be in.
+  claim result == @back.rides[@back.rides.size - 1].arrives + 1h
+
+  // So it's never due while either the message or the receipt should still be on its way.
+  claim every ride in @outward.rides { ride.arrives <= result }
+  claim every ride in @back.rides { ride.arrives <= result }
+
+  @back.arrives() + grace
+}

@@ -1,0 +1,166 @@
+// Finds the earliest route that has room, by scanning the timetable's legs in order of departure.
+import ./journeys { handover, Ride, Route }
+import ./trips { Trip }
+import ./units { Name, Room }
+
+// A leg that can still be used. Trips and stops are numbered, to keep the scan fast.
+data Link {
+  trip: Size,
+  leg: Size,
+  from: Size,
+  to: Size,
+  departs: Moment,
+  arrives: Moment,
+  room: Int,
+  before: Size? = none,  // the link for the same trip's previous leg
+}
+
+// A working copy of the timetable, in which room can be set aside without booking it.
+pub type Network {
+  trip_ids: List<Name> = [],
+  stop_names: List<Name> = [],
+  stop_numbers: Map<Name, Size> = Map(),
+  links: List<Link> = [],  // in order of departure
+}
+
+// A trip as it's expected to run: from its leg `first_leg` on, and `delay` behind its times.
+pub data Run { id: Name, trip: Trip, first_leg: Size = 0, delay: Duration = 0s }
+
+pub fn Network.new(runs: [Run]) -> Network {
+  var network = Network {}
+  for run in runs { network.add(run) }
+  network.links.sort_by(link => link.departs)
+
+  var latest = List<Size?>.filled(runs.size, none)
+  for at in 0..network.links.size {
+    edit link = network.links[at]
+    link.before = latest[link.trip]
+    latest[link.trip] = at
+  }
+
+  network
+}
+
+fn Network.add(edit self, run: Run) {
+  for at in run.first_leg..run.trip.legs.size {
+    leg = run.trip.legs[at]
+    (from, to) = (@number_stop(leg.from), @number_stop(leg.to))
+    @links.push(Link {
+      trip: @trip_ids.size,
+      leg: at,
+      from,
+      to,
+      departs: leg.departs + run.delay,
+      arrives: leg.arrives + run.delay,
+      room: run.trip.capacity - run.trip.loads[at],
+    })
+  }
+
+  @trip_ids.push(run.id)
+}
+
+fn Network.number_stop(edit self, name: Name) -> Size {
+  if @stop_numbers.get(name) is some(number) { return number }
+  number = @stop_names.size
+  @stop_names.push(name)
+  @stop_numbers[name] = number
+  number
+}
+
+// Something of `bytes` that can leave `from` at `ready`, and has to begin on `first_trip` if that's
+// given.
+pub data Search { from: Name, to: Name, ready: Moment, bytes: Room, first_trip: Name? = none }
+
+// The links that lead from one stop to another, in order.
+pub type Path { links: List<Size> }
+
+// How the scan got onto a link: by which link, and after how many in all.
+data Step { previous: Size?, length: Size }
+
+// Returns a path that arrives as early as any does. It never comes back through its first stop.
+pub fn Network.earliest_path(self, search: Search) -> Path? {
+  origin = try @stop_numbers.get(search.from)
+  target = try @stop_numbers.get(search.to)
+  start = @links.partition_point(link => link.departs < search.ready)
+
+  var steps = List<Step?>()  // one for each link from `start` on, or none if it can't be reached
+  var arrivals = List<Size?>.filled(@stop_names.size, none)  // the first link to reach each stop
+  for at in start..@links.size {
+    link = @links[at]
+    if arrivals[target] is some(best) and link.departs >= @links[best].arrives { break }
+
+    step = if link.room < search.bytes {
+      none
+    } else if link.from != origin {
+      @step_onto(link, arrivals[link.from], steps, start)
+    } else if search.first_trip is none or search.first_trip == @trip_ids[link.trip] {
+      Step { previous: none, length: 1 }
+    } else {
+      none
+    }
+
+    steps.push(step)
+    if step is none { continue }
+    if arrivals[link.to] is not some(known) or link.arrives < @links[known].arrives {
+      arrivals[link.to] = at
+    }
+  }
+
+  var links = List<Size>(), next: Size? = try arrivals[target]
+  while next is some(at) {
+    links.push(at)
+    next = (steps[at - start] else panic("a path only has links that were reached")).previous
+  }
+
+  links.reverse()
+  Path { links }
+}
+
+// Stays on the bus, unless changing to it from `feeder` takes up room on fewer legs.
+fn Network.step_onto(self, link: Link, feeder: Size?, steps: [Step?], start: Size) -> Step? {
+  var step: Step? = none
+  if link.before is some(before) and before >= start and steps[before - start] is some(aboard) {
+    step = Step { previous: before, length: aboard.length + 1 }
+  }
+
+  if feeder is some(other)
+      and @links[other].arrives + handover <= link.departs
+      and steps[other - start] is some(fed)
+      and (step is not some(staying) or fed.length + 1 < staying.length) {
+    step = Step { previous: other, length: fed.length + 1 }
+  }
+
+  step
+}
+
+pub fn Network.arrival(self, path: Path) -> Moment {
+  @links[path.links[path.links.size - 1]].arrives
+}
+
+// Keeps later searches from counting on this room.
+pub fn Network.set_aside(edit self, path: Path, bytes: Room) {
+  for at in path.links { @links[at].room -= bytes }
+}
+
+pub fn Network.route(self, path: Path) -> Route {
+  var rides = List<Ride>(), boarded = 0
+  for index, at in path.links {
+    if path.links.get(index + 1) is some(next) and @links[next].before == at { continue }
+    rides.push(@ride(@links[path.links[boarded]], @links[at]))
+    boarded = index + 1
+  }
+
+  Route { rides }
+}
+
+fn Network.ride(self, first: Link, last: Link) -> Ride {
+  Ride {
+    trip: @trip_ids[first.trip],
+    first: first.leg,
+    last: last.leg,
+    from: @stop_names[first.from],
+    departs: first.departs,
+    to: @stop_names[last.to],
+    arrives: last.arrives,
+  }
+}
