@@ -30,6 +30,11 @@ pub fn without_dates(reply: Str) -> Text { reply.replace("2027-03-01T", "").repl
 
 pub fn key_of(village: Str) -> Text { "the-secret-key-of-{village}" }
 
+// A request to send `size` bytes, where `address` is a village and a deadline.
+pub fn send_request(id: Str, address: Str, size: Size) -> Text {
+  "SEND {id} {address} {size}\n{"x".repeat(size)}"
+}
+
 // A depot with three villages and three buses, which has then been sent `requests`.
 pub fn office_with(requests: [Str]) -> Office {
   var office = Office {}
@@ -51,7 +56,7 @@ pub fn Office.ask(edit self, request: Str) -> Text {
 fn Office.respond(edit self, request: Str) -> Text {
   (line, payload) = request.cut('\n')
   match protocol.parse(line) {
-    :query(query) => queries.run(@state, query)
+    :query(query) => queries.run(@state, query, @now)
     :command(command) => @change(command)
     :send(id, envelope) => @change(:accept(id, envelope, copy (payload else "").bytes))
   }

@@ -23,3 +23,6 @@ pub type Message {
 pub Message is store.Row
 
 pub fn Message.new(number: Int, contents: Contents) -> Message { Message { number, contents } }
+
+// The lower this is, the sooner the message gets its choice of room.
+pub fn Message.priority(self) -> (Moment, Int) { (@contents.envelope.deadline, @number) }

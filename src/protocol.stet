@@ -10,7 +10,7 @@ pub type Request =
   | command(Command)
   | send(id: Name, envelope: Envelope)  // The payload follows the line, and makes it a command.
 
-pub type Query = loads(trip: Name) | status(message: Name)
+pub type Query = loads(trip: Name) | status(message: Name) | stranded
 
 pub type Command =
   | set_village(name: Name, key: VillageKey)
@@ -32,6 +32,7 @@ pub fn parse(line: [u8]) -> Request {
     ["SEND", id, village, deadline, size] =>
       :send(parse_name(id), parse_envelope(village, deadline, size))
     ["STATUS", id] => :query(:status(parse_name(id)))
+    ["STRANDED"] => :query(:stranded)
     else => fail Rejection.syntax
   }
 }

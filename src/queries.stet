@@ -2,17 +2,19 @@
 import ./protocol { listing, Query }
 import ./rejection { Rejection }
 import ./state { State }
+import ./stranded
 import ./trips { Trip }
 import ./units { show_time }
 
 // Returns the reply.
-pub fn run(state: State, query: Query) -> Text {
+pub fn run(state: State, query: Query, now: Moment) -> Text {
   match query {
     :loads(id) => listing(load_lines(state.timetable.trip(id)))
     :status(id) => {
       _ = state.custody.message(id)
       "OK waiting"
     }
+    :stranded => listing(stranded.report(state, now))
   }
 }
 

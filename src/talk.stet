@@ -1,10 +1,12 @@
 // Handles one connection. A write gets its reply only once it's on disk.
+import error
 import net
 import server/listener
 import server/rules
+import server/store
 import ./access
 import ./commands
-import ./protocol { Command, Request }
+import ./protocol { Command, Query, Request }
 import ./queries
 import ./rejection { Rejection }
 import ./state { database }
@@ -45,7 +47,7 @@ fn converse(edit connection: listener.Connection, tokens: access.Tokens) {
 
 fn respond(edit connection: listener.Connection, request: Request) -> Text {
   match request {
-    :query(query) => queries.run(database.state(), query)
+    :query(query) => read_store(query)
     :command(command) => change(command)
     :send(id, envelope) => {
       payload = connection.read_exact(envelope.size)
@@ -54,6 +56,15 @@ fn respond(edit connection: listener.Connection, request: Request) -> Text {
       if not connection.read_line(1).is_empty() { fail Rejection.syntax }
       change(:accept(id, envelope, payload))
     }
+  }
+}
+
+// Other connections are served while this runs, and it sees only what's on disk.
+fn read_store(query: Query) -> Text {
+  now = Clock.now()
+  store.read_state(database.state(), state => queries.run(state, query, now)) catch error.Error(e) {
+    Log.line("can't read the store: {e}")
+    fail Rejection.down
   }
 }
 

@@ -1,0 +1,79 @@
+// Shares out the room on the buses among the messages that need a copy sent.
+//
+// Every such message is planned, and not just those for the bus that's calling. Otherwise they'd
+// all wait for the same express, and those that didn't fit would have missed the slow bus too.
+import ./journeys { handover, Journey }
+import ./messages { Envelope, Message }
+import ./routing { Network, Path, Run, Search }
+import ./timetable { Timetable }
+import ./units { depot, Name, Room }
+
+// The room that a receipt takes in a box.
+pub const receipt_size: Room = 128
+
+pub type Outlook =
+  | routed(Journey)  // It may still arrive after its deadline.
+  | no_route         // No route to the village has room for it.
+  | no_return        // It could get there, but no route back has room for its receipt.
+
+pub data Plan { id: Name, envelope: Envelope, outlook: Outlook }
+
+// Returns a plan for each message. Nothing is booked.
+pub fn plan(timetable: Timetable, messages: [(Name, Message)], now: Moment) -> List<Plan> {
+  var network = Network(runs(timetable))
+  var plans = List<Plan>(), late = List<(Name, Envelope)>()
+  for (id, message) in messages.sorted_by(((_, each)) => each.priority()) {
+    envelope = message.contents.envelope
+    outward = outward_path(network, envelope, now)
+    if outward is some(path) and network.arrival(path) > envelope.deadline {
+      late.push((id, envelope))
+    } else {
+      plans.push(Plan { id, envelope, outlook: settle(edit network, envelope, outward) })
+    }
+  }
+
+  // A message that will be late anyway mustn't take the room of one that can be on time.
+  for (id, envelope) in late {
+    outward = outward_path(network, envelope, now)
+    plans.push(Plan { id, envelope, outlook: settle(edit network, envelope, outward) })
+  }
+
+  plans
+}
+
+fn runs(timetable: Timetable) -> List<Run> {
+  var found = List<Run>()
+  for (id, trip) in timetable.trips.all().to_list() {
+    match trip.status {
+      :scheduled => found.push(Run { id, trip })
+      :canceled => {}
+    }
+  }
+
+  found
+}
+
+fn outward_path(network: Network, envelope: Envelope, now: Moment) -> Path? {
+  network.earliest_path(Search {
+    from: depot,
+    to: envelope.village,
+    ready: now,
+    bytes: envelope.size,
+  })
+}
+
+// Finds the receipt's way back, and sets aside the room for both ways.
+fn settle(edit network: Network, envelope: Envelope, path: Path?) -> Outlook {
+  outward = path else return :no_route
+  ready = network.arrival(outward) + handover
+  back = network.earliest_path(Search {
+    from: envelope.village,
+    to: depot,
+    ready,
+    bytes: receipt_size,
+  }) else return :no_return
+
+  network.set_aside(outward, envelope.size)
+  network.set_aside(back, receipt_size)
+  :routed(Journey { outward: network.route(outward), back: network.route(back) })
+}

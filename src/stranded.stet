@@ -1,0 +1,46 @@
+// The report on messages that have no timely route.
+import ./journeys { Journey }
+import ./messages { Envelope }
+import ./planning { Plan }
+import ./state { State }
+import ./units { Name, show_time }
+
+pub type Trouble = late(arrives: Moment) | no_route | no_return
+
+pub fn trouble_with(plan: Plan) -> Trouble? {
+  // **Reports.** A plan goes unreported exactly when it gets the message there by its deadline.
+  claim (result is none)
+    == (plan.outlook is :routed(journey)
+      and journey.outward.rides[journey.outward.rides.size - 1].arrives <= plan.envelope.deadline)
+
+  match plan.outlook {
+    :routed(journey) => lateness(plan.envelope, journey)
+    :no_route => :no_route
+    :no_return => :no_return
+  }
+}
+
+fn lateness(envelope: Envelope, journey: Journey) -> Trouble? {
+  arrives = journey.outward.arrives()
+  if arrives > envelope.deadline { :late(arrives) } else { none }
+}
+
+// Returns a line for each such message, in order of id.
+pub fn report(state: State, now: Moment) -> List<Text> {
+  var lines = List<Text>()
+  for plan in planning.plan(state.timetable, state.custody.held.all().to_list(), now) {
+    if trouble_with(plan) is some(trouble) { lines.push(line(plan.id, plan.envelope, trouble)) }
+  }
+
+  lines.sorted()
+}
+
+fn line(id: Name, envelope: Envelope, trouble: Trouble) -> Text {
+  reason: Text = match trouble {
+    :late(arrives) => "late {show_time(arrives)}"
+    :no_route => "no_route"
+    :no_return => "no_return"
+  }
+
+  "{id} {envelope.village} {show_time(envelope.deadline)} {reason}"
+}

@@ -1,0 +1,54 @@
+import ./helpers { at, office_with, send_request }
+
+test "a message is reported with the reason that it has no timely route" {
+  var office = office_with([
+    "TRIP t1 blue depot@08:00 ash@09:00/09:05 depot@10:00",
+    "TRIP t2 red depot@08:00 elm@09:00/09:04 depot@10:00",
+    send_request("just-in-time", "ash 09:00", 10),
+    send_request("late", "ash 08:59", 10),
+    send_request("too-large", "ash 12:00", 1001),
+    send_request("no-bus", "oak 12:00", 10),
+    send_request("no-way-back", "elm 12:00", 10),
+  ])
+  expect office.ask("STRANDED") == """
+    OK 4
+    late ash 08:59 late 09:00
+    no-bus oak 12:00 no_route
+    no-way-back elm 12:00 no_return
+    too-large ash 12:00 no_route
+    """
+}
+
+test "the report follows the timetable and the clock" {
+  var office = office_with([send_request("m1", "ash 12:00", 10)])
+  stranded = "OK 1\nm1 ash 12:00 no_route"
+  expect office.ask("STRANDED") == stranded
+  office.set_up(["TRIP t1 blue depot@08:00 ash@09:00/09:05 depot@10:00"])
+  expect office.ask("STRANDED") == "OK 0"
+  if each(true, false) { office.set_up(["CANCEL t1"]) } else { office.now = at("08:01") }
+  expect office.ask("STRANDED") == stranded
+}
+
+test "room goes to the earliest deadline that can be met, and then to the first to come" {
+  var office = office_with([
+    "TRIP t1 blue depot@08:00 ash@09:00/09:05 depot@10:00",
+    send_request("hopeless", "ash 08:00", 500),
+    send_request("z-first", "ash 12:00", 500),
+    send_request("second", "ash 12:00", 500),
+    send_request("urgent", "ash 10:00", 500),
+  ])
+  expect office.ask("STRANDED") == "OK 2\nhopeless ash 08:00 no_route\nsecond ash 12:00 no_route"
+}
+
+test "receipts need room too" {
+  var office = office_with([
+    "BOX red 255",
+    "TRIP out blue depot@08:00 ash@09:00",
+    "TRIP back red ash@10:00 depot@11:00",
+    send_request("m1", "ash 12:00", 1),
+    send_request("m2", "ash 12:00", 1),
+  ])
+  expect office.ask("STRANDED") == "OK 1\nm2 ash 12:00 no_return"
+  office.set_up(["BOX red 256"])
+  expect office.ask("STRANDED") == "OK 0"
+}
