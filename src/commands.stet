@@ -1,11 +1,13 @@
 // The commands that write. Each edits a draft of the State, which is discarded if the command is
 // rejected, so a command doesn't have to undo its earlier edits.
-import ./protocol { Command }
+import ./access { Caller }
+import ./calls
+import ./protocol { Command, listing }
 import ./rejection { Rejection }
 import ./state { State }
 
 // Returns the reply.
-pub fn run(edit state: State, command: Command, now: Moment) -> Text {
+pub fn run(edit state: State, caller: Caller, command: Command, now: Moment) -> Text {
   match command {
     :set_village(name, key) => state.timetable.set_village(name, key)
     :set_box(bus, capacity) => state.timetable.set_box(bus, capacity, now)
@@ -15,6 +17,7 @@ pub fn run(edit state: State, command: Command, now: Moment) -> Text {
       if not state.timetable.villages.has(envelope.village) { fail Rejection.no_village }
       state.custody.accept(id, envelope, payload)
     }
+    :call(trip) => return listing(calls.call_in(edit state, caller, trip, now))
   }
 
   "OK"

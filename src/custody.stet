@@ -1,5 +1,6 @@
 // The messages that the depot has accepted.
 import server/store
+import ./journeys { Journey }
 import ./messages { Contents, Envelope, Message }
 import ./rejection { Rejection }
 import ./units { Name }
@@ -32,4 +33,14 @@ pub fn Custody.accept(edit self, id: Name, envelope: Envelope, payload: [u8]) {
   @accepted_count += 1
   @held.insert(id, Message(@accepted_count, contents))
   @payloads.put(id, Payload { bytes: copy payload })
+}
+
+pub fn Custody.needing_copies(self, now: Moment) -> List<(Name, Message)> {
+  @held.all().to_list().filter(((_, message)) => message.needs_copy(now))
+}
+
+pub fn Custody.send_copy(edit self, id: Name, journey: Journey, now: Moment) {
+  if not @held.update(id, message => message.send_copy(journey, now)) {
+    panic("only held messages are planned")
+  }
 }

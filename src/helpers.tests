@@ -1,10 +1,12 @@
 // Lets a test send requests to a State, as talk.stet does, but with no connection and no disk.
 import time
 import server/saved_state
+import ./access { Caller }
 import ./commands
 import ./protocol
 import ./queries
 import ./state { State }
+import ./units { Name }
 
 pub type Office { pub state: State = State.new(), pub now: Moment = at("07:30") }
 
@@ -48,23 +50,34 @@ pub fn Office.set_up(edit self, requests: [Str]) {
   for request in requests { expect (request, @ask(request)) == (request, "OK") }
 }
 
-pub fn Office.ask(edit self, request: Str) -> Text {
-  without_dates(@respond(with_dates(request)) catch reason { "ERR {reason.name}" })
+pub fn Office.ask(edit self, request: Str) -> Text { @reply_to(:staff, request) }
+
+pub fn Office.ask_as(edit self, bus: Name, request: Str) -> Text { @reply_to(:bus(bus), request) }
+
+// Returns the ids on the trip's manifest.
+pub fn Office.call(edit self, bus: Name, trip: Str) -> List<Text> {
+  reply = @ask_as(bus, "CALL {trip}")
+  expect reply.starts_with("OK ")
+  reply.lines()[1..].map(line => copy line.cut(' ').0)
+}
+
+fn Office.reply_to(edit self, caller: Caller, request: Str) -> Text {
+  without_dates(@respond(caller, with_dates(request)) catch reason { "ERR {reason.name}" })
 }
 
 // A payload is whatever follows the request's first line.
-fn Office.respond(edit self, request: Str) -> Text {
+fn Office.respond(edit self, caller: Caller, request: Str) -> Text {
   (line, payload) = request.cut('\n')
   match protocol.parse(line) {
     :query(query) => queries.run(@state, query, @now)
-    :command(command) => @change(command)
-    :send(id, envelope) => @change(:accept(id, envelope, copy (payload else "").bytes))
+    :command(command) => @change(caller, command)
+    :send(id, envelope) => @change(caller, :accept(id, envelope, copy (payload else "").bytes))
   }
 }
 
-fn Office.change(edit self, command: protocol.Command) -> Text {
+fn Office.change(edit self, caller: Caller, command: protocol.Command) -> Text {
   var draft = copy @state, tx = saved_state.fake_tx("", @now)
-  reply = commands.run(edit draft, command, @now)
+  reply = commands.run(edit draft, caller, command, @now)
   saved_state.run_rules(@state, draft, edit tx)
   expect tx.broken_rule is none
   @state = draft

@@ -1,4 +1,5 @@
 // The way that one copy of a message travels, and the way that its receipt comes back.
+import ./trips { Trip }
 import ./units { depot, Name }
 
 // The time that a stop needs to pass something from one bus to another, or to write a receipt.
@@ -17,6 +18,9 @@ pub data Ride {
   to: Name,
   arrives: Moment,
 } where first <= last and departs < arrives
+
+// A trip's name can be used again once it has ended, so the time has to match too.
+pub fn Ride.is_on(self, id: Name, trip: Trip) -> Bool { @trip == id and @departs >= trip.departs() }
 
 // Rides in which each starts where the one before it ends, with time to change buses.
 pub data Route { rides: List<Ride> }

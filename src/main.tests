@@ -108,6 +108,7 @@ test "a bus can't do the staff's work" {
       "LOADS t1",
       "SEND m1 ash 12:00 2\nhi",
       "STATUS m1",
+      "STRANDED",
     )
     reply = write_bytes("blue", "{with_dates(request)}\n", 1s)
     expect reply.bytes() == "ERR denied\n"

@@ -1,6 +1,7 @@
 // A message that the depot is holding.
 import sha256 { sha256 }
 import server/store
+import ./journeys { Journey }
 import ./units { Digest, Name, PayloadSize }
 
 // What the sender says about a message.
@@ -18,6 +19,8 @@ pub fn Contents.new(envelope: Envelope, payload: [u8]) -> Contents {
 pub type Message {
   pub readonly number: Int,  // Messages are numbered in the order that they were accepted.
   pub readonly contents: Contents,
+  pub readonly copies: Int = 0,           // How many have been sent.
+  pub readonly journey: Journey? = none,  // The latest copy's.
 }
 
 pub Message is store.Row
@@ -26,3 +29,21 @@ pub fn Message.new(number: Int, contents: Contents) -> Message { Message { numbe
 
 // The lower this is, the sooner the message gets its choice of room.
 pub fn Message.priority(self) -> (Moment, Int) { (@contents.envelope.deadline, @number) }
+
+pub fn Message.needs_copy(self, now: Moment) -> Bool {
+  // **Resending.** A copy is needed if none has gone, or the last one's receipt is over an hour
+  // late.
+  claim result == match @journey {
+    none => true
+    some(journey) => now > journey.back.rides[journey.back.rides.size - 1].arrives + 1h
+  }
+
+  @journey is not some(journey) or now > journey.due()
+}
+
+pub fn Message.send_copy(edit self, take journey: Journey, now: Moment) {
+  require @needs_copy(now), journey.outward.last().to == @contents.envelope.village
+
+  @copies += 1
+  @journey = journey
+}

@@ -18,13 +18,18 @@ pub type Outlook =
 
 pub data Plan { id: Name, envelope: Envelope, outlook: Outlook }
 
-// Returns a plan for each message. Nothing is booked.
-pub fn plan(timetable: Timetable, messages: [(Name, Message)], now: Moment) -> List<Plan> {
-  var network = Network(runs(timetable))
+// Returns a plan for each message. Nothing is booked. `calling` is the trip whose bus is here now.
+pub fn plan(
+  timetable: Timetable,
+  messages: [(Name, Message)],
+  now: Moment,
+  calling: Name?,
+) -> List<Plan> {
+  var network = Network(runs(timetable, now, calling))
   var plans = List<Plan>(), late = List<(Name, Envelope)>()
   for (id, message) in messages.sorted_by(((_, each)) => each.priority()) {
     envelope = message.contents.envelope
-    outward = outward_path(network, envelope, now)
+    outward = outward_path(network, envelope, now, calling)
     if outward is some(path) and network.arrival(path) > envelope.deadline {
       late.push((id, envelope))
     } else {
@@ -34,32 +39,37 @@ pub fn plan(timetable: Timetable, messages: [(Name, Message)], now: Moment) -> L
 
   // A message that will be late anyway mustn't take the room of one that can be on time.
   for (id, envelope) in late {
-    outward = outward_path(network, envelope, now)
+    outward = outward_path(network, envelope, now, calling)
     plans.push(Plan { id, envelope, outlook: settle(edit network, envelope, outward) })
   }
 
   plans
 }
 
-fn runs(timetable: Timetable) -> List<Run> {
+fn runs(timetable: Timetable, now: Moment, calling: Name?) -> List<Run> {
   var found = List<Run>()
   for (id, trip) in timetable.trips.all().to_list() {
     match trip.status {
-      :scheduled => found.push(Run { id, trip })
       :canceled => {}
+      // A bus that's still here after its time will be that late all the way.
+      _ if calling == id => found.push(Run { id, trip, delay: max(now - trip.departs(), 0s) })
+      :scheduled => found.push(Run { id, trip })
+      // It may not call again, so nothing more can count on boarding it at the depot.
+      :called => found.push(Run { id, trip, first_leg: 1 })
     }
   }
 
   found
 }
 
-fn outward_path(network: Network, envelope: Envelope, now: Moment) -> Path? {
-  network.earliest_path(Search {
-    from: depot,
-    to: envelope.village,
-    ready: now,
-    bytes: envelope.size,
-  })
+// In a tie, the bus that's here wins, since another may never turn up.
+fn outward_path(network: Network, envelope: Envelope, now: Moment, calling: Name?) -> Path? {
+  search = Search { from: depot, to: envelope.village, ready: now, bytes: envelope.size }
+  best = try network.earliest_path(search)
+  if calling is none or calling == network.first_trip(best) { return best }
+
+  latest = network.arrival(best)
+  network.earliest_path(Search { ..search, first_trip: calling, latest }) else best
 }
 
 // Finds the receipt's way back, and sets aside the room for both ways.

@@ -18,6 +18,7 @@ pub type Command =
   | add_trip(id: Name, bus: Name, stops: List<Stop>)
   | cancel_trip(id: Name)
   | accept(id: Name, envelope: Envelope, payload: List<u8>)
+  | call(trip: Name)
 
 pub fn parse(line: [u8]) -> Request {
   text = line.utf8() else fail Rejection.syntax
@@ -33,6 +34,7 @@ pub fn parse(line: [u8]) -> Request {
       :send(parse_name(id), parse_envelope(village, deadline, size))
     ["STATUS", id] => :query(:status(parse_name(id)))
     ["STRANDED"] => :query(:stranded)
+    ["CALL", trip] => :command(:call(parse_name(trip)))
     else => fail Rejection.syntax
   }
 }

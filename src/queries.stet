@@ -4,18 +4,21 @@ import ./rejection { Rejection }
 import ./state { State }
 import ./stranded
 import ./trips { Trip }
-import ./units { show_time }
+import ./units { Name, show_time }
 
 // Returns the reply.
 pub fn run(state: State, query: Query, now: Moment) -> Text {
   match query {
     :loads(id) => listing(load_lines(state.timetable.trip(id)))
-    :status(id) => {
-      _ = state.custody.message(id)
-      "OK waiting"
-    }
+    :status(id) => "OK {status(state, id, now)}"
     :stranded => listing(stranded.report(state, now))
   }
+}
+
+fn status(state: State, id: Name, now: Moment) -> Text {
+  message = state.custody.message(id)
+  journey = message.journey else return "waiting"
+  "{if message.needs_copy(now) { "overdue" } else { "sent" }} {message.copies} {show_time(journey.due())}"
 }
 
 fn load_lines(trip: Trip) -> List<Text> {

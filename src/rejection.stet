@@ -10,8 +10,11 @@ pub type Rejection =
   | no_bus
   | no_trip
   | no_message
+  | not_yours  // The trip is another bus's.
+  | early  // The trip leaves in over an hour, or the bus has another to run first.
+  | departed  // The trip should have left over an hour ago.
   | canceled  // The trip has been canceled.
-  | stops  // A trip has under two stops, the same one twice in a row, or the depot in its middle.
+  | stops  // The stops don't make a trip, or a trip that's called for doesn't start at the depot.
   | times  // A trip's times are out of order, in the past, or over a year away.
   | overlap  // The bus is on another trip at that time.
   | loaded  // More than that capacity is already planned for one of the bus's trips.

@@ -67,9 +67,15 @@ fn Network.number_stop(edit self, name: Name) -> Size {
   number
 }
 
-// Something of `bytes` that can leave `from` at `ready`, and has to begin on `first_trip` if that's
-// given.
-pub data Search { from: Name, to: Name, ready: Moment, bytes: Room, first_trip: Name? = none }
+// For something of `bytes` that can leave `from` at `ready`.
+pub data Search {
+  from: Name,
+  to: Name,
+  ready: Moment,
+  bytes: Room,
+  first_trip: Name? = none,  // the trip that it has to begin on
+  latest: Moment? = none,    // when it has to arrive by
+}
 
 // The links that lead from one stop to another, in order.
 pub type Path { links: List<Size> }
@@ -88,6 +94,7 @@ pub fn Network.earliest_path(self, search: Search) -> Path? {
   for at in start..@links.size {
     link = @links[at]
     if arrivals[target] is some(best) and link.departs >= @links[best].arrives { break }
+    if search.latest is some(latest) and link.departs >= latest { break }
 
     step = if link.room < search.bytes {
       none
@@ -106,7 +113,10 @@ pub fn Network.earliest_path(self, search: Search) -> Path? {
     }
   }
 
-  var links = List<Size>(), next: Size? = try arrivals[target]
+  last = try arrivals[target]
+  if search.latest is some(latest) and @links[last].arrives > latest { return none }
+
+  var links = List<Size>(), next: Size? = last
   while next is some(at) {
     links.push(at)
     next = (steps[at - start] else panic("a path only has links that were reached")).previous
@@ -132,6 +142,8 @@ fn Network.step_onto(self, link: Link, feeder: Size?, steps: [Step?], start: Siz
 
   step
 }
+
+pub fn Network.first_trip(self, path: Path) -> read Name { @trip_ids[@links[path.links[0]].trip] }
 
 pub fn Network.arrival(self, path: Path) -> Moment {
   @links[path.links[path.links.size - 1]].arrives

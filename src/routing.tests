@@ -26,6 +26,8 @@ test "the earliest route is the first to arrive, and not the first to leave" {
   expect network.way(to("elm")) == "fast>elm"
   expect network.way(Search { ..to("elm"), first_trip: "slow" }) == "slow>elm"
   expect network.way(Search { ..to("elm"), ready: at("09:01") }) == "none"
+  expect network.way(Search { ..to("elm"), latest: at("10:00") }) == "fast>elm"
+  expect network.way(Search { ..to("elm"), latest: at("09:59") }) == "none"
   expect network.way(to("oak")) == "none"
 }
 

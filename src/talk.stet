@@ -4,7 +4,7 @@ import net
 import server/listener
 import server/rules
 import server/store
-import ./access
+import ./access { Caller }
 import ./commands
 import ./protocol { Command, Query, Request }
 import ./queries
@@ -36,7 +36,7 @@ fn converse(edit connection: listener.Connection, tokens: access.Tokens) {
     request = protocol.parse(connection.read_line(max_line_size))
     if not caller.may_send(request) { fail Rejection.denied }
 
-    reply = respond(edit connection, request) catch Rejection(reason) {
+    reply = respond(edit connection, caller, request) catch Rejection(reason) {
       if reason.ends_connection() { fail reason }
       "ERR {reason.name}"
     }
@@ -45,16 +45,16 @@ fn converse(edit connection: listener.Connection, tokens: access.Tokens) {
   }
 }
 
-fn respond(edit connection: listener.Connection, request: Request) -> Text {
+fn respond(edit connection: listener.Connection, caller: Caller, request: Request) -> Text {
   match request {
     :query(query) => read_store(query)
-    :command(command) => change(command)
+    :command(command) => change(caller, command)
     :send(id, envelope) => {
       payload = connection.read_exact(envelope.size)
 
       // If the line doesn't end here, the size was wrong, and so is the payload.
       if not connection.read_line(1).is_empty() { fail Rejection.syntax }
-      change(:accept(id, envelope, payload))
+      change(caller, :accept(id, envelope, payload))
     }
   }
 }
@@ -71,9 +71,9 @@ fn read_store(query: Query) -> Text {
 type Outcome = done(reply: Text) | rejected(Rejection)
 
 // Runs a command, and waits until its edits are on disk.
-fn change(command: Command) -> Text {
+fn change(caller: Caller, command: Command) -> Text {
   outcome = database.change(rules.no_caller(), (state, tx) => {
-    reply = commands.run(edit state, command, tx.now) catch reason {
+    reply = commands.run(edit state, caller, command, tx.now) catch reason {
       tx.rollback()
       return Outcome.rejected(reason)
     }

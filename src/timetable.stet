@@ -1,5 +1,6 @@
 // The villages, the buses and their trips.
 import server/store
+import ./journeys { Route }
 import ./rejection { Rejection }
 import ./trips { Stop, Trip }
 import ./units { depot, Name, Room, VillageKey }
@@ -88,6 +89,26 @@ fn Timetable.is_bus_out_during(self, trip: Trip) -> Bool {
 // there, and a new trip of that name would pick them up without having room booked.
 pub fn Timetable.cancel_trip(edit self, id: Name) {
   if not @trips.update(id, trip => trip.cancel()) { fail Rejection.no_trip }
+}
+
+// A box is loaded for one trip at a time, so an earlier trip's load has to have left.
+pub fn Timetable.has_trip_to_run_before(self, trip: Trip, now: Moment) -> Bool {
+  @trips.all_by(it => it.by_bus).from((trip.bus, now)).before((trip.bus, trip.departs())).count()
+    > 0
+}
+
+pub fn Timetable.mark_called(edit self, id: Name) {
+  _ = @trips.update(id, trip => trip.mark_called())
+}
+
+pub fn Timetable.book(edit self, route: Route, bytes: Room) {
+  for ride in route.rides {
+    was_found = @trips.update(ride.trip, trip => {
+      if not trip.book(ride.first, ride.last, bytes) { panic("a route was planned without room") }
+    })
+
+    if not was_found { panic("a route was planned on a trip that doesn't exist") }
+  }
 }
 
 fn Timetable.forget_ended_trips(edit self, now: Moment) {

@@ -8,7 +8,7 @@ pub data Stop { name: Name, arrives: Moment, departs: Moment }
 // The way from one stop to the next.
 pub data Leg { from: Name, to: Name, departs: Moment, arrives: Moment } where departs < arrives
 
-pub type TripStatus = scheduled | canceled
+pub type TripStatus = scheduled | called | canceled
 
 pub type Trip {
   pub readonly bus: Name,
@@ -76,5 +76,7 @@ pub fn Trip.set_capacity(edit self, capacity: Room) {
   if @loads.any(load => load > capacity) { fail Rejection.loaded }
   @capacity = capacity
 }
+
+pub fn Trip.mark_called(edit self) { @status = :called }
 
 pub fn Trip.cancel(edit self) { @status = :canceled }

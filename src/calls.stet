@@ -1,0 +1,63 @@
+// What happens when a bus calls in at the depot for a trip.
+import ./access { Caller }
+import ./journeys { Journey, Route }
+import ./messages { Message }
+import ./planning { receipt_size }
+import ./rejection { Rejection }
+import ./state { State }
+import ./trips { Trip }
+import ./units { depot, Name, show_time }
+
+// How long before or after its departure time a trip can be called for. It mustn't be more than a
+// receipt's grace, or a late bus could bring back a receipt that's already overdue.
+const call_window = 1h
+
+// Assigns the messages whose earliest route begins with this trip. Returns the trip's manifest,
+// which also has what earlier calls assigned, so a bus that lost the reply can call again.
+pub fn call_in(edit state: State, caller: Caller, trip_id: Name, now: Moment) -> List<Text> {
+  trip = own_trip(state, caller, trip_id)
+  if trip.legs[0].from != depot { fail Rejection.stops }
+  if now > trip.departs() + call_window { fail Rejection.departed }
+  if now < trip.departs() - call_window or state.timetable.has_trip_to_run_before(trip, now) {
+    fail Rejection.early
+  }
+
+  for plan in planning.plan(state.timetable, state.custody.needing_copies(now), now, trip_id) {
+    if plan.outlook is :routed(journey) and journey.outward.first().trip == trip_id {
+      state.timetable.book(journey.outward, plan.envelope.size)
+      state.timetable.book(journey.back, receipt_size)
+      state.custody.send_copy(plan.id, journey, now)
+    }
+  }
+
+  state.timetable.mark_called(trip_id)
+  manifest(state, trip_id, trip)
+}
+
+fn own_trip(state: State, caller: Caller, trip_id: Name) -> Trip {
+  trip = state.timetable.trip(trip_id)
+  if caller != :bus(trip.bus) { fail Rejection.not_yours }
+  if trip.status is :canceled { fail Rejection.canceled }
+  trip
+}
+
+fn manifest(state: State, trip_id: Name, trip: Trip) -> List<Text> {
+  var lines = List<Text>()
+  for (id, message) in state.custody.held.all().to_list() {
+    if message.journey is some(journey) and journey.outward.first().is_on(trip_id, trip) {
+      lines.push(slip(id, message, journey))
+    }
+  }
+
+  lines
+}
+
+// This travels with the copy, and tells each stop which bus to put it or its receipt on.
+fn slip(id: Name, message: Message, journey: Journey) -> Text {
+  envelope = message.contents.envelope
+  "{id} {envelope.village} {envelope.size} {show_time(journey.due())} {show_route(journey.outward)} {show_route(journey.back)}"
+}
+
+fn show_route(route: Route) -> Text {
+  route.rides.map(ride => "{ride.trip}@{show_time(ride.departs)}>{ride.to}").join(",")
+}

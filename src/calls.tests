@@ -1,0 +1,114 @@
+import ./helpers { at, Office, office_with, send_request }
+
+const morning = "TRIP t1 blue depot@08:00 ash@09:00/09:05 depot@10:00"
+
+test "a slip has the transfers both ways, and each leg has the room booked" {
+  var office = office_with([
+    "TRIP t1 blue depot@08:00 ash@09:00",
+    "TRIP t2 red ash@09:30 oak@10:00 elm@10:30/10:40 ash@11:30",
+    "TRIP t3 blue ash@15:00 depot@16:00",
+    send_request("m1", "elm 12:00", 300),
+  ])
+  expect office.ask_as("blue", "CALL t1")
+    == "OK 1\nm1 elm 300 17:00 t1@08:00>ash,t2@09:30>elm t2@10:40>ash,t3@15:00>depot"
+  expect ["t1", "t2", "t3"].map(trip => office.loads(trip)) == [[300], [300, 300, 128], [128]]
+  expect office.ask("BOX red 299") == "ERR loaded"
+  office.set_up(["BOX red 300"])
+}
+
+test "messages wait for the express, and those that it has no room for take the slow bus" {
+  var office = office_with([
+    "TRIP slow blue depot@08:00 ash@12:00/12:05 depot@16:00",
+    "TRIP fast red depot@08:20 ash@09:00/09:05 depot@10:00",
+    send_request("m1", "ash 13:00", 600),
+    send_request("m2", "ash 13:00", 600),
+  ])
+  expect office.call("blue", "slow") == ["m2"]
+  expect office.call("red", "fast") == ["m1"]
+}
+
+test "of two routes that arrive together, a message takes the bus that's here" {
+  var office = office_with([
+    "TRIP t1 blue depot@08:00 ash@09:00",
+    "TRIP t2 red depot@08:10 ash@08:40",
+    "TRIP t3 green ash@10:00 elm@11:00/11:05 depot@12:00",
+    send_request("m1", "elm 13:00", 1),
+  ])
+  (bus, trip) = each(("blue", "t1"), ("red", "t2"))
+  expect office.call(bus, trip) == ["m1"]
+}
+
+test "a message doesn't wait for a bus that has already been loaded" {
+  var office = office_with([morning, "TRIP t2 red depot@07:50 ash@12:00/12:05 depot@16:00"])
+  expect office.call("blue", "t1") == []
+  office.set_up([send_request("m1", "ash 13:00", 1)])
+  expect office.call("red", "t2") == ["m1"]
+}
+
+test "a second call gets the same copies, and any new messages" {
+  var office = office_with([morning, send_request("m1", "ash 13:00", 100)])
+  expect office.call("blue", "t1") == ["m1"]
+  office.set_up([send_request("m2", "ash 13:00", 10)])
+  expect office.call("blue", "t1") == ["m1", "m2"]
+  expect office.loads("t1") == [110, 256]
+  expect office.ask("STATUS m1") == "OK sent 1 11:00"
+}
+
+test "another copy goes only once the receipt is overdue" {
+  var office = office_with([
+    morning,
+    "TRIP t2 red depot@11:30 ash@12:00/12:05 depot@13:00",
+    send_request("m1", "ash 13:00", 1),
+  ])
+  expect office.call("blue", "t1") == ["m1"]
+  office.now = at("11:00")
+  expect office.call("red", "t2") == []
+  expect office.ask("STATUS m1") == "OK sent 1 11:00"
+  office.now += 1ms
+  expect office.ask("STATUS m1") == "OK overdue 1 11:00"
+  expect office.call("red", "t2") == ["m1"]
+  expect office.ask("STATUS m1") == "OK sent 2 14:00"
+}
+
+test "a late bus isn't given a transfer that it would miss, and its receipts are due later" {
+  var office = office_with([
+    morning,
+    "TRIP t2 red ash@09:20 elm@10:00/10:05 depot@12:00",
+    send_request("m1", "ash 13:00", 1),
+    send_request("m2", "elm 13:00", 1),
+  ])
+  office.now = at("08:16")
+  expect office.ask_as("blue", "CALL t1") == "OK 1\nm1 ash 1 11:16 t1@08:16>ash t1@09:21>depot"
+}
+
+test "a trip doesn't get the copies of an earlier trip that had its name" {
+  var office = office_with([morning, send_request("m1", "ash 13:00", 1)])
+  expect office.call("blue", "t1") == ["m1"]
+  office.now = at("11:01")
+  office.set_up(["TRIP t1 blue depot@11:30 elm@12:00"])
+  expect office.call("blue", "t1") == []
+}
+
+test "a bus calls only for its own next trip from the depot, and near its time" {
+  var office = office_with([
+    "TRIP t1 blue depot@08:00 ash@08:10 depot@08:20",
+    "TRIP t2 blue depot@08:30 ash@09:00",
+    "TRIP t3 red ash@08:00 depot@09:00",
+    "TRIP t4 green depot@08:31 ash@09:00",
+  ])
+  expect office.ask_as("blue", "CALL t9") == "ERR no_trip"
+  expect office.ask_as("red", "CALL t1") == "ERR not_yours"
+  expect office.ask_as("blue", "CALL t2") == "ERR early"
+  expect office.ask_as("red", "CALL t3") == "ERR stops"
+  expect office.ask_as("green", "CALL t4") == "ERR early"
+  office.set_up(["CANCEL t1"])
+  expect office.ask_as("blue", "CALL t1") == "ERR canceled"
+  expect office.ask_as("blue", "CALL t2") == "OK 0"
+  office.now = at("09:31")
+  expect office.ask_as("blue", "CALL t2") == "ERR departed"
+  expect office.ask_as("green", "CALL t4") == "OK 0"
+}
+
+fn Office.loads(self, trip: Name) -> List<Int> {
+  @state.timetable.trip(trip).loads.map(load => Int(load))
+}
