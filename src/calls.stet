@@ -34,6 +34,14 @@ pub fn call_in(edit state: State, caller: Caller, trip_id: Name, now: Moment) ->
   manifest(state, trip_id, trip)
 }
 
+// A bus can fetch only the payloads on its manifest.
+pub fn fetch(state: State, caller: Caller, trip_id: Name, id: Name) -> List<u8> {
+  trip = own_trip(state, caller, trip_id)
+  journey = state.custody.message(id).journey else fail Rejection.no_message
+  if not journey.outward.first().is_on(trip_id, trip) { fail Rejection.no_message }
+  state.custody.payload(id)
+}
+
 fn own_trip(state: State, caller: Caller, trip_id: Name) -> Trip {
   trip = state.timetable.trip(trip_id)
   if caller != :bus(trip.bus) { fail Rejection.not_yours }

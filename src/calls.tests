@@ -109,6 +109,19 @@ test "a bus calls only for its own next trip from the depot, and near its time" 
   expect office.ask_as("green", "CALL t4") == "OK 0"
 }
 
+test "a bus can fetch only what's on its own manifest" {
+  var office = office_with([
+    morning,
+    "TRIP t2 red depot@08:00 elm@09:00/09:05 depot@10:00",
+    "SEND m1 ash 13:00 5\nhello",
+  ])
+  expect office.ask_as("blue", "FETCH t1 m1") == "ERR no_message"
+  expect office.call("blue", "t1") == ["m1"]
+  expect office.ask_as("blue", "FETCH t1 m1") == "hello"
+  expect office.ask_as("red", "FETCH t1 m1") == "ERR not_yours"
+  expect office.ask_as("red", "FETCH t2 m1") == "ERR no_message"
+}
+
 fn Office.loads(self, trip: Name) -> List<Int> {
   @state.timetable.trip(trip).loads.map(load => Int(load))
 }

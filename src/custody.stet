@@ -21,6 +21,10 @@ pub fn Custody.new() -> Custody { Custody {} }
 
 pub fn Custody.message(self, id: Name) -> Message { @held.get(id) else fail Rejection.no_message }
 
+pub fn Custody.payload(self, id: Name) -> List<u8> {
+  (@payloads.get(id) else panic("a held message has its payload")).bytes
+}
+
 // Accepting the same message again changes nothing, so a sender can retry.
 pub fn Custody.accept(edit self, id: Name, envelope: Envelope, payload: [u8]) {
   contents = Contents(envelope, payload)

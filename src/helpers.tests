@@ -2,6 +2,7 @@
 import time
 import server/saved_state
 import ./access { Caller }
+import ./calls
 import ./commands
 import ./protocol
 import ./queries
@@ -70,6 +71,7 @@ fn Office.respond(edit self, caller: Caller, request: Str) -> Text {
   (line, payload) = request.cut('\n')
   match protocol.parse(line) {
     :query(query) => queries.run(@state, query, @now)
+    :fetch(trip, id) => calls.fetch(@state, caller, trip, id).utf8_lossy()
     :command(command) => @change(caller, command)
     :send(id, envelope) => @change(caller, :accept(id, envelope, copy (payload else "").bytes))
   }

@@ -46,6 +46,16 @@ fn set_up(requests: [Str]) {
   for request in requests { expect send("office", request) == "OK" }
 }
 
+fn set_up_timetable() {
+  set_up([
+    "VILLAGE ash {key_of("ash")}",
+    "BOX blue 1000",
+    "BOX red 1000",
+    "TRIP t1 blue depot@09:30 ash@10:00/10:05 depot@11:00",
+    "TRIP t2 red depot@09:30 ash@10:00/10:05 depot@11:00",
+  ])
+}
+
 // Asks without changing anything, since a trip with no stops is always rejected.
 fn has_box(bus: Str) -> Bool {
   reconnect()
@@ -131,5 +141,21 @@ test "a payload that's cut off, or longer than its size, isn't accepted" {
     expect send("office", "SEND m1 ash 12:00 {size}\nhello") == reply
     reconnect()
     expect send("office", "STATUS m1") == "ERR no_message"
+  })
+}
+
+test "a payload of any bytes reaches the bus unchanged, even after a power failure" {
+  with_server(() => {
+    set_up_timetable()
+    payload = List.filled_by(each(0, 256), byte => u8(byte))
+    request = concat([with_dates("SEND m1 ash 12:00 {payload.size}\n"), payload, "\n"])
+    expect write_bytes("office", request, 1s).bytes() == "OK\n"
+    power_loss()
+    start([])
+    reconnect()
+    expect send("blue", "CALL t1")
+      == "OK 1\nm1 ash {payload.size} 12:00 t1@09:30>ash t1@10:05>depot"
+    expect write_bytes("blue", "FETCH t1 m1\n", 1s).bytes()
+      == concat(["OK {payload.size}\n", payload, "\n"])
   })
 }

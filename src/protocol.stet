@@ -9,6 +9,7 @@ pub type Request =
   | query(Query)
   | command(Command)
   | send(id: Name, envelope: Envelope)  // The payload follows the line, and makes it a command.
+  | fetch(trip: Name, message: Name)    // A payload follows the reply's line.
 
 pub type Query = loads(trip: Name) | status(message: Name) | stranded
 
@@ -35,6 +36,7 @@ pub fn parse(line: [u8]) -> Request {
     ["STATUS", id] => :query(:status(parse_name(id)))
     ["STRANDED"] => :query(:stranded)
     ["CALL", trip] => :command(:call(parse_name(trip)))
+    ["FETCH", trip, id] => :fetch(parse_name(trip), parse_name(id))
     else => fail Rejection.syntax
   }
 }

@@ -2,14 +2,16 @@
 import error
 import net
 import server/listener
+import server/marks
 import server/rules
 import server/store
 import ./access { Caller }
+import ./calls
 import ./commands
-import ./protocol { Command, Query, Request }
+import ./protocol { Command, Request }
 import ./queries
 import ./rejection { Rejection }
-import ./state { database }
+import ./state { database, State }
 
 const max_line_size = 16_384
 
@@ -36,33 +38,40 @@ fn converse(edit connection: listener.Connection, tokens: access.Tokens) {
     request = protocol.parse(connection.read_line(max_line_size))
     if not caller.may_send(request) { fail Rejection.denied }
 
-    reply = respond(edit connection, caller, request) catch Rejection(reason) {
+    respond(edit connection, caller, request) catch Rejection(reason) {
       if reason.ends_connection() { fail reason }
-      "ERR {reason.name}"
+      connection.send("ERR {reason.name}\n")
     }
-
-    connection.send("{reply}\n")
   }
 }
 
-fn respond(edit connection: listener.Connection, caller: Caller, request: Request) -> Text {
+fn respond(edit connection: listener.Connection, caller: Caller, request: Request) {
   match request {
-    :query(query) => read_store(query)
-    :command(command) => change(caller, command)
+    :query(query) => {
+      now = Clock.now()
+      connection.send("{read_store(state => queries.run(state, query, now))}\n")
+    }
+    :command(command) => connection.send("{change(caller, command)}\n")
     :send(id, envelope) => {
       payload = connection.read_exact(envelope.size)
 
       // If the line doesn't end here, the size was wrong, and so is the payload.
       if not connection.read_line(1).is_empty() { fail Rejection.syntax }
-      change(caller, :accept(id, envelope, payload))
+      connection.send("{change(caller, :accept(id, envelope, payload))}\n")
+    }
+    :fetch(trip, id) => {
+      // The payload is copied twice on its way from the disk to the reply.
+      size = read_store(state => state.custody.message(id).contents.envelope.size)
+      connection.reserve_memory(3 * size)
+      payload = read_store(state => calls.fetch(state, caller, trip, id))
+      connection.send(concat(["OK {payload.size}\n", payload, "\n"]))
     }
   }
 }
 
-// Other connections are served while this runs, and it sees only what's on disk.
-fn read_store(query: Query) -> Text {
-  now = Clock.now()
-  store.read_state(database.state(), state => queries.run(state, query, now)) catch error.Error(e) {
+// Other connections are served while `look` runs, and it sees only what's on disk.
+fn read_store<T: Copy + Owned>(look: pure fn(State) -> T fails Rejection allowing marks.Rows) -> T {
+  store.read_state(database.state(), state => look(state)) catch error.Error(e) {
     Log.line("can't read the store: {e}")
     fail Rejection.down
   }
