@@ -2,7 +2,8 @@
 import ./access { Caller }
 import ./journeys { Journey, Route }
 import ./messages { Message }
-import ./planning { receipt_size }
+import ./planning
+import ./receipts { receipt_size }
 import ./rejection { Rejection }
 import ./state { State }
 import ./trips { Trip }

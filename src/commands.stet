@@ -18,6 +18,7 @@ pub fn run(edit state: State, caller: Caller, command: Command, now: Moment) -> 
       state.custody.accept(id, envelope, payload)
     }
     :call(trip) => return listing(calls.call_in(edit state, caller, trip, now))
+    :receipt(id, signature) => state.custody.take_receipt(state.timetable, id, signature, now)
   }
 
   "OK"

@@ -2,16 +2,22 @@
 import server/store
 import ./journeys { Journey }
 import ./messages { Contents, Envelope, Message }
+import ./receipts
 import ./rejection { Rejection }
-import ./units { Name }
+import ./timetable { Timetable }
+import ./units { Digest, Name }
 
 const max_held = 20_000
 
 pub data Payload { bytes: List<u8> }
 
+// This is kept for good, so that an id is never used again and an old receipt is no use.
+pub data Delivery { contents: Contents, copies: Int, signature: Digest, received: Moment }
+
 pub type Custody {
   pub readonly held: store.Table<Name, Message> = store.Table(),
   pub readonly payloads: store.Table<Name, Payload, store.OnDisk> = store.Table(),
+  pub readonly delivered: store.Table<Name, Delivery, store.OnDisk> = store.Table(),
   accepted_count: Int = 0,
 }
 
@@ -21,6 +27,11 @@ pub fn Custody.new() -> Custody { Custody {} }
 
 pub fn Custody.message(self, id: Name) -> Message { @held.get(id) else fail Rejection.no_message }
 
+pub fn Custody.contents_of(self, id: Name) -> Contents? {
+  if @held.get(id) is some(message) { return message.contents }
+  @delivered.get(id)?.contents
+}
+
 pub fn Custody.payload(self, id: Name) -> List<u8> {
   (@payloads.get(id) else panic("a held message has its payload")).bytes
 }
@@ -28,8 +39,8 @@ pub fn Custody.payload(self, id: Name) -> List<u8> {
 // Accepting the same message again changes nothing, so a sender can retry.
 pub fn Custody.accept(edit self, id: Name, envelope: Envelope, payload: [u8]) {
   contents = Contents(envelope, payload)
-  if @held.get(id) is some(known) {
-    if known.contents == contents { return }
+  if @contents_of(id) is some(known) {
+    if known == contents { return }
     fail Rejection.exists
   }
 
@@ -47,4 +58,22 @@ pub fn Custody.send_copy(edit self, id: Name, journey: Journey, now: Moment) {
   if not @held.update(id, message => message.send_copy(journey, now)) {
     panic("only held messages are planned")
   }
+}
+
+// This is the only way that a message leaves the depot's custody. A second receipt changes nothing.
+pub fn Custody.take_receipt(
+  edit self,
+  timetable: Timetable,
+  id: Name,
+  signature: Digest,
+  now: Moment,
+) {
+  contents = @contents_of(id) else fail Rejection.no_message
+  village = timetable.villages.get(contents.envelope.village) else panic("villages aren't removed")
+  if not receipts.is_genuine(signature, village.key, id, contents) { fail Rejection.forged }
+
+  message = @held.get(id) else return
+  @delivered.put(id, Delivery { contents, copies: message.copies, signature, received: now })
+  @held.remove(id)
+  @payloads.remove(id)
 }

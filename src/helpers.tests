@@ -1,4 +1,6 @@
 // Lets a test send requests to a State, as talk.stet does, but with no connection and no disk.
+import codec
+import sha256
 import time
 import server/saved_state
 import ./access { Caller }
@@ -36,6 +38,12 @@ pub fn key_of(village: Str) -> Text { "the-secret-key-of-{village}" }
 // A request to send `size` bytes, where `address` is a village and a deadline.
 pub fn send_request(id: Str, address: Str, size: Size) -> Text {
   "SEND {id} {address} {size}\n{"x".repeat(size)}"
+}
+
+// The request that hands in a receipt, signed as README.md says.
+pub fn receipt_request(id: Str, village: Str, payload: Str, key: Str) -> Text {
+  signed = "{village} {id} {codec.hex(sha256.sha256(payload))}"
+  "RECEIPT {id} {codec.hex(sha256.hmac_bytes(key, signed))}"
 }
 
 // A depot with three villages and three buses, which has then been sent `requests`.

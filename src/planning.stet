@@ -4,12 +4,10 @@
 // all wait for the same express, and those that didn't fit would have missed the slow bus too.
 import ./journeys { handover, Journey }
 import ./messages { Envelope, Message }
+import ./receipts { receipt_size }
 import ./routing { Network, Path, Run, Search }
 import ./timetable { Timetable }
-import ./units { depot, Name, Room }
-
-// The room that a receipt takes in a box.
-pub const receipt_size: Room = 128
+import ./units { depot, Name }
 
 pub type Outlook =
   | routed(Journey)  // It may still arrive after its deadline.

@@ -1,9 +1,10 @@
 // Parses a line into a request, and gives replies their shape. README.md lists the commands.
+import codec
 import time
 import ./messages { Envelope }
 import ./rejection { Rejection }
 import ./trips { Stop }
-import ./units { Name, PayloadSize, Room, VillageKey }
+import ./units { Digest, Name, PayloadSize, Room, VillageKey }
 
 pub type Request =
   | query(Query)
@@ -20,6 +21,7 @@ pub type Command =
   | cancel_trip(id: Name)
   | accept(id: Name, envelope: Envelope, payload: List<u8>)
   | call(trip: Name)
+  | receipt(message: Name, signature: Digest)
 
 pub fn parse(line: [u8]) -> Request {
   text = line.utf8() else fail Rejection.syntax
@@ -37,6 +39,7 @@ pub fn parse(line: [u8]) -> Request {
     ["STRANDED"] => :query(:stranded)
     ["CALL", trip] => :command(:call(parse_name(trip)))
     ["FETCH", trip, id] => :fetch(parse_name(trip), parse_name(id))
+    ["RECEIPT", id, signature] => :command(:receipt(parse_name(id), parse_signature(signature)))
     else => fail Rejection.syntax
   }
 }
@@ -68,6 +71,14 @@ fn parse_envelope(village: Str, deadline: Str, size: Str) -> Envelope {
 }
 
 fn parse_time(word: Str) -> Moment { time.parse(word) else fail Rejection.syntax }
+
+fn parse_signature(word: Str) -> Digest {
+  bytes = codec.from_hex(word) else fail Rejection.syntax
+  if bytes.size != 32 { fail Rejection.syntax }
+  var signature: Digest = [0; 32]
+  for at, byte in bytes { signature[at] = byte }
+  signature
+}
 
 fn parse_key(word: Str) -> VillageKey { VillageKey.of(word) else fail Rejection.syntax }
 

@@ -16,6 +16,10 @@ pub fn run(state: State, query: Query, now: Moment) -> Text {
 }
 
 fn status(state: State, id: Name, now: Moment) -> Text {
+  if state.custody.delivered.get(id) is some(delivery) {
+    return "delivered {delivery.copies} {show_time(delivery.received)}"
+  }
+
   message = state.custody.message(id)
   journey = message.journey else return "waiting"
   "{if message.needs_copy(now) { "overdue" } else { "sent" }} {message.copies} {show_time(journey.due())}"

@@ -13,6 +13,7 @@ pub type Rejection =
   | not_yours  // The trip is another bus's.
   | early  // The trip leaves in over an hour, or the bus has another to run first.
   | departed  // The trip should have left over an hour ago.
+  | forged  // The signature isn't the village's for that message.
   | canceled  // The trip has been canceled.
   | stops  // The stops don't make a trip, or a trip that's called for doesn't start at the depot.
   | times  // A trip's times are out of order, in the past, or over a year away.

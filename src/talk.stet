@@ -82,6 +82,9 @@ type Outcome = done(reply: Text) | rejected(Rejection)
 // Runs a command, and waits until its edits are on disk.
 fn change(caller: Caller, command: Command) -> Text {
   outcome = database.change(rules.no_caller(), (state, tx) => {
+    // These are how the depot empties, so they have to work when it's nearly full.
+    if command is :call(_) | :receipt(_, _) { tx.allow_when_full() }
+
     reply = commands.run(edit state, caller, command, tx.now) catch reason {
       tx.rollback()
       return Outcome.rejected(reason)
