@@ -16,6 +16,21 @@ const call_window = 1h
 // Assigns the messages whose earliest route begins with this trip. Returns the trip's manifest,
 // which also has what earlier calls assigned, so a bus that lost the reply can call again.
 pub fn call_in(edit state: State, caller: Caller, trip_id: Name, now: Moment) -> List<Text> {
+  // **Handing over isn't delivery.** The depot still holds every message, and marks none delivered.
+  claim every id: Name {
+    state.custody.held.row(id)?.contents == (old state).custody.held.row(id)?.contents
+  }
+
+  claim identical(state.custody.payloads, old state.custody.payloads)
+  claim identical(state.custody.delivered, old state.custody.delivered)
+
+  // A message whose receipt isn't overdue is left alone.
+  claim every id: Name {
+    if (old state).custody.held.row(id) is some(message) and not message.needs_copy(now) {
+      state.custody.held.row(id) == message
+    }
+  }
+
   trip = own_trip(state, caller, trip_id)
   if trip.legs[0].from != depot { fail Rejection.stops }
   if now > trip.departs() + call_window { fail Rejection.departed }

@@ -68,6 +68,18 @@ pub fn Custody.take_receipt(
   signature: Digest,
   now: Moment,
 ) {
+  claim @held.differs_only_at(old @held, id) and @payloads.differs_only_at(old @payloads, id)
+  claim if fails { identical(self, old self) }
+
+  // **Delivery.** A held message is released exactly when the signature is its village's.
+  claim if (old @held).row(id) is some(message) {
+    timetable.villages.row(message.contents.envelope.village) is some(village)
+      and succeeds == receipts.is_genuine(signature, village.key, id, message.contents)
+      and if succeeds {
+        @held.row(id) is none and @delivered.row(id)?.signature == signature
+      }
+  }
+
   contents = @contents_of(id) else fail Rejection.no_message
   village = timetable.villages.get(contents.envelope.village) else panic("villages aren't removed")
   if not receipts.is_genuine(signature, village.key, id, contents) { fail Rejection.forged }

@@ -2,7 +2,11 @@
 import server/saved_state
 import server/store
 import ./custody { Custody }
+import ./journeys { Route }
+import ./messages { Message }
+import ./receipts
 import ./timetable { Timetable }
+import ./units { Name }
 
 pub type State { pub timetable: Timetable = Timetable.new(), pub custody: Custody = Custody.new() }
 
@@ -13,5 +17,85 @@ pub const database = saved_state.Database<State>.new()
 pub fn State.new() -> State { State {} }
 
 pub State is saved_state.Stored {
-  fn rules(_before: State, _after: State, edit _tx: saved_state.Tx) {}
+  // This runs after every change, and nothing is saved if a rule is broken.
+  fn rules(before: State, after: State, edit tx: saved_state.Tx) {
+    (was, custody) = (before.custody, after.custody)
+
+    until_receipt = custody.held.all_changes(was.held, (id, old_message, message) => {
+      match (old_message, message) {
+        (some(held), some(still_held)) => still_held.contents == held.contents
+        (some(held), none) => after.has_receipt_for(id, held)
+        (none, _) => true
+      }
+    })
+
+    kept_until_receipt =
+      tx.keeps_rule("a message is kept until its village's receipt comes", until_receipt)
+    proved require kept_until_receipt
+
+    payloads_untouched = custody.payloads.all_changes(was.payloads, (id, _, _) => {
+      not (was.held.has(id) and custody.held.has(id))
+    })
+
+    kept_payloads_untouched =
+      tx.keeps_rule("a held message's payload is left alone", payloads_untouched)
+    proved require kept_payloads_untouched
+
+    only_when_overdue = custody.held.all_changes(was.held, (_, old_message, message) => {
+      if old_message is some(earlier)
+          and earlier.journey is some(journey)
+          and message is some(later) {
+        tx.now > journey.due()
+          or (later.journey == earlier.journey and later.copies == earlier.copies)
+      } else {
+        true
+      }
+    })
+
+    kept_only_when_overdue =
+      tx.keeps_rule("another copy is sent only once the receipt is overdue", only_when_overdue)
+    proved require kept_only_when_overdue
+
+    tx.guard_rule("every copy and its receipt have room booked", books_new_copies(before, after))
+  }
+}
+
+fn State.has_receipt_for(self, id: Name, message: Message) -> Bool {
+  delivery = @custody.delivered.get(id) else return false
+  village = @timetable.villages.get(message.contents.envelope.village) else return false
+  receipts.is_genuine(delivery.signature, village.key, id, message.contents)
+}
+
+// Whether each leg's load grew by just what the change's new copies and their receipts put on it.
+fn books_new_copies(before: State, after: State) -> Bool {
+  var unbooked = Map<(Name, Size), Int>()  // by trip and leg
+  _ = after.custody.held.all_changes(before.custody.held, (_, old_message, message) => {
+    if message is some(sent)
+        and sent.journey is some(journey)
+        and old_message?.journey != sent.journey {
+      add_load(edit unbooked, journey.outward, sent.contents.envelope.size)
+      add_load(edit unbooked, journey.back, receipts.receipt_size)
+    }
+
+    true
+  })
+
+  _ = after.timetable.trips.all_changes(before.timetable.trips, (id, old_trip, trip) => {
+    // A new trip can have the name of one that the same change forgot.
+    if old_trip is some(earlier) and trip is some(later) and later.legs == earlier.legs {
+      for leg, load in later.loads {
+        unbooked.get_or_insert((id, leg), 0) -= load - earlier.loads[leg]
+      }
+    }
+
+    true
+  })
+
+  unbooked.all((_, bytes) => bytes == 0)
+}
+
+fn add_load(edit loads: Map<(Name, Size), Int>, route: Route, bytes: Int) {
+  for ride in route.rides {
+    for leg in ride.first..=ride.last { loads.get_or_insert((ride.trip, leg), 0) += bytes }
+  }
 }
