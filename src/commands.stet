@@ -12,7 +12,10 @@ pub fn run(edit state: State, caller: Caller, command: Command, now: Moment) -> 
     :set_village(name, key) => state.timetable.set_village(name, key)
     :set_box(bus, capacity) => state.timetable.set_box(bus, capacity, now)
     :add_trip(id, bus, stops) => state.timetable.add_trip(id, bus, stops, now)
-    :cancel_trip(id) => state.timetable.cancel_trip(id)
+    :cancel_trip(id) => {
+      state.timetable.cancel_trip(id)
+      state.custody.mark_cut_off(id, state.timetable.trip(id))
+    }
     :accept(id, envelope, payload) => {
       if not state.timetable.villages.has(envelope.village) { fail Rejection.no_village }
       state.custody.accept(id, envelope, payload)

@@ -5,6 +5,7 @@ import ./messages { Contents, Envelope, Message }
 import ./receipts
 import ./rejection { Rejection }
 import ./timetable { Timetable }
+import ./trips { Trip }
 import ./units { Digest, Name }
 
 const max_held = 20_000
@@ -57,6 +58,17 @@ pub fn Custody.needing_copies(self, now: Moment) -> List<(Name, Message)> {
 pub fn Custody.send_copy(edit self, id: Name, journey: Journey, now: Moment) {
   if not @held.update(id, message => message.send_copy(journey, now)) {
     panic("only held messages are planned")
+  }
+}
+
+// The copies that were to go out on a canceled trip are reported. They may get through even so,
+// and aren't replaced until their receipts are overdue.
+pub fn Custody.mark_cut_off(edit self, trip_id: Name, trip: Trip) {
+  for (id, message) in @held.all().to_list() {
+    journey = message.journey else continue
+    if journey.outward.rides.any(ride => ride.is_on(trip_id, trip)) {
+      _ = @held.update(id, each => each.mark_cut_off())
+    }
   }
 }
 

@@ -21,6 +21,7 @@ pub type Message {
   pub readonly contents: Contents,
   pub readonly copies: Int = 0,           // How many have been sent.
   pub readonly journey: Journey? = none,  // The latest copy's.
+  pub readonly is_cut_off: Bool = false,  // A trip on that copy's way out has been canceled.
 }
 
 pub Message is store.Row
@@ -46,4 +47,7 @@ pub fn Message.send_copy(edit self, take journey: Journey, now: Moment) {
 
   @copies += 1
   @journey = journey
+  @is_cut_off = false
 }
+
+pub fn Message.mark_cut_off(edit self) { @is_cut_off = true }

@@ -5,7 +5,7 @@ import ./planning { Plan }
 import ./state { State }
 import ./units { Name, show_time }
 
-pub type Trouble = late(arrives: Moment) | no_route | no_return
+pub type Trouble = late(arrives: Moment) | no_route | no_return | canceled
 
 pub fn trouble_with(plan: Plan) -> Trouble? {
   // **Reports.** A plan goes unreported exactly when it gets the message there by its deadline.
@@ -32,6 +32,15 @@ pub fn report(state: State, now: Moment) -> List<Text> {
     if trouble_with(plan) is some(trouble) { lines.push(line(plan.id, plan.envelope, trouble)) }
   }
 
+  // The rest have a copy on its way.
+  for (id, message) in state.custody.held.all().to_list() {
+    if message.needs_copy(now) { continue }
+    journey = message.journey else panic("a message that was never sent needs a copy")
+    envelope = message.contents.envelope
+    found = if message.is_cut_off { Trouble.canceled } else { lateness(envelope, journey) }
+    if found is some(trouble) { lines.push(line(id, envelope, trouble)) }
+  }
+
   lines.sorted()
 }
 
@@ -40,6 +49,7 @@ fn line(id: Name, envelope: Envelope, trouble: Trouble) -> Text {
     :late(arrives) => "late {show_time(arrives)}"
     :no_route => "no_route"
     :no_return => "no_return"
+    :canceled => "canceled"
   }
 
   "{id} {envelope.village} {show_time(envelope.deadline)} {reason}"

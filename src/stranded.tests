@@ -1,4 +1,4 @@
-import ./helpers { at, office_with, send_request }
+import ./helpers { at, key_of, office_with, receipt_request, send_request }
 
 test "a message is reported with the reason that it has no timely route" {
   var office = office_with([
@@ -50,5 +50,38 @@ test "receipts need room too" {
   ])
   expect office.ask("STRANDED") == "OK 1\nm2 ash 12:00 no_return"
   office.set_up(["BOX red 256"])
+  expect office.ask("STRANDED") == "OK 0"
+}
+
+test "a late message is still sent, and is reported until its receipt comes" {
+  var office = office_with([
+    "TRIP t1 blue depot@08:00 ash@09:00/09:05 depot@10:00",
+    send_request("m1", "ash 08:30", 1),
+    send_request("m2", "ash 09:00", 1),
+  ])
+  expect office.call("blue", "t1") == ["m1", "m2"]
+  expect office.ask("STRANDED") == "OK 1\nm1 ash 08:30 late 09:00"
+  office.set_up([receipt_request("m1", "ash", "x", key_of("ash"))])
+  expect office.ask("STRANDED") == "OK 0"
+}
+
+test "a copy whose connection is canceled is reported, and replaced once it's overdue" {
+  var office = office_with([
+    "TRIP t1 blue depot@08:00 ash@09:00/09:05 depot@09:30",
+    "TRIP t2 red ash@09:10 elm@09:30/09:35 depot@10:00",
+    "TRIP t3 blue depot@10:30 elm@11:00/11:05 depot@11:30",
+    "TRIP t4 green depot@11:30 elm@12:00/12:05 depot@13:00",
+    send_request("m1", "elm 13:00", 1),
+    send_request("m2", "ash 13:00", 1),
+  ])
+  expect office.call("blue", "t1") == ["m1", "m2"]
+  office.set_up(["CANCEL t2"])
+  office.now = at("10:25")
+  expect office.call("blue", "t3") == []
+  expect office.ask("STRANDED") == "OK 1\nm1 elm 13:00 canceled"
+
+  office.set_up([receipt_request("m2", "ash", "x", key_of("ash"))])
+  office.now = at("11:25")
+  expect office.call("green", "t4") == ["m1"]
   expect office.ask("STRANDED") == "OK 0"
 }
