@@ -1,7 +1,10 @@
 // These tests run the real main on a simulated network, disk and clock, which starts just after
 // 09:00.
-import server/scenarios { checkpoint, close, power_loss, send_sigterm, start, write_bytes }
-import ./helpers { key_of, with_dates, without_dates }
+import tasks
+import server/scenarios {
+  checkpoint, close, move_clock, power_loss, send_sigterm, start, write_bytes,
+}
+import ./helpers { key_of, receipt_request, send_request, with_dates, without_dates }
 
 with scenarios
 
@@ -157,5 +160,114 @@ test "a payload of any bytes reaches the bus unchanged, even after a power failu
       == "OK 1\nm1 ash {payload.size} 12:00 t1@09:30>ash t1@10:05>depot"
     expect write_bytes("blue", "FETCH t1 m1\n", 1s).bytes()
       == concat(["OK {payload.size}\n", payload, "\n"])
+  })
+}
+
+// ## Several clients at once
+
+test "when two buses call at once, each message goes on one of them, and neither is overfilled" {
+  with_server(() => {
+    set_up_timetable()
+    for id in ["m1", "m2", "m3"] { set_up([send_request(id, "ash 12:00", 400)]) }
+    replies = simulate(only: [], () => {
+      tasks.map([("blue", "t1"), ("red", "t2")], ((bus, trip)) => send(bus, "CALL {trip}"))
+    })
+
+    manifests = replies.map(reply => reply.lines()[1..].map(slip => copy slip.cut(' ').0))
+    expect manifests.sorted() == [["m1", "m2"], ["m3"]]
+  })
+}
+
+test "when two messages with one id come at once, only one is accepted, and its payload is kept" {
+  with_server(() => {
+    set_up_timetable()
+    sign_in("gateway", "staff token-of-the-office")
+    replies = simulate(only: [], () => {
+      tasks.map(["office", "gateway"], who => send(who, "SEND m1 ash 12:00 {who.size}\n{who}"))
+    })
+
+    expect replies.sorted() == ["ERR exists", "OK"]
+    expect send("blue", "CALL t1").starts_with("OK 1\n")
+    expect send("blue", "FETCH t1 m1")
+      == if replies[0] == "OK" { "OK 6\noffice" } else { "OK 7\ngateway" }
+  })
+}
+
+test "a box that shrinks as its bus calls is never overfilled" {
+  with_server(() => {
+    set_up_timetable()
+    set_up([send_request("m1", "ash 12:00", 900)])
+    (resized, manifest) = simulate(only: [], () => {
+      tasks.all(() => send("office", "BOX blue 500"), () => send("blue", "CALL t1"))
+    })
+
+    expect (resized, manifest.lines()[0]) is ("OK", "OK 0") | ("ERR loaded", "OK 1")
+  })
+}
+
+// ## Crashes, power failures and bad disks
+//
+// Each of these runs many times, with a different fault inside `simulate`.
+
+const hello = "SEND m1 ash 12:00 5\nhello"
+const hello_manifest = "OK 1\nm1 ash 5 12:00 t1@09:30>ash t1@10:05>depot"
+
+test "whatever fails, a message that was accepted is kept, and it's safe to send it again" {
+  with_server(() => {
+    set_up_timetable()
+    reply = simulate(() => send("office", hello))
+
+    reconnect()
+    if reply == "OK" { expect send("office", "STATUS m1") == "OK waiting" }
+    set_up([hello])
+    expect send("blue", "CALL t1") == hello_manifest
+    expect send("blue", "FETCH t1 m1") == "OK 5\nhello"
+  })
+}
+
+test "whatever fails, a bus that calls again gets one copy, whose room is booked once" {
+  with_server(() => {
+    set_up_timetable()
+    set_up([hello])
+    reply = simulate(() => send("blue", "CALL t1"))
+
+    reconnect()
+    if reply == hello_manifest { expect send("red", "CALL t2") == "OK 0" }
+    expect send("blue", "CALL t1") == hello_manifest
+    expect send("office", "STATUS m1") == "OK sent 1 12:00"
+    expect send("office", "LOADS t1")
+      == "OK 2\ndepot@09:30 ash@10:00 5 1000\nash@10:05 depot@11:00 128 1000"
+  })
+}
+
+test "whatever fails, a message is either delivered or still held with its payload" {
+  with_server(() => {
+    set_up_timetable()
+    set_up([hello])
+    expect send("blue", "CALL t1") == hello_manifest
+    reply = simulate(() => send("blue", receipt_request("m1", "ash", "hello", key_of("ash"))))
+
+    reconnect()
+    if not send("office", "STATUS m1").starts_with("OK delivered 1 ") {
+      expect reply != "OK"
+      expect send("blue", "FETCH t1 m1") == "OK 5\nhello"
+    }
+  })
+}
+
+test "a due time outlasts a restart, and then another copy goes" {
+  with_server(() => {
+    set_up_timetable()
+    set_up([hello, "TRIP t3 red depot@12:30 ash@13:00/13:05 depot@14:00"])
+    expect send("blue", "CALL t1") == hello_manifest
+    power_loss()
+    move_clock(2h + 55m)
+    start([])
+    reconnect()
+    expect send("red", "CALL t3") == "OK 0"
+
+    move_clock(10m)
+    expect send("red", "CALL t3") == "OK 1\nm1 ash 5 15:00 t3@12:30>ash t3@13:05>depot"
+    expect send("office", "STRANDED") == "OK 1\nm1 ash 12:00 late 13:00"
   })
 }
