@@ -1,0 +1,133 @@
+#!/usr/bin/env python3
+"""Runs the built server at its limits, over real sockets, and kills it halfway.
+
+The test runner sets PROGRAM and PORT.
+"""
+import hashlib
+import hmac
+import os
+import random
+import socket
+import subprocess
+import time
+from concurrent.futures import ThreadPoolExecutor
+
+VILLAGES, LEGS, MESSAGES, PAYLOAD = 1_000, 50_000, 20_000, 8 << 20
+LEGS_PER_TRIP = 20
+KEY = "the-key-of-every-village"
+PORT = int(os.environ["PORT"])
+START = int(time.time()) + 1800
+
+
+def start_server():
+    server = subprocess.Popen(
+        [os.environ["PROGRAM"], "--listen", f"127.0.0.1:{PORT}", "--data", "data"],
+        env=os.environ | {"STAFF_TOKENS": "office:token-of-the-office", "BUS_TOKENS": "b0:token-of-the-first-bus"},
+        stdout=subprocess.PIPE,
+    )
+    assert server.stdout.readline().startswith(b"listening")
+    return server
+
+
+class Client:
+    def __init__(self, credentials="staff token-of-the-office"):
+        self.socket = socket.create_connection(("127.0.0.1", PORT), timeout=120)
+        self.input = self.socket.makefile("rb")
+        assert self.ask(f"AUTH {credentials}") == "OK"
+
+    def ask(self, line, payload=None):
+        self.socket.sendall(f"{line}\n".encode() + (b"" if payload is None else payload + b"\n"))
+        return self.input.readline().decode().rstrip("\n")
+
+    def listing(self, line):
+        began = time.monotonic()
+        reply = self.ask(line)
+        assert reply.startswith("OK "), (line, reply)
+        lines = [self.input.readline().decode().split() for _ in range(int(reply[3:]))]
+        if not line.startswith("LOADS"):
+            print(f"{line}: {len(lines)} lines in {time.monotonic() - began:.1f} s")
+        return lines
+
+
+def send_all(requests):
+    def send_share(share):
+        client = Client()
+        for request in requests[share::50]:
+            reply = client.ask(*request)
+            assert reply == "OK", (request[0], reply)
+
+    with ThreadPoolExecutor(50) as pool:
+        list(pool.map(send_share, range(50)))
+
+
+def at(minutes):
+    return time.strftime("%Y-%m-%dT%H:%M:%SZ", time.gmtime(START + 60 * minutes))
+
+
+def receipt(id, village, payload):
+    signed = f"{village} {id} {hashlib.sha256(payload).hexdigest()}"
+    return f"RECEIPT {id} {hmac.new(KEY.encode(), signed.encode(), 'sha256').hexdigest()}"
+
+
+def set_up_timetable(rng):
+    """Bus b0 has a large box and runs first. The others have small ones, and criss-cross for weeks.
+    Nothing serves the last hundred villages, so looking for their routes covers every leg."""
+    send_all([(f"VILLAGE v{n} {KEY}",) for n in range(VILLAGES)])
+    send_all([(f"BOX b{n} {4_000 if n else 1 << 30}",) for n in range(100)])
+    trips = []
+    for n in range(LEGS // LEGS_PER_TRIP):
+        stops = [f"v{v}" for v in (rng.sample(range(VILLAGES - 100), 21) if n else range(21))]
+        if n % 5 == 0:
+            stops[0] = stops[-1] = "depot"
+        times = [20 * n + 15 * stop for stop in range(21)]
+        calls = " ".join(f"{stop}@{at(t - 5)}/{at(t)}" for stop, t in zip(stops, times))
+        trips.append((f"TRIP t{n} b{n % 99 + 1 if n else 0} {calls}",))
+    send_all(trips)
+
+
+def main():
+    rng = random.Random(1)
+    server = start_server()
+    try:
+        set_up_timetable(rng)
+        messages = {f"m{n}": (f"v{rng.randrange(VILLAGES)}", rng.randbytes(rng.randrange(1_000))) for n in range(1, MESSAGES)}
+        messages["large"] = ("v1", rng.randbytes(PAYLOAD))
+        send_all([
+            (f"SEND {id} {village} {at(rng.randrange(400, 20_000))} {len(payload)}", payload)
+            for id, (village, payload) in messages.items()
+        ])
+
+        office = Client()
+        assert office.ask(f"TRIP extra b0 depot@{at(900)} v1@{at(960)}") == "ERR quota"
+        assert office.ask(f"SEND extra v1 {at(900)} 1", b"x") == "ERR quota"
+        manifest = Client("bus token-of-the-first-bus").listing("CALL t0")
+        loaded = [slip[0] for slip in manifest]
+        assert "large" in loaded
+
+        server.kill()
+        server.wait()
+        server = start_server()
+        office, bus = Client(), Client("bus token-of-the-first-bus")
+        assert int(office.listing("LOADS t0")[0][2]) == sum(len(messages[id][1]) for id in loaded)
+        for n in range(LEGS // LEGS_PER_TRIP):
+            assert all(int(load) <= int(capacity) for _, _, load, capacity in office.listing(f"LOADS t{n}"))
+        for id in loaded:
+            payload = messages[id][1]
+            assert bus.ask(f"FETCH t0 {id}") == f"OK {len(payload)}"
+            assert bus.input.read(len(payload) + 1) == payload + b"\n"
+
+        reported = {line[0] for line in office.listing("STRANDED")}
+        assert all(id in reported for id, (village, _) in messages.items() if int(village[1:]) >= VILLAGES - 100)
+
+        assert office.ask("STATUS large").startswith("OK sent 1 ")
+        send_all([(receipt(id, *messages[id]),) for id in loaded])
+        assert office.ask("STATUS large").startswith("OK delivered 1 ")
+        assert office.ask(f"SEND extra v1 {at(900)} 1", b"x") == "OK"
+
+        server.terminate()
+        assert server.wait(20) == 0
+    finally:
+        server.kill()
+
+
+main()
