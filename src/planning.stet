@@ -27,7 +27,7 @@ pub fn plan(
   var plans = List<Plan>(), late = List<(Name, Envelope)>()
   for (id, message) in messages.sorted_by(((_, each)) => each.priority()) {
     envelope = message.contents.envelope
-    outward = outward_path(network, envelope, now, calling)
+    outward = outward_path(edit network, envelope, now, calling)
     if outward is some(path) and network.arrival(path) > envelope.deadline {
       late.push((id, envelope))
     } else {
@@ -37,7 +37,7 @@ pub fn plan(
 
   // A message that will be late anyway mustn't take the room of one that can be on time.
   for (id, envelope) in late {
-    outward = outward_path(network, envelope, now, calling)
+    outward = outward_path(edit network, envelope, now, calling)
     plans.push(Plan { id, envelope, outlook: settle(edit network, envelope, outward) })
   }
 
@@ -61,13 +61,13 @@ fn runs(timetable: Timetable, now: Moment, calling: Name?) -> List<Run> {
 }
 
 // In a tie, the bus that's here wins, since another may never turn up.
-fn outward_path(network: Network, envelope: Envelope, now: Moment, calling: Name?) -> Path? {
+fn outward_path(edit network: Network, envelope: Envelope, now: Moment, calling: Name?) -> Path? {
   search = Search { from: depot, to: envelope.village, ready: now, bytes: envelope.size }
   best = try network.earliest_path(search)
   if calling is none or calling == network.first_trip(best) { return best }
 
-  latest = network.arrival(best)
-  network.earliest_path(Search { ..search, first_trip: calling, latest }) else best
+  by_caller = network.earliest_path(Search { ..search, first_trip: calling }) else return best
+  if network.arrival(by_caller) == network.arrival(best) { by_caller } else { best }
 }
 
 // Finds the receipt's way back, and sets aside the room for both ways.

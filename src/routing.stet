@@ -21,6 +21,7 @@ pub type Network {
   stop_names: List<Name> = [],
   stop_numbers: Map<Name, Size> = Map(),
   links: List<Link> = [],  // in order of departure
+  answers: Map<Question, List<Answer>> = Map(),
 }
 
 // A trip as it's expected to run: from its leg `first_leg` on, and `delay` behind its times.
@@ -74,7 +75,6 @@ pub data Search {
   ready: Moment,
   bytes: Room,
   first_trip: Name? = none,  // the trip that it has to begin on
-  latest: Moment? = none,    // when it has to arrive by
 }
 
 // The links that lead from one stop to another, in order.
@@ -83,22 +83,51 @@ pub type Path { links: List<Size> }
 // How the scan got onto a link: by which link, and after how many in all.
 data Step { previous: Size?, length: Size }
 
+// A search, apart from its size.
+data Question { from: Name, to: Name, ready: Moment, first_trip: Name? }
+
+// What a scan found. No link that it had to pass up has room for `min_bytes`.
+data Answer { path: Path?, min_bytes: Int }
+
 // Returns a path that arrives as early as any does. It never comes back through its first stop.
-pub fn Network.earliest_path(self, search: Search) -> Path? {
-  origin = try @stop_numbers.get(search.from)
-  target = try @stop_numbers.get(search.to)
+//
+// Room only shrinks, so nothing of an earlier answer's size or larger can do better than it did.
+// That saves most of the scans for a large backlog.
+pub fn Network.earliest_path(edit self, search: Search) -> Path? {
+  question = Question {
+    from: search.from,
+    to: search.to,
+    ready: search.ready,
+    first_trip: search.first_trip,
+  }
+
+  if @answers.get(question) is some(earlier) {
+    for answer in reverse earlier {
+      if answer.min_bytes > search.bytes { continue }
+      path = answer.path else return none
+      if path.links.all(at => @links[at].room >= search.bytes) { return path }
+    }
+  }
+
+  answer = @scan(search)
+  @answers.get_or_insert(question, []).push(answer)
+  answer.path
+}
+
+fn Network.scan(self, search: Search) -> Answer {
+  origin = @stop_numbers.get(search.from) else return Answer { path: none, min_bytes: 0 }
+  target = @stop_numbers.get(search.to) else return Answer { path: none, min_bytes: 0 }
   start = @links.partition_point(link => link.departs < search.ready)
 
   var steps = List<Step?>()  // one for each link from `start` on, or none if it can't be reached
   var arrivals = List<Size?>.filled(@stop_names.size, none)  // the first link to reach each stop
+  var min_bytes = 0
+  steps.reserve(@links.size - start)
   for at in start..@links.size {
     link = @links[at]
     if arrivals[target] is some(best) and link.departs >= @links[best].arrives { break }
-    if search.latest is some(latest) and link.departs >= latest { break }
 
-    step = if link.room < search.bytes {
-      none
-    } else if link.from != origin {
+    step = if link.from != origin {
       @step_onto(link, arrivals[link.from], steps, start)
     } else if search.first_trip is none or search.first_trip == @trip_ids[link.trip] {
       Step { previous: none, length: 1 }
@@ -106,16 +135,20 @@ pub fn Network.earliest_path(self, search: Search) -> Path? {
       none
     }
 
-    steps.push(step)
+    has_room = link.room >= search.bytes
+    steps.push(if has_room { step } else { none })
     if step is none { continue }
+    if not has_room {
+      min_bytes = max(min_bytes, link.room + 1)
+      continue
+    }
+
     if arrivals[link.to] is not some(known) or link.arrives < @links[known].arrives {
       arrivals[link.to] = at
     }
   }
 
-  last = try arrivals[target]
-  if search.latest is some(latest) and @links[last].arrives > latest { return none }
-
+  last = arrivals[target] else return Answer { path: none, min_bytes }
   var links = List<Size>(), next: Size? = last
   while next is some(at) {
     links.push(at)
@@ -123,7 +156,7 @@ pub fn Network.earliest_path(self, search: Search) -> Path? {
   }
 
   links.reverse()
-  Path { links }
+  Answer { path: Path { links }, min_bytes }
 }
 
 // Stays on the bus, unless changing to it from `feeder` takes up room on fewer legs.

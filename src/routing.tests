@@ -13,27 +13,25 @@ fn to(village: Name) -> Search {
 }
 
 // Lists each ride's trip and where it ends.
-fn Network.way(self, search: Search) -> Text {
+fn Network.way(edit self, search: Search) -> Text {
   path = @earliest_path(search) else return "none"
   @route(path).rides.map(ride => "{ride.trip}>{ride.to}").join(" ")
 }
 
 test "the earliest route is the first to arrive, and not the first to leave" {
-  network = network_of([
+  var network = network_of([
     "TRIP slow blue depot@08:00 ash@09:00 elm@12:00",
     "TRIP fast red depot@09:00 elm@10:00",
   ])
   expect network.way(to("elm")) == "fast>elm"
   expect network.way(Search { ..to("elm"), first_trip: "slow" }) == "slow>elm"
   expect network.way(Search { ..to("elm"), ready: at("09:01") }) == "none"
-  expect network.way(Search { ..to("elm"), latest: at("10:00") }) == "fast>elm"
-  expect network.way(Search { ..to("elm"), latest: at("09:59") }) == "none"
   expect network.way(to("oak")) == "none"
 }
 
 test "a transfer takes five minutes, but staying on the bus takes none" {
   (leaves, way) = each(("09:04", "t1>elm"), ("09:05", "t1>ash t2>elm"))
-  network = network_of([
+  var network = network_of([
     "TRIP t1 blue depot@08:00 ash@09:00 elm@12:00",
     "TRIP t2 red ash@{leaves} elm@10:00",
   ])
@@ -54,7 +52,7 @@ test "a route avoids a leg that's full, but can use the rest of its trip" {
 }
 
 test "a message waits for its second bus, and doesn't ride out to meet it" {
-  network = network_of([
+  var network = network_of([
     "TRIP t1 blue depot@08:00 ash@09:00 elm@10:00",
     "TRIP t2 red elm@10:30 ash@11:30 oak@12:00",
   ])
@@ -62,7 +60,7 @@ test "a message waits for its second bus, and doesn't ride out to meet it" {
 }
 
 test "a route doesn't go round and back to the depot for another bus" {
-  network = network_of([
+  var network = network_of([
     "TRIP loop blue depot@08:00 ash@09:00 depot@10:00",
     "TRIP t2 red depot@11:00 elm@12:00",
   ])
@@ -121,7 +119,7 @@ test "the scan finds as early a route as trying them all does, and one that can 
   sketches: [Sketch; 5],
 ) {
   runs = List.filled_by(sketches.size, n => sketches[n].run("t{n}"))
-  network = Network(runs)
+  var network = Network(runs)
   for village in stop_names[1..] {
     for (ready, first_trip) in [("08:00", Name.of("t0")), ("08:00", none), ("08:11", none)] {
       search = Search { from: "ash", to: village, ready: at(ready), bytes: 5, first_trip }
@@ -129,6 +127,27 @@ test "the scan finds as early a route as trying them all does, and one that can 
       expect path.map(found => network.arrival(found)) == earliest_by_trying(runs, search)
       if path is some(found) { expect_can_ride(runs, search, network.route(found)) }
     }
+  }
+}
+
+test "an earlier answer is used only while it's as good as a new scan" (
+  sketches: [Sketch; 5],
+  parcels: List<(Small, Small)>,
+) {
+  var network = Network(List.filled_by(sketches.size, n => sketches[n].run("t{n}")))
+  for (village, bytes) in parcels {
+    search = Search {
+      from: "ash",
+      to: stop_names[1 + village % 3],
+      ready: at("08:00"),
+      bytes: bytes + 1,
+    }
+
+    path = network.earliest_path(search)
+    expect path.map(found => network.arrival(found))
+      == network.scan(search).path.map(found => network.arrival(found))
+    if path is some(found) { network.set_aside(found, search.bytes) }
+    expect network.links.all(link => link.room >= 0)
   }
 }
 
