@@ -18,6 +18,10 @@ data Options is cli.Cli {
   data: cli.File,       // the folder that holds the messages and the timetable
 }
 
+// A call saves all of its copies' routes in one change. If that were refused for its size, the bus
+// could never be loaded.
+const store_options: saved_state.Options = saved_state.Options { max_change_bytes: system.no_limit }
+
 fn serve(address: net.Address, tokens: access.Tokens) {
   has_listened = listener.serve(
     address.host,
@@ -34,7 +38,7 @@ fn main() {
   system.private_file_modes()  // so that this machine's other users can't read what it saves
   options = cli.read<Options>("depot")
   tokens = access.tokens_from_env()
-  with saved_state.Store = saved_state_disk.open_in(database, options.data.path()) {
+  with saved_state.Store = saved_state_disk.open_in(database, options.data.path(), store_options) {
     database.upkeep().run(() => serve(options.listen, tokens))
   }
 }

@@ -19,9 +19,9 @@ PORT = int(os.environ["PORT"])
 START = int(time.time()) + 1800
 
 
-def start_server():
+def start_server(data):
     server = subprocess.Popen(
-        [os.environ["PROGRAM"], "--listen", f"127.0.0.1:{PORT}", "--data", "data"],
+        [os.environ["PROGRAM"], "--listen", f"127.0.0.1:{PORT}", "--data", data],
         env=os.environ | {"STAFF_TOKENS": "office:token-of-the-office", "BUS_TOKENS": "b0:token-of-the-first-bus"},
         stdout=subprocess.PIPE,
     )
@@ -85,9 +85,9 @@ def set_up_timetable(rng):
     send_all(trips)
 
 
-def main():
+def check_crowded_network():
     rng = random.Random(1)
-    server = start_server()
+    server = start_server("crowded")
     try:
         set_up_timetable(rng)
         messages = {f"m{n}": (f"v{rng.randrange(VILLAGES)}", rng.randbytes(rng.randrange(1_000))) for n in range(1, MESSAGES)}
@@ -106,7 +106,7 @@ def main():
 
         server.kill()
         server.wait()
-        server = start_server()
+        server = start_server("crowded")
         office, bus = Client(), Client("bus token-of-the-first-bus")
         assert int(office.listing("LOADS t0")[0][2]) == sum(len(messages[id][1]) for id in loaded)
         for n in range(LEGS // LEGS_PER_TRIP):
@@ -130,4 +130,20 @@ def main():
         server.kill()
 
 
-main()
+def check_long_routes():
+    """A full backlog with 50 rides each way makes one call save about 250 MB."""
+    server = start_server("long")
+    try:
+        villages = [f"v{n}".ljust(40, "x") for n in range(50)]
+        way = ["depot", *villages, *reversed(villages[:-1]), "depot"]
+        trips = [f"t{n}".ljust(40, "x") for n in range(len(way) - 1)]
+        send_all([(f"VILLAGE {village} {KEY}",) for village in villages] + [(f"BOX b0 {1 << 30}",)])
+        send_all([(f"TRIP {id} b0 {way[n]}@{at(10 * n)} {way[n + 1]}@{at(10 * n + 4)}",) for n, id in enumerate(trips)])
+        send_all([(f"SEND m{n} {villages[-1]} {at(9_000)} 1", b"x") for n in range(MESSAGES)])
+        assert len(Client("bus token-of-the-first-bus").listing(f"CALL {trips[0]}")) == MESSAGES
+    finally:
+        server.kill()
+
+
+check_crowded_network()
+check_long_routes()
