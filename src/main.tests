@@ -129,6 +129,12 @@ test "a bus can't do the staff's work" {
   })
 }
 
+test "staff can't stand in for a bus" {
+  with_server(() => {
+    expect send("office", each("CALL t1", "FETCH t1 m1")) == "ERR denied"
+  })
+}
+
 test "a payload is never run as a command, even if its message is rejected" {
   with_server(() => {
     expect send("office", "SEND m1 fir 12:00 10\nBOX red 1\n") == "ERR no_village"
@@ -269,5 +275,16 @@ test "a due time outlasts a restart, and then another copy goes" {
     move_clock(10m)
     expect send("red", "CALL t3") == "OK 1\nm1 ash 5 15:00 t3@12:30>ash t3@13:05>depot"
     expect send("office", "STRANDED") == "OK 1\nm1 ash 12:00 late 13:00"
+  })
+}
+
+// ## Settings
+
+test "the server won't start with a token that's both staff's and a bus's, or a bad bus name" {
+  with_server(() => {
+    send_sigterm()
+    since = checkpoint()
+    start(["BUS_TOKENS={each("blue:token-of-the-office", "Blue:token-of-the-blue-bus")}"])
+    expect since.exit_codes() == [2]
   })
 }
