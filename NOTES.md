@@ -13,3 +13,17 @@
 4. A receipt is never due before the timetable could have brought it back.
 5. A bus gets just the messages whose earliest available route begins with its trip, and every transfer on that route can be made.
 6. If my message isn't going to arrive by its deadline, that's reported.
+
+## Other rules that a user would notice
+- Room is shared out one message at a time, each taking its earliest route. A cleverer packing could sometimes get more of them there on time.
+- A message that's waiting for a later bus has nothing booked until that bus calls, so a more urgent one can still take its place.
+- If two routes arrive at the same time, a message takes the one whose bus is calling.
+- Once a trip has been called for, or its departure time has passed, no message waits for it. It still gets more if its bus calls.
+- A bus that calls late is planned as that late all the way, for the messages that it's given then.
+- A bus can't call for a trip while an earlier one of its own has yet to leave.
+- Booked room is never given back, even after a receipt or a cancellation, since the copy may still be traveling.
+- A cancellation doesn't bring a receipt's due time forward.
+- A receipt counts whenever it comes, and for whichever copy, but only under the village's current key.
+- A message whose deadline has already passed is accepted, and reported.
+- A trip can be forgotten from an hour after its scheduled end, and its id can then be used again. Until then, its loads still limit how far its box can shrink.
+- Villages, buses and the record of each delivery are kept for good.
