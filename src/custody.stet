@@ -64,6 +64,13 @@ pub fn Custody.send_copy(edit self, id: Name, journey: Journey, now: Moment) {
 // The copies that were to go out on a canceled trip are reported. They may get through even so,
 // and aren't replaced until their receipts are overdue.
 pub fn Custody.mark_cut_off(edit self, trip_id: Name, trip: Trip) {
+  claim identical(@payloads, old @payloads)
+  claim every id: Name {
+    spec was = (old @held).row(id)
+    spec now = @held.row(id)
+    now?.contents == was?.contents and now?.journey == was?.journey and now?.copies == was?.copies
+  }
+
   for (id, message) in @held.all().to_list() {
     journey = message.journey else continue
     if journey.outward.rides.any(ride => ride.is_on(trip_id, trip)) {
