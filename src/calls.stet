@@ -79,7 +79,8 @@ fn manifest(state: State, trip_id: Name, trip: Trip) -> List<Text> {
 // This travels with the copy, and tells each stop which bus to put it or its receipt on.
 fn slip(id: Name, message: Message, journey: Journey) -> Text {
   envelope = message.contents.envelope
-  "{id} {envelope.village} {envelope.size} {show_time(journey.due())} {show_route(journey.outward)} {show_route(journey.back)}"
+  routes = "{show_route(journey.outward)} {show_route(journey.back)}"
+  "{id} {envelope.village} {envelope.size} {show_time(journey.due())} {routes}"
 }
 
 fn show_route(route: Route) -> Text {

@@ -22,13 +22,15 @@ fn status(state: State, id: Name, now: Moment) -> Text {
 
   message = state.custody.message(id)
   journey = message.journey else return "waiting"
-  "{if message.needs_copy(now) { "overdue" } else { "sent" }} {message.copies} {show_time(journey.due())}"
+  word = if message.needs_copy(now) { "overdue" } else { "sent" }
+  "{word} {message.copies} {show_time(journey.due())}"
 }
 
 fn load_lines(trip: Trip) -> List<Text> {
   if trip.status is :canceled { fail Rejection.canceled }
   List.filled_by(trip.legs.size, at => {
     leg = trip.legs[at]
-    "{leg.from}@{show_time(leg.departs)} {leg.to}@{show_time(leg.arrives)} {trip.loads[at]} {trip.capacity}"
+    stops = "{leg.from}@{show_time(leg.departs)} {leg.to}@{show_time(leg.arrives)}"
+    "{stops} {trip.loads[at]} {trip.capacity}"
   })
 }
