@@ -5,9 +5,10 @@
 - **Should a message travel when the timetable has no way back for its receipt?** There would be no due time to give it. It's held and reported until a return journey is added.
 - **May staff withdraw a message?** The spec says to keep each until its receipt comes, so there's no command for that. A message that can never be delivered is kept for good, and counts toward the depot's quota.
 - **Who gets the room when it's short?** The spec doesn't say. The earliest deadline goes first, and then the message that came first.
+- **May a bus that's back early be loaded early?** The depot can't tell it from one that hasn't left yet, with the last trip's load still in its box. So it gets `ERR early` until its earlier trips are expected to have ended.
 
 ## Rules that must always hold
-1. No box is planned to carry more than it holds, on any leg, counting both messages and receipts.
+1. No box is planned to carry more than it holds, on any leg, counting both messages and receipts. A box holds one trip's load at a time, however late its bus is.
 2. Once the depot has accepted my message, it keeps it until my village's own receipt comes back. Nothing that a bus says or does counts as delivery.
 3. No second copy is sent until the receipt is overdue, and then one is.
 4. A receipt is never due before the timetable could have brought it back.
@@ -19,8 +20,9 @@
 - A message that's waiting for a later bus has nothing booked until that bus calls, so a more urgent one can still take its place.
 - If two routes arrive at the same time, a message takes the one whose bus is calling.
 - Once a trip has been called for, or its departure time has passed, no message waits for it. It still gets more if its bus calls.
-- A bus that calls late is planned as that late all the way, for the messages that it's given then.
-- A bus can't call for a trip while an earlier one of its own has yet to leave.
+- A bus that calls late is planned as that late all the way, from then on. Slips that were issued earlier keep their times, and the report goes by those.
+- A bus can't call for a trip once a later one's load is due to be in its box.
+- A late trip takes new loads only as far as it gets before a later trip's load needs the box. No new message counts on a trip that its bus won't be back in time to start, until that trip is called for.
 - Booked room is never given back, even after a receipt or a cancellation, since the copy may still be traveling.
 - A cancellation doesn't bring a receipt's due time forward.
 - A receipt counts whenever it comes, and for whichever copy, but only under the village's current key.

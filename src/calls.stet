@@ -34,9 +34,8 @@ pub fn call_in(edit state: State, caller: Caller, trip_id: Name, now: Moment) ->
   trip = own_trip(state, caller, trip_id)
   if trip.legs[0].from != depot { fail Rejection.stops }
   if now > trip.departs() + call_window { fail Rejection.departed }
-  if now < trip.departs() - call_window or state.timetable.has_trip_to_run_before(trip, now) {
-    fail Rejection.early
-  }
+  if now < trip.departs() - call_window { fail Rejection.early }
+  state.timetable.mark_called(trip_id, now)
 
   for plan in planning.plan(state.timetable, state.custody.needing_copies(now), now, trip_id) {
     if plan.outlook is :routed(journey) and journey.outward.first().trip == trip_id {
@@ -46,7 +45,6 @@ pub fn call_in(edit state: State, caller: Caller, trip_id: Name, now: Moment) ->
     }
   }
 
-  state.timetable.mark_called(trip_id)
   manifest(state, trip_id, trip)
 }
 

@@ -81,6 +81,96 @@ test "a late bus isn't given a transfer that it would miss, and its receipts are
   expect office.ask_as("blue", "CALL t1") == "OK 1\nm1 ash 1 11:16 t1@08:16>ash t1@09:21>depot"
 }
 
+// The blue bus has two trips close together, and a box's worth of messages for each.
+fn office_with_two_full_trips() -> Office {
+  office_with([
+    "TRIP a blue depot@08:00 ash@08:15/08:20 depot@08:40",
+    "TRIP b blue depot@08:45 elm@09:00/09:05 depot@09:25",
+    send_request("for-ash", "ash 13:00", 1000),
+    send_request("for-elm", "elm 13:00", 1000),
+  ])
+}
+
+test "a box isn't loaded for the next trip until a late one is expected back" {
+  var office = office_with_two_full_trips()
+  office.now = at("08:50")
+  expect office.call("blue", "a") == ["for-ash"]
+  expect office.ask_as("blue", "CALL b") == "ERR early"
+  office.now = at("09:30") - 1ms
+  expect office.ask_as("blue", "CALL b") == "ERR early"
+  office.now = at("09:30")
+  expect office.ask_as("blue", "CALL b") == "OK 1\nfor-elm elm 1000 11:10 b@09:30>elm b@09:50>depot"
+}
+
+test "a box that's loaded for one trip isn't loaded for an earlier one too" {
+  var office = office_with_two_full_trips()
+  office.now = at(each("08:40", "08:50"))
+  expect office.call("blue", "b") == ["for-elm"]
+  expect office.ask_as("blue", "CALL a") == "ERR overlap"
+  expect office.call("blue", "b") == ["for-elm"]
+}
+
+test "a bus that called on time, but is still here, isn't loaded for its next trip" {
+  var office = office_with_two_full_trips()
+  expect office.call("blue", "a") == ["for-ash"]
+  office.now = at("08:01")
+  expect office.ask_as("blue", "CALL b") == "ERR early"
+  office.now = at("08:40")
+  expect office.call("blue", "b") == ["for-elm"]
+}
+
+test "a trip that's added ahead of one that's already loaded gets no load" {
+  var office = office_with([morning, send_request("m1", "ash 13:00", 1000)])
+  expect office.call("blue", "t1") == ["m1"]
+  office.set_up([
+    "TRIP extra blue depot@07:35 elm@07:40/07:45 depot@07:50",
+    send_request("m2", "elm 13:00", 1000),
+  ])
+  expect office.ask_as("blue", "CALL extra") == "ERR overlap"
+  expect office.ask("STRANDED") == "OK 1\nm2 elm 13:00 no_route"
+}
+
+test "a late trip takes loads only as far as it gets before its box is needed for the next" {
+  var office = office_with([
+    "TRIP a blue depot@08:00 ash@08:30",
+    "TRIP b blue ash@08:35 oak@08:45 elm@09:00",
+    "TRIP feeder red depot@08:00 oak@08:10",
+    "TRIP back green elm@09:30 ash@10:00 depot@11:00",
+    send_request("m1", "elm 13:00", 1000),
+  ])
+  expect office.call("red", "feeder") == ["m1"]  // It's on b from 08:45.
+  office.set_up([send_request("m2", "ash 13:00", 1000)])
+  (clock, manifest) = each(("08:15", "OK 1"), ("08:16", "OK 0"))
+  office.now = at(clock)
+  expect office.ask_as("blue", "CALL a").lines()[0] == manifest
+}
+
+test "no message counts on a trip that its bus won't be back in time to start" {
+  var office = office_with([
+    "TRIP a blue depot@08:00 ash@08:30",
+    "TRIP b blue ash@08:35 oak@08:45 elm@09:00/09:05 depot@10:00",
+    "TRIP feeder red depot@08:20 oak@08:30",
+    send_request("m1", "elm 13:00", 1),
+  ])
+  (clock, manifest) = each(("08:05", "OK 1"), ("08:06", "OK 0"))
+  office.now = at(clock)
+  expect office.call("blue", "a") == []
+  expect office.ask_as("red", "CALL feeder").lines()[0] == manifest
+}
+
+test "a bus that called late is still late when another bus's messages change onto it" {
+  var office = office_with([
+    "TRIP t1 blue depot@08:00 ash@09:00 elm@10:00/10:05 depot@11:00",
+    "TRIP t2 red depot@08:30 ash@08:45",
+  ])
+  office.now = at("08:20")
+  expect office.call("blue", "t1") == []
+  office.set_up([send_request("m1", "elm 10:10", 1)])
+  expect office.ask_as("red", "CALL t2")
+    == "OK 1\nm1 elm 1 12:20 t2@08:30>ash,t1@09:20>elm t1@10:25>depot"
+  expect office.ask("STRANDED") == "OK 1\nm1 elm 10:10 late 10:20"
+}
+
 test "a trip doesn't get the copies of an earlier trip that had its name" {
   var office = office_with([morning, send_request("m1", "ash 13:00", 1)])
   expect office.call("blue", "t1") == ["m1"]

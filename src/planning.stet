@@ -5,7 +5,8 @@
 import ./journeys { handover, Journey }
 import ./messages { Envelope, Message }
 import ./receipts { receipt_size }
-import ./routing { Network, Path, Run, Search }
+import ./routing { Network, Path, Search }
+import ./runs
 import ./timetable { Timetable }
 import ./units { depot, Name }
 
@@ -23,7 +24,7 @@ pub fn plan(
   now: Moment,
   calling: Name?,
 ) -> List<Plan> {
-  var network = Network(runs(timetable, now, calling))
+  var network = Network(runs.available(timetable, calling))
   var plans = List<Plan>(), late = List<(Name, Envelope)>()
   for (id, message) in messages.sorted_by(((_, each)) => each.priority()) {
     envelope = message.contents.envelope
@@ -42,22 +43,6 @@ pub fn plan(
   }
 
   plans
-}
-
-fn runs(timetable: Timetable, now: Moment, calling: Name?) -> List<Run> {
-  var found = List<Run>()
-  for (id, trip) in timetable.trips.all().to_list() {
-    match trip.status {
-      :canceled => {}
-      // A bus that's still here after its time will be that late all the way.
-      _ if calling == id => found.push(Run { id, trip, delay: max(now - trip.departs(), 0s) })
-      :scheduled => found.push(Run { id, trip })
-      // It may not call again, so nothing more can count on boarding it at the depot.
-      :called => found.push(Run { id, trip, first_leg: 1 })
-    }
-  }
-
-  found
 }
 
 // In a tie, the bus that's here wins, since another may never turn up.

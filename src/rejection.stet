@@ -12,11 +12,11 @@ pub type Rejection =
   | no_message  // There's no such message, or it isn't on that trip's manifest.
   | stops       // The stops don't make a trip, or a trip that's called for starts elsewhere.
   | times       // A trip's times are out of order, in the past, or over a year away.
-  | overlap     // The bus is on another trip at that time.
+  | overlap     // The bus is on another trip at that time, or its box has a later trip's load.
   | loaded      // More than that capacity is already planned for one of the bus's trips.
   | canceled    // The trip has been canceled.
   | not_yours   // The trip is another bus's.
-  | early       // The trip leaves in over an hour, or the bus has another to run first.
+  | early       // The trip leaves in over an hour, or the bus has another to finish first.
   | departed    // The trip should have left over an hour ago.
   | forged      // The signature isn't the village's for that message.
 

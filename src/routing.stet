@@ -1,6 +1,6 @@
 // Finds the earliest route that has room, by scanning the timetable's legs in order of departure.
 import ./journeys { handover, Ride, Route }
-import ./trips { Trip }
+import ./runs { Run }
 import ./units { Name, Room }
 
 // A leg that can still be used. Trips and stops are numbered, to keep the scan fast.
@@ -24,9 +24,6 @@ pub type Network {
   answers: Map<Question, List<Answer>> = Map(),
 }
 
-// A trip as it's expected to run: from its leg `first_leg` on, and `delay` behind its times.
-pub data Run { id: Name, trip: Trip, first_leg: Size = 0, delay: Duration = 0s }
-
 pub fn Network.new(runs: [Run]) -> Network {
   var network = Network {}
   for run in runs { network.add(run) }
@@ -44,6 +41,7 @@ pub fn Network.new(runs: [Run]) -> Network {
 
 fn Network.add(edit self, run: Run) {
   for at in run.first_leg..run.trip.legs.size {
+    if not run.offers(at) { break }
     leg = run.trip.legs[at]
     (from, to) = (@number_stop(leg.from), @number_stop(leg.to))
     @links.push(Link {
@@ -51,8 +49,8 @@ fn Network.add(edit self, run: Run) {
       leg: at,
       from,
       to,
-      departs: leg.departs + run.delay,
-      arrives: leg.arrives + run.delay,
+      departs: leg.departs + run.trip.delay(),
+      arrives: leg.arrives + run.trip.delay(),
       room: run.trip.capacity - run.trip.loads[at],
     })
   }

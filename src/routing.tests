@@ -1,5 +1,5 @@
 import ./helpers { at, office_with }
-import ./trips { Stop }
+import ./trips { Stop, Trip }
 
 fn network_of(requests: [Str]) -> Network {
   Network(office_with(requests).state.timetable.trips

@@ -91,14 +91,17 @@ pub fn Timetable.cancel_trip(edit self, id: Name) {
   if not @trips.update(id, trip => trip.cancel()) { fail Rejection.no_trip }
 }
 
-// A box is loaded for one trip at a time, so an earlier trip's load has to have left.
-pub fn Timetable.has_trip_to_run_before(self, trip: Trip, now: Moment) -> Bool {
-  @trips.all_by(it => it.by_bus).from((trip.bus, now)).before((trip.bus, trip.departs())).count()
-    > 0
-}
+// Records that the trip's bus is at the depot, if its box is free to be loaded.
+pub fn Timetable.mark_called(edit self, id: Name, now: Moment) {
+  trip = @trip(id)
+  for other in @trips.all_by(it => it.by_bus).under(trip.bus).values() {
+    if other.departs() < trip.departs() and other.expected_end() > now { fail Rejection.early }
+    if other.departs() > trip.departs() and other.in_use is some(span) and span.from <= now {
+      fail Rejection.overlap
+    }
+  }
 
-pub fn Timetable.mark_called(edit self, id: Name) {
-  _ = @trips.update(id, trip => trip.mark_called())
+  _ = @trips.update(id, called => called.mark_called(now))
 }
 
 pub fn Timetable.book(edit self, route: Route, bytes: Room) {

@@ -8,6 +8,9 @@ pub data Stop { name: Name, arrives: Moment, departs: Moment }
 // The way from one stop to the next.
 pub data Leg { from: Name, to: Name, departs: Moment, arrives: Moment } where departs < arrives
 
+// It includes `from`, but not `until`.
+pub data Span { from: Moment, until: Moment }
+
 pub type TripStatus = scheduled | called | canceled
 
 pub type Trip {
@@ -16,12 +19,36 @@ pub type Trip {
   pub readonly legs: List<Leg>,
   pub readonly loads: List<Room>,  // The bytes that are booked on each leg.
   pub readonly status: TripStatus = :scheduled,
+  pub readonly last_call: Moment? = none,
+  pub readonly in_use: Span? = none,  // From when its first load goes in until its last comes out.
 }
   claim @legs.size >= 1 and @loads.size == @legs.size
   // **Capacity.** No leg's load is ever more than the box holds.
   claim every load in @loads { load <= @capacity }
 
-pub Trip is store.Row
+pub Trip is store.Row {
+  version = 2
+
+  fn upgrade(take old: TripV1) -> Trip {
+    TripV1 { bus, capacity, legs, loads, status } = take old
+    whole_trip = Span { from: legs[0].departs, until: legs[legs.size - 1].arrives }
+    in_use: Span? = if loads.any(load => load > 0) { whole_trip } else { none }
+    Trip { bus, capacity, legs, loads, status, in_use }
+  }
+}
+
+// A trip as it was saved before the depot kept track of when each box is in use.
+type TripV1 {
+  bus: Name,
+  capacity: Room,
+  legs: List<Leg>,
+  loads: List<Room>,
+  status: TripStatus = :scheduled,
+}
+  claim @legs.size >= 1 and @loads.size == @legs.size
+  claim every load in @loads { load <= @capacity }
+
+pub TripV1 is store.Row
 
 // The depot can only be the first stop or the last. A bus that passes through it starts a new trip
 // there, and calls in for that.
@@ -45,6 +72,23 @@ pub fn Trip.departs(self) -> Moment { @legs[0].departs }
 
 pub fn Trip.ends(self) -> Moment { @legs[@legs.size - 1].arrives }
 
+// A bus that's still at the depot after its time will be that late all the way.
+pub fn Trip.delay(self) -> Duration {
+  if @last_call is some(called) { max(called - @departs(), 0s) } else { 0s }
+}
+
+pub fn Trip.expected_end(self) -> Moment { @ends() + @delay() }
+
+// When a load for the legs from `first` to `last` is in the box. At the depot, it goes in as soon
+// as the bus calls.
+pub fn Trip.time_aboard(self, first: Size, last: Size) -> Span {
+  departs = @legs[first].departs + @delay()
+  Span {
+    from: if first == 0 { @last_call else departs } else { departs },
+    until: @legs[last].arrives + @delay(),
+  }
+}
+
 // Books room on the legs from `first` to `last`. Returns false if one of them hasn't enough.
 pub fn Trip.book(edit self, first: Size, last: Size, bytes: Room) -> Bool {
   require first <= last < @legs.size
@@ -65,6 +109,9 @@ pub fn Trip.book(edit self, first: Size, last: Size, bytes: Room) -> Bool {
     @loads[at]
   })
 
+  aboard = @time_aboard(first, last)
+  so_far = @in_use else aboard
+  @in_use = Span { from: min(so_far.from, aboard.from), until: max(so_far.until, aboard.until) }
   true
 }
 
@@ -77,6 +124,9 @@ pub fn Trip.set_capacity(edit self, capacity: Room) {
   @capacity = capacity
 }
 
-pub fn Trip.mark_called(edit self) { @status = :called }
+pub fn Trip.mark_called(edit self, now: Moment) {
+  @status = :called
+  @last_call = max(@last_call else now, now)
+}
 
 pub fn Trip.cancel(edit self) { @status = :canceled }

@@ -1,0 +1,48 @@
+// Which legs can take a new load. A bus's trips don't overlap in the timetable, but a late one can
+// run into the next, and a box holds only one trip's load at a time.
+import ./timetable { Timetable }
+import ./trips { Trip }
+import ./units { Name }
+
+// A trip from its leg `first_leg` on, as far as it gets before a later trip needs the box.
+pub data Run { id: Name, trip: Trip, first_leg: Size = 0, box_needed: Moment? = none }
+
+pub fn Run.offers(self, leg: Size) -> Bool {
+  @first_leg <= leg < @trip.legs.size
+    and (@box_needed is not some(needed) or @trip.legs[leg].arrives + @trip.delay() <= needed)
+}
+
+// `calling` is the trip whose bus is at the depot now.
+pub fn available(timetable: Timetable, calling: Name?) -> List<Run> {
+  running = timetable.trips.all().to_list().filter(((_, trip)) => trip.status is not :canceled)
+  in_order = running.sorted_by(((_, trip)) => trip.departs())
+  box_needed = first_later_loads(in_order)
+
+  var runs = List<Run>(), back_at = Map<Name, Moment>()  // by bus
+  for at, (id, trip) in in_order {
+    // Nothing counts on a trip that its bus won't be back in time to start.
+    if back_at.get(trip.bus) is not some(back) or back <= trip.departs() + trip.delay() {
+      // A bus that has called may not call again, so nothing more can wait for it at the depot.
+      first_leg = if trip.status is :called and calling != id { 1 } else { 0 }
+      runs.push(Run { id, trip, first_leg, box_needed: box_needed[at] })
+    }
+
+    back_at[trip.bus] = max(back_at.get(trip.bus) else trip.expected_end(), trip.expected_end())
+  }
+
+  runs
+}
+
+// For each trip, when its box is first in use for one of the trips after it.
+fn first_later_loads(in_order: [(Name, Trip)]) -> List<Moment?> {
+  var found = List<Moment?>.filled(in_order.size, none), first = Map<Name, Moment>()  // by bus
+  for at in reverse 0..in_order.size {
+    trip = in_order[at].1
+    found[at] = first.get(trip.bus)
+    if trip.in_use is some(span) {
+      first[trip.bus] = min(first.get(trip.bus) else span.from, span.from)
+    }
+  }
+
+  found
+}
