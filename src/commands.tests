@@ -3,17 +3,10 @@
 import sim
 import ./units { Name }
 import ./helpers { at, key_of, Office, office_with, receipt_request, send_request }
+import ./model { clock, minutes_in, ModelLeg, ModelTimetable, ModelTrip }
 
 const places: List<Text> = ["depot", "ash", "elm", "oak"]
-
-data ModelLeg { from: Text, to: Text, departs: Int, arrives: Int, load: Int = 0 }
-
-data ModelTrip {
-  id: Text,
-  legs: List<ModelLeg>,
-  is_called: Bool = false,
-  is_canceled: Bool = false,
-}
+const buses: List<Text> = ["blue", "green", "red", "gray", "pink", "teal"]
 
 data ModelMessage {
   id: Text,
@@ -24,46 +17,90 @@ data ModelMessage {
   copies: Int = 0,
   arrives: Int = 0,
   due: Int = -1,
+  trips_out: List<Text> = [],  // The latest copy's, until their ids are used again.
+  is_cut_off: Bool = false,
   is_delivered: Bool = false,
 }
 
-// Each trip has a bus of its own, with the same name.
 type Model {
-  capacity: Int,
+  box_sizes: List<Int>,
   office: Office,
-  now: Int = 7 * 60 + 30,
-  trips: List<ModelTrip> = [],
+  timetable: ModelTimetable = ModelTimetable {},
+  trip_count: Int = 0,
   messages: List<ModelMessage> = [],
 }
 
-fn clock(minutes: Int) -> Text { "{(minutes / 60).zero_pad(2)}:{(minutes % 60).zero_pad(2)}" }
+fn Model.set_box(edit self, bus: Str, capacity: Int) {
+  var after = copy @timetable
+  after.forget_ended_trips()
+  after.capacities[bus] = capacity
+  fits = after.trips_of(bus).all(trip => trip.legs.all(leg => leg.load <= capacity))
+  expect @office.ask("BOX {bus} {capacity}") == if fits { "OK" } else { "ERR loaded" }
+  if fits { @timetable = after }
+}
 
-fn minutes_in(text: Str) -> Int { (at(text) - at("00:00")) / 1m }
-
+// It often starts just as its bus's last trip ends, or soon after, and may ask for a used id.
 fn Model.add_trip(edit self) {
+  bus = sim.one_of(buses)
+  now = @timetable.now
+  back_at = @timetable.trips_of(bus).map(trip => trip.ends()).max() else 0
+  var time = if now <= back_at <= now + 75 and Sim.below(4) > 0 {
+    back_at + 5 * Sim.below(3)
+  } else {
+    now + 5 * Sim.below(16)
+  }
+
   var place = sim.one_of([0, 0, 0, 1, 2, 3])
-  var time = @now + 5 * Sim.below(16)
   var legs = List<ModelLeg>()
-  var request = "{places[place]}@{clock(time)}"
+  var stops = "{places[place]}@{clock(time)}"
   for _ in 0..1 + Sim.below(4) {
     (next, arrives) = ((place + 1 + Sim.below(3)) % 4, time + 5 + 5 * Sim.below(3))
     legs.push(ModelLeg { from: places[place], to: places[next], departs: time, arrives })
     place = next
     time = arrives + sim.one_of([0, 5, 5])
-    request.add(" {places[place]}@{clock(arrives)}/{clock(time)}")
+    stops.add(" {places[place]}@{clock(arrives)}/{clock(time)}")
     if place == 0 { break }
   }
 
-  id = "t{@trips.size}"
-  @office.set_up(["BOX {id} {@capacity}", "TRIP {id} {id} {request}"])
-  @trips.push(ModelTrip { id, legs })
+  id = "t{if Sim.below(4) == 0 { Sim.below(@trip_count / 3 + 1) } else { @trip_count }}"
+  @trip_count += 1
+  @offer_trip(ModelTrip { id, bus, legs }, stops)
+}
+
+fn Model.offer_trip(edit self, trip: ModelTrip, stops: Str) {
+  reply = @office.ask("TRIP {trip.id} {trip.bus} {stops}")
+  var after = copy @timetable
+  after.forget_ended_trips()
+  if after.trips.first_where(each => each.id == trip.id) is some(known) {
+    legs = known.legs.map(leg => ModelLeg { ..leg, load: 0 })
+    is_repeat = known.bus == trip.bus and legs == trip.legs and not known.is_canceled
+    expect reply == if is_repeat { "OK" } else { "ERR exists" }
+  } else if after.trips_of(trip.bus)
+      .any(it => it.departs() < trip.ends() and trip.departs() < it.ends()) {
+    expect reply == "ERR overlap"
+  } else {
+    expect reply == "OK"
+    after.trips.push(trip)
+    for edit message in @messages { message.trips_out.retain(id => id != trip.id) }
+  }
+
+  if reply == "OK" { @timetable = after }
+}
+
+fn Model.cancel(edit self, index: Int) {
+  edit trip = @timetable.trips[index]
+  trip.is_canceled = true
+  @office.set_up(["CANCEL {trip.id}"])
+  for edit message in @messages {
+    if message.trips_out.has(trip.id) { message.is_cut_off = true }
+  }
 }
 
 fn Model.add_message(edit self) {
   message = ModelMessage {
     id: "m{@messages.size}",
     village: places[1 + Sim.below(3)],
-    deadline: @now + 10 * Sim.below(20),
+    deadline: @timetable.now + 10 * Sim.below(20),
     size: sim.one_of([1, 200, 300, 472]),
   }
 
@@ -81,84 +118,36 @@ fn Model.deliver(edit self, index: Int) {
   message.is_delivered = true
 }
 
-// The earliest that `bytes` could reach `to` in the room that's left. At the depot, it can board
-// only the trips in `open`.
-fn Model.earliest(self, from: Str, ready: Int, to: Str, bytes: Int, open: [Text]) -> Int? {
-  var arrivals = List<Int>()
-  for trip in @trips {
-    if trip.is_canceled or (from == "depot" and not open.has(trip.id)) { continue }
-    for first, boarding in trip.legs {
-      if boarding.from != from or boarding.departs < ready { continue }
-      for leg in trip.legs[first..] {
-        if leg.load + bytes > @capacity { break }
-        if leg.to == to {
-          arrivals.push(leg.arrives)
-        } else if leg.to != "depot"
-            and @earliest(leg.to, leg.arrives + 5, to, bytes, []) is some(time) {
-          arrivals.push(time)
-        }
-      }
-    }
-  }
-
-  arrivals.min()
-}
-
-// Carries `bytes` along a slip's route as the stops would, and returns when it arrives.
-fn Model.carry(edit self, route: Str, from: Str, to: Str, ready: Int, bytes: Int) -> Int {
-  var place: Text = from, time = ready
-  for ride in route.split(',') {
-    [id, departs, stop] = ride.split_in(ascii_set("@>")).list() else panic("a malformed slip")
-    edit trip = @trips.first_where(each => each.id == id) else panic("no such trip")
-    expect not trip.is_canceled and minutes_in(departs) >= time
-
-    var next = trip.legs.find_where(leg => leg.from == place and leg.departs == minutes_in(departs))
-      else panic("the bus doesn't leave there then")
-    while place != stop {
-      edit leg = trip.legs[next]
-      leg.load += bytes
-      expect leg.load <= @capacity
-      place = copy leg.to
-      time = leg.arrives + 5
-      next += 1
-    }
-  }
-
-  expect place == to
-  time - 5
-}
-
 // Whether the boxes are so large that messages never compete for room.
-fn Model.is_roomy(self) -> Bool { @capacity >= 1_000_000 }
-
-fn Model.uncalled(self) -> List<Text> {
-  @trips.filter(trip => not trip.is_called).map(trip => copy trip.id)
-}
+fn Model.is_roomy(self) -> Bool { @box_sizes.all(size => size >= 1_000_000) }
 
 // When the message would arrive and when its receipt would be back, if it had the free room to
 // itself.
 fn Model.round_trip(self, message: ModelMessage, open: [Text]) -> (Int, Int)? {
-  arrives = try @earliest("depot", @now, message.village, message.size, open)
-  (arrives, try @earliest(message.village, arrives + 5, "depot", 128, []))
+  arrives = try @timetable.earliest("depot", @timetable.now, message.village, message.size, open)
+  (arrives, try @timetable.earliest(message.village, arrives + 5, "depot", 128, []))
 }
 
 fn Model.call(edit self, index: Int) {
-  trip = copy @trips[index]
-  departs = trip.legs[0].departs
-  if trip.is_canceled or trip.legs[0].from != "depot" or not (@now <= departs <= @now + 60) {
+  trip = copy @timetable.trips[index]
+  now = @timetable.now
+  reply = @office.ask_as(Name.of(trip.bus) else panic("not a name"), "CALL {trip.id}")
+  if @timetable.call_refusal(trip) is some(word) {
+    expect reply == "ERR {word}"
     return
   }
 
+  expect reply.starts_with("OK ")
+  @timetable.trips[index].is_called = true
+  @timetable.trips[index].delay = max(now - trip.departs(), 0)
+
   // The round trip of each message that should go, if nothing is in its way.
   expected = @messages.map(message => {
-    if message.is_delivered or @now <= message.due { return none }
+    if message.is_delivered or now <= message.due { return none }
     by_this_trip = @round_trip(message, [trip.id])
-    if by_this_trip == @round_trip(message, @uncalled() + [trip.id]) { by_this_trip } else { none }
+    by_any = @round_trip(message, @timetable.uncalled() + [trip.id])
+    if by_this_trip == by_any { by_this_trip } else { none }
   })
-
-  reply = @office.ask_as(Name.of(trip.id) else panic("not a name"), "CALL {trip.id}")
-  expect reply.starts_with("OK ")
-  @trips[index].is_called = true
 
   var assigned = List<(Int, Int)?>.filled(@messages.size, none)
   for slip in reply.lines()[1..] {
@@ -166,11 +155,14 @@ fn Model.call(edit self, index: Int) {
     number = @messages.find_where(message => message.id == id) else panic("no such message")
     var message = copy @messages[number]
     expect not message.is_delivered and outward.starts_with("{trip.id}@")
-    if slip == message.slip { continue }
+    if slip == message.slip {
+      expect message.trips_out.has(trip.id)
+      continue
+    }
 
-    expect @now > message.due
-    message.arrives = @carry(outward, "depot", message.village, @now, message.size)
-    returns = @carry(back, message.village, "depot", message.arrives + 5, 128)
+    expect now > message.due
+    message.arrives = @timetable.carry(outward, "depot", message.village, now, message.size)
+    returns = @timetable.carry(back, message.village, "depot", message.arrives + 5, 128)
     expect minutes_in(due) == returns + 60
     assigned[number] = (message.arrives, returns)
     @messages[number] = ModelMessage {
@@ -178,24 +170,33 @@ fn Model.call(edit self, index: Int) {
       slip,
       due: returns + 60,
       copies: message.copies + 1,
+      trips_out: outward.split(',').map(ride => copy ride.cut('@').0),
+      is_cut_off: false,
     }
   }
 
   if @is_roomy() { expect assigned == expected }
 }
 
-fn Model.check(edit self) {
+fn Model.check_loads(edit self) {
+  for trip in copy @timetable.trips {
+    if trip.is_canceled { continue }
+    capacity = @timetable.capacities[trip.bus]
+    listed = @office.ask("LOADS {trip.id}").lines()[1..].map(it => it.words().list()[2..].join(" "))
+    expect listed == trip.legs.map(leg => "{leg.load} {capacity}")
+  }
+}
+
+fn Model.check_messages(edit self) {
   reported = @office.ask("STRANDED").lines()[1..].map(line => copy line.cut(' ').0)
   for message in copy @messages {
     status = @office.ask("STATUS {message.id}")
     is_reported = reported.has(message.id)
     if message.is_delivered {
       expect status.starts_with("OK delivered {message.copies} ") and not is_reported
-    } else if @now <= message.due {
+    } else if @timetable.now <= message.due {
       expect status == "OK sent {message.copies} {clock(message.due)}"
-      outward = message.slip.words().list()[4]
-      is_cut_off = @trips.any(trip => trip.is_canceled and outward.contains("{trip.id}@"))
-      expect is_reported == (is_cut_off or message.arrives > message.deadline)
+      expect is_reported == (message.is_cut_off or message.arrives > message.deadline)
     } else {
       expect status
         == if message.copies == 0 {
@@ -204,40 +205,43 @@ fn Model.check(edit self) {
           "OK overdue {message.copies} {clock(message.due)}"
         }
 
-      can_be_on_time =
-        @round_trip(message, @uncalled()) is some((arrives, _)) and arrives <= message.deadline
+      can_be_on_time = @round_trip(message, @timetable.uncalled()) is some((arrives, _))
+        and arrives <= message.deadline
       if @is_roomy() or not can_be_on_time { expect is_reported == not can_be_on_time }
     }
   }
 }
 
-fn run_a_day(capacity: Int) {
-  var model = Model { capacity, office: office_with([]) }
-  for _ in 0..4 { model.add_trip() }
-  for _ in 0..15 {
-    model.add_trip()
+fn run_a_day(box_sizes: [Int]) {
+  var model = Model { box_sizes: copy box_sizes, office: office_with([]) }
+  for bus in buses { model.set_box(bus, sim.one_of(box_sizes)) }
+  for _ in 0..6 { model.add_trip() }
+  for round in 1..=15 {
+    for _ in 0..2 { model.add_trip() }
     model.add_message()
-    for index in 0..model.trips.size {
+    for index in 0..model.timetable.trips.size {
       if Sim.below(3) == 0 { model.call(index) }
     }
 
     if Sim.below(3) == 0 { model.deliver(Sim.below(model.messages.size)) }
-    if Sim.below(6) == 0 {
-      edit trip = model.trips[model.trips.size - 1 - Sim.below(3)]
-      trip.is_canceled = true
-      model.office.set_up(["CANCEL {trip.id}"])
+    if Sim.below(3) == 0 { model.set_box(sim.one_of(buses), sim.one_of(box_sizes)) }
+    trip_count = model.timetable.trips.size
+    if Sim.below(6) == 0 and trip_count > 0 {
+      model.cancel(trip_count - 1 - Sim.below(min(trip_count, 8)))
     }
 
-    model.check()
-    model.now += 5 * Sim.below(6)
-    model.office.now = at(clock(model.now))
+    model.timetable.expect_one_load_in_each_box()
+    if round % 3 == 0 { model.check_loads() }
+    model.check_messages()
+    model.timetable.now += 5 * Sim.below(6)
+    model.office.now = at(clock(model.timetable.now))
   }
 }
 
 test "with room to spare, a bus gets just the messages whose earliest route begins with it" {
-  simulate(() => run_a_day(1_000_000))
+  simulate(() => run_a_day([1_000_000, 2_000_000]))
 }
 
 test "with little room, no box is overfilled, no copy goes early, and what's late is reported" {
-  simulate(() => run_a_day(600))
+  simulate(() => run_a_day([300, 600, 600, 900]))
 }
