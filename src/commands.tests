@@ -1,6 +1,9 @@
-// Runs random days at a depot, and holds its replies to the rules in NOTES.md. The model knows only
-// the requests and the replies, and counts time in minutes.
+// Runs random days at a depot, and holds its replies to the rules in NOTES.md. The model goes by
+// the requests and the replies, except that it lets the depot choose between equally early routes.
 import sim
+import ./journeys { Route }
+import ./planning
+import ./state { State }
 import ./units { Name }
 import ./helpers { at, key_of, Office, office_with, receipt_request, send_request }
 import ./model { clock, minutes_in, ModelLeg, ModelTimetable, ModelTrip }
@@ -17,7 +20,8 @@ data ModelMessage {
   copies: Int = 0,
   arrives: Int = 0,
   due: Int = -1,
-  trips_out: List<Text> = [],  // The latest copy's, until their ids are used again.
+  first_trip: Text = "",  // These two are the latest copy's, until the ids are used again.
+  trips_out: List<Text> = [],
   is_cut_off: Bool = false,
   is_delivered: Bool = false,
 }
@@ -81,7 +85,10 @@ fn Model.offer_trip(edit self, trip: ModelTrip, stops: Str) {
   } else {
     expect reply == "OK"
     after.trips.push(trip)
-    for edit message in @messages { message.trips_out.retain(id => id != trip.id) }
+    for edit message in @messages {
+      if message.first_trip == trip.id { message.first_trip = "" }
+      message.trips_out.retain(id => id != trip.id)
+    }
   }
 
   if reply == "OK" { @timetable = after }
@@ -128,18 +135,102 @@ fn Model.round_trip(self, message: ModelMessage, open: [Text]) -> (Int, Int)? {
   (arrives, try @timetable.earliest(message.village, arrives + 5, "depot", 128, []))
 }
 
+// The routes that a message should be given, as a slip writes them.
+data Allotment { outward: Text, back: Text, arrives: Int }
+
+fn route_text(route: Route) -> Text {
+  route.rides.map(it => "{it.trip}@{clock((it.departs - at("00:00")) / 1m)}>{it.to}").join(",")
+}
+
+// Which of two equally early routes a message takes decides what room is left for the next, and the
+// rules leave that open. So these are the depot's choices, by id, for `share_out` to check.
+fn choices_in(state: State, now: Moment, calling: Name?) -> Map<Text, (Text, Text)> {
+  var choices = Map<Text, (Text, Text)>()
+  for plan in planning.plan(state.timetable, state.custody.needing_copies(now), now, calling) {
+    if plan.outlook is :routed(journey) {
+      choices[plan.id] = (route_text(journey.outward), route_text(journey.back))
+    }
+  }
+
+  choices
+}
+
+// Gives each message in turn its earliest route in the room that's left. The earliest deadline goes
+// first, but a message that would be late goes to the back of the line.
+fn Model.share_out(self, calling: Name?, choices: Map<Text, (Text, Text)>) -> Map<Text, Allotment> {
+  var timetable = copy @timetable, allotted = Map<Text, Allotment>()
+  now = timetable.now
+  here: List<Text> = if calling is some(id) { [id] } else { [] }
+  open = timetable.uncalled() + here
+
+  var line =
+    @messages.filter(it => not it.is_delivered and now > it.due).sorted_by(it => it.deadline)
+  first_pass = line.size
+  var turn = 0
+  while line.get(turn) is some(next) {
+    message = copy next
+    turn += 1
+    (village, size) = (message.village, message.size)
+    arrives = timetable.earliest("depot", now, village, size, open) else continue
+    if turn <= first_pass and arrives > message.deadline {
+      line.push(message)
+      continue
+    }
+
+    returns = timetable.earliest(village, arrives + 5, "depot", 128, []) else continue
+    (outward, back) = choices.get(message.id) else panic("{message.id} wasn't given its route")
+    if timetable.earliest("depot", now, village, size, here) == arrives {
+      expect outward.starts_with("{here[0]}@")
+    }
+
+    expect open.has(outward.cut('@').0)
+    expect timetable.carry(outward, "depot", village, now, size) == arrives
+    expect timetable.carry(back, village, "depot", arrives + 5, 128) == returns
+    allotted[message.id] = Allotment { outward, back, arrives }
+  }
+
+  allotted
+}
+
+// It has the copies that the trip already had, and those whose allotted route begins with it.
+fn Model.expect_manifest(self, trip: Str, allotted: Map<Text, Allotment>, slips: [Str]) {
+  expected = @messages.filter_map(message => {
+    if allotted.get(message.id) is some(it) and it.outward.starts_with("{trip}@") {
+      return "{message.id} {it.outward} {it.back}"
+    }
+
+    is_aboard = not message.is_delivered and message.first_trip == trip
+    if is_aboard { id_and_routes(message.slip) } else { none }
+  })
+
+  expect slips.map(id_and_routes).sorted() == expected.sorted()
+}
+
+fn id_and_routes(slip: Str) -> Text {
+  [id, _, _, _, outward, back] = slip.words().list() else panic("a malformed slip")
+  "{id} {outward} {back}"
+}
+
+fn as_name(text: Str) -> Name { Name.of(text) else panic("not a name") }
+
 fn Model.call(edit self, index: Int) {
   trip = copy @timetable.trips[index]
   now = @timetable.now
-  reply = @office.ask_as(Name.of(trip.bus) else panic("not a name"), "CALL {trip.id}")
+  (bus, name) = (as_name(trip.bus), as_name(trip.id))
   if @timetable.call_refusal(trip) is some(word) {
-    expect reply == "ERR {word}"
+    expect @office.ask_as(bus, "CALL {name}") == "ERR {word}"
     return
   }
 
-  expect reply.starts_with("OK ")
   @timetable.trips[index].is_called = true
   @timetable.trips[index].delay = max(now - trip.departs(), 0)
+
+  var called = copy @office.state
+  called.timetable.mark_called(name, @office.now)
+  allotted = @share_out(name, choices_in(called, @office.now, name))
+  reply = @office.ask_as(bus, "CALL {name}")
+  expect reply.starts_with("OK ")
+  @expect_manifest(trip.id, allotted, reply.lines()[1..])
 
   // The round trip of each message that should go, if nothing is in its way.
   expected = @messages.map(message => {
@@ -155,10 +246,7 @@ fn Model.call(edit self, index: Int) {
     number = @messages.find_where(message => message.id == id) else panic("no such message")
     var message = copy @messages[number]
     expect not message.is_delivered and outward.starts_with("{trip.id}@")
-    if slip == message.slip {
-      expect message.trips_out.has(trip.id)
-      continue
-    }
+    if slip == message.slip { continue }
 
     expect now > message.due
     message.arrives = @timetable.carry(outward, "depot", message.village, now, message.size)
@@ -170,6 +258,7 @@ fn Model.call(edit self, index: Int) {
       slip,
       due: returns + 60,
       copies: message.copies + 1,
+      first_trip: trip.id,
       trips_out: outward.split(',').map(ride => copy ride.cut('@').0),
       is_cut_off: false,
     }
@@ -189,6 +278,7 @@ fn Model.check_loads(edit self) {
 
 fn Model.check_messages(edit self) {
   reported = @office.ask("STRANDED").lines()[1..].map(line => copy line.cut(' ').0)
+  allotted = @share_out(none, choices_in(@office.state, @office.now, none))
   for message in copy @messages {
     status = @office.ask("STATUS {message.id}")
     is_reported = reported.has(message.id)
@@ -204,6 +294,9 @@ fn Model.check_messages(edit self) {
         } else {
           "OK overdue {message.copies} {clock(message.due)}"
         }
+
+      expect is_reported
+        == (allotted.get(message.id) is not some(it) or it.arrives > message.deadline)
 
       can_be_on_time = @round_trip(message, @timetable.uncalled()) is some((arrives, _))
         and arrives <= message.deadline
@@ -242,6 +335,6 @@ test "with room to spare, a bus gets just the messages whose earliest route begi
   simulate(() => run_a_day([1_000_000, 2_000_000]))
 }
 
-test "with little room, no box is overfilled, no copy goes early, and what's late is reported" {
+test "with little room, it goes to the most urgent, no box is overfilled, and the rest are reported" {
   simulate(() => run_a_day([300, 600, 600, 900]))
 }

@@ -117,9 +117,9 @@ pub fn ModelTimetable.carry(
   for ride in route.split(',') {
     [id, leaves, stop] = ride.split_in(ascii_set("@>")).list() else panic("a malformed slip")
     departs = minutes_in(leaves)
-    loaded = if place == "depot" { @now } else { departs }
     edit trip = @trips.first_where(each => each.id == id) else panic("no such trip")
     expect not trip.is_canceled and departs >= time
+    loaded = if place == "depot" and trip.is_called { @now } else { departs }
 
     var next = trip.legs.find_where(
       leg => leg.from == place and leg.departs + trip.delay == departs
