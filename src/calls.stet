@@ -7,7 +7,7 @@ import ./receipts { receipt_size }
 import ./rejection { Rejection }
 import ./state { State }
 import ./trips { Trip }
-import ./units { depot, Name, show_time }
+import ./units { depot, Name, PayloadSize, show_time }
 
 // How long before or after its departure time a trip can be called for. It mustn't be more than a
 // receipt's grace, or a late bus could bring back a receipt that's already overdue.
@@ -50,10 +50,17 @@ pub fn call_in(edit state: State, caller: Caller, trip_id: Name, now: Moment) ->
 
 // A bus can fetch only the payloads on its manifest.
 pub fn fetch(state: State, caller: Caller, trip_id: Name, id: Name) -> List<u8> {
-  trip = own_trip(state, caller, trip_id)
-  journey = state.custody.message(id).journey else fail Rejection.no_message
-  if not journey.outward.first().is_on(trip_id, trip) { fail Rejection.no_message }
+  _ = size_to_fetch(state, caller, trip_id, id)
   state.custody.payload(id)
+}
+
+// It fails in the same way for a message that isn't on the manifest as for one that doesn't exist.
+pub fn size_to_fetch(state: State, caller: Caller, trip_id: Name, id: Name) -> PayloadSize {
+  trip = own_trip(state, caller, trip_id)
+  message = state.custody.message(id)
+  journey = message.journey else fail Rejection.no_message
+  if not journey.outward.first().is_on(trip_id, trip) { fail Rejection.no_message }
+  message.contents.envelope.size
 }
 
 fn own_trip(state: State, caller: Caller, trip_id: Name) -> Trip {

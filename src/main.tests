@@ -169,6 +169,17 @@ test "a payload of any bytes reaches the bus unchanged, even after a power failu
   })
 }
 
+test "a FETCH that's refused doesn't say whether the depot has that message" {
+  with_server(() => {
+    set_up_timetable()
+    set_up(["TRIP t3 red depot@12:30 ash@13:00", "CANCEL t3", hello])
+    expect send("blue", "CALL t1") == hello_manifest
+    for trip in ["t1", "t2", "t3", "t4"] {
+      expect send("red", "FETCH {trip} m1") == send("red", "FETCH {trip} m2")
+    }
+  })
+}
+
 // ## Several clients at once
 
 test "when two buses call at once, each message goes on one of them, and neither is overfilled" {

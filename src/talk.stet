@@ -61,7 +61,7 @@ fn respond(edit connection: listener.Connection, caller: Caller, request: Reques
     }
     :fetch(trip, id) => {
       // The payload is copied twice on its way from the disk to the reply.
-      size = read_store(state => state.custody.message(id).contents.envelope.size)
+      size = read_store(state => calls.size_to_fetch(state, caller, trip, id))
       connection.reserve_memory(3 * size)
       payload = read_store(state => calls.fetch(state, caller, trip, id))
       connection.send(concat(["OK {payload.size}\n", payload, "\n"]))
