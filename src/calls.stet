@@ -3,9 +3,9 @@ import ./access { Caller }
 import ./journeys { Journey, Route }
 import ./messages { Message }
 import ./planning
-import ./receipts { receipt_size }
 import ./rejection { Rejection }
 import ./state { State }
+import ./timetable { has_route }
 import ./trips { Trip }
 import ./units { depot, Name, PayloadSize, show_time }
 
@@ -31,20 +31,26 @@ pub fn call_in(edit state: State, caller: Caller, trip_id: Name, now: Moment) ->
     }
   }
 
+  // Each new copy leaves on this trip, and all of its rides are in the timetable.
+  claim every id: Name {
+    if state.custody.held.row(id)?.journey is some(journey)
+        and (old state).custody.held.row(id)?.journey != journey {
+      journey.outward.first().trip == trip_id
+        and has_route(state.timetable.trips, journey.outward)
+        and has_route(state.timetable.trips, journey.back)
+    }
+  }
+
   trip = own_trip(state, caller, trip_id)
   if trip.legs[0].from != depot { fail Rejection.stops }
   if now > trip.departs() + call_window { fail Rejection.departed }
   if now < trip.departs() - call_window { fail Rejection.early }
   state.timetable.mark_called(trip_id, now)
 
-  for plan in planning.plan(state.timetable, state.custody.needing_copies(now), now, trip_id) {
-    if plan.outlook is :routed(journey) and journey.outward.first().trip == trip_id {
-      state.timetable.book(journey.outward, plan.envelope.size)
-      state.timetable.book(journey.back, receipt_size)
-      state.custody.send_copy(plan.id, journey, now)
-    }
-  }
-
+  dispatches =
+    planning.dispatches(state.timetable.trips, state.custody.needing_copies(now), now, trip_id)
+  state.timetable.book(dispatches)
+  state.custody.send_copies(dispatches, now)
   manifest(state, trip_id, trip)
 }
 

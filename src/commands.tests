@@ -146,7 +146,12 @@ fn route_text(route: Route) -> Text {
 // rules leave that open. So these are the depot's choices, by id, for `share_out` to check.
 fn choices_in(state: State, now: Moment, calling: Name?) -> Map<Text, (Text, Text)> {
   var choices = Map<Text, (Text, Text)>()
-  for plan in planning.plan(state.timetable, state.custody.needing_copies(now), now, calling) {
+  for plan in planning.plan(
+    state.timetable.trips,
+    state.custody.needing_copies(now),
+    now,
+    calling,
+  ) {
     if plan.outlook is :routed(journey) {
       choices[plan.id] = (route_text(journey.outward), route_text(journey.back))
     }

@@ -1,6 +1,6 @@
 // The messages that the depot has accepted.
 import server/store
-import ./journeys { Journey }
+import ./journeys { Dispatch }
 import ./messages { Contents, Envelope, Message }
 import ./receipts
 import ./rejection { Rejection }
@@ -55,9 +55,24 @@ pub fn Custody.needing_copies(self, now: Moment) -> List<(Name, Message)> {
   @held.all().to_list().filter(((_, message)) => message.needs_copy(now))
 }
 
-pub fn Custody.send_copy(edit self, id: Name, journey: Journey, now: Moment) {
-  if not @held.update(id, message => message.send_copy(journey, now)) {
-    panic("only held messages are planned")
+pub fn Custody.send_copies(edit self, dispatches: [Dispatch], now: Moment) {
+  claim identical(self, Custody { ..old self, held: @held })
+  claim every id: Name {
+    spec was = (old @held).row(id)
+    @held.row(id)?.contents == was?.contents
+      and if was is some(message) and not message.needs_copy(now) { @held.row(id) == message }
+  }
+
+  claim every id: Name {
+    if @held.row(id)?.journey is some(journey) and (old @held).row(id)?.journey != journey {
+      any each in dispatches { identical(each.journey, journey) }
+    }
+  }
+
+  for each in dispatches {
+    if not @held.update(each.id, message => message.send_copy(each.journey, now)) {
+      panic("only held messages are planned")
+    }
   }
 }
 

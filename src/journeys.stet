@@ -1,6 +1,6 @@
 // The way that one copy of a message travels, and the way that its receipt comes back.
 import ./trips { Trip }
-import ./units { depot, Name }
+import ./units { depot, Name, PayloadSize }
 
 // The time that a stop needs to pass something from one bus to another, or to write a receipt.
 pub const handover = 5m
@@ -21,6 +21,16 @@ pub data Ride {
 
 // A trip's name can be used again once it has ended, so the time has to match too.
 pub fn Ride.is_on(self, id: Name, trip: Trip) -> Bool { @trip == id and @departs >= trip.departs() }
+
+// Whether the trip is still to run, and leaves and reaches the ride's stops at the ride's times.
+pub fn Ride.follows(self, trip: Trip) -> Bool {
+  if trip.status is :canceled or @last >= trip.legs.size { return false }
+  (boards, alights) = (trip.legs[@first], trip.legs[@last])
+  @from == boards.from
+    and @departs == boards.departs + trip.delay()
+    and @to == alights.to
+    and @arrives == alights.arrives + trip.delay()
+}
 
 // Rides in which each starts where the one before it ends, with time to change buses.
 pub data Route { rides: List<Ride> }
@@ -51,3 +61,6 @@ pub fn Journey.due(self) -> Moment {
 
   @back.arrives() + grace
 }
+
+// A new copy of a message, which a bus is to take.
+pub data Dispatch { id: Name, size: PayloadSize, journey: Journey }

@@ -2,12 +2,12 @@
 //
 // Every such message is planned, and not just those for the bus that's calling. Otherwise they'd
 // all wait for the same express, and those that didn't fit would have missed the slow bus too.
-import ./journeys { handover, Journey }
+import ./journeys { Dispatch, handover, Journey }
 import ./messages { Envelope, Message }
 import ./receipts { receipt_size }
-import ./routing { Network, Path, Search }
+import ./routing { is_carried, Network, Path, Search }
 import ./runs
-import ./timetable { Timetable }
+import ./timetable { has_route, Trips }
 import ./units { depot, Name }
 
 pub type Outlook =
@@ -18,13 +18,15 @@ pub type Outlook =
 pub data Plan { id: Name, envelope: Envelope, outlook: Outlook }
 
 // Returns a plan for each message. Nothing is booked. `calling` is the trip whose bus is here now.
-pub fn plan(
-  timetable: Timetable,
-  messages: [(Name, Message)],
-  now: Moment,
-  calling: Name?,
-) -> List<Plan> {
-  var network = Network(runs.available(timetable, calling))
+pub fn plan(trips: Trips, messages: [(Name, Message)], now: Moment, calling: Name?) -> List<Plan> {
+  // **Routes.** Every ride, out and back, is one that the timetable has.
+  claim every each in result {
+    if each.outlook is :routed(journey) {
+      has_route(trips, journey.outward) and has_route(trips, journey.back)
+    }
+  }
+
+  var network = Network(runs.available(trips, calling))
   var plans = List<Plan>(), late = List<(Name, Envelope)>()
   for (id, message) in messages.sorted_by(((_, each)) => each.priority()) {
     envelope = message.contents.envelope
@@ -45,8 +47,33 @@ pub fn plan(
   plans
 }
 
+// The copies whose routes begin with the trip that's calling.
+pub fn dispatches(
+  trips: Trips,
+  messages: [(Name, Message)],
+  now: Moment,
+  calling: Name,
+) -> List<Dispatch> {
+  claim every each in result {
+    each.journey.outward.first().trip == calling
+      and has_route(trips, each.journey.outward)
+      and has_route(trips, each.journey.back)
+  }
+
+  var found = List<Dispatch>()
+  for each in plan(trips, messages, now, calling) {
+    if each.outlook is :routed(journey) and journey.outward.first().trip == calling {
+      found.push(Dispatch { id: each.id, size: each.envelope.size, journey })
+    }
+  }
+
+  found
+}
+
 // In a tie, the bus that's here wins, since another may never turn up.
 fn outward_path(edit network: Network, envelope: Envelope, now: Moment, calling: Name?) -> Path? {
+  claim identical(network.runs, old network.runs)
+
   search = Search { from: depot, to: envelope.village, ready: now, bytes: envelope.size }
   best = try network.earliest_path(search)
   if calling is none or calling == network.first_trip(best) { return best }
@@ -57,6 +84,11 @@ fn outward_path(edit network: Network, envelope: Envelope, now: Moment, calling:
 
 // Finds the receipt's way back, and sets aside the room for both ways.
 fn settle(edit network: Network, envelope: Envelope, path: Path?) -> Outlook {
+  claim identical(network.runs, old network.runs)
+  claim if result is :routed(journey) {
+    is_carried(network.runs, journey.outward) and is_carried(network.runs, journey.back)
+  }
+
   outward = path else return :no_route
   ready = network.arrival(outward) + handover
   back = network.earliest_path(Search {

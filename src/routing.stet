@@ -17,53 +17,47 @@ data Link {
 
 // A working copy of the timetable, in which room can be set aside without booking it.
 pub type Network {
-  trip_ids: List<Name> = [],
-  stop_names: List<Name> = [],
-  stop_numbers: Map<Name, Size> = Map(),
-  links: List<Link> = [],  // in order of departure
+  pub readonly runs: List<Run>,
+  stop_numbers: Map<Name, Size>,
+  links: List<Link>,  // in order of departure
   answers: Map<Question, List<Answer>> = Map(),
 }
+  claim every link in @links { link.trip < @runs.size and @runs[link.trip].offers(link.leg) }
 
-pub fn Network.new(runs: [Run]) -> Network {
-  var network = Network {}
-  for run in runs { network.add(run) }
-  network.links.sort_by(link => link.departs)
+pub fn Network.new(take runs: List<Run>) -> Network {
+  claim identical(result.runs, runs)
+
+  var links = List<Link>(), stop_numbers = Map<Name, Size>()
+  for number, run in runs {
+    for at, leg in run.trip.legs {
+      if not run.offers(at) { continue }
+      links.push(Link {
+        trip: number,
+        leg: at,
+        from: number_stop(edit stop_numbers, leg.from),
+        to: number_stop(edit stop_numbers, leg.to),
+        departs: leg.departs + run.trip.delay(),
+        arrives: leg.arrives + run.trip.delay(),
+        room: run.trip.capacity - run.trip.loads[at],
+      })
+    }
+  }
+
+  links.sort_by(link => link.departs)
 
   var latest = List<Size?>.filled(runs.size, none)
-  for at in 0..network.links.size {
-    edit link = network.links[at]
+  for at in 0..links.size {
+    edit link = links[at]
     link.before = latest[link.trip]
     latest[link.trip] = at
   }
 
-  network
+  Network { runs, stop_numbers, links }
 }
 
-fn Network.add(edit self, run: Run) {
-  for at in run.first_leg..run.trip.legs.size {
-    if not run.offers(at) { break }
-    leg = run.trip.legs[at]
-    (from, to) = (@number_stop(leg.from), @number_stop(leg.to))
-    @links.push(Link {
-      trip: @trip_ids.size,
-      leg: at,
-      from,
-      to,
-      departs: leg.departs + run.trip.delay(),
-      arrives: leg.arrives + run.trip.delay(),
-      room: run.trip.capacity - run.trip.loads[at],
-    })
-  }
-
-  @trip_ids.push(run.id)
-}
-
-fn Network.number_stop(edit self, name: Name) -> Size {
-  if @stop_numbers.get(name) is some(number) { return number }
-  number = @stop_names.size
-  @stop_names.push(name)
-  @stop_numbers[name] = number
-  number
+fn number_stop(edit numbers: Map<Name, Size>, name: Name) -> Size {
+  next = numbers.size
+  numbers.get_or_insert(name, next)
 }
 
 // For something of `bytes` that can leave `from` at `ready`.
@@ -92,6 +86,8 @@ data Answer { path: Path?, min_bytes: Int }
 // Room only shrinks, so nothing of an earlier answer's size or larger can do better than it did.
 // That saves most of the scans for a large backlog.
 pub fn Network.earliest_path(edit self, search: Search) -> Path? {
+  claim identical(@runs, old @runs)
+
   question = Question {
     from: search.from,
     to: search.to,
@@ -118,7 +114,7 @@ fn Network.scan(self, search: Search) -> Answer {
   start = @links.partition_point(link => link.departs < search.ready)
 
   var steps = List<Step?>()  // one for each link from `start` on, or none if it can't be reached
-  var arrivals = List<Size?>.filled(@stop_names.size, none)  // the first link to reach each stop
+  var arrivals = List<Size?>.filled(@stop_numbers.size, none)  // the first link to reach each stop
   var min_bytes = 0
   steps.reserve(@links.size - start)
   for at in start..@links.size {
@@ -127,7 +123,7 @@ fn Network.scan(self, search: Search) -> Answer {
 
     step = if link.from != origin {
       @step_onto(link, arrivals[link.from], steps, start)
-    } else if search.first_trip is none or search.first_trip == @trip_ids[link.trip] {
+    } else if search.first_trip is none or search.first_trip == @runs[link.trip].id {
       Step { previous: none, length: 1 }
     } else {
       none
@@ -174,7 +170,7 @@ fn Network.step_onto(self, link: Link, feeder: Size?, steps: [Step?], start: Siz
   step
 }
 
-pub fn Network.first_trip(self, path: Path) -> read Name { @trip_ids[@links[path.links[0]].trip] }
+pub fn Network.first_trip(self, path: Path) -> read Name { @runs[@links[path.links[0]].trip].id }
 
 pub fn Network.arrival(self, path: Path) -> Moment {
   @links[path.links[path.links.size - 1]].arrives
@@ -182,28 +178,38 @@ pub fn Network.arrival(self, path: Path) -> Moment {
 
 // Keeps later searches from counting on this room.
 pub fn Network.set_aside(edit self, path: Path, bytes: Room) {
+  claim identical(@runs, old @runs)
+
   for at in path.links { @links[at].room -= bytes }
 }
 
-pub fn Network.route(self, path: Path) -> Route {
-  var rides = List<Ride>(), boarded = 0
-  for index, at in path.links {
-    if path.links.get(index + 1) is some(next) and @links[next].before == at { continue }
-    rides.push(@ride(@links[path.links[boarded]], @links[at]))
-    boarded = index + 1
+pub spec fn is_carried(runs: [Run], route: Route) -> Bool {
+  every ride in route.rides {
+    any run in runs { run.carries(ride) }
   }
-
-  Route { rides }
 }
 
-fn Network.ride(self, first: Link, last: Link) -> Ride {
-  Ride {
-    trip: @trip_ids[first.trip],
-    first: first.leg,
-    last: last.leg,
-    from: @stop_names[first.from],
-    departs: first.departs,
-    to: @stop_names[last.to],
-    arrives: last.arrives,
+// Legs of one trip that follow one another.
+data Stretch { trip: Size, first: Size, last: Size }
+
+pub fn Network.route(self, path: Path) -> Route {
+  claim is_carried(@runs, result)
+
+  var stretches = List<Stretch>()
+  for at in path.links {
+    invariant every it in stretches {
+      it.trip < @runs.size and @runs[it.trip].offers(it.first) and @runs[it.trip].offers(it.last)
+    }
+
+    link = @links[at]
+    if stretches.last() is some(latest)
+        and latest.trip == link.trip
+        and latest.last + 1 == link.leg {
+      stretches[stretches.size - 1].last = link.leg
+    } else {
+      stretches.push(Stretch { trip: link.trip, first: link.leg, last: link.leg })
+    }
   }
+
+  Route { rides: stretches.map(it => @runs[it.trip].ride(it.first, it.last)) }
 }

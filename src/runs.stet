@@ -1,6 +1,7 @@
 // Which legs can take a new load. A bus's trips don't overlap in the timetable, but a late one can
 // run into the next, and a box holds only one trip's load at a time.
-import ./timetable { Timetable }
+import ./journeys { Ride }
+import ./timetable { Trips }
 import ./trips { Trip }
 import ./units { Name }
 
@@ -8,13 +9,35 @@ import ./units { Name }
 pub data Run { id: Name, trip: Trip, first_leg: Size = 0, box_needed: Moment? = none }
 
 pub fn Run.offers(self, leg: Size) -> Bool {
-  @first_leg <= leg < @trip.legs.size
+  @trip.status is not :canceled
+    and @first_leg <= leg < @trip.legs.size
     and (@box_needed is not some(needed) or @trip.legs[leg].arrives + @trip.delay() <= needed)
 }
 
+pub fn Run.ride(self, first: Size, last: Size) -> Ride {
+  claim if @offers(first) and @offers(last) { @carries(result) }
+
+  (boards, alights) = (@trip.legs[first], @trip.legs[last])
+  Ride {
+    trip: @id,
+    first,
+    last,
+    from: boards.from,
+    departs: boards.departs + @trip.delay(),
+    to: alights.to,
+    arrives: alights.arrives + @trip.delay(),
+  }
+}
+
+pub spec fn Run.carries(self, ride: Ride) -> Bool {
+  ride.trip == @id and ride.follows(@trip) and @offers(ride.first) and @offers(ride.last)
+}
+
 // `calling` is the trip whose bus is at the depot now.
-pub fn available(timetable: Timetable, calling: Name?) -> List<Run> {
-  running = timetable.trips.all().to_list().filter(((_, trip)) => trip.status is not :canceled)
+pub fn available(trips: Trips, calling: Name?) -> List<Run> {
+  claim every run in result { identical(trips.row(run.id), some(run.trip)) }
+
+  running = trips.all().to_list().filter(((_, trip)) => trip.status is not :canceled)
   in_order = running.sorted_by(((_, trip)) => trip.departs())
   box_needed = first_later_loads(in_order)
 

@@ -5,7 +5,7 @@ import ./custody { Custody }
 import ./journeys { Route }
 import ./messages { Message }
 import ./receipts
-import ./timetable { Timetable }
+import ./timetable { has_route, Timetable }
 import ./units { Name }
 
 pub type State { pub timetable: Timetable = Timetable.new(), pub custody: Custody = Custody.new() }
@@ -56,6 +56,17 @@ pub State is saved_state.Stored {
       tx.keeps_rule("another copy is sent only once the receipt is overdue", only_when_overdue)
     proved require kept_only_when_overdue
 
+    by_timetable = custody.held.all_changes(was.held, (_, old_message, message) => {
+      if message?.journey is some(journey) and old_message?.journey != journey {
+        after.runs_route(journey.outward) and after.runs_route(journey.back)
+      } else {
+        true
+      }
+    })
+
+    kept_by_timetable = tx.keeps_rule("a new slip's rides are the timetable's", by_timetable)
+    proved require kept_by_timetable
+
     tx.guard_rule("every copy and its receipt have room booked", books_new_copies(before, after))
   }
 }
@@ -64,6 +75,12 @@ fn State.has_receipt_for(self, id: Name, message: Message) -> Bool {
   delivery = @custody.delivered.get(id) else return false
   village = @timetable.villages.get(message.contents.envelope.village) else return false
   receipts.is_genuine(delivery.signature, village.key, id, message.contents)
+}
+
+fn State.runs_route(self, route: Route) -> Bool {
+  claim result == has_route(@timetable.trips, route)
+
+  route.rides.all(ride => @timetable.trips.read(ride.trip, trip => ride.follows(trip)) == true)
 }
 
 // Whether each leg's load grew by just what the change's new copies and their receipts put on it.

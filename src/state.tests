@@ -1,5 +1,6 @@
 // These tests break each rule in `State.rules` on purpose, which the commands never do.
 import ./helpers { at, office_with, receipt_request, send_request }
+import ./journeys { Dispatch, Journey, Ride }
 import ./planning
 
 // m1 has been sent, and its receipt is due at 11:00.
@@ -19,29 +20,53 @@ fn is_allowed(before: State, after: State, clock: Str) -> Bool {
   tx.broken_rule is none
 }
 
-// Sends m1 again on t2, and books as many bytes as it's told to.
-fn with_second_copy(before: State, outward_bytes: u8, back_bytes: u8) -> State {
+// Sends m1 again on t2, and books room for it as `booked` says.
+fn with_second_copy(before: State, booked: fn(Dispatch) -> List<Dispatch>) -> State {
   now = at("11:01")
-  plans = planning.plan(before.timetable, before.custody.needing_copies(now), now, "t2")
-  :routed(journey) = plans[0].outlook else panic("t2 is a route")
-
+  sent = planning.dispatches(before.timetable.trips, before.custody.needing_copies(now), now, "t2")
   var after = copy before
-  after.timetable.book(journey.outward, outward_bytes)
-  after.timetable.book(journey.back, back_bytes)
-  after.custody.send_copy("m1", journey, now)
+  after.timetable.book(booked(sent[0]))
+  after.custody.send_copies(sent, now)
   after
+}
+
+// The copy has its room, but the receipt's is booked on the wrong trip.
+fn with_receipt_on_t1(dispatch: Dispatch) -> Dispatch {
+  back = Route { rides: dispatch.journey.back.rides.map(ride => Ride { ..ride, trip: "t1" }) }
+  Dispatch { ..dispatch, journey: Journey { ..dispatch.journey, back } }
 }
 
 test "a second copy can't be saved until the receipt is overdue" {
   before = state_with_m1_sent()
-  expect is_allowed(before, with_second_copy(before, 1, 128), "11:01")
-  expect not is_allowed(before, with_second_copy(before, 1, 128), "11:00")
+  expect is_allowed(before, with_second_copy(before, it => [it]), "11:01")
+  expect not is_allowed(before, with_second_copy(before, it => [it]), "11:00")
 }
 
 test "a copy can't be saved without room for it and for its receipt" {
   before = state_with_m1_sent()
-  expect not is_allowed(before, with_second_copy(before, 0, 128), "11:01")
-  expect not is_allowed(before, with_second_copy(before, 1, 127), "11:01")
+  expect not is_allowed(
+    before,
+    with_second_copy(before, it => [Dispatch { ..it, size: 0 }]),
+    "11:01",
+  )
+  expect not is_allowed(
+    before,
+    with_second_copy(before, it => [it, Dispatch { ..it, size: 0 }]),
+    "11:01",
+  )
+  expect not is_allowed(before, with_second_copy(before, it => [with_receipt_on_t1(it)]), "11:01")
+}
+
+test "a copy can't be saved with a ride on a canceled trip, or at some other time" {
+  before = state_with_m1_sent()
+  var after = with_second_copy(before, it => [it])
+  if each(true, false) {
+    after.timetable.cancel_trip("t2")
+  } else {
+    after.timetable.mark_called("t2", at("11:31"))
+  }
+
+  expect not is_allowed(before, after, "11:01")
 }
 
 test "a message can't be released for a receipt under some other key" {

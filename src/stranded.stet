@@ -28,7 +28,7 @@ fn lateness(envelope: Envelope, journey: Journey) -> Trouble? {
 // Returns a line for each such message, in order of id.
 pub fn report(state: State, now: Moment) -> List<Text> {
   var lines = List<Text>()
-  for plan in planning.plan(state.timetable, state.custody.needing_copies(now), now, none) {
+  for plan in planning.plan(state.timetable.trips, state.custody.needing_copies(now), now, none) {
     if trouble_with(plan) is some(trouble) { lines.push(line(plan.id, plan.envelope, trouble)) }
   }
 

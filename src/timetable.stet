@@ -1,6 +1,7 @@
 // The villages, the buses and their trips.
 import server/store
-import ./journeys { Route }
+import ./journeys { Dispatch, Journey, Route }
+import ./receipts { receipt_size }
 import ./rejection { Rejection }
 import ./trips { Stop, Trip }
 import ./units { depot, Name, Room, VillageKey }
@@ -30,10 +31,12 @@ pub TripIndexes is store.Indexes<Name, Trip> {
   }
 }
 
+pub type Trips = store.Table<Name, Trip, store.InMemory, TripIndexes>
+
 pub type Timetable {
   pub readonly villages: store.Table<Name, Village> = store.Table(),
   pub readonly buses: store.Table<Name, Bus> = store.Table(),
-  pub readonly trips: store.Table<Name, Trip, store.InMemory, TripIndexes> = store.Table(),
+  pub readonly trips: Trips = store.Table(),
   leg_count: Int = 0,  // of all the trips
 }
 
@@ -104,9 +107,48 @@ pub fn Timetable.mark_called(edit self, id: Name, now: Moment) {
   _ = @trips.update(id, called => called.mark_called(now))
 }
 
-pub fn Timetable.book(edit self, route: Route, bytes: Room) {
+pub spec fn run_alike(trips: Trips, others: Trips) -> Bool {
+  every id: Name {
+    if others.row(id) is some(other) {
+      trips.row(id) is some(trip) and trip.runs_like(other)
+    } else {
+      trips.row(id) is none
+    }
+  }
+}
+
+pub spec fn has_route(trips: Trips, route: Route) -> Bool {
+  every ride in route.rides { trips.row(ride.trip) is some(trip) and ride.follows(trip) }
+}
+
+// **Due times.** So a receipt is never due before a trip that's still to run has brought it in.
+pub proof fn due_after_scheduled_return(trips: Trips, journey: Journey) {
+  require has_route(trips, journey.back)
+  claim trips.row(journey.back.last().trip) is some(trip)
+    and trip.status is not :canceled
+    and trip.legs[journey.back.last().last].to == depot
+    and trip.legs[journey.back.last().last].arrives + 1h <= journey.due()
+}
+
+// Books room for each copy and for its receipt.
+pub fn Timetable.book(edit self, dispatches: [Dispatch]) {
+  book_dispatches(edit @trips, dispatches)
+}
+
+fn book_dispatches(edit trips: Trips, dispatches: [Dispatch]) {
+  claim run_alike(trips, old trips)
+
+  for each in dispatches {
+    book_route(edit trips, each.journey.outward, each.size)
+    book_route(edit trips, each.journey.back, receipt_size)
+  }
+}
+
+fn book_route(edit trips: Trips, route: Route, bytes: Room) {
+  claim run_alike(trips, old trips)
+
   for ride in route.rides {
-    was_found = @trips.update(ride.trip, trip => {
+    was_found = trips.update(ride.trip, trip => {
       if not trip.book(ride.first, ride.last, bytes) { panic("a route was planned without room") }
     })
 

@@ -74,6 +74,14 @@ pub fn Trip.ends(self) -> Moment { @legs[@legs.size - 1].arrives }
 
 // A bus that's still at the depot after its time will be that late all the way.
 pub fn Trip.delay(self) -> Duration {
+  // No bus is counted on to run early.
+  claim result >= 0s
+  claim if @last_call is some(called) and called > @departs() {
+    @departs() + result == called
+  } else {
+    result == 0s
+  }
+
   if @last_call is some(called) { max(called - @departs(), 0s) } else { 0s }
 }
 
@@ -89,6 +97,15 @@ pub fn Trip.time_aboard(self, first: Size, last: Size) -> Span {
   }
 }
 
+// Whether the two differ at most in what's booked on them.
+pub spec fn Trip.runs_like(self, other: Trip) -> Bool {
+  @bus == other.bus
+    and @capacity == other.capacity
+    and identical(@legs, other.legs)
+    and @status == other.status
+    and @last_call == other.last_call
+}
+
 // Books room on the legs from `first` to `last`. Returns false if one of them hasn't enough.
 pub fn Trip.book(edit self, first: Size, last: Size, bytes: Room) -> Bool {
   require first <= last < @legs.size
@@ -97,7 +114,7 @@ pub fn Trip.book(edit self, first: Size, last: Size, bytes: Room) -> Bool {
     @loads[at] == if result and first <= at <= last { load + bytes } else { load }
   }
 
-  claim @capacity == old @capacity
+  claim @runs_like(old self)
 
   for at in first..last + 1 {
     if @loads[at] + bytes > @capacity { return false }
