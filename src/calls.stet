@@ -31,6 +31,8 @@ pub fn call_in(edit state: State, caller: Caller, trip_id: Name, now: Moment) ->
     }
   }
 
+  claim if (old state).timetable.is_valid() { state.timetable.is_valid() }
+
   // Each new copy leaves on this trip, and all of its rides are in the timetable.
   claim every id: Name {
     if state.custody.held.row(id)?.journey is some(journey)

@@ -68,6 +68,10 @@ pub State is saved_state.Stored {
     proved require kept_by_timetable
 
     tx.guard_rule("every copy and its receipt have room booked", books_new_copies(before, after))
+
+    if not tx.skips_proof {
+      proved require if before.timetable.is_valid() { after.timetable.is_valid() }
+    }
   }
 }
 

@@ -1,5 +1,6 @@
 // The villages, the buses and their trips.
 import server/store
+import ./bus_trips { last_to_leave, trips_of }
 import ./journeys { Dispatch, Journey, Route }
 import ./receipts { receipt_size }
 import ./rejection { Rejection }
@@ -44,6 +45,33 @@ pub Timetable is store.Tables
 
 pub fn Timetable.new() -> Timetable { Timetable {} }
 
+// **Boxes.** A trip's loads are held to its own capacity. These are what make that a limit on a
+// box.
+pub spec fn Timetable.is_valid(self) -> Bool { @has_box_capacities() and are_in_turn(@trips) }
+
+spec fn Timetable.has_box_capacities(self) -> Bool {
+  every id: Name {
+    if @trips.row(id) is some(trip) and trip.status is not :canceled {
+      @buses.row(trip.bus) is some(box) and box.capacity == trip.capacity
+    }
+  }
+}
+
+// No bus is scheduled for two trips at once.
+spec fn are_in_turn(trips: Trips) -> Bool {
+  every a: Name, b: Name {
+    if a != b
+        and trips.row(a) is some(one)
+        and trips.row(b) is some(other)
+        and one.is_run_by(other.bus)
+        and other.is_run_by(one.bus) {
+      one.ends() <= other.departs() or other.ends() <= one.departs()
+    }
+  }
+}
+
+pub proof fn new_timetable_is_valid() { claim Timetable.new().is_valid() }
+
 pub fn Timetable.trip(self, id: Name) -> Trip { @trips.get(id) else fail Rejection.no_trip }
 
 pub fn Timetable.set_village(edit self, name: Name, key: VillageKey) {
@@ -53,16 +81,52 @@ pub fn Timetable.set_village(edit self, name: Name, key: VillageKey) {
 }
 
 pub fn Timetable.set_box(edit self, bus: Name, capacity: Room, now: Moment) {
+  claim if (old self).is_valid() { @is_valid() }
+
   if not @buses.has(bus) and @buses.size() >= max_buses { fail Rejection.quota }
-  @buses.put(bus, Bus { capacity })
   @forget_ended_trips(now)
-  for id in @trips.all_by(it => it.by_bus).under(bus).keys() {
-    _ = @trips.update(id, trip => trip.set_capacity(capacity))
+  set_capacities(edit @trips, bus, capacity)
+  @buses.put(bus, Bus { capacity })
+}
+
+// Changes all of the bus's trips, or else none.
+fn set_capacities(edit trips: Trips, bus: Name, capacity: Room) {
+  claim if fails { identical(trips, old trips) }
+  claim if succeeds {
+    every id: Name {
+      if (old trips).row(id) is some(was) {
+        trips.row(id) is some(trip)
+          and trip.is_resized(was)
+          and trip.capacity == if was.is_run_by(bus) { capacity } else { was.capacity }
+      } else {
+        trips.row(id) is none
+      }
+    }
+  }
+
+  found = trips_of(trips, bus)
+  if found.any(((_, trip)) => trip.loads.any(load => load > capacity)) { fail Rejection.loaded }
+  for done, (id, _) in found {
+    invariant every key: Name {
+      if (old trips).row(key) is some(was) {
+        trips.row(key) is some(trip)
+          and trip.is_resized(was)
+          and (trip.capacity == was.capacity or (was.is_run_by(bus) and trip.capacity == capacity))
+      } else {
+        trips.row(key) is none
+      }
+    }
+
+    invariant every i in 0..done { trips.row(found[i].0)?.capacity == capacity }
+
+    _ = trips.update(id, trip => trip.set_capacity(capacity))
   }
 }
 
 // Adding the same trip again changes nothing, so a client can retry.
 pub fn Timetable.add_trip(edit self, id: Name, bus: Name, stops: [Stop], now: Moment) {
+  claim if (old self).is_valid() { @is_valid() }
+
   box = @buses.get(bus) else fail Rejection.no_bus
   if stops.any(stop => stop.name != depot and not @villages.has(stop.name)) {
     fail Rejection.no_village
@@ -84,20 +148,31 @@ pub fn Timetable.add_trip(edit self, id: Name, bus: Name, stops: [Stop], now: Mo
 
 // A box's capacity is counted trip by trip, so its bus can't be on two at once.
 fn Timetable.is_bus_out_during(self, trip: Trip) -> Bool {
-  earlier = @trips.all_by(it => it.by_bus).under(trip.bus).before((trip.bus, trip.ends()))
-  earlier.reversed().limit(1).values().any(latest => latest.ends() > trip.departs())
+  claim if are_in_turn(@trips) {
+    result == any id: Name {
+      @trips.row(id) is some(other)
+        and other.is_run_by(trip.bus)
+        and other.departs() < trip.ends()
+        and trip.departs() < other.ends()
+    }
+  }
+
+  last_to_leave(@trips, trip.bus, trip.ends()) is some((_, latest))
+    and latest.ends() > trip.departs()
 }
 
 // The trip keeps its name until it would have ended. Copies that were routed over it are still out
 // there, and a new trip of that name would pick them up without having room booked.
 pub fn Timetable.cancel_trip(edit self, id: Name) {
+  claim if (old self).is_valid() { @is_valid() }
+
   if not @trips.update(id, trip => trip.cancel()) { fail Rejection.no_trip }
 }
 
 // Records that the trip's bus is at the depot, if its box is free to be loaded.
 pub fn Timetable.mark_called(edit self, id: Name, now: Moment) {
   trip = @trip(id)
-  for other in @trips.all_by(it => it.by_bus).under(trip.bus).values() {
+  for (_, other) in trips_of(@trips, trip.bus) {
     if other.departs() < trip.departs() and other.expected_end() > now { fail Rejection.early }
     if other.departs() > trip.departs() and other.in_use is some(span) and span.from <= now {
       fail Rejection.overlap
@@ -157,6 +232,11 @@ fn book_route(edit trips: Trips, route: Route, bytes: Room) {
 }
 
 fn Timetable.forget_ended_trips(edit self, now: Moment) {
+  claim identical(@buses, old @buses) and identical(@villages, old @villages)
+  claim every id: Name {
+    @trips.row(id) is none or identical(@trips.row(id), (old @trips).row(id))
+  }
+
   for (id, trip) in @trips.all_by(it => it.by_end).before(now - keep_ended_for).to_list() {
     @leg_count -= trip.legs.size
     @trips.remove(id)

@@ -23,8 +23,16 @@ pub type Trip {
   pub readonly in_use: Span? = none,  // From when its first load goes in until its last comes out.
 }
   claim @legs.size >= 1 and @loads.size == @legs.size
+  claim every leg in @legs {
+    @legs[0].departs <= leg.departs and leg.arrives <= @legs[@legs.size - 1].arrives
+  }
   // **Capacity.** No leg's load is ever more than the box holds.
   claim every load in @loads { load <= @capacity }
+  claim if @in_use is some(span) {
+    span.until
+      <= @legs[@legs.size - 1].arrives
+        + max((@last_call else @legs[0].departs) - @legs[0].departs, 0s)
+  }
 
 pub Trip is store.Row {
   version = 2
@@ -46,6 +54,9 @@ type TripV1 {
   status: TripStatus = :scheduled,
 }
   claim @legs.size >= 1 and @loads.size == @legs.size
+  claim every leg in @legs {
+    @legs[0].departs <= leg.departs and leg.arrives <= @legs[@legs.size - 1].arrives
+  }
   claim every load in @loads { load <= @capacity }
 
 pub TripV1 is store.Row
@@ -53,12 +64,28 @@ pub TripV1 is store.Row
 // The depot can only be the first stop or the last. A bus that passes through it starts a new trip
 // there, and calls in for that.
 pub fn Trip.new(bus: Name, capacity: Room, stops: [Stop]) -> Trip {
+  claim if succeeds {
+    result.bus == bus
+      and result.capacity == capacity
+      and result.status is :scheduled
+      and result.in_use is none
+  }
+
   if stops.size < 2 { fail Rejection.stops }
   if stops[1..stops.size - 1].any(stop => stop.name == depot) { fail Rejection.stops }
   if stops.any(stop => stop.departs < stop.arrives) { fail Rejection.times }
 
   var legs = List<Leg>()
   for at in 1..stops.size {
+    invariant legs.size == at - 1
+    invariant every leg in legs {
+      stops[0].departs <= leg.departs and leg.arrives <= stops[at - 1].arrives
+    }
+
+    invariant if at > 1 {
+      legs[0].departs == stops[0].departs and legs[at - 2].arrives == stops[at - 1].arrives
+    }
+
     (from, to) = (stops[at - 1], stops[at])
     if from.name == to.name { fail Rejection.stops }
     if to.arrives <= from.departs { fail Rejection.times }
@@ -97,6 +124,8 @@ pub fn Trip.time_aboard(self, first: Size, last: Size) -> Span {
   }
 }
 
+pub fn Trip.is_run_by(self, bus: Name) -> Bool { @bus == bus and @status is not :canceled }
+
 // Whether the two differ at most in what's booked on them.
 pub spec fn Trip.runs_like(self, other: Trip) -> Bool {
   @bus == other.bus
@@ -130,6 +159,15 @@ pub fn Trip.book(edit self, first: Size, last: Size, bytes: Room) -> Bool {
   so_far = @in_use else aboard
   @in_use = Span { from: min(so_far.from, aboard.from), until: max(so_far.until, aboard.until) }
   true
+}
+
+pub spec fn Trip.is_resized(self, was: Trip) -> Bool {
+  @bus == was.bus
+    and identical(@legs, was.legs)
+    and @status == was.status
+    and @last_call == was.last_call
+    and @in_use == was.in_use
+    and identical(@loads, was.loads)
 }
 
 pub fn Trip.set_capacity(edit self, capacity: Room) {
