@@ -1,5 +1,6 @@
 // What happens when a bus calls in at the depot for a trip.
 import ./access { Caller }
+import ./booking { has_boxes }
 import ./journeys { Journey, Route }
 import ./messages { Message }
 import ./planning
@@ -40,6 +41,8 @@ pub fn call_in(edit state: State, caller: Caller, trip_id: Name, now: Moment) ->
       journey.outward.first().trip == trip_id
         and has_route(state.timetable.trips, journey.outward)
         and has_route(state.timetable.trips, journey.back)
+        and has_boxes(state.timetable.trips, journey.outward)
+        and has_boxes(state.timetable.trips, journey.back)
     }
   }
 

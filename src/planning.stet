@@ -2,7 +2,8 @@
 //
 // Every such message is planned, and not just those for the bus that's calling. Otherwise they'd
 // all wait for the same express, and those that didn't fit would have missed the slow bus too.
-import ./journeys { Dispatch, handover, Journey }
+import ./booking { are_boxes_free, is_box_free }
+import ./journeys { Dispatch, handover, Journey, Route }
 import ./messages { Envelope, Message }
 import ./receipts { receipt_size }
 import ./routing { is_carried, Network, Path, Search }
@@ -17,16 +18,26 @@ pub type Outlook =
 
 pub data Plan { id: Name, envelope: Envelope, outlook: Outlook }
 
+pub spec fn can_book(trips: Trips, route: Route) -> Bool {
+  has_route(trips, route) and are_boxes_free(trips, route)
+}
+
 // Returns a plan for each message. Nothing is booked. `calling` is the trip whose bus is here now.
 pub fn plan(trips: Trips, messages: [(Name, Message)], now: Moment, calling: Name?) -> List<Plan> {
-  // **Routes.** Every ride, out and back, is one that the timetable has.
+  // **Routes.** Every ride, out and back, is in the timetable, and its box is free for it.
   claim every each in result {
     if each.outlook is :routed(journey) {
-      has_route(trips, journey.outward) and has_route(trips, journey.back)
+      can_book(trips, journey.outward) and can_book(trips, journey.back)
     }
   }
 
   var network = Network(runs.available(trips, calling))
+  prove every route: Route {
+    if is_carried(network.runs, route) { can_book(trips, route) }
+  } by {
+    carried_routes_can_be_booked(trips, network.runs, route)
+  }
+
   var plans = List<Plan>(), late = List<(Name, Envelope)>()
   for (id, message) in messages.sorted_by(((_, each)) => each.priority()) {
     envelope = message.contents.envelope
@@ -56,8 +67,8 @@ pub fn dispatches(
 ) -> List<Dispatch> {
   claim every each in result {
     each.journey.outward.first().trip == calling
-      and has_route(trips, each.journey.outward)
-      and has_route(trips, each.journey.back)
+      and can_book(trips, each.journey.outward)
+      and can_book(trips, each.journey.back)
   }
 
   var found = List<Dispatch>()
@@ -101,4 +112,21 @@ fn settle(edit network: Network, envelope: Envelope, path: Path?) -> Outlook {
   network.set_aside(outward, envelope.size)
   network.set_aside(back, receipt_size)
   :routed(Journey { outward: network.route(outward), back: network.route(back) })
+}
+
+proof fn carried_routes_can_be_booked(trips: Trips, offered: [runs.Run], route: Route) {
+  require is_carried(offered, route)
+  require every run in offered {
+    identical(trips.row(run.id), some(run.trip)) and run.has_free_box(trips)
+  }
+
+  claim can_book(trips, route)
+
+  prove every ride in route.rides {
+    every run in offered {
+      if run.carries(ride) { is_box_free(trips, ride) }
+    }
+  } by {
+    runs.carried_rides_have_boxes(trips, run, ride)
+  }
 }

@@ -1,5 +1,6 @@
 // Which legs can take a new load. A bus's trips don't overlap in the timetable, but a late one can
 // run into the next, and a box holds only one trip's load at a time.
+import ./booking { is_box_free, is_free_from, is_free_until }
 import ./journeys { Ride }
 import ./timetable { Trips }
 import ./trips { Trip }
@@ -33,35 +34,128 @@ pub spec fn Run.carries(self, ride: Ride) -> Bool {
   ride.trip == @id and ride.follows(@trip) and @offers(ride.first) and @offers(ride.last)
 }
 
+// Whether the box is free for every leg that's offered.
+pub spec fn Run.has_free_box(self, trips: Trips) -> Bool {
+  is_free_from(trips, @trip, @trip.needs_box(@first_leg))
+    and is_free_until(trips, @trip, @box_needed else @trip.expected_end())
+}
+
+pub proof fn carried_rides_have_boxes(trips: Trips, run: Run, ride: Ride) {
+  require identical(trips.row(run.id), some(run.trip)), run.has_free_box(trips), run.carries(ride)
+  claim is_box_free(trips, ride)
+
+  spec aboard = run.trip.time_aboard(ride.first, ride.last)
+  prove run.trip.needs_box(run.first_leg) <= aboard.from
+  prove aboard.until <= (run.box_needed else run.trip.expected_end())
+}
+
 // `calling` is the trip whose bus is at the depot now.
 pub fn available(trips: Trips, calling: Name?) -> List<Run> {
   claim every run in result { identical(trips.row(run.id), some(run.trip)) }
+  claim every run in result { run.has_free_box(trips) }
 
   running = trips.all().to_list().filter(((_, trip)) => trip.status is not :canceled)
   in_order = running.sorted_by(((_, trip)) => trip.departs())
   box_needed = first_later_loads(in_order)
 
-  var runs = List<Run>(), back_at = Map<Name, Moment>()  // by bus
+  back_at = last_earlier_ends(in_order)
+  prove every (id, trip) in in_order { identical(trips.row(id), some(trip)) }
+  prove every id: Name {
+    if trips.row(id) is some(trip) and trip.status is not :canceled {
+      any (key, _) in in_order { key == id }
+    }
+  }
+
+  var runs = List<Run>()
   for at, (id, trip) in in_order {
-    // Nothing counts on a trip that its bus won't be back in time to start.
-    if back_at.get(trip.bus) is not some(back) or back <= trip.departs() + trip.delay() {
-      // A bus that has called may not call again, so nothing more can wait for it at the depot.
-      first_leg = if trip.status is :called and calling != id { 1 } else { 0 }
-      runs.push(Run { id, trip, first_leg, box_needed: box_needed[at] })
+    invariant every run in runs {
+      identical(trips.row(run.id), some(run.trip)) and run.has_free_box(trips)
     }
 
-    back_at[trip.bus] = max(back_at.get(trip.bus) else trip.expected_end(), trip.expected_end())
+    // A bus that has called may not call again, so nothing more can wait for it at the depot.
+    first_leg = if trip.status is :called and calling != id { 1 } else { 0 }
+
+    // Nothing counts on a trip that its bus won't be back in time to start.
+    if back_at[at] is some(back) and back > trip.needs_box(first_leg) { continue }
+    prove every i in 0..in_order.size {
+      if in_order[i].1.runs_before(trip) { i < at }
+    }
+
+    prove every i in 0..in_order.size {
+      if trip.runs_before(in_order[i].1) { i > at }
+    }
+
+    prove is_free_from(trips, trip, trip.needs_box(first_leg))
+    prove is_free_until(trips, trip, box_needed[at] else trip.expected_end())
+    runs.push(Run { id, trip, first_leg, box_needed: box_needed[at] })
   }
 
   runs
 }
 
+// For each trip, when its bus is expected to have finished the trips before it.
+fn last_earlier_ends(in_order: [(Name, Trip)]) -> List<Moment?> {
+  claim result.size == in_order.size
+  claim every at in 0..in_order.size {
+    every i in 0..at {
+      if in_order[i].1.bus == in_order[at].1.bus {
+        result[at] is some(back) and in_order[i].1.expected_end() <= back
+      }
+    }
+  }
+
+  var found = List<Moment?>(), last = Map<Name, Moment>()  // by bus
+  for done, (_, trip) in in_order {
+    invariant found.size == done
+    invariant every i in 0..done {
+      last.get(in_order[i].1.bus) is some(back) and in_order[i].1.expected_end() <= back
+    }
+
+    invariant every at in 0..done {
+      every i in 0..at {
+        if in_order[i].1.bus == in_order[at].1.bus {
+          found[at] is some(back) and in_order[i].1.expected_end() <= back
+        }
+      }
+    }
+
+    found.push(last.get(trip.bus))
+    last[trip.bus] = max(last.get(trip.bus) else trip.expected_end(), trip.expected_end())
+  }
+
+  found
+}
+
 // For each trip, when its box is first in use for one of the trips after it.
 fn first_later_loads(in_order: [(Name, Trip)]) -> List<Moment?> {
+  claim result.size == in_order.size
+  claim every at in 0..in_order.size {
+    every i in at + 1..in_order.size {
+      if in_order[i].1.bus == in_order[at].1.bus and in_order[i].1.in_use is some(span) {
+        result[at] is some(needed) and needed <= span.from
+      }
+    }
+  }
+
   var found = List<Moment?>.filled(in_order.size, none), first = Map<Name, Moment>()  // by bus
-  for at in reverse 0..in_order.size {
-    trip = in_order[at].1
-    found[at] = first.get(trip.bus)
+  for next in reverse 0..in_order.size {
+    invariant found.size == in_order.size
+    invariant every i in next..in_order.size {
+      if in_order[i].1.in_use is some(span) {
+        first.get(in_order[i].1.bus) is some(needed) and needed <= span.from
+      }
+    }
+
+    invariant every at in next..in_order.size {
+      every i in at + 1..in_order.size {
+        if in_order[i].1.bus == in_order[at].1.bus and in_order[i].1.in_use is some(span) {
+          found[at] is some(needed) and needed <= span.from
+        }
+      }
+    }
+
+    trip = in_order[next].1
+    found[next] = first.get(trip.bus)
     if trip.in_use is some(span) {
       first[trip.bus] = min(first.get(trip.bus) else span.from, span.from)
     }

@@ -1,11 +1,13 @@
 // The stored data, and the rules that every change to it has to follow.
 import server/saved_state
 import server/store
+import ./booking { has_boxes }
 import ./custody { Custody }
 import ./journeys { Route }
 import ./messages { Message }
 import ./receipts
 import ./timetable { has_route, Timetable }
+import ./trips { Span }
 import ./units { Name }
 
 pub type State { pub timetable: Timetable = Timetable.new(), pub custody: Custody = Custody.new() }
@@ -64,8 +66,27 @@ pub State is saved_state.Stored {
       }
     })
 
-    kept_by_timetable = tx.keeps_rule("a new slip's rides are the timetable's", by_timetable)
+    kept_by_timetable =
+      tx.keeps_rule("a new slip's rides are in the timetable, and have their boxes", by_timetable)
     proved require kept_by_timetable
+
+    still_booked = after.timetable.trips.all_changes(
+      before.timetable.trips,
+      (_, old_trip, trip) => {
+        if old_trip is some(earlier) and tx.now - 1h <= earlier.ends() {
+          trip is some(later)
+            and later.bus == earlier.bus
+            and later.legs == earlier.legs
+            and later.keeps_bookings_of(earlier)
+        } else {
+          true
+        }
+      },
+    )
+
+    kept_still_booked =
+      tx.keeps_rule("a trip keeps its bookings until an hour after it ends", still_booked)
+    proved require kept_still_booked
 
     tx.guard_rule("every copy and its receipt have room booked", books_new_copies(before, after))
 
@@ -82,9 +103,13 @@ fn State.has_receipt_for(self, id: Name, message: Message) -> Bool {
 }
 
 fn State.runs_route(self, route: Route) -> Bool {
-  claim result == has_route(@timetable.trips, route)
+  claim if has_route(@timetable.trips, route) and has_boxes(@timetable.trips, route) { result }
 
-  route.rides.all(ride => @timetable.trips.read(ride.trip, trip => ride.follows(trip)) == true)
+  route.rides.all(ride => {
+    aboard = Span { from: ride.departs, until: ride.arrives }
+    @timetable.trips.read(ride.trip, trip => ride.follows(trip) and trip.has_box_for(aboard))
+      == true
+  })
 }
 
 // Whether each leg's load grew by just what the change's new copies and their receipts put on it.

@@ -69,6 +69,14 @@ test "a copy can't be saved with a ride on a canceled trip, or at some other tim
   expect not is_allowed(before, after, "11:01")
 }
 
+test "a trip's bookings can't be dropped until an hour after it ends" {
+  before = state_with_m1_sent()
+  var after = copy before
+  after.timetable.set_box("blue", 1000, at("11:01"))  // This forgets t1.
+  expect is_allowed(before, after, "11:01")
+  expect not is_allowed(before, after, "11:00")
+}
+
 test "a message can't be released for a receipt under some other key" {
   before = state_with_m1_sent()
   var office = helpers.Office { state: copy before }

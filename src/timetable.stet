@@ -1,8 +1,8 @@
 // The villages, the buses and their trips.
 import server/store
+import ./booking
 import ./bus_trips { last_to_leave, trips_of }
 import ./journeys { Dispatch, Journey, Route }
-import ./receipts { receipt_size }
 import ./rejection { Rejection }
 import ./trips { Stop, Trip }
 import ./units { depot, Name, Room, VillageKey }
@@ -47,7 +47,9 @@ pub fn Timetable.new() -> Timetable { Timetable {} }
 
 // **Boxes.** A trip's loads are held to its own capacity. These are what make that a limit on a
 // box.
-pub spec fn Timetable.is_valid(self) -> Bool { @has_box_capacities() and are_in_turn(@trips) }
+pub spec fn Timetable.is_valid(self) -> Bool {
+  @has_box_capacities() and are_in_turn(@trips) and booking.has_one_load_per_box(@trips)
+}
 
 spec fn Timetable.has_box_capacities(self) -> Bool {
   every id: Name {
@@ -171,6 +173,9 @@ pub fn Timetable.cancel_trip(edit self, id: Name) {
 
 // Records that the trip's bus is at the depot, if its box is free to be loaded.
 pub fn Timetable.mark_called(edit self, id: Name, now: Moment) {
+  require @trips.get(id)?.status is not some(:canceled)
+  claim if (old self).is_valid() { @is_valid() }
+
   trip = @trip(id)
   for (_, other) in trips_of(@trips, trip.bus) {
     if other.departs() < trip.departs() and other.expected_end() > now { fail Rejection.early }
@@ -180,16 +185,6 @@ pub fn Timetable.mark_called(edit self, id: Name, now: Moment) {
   }
 
   _ = @trips.update(id, called => called.mark_called(now))
-}
-
-pub spec fn run_alike(trips: Trips, others: Trips) -> Bool {
-  every id: Name {
-    if others.row(id) is some(other) {
-      trips.row(id) is some(trip) and trip.runs_like(other)
-    } else {
-      trips.row(id) is none
-    }
-  }
 }
 
 pub spec fn has_route(trips: Trips, route: Route) -> Bool {
@@ -207,34 +202,22 @@ pub proof fn due_after_scheduled_return(trips: Trips, journey: Journey) {
 
 // Books room for each copy and for its receipt.
 pub fn Timetable.book(edit self, dispatches: [Dispatch]) {
-  book_dispatches(edit @trips, dispatches)
-}
-
-fn book_dispatches(edit trips: Trips, dispatches: [Dispatch]) {
-  claim run_alike(trips, old trips)
-
-  for each in dispatches {
-    book_route(edit trips, each.journey.outward, each.size)
-    book_route(edit trips, each.journey.back, receipt_size)
+  proved require every each in dispatches {
+    booking.are_boxes_free(@trips, each.journey.outward)
+      and booking.are_boxes_free(@trips, each.journey.back)
   }
-}
 
-fn book_route(edit trips: Trips, route: Route, bytes: Room) {
-  claim run_alike(trips, old trips)
-
-  for ride in route.rides {
-    was_found = trips.update(ride.trip, trip => {
-      if not trip.book(ride.first, ride.last, bytes) { panic("a route was planned without room") }
-    })
-
-    if not was_found { panic("a route was planned on a trip that doesn't exist") }
-  }
+  booking.book_all(edit @trips, dispatches)
 }
 
 fn Timetable.forget_ended_trips(edit self, now: Moment) {
   claim identical(@buses, old @buses) and identical(@villages, old @villages)
   claim every id: Name {
     @trips.row(id) is none or identical(@trips.row(id), (old @trips).row(id))
+  }
+
+  claim every id: Name {
+    if (old @trips).row(id) is some(trip) and now - 1h <= trip.ends() { @trips.row(id) is not none }
   }
 
   for (id, trip) in @trips.all_by(it => it.by_end).before(now - keep_ended_for).to_list() {

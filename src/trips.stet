@@ -114,9 +114,17 @@ pub fn Trip.delay(self) -> Duration {
 
 pub fn Trip.expected_end(self) -> Moment { @ends() + @delay() }
 
+// When the box has to be free, for loads that board at `first_leg` or later.
+pub fn Trip.needs_box(self, first_leg: Size) -> Moment {
+  if first_leg == 0 { @time_aboard(0, 0).from } else { @departs() + @delay() }
+}
+
 // When a load for the legs from `first` to `last` is in the box. At the depot, it goes in as soon
 // as the bus calls.
 pub fn Trip.time_aboard(self, first: Size, last: Size) -> Span {
+  require first <= last < @legs.size
+  claim never panics
+
   departs = @legs[first].departs + @delay()
   Span {
     from: if first == 0 { @last_call else departs } else { departs },
@@ -125,6 +133,21 @@ pub fn Trip.time_aboard(self, first: Size, last: Size) -> Span {
 }
 
 pub fn Trip.is_run_by(self, bus: Name) -> Bool { @bus == bus and @status is not :canceled }
+
+pub fn Trip.runs_before(self, other: Trip) -> Bool {
+  @is_run_by(other.bus) and other.is_run_by(@bus) and @departs() < other.departs()
+}
+
+pub fn Trip.has_box_for(self, time: Span) -> Bool {
+  @in_use is some(span) and span.from <= time.from and time.until <= span.until
+}
+
+// Whether it has at least the loads that it had, and its box for at least as long.
+pub fn Trip.keeps_bookings_of(self, was: Trip) -> Bool {
+  @loads.size == was.loads.size
+    and (every at, load in was.loads { load <= @loads[at] })
+    and (was.in_use is not some(span) or @has_box_for(span))
+}
 
 // Whether the two differ at most in what's booked on them.
 pub spec fn Trip.runs_like(self, other: Trip) -> Bool {
@@ -143,7 +166,13 @@ pub fn Trip.book(edit self, first: Size, last: Size, bytes: Room) -> Bool {
     @loads[at] == if result and first <= at <= last { load + bytes } else { load }
   }
 
-  claim @runs_like(old self)
+  claim @runs_like(old self) and @keeps_bookings_of(old self)
+  claim if result {
+    spec aboard = (old self).time_aboard(first, last)
+    @has_box_for(aboard)
+      and (@in_use?.from == aboard.from or @in_use?.from == (old @in_use)?.from)
+      and (@in_use?.until == aboard.until or @in_use?.until == (old @in_use)?.until)
+  }
 
   for at in first..last + 1 {
     if @loads[at] + bytes > @capacity { return false }
