@@ -52,6 +52,16 @@ pub fn Custody.accept(edit self, id: Name, envelope: Envelope, payload: [u8]) {
 }
 
 pub fn Custody.needing_copies(self, now: Moment) -> List<(Name, Message)> {
+  claim every (id, message) in result {
+    identical(@held.row(id), some(message)) and message.needs_copy(now)
+  }
+
+  claim every id: Name {
+    if @held.row(id) is some(message) and message.needs_copy(now) {
+      any (key, _) in result { key == id }
+    }
+  }
+
   @held.all().to_list().filter(((_, message)) => message.needs_copy(now))
 }
 
@@ -86,11 +96,37 @@ pub fn Custody.mark_cut_off(edit self, trip_id: Name, trip: Trip) {
     now?.contents == was?.contents and now?.journey == was?.journey and now?.copies == was?.copies
   }
 
-  for (id, message) in @held.all().to_list() {
+  // Just the copies with a ride out on that trip are newly marked.
+  claim every id: Name {
+    if (old @held).row(id) is some(was) {
+      @held.row(id)?.is_cut_off == (was.is_cut_off or goes_out_on(was, trip_id, trip))
+    }
+  }
+
+  held = @held.all().to_list()
+  for done, (id, message) in held {
+    invariant every key: Name {
+      if (old @held).row(key) is some(was) {
+        @held.row(key) is some(it)
+          and (it.is_cut_off == was.is_cut_off
+            or (it.is_cut_off and goes_out_on(was, trip_id, trip)))
+      }
+    }
+
+    invariant every i in 0..done {
+      if goes_out_on(held[i].1, trip_id, trip) { @held.row(held[i].0)?.is_cut_off == true }
+    }
+
     journey = message.journey else continue
     if journey.outward.rides.any(ride => ride.is_on(trip_id, trip)) {
       _ = @held.update(id, each => each.mark_cut_off())
     }
+  }
+}
+
+spec fn goes_out_on(message: Message, trip_id: Name, trip: Trip) -> Bool {
+  message.journey is some(journey) and any ride in journey.outward.rides {
+    ride.trip == trip_id and ride.departs >= trip.legs[0].departs
   }
 }
 

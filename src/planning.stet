@@ -22,6 +22,14 @@ pub spec fn can_book(trips: Trips, route: Route) -> Bool {
   has_route(trips, route) and are_boxes_free(trips, route)
 }
 
+pub spec fn has_plan(plans: [Plan], id: Name) -> Bool {
+  any each in plans { each.id == id }
+}
+
+pub spec fn has_message(messages: [(Name, Message)], id: Name, envelope: Envelope) -> Bool {
+  any (key, message) in messages { key == id and message.contents.envelope == envelope }
+}
+
 // Returns a plan for each message. Nothing is booked. `calling` is the trip whose bus is here now.
 pub fn plan(trips: Trips, messages: [(Name, Message)], now: Moment, calling: Name?) -> List<Plan> {
   // **Routes.** Every ride, out and back, is in the timetable, and its box is free for it.
@@ -31,6 +39,10 @@ pub fn plan(trips: Trips, messages: [(Name, Message)], now: Moment, calling: Nam
     }
   }
 
+  // No message is left out, and nothing else is planned.
+  claim every (id, _) in messages { has_plan(result, id) }
+  claim every each in result { has_message(messages, each.id, each.envelope) }
+
   var network = Network(runs.available(trips, calling))
   prove every route: Route {
     if is_carried(network.runs, route) { can_book(trips, route) }
@@ -39,7 +51,16 @@ pub fn plan(trips: Trips, messages: [(Name, Message)], now: Moment, calling: Nam
   }
 
   var plans = List<Plan>(), late = List<(Name, Envelope)>()
-  for (id, message) in messages.sorted_by(((_, each)) => each.priority()) {
+  in_order = messages.sorted_by(((_, each)) => each.priority())
+  for done, (id, message) in in_order {
+    invariant every i in 0..done {
+      has_plan(plans, in_order[i].0) or any (key, _) in late { key == in_order[i].0 }
+    }
+
+    invariant every each in plans { has_message(messages, each.id, each.envelope) }
+    invariant every (key, it) in late { has_message(messages, key, it) }
+
+    prove has_message(messages, id, message.contents.envelope)
     envelope = message.contents.envelope
     outward = outward_path(edit network, envelope, now, calling)
     if outward is some(path) and network.arrival(path) > envelope.deadline {
@@ -50,7 +71,13 @@ pub fn plan(trips: Trips, messages: [(Name, Message)], now: Moment, calling: Nam
   }
 
   // A message that will be late anyway mustn't take the room of one that can be on time.
-  for (id, envelope) in late {
+  for done, (id, envelope) in late {
+    invariant every (key, _) in in_order {
+      has_plan(plans, key) or any i in done..late.size { late[i].0 == key }
+    }
+
+    invariant every each in plans { has_message(messages, each.id, each.envelope) }
+
     outward = outward_path(edit network, envelope, now, calling)
     plans.push(Plan { id, envelope, outlook: settle(edit network, envelope, outward) })
   }

@@ -11,7 +11,7 @@ pub fn run(state: State, query: Query, now: Moment) -> Text {
   match query {
     :loads(id) => listing(load_lines(state.timetable.trip(id)))
     :status(id) => "OK {status(state, id, now)}"
-    :stranded => listing(stranded.report(state, now))
+    :stranded => listing(stranded.report(state.timetable.trips, state.custody, now))
   }
 }
 

@@ -1,8 +1,9 @@
 // The report on messages that have no timely route.
+import ./custody { Custody }
 import ./journeys { Journey }
-import ./messages { Envelope }
+import ./messages { Envelope, Message }
 import ./planning { Plan }
-import ./state { State }
+import ./timetable { Trips }
 import ./units { Name, show_time }
 
 pub type Trouble = late(arrives: Moment) | no_route | no_return | canceled
@@ -25,26 +26,88 @@ fn lateness(envelope: Envelope, journey: Journey) -> Trouble? {
   if arrives > envelope.deadline { :late(arrives) } else { none }
 }
 
+// Whether its copy, or else its plan, gets the message there by its deadline.
+pub spec fn is_on_time(plans: [Plan], id: Name, message: Message, now: Moment) -> Bool {
+  if message.needs_copy(now) {
+    (any plan in plans { plan.id == id }) and every plan in plans {
+      if plan.id == id {
+        plan.outlook is :routed(journey) and arrives_by(journey, message.contents.envelope.deadline)
+      }
+    }
+  } else {
+    not message.is_cut_off
+      and message.journey is some(journey)
+      and arrives_by(journey, message.contents.envelope.deadline)
+  }
+}
+
+spec fn arrives_by(journey: Journey, deadline: Moment) -> Bool {
+  journey.outward.rides[journey.outward.rides.size - 1].arrives <= deadline
+}
+
+data Finding { id: Name, envelope: Envelope, trouble: Trouble }
+
 // Returns a line for each such message, in order of id.
-pub fn report(state: State, now: Moment) -> List<Text> {
-  var lines = List<Text>()
-  for plan in planning.plan(state.timetable.trips, state.custody.needing_copies(now), now, none) {
-    if trouble_with(plan) is some(trouble) { lines.push(line(plan.id, plan.envelope, trouble)) }
+pub fn report(trips: Trips, custody: Custody, now: Moment) -> List<Text> {
+  // Each finding gets its line, and there are no others.
+  claim is_permutation(result, findings(trips, custody, now).map(each => line(each)))
+
+  findings(trips, custody, now).map(line).sorted()
+}
+
+fn findings(trips: Trips, custody: Custody, now: Moment) -> List<Finding> {
+  spec plans = planning.plan(trips, custody.needing_copies(now), now, none)
+
+  // **Reports.** Every held message is considered, and it's listed unless it's on time.
+  claim every id: Name {
+    if custody.held.row(id) is some(message) and not is_on_time(plans, id, message, now) {
+      any each in result { each.id == id }
+    }
+  }
+
+  // Nothing else is listed.
+  claim every each in result {
+    custody.held.row(each.id) is some(message)
+      and each.envelope == message.contents.envelope
+      and not is_on_time(plans, each.id, message, now)
+  }
+
+  var found = List<Finding>()
+  for done, plan in planning.plan(trips, custody.needing_copies(now), now, none) {
+    invariant every i in 0..done {
+      trouble_with(plans[i]) is none or any each in found { each.id == plans[i].id }
+    }
+
+    if trouble_with(plan) is some(trouble) {
+      found.push(Finding { id: plan.id, envelope: plan.envelope, trouble })
+    }
   }
 
   // The rest have a copy on its way.
-  for (id, message) in state.custody.held.all().to_list() {
+  held = custody.held.all().to_list()
+  for done, (id, message) in held {
+    invariant every plan in plans {
+      trouble_with(plan) is none or any each in found { each.id == plan.id }
+    }
+
+    invariant every i in 0..done {
+      held[i].1.needs_copy(now)
+        or is_on_time(plans, held[i].0, held[i].1, now)
+        or any each in found { each.id == held[i].0 }
+    }
+
     if message.needs_copy(now) { continue }
     journey = message.journey else panic("a message that was never sent needs a copy")
     envelope = message.contents.envelope
-    found = if message.is_cut_off { Trouble.canceled } else { lateness(envelope, journey) }
-    if found is some(trouble) { lines.push(line(id, envelope, trouble)) }
+    trouble = if message.is_cut_off { Trouble.canceled } else { lateness(envelope, journey) }
+    if trouble is some(it) { found.push(Finding { id, envelope, trouble: it }) }
   }
 
-  lines.sorted()
+  found
 }
 
-fn line(id: Name, envelope: Envelope, trouble: Trouble) -> Text {
+fn line(finding: Finding) -> Text {
+  Finding { id, envelope, trouble } = finding
   reason: Text = match trouble {
     :late(arrives) => "late {show_time(arrives)}"
     :no_route => "no_route"
