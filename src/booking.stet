@@ -70,6 +70,18 @@ pub spec fn has_grown_from(trips: Trips, before: Trips) -> Bool {
   }
 }
 
+// Whether every trip that hadn't ended an hour before `now` is still there, with no less booked.
+pub spec fn keeps_bookings(trips: Trips, before: Trips, now: Moment) -> Bool {
+  every id: Name {
+    if before.row(id) is some(was) and now - 1h <= was.ends() {
+      trips.row(id) is some(trip)
+        and trip.bus == was.bus
+        and trip.legs == was.legs
+        and trip.keeps_bookings_of(was)
+    }
+  }
+}
+
 // Whether each trip has taken its box only for time that was free.
 spec fn took_free_time(trips: Trips, before: Trips) -> Bool {
   every id: Name {

@@ -33,6 +33,8 @@ pub fn call_in(edit state: State, caller: Caller, trip_id: Name, now: Moment) ->
   }
 
   claim if (old state).timetable.is_valid() { state.timetable.is_valid() }
+  claim if (old state).custody.is_valid() { state.custody.is_valid() }
+  claim booking.keeps_bookings(state.timetable.trips, (old state).timetable.trips, now)
 
   // Each new copy leaves on this trip, and all of its rides are in the timetable.
   claim every id: Name {
@@ -61,6 +63,17 @@ pub fn call_in(edit state: State, caller: Caller, trip_id: Name, now: Moment) ->
 
 // A bus can fetch only the payloads on its manifest.
 pub fn fetch(state: State, caller: Caller, trip_id: Name, id: Name) -> List<u8> {
+  claim succeeds
+    == (state.timetable.trips.row(trip_id) is some(trip)
+      and caller == :bus(trip.bus)
+      and trip.status is not :canceled
+      and state.custody.held.row(id)?.journey is some(journey)
+      and journey.outward.rides[0].trip == trip_id
+      and journey.outward.rides[0].departs >= trip.legs[0].departs)
+  claim if succeeds {
+    state.custody.payloads.row(id) is some(payload) and result == payload.bytes
+  }
+
   _ = size_to_fetch(state, caller, trip_id, id)
   state.custody.payload(id)
 }

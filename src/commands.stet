@@ -2,9 +2,11 @@
 // rejected, so a command doesn't have to undo its earlier edits.
 import ./access { Caller }
 import ./calls
+import ./messages { Envelope }
 import ./protocol { Command, listing }
 import ./rejection { Rejection }
 import ./state { State }
+import ./units { Name }
 
 // Returns the reply.
 pub fn run(edit state: State, caller: Caller, command: Command, now: Moment) -> Text {
@@ -25,4 +27,21 @@ pub fn run(edit state: State, caller: Caller, command: Command, now: Moment) -> 
   }
 
   "OK"
+}
+
+// **Accepting.** A SEND that gets OK has left the depot with that very envelope and payload.
+// Nothing calls this. The claim isn't on `run`, since the proofs of `State.rules` would then see
+// only that.
+pub fn keeps_what_was_sent(
+  edit state: State,
+  id: Name,
+  envelope: Envelope,
+  payload: List<u8>,
+  now: Moment,
+) {
+  claim if succeeds {
+    state.custody.has_accepted((old state).custody, id, envelope, payload)
+  }
+
+  _ = run(edit state, :staff, :accept(id, envelope, payload), now)
 }

@@ -1,4 +1,5 @@
 // The messages that the depot has accepted.
+import sha256 { sha256 }
 import server/store
 import ./journeys { Dispatch }
 import ./messages { Contents, Envelope, Message }
@@ -26,6 +27,42 @@ pub Custody is store.Tables
 
 pub fn Custody.new() -> Custody { Custody {} }
 
+// **Payloads.** Every held message has a payload, with the size and digest that it was accepted
+// with.
+pub spec fn Custody.is_valid(self) -> Bool {
+  every id: Name {
+    if @held.row(id) is some(message) {
+      @payloads.row(id) is some(payload)
+        and payload.bytes.size == message.contents.envelope.size
+        and sha256(payload.bytes) == message.contents.digest
+    }
+  }
+}
+
+pub proof fn new_custody_is_valid() { claim Custody.new().is_valid() }
+
+// Whether the depot has taken charge of just what was sent. An id that it already knew has to have
+// the same envelope and digest, and then nothing changes.
+pub spec fn Custody.has_accepted(
+  self,
+  before: Custody,
+  id: Name,
+  envelope: Envelope,
+  payload: [u8],
+) -> Bool {
+  known = before.held.row(id)?.contents else before.delivered.row(id)?.contents
+  if known is some(contents) {
+    contents.envelope == envelope and contents.digest == sha256(payload) and identical(self, before)
+  } else {
+    @held.row(id) is some(message)
+      and message.contents.envelope == envelope
+      and message.contents.digest == sha256(payload)
+      and message.journey is none
+      and @payloads.row(id) is some(kept)
+      and kept.bytes == payload
+  }
+}
+
 pub fn Custody.message(self, id: Name) -> Message { @held.get(id) else fail Rejection.no_message }
 
 pub fn Custody.contents_of(self, id: Name) -> Contents? {
@@ -39,6 +76,20 @@ pub fn Custody.payload(self, id: Name) -> List<u8> {
 
 // Accepting the same message again changes nothing, so a sender can retry.
 pub fn Custody.accept(edit self, id: Name, envelope: Envelope, payload: [u8]) {
+  claim if succeeds {
+    @has_accepted(old self, id, envelope, payload)
+  } else {
+    identical(self, old self)
+  }
+
+  claim @held.differs_only_at(old @held, id) and @payloads.differs_only_at(old @payloads, id)
+  claim if (old self).is_valid() { @is_valid() }
+
+  // A new message is refused only when the depot is full.
+  claim if (old @held).row(id) is none and (old @delivered).row(id) is none {
+    succeeds == ((old @held).size() < 20_000)
+  }
+
   contents = Contents(envelope, payload)
   if @contents_of(id) is some(known) {
     if known == contents { return }
@@ -90,6 +141,7 @@ pub fn Custody.send_copies(edit self, dispatches: [Dispatch], now: Moment) {
 // and aren't replaced until their receipts are overdue.
 pub fn Custody.mark_cut_off(edit self, trip_id: Name, trip: Trip) {
   claim identical(@payloads, old @payloads)
+  claim if (old self).is_valid() { @is_valid() }
   claim every id: Name {
     spec was = (old @held).row(id)
     spec now = @held.row(id)
@@ -139,7 +191,8 @@ pub fn Custody.take_receipt(
   now: Moment,
 ) {
   claim @held.differs_only_at(old @held, id) and @payloads.differs_only_at(old @payloads, id)
-  claim if fails { identical(self, old self) }
+  claim if fails or (old @held).row(id) is none { identical(self, old self) }
+  claim if (old self).is_valid() { @is_valid() }
 
   // **Delivery.** A held message is released exactly when the signature is its village's.
   claim if (old @held).row(id) is some(message) {

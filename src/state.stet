@@ -92,6 +92,7 @@ pub State is saved_state.Stored {
 
     if not tx.skips_proof {
       proved require if before.timetable.is_valid() { after.timetable.is_valid() }
+      proved require if was.is_valid() { custody.is_valid() }
     }
   }
 }

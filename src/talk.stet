@@ -46,6 +46,22 @@ fn converse(edit connection: listener.Connection, tokens: access.Tokens) {
 }
 
 fn respond(edit connection: listener.Connection, caller: Caller, request: Request) {
+  // What's handed over for a SEND is its id and envelope, and the bytes that followed its line.
+  claim before change(_, command) {
+    if request is :send(id, envelope) {
+      command is :accept(saved_id, saved_envelope, payload)
+        and saved_id == id
+        and saved_envelope == envelope
+        and last listener.Connection.read_exact returned bytes
+        and bytes == payload
+    }
+  }
+
+  // It gets no OK until that change has been saved.
+  claim before listener.Connection.send(_, _) {
+    if request is :send(_, _) { change returned _ }
+  }
+
   match request {
     :query(query) => {
       now = Clock.now()

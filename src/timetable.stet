@@ -84,6 +84,7 @@ pub fn Timetable.set_village(edit self, name: Name, key: VillageKey) {
 
 pub fn Timetable.set_box(edit self, bus: Name, capacity: Room, now: Moment) {
   claim if (old self).is_valid() { @is_valid() }
+  claim booking.keeps_bookings(@trips, old @trips, now)
 
   if not @buses.has(bus) and @buses.size() >= max_buses { fail Rejection.quota }
   @forget_ended_trips(now)
@@ -128,6 +129,7 @@ fn set_capacities(edit trips: Trips, bus: Name, capacity: Room) {
 // Adding the same trip again changes nothing, so a client can retry.
 pub fn Timetable.add_trip(edit self, id: Name, bus: Name, stops: [Stop], now: Moment) {
   claim if (old self).is_valid() { @is_valid() }
+  claim booking.keeps_bookings(@trips, old @trips, now)
 
   box = @buses.get(bus) else fail Rejection.no_bus
   if stops.any(stop => stop.name != depot and not @villages.has(stop.name)) {
@@ -167,6 +169,7 @@ fn Timetable.is_bus_out_during(self, trip: Trip) -> Bool {
 // there, and a new trip of that name would pick them up without having room booked.
 pub fn Timetable.cancel_trip(edit self, id: Name) {
   claim if (old self).is_valid() { @is_valid() }
+  claim every now: Moment { booking.keeps_bookings(@trips, old @trips, now) }
 
   if not @trips.update(id, trip => trip.cancel()) { fail Rejection.no_trip }
 }
@@ -175,6 +178,7 @@ pub fn Timetable.cancel_trip(edit self, id: Name) {
 pub fn Timetable.mark_called(edit self, id: Name, now: Moment) {
   require @trips.get(id)?.status is not some(:canceled)
   claim if (old self).is_valid() { @is_valid() }
+  claim booking.keeps_bookings(@trips, old @trips, now)
 
   trip = @trip(id)
   for (_, other) in trips_of(@trips, trip.bus) {
