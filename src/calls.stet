@@ -2,7 +2,7 @@
 import ./access { Caller }
 import ./booking { has_boxes }
 import ./journeys { Journey, Route }
-import ./messages { Message }
+import ./messages { Envelope }
 import ./planning
 import ./rejection { Rejection }
 import ./state { State }
@@ -36,6 +36,9 @@ pub fn call_in(edit state: State, caller: Caller, trip_id: Name, now: Moment) ->
   claim if (old state).custody.is_valid() { state.custody.is_valid() }
   claim booking.keeps_bookings(state.timetable.trips, (old state).timetable.trips, now)
 
+  // The reply has only this trip's slips, which say nothing of a payload but its size.
+  claim if succeeds { lists_own_slips(result, state, caller, trip_id) }
+
   // Each new copy leaves on this trip, and all of its rides are in the timetable.
   claim every id: Name {
     if state.custody.held.row(id)?.journey is some(journey)
@@ -61,15 +64,18 @@ pub fn call_in(edit state: State, caller: Caller, trip_id: Name, now: Moment) ->
   manifest(state, trip_id, trip)
 }
 
+pub spec fn is_on_own_manifest(state: State, caller: Caller, trip_id: Name, id: Name) -> Bool {
+  state.timetable.trips.row(trip_id) is some(trip)
+    and caller == :bus(trip.bus)
+    and trip.status is not :canceled
+    and state.custody.held.row(id)?.journey is some(journey)
+    and journey.outward.rides[0].trip == trip_id
+    and journey.outward.rides[0].departs >= trip.legs[0].departs
+}
+
 // A bus can fetch only the payloads on its manifest.
 pub fn fetch(state: State, caller: Caller, trip_id: Name, id: Name) -> List<u8> {
-  claim succeeds
-    == (state.timetable.trips.row(trip_id) is some(trip)
-      and caller == :bus(trip.bus)
-      and trip.status is not :canceled
-      and state.custody.held.row(id)?.journey is some(journey)
-      and journey.outward.rides[0].trip == trip_id
-      and journey.outward.rides[0].departs >= trip.legs[0].departs)
+  claim succeeds == is_on_own_manifest(state, caller, trip_id, id)
   claim if succeeds {
     state.custody.payloads.row(id) is some(payload) and result == payload.bytes
   }
@@ -94,11 +100,29 @@ fn own_trip(state: State, caller: Caller, trip_id: Name) -> Trip {
   trip
 }
 
+// Whether each line is the slip of a message on the caller's manifest.
+spec fn lists_own_slips(lines: [Text], state: State, caller: Caller, trip_id: Name) -> Bool {
+  every line in lines {
+    any id: Name {
+      is_on_own_manifest(state, caller, trip_id, id)
+        and state.custody.held.row(id) is some(message)
+        and message.journey is some(journey)
+        and line == slip(id, message.contents.envelope, journey)
+    }
+  }
+}
+
 fn manifest(state: State, trip_id: Name, trip: Trip) -> List<Text> {
+  claim if state.timetable.trips.row(trip_id) is some(it)
+      and it.is_run_by(trip.bus)
+      and it.departs() == trip.departs() {
+    lists_own_slips(result, state, :bus(trip.bus), trip_id)
+  }
+
   var lines = List<Text>()
   for (id, message) in state.custody.held.all().to_list() {
     if message.journey is some(journey) and journey.outward.first().is_on(trip_id, trip) {
-      lines.push(slip(id, message, journey))
+      lines.push(slip(id, message.contents.envelope, journey))
     }
   }
 
@@ -106,8 +130,7 @@ fn manifest(state: State, trip_id: Name, trip: Trip) -> List<Text> {
 }
 
 // This travels with the copy, and tells each stop which bus to put it or its receipt on.
-fn slip(id: Name, message: Message, journey: Journey) -> Text {
-  envelope = message.contents.envelope
+fn slip(id: Name, envelope: Envelope, journey: Journey) -> Text {
   routes = "{show_route(journey.outward)} {show_route(journey.back)}"
   "{id} {envelope.village} {envelope.size} {show_time(journey.due())} {routes}"
 }

@@ -197,15 +197,33 @@ pub fn Custody.take_receipt(
   // **Delivery.** A held message is released exactly when the signature is its village's.
   claim if (old @held).row(id) is some(message) {
     timetable.villages.row(message.contents.envelope.village) is some(village)
-      and succeeds == receipts.is_genuine(signature, village.key, id, message.contents)
+      and succeeds == receipts.is_genuine(signature, village, id, message.contents)
       and if succeeds {
         @held.row(id) is none and @delivered.row(id)?.signature == signature
       }
   }
 
+  // **Keys.** The reply and the record depend on the key only through whether the signature passes.
+  claim match (old @held).row(id)?.contents else (old @delivered).row(id)?.contents {
+    none => fails Rejection.no_message
+    some(known) => timetable.villages.row(known.envelope.village) is some(village)
+      and if receipts.is_genuine(signature, village, id, known) {
+        succeeds
+      } else {
+        fails Rejection.forged
+      }
+  }
+
+  claim @delivered.differs_only_at(old @delivered, id) and @accepted_count == old @accepted_count
+  claim if succeeds and (old @held).row(id) is some(message) {
+    @payloads.row(id) is none
+      and @delivered.row(id)
+        == Delivery { contents: message.contents, copies: message.copies, signature, received: now }
+  }
+
   contents = @contents_of(id) else fail Rejection.no_message
   village = timetable.villages.get(contents.envelope.village) else panic("villages aren't removed")
-  if not receipts.is_genuine(signature, village.key, id, contents) { fail Rejection.forged }
+  if not receipts.is_genuine(signature, village, id, contents) { fail Rejection.forged }
 
   message = @held.get(id) else return
   @delivered.put(id, Delivery { contents, copies: message.copies, signature, received: now })

@@ -10,8 +10,14 @@ import server/listener
 import server/saved_state
 import server/saved_state_disk
 import ./access
-import ./state { database }
+import ./custody { Custody }
+import ./privacy
+import ./receipts
+import ./state { database, State }
 import ./talk
+
+// **Keys.** Only a receipt is ever checked against a village's key.
+claim never uses receipts.is_genuine except [Custody.take_receipt, State.rules]
 
 data Options is cli.Cli {
   listen: net.Address,  // where staff and buses connect

@@ -100,7 +100,7 @@ pub State is saved_state.Stored {
 fn State.has_receipt_for(self, id: Name, message: Message) -> Bool {
   delivery = @custody.delivered.get(id) else return false
   village = @timetable.villages.get(message.contents.envelope.village) else return false
-  receipts.is_genuine(delivery.signature, village.key, id, message.contents)
+  receipts.is_genuine(delivery.signature, village, id, message.contents)
 }
 
 fn State.runs_route(self, route: Route) -> Bool {

@@ -3,6 +3,7 @@ import server/store
 import ./booking
 import ./bus_trips { last_to_leave, trips_of }
 import ./journeys { Dispatch, Journey, Route }
+import ./receipts { Village }
 import ./rejection { Rejection }
 import ./trips { Stop, Trip }
 import ./units { depot, Name, Room, VillageKey }
@@ -17,7 +18,6 @@ const horizon = 366 * 24h
 // How long a trip stays in the timetable once it's scheduled to end.
 const keep_ended_for = 1h
 
-pub data Village { key: VillageKey }
 pub data Bus { capacity: Room }
 
 pub data TripIndexes {
@@ -79,7 +79,7 @@ pub fn Timetable.trip(self, id: Name) -> Trip { @trips.get(id) else fail Rejecti
 pub fn Timetable.set_village(edit self, name: Name, key: VillageKey) {
   if name == depot { fail Rejection.exists }
   if not @villages.has(name) and @villages.size() >= max_villages { fail Rejection.quota }
-  @villages.put(name, Village { key })
+  @villages.put(name, Village(key))
 }
 
 pub fn Timetable.set_box(edit self, bus: Name, capacity: Room, now: Moment) {
