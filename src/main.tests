@@ -222,6 +222,28 @@ test "a box that shrinks as its bus calls is never overfilled" {
   })
 }
 
+test "when a late bus calls for two trips at once, its box is loaded for only one" {
+  with_server(() => {
+    set_up([
+      "VILLAGE ash {key_of("ash")}",
+      "VILLAGE elm {key_of("elm")}",
+      "BOX blue 1000",
+      "TRIP a blue depot@09:10 ash@09:25/09:30 depot@09:50",
+      "TRIP b blue depot@09:55 elm@10:10/10:15 depot@10:35",
+      send_request("m1", "ash 12:00", 1000),
+      send_request("m2", "elm 12:00", 1000),
+    ])
+    move_clock(1h)
+    reconnect()
+    sign_in("spare", "bus token-of-the-blue-bus")
+    (a, b) = simulate(only: [], () => {
+      tasks.all(() => send("blue", "CALL a"), () => send("spare", "CALL b"))
+    })
+
+    expect (a.lines()[0], b.lines()[0]) is ("OK 1", "ERR early") | ("ERR overlap", "OK 1")
+  })
+}
+
 // ## Crashes, power failures and bad disks
 //
 // Each of these runs many times, with a different fault inside `simulate`.
