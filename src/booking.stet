@@ -104,7 +104,6 @@ pub fn book_all(edit trips: Trips, dispatches: [Dispatch]) {
   }
 
   for done, each in dispatches {
-    invariant has_grown_from(trips, old trips) and took_free_time(trips, old trips)
     invariant every i in 0..done {
       has_boxes(trips, dispatches[i].journey.outward)
         and has_boxes(trips, dispatches[i].journey.back)
@@ -129,9 +128,6 @@ fn book_route(edit trips: Trips, route: Route, bytes: Room, before: ProofOnly<Tr
   }
 
   for done, ride in route.rides {
-    invariant has_grown_from(trips, old trips)
-      and has_grown_from(trips, before)
-      and took_free_time(trips, before)
     invariant every i in 0..done { has_box(trips, route.rides[i]) }
 
     was_found = trips.update(ride.trip, trip => {

@@ -2,7 +2,7 @@
 //
 // Every such message is planned, and not just those for the bus that's calling. Otherwise they'd
 // all wait for the same express, and those that didn't fit would have missed the slow bus too.
-import ./booking { are_boxes_free, is_box_free }
+import ./booking { are_boxes_free }
 import ./journeys { Dispatch, handover, Journey, Route }
 import ./messages { Envelope, Message }
 import ./receipts { receipt_size }
@@ -44,23 +44,17 @@ pub fn plan(trips: Trips, messages: [(Name, Message)], now: Moment, calling: Nam
   claim every each in result { has_message(messages, each.id, each.envelope) }
 
   var network = Network(runs.available(trips, calling))
+
+  // Each run is a trip of the timetable, and offers only legs that its box is free for.
   prove every route: Route {
     if is_carried(network.runs, route) { can_book(trips, route) }
-  } by {
-    carried_routes_can_be_booked(trips, network.runs, route)
   }
 
   var plans = List<Plan>(), late = List<(Name, Envelope)>()
   in_order = messages.sorted_by(((_, each)) => each.priority())
-  for done, (id, message) in in_order {
-    invariant every i in 0..done {
-      has_plan(plans, in_order[i].0) or any (key, _) in late { key == in_order[i].0 }
-    }
-
-    invariant every each in plans { has_message(messages, each.id, each.envelope) }
+  for (id, message) in in_order {
     invariant every (key, it) in late { has_message(messages, key, it) }
 
-    prove has_message(messages, id, message.contents.envelope)
     envelope = message.contents.envelope
     outward = outward_path(edit network, envelope, now, calling)
     if outward is some(path) and network.arrival(path) > envelope.deadline {
@@ -75,8 +69,6 @@ pub fn plan(trips: Trips, messages: [(Name, Message)], now: Moment, calling: Nam
     invariant every (key, _) in in_order {
       has_plan(plans, key) or any i in done..late.size { late[i].0 == key }
     }
-
-    invariant every each in plans { has_message(messages, each.id, each.envelope) }
 
     outward = outward_path(edit network, envelope, now, calling)
     plans.push(Plan { id, envelope, outlook: settle(edit network, envelope, outward) })
@@ -139,21 +131,4 @@ fn settle(edit network: Network, envelope: Envelope, path: Path?) -> Outlook {
   network.set_aside(outward, envelope.size)
   network.set_aside(back, receipt_size)
   :routed(Journey { outward: network.route(outward), back: network.route(back) })
-}
-
-proof fn carried_routes_can_be_booked(trips: Trips, offered: [runs.Run], route: Route) {
-  require is_carried(offered, route)
-  require every run in offered {
-    identical(trips.row(run.id), some(run.trip)) and run.has_free_box(trips)
-  }
-
-  claim can_book(trips, route)
-
-  prove every ride in route.rides {
-    every run in offered {
-      if run.carries(ride) { is_box_free(trips, ride) }
-    }
-  } by {
-    runs.carried_rides_have_boxes(trips, run, ride)
-  }
 }

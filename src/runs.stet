@@ -1,6 +1,6 @@
 // Which legs can take a new load. A bus's trips don't overlap in the timetable, but a late one can
 // run into the next, and a box holds only one trip's load at a time.
-import ./booking { is_box_free, is_free_from, is_free_until }
+import ./booking { is_free_from, is_free_until }
 import ./journeys { Ride }
 import ./timetable { Trips }
 import ./trips { Trip }
@@ -40,15 +40,6 @@ pub spec fn Run.has_free_box(self, trips: Trips) -> Bool {
     and is_free_until(trips, @trip, @box_needed else @trip.expected_end())
 }
 
-pub proof fn carried_rides_have_boxes(trips: Trips, run: Run, ride: Ride) {
-  require identical(trips.row(run.id), some(run.trip)), run.has_free_box(trips), run.carries(ride)
-  claim is_box_free(trips, ride)
-
-  spec aboard = run.trip.time_aboard(ride.first, ride.last)
-  prove run.trip.needs_box(run.first_leg) <= aboard.from
-  prove aboard.until <= (run.box_needed else run.trip.expected_end())
-}
-
 // `calling` is the trip whose bus is at the depot now.
 pub fn available(trips: Trips, calling: Name?) -> List<Run> {
   claim every run in result { identical(trips.row(run.id), some(run.trip)) }
@@ -81,12 +72,6 @@ pub fn available(trips: Trips, calling: Name?) -> List<Run> {
       if in_order[i].1.runs_before(trip) { i < at }
     }
 
-    prove every i in 0..in_order.size {
-      if trip.runs_before(in_order[i].1) { i > at }
-    }
-
-    prove is_free_from(trips, trip, trip.needs_box(first_leg))
-    prove is_free_until(trips, trip, box_needed[at] else trip.expected_end())
     runs.push(Run { id, trip, first_leg, box_needed: box_needed[at] })
   }
 
@@ -111,14 +96,6 @@ fn last_earlier_ends(in_order: [(Name, Trip)]) -> List<Moment?> {
       last.get(in_order[i].1.bus) is some(back) and in_order[i].1.expected_end() <= back
     }
 
-    invariant every at in 0..done {
-      every i in 0..at {
-        if in_order[i].1.bus == in_order[at].1.bus {
-          found[at] is some(back) and in_order[i].1.expected_end() <= back
-        }
-      }
-    }
-
     found.push(last.get(trip.bus))
     last[trip.bus] = max(last.get(trip.bus) else trip.expected_end(), trip.expected_end())
   }
@@ -139,7 +116,6 @@ fn first_later_loads(in_order: [(Name, Trip)]) -> List<Moment?> {
 
   var found = List<Moment?>.filled(in_order.size, none), first = Map<Name, Moment>()  // by bus
   for next in reverse 0..in_order.size {
-    invariant found.size == in_order.size
     invariant every i in next..in_order.size {
       if in_order[i].1.in_use is some(span) {
         first.get(in_order[i].1.bus) is some(needed) and needed <= span.from

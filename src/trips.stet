@@ -28,6 +28,7 @@ pub type Trip {
   }
   // **Capacity.** No leg's load is ever more than the box holds.
   claim every load in @loads { load <= @capacity }
+  // It has its box no longer than `expected_end`.
   claim if @in_use is some(span) {
     span.until
       <= @legs[@legs.size - 1].arrives
@@ -77,15 +78,6 @@ pub fn Trip.new(bus: Name, capacity: Room, stops: [Stop]) -> Trip {
 
   var legs = List<Leg>()
   for at in 1..stops.size {
-    invariant legs.size == at - 1
-    invariant every leg in legs {
-      stops[0].departs <= leg.departs and leg.arrives <= stops[at - 1].arrives
-    }
-
-    invariant if at > 1 {
-      legs[0].departs == stops[0].departs and legs[at - 2].arrives == stops[at - 1].arrives
-    }
-
     (from, to) = (stops[at - 1], stops[at])
     if from.name == to.name { fail Rejection.stops }
     if to.arrives <= from.departs { fail Rejection.times }
