@@ -105,6 +105,7 @@ fn State.has_receipt_for(self, id: Name, message: Message) -> Bool {
 
 fn State.runs_route(self, route: Route) -> Bool {
   claim if has_route(@timetable.trips, route) and has_boxes(@timetable.trips, route) { result }
+  claim if result { has_route(@timetable.trips, route) }
 
   route.rides.all(ride => {
     aboard = Span { from: ride.departs, until: ride.arrives }

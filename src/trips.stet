@@ -72,6 +72,16 @@ pub fn Trip.new(bus: Name, capacity: Room, stops: [Stop]) -> Trip {
       and result.in_use is none
   }
 
+  // Its legs are just the ways between the stops that it was given.
+  claim if succeeds {
+    result.legs.size == stops.size - 1 and every at, leg in result.legs {
+      leg.from == stops[at].name
+        and leg.departs == stops[at].departs
+        and leg.to == stops[at + 1].name
+        and leg.arrives == stops[at + 1].arrives
+    }
+  }
+
   if stops.size < 2 { fail Rejection.stops }
   if stops[1..stops.size - 1].any(stop => stop.name == depot) { fail Rejection.stops }
   if stops.any(stop => stop.departs < stop.arrives) { fail Rejection.times }
