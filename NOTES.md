@@ -6,6 +6,7 @@
 - **May staff withdraw a message?** The spec says to keep each until its receipt comes, so there's no command for that. A message that can never be delivered is kept for good, and counts toward the depot's quota.
 - **Who gets the room when it's short?** The spec doesn't say. The earliest deadline goes first, and then the message that came first.
 - **May a bus that's back early be loaded early?** The depot can't tell it from one that hasn't left yet, with the last trip's load still in its box. So it gets `ERR early` until its earlier trips are expected to have ended.
+- **Should a copy be reported when its bus turns out to be late?** A slip keeps the times that it was issued with, and the report goes by those. So a copy that a later call holds up isn't reported until its receipt is overdue.
 
 ## Rules that must always hold
 1. No box is planned to carry more than it holds, on any leg, counting both messages and receipts. A box holds one trip's load at a time, however late its bus is.
@@ -14,18 +15,19 @@
 4. A receipt is never due before the timetable could have brought it back.
 5. A bus gets just the messages whose earliest available route begins with its trip, and every transfer on that route can be made.
 6. If my message isn't going to arrive by its deadline, that's reported.
+7. No reply depends on a village's key, beyond whether a receipt passes. A bus learns nothing of the bytes of a payload that isn't on its manifest.
 
 ## Other rules that a user would notice
 - Room is shared out one message at a time, each taking its earliest route. A cleverer packing could sometimes get more of them there on time.
 - A message that's waiting for a later bus has nothing booked until that bus calls, so a more urgent one can still take its place.
 - If two routes arrive at the same time, a message takes the one whose bus is calling.
 - Once a trip has been called for, or its departure time has passed, no message waits for it. It still gets more if its bus calls.
-- A bus that calls late is planned as that late all the way, from then on. Slips that were issued earlier keep their times, and the report goes by those.
-- A bus can't call for a trip once a later one's load is due to be in its box.
+- A bus that calls late is planned as that late all the way, from then on.
 - A late trip takes new loads only as far as it gets before a later trip's load needs the box. No new message counts on a trip that its bus won't be back in time to start, until that trip is called for.
 - Booked room is never given back, even after a receipt or a cancellation, since the copy may still be traveling.
 - A cancellation doesn't bring a receipt's due time forward.
 - A receipt counts whenever it comes, and for whichever copy, but only under the village's current key.
+- A bus can tell from the reply to a `RECEIPT` whether an id has been used, and from what it's given that other messages took up room.
 - A message whose deadline has already passed is accepted, and reported.
 - A trip can be forgotten from an hour after its scheduled end, and its id can then be used again. Until then, its loads still limit how far its box can shrink.
 - Villages, buses and the record of each delivery are kept for good.

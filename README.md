@@ -46,7 +46,7 @@ The reason is `late` with the planned arrival, `no_route` if no route has room, 
 | From a bus | |
 |-|-|
 | `RECEIPT id signature` | Hands in a receipt, which staff can do too. Hand these in before calling, or an overdue one's message is sent again. |
-| `CALL trip` | Assigns messages to the trip, within an hour of its departure time, and lists a slip for each. A later call lists those again, with any new ones. |
+| `CALL trip` | Assigns messages to the trip, within an hour of its departure time, and lists a slip for each. A later call lists those again, with any new ones. It's `early` until the bus's earlier trips are expected to have ended, and an `overlap` once a later trip's load is due in the box. |
 | `FETCH trip id` | `OK size`, and then the payload and a newline. |
 
 A **slip** is `id village size due outward back`, and travels with its copy. Each of its two routes is a list of rides, as in `t1@TIME>ash,t2@TIME>elm`, which says to take t1 at that time as far as ash, and then t2. Stops and boxes follow the slips, and a box starts each trip empty. A copy that misses a ride is dropped, since no later bus has room booked for it.
@@ -61,21 +61,25 @@ A **signature** is the HMAC-SHA-256, under the village's key, of `VILLAGE ID DIG
 The depot allows 1,000 villages, 1,000 buses, 50,000 legs up to 366 days ahead, 20,000 undelivered messages of up to 8 MiB, and lines of 16 KB. With both the timetable and the backlog at those limits, a `CALL` takes about 6 seconds, and other writes wait for it.
 
 ## What's proved, and what isn't
-**Proved**
-- The load that's booked on a leg never exceeds its trip's capacity. A booking succeeds exactly when it fits on all of its legs, and adds its size to just those.
-- Once a message is held, no request changes its village, deadline or payload. None removes it without recording a receipt whose signature passes the check under that village's key, and a receipt that passes does release it. Accepting a message, and the signature check itself, are only tested.
-- A bus's call marks nothing as delivered.
-- A receipt is due an hour after its slip's last ride arrives, and so after every ride in both directions. A message counts as needing a copy exactly when it has had none, or that time has passed.
-- A plan is classed as stranded exactly when it has no round trip, or arrives after the deadline. Making the plans and listing them are only tested.
+The numbers are those of the rules in NOTES.md. The proofs assume that the library's store works as documented. Most say what can't happen, so that valid requests are carried out is only tested, unless it says otherwise here.
 
-The proofs about stored rows assume that the library's store works as documented.
+**Proved**
+- **Boxes (1).** The load that's booked on a leg never exceeds its trip's capacity, and that's its box's capacity. No bus is scheduled for two trips at once. However late a bus calls, each ride on a new slip is within a time that its trip has the box to itself. Neither that time nor a load shrinks until an hour after the trip's scheduled end. A booking succeeds exactly when it fits on all of its legs, and adds its size to just those. A canceled trip no longer counts toward its box.
+- **Accepting (2).** When a `SEND` with a new id is accepted, the depot holds that envelope and the very bytes that followed the line, and replies `OK` only once the change has returned. A repeat is known by its envelope and SHA-256, and changes nothing. `FETCH` gives the bytes that are held. Parsing the line and writing the reply are only tested.
+- **Keeping (2).** No request changes a held message's village, deadline or payload, and a bus's call marks nothing as delivered. None removes a message without recording a receipt whose signature is the HMAC under that village's key, and such a receipt does release it. The wording of the text that's signed is only tested.
+- **Copies (3).** No second copy is recorded before the receipt is overdue. A message counts as needing a copy exactly when it has had none, or that time has passed. That one then goes is only tested.
+- **Due times (4).** Every ride on a new slip, out and back, has the stops and times of a trip in the timetable that isn't canceled, made later only by that trip's own late call. The receipt is due an hour after the last ride reaches the depot. A new copy's first ride is on the trip that called (5).
+- **The report (6).** Every held message is considered. One with a copy on its way is listed exactly when that copy arrives after the deadline, or is marked as cut off, and `CANCEL` marks just the copies with a ride out on that trip. Every other gets a plan, and is listed exactly when that has no round trip, or arrives after the deadline. That the plan is the best one, and the wording of a line, are only tested.
+- **Keys (7).** A key is a private field, which only the signature check reads, and only a receipt is put to that check. The reply to a `RECEIPT` and its record depend on the key only through whether the signature passes. This wouldn't stop new code from encoding or comparing a village's whole row.
+- **Payloads (7).** `FETCH` succeeds exactly for a message on the caller's manifest, and its refusal is the same whatever other messages the depot has. The reply to `CALL` has only that trip's slips, which are made from no more than the id, the envelope and the routes. Timing isn't covered.
+
+What's said of a box's capacity and its trips, and that each held message has its payload, is proved of an empty depot and kept by every change. Nothing checks it of data that an earlier release saved. A trip that such a release loaded is taken to have its box from its scheduled start to its end.
 
 **Checked on every change,** so that a bug saves nothing
-- No second copy is recorded before the receipt is overdue.
-- Each copy and its receipt have their room booked on every leg.
-- A slip's rides join up, from the depot to the village and back, with time for each transfer.
+- Each copy and its receipt have their room booked on every leg (1).
+- A slip's rides join up, from the depot to the village and back, with time for each transfer (5).
 
 **Only tested**
-- That a route is the earliest, that its rides match the timetable, and that a bus gets just the right messages. These are compared with plain searches, over random timetables and days. When messages compete for room, the order in which they get it is tested only by examples.
-- That a trip's capacity is its box's, and that a bus is on one trip at a time.
+- That a route is the earliest, that a bus gets just the right messages, and who gets the room when it's short (5). Random days compare every manifest, refusal and report with a plain model. They have shared buses, late calls, changed boxes, cancellations and reused trip ids. The model lets the depot choose between equally early routes.
+- That a key or a payload's bytes make no other difference, such as to a route. Two depots that differ only in those have to give the same replies (7).
 - Sign-in, the protocol, clients that act at once, and that confirmed writes survive crashes, power failures and bad disks.
