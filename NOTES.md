@@ -6,7 +6,6 @@
 - **May staff withdraw a message?** The spec says to keep each until its receipt comes, so there's no command for that. A message that can never be delivered is kept for good, and counts toward the depot's quota.
 - **Who gets the room when it's short?** The spec doesn't say. The earliest deadline goes first, and then the message that came first.
 - **May a bus that's back early be loaded early?** The depot can't tell it from one that hasn't left yet, with the last trip's load still in its box. So it gets `ERR early` until its earlier trips are expected to have ended.
-- **Should a copy be reported when its bus turns out to be late?** A slip keeps the times that it was issued with, and the report goes by those. So a copy that a later call holds up isn't reported until its receipt is overdue.
 
 ## Rules that must always hold
 1. No box is planned to carry more than it holds, on any leg, counting both messages and receipts. A box holds one trip's load at a time, however late its bus is.
@@ -22,7 +21,7 @@
 - A message that's waiting for a later bus has nothing booked until that bus calls, so a more urgent one can still take its place.
 - If two routes arrive at the same time, a message takes the one whose bus is calling.
 - Once a trip has been called for, or its departure time has passed, no message waits for it. It still gets more if its bus calls.
-- A bus that calls late is planned as that late all the way, from then on.
+- A bus that calls late is planned as that late all the way, from then on. Slips that were issued earlier keep their times. A copy that it holds up is reported until its receipt comes or is overdue, even if its next bus turns out to be late too.
 - A late trip takes new loads only as far as it gets before a later trip's load needs the box. No new message counts on a trip that its bus won't be back in time to start, until that trip is called for.
 - Booked room is never given back, even after a receipt or a cancellation, since the copy may still be traveling.
 - A cancellation doesn't bring a receipt's due time forward.

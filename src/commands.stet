@@ -22,7 +22,11 @@ pub fn run(edit state: State, caller: Caller, command: Command, now: Moment) -> 
       if not state.timetable.villages.has(envelope.village) { fail Rejection.no_village }
       state.custody.accept(id, envelope, payload)
     }
-    :call(trip) => return listing(calls.call_in(edit state, caller, trip, now))
+    :call(trip) => {
+      manifest = calls.call_in(edit state, caller, trip, now)
+      state.custody.mark_held_up(state.timetable.made_late_by(trip))
+      return listing(manifest)
+    }
     :receipt(id, signature) => state.custody.take_receipt(state.timetable, id, signature, now)
   }
 

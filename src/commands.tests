@@ -6,7 +6,7 @@ import ./planning
 import ./state { State }
 import ./units { Name }
 import ./helpers { at, key_of, Office, office_with, receipt_request, send_request }
-import ./model { clock, minutes_in, ModelLeg, ModelTimetable, ModelTrip }
+import ./model { arrival, clock, minutes_in, ModelLeg, ModelRide, ModelTimetable, ModelTrip }
 
 const places: List<Text> = ["depot", "ash", "elm", "oak"]
 const buses: List<Text> = ["blue", "green", "red", "gray", "pink", "teal"]
@@ -20,9 +20,9 @@ data ModelMessage {
   copies: Int = 0,
   arrives: Int = 0,
   due: Int = -1,
-  first_trip: Text = "",  // These two are the latest copy's, until the ids are used again.
-  trips_out: List<Text> = [],
+  rides_out: List<ModelRide> = [],  // The latest copy's. A trip's id is cleared once it's reused.
   is_cut_off: Bool = false,
+  is_held_up: Bool = false,
   is_delivered: Bool = false,
 }
 
@@ -86,8 +86,9 @@ fn Model.offer_trip(edit self, trip: ModelTrip, stops: Str) {
     expect reply == "OK"
     after.trips.push(trip)
     for edit message in @messages {
-      if message.first_trip == trip.id { message.first_trip = "" }
-      message.trips_out.retain(id => id != trip.id)
+      for edit ride in message.rides_out {
+        if ride.trip == trip.id { ride.trip = "" }
+      }
     }
   }
 
@@ -99,7 +100,7 @@ fn Model.cancel(edit self, index: Int) {
   trip.is_canceled = true
   @office.set_up(["CANCEL {trip.id}"])
   for edit message in @messages {
-    if message.trips_out.has(trip.id) { message.is_cut_off = true }
+    if message.rides_out.any(ride => ride.trip == trip.id) { message.is_cut_off = true }
   }
 }
 
@@ -189,8 +190,8 @@ fn Model.share_out(self, calling: Name?, choices: Map<Text, (Text, Text)>) -> Ma
     }
 
     expect open.has(outward.cut('@').0)
-    expect timetable.carry(outward, "depot", village, now, size) == arrives
-    expect timetable.carry(back, village, "depot", arrives + 5, 128) == returns
+    expect arrival(timetable.carry(outward, "depot", village, now, size)) == arrives
+    expect arrival(timetable.carry(back, village, "depot", arrives + 5, 128)) == returns
     allotted[message.id] = Allotment { outward, back, arrives }
   }
 
@@ -204,7 +205,7 @@ fn Model.expect_manifest(self, trip: Str, allotted: Map<Text, Allotment>, slips:
       return "{message.id} {it.outward} {it.back}"
     }
 
-    is_aboard = not message.is_delivered and message.first_trip == trip
+    is_aboard = not message.is_delivered and message.rides_out.first()?.trip == trip
     if is_aboard { id_and_routes(message.slip) } else { none }
   })
 
@@ -254,8 +255,9 @@ fn Model.call(edit self, index: Int) {
     if slip == message.slip { continue }
 
     expect now > message.due
-    message.arrives = @timetable.carry(outward, "depot", message.village, now, message.size)
-    returns = @timetable.carry(back, message.village, "depot", message.arrives + 5, 128)
+    message.rides_out = @timetable.carry(outward, "depot", message.village, now, message.size)
+    message.arrives = arrival(message.rides_out)
+    returns = arrival(@timetable.carry(back, message.village, "depot", message.arrives + 5, 128))
     expect minutes_in(due) == returns + 60
     assigned[number] = (message.arrives, returns)
     @messages[number] = ModelMessage {
@@ -263,13 +265,32 @@ fn Model.call(edit self, index: Int) {
       slip,
       due: returns + 60,
       copies: message.copies + 1,
-      first_trip: trip.id,
-      trips_out: outward.split(',').map(ride => copy ride.cut('@').0),
       is_cut_off: false,
+      is_held_up: false,
     }
   }
 
   if @is_roomy() { expect assigned == expected }
+  @note_hold_ups(copy @timetable.trips[index])
+}
+
+fn Model.note_hold_ups(edit self, called: ModelTrip) {
+  for trip in @timetable.trips {
+    delay = trip.delay_after(called)
+    if delay == 0 { continue }
+    for edit message in @messages {
+      for index, ride in copy message.rides_out {
+        arrives = ride.scheduled + delay
+        if ride.trip != trip.id or arrives <= ride.arrives { continue }
+        is_too_late = match message.rides_out.get(index + 1) {
+          some(next) => arrives + 5 > next.departs
+          none => arrives > message.deadline
+        }
+
+        if is_too_late { message.is_held_up = true }
+      }
+    }
+  }
 }
 
 fn Model.check_loads(edit self) {
@@ -291,7 +312,8 @@ fn Model.check_messages(edit self) {
       expect status.starts_with("OK delivered {message.copies} ") and not is_reported
     } else if @timetable.now <= message.due {
       expect status == "OK sent {message.copies} {clock(message.due)}"
-      expect is_reported == (message.is_cut_off or message.arrives > message.deadline)
+      expect is_reported
+        == (message.is_cut_off or message.is_held_up or message.arrives > message.deadline)
     } else {
       expect status
         == if message.copies == 0 {

@@ -1,7 +1,7 @@
 // The messages that the depot has accepted.
 import sha256 { sha256 }
 import server/store
-import ./journeys { Dispatch }
+import ./journeys { Dispatch, LateTrip }
 import ./messages { Contents, Envelope, Message }
 import ./receipts
 import ./rejection { Rejection }
@@ -179,6 +179,25 @@ pub fn Custody.mark_cut_off(edit self, trip_id: Name, trip: Trip) {
 spec fn goes_out_on(message: Message, trip_id: Name, trip: Trip) -> Bool {
   message.journey is some(journey) and any ride in journey.outward.rides {
     ride.trip == trip_id and ride.departs >= trip.legs[0].departs
+  }
+}
+
+// The copies that a late bus won't get there in time are reported too.
+pub fn Custody.mark_held_up(edit self, late: [LateTrip]) {
+  claim identical(@payloads, old @payloads)
+  claim if (old self).is_valid() { @is_valid() }
+  claim every id: Name {
+    spec was = (old @held).row(id)
+    spec now = @held.row(id)
+    now?.contents == was?.contents and now?.journey == was?.journey and now?.copies == was?.copies
+  }
+
+  if late.is_empty() { return }
+  for (id, message) in @held.all().to_list() {
+    journey = message.journey else continue
+    if journey.is_held_up(late, message.contents.envelope.deadline) {
+      _ = @held.update(id, each => each.mark_held_up())
+    }
   }
 }
 

@@ -62,5 +62,25 @@ pub fn Journey.due(self) -> Moment {
   @back.arrives() + grace
 }
 
+// A trip that's known to be running at least `delay` behind its times.
+pub data LateTrip { id: Name, trip: Trip, delay: Duration }
+
+// Whether a late trip makes the copy miss a transfer, or makes it arrive after `deadline`.
+pub fn Journey.is_held_up(self, late: [LateTrip], deadline: Moment) -> Bool {
+  for at, ride in @outward.rides {
+    found = late.first_where(each => ride.is_on(each.id, each.trip)) else continue
+    arrives = found.trip.legs[ride.last].arrives + found.delay
+    latest = if @outward.rides.get(at + 1) is some(next) {
+      next.departs - handover
+    } else {
+      deadline
+    }
+
+    if arrives > max(latest, ride.arrives) { return true }
+  }
+
+  false
+}
+
 // A new copy of a message, which a bus is to take.
 pub data Dispatch { id: Name, size: PayloadSize, journey: Journey }

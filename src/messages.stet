@@ -22,6 +22,7 @@ pub type Message {
   pub readonly copies: Int = 0,           // How many have been sent.
   pub readonly journey: Journey? = none,  // The latest copy's.
   pub readonly is_cut_off: Bool = false,  // A trip on that copy's way out has been canceled.
+  pub readonly is_held_up: Bool = false,  // One has turned out to be too late for it.
 }
 
 pub Message is store.Row
@@ -48,6 +49,9 @@ pub fn Message.send_copy(edit self, take journey: Journey, now: Moment) {
   @copies += 1
   @journey = journey
   @is_cut_off = false
+  @is_held_up = false
 }
 
 pub fn Message.mark_cut_off(edit self) { @is_cut_off = true }
+
+pub fn Message.mark_held_up(edit self) { @is_held_up = true }

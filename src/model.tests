@@ -104,7 +104,16 @@ pub fn ModelTimetable.earliest(
   arrivals.min()
 }
 
-// Carries `bytes` along a slip's route as the stops would, and returns when it arrives.
+// How late the trip is bound to be, now that `called` has been called for.
+pub fn ModelTrip.delay_after(self, called: ModelTrip) -> Int {
+  if @is_canceled or @bus != called.bus or @departs() < called.departs() { return 0 }
+  if @id == called.id { @delay } else { max(called.ends() + called.delay - @departs(), 0) }
+}
+
+// One ride on a slip. `scheduled` is when the timetable has it arrive.
+pub data ModelRide { trip: Text, departs: Int, arrives: Int, scheduled: Int }
+
+// Carries `bytes` along a slip's route as the stops would, and returns its rides.
 pub fn ModelTimetable.carry(
   edit self,
   route: Str,
@@ -112,8 +121,8 @@ pub fn ModelTimetable.carry(
   to: Str,
   ready: Int,
   bytes: Int,
-) -> Int {
-  var place: Text = from, time = ready
+) -> List<ModelRide> {
+  var place: Text = from, time = ready, rides = List<ModelRide>()
   for ride in route.split(',') {
     [id, leaves, stop] = ride.split_in(ascii_set("@>")).list() else panic("a malformed slip")
     departs = minutes_in(leaves)
@@ -134,11 +143,14 @@ pub fn ModelTimetable.carry(
     }
 
     trip.parcels.push(Parcel { from: loaded, until: time - 5 })
+    rides.push(ModelRide { trip: id, departs, arrives: time - 5, scheduled: time - 5 - trip.delay })
   }
 
   expect place == to
-  time - 5
+  rides
 }
+
+pub fn arrival(rides: [ModelRide]) -> Int { rides[rides.size - 1].arrives }
 
 // `carry` holds each leg to its box's capacity. That's only enough if, going by the slips' times,
 // no two trips have something in one box at once.

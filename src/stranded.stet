@@ -6,7 +6,7 @@ import ./planning { Plan }
 import ./timetable { Trips }
 import ./units { Name, show_time }
 
-pub type Trouble = late(arrives: Moment) | no_route | no_return | canceled
+pub type Trouble = late(arrives: Moment) | no_route | no_return | canceled | held_up
 
 pub fn trouble_with(plan: Plan) -> Trouble? {
   // **Reports.** A plan goes unreported exactly when it gets the message there by its deadline.
@@ -36,6 +36,7 @@ pub spec fn is_on_time(plans: [Plan], id: Name, message: Message, now: Moment) -
     }
   } else {
     not message.is_cut_off
+      and not message.is_held_up
       and message.journey is some(journey)
       and arrives_by(journey, message.contents.envelope.deadline)
   }
@@ -99,7 +100,14 @@ fn findings(trips: Trips, custody: Custody, now: Moment) -> List<Finding> {
     if message.needs_copy(now) { continue }
     journey = message.journey else panic("a message that was never sent needs a copy")
     envelope = message.contents.envelope
-    trouble = if message.is_cut_off { Trouble.canceled } else { lateness(envelope, journey) }
+    trouble = if message.is_cut_off {
+      Trouble.canceled
+    } else if message.is_held_up {
+      Trouble.held_up
+    } else {
+      lateness(envelope, journey)
+    }
+
     if trouble is some(it) { found.push(Finding { id, envelope, trouble: it }) }
   }
 
@@ -113,6 +121,7 @@ fn line(finding: Finding) -> Text {
     :no_route => "no_route"
     :no_return => "no_return"
     :canceled => "canceled"
+    :held_up => "held_up"
   }
 
   "{id} {envelope.village} {show_time(envelope.deadline)} {reason}"

@@ -85,3 +85,37 @@ test "a copy whose connection is canceled is reported, and replaced once it's ov
   expect office.call("green", "t4") == ["m1"]
   expect office.ask("STRANDED") == "OK 0"
 }
+
+test "a copy is reported once a late call means that it'll miss a transfer or its deadline" {
+  var office = office_with([
+    "TRIP t1 blue depot@08:00 ash@09:00/09:05 depot@10:00",
+    "TRIP t2 red ash@09:20 elm@10:00/10:05 depot@12:00",
+    send_request("m1", "ash 09:30", 1),
+    send_request("m2", "elm 13:00", 1),
+  ])
+  expect office.call("blue", "t1") == ["m1", "m2"]
+  for (clock, report) in [
+    ("08:15", "OK 0"),
+    ("08:16", "OK 1\nm2 elm 13:00 held_up"),
+    ("08:30", "OK 1\nm2 elm 13:00 held_up"),
+    ("08:31", "OK 2\nm1 ash 09:30 held_up\nm2 elm 13:00 held_up"),
+  ] {
+    office.now = at(clock)
+    expect office.call("blue", "t1") == ["m1", "m2"]
+    expect office.ask("STRANDED") == report
+  }
+}
+
+test "a copy is reported if the bus that it changes onto can't start that trip in time" {
+  var office = office_with([
+    "TRIP a blue depot@08:00 ash@08:30",
+    "TRIP b blue ash@08:35 oak@08:45 elm@09:00/09:05 depot@10:00",
+    "TRIP feeder red depot@08:00 oak@08:10",
+    send_request("m1", "elm 09:00", 1),
+  ])
+  expect office.call("red", "feeder") == ["m1"]
+  (clock, report) = each(("08:05", "OK 0"), ("08:06", "OK 1\nm1 elm 09:00 held_up"))
+  office.now = at(clock)
+  expect office.call("blue", "a") == []
+  expect office.ask("STRANDED") == report
+}

@@ -2,7 +2,7 @@
 import server/store
 import ./booking
 import ./bus_trips { last_to_leave, trips_of }
-import ./journeys { Dispatch, Journey, Route }
+import ./journeys { Dispatch, Journey, LateTrip, Route }
 import ./receipts { Village }
 import ./rejection { Rejection }
 import ./trips { Stop, Trip }
@@ -189,6 +189,16 @@ pub fn Timetable.mark_called(edit self, id: Name, now: Moment) {
   }
 
   _ = @trips.update(id, called => called.mark_called(now))
+}
+
+// The trip if it's late, and any that its bus won't then be back in time to start.
+pub fn Timetable.made_late_by(self, called: Name) -> List<LateTrip> {
+  first = @trip(called)
+  trips_of(@trips, first.bus).filter_map(((id, trip)) => {
+    if trip.departs() < first.departs() { return none }
+    delay = if id == called { first.delay() } else { first.expected_end() - trip.departs() }
+    if delay > 0s { LateTrip { id, trip, delay } } else { none }
+  })
 }
 
 pub spec fn has_route(trips: Trips, route: Route) -> Bool {
