@@ -365,3 +365,7 @@ test "with room to spare, a bus gets just the messages whose earliest route begi
 test "with little room, it goes to the most urgent, no box is overfilled, and the rest are reported" {
   simulate(() => run_a_day([300, 600, 600, 900]))
 }
+
+test "with boxes that hold only a receipt or two, the receipts compete for room too" {
+  simulate(() => run_a_day([128, 256, 300, 1000]))
+}
