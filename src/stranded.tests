@@ -119,3 +119,19 @@ test "a copy is reported if the bus that it changes onto can't start that trip i
   expect office.call("blue", "a") == []
   expect office.ask("STRANDED") == report
 }
+
+test "a message whose copy was held up isn't reported once a timely one has replaced it" {
+  var office = office_with([
+    "TRIP t1 blue depot@08:00 ash@08:30",
+    "TRIP t2 red ash@08:35 elm@09:00/09:05 depot@09:30",
+    "TRIP t3 green depot@11:00 elm@12:00/12:05 depot@13:00",
+    send_request("m1", "elm 13:00", 1),
+  ])
+  expect office.call("blue", "t1") == ["m1"]
+  office.now = at("08:01")
+  expect office.call("blue", "t1") == ["m1"]
+  expect office.ask("STRANDED") == "OK 1\nm1 elm 13:00 held_up"
+  office.now = at("10:31")
+  expect office.call("green", "t3") == ["m1"]
+  expect office.ask("STRANDED") == "OK 0"
+}
