@@ -69,7 +69,7 @@ The numbers are those of the rules in NOTES.md. The proofs assume that the libra
 - **Keeping (2).** No request changes a held message's village, deadline or payload, and a bus's call marks nothing as delivered. None removes a message without recording a receipt whose signature is the HMAC under that village's key, and such a receipt does release it. The wording of the text that's signed is only tested.
 - **Copies (3).** No second copy is recorded before the receipt is overdue. A message counts as needing a copy exactly when it has had none, or that time has passed. That one then goes is only tested.
 - **Due times (4).** Every ride on a new slip, out and back, has the stops and times of a trip in the timetable that isn't canceled, made later only by that trip's own late call. The receipt is due an hour after the last ride reaches the depot. A new copy's first ride is on the trip that called (5).
-- **The report (6).** Every held message is considered. One with a copy on its way is listed exactly when that copy arrives after the deadline, or is marked as canceled or held up, and `CANCEL` marks just the copies with a ride out on that trip. Every other gets a plan, and is listed exactly when that has no round trip, or arrives after the deadline. Which copies a late call holds up, that the plan is the best one, and the wording of a line, are only tested.
+- **The report (6).** Every held message is considered. One with a copy on its way is listed exactly when that copy arrives after the deadline, or is marked as canceled or held up. Every other gets a plan, and is listed exactly when that has no round trip, or arrives after the deadline. That `CANCEL` and a late `CALL` mark the right copies, that the plan is the best one, and the wording of a line, are only tested.
 - **Keys (7).** A key is a private field, which only the signature check reads, and only a receipt is put to that check. The reply to a `RECEIPT` and its record depend on the key only through whether the signature passes. This wouldn't stop new code from encoding or comparing a village's whole row.
 - **Payloads (7).** `FETCH` succeeds exactly for a message on the caller's manifest, and its refusal is the same whatever other messages the depot has. The reply to `CALL` has only that trip's slips, which are made from no more than the id, the envelope and the routes. Timing isn't covered.
 
