@@ -4,6 +4,7 @@ import net
 import server/listener
 import server/marks
 import server/rules
+import server/saved_state
 import server/store
 import ./access { Caller }
 import ./calls
@@ -97,6 +98,11 @@ type Outcome = done(reply: Text) | rejected(Rejection)
 
 // Runs a command, and waits until its edits are on disk.
 fn change(caller: Caller, command: Command) -> Text {
+  // **A full disk.** Every command but a SEND may use the store's reserve.
+  claim before commands.run(_, _, _, _) {
+    command is :accept(_, _, _) or saved_state.Tx.allow_when_full called
+  }
+
   outcome = database.change(rules.no_caller(), (state, tx) => {
     // These are how the depot empties, so they have to work when it's nearly full.
     if command is :call(_) | :receipt(_, _) { tx.allow_when_full() }
