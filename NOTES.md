@@ -27,6 +27,7 @@
 - A cancellation doesn't bring a receipt's due time forward.
 - A receipt counts whenever it comes, and for whichever copy, but only under the village's current key.
 - A bus can tell from the reply to a `RECEIPT` whether an id has been used, and from what it's given that other messages took up room.
+- When the disk or the memory is full, `SEND` gets `ERR down`. The other writes go on for as long as the store's reserve lasts, so that the depot can empty.
 - A message whose deadline has already passed is accepted, and reported.
 - A trip can be forgotten from an hour after its scheduled end, and its id can then be used again. Until then, its loads still limit how far its box can shrink.
 - Villages, buses and the record of each delivery are kept for good.

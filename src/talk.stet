@@ -104,8 +104,8 @@ fn change(caller: Caller, command: Command) -> Text {
   }
 
   outcome = database.change(rules.no_caller(), (state, tx) => {
-    // These are how the depot empties, so they have to work when it's nearly full.
-    if command is :call(_) | :receipt(_, _) { tx.allow_when_full() }
+    // A full depot can only empty by bus, so the timetable has to be kept up too.
+    if command is not :accept(_, _, _) { tx.allow_when_full() }
 
     reply = commands.run(edit state, caller, command, tx.now) catch reason {
       tx.rollback()
