@@ -145,5 +145,40 @@ def check_long_routes():
         server.kill()
 
 
+def set_up_one_trip():
+    send_all([(f"VILLAGE v0 {KEY}",), (f"BOX b0 {1 << 30}",)])
+    send_all([(f"TRIP t0 b0 depot@{at(0)} v0@{at(10)}/{at(20)} depot@{at(30)}",)])
+
+
+def flood(line, count):
+    """Sends a request on many of b0's connections, and reads no reply."""
+    buses = [Client("bus token-of-the-first-bus") for _ in range(count)]
+    for bus in buses:
+        bus.socket.sendall(f"{line}\n".encode())
+    return buses
+
+
+def check_calls_take_turns():
+    """A write doesn't wait behind all of one bus's calls. Those that ran first don't list its message."""
+    server = start_server("turns")
+    try:
+        set_up_one_trip()
+        send_all([(f"SEND m{n} v0 {at(900)} 1", b"x") for n in range(MESSAGES // 2)])
+        office = Client()
+        buses = flood("CALL t0", 20)
+        assert office.ask(f"SEND extra v0 {at(900)} 1", b"x") == "OK"
+
+        def count_slips(bus):
+            count = int(bus.input.readline().removeprefix(b"OK "))
+            return len([bus.input.readline() for _ in range(count)])
+
+        with ThreadPoolExecutor(len(buses)) as pool:
+            went_first = list(pool.map(count_slips, buses)).count(MESSAGES // 2)
+        assert went_first < 10, f"the write waited for {went_first} calls"
+    finally:
+        server.kill()
+
+
 check_crowded_network()
 check_long_routes()
+check_calls_take_turns()
