@@ -19,10 +19,10 @@ PORT = int(os.environ["PORT"])
 START = int(time.time()) + 1800
 
 
-def start_server(data):
+def start_server(data, **settings):
     server = subprocess.Popen(
         [os.environ["PROGRAM"], "--listen", f"127.0.0.1:{PORT}", "--data", data],
-        env=os.environ | {"STAFF_TOKENS": "office:token-of-the-office", "BUS_TOKENS": "b0:token-of-the-first-bus"},
+        env=os.environ | settings | {"STAFF_TOKENS": "office:token-of-the-office", "BUS_TOKENS": "b0:token-of-the-first-bus"},
         stdout=subprocess.PIPE,
     )
     assert server.stdout.readline().startswith(b"listening")
@@ -179,6 +179,26 @@ def check_calls_take_turns():
         server.kill()
 
 
+def check_floods():
+    """Whichever of its requests a bus floods a small server with, the largest message still gets in."""
+    payload = bytes(PAYLOAD)
+    for line in ["CALL t0", "FETCH t0 large", receipt("large", "v0", payload)]:
+        server = start_server(f"flood-{line.split()[0]}", STET_MEMORY="128M")
+        try:
+            set_up_one_trip()
+            office = Client()
+            assert office.ask(f"SEND large v0 {at(900)} {PAYLOAD}", payload) == "OK"
+            assert len(Client("bus token-of-the-first-bus").listing("CALL t0")) == 1
+            buses = flood(line, 100)
+            for n in range(5):
+                time.sleep(0.2)
+                assert office.ask(f"SEND m{n} v0 {at(900)} {PAYLOAD}", payload) == "OK", line
+            assert buses[0].input.readline().startswith(b"OK"), line
+        finally:
+            server.kill()
+
+
 check_crowded_network()
 check_long_routes()
 check_calls_take_turns()
+check_floods()
