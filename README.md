@@ -28,7 +28,7 @@ With the server running, this takes one message there and back, in bash:
 ## The protocol
 A request is one line of words, and the first must be `AUTH staff TOKEN` or `AUTH bus TOKEN`. The reply is `OK …` or `ERR word`, and src/rejection.stet explains each word. A listing is `OK n` and then n lines. A name or an id has up to 40 of `a-z 0-9 - _ .`, times are RFC 3339, and sizes are in bytes.
 
-A write is on disk before its `OK`. Every request is safe to repeat, so repeat one that got `ERR down` or no reply. The server closes the connection after `ERR syntax`, `denied`, `busy` or `down`, and after a minute of silence.
+A write is on disk before its `OK`. Every request is safe to repeat, so repeat one that got `ERR down` or no reply. The server closes the connection after `ERR syntax`, `denied`, `busy` or `down`, and after a minute of silence. A bus is served two requests at a time, over all its connections, and one that has waited 30 seconds for its turn gets `ERR busy`.
 
 | From staff | |
 |-|-|

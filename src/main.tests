@@ -244,6 +244,28 @@ test "when a late bus calls for two trips at once, its box is loaded for only on
   })
 }
 
+test "a bus with two replies that it isn't reading has to wait, but no one else does" {
+  with_server(() => {
+    set_up_timetable()
+    set_up(["BOX blue 1000000", send_request("m1", "ash 12:00", 500_000)])
+    expect send("blue", "CALL t1").starts_with("OK 1\n")
+    for spare in ["first", "second"] {
+      expect send("blue", "CALL t1").starts_with("OK 1\n")
+      sign_in(spare, "bus token-of-the-blue-bus")
+      _ = write_bytes(spare, "FETCH t1 m1\n", 0s)
+    }
+
+    expect send("blue", "CALL t1") == ""
+    expect send("red", "CALL t2") == "OK 0"
+    expect send("office", "STATUS m1") == "OK sent 1 12:00"
+    expect write_bytes("blue", "", 30s).bytes() == "ERR busy\n"
+
+    close("first")
+    reconnect()
+    expect send("blue", "CALL t1").starts_with("OK 1\n")
+  })
+}
+
 // ## Crashes, power failures and bad disks
 //
 // Each of these runs many times, with a different fault inside `simulate`.

@@ -5,6 +5,7 @@ import server/listener
 import server/marks
 import server/rules
 import server/saved_state
+import server/slots
 import server/store
 import ./access { Caller }
 import ./calls
@@ -15,6 +16,11 @@ import ./rejection { Rejection }
 import ./state { database, State }
 
 const max_line_size = 16_384
+
+// More than one, so that a connection that died during a reply doesn't shut its bus out.
+const max_requests_per_bus = 2
+
+const max_wait_for_turn = 30s
 
 pub const options: listener.Options = listener.Options {
   files_per_connection: 0,
@@ -39,11 +45,22 @@ fn converse(edit connection: listener.Connection, tokens: access.Tokens) {
     request = protocol.parse(connection.read_line(max_line_size))
     if not caller.may_send(request) { fail Rejection.denied }
 
-    respond(edit connection, caller, request) catch Rejection(reason) {
+    respond_in_turn(edit connection, caller, request) catch Rejection(reason) {
       if reason.ends_connection() { fail reason }
       connection.send("ERR {reason.name}\n")
     }
   }
+}
+
+// However many connections a bus opens, it can't fill the queue of writes or the memory.
+fn respond_in_turn(edit connection: listener.Connection, caller: Caller, request: Request) {
+  :bus(bus) = caller else return respond(edit connection, caller, request)
+  has_responded = slots.run_when_free(bus, () => max_requests_per_bus, max_wait_for_turn, () => {
+    respond(edit connection, caller, request)
+    true
+  })
+
+  if has_responded is none { fail Rejection.busy }
 }
 
 fn respond(edit connection: listener.Connection, caller: Caller, request: Request) {

@@ -29,6 +29,11 @@ def start_server(data, **settings):
     return server
 
 
+def stop(server):
+    server.kill()
+    server.wait()
+
+
 class Client:
     def __init__(self, credentials="staff token-of-the-office"):
         self.socket = socket.create_connection(("127.0.0.1", PORT), timeout=120)
@@ -49,9 +54,9 @@ class Client:
         return lines
 
 
-def send_all(requests):
+def send_all(requests, *credentials):
     def send_share(share):
-        client = Client()
+        client = Client(*credentials)
         for request in requests[share::50]:
             reply = client.ask(*request)
             assert reply == "OK", (request[0], reply)
@@ -104,8 +109,7 @@ def check_crowded_network():
         loaded = [slip[0] for slip in manifest]
         assert "large" in loaded
 
-        server.kill()
-        server.wait()
+        stop(server)
         server = start_server("crowded")
         office, bus = Client(), Client("bus token-of-the-first-bus")
         assert int(office.listing("LOADS t0")[0][2]) == sum(len(messages[id][1]) for id in loaded)
@@ -120,14 +124,14 @@ def check_crowded_network():
         assert all(id in reported for id, (village, _) in messages.items() if int(village[1:]) >= VILLAGES - 100)
 
         assert office.ask("STATUS large").startswith("OK sent 1 ")
-        send_all([(receipt(id, *messages[id]),) for id in loaded])
+        send_all([(receipt(id, *messages[id]),) for id in loaded], "bus token-of-the-first-bus")
         assert office.ask("STATUS large").startswith("OK delivered 1 ")
         assert office.ask(f"SEND extra v1 {at(900)} 1", b"x") == "OK"
 
         server.terminate()
         assert server.wait(20) == 0
     finally:
-        server.kill()
+        stop(server)
 
 
 def check_long_routes():
@@ -142,7 +146,7 @@ def check_long_routes():
         send_all([(f"SEND m{n} {villages[-1]} {at(9_000)} 1", b"x") for n in range(MESSAGES)])
         assert len(Client("bus token-of-the-first-bus").listing(f"CALL {trips[0]}")) == MESSAGES
     finally:
-        server.kill()
+        stop(server)
 
 
 def set_up_one_trip():
@@ -163,7 +167,7 @@ def check_calls_take_turns():
     server = start_server("turns")
     try:
         set_up_one_trip()
-        send_all([(f"SEND m{n} v0 {at(900)} 1", b"x") for n in range(MESSAGES // 2)])
+        send_all([(f"SEND m{n} v0 {at(900)} 1", b"x") for n in range(MESSAGES // 4)])
         office = Client()
         buses = flood("CALL t0", 20)
         assert office.ask(f"SEND extra v0 {at(900)} 1", b"x") == "OK"
@@ -173,10 +177,10 @@ def check_calls_take_turns():
             return len([bus.input.readline() for _ in range(count)])
 
         with ThreadPoolExecutor(len(buses)) as pool:
-            went_first = list(pool.map(count_slips, buses)).count(MESSAGES // 2)
+            went_first = list(pool.map(count_slips, buses)).count(MESSAGES // 4)
         assert went_first < 10, f"the write waited for {went_first} calls"
     finally:
-        server.kill()
+        stop(server)
 
 
 def check_floods():
@@ -195,7 +199,7 @@ def check_floods():
                 assert office.ask(f"SEND m{n} v0 {at(900)} {PAYLOAD}", payload) == "OK", line
             assert buses[0].input.readline().startswith(b"OK"), line
         finally:
-            server.kill()
+            stop(server)
 
 
 check_crowded_network()
