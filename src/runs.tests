@@ -1,4 +1,5 @@
 import ./helpers { at, Office, office_with, send_request }
+import ./model { clock }
 
 // If the blue bus calls for a at 08:30, it starts b at 09:00, and can't start c until 09:55.
 const shuttle: List<Text> = [
@@ -47,4 +48,86 @@ test "a bus is still late once the trip that it called for could be forgotten" {
   expect office.ask("STRANDED") == "OK 1\nm1 elm 11:30 no_route"
   office.set_up(["BOX green 1000"])
   expect office.ask("STRANDED") == "OK 1\nm1 elm 11:30 no_route"
+}
+
+// ## Against a bus that just drives its trips in turn
+
+type Choice = Int where 0 <= it <= 3
+data Draft { layover: Choice, length: Choice, is_added_after_call: Bool }
+
+// A trip from the village before `number` to that one, which picks up at oak just before it ends.
+data Shift { number: Int, departs: Int, ends: Int, starts_late: Bool, is_added_after_call: Bool }
+
+fn Shift.request(self) -> Text {
+  stops = "v{@number - 1}@{clock(@departs)} oak@{clock(@ends - 3)} v{@number}@{clock(@ends)}"
+  "TRIP t{@number} blue {stops}"
+}
+
+// A message that's on time only if this trip is.
+fn Shift.message(self, id: Str) -> Text { send_request(id, "v{@number} {clock(@ends)}", 1) }
+
+// The bus is due to end its first trip at 08:30, and does so `delay` minutes late.
+fn drive(drafts: [Draft], delay: Int) -> List<Shift> {
+  var due = 8 * 60 + 30, free = due + delay, shifts = List<Shift>()
+  for index, draft in drafts {
+    (departs, length) = (due + [0, 5, 10, 25][draft.layover], [10, 40, 70, 100][draft.length])
+    shifts.push(Shift {
+      number: index + 1,
+      departs,
+      ends: departs + length,
+      starts_late: free > departs,
+      is_added_after_call: draft.is_added_after_call,
+    })
+
+    due = departs + length
+    free = max(free, departs) + length
+  }
+
+  shifts
+}
+
+fn Office.reports(edit self, id: Str) -> Bool { @ask("STRANDED").contains("\n{id} ") }
+
+test "after a late call, just the messages that need a trip that will start late are reported" (
+  drafts: [Draft; 4],
+  lateness: Choice,
+) {
+  delay = [0, 5, 15, 30][lateness]
+  shifts = drive(drafts, delay)
+  var office = office_with([])
+  for number in 0..=4 {
+    office.set_up(["VILLAGE v{number} a-key-that-is-long-enough"])
+  }
+
+  office.set_up([
+    "BOX green 10000",
+    "TRIP t0 blue depot@08:00 v0@08:30",
+    "TRIP feeder red depot@07:35 oak@07:40",
+    "TRIP home green v1@20:00 v2@20:10 v3@20:20 v4@20:30 depot@21:00",
+  ])
+
+  planned = shifts.filter(shift => not shift.is_added_after_call)
+  for shift in planned {
+    office.set_up([shift.request(), shift.message("sent{shift.number}")])
+  }
+
+  expect office.call("red", "feeder").size == planned.size
+
+  office.now = at(clock(8 * 60 + delay))
+  expect office.call("blue", "t0") == []
+  for shift in shifts {
+    if shift.is_added_after_call { office.set_up([shift.request()]) }
+  }
+
+  for shift in planned {
+    expect office.reports("sent{shift.number}") == shift.starts_late
+  }
+
+  // As the day goes on, each new feeder makes the depot forget what it can.
+  for shift in shifts {
+    (id, now) = ("new{shift.number}", shift.ends - 9)
+    office.now = at(clock(now))
+    office.set_up(["TRIP {id} red depot@{clock(now)} oak@{clock(now + 1)}", shift.message(id)])
+    expect office.reports(id) == shift.starts_late
+  }
 }
