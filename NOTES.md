@@ -22,6 +22,7 @@
 - If two routes arrive at the same time, a message takes the one whose bus is calling.
 - Once a trip has been called for, or its departure time has passed, no message waits for it. It still gets more if its bus calls.
 - A bus that calls late is planned as that late all the way, from then on. Slips that were issued earlier keep their times. A copy that it holds up is reported until its receipt comes or is overdue, even if its next bus turns out to be late too.
+- The delay carries on through the bus's later trips, less its layovers, until it calls again. A trip from the depot isn't counted as passing it on, since its own call will say how late it is.
 - A late trip takes new loads only as far as it gets before a later trip's load needs the box. No new message counts on a trip that its bus won't be back in time to start, until that trip is called for.
 - Booked room is never given back, even after a receipt or a cancellation, since the copy may still be traveling.
 - A cancellation doesn't bring a receipt's due time forward.
@@ -29,5 +30,5 @@
 - A bus can tell from the reply to a `RECEIPT` whether an id has been used, and from what it's given that other messages took up room.
 - When the disk or the memory is full, `SEND` gets `ERR down`. The other writes go on for as long as the store's reserve lasts, so that the depot can empty.
 - A message whose deadline has already passed is accepted, and reported.
-- A trip can be forgotten from an hour after its scheduled end, and its id can then be used again. Until then, its loads still limit how far its box can shrink.
+- A trip can be forgotten from an hour after its scheduled end, or once its bus has caught up if that's later, and its id can then be used again. Until then, its loads still limit how far its box can shrink.
 - Villages, buses and the record of each delivery are kept for good.

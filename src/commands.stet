@@ -2,6 +2,7 @@
 // rejected, so a command doesn't have to undo its earlier edits.
 import ./access { Caller }
 import ./calls
+import ./delays { late_trips }
 import ./messages { Envelope }
 import ./protocol { Command, listing }
 import ./rejection { Rejection }
@@ -13,7 +14,13 @@ pub fn run(edit state: State, caller: Caller, command: Command, now: Moment) -> 
   match command {
     :set_village(name, key) => state.timetable.set_village(name, key)
     :set_box(bus, capacity) => state.timetable.set_box(bus, capacity, now)
-    :add_trip(id, bus, stops) => state.timetable.add_trip(id, bus, stops, now)
+    :add_trip(id, bus, stops) => {
+      state.timetable.add_trip(id, bus, stops, now)
+
+      // It may have taken up the layover in which a late bus was to catch up.
+      late = late_trips(state.timetable.trips, bus, now)
+      if late.has(id) { state.custody.mark_held_up(late) }
+    }
     :cancel_trip(id) => {
       state.timetable.cancel_trip(id)
       state.custody.mark_cut_off(id, state.timetable.trip(id))
@@ -24,7 +31,8 @@ pub fn run(edit state: State, caller: Caller, command: Command, now: Moment) -> 
     }
     :call(trip) => {
       manifest = calls.call_in(edit state, caller, trip, now)
-      state.custody.mark_held_up(state.timetable.made_late_by(trip))
+      bus = state.timetable.trip(trip).bus
+      state.custody.mark_held_up(late_trips(state.timetable.trips, bus, now))
       return listing(manifest)
     }
     :receipt(id, signature) => state.custody.take_receipt(state.timetable, id, signature, now)

@@ -92,7 +92,10 @@ fn Model.offer_trip(edit self, trip: ModelTrip, stops: Str) {
     }
   }
 
-  if reply == "OK" { @timetable = after }
+  if reply != "OK" { return }
+  after.work_out_delays()
+  @timetable = after
+  if @timetable.trips.any(it => it.id == trip.id and it.held_back > 0) { @note_hold_ups(trip.bus) }
 }
 
 fn Model.cancel(edit self, index: Int) {
@@ -102,6 +105,8 @@ fn Model.cancel(edit self, index: Int) {
   for edit message in @messages {
     if message.rides_out.any(ride => ride.trip == trip.id) { message.is_cut_off = true }
   }
+
+  @timetable.work_out_delays()
 }
 
 fn Model.add_message(edit self) {
@@ -228,8 +233,9 @@ fn Model.call(edit self, index: Int) {
     return
   }
 
-  @timetable.trips[index].is_called = true
+  @timetable.trips[index].called_at = now
   @timetable.trips[index].delay = max(now - trip.departs(), 0)
+  @timetable.work_out_delays()
 
   var called = copy @office.state
   called.timetable.mark_called(name, @office.now)
@@ -271,12 +277,12 @@ fn Model.call(edit self, index: Int) {
   }
 
   if @is_roomy() { expect assigned == expected }
-  @note_hold_ups(copy @timetable.trips[index])
+  @note_hold_ups(trip.bus)
 }
 
-fn Model.note_hold_ups(edit self, called: ModelTrip) {
-  for trip in @timetable.trips {
-    delay = trip.delay_after(called)
+fn Model.note_hold_ups(edit self, bus: Str) {
+  for trip in @timetable.trips_of(bus) {
+    delay = max(trip.delay, trip.held_back)
     if delay == 0 { continue }
     for edit message in @messages {
       for index, ride in copy message.rides_out {

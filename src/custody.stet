@@ -183,7 +183,7 @@ spec fn goes_out_on(message: Message, trip_id: Name, trip: Trip) -> Bool {
 }
 
 // The copies that a late bus won't get there in time are reported too.
-pub fn Custody.mark_held_up(edit self, late: [LateTrip]) {
+pub fn Custody.mark_held_up(edit self, late: Map<Name, LateTrip>) {
   claim identical(@payloads, old @payloads)
   claim if (old self).is_valid() { @is_valid() }
   claim every id: Name {

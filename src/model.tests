@@ -17,7 +17,8 @@ pub data ModelTrip {
   legs: List<ModelLeg>,
   parcels: List<Parcel> = [],
   delay: Int = 0,
-  is_called: Bool = false,
+  called_at: Int? = none,
+  held_back: Int = 0,  // How late it has to start, because of its bus's calls for earlier trips.
   is_canceled: Bool = false,
 }
 
@@ -37,7 +38,40 @@ pub fn ModelTimetable.trips_of(self, bus: Str) -> List<ModelTrip> {
 
 pub fn ModelTimetable.forget_ended_trips(edit self) {
   now = @now
-  @trips.retain(trip => trip.ends() + 60 >= now)
+  var needed = Set<Text>()
+  for called in @trips {
+    held_back = @drive_on_from(called)
+    if held_back.any(((trip, minutes)) => trip.ends() + minutes > now) {
+      needed.add(called.id)
+      for (trip, _) in held_back { needed.add(trip.id) }
+    }
+  }
+
+  @trips.retain(trip => trip.ends() + 60 >= now or needed.has(trip.id))
+  @work_out_delays()
+}
+
+// Follows the bus from a call until it has caught up or is heard from again, and returns the trips
+// that it starts late, with how late. It may skip a trip from the depot.
+fn ModelTimetable.drive_on_from(self, called: ModelTrip) -> List<(ModelTrip, Int)> {
+  called_at = called.called_at else return []
+  if called.is_canceled or called.delay == 0 { return [] }
+  var free = called.ends() + called.delay, late = List<(ModelTrip, Int)>()
+  for trip in @trips_of(called.bus).sorted_by(trip => trip.departs()) {
+    if trip.departs() <= called.departs() { continue }
+    if trip.departs() >= free or (trip.called_at else 0) > called_at { break }
+    late.push((trip, free - trip.departs()))
+    if trip.legs[0].from != "depot" { free += trip.ends() - trip.departs() }
+  }
+
+  late
+}
+
+pub fn ModelTimetable.work_out_delays(edit self) {
+  late = @trips.flat_map(called => @drive_on_from(called))
+  for edit trip in @trips {
+    trip.held_back = late.filter(each => each.0.id == trip.id).map(each => each.1).max() else 0
+  }
 }
 
 // Whether the bus has an earlier trip that it won't have finished at `time`.
@@ -69,7 +103,7 @@ pub fn ModelTimetable.call_refusal(self, trip: ModelTrip) -> Text? {
 }
 
 pub fn ModelTimetable.uncalled(self) -> List<Text> {
-  @trips.filter(trip => not trip.is_called).map(trip => copy trip.id)
+  @trips.filter(trip => trip.called_at is none).map(trip => copy trip.id)
 }
 
 // The earliest that `bytes` could reach `to` in the room that's left. At the depot, it can board
@@ -87,7 +121,7 @@ pub fn ModelTimetable.earliest(
     if trip.is_canceled or (from == "depot" and not open.has(trip.id)) { continue }
     for first, boarding in trip.legs {
       if boarding.from != from or boarding.departs + trip.delay < ready { continue }
-      if @is_held_up(trip, trip.departs() + trip.delay) { break }
+      if trip.held_back > 0 or @is_held_up(trip, trip.departs() + trip.delay) { break }
       for leg in trip.legs[first..] {
         arrives = leg.arrives + trip.delay
         if leg.load + bytes > @capacities[trip.bus] or @is_box_taken(trip, arrives) { break }
@@ -102,12 +136,6 @@ pub fn ModelTimetable.earliest(
   }
 
   arrivals.min()
-}
-
-// How late the trip is bound to be, now that `called` has been called for.
-pub fn ModelTrip.delay_after(self, called: ModelTrip) -> Int {
-  if @is_canceled or @bus != called.bus or @departs() < called.departs() { return 0 }
-  if @id == called.id { @delay } else { max(called.ends() + called.delay - @departs(), 0) }
 }
 
 // One ride on a slip. `scheduled` is when the timetable has it arrive.
@@ -128,7 +156,7 @@ pub fn ModelTimetable.carry(
     departs = minutes_in(leaves)
     edit trip = @trips.first_where(each => each.id == id) else panic("no such trip")
     expect not trip.is_canceled and departs >= time
-    loaded = if place == "depot" and trip.is_called { @now } else { departs }
+    loaded = if place == "depot" and trip.called_at is not none { @now } else { departs }
 
     var next = trip.legs.find_where(
       leg => leg.from == place and leg.departs + trip.delay == departs

@@ -1,6 +1,7 @@
 // Which legs can take a new load. A bus's trips don't overlap in the timetable, but a late one can
 // run into the next, and a box holds only one trip's load at a time.
 import ./booking { is_free_from, is_free_until }
+import ./delays
 import ./journeys { Ride }
 import ./timetable { Trips }
 import ./trips { Trip }
@@ -50,6 +51,7 @@ pub fn available(trips: Trips, calling: Name?) -> List<Run> {
   box_needed = first_later_loads(in_order)
 
   back_at = last_earlier_ends(in_order)
+  held_back = all_held_back(trips, in_order)
   prove every (id, trip) in in_order { identical(trips.row(id), some(trip)) }
   prove every id: Name {
     if trips.row(id) is some(trip) and trip.status is not :canceled {
@@ -67,6 +69,7 @@ pub fn available(trips: Trips, calling: Name?) -> List<Run> {
     first_leg = if trip.status is :called and calling != id { 1 } else { 0 }
 
     // Nothing counts on a trip that its bus won't be back in time to start.
+    if held_back.has(id) { continue }
     if back_at[at] is some(back) and back > trip.needs_box(first_leg) { continue }
     prove every i in 0..in_order.size {
       if in_order[i].1.runs_before(trip) { i < at }
@@ -76,6 +79,15 @@ pub fn available(trips: Trips, calling: Name?) -> List<Run> {
   }
 
   runs
+}
+
+fn all_held_back(trips: Trips, in_order: [(Name, Trip)]) -> Set<Name> {
+  var found = Set<Name>()
+  for (_, trip) in in_order {
+    for (id, _) in delays.held_back_by(trips, trip) { found.add(id) }
+  }
+
+  found
 }
 
 // For each trip, when its bus is expected to have finished the trips before it.

@@ -48,6 +48,37 @@ test "a bus is still late once the trip that it called for could be forgotten" {
   expect office.ask("STRANDED") == "OK 1\nm1 elm 11:30 no_route"
   office.set_up(["BOX green 1000"])
   expect office.ask("STRANDED") == "OK 1\nm1 elm 11:30 no_route"
+
+  // b is expected to end at 12:25.
+  for (clock, reply) in [("12:24", "ERR exists"), ("12:25", "OK")] {
+    office.now = at(clock)
+    expect office.ask("TRIP a green depot@13:00 ash@14:00") == reply
+  }
+}
+
+test "a bus that has made up the time is loaded, and its later trips count again" {
+  var office = office_with_shuttle([
+    "TRIP d blue depot@11:00 oak@11:05",
+    "TRIP e blue oak@11:10 elm@11:30/11:35 depot@12:00",
+  ])
+  office.call_late()
+  office.now = at("11:00")
+  office.set_up([send_request("m1", "elm 11:30", 1)])
+  expect office.ask("STRANDED") == "OK 1\nm1 elm 11:30 no_route"
+  expect office.call("blue", "d") == ["m1"]
+  expect office.ask("STRANDED") == "OK 0"
+}
+
+test "a bus that's a little late on a day of back-to-back loops loses only the next one" {
+  var office = office_with([
+    "TRIP a blue depot@08:00 ash@08:30/08:35 depot@09:00",
+    "TRIP b blue depot@09:00 ash@09:30/09:35 depot@10:00",
+    "TRIP c blue depot@10:00 ash@10:30/10:35 depot@11:00",
+  ])
+  office.now = at("08:01")
+  expect office.call("blue", "a") == []
+  office.set_up([send_request("m1", "ash 10:00", 1)])
+  expect office.ask("STRANDED") == "OK 1\nm1 ash 10:00 late 10:30"
 }
 
 // ## Against a bus that just drives its trips in turn

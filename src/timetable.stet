@@ -2,7 +2,8 @@
 import server/store
 import ./booking
 import ./bus_trips { last_to_leave, trips_of }
-import ./journeys { Dispatch, Journey, LateTrip, Route }
+import ./delays
+import ./journeys { Dispatch, Journey, Route }
 import ./receipts { Village }
 import ./rejection { Rejection }
 import ./trips { Stop, Trip }
@@ -191,16 +192,6 @@ pub fn Timetable.mark_called(edit self, id: Name, now: Moment) {
   _ = @trips.update(id, called => called.mark_called(now))
 }
 
-// The trip if it's late, and any that its bus won't then be back in time to start.
-pub fn Timetable.made_late_by(self, called: Name) -> List<LateTrip> {
-  first = @trip(called)
-  trips_of(@trips, first.bus).filter_map(((id, trip)) => {
-    if trip.departs() < first.departs() { return none }
-    delay = if id == called { first.delay() } else { first.expected_end() - trip.departs() }
-    if delay > 0s { LateTrip { id, trip, delay } } else { none }
-  })
-}
-
 pub spec fn has_route(trips: Trips, route: Route) -> Bool {
   every ride in route.rides { trips.row(ride.trip) is some(trip) and ride.follows(trip) }
 }
@@ -234,7 +225,15 @@ fn Timetable.forget_ended_trips(edit self, now: Moment) {
     if (old @trips).row(id) is some(trip) and now - 1h <= trip.ends() { @trips.row(id) is not none }
   }
 
+  var needed = Set<Name>()
   for (id, trip) in @trips.all_by(it => it.by_end).before(now - keep_ended_for).to_list() {
+    // These are how the depot knows that their bus is still behind.
+    held_back = delays.held_back_by(@trips, trip)
+    if held_back.any(((_, late)) => now < late.trip.ends() + late.delay) {
+      needed.extend([id] + held_back.map(each => each.0))
+    }
+
+    if needed.has(id) { continue }
     @leg_count -= trip.legs.size
     @trips.remove(id)
   }
