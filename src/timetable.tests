@@ -1,4 +1,4 @@
-import ./helpers { at, office_with }
+import ./helpers { at, office_with, send_request }
 
 test "a trip has a leg between each stop and the next, and a bus may wait at a stop" {
   var office = office_with(["TRIP t1 blue depot@08:00 ash@09:00/09:10 depot@10:00"])
@@ -87,4 +87,16 @@ test "a trip is forgotten an hour after it ends" {
   office.now = at("10:31")
   office.set_up(["TRIP t1 blue elm@11:00 depot@12:00"])
   expect office.state.timetable.leg_count == 1
+}
+
+test "a loaded trip that was forgotten while the clock was fast can't be loaded all over again" {
+  request = "TRIP t1 blue depot@08:00 ash@09:00/09:05 depot@10:00"
+  var office = office_with([request, send_request("m1", "ash 13:00", 1000)])
+  expect office.call("blue", "t1") == ["m1"]
+  office.now += 24h
+  office.set_up(["BOX red 1000"])
+  office.now -= 24h
+  office.set_up([send_request("m2", "ash 13:00", 1000)])
+  _ = office.ask(request)
+  expect not office.ask_as("blue", "CALL t1").starts_with("OK 2\n")
 }
