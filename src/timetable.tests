@@ -1,3 +1,4 @@
+import sim
 import ./helpers { at, office_with, send_request }
 
 test "a trip has a leg between each stop and the next, and a bus may wait at a stop" {
@@ -99,4 +100,30 @@ test "a loaded trip that was forgotten while the clock was fast can't be loaded 
   office.set_up([send_request("m2", "ash 13:00", 1000)])
   _ = office.ask(request)
   expect not office.ask_as("blue", "CALL t1").starts_with("OK 2\n")
+}
+
+type Step = clock_ahead | clock_back | wait | set_box | add_trip | add_short_trip | send | call
+
+test "whatever the clock does, a trip has room booked for all that's on its manifest" {
+  simulate(() => {
+    var office = office_with(["TRIP home red elm@22:00 ash@22:10 depot@23:00"])
+    for number in 0..40 {
+      match sim.one_of(Step.all) {
+        :clock_ahead => office.now = at(sim.one_of(["10:01", "12:00"]))
+        :clock_back => office.now = at("07:30")
+        :wait => office.now += 35m
+        :set_box => office.set_up(["BOX green 1000"])
+        :add_trip => _ = office.ask("TRIP t1 blue depot@08:00 ash@08:30 elm@09:00")
+        :add_short_trip => _ = office.ask("TRIP t1 blue depot@07:50 ash@08:20")
+        :send =>
+          office.set_up([send_request("m{number}", sim.one_of(["ash 09:00", "elm 09:00"]), 400)])
+        :call => {
+          slips = office.ask_as("blue", "CALL t1").lines()[1..].size
+          if slips > 0 {
+            expect office.ask("LOADS t1").lines()[1].ends_with(" {400 * slips} 1000")
+          }
+        }
+      }
+    }
+  })
 }
