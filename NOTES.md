@@ -31,4 +31,5 @@
 - When the disk or the memory is full, `SEND` gets `ERR down`. The other writes go on for as long as the store's reserve lasts, so that the depot can empty.
 - A message whose deadline has already passed is accepted, and reported.
 - A trip can be forgotten from an hour after its scheduled end, or once its bus has caught up if that's later, and its id can then be used again. Until then, its loads still limit how far its box can shrink.
-- Villages, buses and the record of each delivery are kept for good.
+- The depot trusts its clock. While that's fast, receipts fall due early, and `BOX` or `TRIP` can forget trips that haven't run. Once it's put right, such a trip has to be entered again, under a new id if it had a load, and its old copies count as sent until they're overdue.
+- Villages, buses, the record of each delivery and the id of each trip that had a load are kept for good.

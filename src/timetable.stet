@@ -21,6 +21,10 @@ const keep_ended_for = 1h
 
 pub data Bus { capacity: Room }
 
+// What's kept of the last trip with some id that had a load. No slip has a ride on it after
+// `until`.
+pub data PastTrip { until: Moment }
+
 pub data TripIndexes {
   by_bus: store.Index<(Name, Moment)>,  // leaves out the canceled ones
   by_end: store.Index<Moment>,
@@ -39,6 +43,7 @@ pub type Timetable {
   pub readonly villages: store.Table<Name, Village> = store.Table(),
   pub readonly buses: store.Table<Name, Bus> = store.Table(),
   pub readonly trips: Trips = store.Table(),
+  past_trips: store.Table<Name, PastTrip, store.OnDisk> = store.Table(),
   leg_count: Int = 0,  // of all the trips
 }
 
@@ -145,6 +150,9 @@ pub fn Timetable.add_trip(edit self, id: Name, bus: Name, stops: [Stop], now: Mo
   }
 
   if trip.departs() < now or trip.ends() > now + horizon { fail Rejection.times }
+
+  // If the clock has been put back, the old trip's copies would be taken for this one's.
+  if @past_trips.get(id) is some(past) and trip.departs() < past.until { fail Rejection.exists }
   if @is_bus_out_during(trip) { fail Rejection.overlap }
   if @leg_count + trip.legs.size > max_legs { fail Rejection.quota }
   @leg_count += trip.legs.size
@@ -234,6 +242,7 @@ fn Timetable.forget_ended_trips(edit self, now: Moment) {
     }
 
     if needed.has(id) { continue }
+    if trip.in_use is some(span) { @past_trips.put(id, PastTrip { until: span.until }) }
     @leg_count -= trip.legs.size
     @trips.remove(id)
   }

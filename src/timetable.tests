@@ -98,8 +98,9 @@ test "a loaded trip that was forgotten while the clock was fast can't be loaded 
   office.set_up(["BOX red 1000"])
   office.now -= 24h
   office.set_up([send_request("m2", "ash 13:00", 1000)])
-  _ = office.ask(request)
-  expect not office.ask_as("blue", "CALL t1").starts_with("OK 2\n")
+  expect office.ask(request) == "ERR exists"
+  office.set_up([request.replace("t1", "t2")])
+  expect office.call("blue", "t2") == ["m2"]
 }
 
 type Step = clock_ahead | clock_back | wait | set_box | add_trip | add_short_trip | send | call
