@@ -66,7 +66,7 @@ The numbers are those of the rules in NOTES.md. The proofs assume that the libra
 **Proved**
 - **Boxes (1).** The load that's booked on a leg never exceeds its trip's capacity, and that's its box's capacity. No bus is scheduled for two trips at once. However late a bus calls, each ride on a new slip is within a time that its trip has the box to itself. Neither that time nor a load shrinks until an hour after the trip's scheduled end. A booking succeeds exactly when it fits on all of its legs, and adds its size to just those. A canceled trip no longer counts toward its box.
 - **Accepting (2).** When a `SEND` with a new id is accepted, the depot holds that envelope and the very bytes that followed the line, and replies `OK` only once the change has returned. A repeat is known by its envelope and SHA-256, and changes nothing. `FETCH` gives the bytes that are held. Parsing the line and writing the reply are only tested.
-- **Keeping (2).** No request changes a held message's village, deadline or payload, and a bus's call marks nothing as delivered. None removes a message without recording a receipt whose signature is the HMAC under that village's key, and such a receipt does release it. The wording of the text that's signed is only tested.
+- **Keeping (2).** No request changes a held message's village, deadline or payload, and none removes a message without recording a receipt whose signature is the HMAC under that village's key. Such a receipt does release it, and nothing else adds, changes or removes the record of a delivery. The wording of the text that's signed is only tested.
 - **Copies (3).** No second copy is recorded before the receipt is overdue. A message counts as needing a copy exactly when it has had none, or that time has passed. That one then goes is only tested.
 - **Due times (4).** Every ride on a new slip, out and back, has the stops and times of a trip in the timetable that isn't canceled, made later only by that trip's own late call. The receipt is due an hour after the last ride reaches the depot. A new copy's first ride is on the trip that called (5).
 - **The report (6).** Every held message is considered. One with a copy on its way is listed exactly when that copy arrives after the deadline, or is marked as canceled or held up. Every other gets a plan, and is listed exactly when that has no round trip, or arrives after the deadline. That `CANCEL` and a late `CALL` mark the right copies, that the plan is the best one, and the wording of a line, are only tested.

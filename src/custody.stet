@@ -140,7 +140,7 @@ pub fn Custody.send_copies(edit self, dispatches: [Dispatch], now: Moment) {
 // The copies that were to go out on a canceled trip are reported. They may get through even so,
 // and aren't replaced until their receipts are overdue.
 pub fn Custody.mark_cut_off(edit self, trip_id: Name, trip: Trip) {
-  claim identical(@payloads, old @payloads)
+  claim identical(self, Custody { ..old self, held: @held })
   claim if (old self).is_valid() { @is_valid() }
   claim every id: Name {
     spec was = (old @held).row(id)
@@ -184,7 +184,7 @@ spec fn goes_out_on(message: Message, trip_id: Name, trip: Trip) -> Bool {
 
 // The copies that a late bus won't get there in time are reported too.
 pub fn Custody.mark_held_up(edit self, late: Map<Name, LateTrip>) {
-  claim identical(@payloads, old @payloads)
+  claim identical(self, Custody { ..old self, held: @held })
   claim if (old self).is_valid() { @is_valid() }
   claim every id: Name {
     spec was = (old @held).row(id)

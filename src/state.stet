@@ -35,6 +35,16 @@ pub State is saved_state.Stored {
       tx.keeps_rule("a message is kept until its village's receipt comes", until_receipt)
     proved require kept_until_receipt
 
+    only_by_receipt = custody.delivered.all_changes(was.delivered, (id, _, _) => {
+      was.held.get(id) is some(held)
+        and not custody.held.has(id)
+        and after.has_receipt_for(id, held)
+    })
+
+    kept_only_by_receipt =
+      tx.keeps_rule("a delivery is recorded only for its village's receipt", only_by_receipt)
+    proved require kept_only_by_receipt
+
     payloads_untouched = custody.payloads.all_changes(was.payloads, (id, _, _) => {
       not (was.held.has(id) and custody.held.has(id))
     })

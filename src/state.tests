@@ -1,5 +1,5 @@
 // These tests break each rule in `State.rules` on purpose, which the commands never do.
-import ./helpers { at, office_with, receipt_request, send_request }
+import ./helpers { at, key_of, office_with, receipt_request, send_request }
 import ./journeys { Dispatch, Journey, Ride }
 import ./planning
 
@@ -75,6 +75,13 @@ test "a trip's bookings can't be dropped until an hour after it ends" {
   after.timetable.set_box("blue", 1000, at("11:01"))  // This forgets t1.
   expect is_allowed(before, after, "11:01")
   expect not is_allowed(before, after, "11:00")
+}
+
+test "the record of a delivery can't be dropped" {
+  var office = helpers.Office { state: state_with_m1_sent() }
+  office.set_up([receipt_request("m1", "ash", "x", key_of("ash"))])
+  after = State { timetable: copy office.state.timetable }
+  expect not is_allowed(office.state, after, "10:00")
 }
 
 test "a message can't be released for a receipt under some other key" {
