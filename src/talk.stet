@@ -115,6 +115,18 @@ type Outcome = done(reply: Text) | rejected(Rejection)
 
 // Runs a command, and waits until its edits are on disk.
 fn change(caller: Caller, command: Command) -> Text {
+  // There's a reply only if the store has saved the change, and that ran this very command.
+  claim if succeeds {
+    any saved_state.Database<State>.change<Outcome>(_, _) returned outcome {
+      outcome == :done(result)
+    }
+  }
+
+  claim before commands.run(_, who, what, _) { who == caller and what == command }
+  claim if succeeds {
+    any commands.run(_, _, _, _) returned reply { reply == result }
+  }
+
   // **A full disk.** Every command but a SEND may use the store's reserve.
   claim before commands.run(_, _, _, _) {
     command is :accept(_, _, _) or saved_state.Tx.allow_when_full called
