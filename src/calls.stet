@@ -36,6 +36,13 @@ pub fn call_in(edit state: State, caller: Caller, trip_id: Name, now: Moment) ->
   claim if (old state).custody.is_valid() { state.custody.is_valid() }
   claim booking.keeps_bookings(state.timetable.trips, (old state).timetable.trips, now)
 
+  // It makes no other trip late, and this one no later than the time of the call.
+  claim every id: Name {
+    spec last_call = state.timetable.trips.row(id)?.last_call
+    last_call == (old state).timetable.trips.row(id)?.last_call
+      or (id == trip_id and last_call == now)
+  }
+
   // The reply has only this trip's slips, which say nothing of a payload but its size.
   claim if succeeds { lists_own_slips(result, state, caller, trip_id) }
 

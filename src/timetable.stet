@@ -188,6 +188,9 @@ pub fn Timetable.mark_called(edit self, id: Name, now: Moment) {
   require @trips.get(id)?.status is not some(:canceled)
   claim if (old self).is_valid() { @is_valid() }
   claim booking.keeps_bookings(@trips, old @trips, now)
+  claim @trips.differs_only_at(old @trips, id)
+  claim @trips.row(id)?.last_call == (old @trips).row(id)?.last_call
+    or @trips.row(id)?.last_call == now
 
   trip = @trip(id)
   for (_, other) in trips_of(@trips, trip.bus) {
