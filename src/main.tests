@@ -308,10 +308,12 @@ test "whatever fails, a message is either delivered or still held with its paylo
     expect send("blue", "CALL t1") == hello_manifest
     reply = simulate(() => send("blue", receipt_request("m1", "ash", "hello", key_of("ash"))))
 
+    // A receipt that got no reply may still be on its way to the disk, so STATUS has to come last.
     reconnect()
+    fetched = send("blue", "FETCH t1 m1")
     if not send("office", "STATUS m1").starts_with("OK delivered 1 ") {
       expect reply != "OK"
-      expect send("blue", "FETCH t1 m1") == "OK 5\nhello"
+      expect fetched == "OK 5\nhello"
     }
   })
 }

@@ -12,8 +12,9 @@ fn save(caller: Caller, request: Str) -> Text {
   (line, payload) = dated.cut('\n')
   command: Command = match protocol.parse(line) {
     :command(command) => command
-    :send(id, envelope) => :accept(id, envelope, copy (payload else "").bytes)
-    else => panic("not a write")
+    :send(id, envelope) if payload?.size == envelope.size =>
+      :accept(id, envelope, copy (payload else "").bytes)
+    else => return "ERR syntax"
   }
 
   without_dates(change(caller, command) catch reason { "ERR {reason.name}" })
