@@ -6,7 +6,7 @@ A TCP server for villages that exchange data through storage boxes on buses. It 
     STAFF_TOKENS=office:change-this-staff-token BUS_TOKENS=blue:change-this-bus-token \
       tmp/main --listen 127.0.0.1:7000 --data data
 
-Each variable is a list of `name:token` pairs, with commas between them, and a bus's token goes under the bus's name. Use random tokens. There's no TLS, so keep the server on the depot's own network. The data folder holds the messages and the villages' keys.
+Each variable is a list of `name:token` pairs, with commas between them, and a bus's token goes under the bus's name. Use random tokens. There's no TLS, so keep the server on the depot's own network. The data folder holds the messages and the villages' keys. After the first start, set `DATA_THERE=1`, so that the server won't start empty if that folder is missing. Keep its clock right, since due times and calls go by it.
 
 With the server running, this takes one message there and back, in bash:
 
@@ -58,20 +58,21 @@ A **signature** is the HMAC-SHA-256, under the village's key, of `VILLAGE ID DIG
 - A copy takes its payload's size on each leg out, and its receipt takes 128 bytes on each leg back. Leave slips and file overhead out of the capacity that you give.
 - A receipt is due an hour after its last bus is scheduled to reach the depot.
 
-The depot allows 1,000 villages, 1,000 buses, 50,000 legs up to 366 days ahead, 20,000 undelivered messages of up to 8 MiB, and lines of 16 KB. With both the timetable and the backlog at those limits, a `CALL` takes about 6 seconds, and other writes wait for it.
+The depot allows 1,000 villages, 1,000 buses, 50,000 legs up to 366 days ahead, 20,000 undelivered messages of up to 8 MiB, and lines of 16 KB. With both the timetable and the backlog at those limits, a `CALL` takes 4 to 10 seconds, and other writes wait for it. Long routes cost more: a full backlog with 50 rides each way needs about 800 MB of memory, and that grows in step with the rides.
 
 ## What's proved, and what isn't
 The numbers are those of the rules in NOTES.md. The proofs assume that the library's store works as documented. Most say what can't happen, so that valid requests are carried out is only tested, unless it says otherwise here.
 
 **Proved**
 - **Boxes (1).** The load that's booked on a leg never exceeds its trip's capacity, and that's its box's capacity. No bus is scheduled for two trips at once. However late a bus calls, each ride on a new slip is within a time that its trip has the box to itself. Neither that time nor a load shrinks until an hour after the trip's scheduled end. A booking succeeds exactly when it fits on all of its legs, and adds its size to just those. A canceled trip no longer counts toward its box.
-- **Accepting (2).** When a `SEND` with a new id is accepted, the depot holds that envelope and the very bytes that followed the line, and replies `OK` only once the change has returned. A repeat is known by its envelope and SHA-256, and changes nothing. `FETCH` gives the bytes that are held. Parsing the line and writing the reply are only tested.
+- **Accepting (2).** When a `SEND` with a new id is accepted, the depot holds that envelope and the very bytes that followed the line, and replies `OK` only once the store has saved that very change. A repeat is known by its envelope and SHA-256, and changes nothing. `FETCH` gives the bytes that are held. Parsing the line and writing the reply are only tested.
 - **Keeping (2).** No request changes a held message's village, deadline or payload, and none removes a message without recording a receipt whose signature is the HMAC under that village's key. Such a receipt does release it, and nothing else adds, changes or removes the record of a delivery. The wording of the text that's signed is only tested.
 - **Copies (3).** No second copy is recorded before the receipt is overdue. A message counts as needing a copy exactly when it has had none, or that time has passed. That one then goes is only tested.
-- **Due times (4).** Every ride on a new slip, out and back, has the stops and times of a trip in the timetable that isn't canceled, made later only by that trip's own late call. The receipt is due an hour after the last ride reaches the depot. A new copy's first ride is on the trip that called (5).
-- **The report (6).** Every held message is considered. One with a copy on its way is listed exactly when that copy arrives after the deadline, or is marked as canceled or held up. Every other gets a plan, and is listed exactly when that has no round trip, or arrives after the deadline. That `CANCEL` and a late `CALL` mark the right copies, that the plan is the best one, and the wording of a line, are only tested.
+- **Due times (4).** Every ride on a new slip, out and back, has the stops and times of a trip in the timetable that isn't canceled, made later only by that trip's own late call. A call makes no other trip late, and its own only until the time of the call. The receipt is due an hour after the last ride reaches the depot. A new copy's first ride is on the trip that called (5).
+- **The report (6).** Every held message is considered. One with a copy on its way is listed exactly when that copy arrives after the deadline, or is marked as canceled or held up. Every other gets a plan, and is listed exactly when that has no round trip, or arrives after the deadline. That `CANCEL`, a late `CALL` and a later `TRIP` mark the right copies, that the plan is the best one, and the wording of a line, are only tested.
 - **Keys (7).** A key is a private field, which only the signature check reads, and only a receipt is put to that check. The reply to a `RECEIPT` and its record depend on the key only through whether the signature passes. This wouldn't stop new code from encoding or comparing a village's whole row.
 - **Payloads (7).** `FETCH` succeeds exactly for a message on the caller's manifest, and its refusal is the same whatever other messages the depot has. The reply to `CALL` has only that trip's slips, which are made from no more than the id, the envelope and the routes. Timing isn't covered.
+- **A full disk.** Every write but `SEND` asks for the store's reserve. That they then go through is only tested.
 
 What's said of a box's capacity and its trips, and that each held message has its payload, is proved of an empty depot and kept by every change. Nothing checks it of data that an earlier release saved. A trip that such a release loaded is taken to have its box from its scheduled start to its end.
 
@@ -81,5 +82,7 @@ What's said of a box's capacity and its trips, and that each held message has it
 
 **Only tested**
 - That a route is the earliest, that a bus gets just the right messages, and who gets the room when it's short (5). Random days compare every manifest, refusal and report with a plain model. They have shared buses, late calls, changed boxes, cancellations and reused trip ids. The model lets the depot choose between equally early routes.
+- How far a late call's delay carries (5, 6). The report is compared with a bus that just drives its trips in turn.
+- That a trip has room booked for its manifest after the clock has been put back (1). The proofs take an id and a time to mean one trip.
 - That a key or a payload's bytes make no other difference, such as to a route. Two depots that differ only in those have to give the same replies (7).
-- Sign-in, the protocol, clients that act at once, and that confirmed writes survive crashes, power failures and bad disks.
+- Sign-in, the protocol, clients that act at once, a bus that floods the server, and that confirmed writes survive crashes, power failures and bad disks.

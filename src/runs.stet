@@ -70,6 +70,8 @@ pub fn available(trips: Trips, calling: Name?) -> List<Run> {
 
     // Nothing counts on a trip that its bus won't be back in time to start.
     if held_back.has(id) { continue }
+
+    // Nor does it go in a box that an earlier trip may still be using.
     if back_at[at] is some(back) and back > trip.needs_box(first_leg) { continue }
     prove every i in 0..in_order.size {
       if in_order[i].1.runs_before(trip) { i < at }

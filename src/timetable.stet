@@ -16,7 +16,7 @@ const max_legs = 50_000
 // A mistyped year would otherwise give a receipt a due time that never comes.
 const horizon = 366 * 24h
 
-// How long a trip stays in the timetable once it's scheduled to end.
+// How long a trip stays in the timetable once it's scheduled to end, if its bus has caught up.
 const keep_ended_for = 1h
 
 pub data Bus { capacity: Room }
