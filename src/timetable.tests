@@ -1,4 +1,5 @@
 import sim
+import ./units { show_time }
 import ./helpers { at, office_with, send_request }
 
 test "a trip has a leg between each stop and the next, and a bus may wait at a stop" {
@@ -127,4 +128,26 @@ test "whatever the clock does, a trip has room booked for all that's on its mani
       }
     }
   })
+}
+
+// ## The quota of legs
+
+// The blue bus shuttles between ash and elm, a leg a minute, from 08:00 on a later day.
+fn long_trip(id: Str, day: Int, legs: Int) -> Text {
+  stops = List.filled_by(legs + 1, stop => {
+    "{["ash", "elm"][stop % 2]}@{show_time(at("08:00") + day * 24h + stop * 1m)}"
+  })
+
+  "TRIP {id} blue {stops.join(" ")}"
+}
+
+test "a canceled timetable doesn't block its replacement" {
+  var office = office_with([])
+  for day in 1..=60 { office.set_up([long_trip("old{day}", day, 500)]) }
+  for day in 1..=60 { office.set_up(["CANCEL old{day}"]) }
+  for day in 1..=100 {
+    expect (day, office.ask(long_trip("new{day}", day, 500))) == (day, "OK")
+  }
+
+  expect office.ask(long_trip("extra", 101, 500)) == "ERR quota"
 }
