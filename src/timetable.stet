@@ -137,6 +137,13 @@ pub fn Timetable.add_trip(edit self, id: Name, bus: Name, stops: [Stop], now: Mo
   claim if (old self).is_valid() { @is_valid() }
   claim booking.keeps_bookings(@trips, old @trips, now)
 
+  // **The quota.** Only trips that are still on, or that a slip has named, can leave it no room.
+  claim if fails Rejection.quota {
+    @leg_count + stops.size - 1 > 50_000 and every key: Name {
+      if @trips.row(key) is some(kept) { kept.status is not :canceled or kept.in_use is not none }
+    }
+  }
+
   box = @buses.get(bus) else fail Rejection.no_bus
   if stops.any(stop => stop.name != depot and not @villages.has(stop.name)) {
     fail Rejection.no_village
