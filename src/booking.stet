@@ -70,10 +70,11 @@ pub spec fn has_grown_from(trips: Trips, before: Trips) -> Bool {
   }
 }
 
-// Whether every trip that hadn't ended an hour before `now` is still there, with no less booked.
+// Whether every trip that hadn't ended an hour before `now` is still there, with no less booked,
+// unless it was unused.
 pub spec fn keeps_bookings(trips: Trips, before: Trips, now: Moment) -> Bool {
   every id: Name {
-    if before.row(id) is some(was) and now - 1h <= was.ends() {
+    if before.row(id) is some(was) and now - 1h <= was.ends() and not was.is_unused() {
       trips.row(id) is some(trip)
         and trip.bus == was.bus
         and trip.legs == was.legs

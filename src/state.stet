@@ -83,7 +83,7 @@ pub State is saved_state.Stored {
     still_booked = after.timetable.trips.all_changes(
       before.timetable.trips,
       (_, old_trip, trip) => {
-        if old_trip is some(earlier) and tx.now - 1h <= earlier.ends() {
+        if old_trip is some(earlier) and tx.now - 1h <= earlier.ends() and not earlier.is_unused() {
           trip is some(later)
             and later.bus == earlier.bus
             and later.legs == earlier.legs

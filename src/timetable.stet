@@ -28,12 +28,14 @@ pub data PastTrip { until: Moment }
 pub data TripIndexes {
   by_bus: store.Index<(Name, Moment)>,  // leaves out the canceled ones
   by_end: store.Index<Moment>,
+  unused: store.Index<Moment>,  // by their ends
 }
 
 pub TripIndexes is store.Indexes<Name, Trip> {
   fn add_keys(edit self, _id: Name, trip: Trip) {
     if trip.status is not :canceled { @by_bus.add((trip.bus, trip.departs())) }
     @by_end.add(trip.ends())
+    if trip.is_unused() { @unused.add(trip.ends()) }
   }
 }
 
@@ -161,9 +163,34 @@ pub fn Timetable.add_trip(edit self, id: Name, bus: Name, stops: [Stop], now: Mo
   // If the clock has been put back, the old trip's copies would be taken for this one's.
   if @past_trips.get(id) is some(past) and trip.departs() < past.until { fail Rejection.exists }
   if @is_bus_out_during(trip) { fail Rejection.overlap }
-  if @leg_count + trip.legs.size > max_legs { fail Rejection.quota }
+  @make_room(trip.legs.size)
   @leg_count += trip.legs.size
   @trips.insert(id, trip)
+}
+
+// Forgets no more of the unused trips than it takes to fit `legs` in.
+fn Timetable.make_room(edit self, legs: Size) {
+  claim identical(@buses, old @buses) and identical(@villages, old @villages)
+  claim every id: Name {
+    identical(@trips.row(id), (old @trips).row(id))
+      or (@trips.row(id) is none and (old @trips).row(id)?.is_unused() == true)
+  }
+
+  claim if fails {
+    @leg_count + legs > max_legs and every id: Name { @trips.row(id)?.is_unused() != true }
+  }
+
+  for row in (copy @trips).all_by(it => it.unused) {
+    invariant every id: Name {
+      if @trips.row(id)?.is_unused() == true { _rest.rows_left().has(id) }
+    }
+
+    if @leg_count + legs <= max_legs { return }
+    @leg_count -= row.value().legs.size
+    @trips.remove(row.key())
+  }
+
+  if @leg_count + legs > max_legs { fail Rejection.quota }
 }
 
 // A box's capacity is counted trip by trip, so its bus can't be on two at once.
@@ -181,7 +208,7 @@ fn Timetable.is_bus_out_during(self, trip: Trip) -> Bool {
     and latest.ends() > trip.departs()
 }
 
-// The trip keeps its name until it would have ended. Copies that were routed over it are still out
+// A trip that a slip names keeps its name until it would have ended. Those copies are still out
 // there, and a new trip of that name would pick them up without having room booked.
 pub fn Timetable.cancel_trip(edit self, id: Name) {
   claim if (old self).is_valid() { @is_valid() }

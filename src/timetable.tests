@@ -151,3 +151,27 @@ test "a canceled timetable doesn't block its replacement" {
 
   expect office.ask(long_trip("extra", 101, 500)) == "ERR quota"
 }
+
+test "a canceled trip is forgotten only for a trip that gets its room, and never if a slip names it" {
+  var office = office_with([
+    "TRIP out blue depot@08:00 ash@09:00",
+    "TRIP in red ash@09:10 depot@10:10",
+    send_request("empty", "ash 12:00", 0),
+  ])
+  expect office.call("blue", "out") == ["empty"]
+  office.set_up([long_trip("a", 1, 2), long_trip("b", 2, 2), long_trip("rest", 10, 49_993)])
+  office.set_up(["CANCEL out", "CANCEL in", "CANCEL a", "CANCEL b"])
+  for (request, reply, forgotten) in [
+    (long_trip("c", 3, 1), "OK", ""),
+    (long_trip("a", 4, 1), "ERR exists", ""),
+    (long_trip("d", 3, 1), "ERR overlap", ""),
+    (long_trip("d", 4, 5), "ERR quota", ""),
+    (long_trip("d", 4, 2), "OK", "a"),
+    (long_trip("a", 5, 2), "OK", "b"),
+    (long_trip("e", 6, 1), "ERR quota", "b"),
+  ] {
+    expect office.ask(request) == reply
+    expect ["out", "in", "a", "b"].filter(id => office.ask("LOADS {id}") == "ERR no_trip").join("")
+      == forgotten
+  }
+}

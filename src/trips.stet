@@ -136,6 +136,9 @@ pub fn Trip.time_aboard(self, first: Size, last: Size) -> Span {
 
 pub fn Trip.is_run_by(self, bus: Name) -> Bool { @bus == bus and @status is not :canceled }
 
+// Whether it was canceled before any slip named it, so that nothing is lost if it's forgotten.
+pub fn Trip.is_unused(self) -> Bool { @status is :canceled and @in_use is none }
+
 pub fn Trip.runs_before(self, other: Trip) -> Bool {
   @is_run_by(other.bus) and other.is_run_by(@bus) and @departs() < other.departs()
 }
