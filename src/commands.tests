@@ -93,20 +93,20 @@ fn Model.offer_trip(edit self, trip: ModelTrip, stops: Str) {
   }
 
   if reply != "OK" { return }
-  after.work_out_delays()
-  @timetable = after
-  if @timetable.trips.any(it => it.id == trip.id and it.held_back > 0) { @note_hold_ups(trip.bus) }
+  after.work_out_delays(trip.bus)
+  @note_hold_ups(replace(edit @timetable, after))
 }
 
 fn Model.cancel(edit self, index: Int) {
-  edit trip = @timetable.trips[index]
-  trip.is_canceled = true
+  before = copy @timetable
+  trip = before.trips[index]
+  @timetable.cancel(index)
   @office.set_up(["CANCEL {trip.id}"])
   for edit message in @messages {
     if message.rides_out.any(ride => ride.trip == trip.id) { message.is_cut_off = true }
   }
 
-  @timetable.work_out_delays()
+  @note_hold_ups(before)
 }
 
 fn Model.add_message(edit self) {
@@ -233,9 +233,9 @@ fn Model.call(edit self, index: Int) {
     return
   }
 
+  before = copy @timetable
   @timetable.trips[index].called_at = now
-  @timetable.trips[index].delay = max(now - trip.departs(), 0)
-  @timetable.work_out_delays()
+  @timetable.work_out_delays(trip.bus)
 
   var called = copy @office.state
   called.timetable.mark_called(name, @office.now)
@@ -277,24 +277,24 @@ fn Model.call(edit self, index: Int) {
   }
 
   if @is_roomy() { expect assigned == expected }
-  @note_hold_ups(trip.bus)
+  @note_hold_ups(before)
 }
 
-fn Model.note_hold_ups(edit self, bus: Str) {
-  for trip in @timetable.trips_of(bus) {
-    delay = max(trip.delay, trip.held_back)
-    if delay == 0 { continue }
-    for edit message in @messages {
-      for index, ride in copy message.rides_out {
-        arrives = ride.scheduled + delay
-        if ride.trip != trip.id or arrives <= ride.arrives { continue }
-        is_too_late = match message.rides_out.get(index + 1) {
-          some(next) => arrives + 5 > next.departs
-          none => arrives > message.deadline
-        }
-
-        if is_too_late { message.is_held_up = true }
+// Looks at each transfer and arrival that a trip has moved for since `before`.
+fn Model.note_hold_ups(edit self, before: ModelTimetable) {
+  moved = @timetable.trips
+    .filter(trip => before.trips.any(it => it.id == trip.id and it.delay != trip.delay))
+    .map(trip => copy trip.id)
+  for edit message in @messages {
+    for index, ride in copy message.rides_out {
+      (_, arrives) = @timetable.times_of(ride)
+      is_too_late = match message.rides_out.get(index + 1) {
+        some(next) => (moved.has(ride.trip) or moved.has(next.trip))
+          and arrives + 5 > @timetable.times_of(next).0
+        none => moved.has(ride.trip) and arrives > message.deadline
       }
+
+      if is_too_late { message.is_held_up = true }
     }
   }
 }

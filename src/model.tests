@@ -8,7 +8,7 @@ pub fn minutes_in(text: Str) -> Int { (at(text) - at("00:00")) / 1m }
 
 pub data ModelLeg { from: Text, to: Text, departs: Int, arrives: Int, load: Int = 0 }
 
-// When a slip has something in a box.
+// Something that a slip puts in a box, with the times that the timetable has for its ride.
 pub data Parcel { from: Int, until: Int }
 
 pub data ModelTrip {
@@ -16,9 +16,9 @@ pub data ModelTrip {
   bus: Text,
   legs: List<ModelLeg>,
   parcels: List<Parcel> = [],
+  loaded_at: Int? = none,  // when it first took something on at the depot
   delay: Int = 0,
   called_at: Int? = none,
-  held_back: Int = 0,  // How late it has to start, because of its bus's calls for earlier trips.
   is_canceled: Bool = false,
 }
 
@@ -26,71 +26,92 @@ pub fn ModelTrip.departs(self) -> Int { @legs[0].departs }
 
 pub fn ModelTrip.ends(self) -> Int { @legs[@legs.size - 1].arrives }
 
+// When it can start, as far as the trip before it goes.
+fn ModelTrip.start_after(self, previous: ModelTrip) -> Int {
+  pause = if @legs[0].from == "depot" { 0 } else { min(5, @departs() - previous.ends()) }
+  previous.ends() + previous.delay + pause
+}
+
 pub data ModelTimetable {
   now: Int = 7 * 60 + 30,
   capacities: Map<Text, Int> = Map(),  // by bus
   trips: List<ModelTrip> = [],
+  forgotten: List<ModelTrip> = [],  // They've still made their buses late.
 }
 
 pub fn ModelTimetable.trips_of(self, bus: Str) -> List<ModelTrip> {
   @trips.filter(trip => trip.bus == bus and not trip.is_canceled)
 }
 
+// The trips that the bus is to drive, in turn.
+fn ModelTimetable.day_of(self, bus: Str) -> List<ModelTrip> {
+  @trips_of(bus).sorted_by(trip => trip.departs())
+}
+
 pub fn ModelTimetable.forget_ended_trips(edit self) {
-  now = @now
-  var needed = Set<Text>()
-  for called in @trips {
-    held_back = @drive_on_from(called)
-    if held_back.any(((trip, minutes)) => trip.ends() + minutes > now) {
-      needed.add(called.id)
-      for (trip, _) in held_back { needed.add(trip.id) }
-    }
-  }
-
-  @trips.retain(trip => trip.ends() + 60 >= now or needed.has(trip.id))
-  @work_out_delays()
-}
-
-// Follows the bus from a call until it has caught up or is heard from again, and returns the trips
-// that it starts late, with how late. It may skip a trip from the depot.
-fn ModelTimetable.drive_on_from(self, called: ModelTrip) -> List<(ModelTrip, Int)> {
-  called_at = called.called_at else return []
-  if called.is_canceled or called.delay == 0 { return [] }
-  var free = called.ends() + called.delay, late = List<(ModelTrip, Int)>()
-  for trip in @trips_of(called.bus).sorted_by(trip => trip.departs()) {
-    if trip.departs() <= called.departs() { continue }
-    if trip.departs() >= free or (trip.called_at else 0) > called_at { break }
-    late.push((trip, free - trip.departs()))
-    if trip.legs[0].from != "depot" { free += trip.ends() - trip.departs() }
-  }
-
-  late
-}
-
-pub fn ModelTimetable.work_out_delays(edit self) {
-  late = @trips.flat_map(called => @drive_on_from(called))
-  for edit trip in @trips {
-    trip.held_back = late.filter(each => each.0.id == trip.id).map(each => each.1).max() else 0
+  all = copy self
+  @trips.clear()
+  for trip in all.trips {
+    is_needed = not trip.is_canceled
+      and all.day_of(trip.bus).any(it => it.departs() <= trip.departs() and all.is_behind_for(it))
+    if trip.ends() + 60 >= @now or is_needed { @trips.push(trip) } else { @forgotten.push(trip) }
   }
 }
 
-// Whether the bus has an earlier trip that it won't have finished at `time`.
-fn ModelTimetable.is_held_up(self, trip: ModelTrip, time: Int) -> Bool {
+// Whether the bus has yet to catch up after this trip.
+fn ModelTimetable.is_behind_for(self, late: ModelTrip) -> Bool {
+  if @now < late.ends() + late.delay + 5 { return true }
+  if (late.called_at else 0) <= late.departs() { return false }
+
+  var previous = copy late
+  for trip in @day_of(late.bus).filter(trip => trip.departs() > late.departs()) {
+    if trip.start_after(previous) <= max(trip.departs(), trip.called_at else 0) { continue }
+    if trip.ends() + trip.delay > @now { return true }
+    previous = copy trip
+  }
+
+  false
+}
+
+// Drives each of the bus's trips in turn, from the first that it ever had.
+pub fn ModelTimetable.work_out_delays(edit self, bus: Str) {
+  earlier = @forgotten.filter(trip => trip.bus == bus and not trip.is_canceled)
+  var previous: ModelTrip? = earlier.max_by(trip => trip.departs())
+  for id in @day_of(bus).map(trip => copy trip.id) {
+    edit trip = @trips.first_where(each => each.id == id) else panic("no such trip")
+    ready = if previous is some(it) { trip.start_after(it) } else { 0 }
+    trip.delay = max(trip.departs(), max(trip.called_at else 0, ready)) - trip.departs()
+    previous = copy trip
+  }
+}
+
+pub fn ModelTimetable.cancel(edit self, index: Int) {
+  trip = copy @trips[index]
+  if trip.is_canceled { return }
+
+  // Once a late trip has ended, the depot needn't know what would have held it up instead.
+  if @day_of(trip.bus) is [first, next, ..]
+      and first.id == trip.id
+      and next.ends() + next.delay <= @now {
+    @forgotten.retain(it => it.bus != trip.bus)
+  }
+
+  @trips[index].is_canceled = true
+  @work_out_delays(trip.bus)
+}
+
+// Whether the bus has an earlier trip that it won't have finished by now.
+fn ModelTimetable.is_held_up(self, trip: ModelTrip) -> Bool {
+  @day_of(trip.bus).any(it => it.departs() < trip.departs() and it.ends() + it.delay > @now)
+}
+
+// Whether a later trip has taken something on at the depot.
+fn ModelTimetable.is_box_taken(self, trip: ModelTrip) -> Bool {
   @trips.any(
-    other => other.bus == trip.bus
-      and not other.is_canceled
-      and other.departs() < trip.departs()
-      and other.ends() + other.delay > time
-  )
-}
-
-// Whether a later trip has something in the box before `time`.
-fn ModelTimetable.is_box_taken(self, trip: ModelTrip, time: Int) -> Bool {
-  @trips.any(
-    other => other.bus == trip.bus
+    other => other.loaded_at is not none
+      and other.bus == trip.bus
       and not other.is_canceled
       and other.departs() > trip.departs()
-      and other.parcels.any(parcel => parcel.from < time)
   )
 }
 
@@ -98,8 +119,8 @@ pub fn ModelTimetable.call_refusal(self, trip: ModelTrip) -> Text? {
   if trip.is_canceled { return "canceled" }
   if trip.legs[0].from != "depot" { return "stops" }
   if @now > trip.departs() + 60 { return "departed" }
-  if @now < trip.departs() - 60 or @is_held_up(trip, @now) { return "early" }
-  if @is_box_taken(trip, @now + 1) { "overlap" } else { none }
+  if @now < trip.departs() - 60 or @is_held_up(trip) { return "early" }
+  if @is_box_taken(trip) { "overlap" } else { none }
 }
 
 pub fn ModelTimetable.uncalled(self) -> List<Text> {
@@ -121,10 +142,10 @@ pub fn ModelTimetable.earliest(
     if trip.is_canceled or (from == "depot" and not open.has(trip.id)) { continue }
     for first, boarding in trip.legs {
       if boarding.from != from or boarding.departs + trip.delay < ready { continue }
-      if trip.held_back > 0 or @is_held_up(trip, trip.departs() + trip.delay) { break }
+      if @is_box_taken(trip) { break }
       for leg in trip.legs[first..] {
         arrives = leg.arrives + trip.delay
-        if leg.load + bytes > @capacities[trip.bus] or @is_box_taken(trip, arrives) { break }
+        if leg.load + bytes > @capacities[trip.bus] { break }
         if leg.to == to {
           arrivals.push(arrives)
         } else if leg.to != "depot"
@@ -138,8 +159,15 @@ pub fn ModelTimetable.earliest(
   arrivals.min()
 }
 
-// One ride on a slip. `scheduled` is when the timetable has it arrive.
-pub data ModelRide { trip: Text, departs: Int, arrives: Int, scheduled: Int }
+// One ride on a slip, whose trip was `delay` late when that was written.
+pub data ModelRide { trip: Text, departs: Int, arrives: Int, delay: Int }
+
+// When it leaves and arrives, as far as the depot knows.
+pub fn ModelTimetable.times_of(self, ride: ModelRide) -> (Int, Int) {
+  trip = @trips.first_where(it => it.id == ride.trip and not it.is_canceled)
+  shift = (trip?.delay else ride.delay) - ride.delay
+  (ride.departs + shift, ride.arrives + shift)
+}
 
 // Carries `bytes` along a slip's route as the stops would, and returns its rides.
 pub fn ModelTimetable.carry(
@@ -156,7 +184,7 @@ pub fn ModelTimetable.carry(
     departs = minutes_in(leaves)
     edit trip = @trips.first_where(each => each.id == id) else panic("no such trip")
     expect not trip.is_canceled and departs >= time
-    loaded = if place == "depot" and trip.called_at is not none { @now } else { departs }
+    if place == "depot" and trip.called_at is not none { trip.loaded_at = trip.loaded_at else @now }
 
     var next = trip.legs.find_where(
       leg => leg.from == place and leg.departs + trip.delay == departs
@@ -170,8 +198,8 @@ pub fn ModelTimetable.carry(
       next += 1
     }
 
-    trip.parcels.push(Parcel { from: loaded, until: time - 5 })
-    rides.push(ModelRide { trip: id, departs, arrives: time - 5, scheduled: time - 5 - trip.delay })
+    trip.parcels.push(Parcel { from: departs - trip.delay, until: time - 5 - trip.delay })
+    rides.push(ModelRide { trip: id, departs, arrives: time - 5, delay: trip.delay })
   }
 
   expect place == to
@@ -180,16 +208,17 @@ pub fn ModelTimetable.carry(
 
 pub fn arrival(rides: [ModelRide]) -> Int { rides[rides.size - 1].arrives }
 
-// `carry` holds each leg to its box's capacity. That's only enough if, going by the slips' times,
-// no two trips have something in one box at once.
+// When it has something in its box, as late or as early as it's now known to be.
+fn ModelTrip.times_in_use(self) -> (Int, Int)? {
+  first = try @parcels.map(it => it.from + @delay).min()
+  (@loaded_at else first, try @parcels.map(it => it.until + @delay).max())
+}
+
+// `carry` holds each leg to its box's capacity. That's only enough if no two trips have something
+// in one box at once.
 pub fn ModelTimetable.expect_one_load_in_each_box(self) {
-  loaded = @trips.filter(trip => not trip.is_canceled and not trip.parcels.is_empty())
-  for index, trip in loaded {
-    for other in loaded[..index] {
-      if other.bus != trip.bus { continue }
-      for a in trip.parcels {
-        expect other.parcels.all(b => a.until <= b.from or b.until <= a.from)
-      }
-    }
+  for bus, _ in @capacities {
+    times = @day_of(bus).filter_map(trip => trip.times_in_use())
+    for at in 1..times.size { expect times[at - 1].1 <= times[at].0 }
   }
 }

@@ -84,10 +84,11 @@ test "a bus that's a little late on a day of back-to-back loops loses only the n
 // ## Against a bus that just drives its trips in turn
 
 type Choice = Int where 0 <= it <= 3
-data Draft { layover: Choice, length: Choice, is_added_after_call: Bool }
+type Layover = Int where 0 <= it <= 4
+data Draft { layover: Layover, length: Choice, is_added_after_call: Bool }
 
 // A trip from the village before `number` to that one, which picks up at oak just before it ends.
-data Shift { number: Int, departs: Int, ends: Int, starts_late: Bool, is_added_after_call: Bool }
+data Shift { number: Int, departs: Int, ends: Int, delay: Int, is_added_after_call: Bool }
 
 fn Shift.request(self) -> Text {
   stops = "v{@number - 1}@{clock(@departs)} oak@{clock(@ends - 3)} v{@number}@{clock(@ends)}"
@@ -101,17 +102,19 @@ fn Shift.message(self, id: Str) -> Text { send_request(id, "v{@number} {clock(@e
 fn drive(drafts: [Draft], delay: Int) -> List<Shift> {
   var due = 8 * 60 + 30, free = due + delay, shifts = List<Shift>()
   for index, draft in drafts {
-    (departs, length) = (due + [0, 5, 10, 25][draft.layover], [10, 40, 70, 100][draft.length])
+    (layover, length) = ([0, 3, 5, 10, 25][draft.layover], [10, 40, 70, 100][draft.length])
+    departs = due + layover
+    starts = max(departs, free + min(layover, 5))
     shifts.push(Shift {
       number: index + 1,
       departs,
       ends: departs + length,
-      starts_late: free > departs,
+      delay: starts - departs,
       is_added_after_call: draft.is_added_after_call,
     })
 
     due = departs + length
-    free = max(free, departs) + length
+    free = starts + length
   }
 
   shifts
@@ -119,7 +122,7 @@ fn drive(drafts: [Draft], delay: Int) -> List<Shift> {
 
 fn Office.reports(edit self, id: Str) -> Bool { @ask("STRANDED").contains("\n{id} ") }
 
-test "after a late call, just the messages that need a trip that will start late are reported" (
+test "after a late call, each trip takes messages at its real times, and just the late are reported" (
   drafts: [Draft; 4],
   lateness: Choice,
 ) {
@@ -151,7 +154,7 @@ test "after a late call, just the messages that need a trip that will start late
   }
 
   for shift in planned {
-    expect office.reports("sent{shift.number}") == shift.starts_late
+    expect office.reports("sent{shift.number}") == (shift.delay > 0)
   }
 
   // As the day goes on, each new feeder makes the depot forget what it can.
@@ -159,6 +162,10 @@ test "after a late call, just the messages that need a trip that will start late
     (id, now) = ("new{shift.number}", shift.ends - 9)
     office.now = at(clock(now))
     office.set_up(["TRIP {id} red depot@{clock(now)} oak@{clock(now + 1)}", shift.message(id)])
-    expect office.reports(id) == shift.starts_late
+    expect office.reports(id) == (shift.delay > 0)
+
+    // However late the trip is, it's given the message, for the time that it will really be there.
+    slip = office.ask_as("red", "CALL {id}").lines().first_where(it => it.starts_with("{id} "))
+    expect slip?.contains(",t{shift.number}@{clock(shift.ends - 3 + shift.delay)}>") == true
   }
 }
