@@ -1,20 +1,29 @@
-// Books room for new copies and their receipts, and shows that no two trips then need one box at
-// the same time.
+// Books room for new copies and their receipts, and says what keeps two trips' loads from being in
+// one box at the same time.
 import ./journeys { Dispatch, Ride, Route }
 import ./receipts { receipt_size }
 import ./timetable { Trips }
 import ./trips { Trip }
 import ./units { Name, Room }
 
-// **One load at a time.** A trip's last load is out of the box before a later trip's first goes in.
+// **One load at a time.** A trip is expected to have ended before a later one starts, and a load
+// that boards in a village is in the box only between the two.
 pub spec fn has_one_load_per_box(trips: Trips) -> Bool {
   every a: Name, b: Name {
     if trips.row(a) is some(earlier)
         and trips.row(b) is some(later)
-        and earlier.runs_before(later)
-        and earlier.in_use is some(first)
-        and later.in_use is some(second) {
-      first.until <= second.from
+        and earlier.runs_before(later) {
+      earlier.expected_end() <= later.expected_start()
+    }
+  }
+}
+
+// A load from the depot goes in at the call, which may be before its trip starts. So its bus has
+// to have finished its earlier trips by then, and they mustn't be given anything afterwards.
+pub spec fn loads_in_turn(trips: Trips, before: Trips, now: Moment) -> Bool {
+  every id: Name {
+    if trips.row(id) is some(trip) and trip.is_loaded and before.row(id)?.is_loaded != true {
+      is_free_from(trips, trip, now)
     }
   }
 }
@@ -28,35 +37,39 @@ pub spec fn is_free_from(trips: Trips, trip: Trip, time: Moment) -> Bool {
   }
 }
 
-// Whether no later trip has a load in the box before then.
-pub spec fn is_free_until(trips: Trips, trip: Trip, time: Moment) -> Bool {
+// Whether no later trip has taken on a load at the depot, or is `calling` there for one.
+pub spec fn has_turn(trips: Trips, trip: Trip, calling: Name?) -> Bool {
   every id: Name {
-    if trips.row(id) is some(later) and trip.runs_before(later) and later.in_use is some(span) {
-      time <= span.from
+    if trips.row(id) is some(later) and trip.runs_before(later) {
+      not later.is_loaded and calling != id
     }
   }
 }
 
-pub spec fn is_box_free(trips: Trips, ride: Ride) -> Bool {
-  trips.row(ride.trip) is some(trip)
-    and ride.last < trip.legs.size
-    and is_free_from(trips, trip, trip.time_aboard(ride.first, ride.last).from)
-    and is_free_until(trips, trip, trip.time_aboard(ride.first, ride.last).until)
+pub spec fn are_boxes_free(trips: Trips, route: Route, calling: Name?) -> Bool {
+  every ride in route.rides {
+    trips.row(ride.trip) is some(trip)
+      and has_turn(trips, trip, calling)
+      and if trip.loads_at_call(ride.first) { calling == ride.trip }
+  }
 }
 
-pub spec fn are_boxes_free(trips: Trips, route: Route) -> Bool {
-  every ride in route.rides { is_box_free(trips, ride) }
-}
-
-// Whether each ride is within the time that its trip has its box.
+// Whether each ride is on its trip's record, and no later trip has a load from the depot in the
+// box.
 pub spec fn has_boxes(trips: Trips, route: Route) -> Bool {
-  every ride in route.rides { has_box(trips, ride) }
+  is_booked(trips, route) and every ride in route.rides {
+    trips.row(ride.trip) is some(trip) and has_turn(trips, trip, none)
+  }
 }
 
-spec fn has_box(trips: Trips, ride: Ride) -> Bool {
+spec fn is_booked(trips: Trips, route: Route) -> Bool {
+  every ride in route.rides { has_booking(trips, ride) }
+}
+
+spec fn has_booking(trips: Trips, ride: Ride) -> Bool {
   trips.row(ride.trip) is some(trip)
-    and ride.last < trip.legs.size
-    and trip.has_box_for(trip.time_aboard(ride.first, ride.last))
+    and ride.first <= ride.last < trip.legs.size
+    and trip.is_booked_for(ride.first, trip.time_aboard(ride.first, ride.last).until)
 }
 
 // Whether they're the same trips, with no less booked.
@@ -83,53 +96,48 @@ pub spec fn keeps_bookings(trips: Trips, before: Trips, now: Moment) -> Bool {
   }
 }
 
-// Whether each trip has taken its box only for time that was free.
-spec fn took_free_time(trips: Trips, before: Trips) -> Bool {
+// Whether no trip but `calling` has taken on its first load at the depot.
+spec fn has_loaded_only(trips: Trips, before: Trips, calling: Name) -> Bool {
   every id: Name {
-    if before.row(id) is some(was) and trips.row(id)?.in_use is some(span) {
-      (was.in_use?.from == span.from or is_free_from(before, was, span.from))
-        and (was.in_use?.until == span.until or is_free_until(before, was, span.until))
-    }
+    if id != calling { trips.row(id)?.is_loaded == before.row(id)?.is_loaded }
   }
 }
 
-pub fn book_all(edit trips: Trips, dispatches: [Dispatch]) {
+pub fn book_all(edit trips: Trips, dispatches: [Dispatch], calling: ProofOnly<Name>) {
   proved require every each in dispatches {
-    are_boxes_free(trips, each.journey.outward) and are_boxes_free(trips, each.journey.back)
+    are_boxes_free(trips, each.journey.outward, calling)
+      and are_boxes_free(trips, each.journey.back, calling)
   }
 
-  claim has_grown_from(trips, old trips)
-  claim if has_one_load_per_box(old trips) { has_one_load_per_box(trips) }
+  claim has_grown_from(trips, old trips) and has_loaded_only(trips, old trips, calling)
   claim every each in dispatches {
     has_boxes(trips, each.journey.outward) and has_boxes(trips, each.journey.back)
   }
 
   for done, each in dispatches {
     invariant every i in 0..done {
-      has_boxes(trips, dispatches[i].journey.outward)
-        and has_boxes(trips, dispatches[i].journey.back)
+      is_booked(trips, dispatches[i].journey.outward)
+        and is_booked(trips, dispatches[i].journey.back)
     }
 
-    book_route(edit trips, each.journey.outward, each.size, proof_only(old trips))
-    book_route(edit trips, each.journey.back, receipt_size, proof_only(old trips))
+    book_route(edit trips, each.journey.outward, each.size, calling)
+    book_route(edit trips, each.journey.back, receipt_size, calling)
   }
 }
 
-// `before` is the timetable that the route was planned on.
-fn book_route(edit trips: Trips, route: Route, bytes: Room, before: ProofOnly<Trips>) {
-  proved require are_boxes_free(before, route),
-    has_grown_from(trips, before),
-    took_free_time(trips, before)
-  claim has_grown_from(trips, old trips)
-    and has_grown_from(trips, before)
-    and took_free_time(trips, before)
-  claim has_boxes(trips, route)
+fn book_route(edit trips: Trips, route: Route, bytes: Room, calling: ProofOnly<Name>) {
+  proved require every ride in route.rides {
+    if trips.row(ride.trip)?.loads_at_call(ride.first) == true { ride.trip == calling }
+  }
+
+  claim has_grown_from(trips, old trips) and has_loaded_only(trips, old trips, calling)
+  claim is_booked(trips, route)
   claim every other: Route {
-    if has_boxes(old trips, other) { has_boxes(trips, other) }
+    if is_booked(old trips, other) { is_booked(trips, other) }
   }
 
   for done, ride in route.rides {
-    invariant every i in 0..done { has_box(trips, route.rides[i]) }
+    invariant every i in 0..done { has_booking(trips, route.rides[i]) }
 
     was_found = trips.update(ride.trip, trip => {
       if not trip.book(ride.first, ride.last, bytes) { panic("a route was planned without room") }

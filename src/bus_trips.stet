@@ -72,3 +72,8 @@ fn leaving_between(trips: Trips, bus: Name, start: Moment, end: Moment) -> List<
 
   trips.all_by(it => it.by_bus).from((bus, start)).before((bus, end)).to_list()
 }
+
+// The first of the bus's trips to leave at `start` or later.
+pub fn first_to_leave(trips: Trips, bus: Name, start: Moment) -> (Name, Trip)? {
+  trips.all_by(it => it.by_bus).under(bus).from((bus, start)).limit(1).to_list().first()
+}

@@ -36,7 +36,7 @@ pub fn call_in(edit state: State, caller: Caller, trip_id: Name, now: Moment) ->
   claim if (old state).custody.is_valid() { state.custody.is_valid() }
   claim booking.keeps_bookings(state.timetable.trips, (old state).timetable.trips, now)
 
-  // It makes no other trip late, and this one no later than the time of the call.
+  // It counts as no other trip's call, and as this one's only at the time that it's made.
   claim every id: Name {
     spec last_call = state.timetable.trips.row(id)?.last_call
     last_call == (old state).timetable.trips.row(id)?.last_call
@@ -66,7 +66,7 @@ pub fn call_in(edit state: State, caller: Caller, trip_id: Name, now: Moment) ->
 
   dispatches =
     planning.dispatches(state.timetable.trips, state.custody.needing_copies(now), now, trip_id)
-  state.timetable.book(dispatches)
+  state.timetable.book(dispatches, proof_only(trip_id))
   state.custody.send_copies(dispatches, now)
   manifest(state, trip_id, trip)
 }

@@ -130,7 +130,7 @@ test "a trip that's added ahead of one that's already loaded gets no load" {
   expect office.ask("STRANDED") == "OK 1\nm2 elm 13:00 no_route"
 }
 
-test "a late trip takes loads only as far as it gets before its box is needed for the next" {
+test "a late trip fills its box, since the next trip's load goes late with that trip" {
   var office = office_with([
     "TRIP a blue depot@08:00 ash@08:30",
     "TRIP b blue ash@08:35 oak@08:45 elm@09:00",
@@ -140,22 +140,22 @@ test "a late trip takes loads only as far as it gets before its box is needed fo
   ])
   expect office.call("red", "feeder") == ["m1"]  // It's on b from 08:45.
   office.set_up([send_request("m2", "ash 13:00", 1000)])
-  (clock, manifest) = each(("08:15", "OK 1"), ("08:16", "OK 0"))
-  office.now = at(clock)
-  expect office.ask_as("blue", "CALL a").lines()[0] == manifest
+  office.now = at(each("08:15", "08:16"))
+  expect office.call("blue", "a") == ["m2"]
+  expect office.loads("a") == [1000] and office.loads("b") == [0, 1000]
 }
 
-test "no message counts on a trip that its bus won't be back in time to start" {
+test "a message changes onto a trip at the time that its bus can get there" {
   var office = office_with([
     "TRIP a blue depot@08:00 ash@08:30",
     "TRIP b blue ash@08:35 oak@08:45 elm@09:00/09:05 depot@10:00",
     "TRIP feeder red depot@08:20 oak@08:30",
-    send_request("m1", "elm 13:00", 1),
   ])
-  (clock, manifest) = each(("08:05", "OK 1"), ("08:06", "OK 0"))
+  (clock, boards) = each(("08:00", "08:45"), ("08:05", "08:50"), ("08:06", "08:51"))
   office.now = at(clock)
   expect office.call("blue", "a") == []
-  expect office.ask_as("red", "CALL feeder").lines()[0] == manifest
+  office.set_up([send_request("m1", "elm 13:00", 1)])
+  expect office.ask_as("red", "CALL feeder").contains(" feeder@08:20>oak,b@{boards}>elm ")
 }
 
 test "a bus that called late is still late when another bus's messages change onto it" {

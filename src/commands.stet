@@ -2,7 +2,6 @@
 // rejected, so a command doesn't have to undo its earlier edits.
 import ./access { Caller }
 import ./calls
-import ./delays { late_trips }
 import ./messages { Envelope }
 import ./protocol { Command, listing }
 import ./rejection { Rejection }
@@ -15,24 +14,25 @@ pub fn run(edit state: State, caller: Caller, command: Command, now: Moment) -> 
     :set_village(name, key) => state.timetable.set_village(name, key)
     :set_box(bus, capacity) => state.timetable.set_box(bus, capacity, now)
     :add_trip(id, bus, stops) => {
+      // It may take up the layover in which a late bus was to catch up.
+      before = copy state.timetable.trips
       state.timetable.add_trip(id, bus, stops, now)
-
-      // It may have taken up the layover in which a late bus was to catch up.
-      late = late_trips(state.timetable.trips, bus, now)
-      if late.has(id) { state.custody.mark_held_up(late) }
+      state.custody.mark_held_up(state.timetable.trips, before)
     }
     :cancel_trip(id) => {
+      before = copy state.timetable.trips
       state.timetable.cancel_trip(id)
       state.custody.mark_cut_off(id, state.timetable.trip(id))
+      state.custody.mark_held_up(state.timetable.trips, before)
     }
     :accept(id, envelope, payload) => {
       if not state.timetable.villages.has(envelope.village) { fail Rejection.no_village }
       state.custody.accept(id, envelope, payload)
     }
     :call(trip) => {
+      before = copy state.timetable.trips
       manifest = calls.call_in(edit state, caller, trip, now)
-      bus = state.timetable.trip(trip).bus
-      state.custody.mark_held_up(late_trips(state.timetable.trips, bus, now))
+      state.custody.mark_held_up(state.timetable.trips, before)
       return listing(manifest)
     }
     :receipt(id, signature) => state.custody.take_receipt(state.timetable, id, signature, now)

@@ -1,11 +1,12 @@
 // The messages that the depot has accepted.
 import sha256 { sha256 }
 import server/store
-import ./journeys { Dispatch, LateTrip }
+import ./delays
+import ./journeys { Dispatch }
 import ./messages { Contents, Envelope, Message }
 import ./receipts
 import ./rejection { Rejection }
-import ./timetable { Timetable }
+import ./timetable { Timetable, Trips }
 import ./trips { Trip }
 import ./units { Digest, Name }
 
@@ -182,8 +183,8 @@ spec fn goes_out_on(message: Message, trip_id: Name, trip: Trip) -> Bool {
   }
 }
 
-// The copies that a late bus won't get there in time are reported too.
-pub fn Custody.mark_held_up(edit self, late: Map<Name, LateTrip>) {
+// The copies that won't get there in time, as trips have moved since `before`, are reported too.
+pub fn Custody.mark_held_up(edit self, trips: Trips, before: Trips) {
   claim identical(self, Custody { ..old self, held: @held })
   claim if (old self).is_valid() { @is_valid() }
   claim every id: Name {
@@ -192,10 +193,11 @@ pub fn Custody.mark_held_up(edit self, late: Map<Name, LateTrip>) {
     now?.contents == was?.contents and now?.journey == was?.journey and now?.copies == was?.copies
   }
 
-  if late.is_empty() { return }
+  moved = delays.moved_since(trips, before)
+  if moved.is_empty() { return }
   for (id, message) in @held.all().to_list() {
     journey = message.journey else continue
-    if journey.is_held_up(late, message.contents.envelope.deadline) {
+    if delays.holds_up(trips, moved, journey.outward, message.contents.envelope.deadline) {
       _ = @held.update(id, each => each.mark_held_up())
     }
   }

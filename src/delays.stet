@@ -1,39 +1,85 @@
-// How far a late call carries over into its bus's later trips.
-import ./journeys { LateTrip }
+// A bus drives its trips in turn, so one that's late passes its delay on to the next.
+import ./bus_trips { first_to_leave, last_to_leave }
+import ./journeys { handover, Ride, Route }
 import ./timetable { Trips }
-import ./trips { Trip }
-import ./units { depot, Name }
+import ./trips { max_pause, Span, Trip }
+import ./units { Name }
 
-// The trips that a late call for `called` keeps its bus from starting in time. Layovers make up for
-// some of the delay. A trip from the depot adds nothing, since its own call will say how late it
-// is.
-pub fn held_back_by(trips: Trips, called: Trip) -> List<(Name, LateTrip)> {
-  if called.status is :canceled or called.delay() == 0s { return [] }
-
-  var found = List<(Name, LateTrip)>(), back = called.expected_end()
-  for row in trips.all_by(it => it.by_bus).under(called.bus).from((called.bus, called.ends())) {
-    (id, trip) = (row.key(), row.value())
-    has_called_since = trip.last_call is some(time) and time >= called.expected_end()
-    if back <= trip.departs() or has_called_since { break }
-
-    delay = back - trip.departs()
-    found.push((id, LateTrip { trip, delay }))
-    if trip.legs[0].from != depot { back = trip.ends() + delay }
+// Works out again when the bus is ready for its first trip from `time` on, and then for each next
+// one, until one starts as it was going to.
+pub fn pass_on(edit trips: Trips, bus: Name, time: Moment) {
+  var next = first_to_leave(trips, bus, time)
+  while next is some((id, trip)) {
+    held_until = held_by_previous(trips, trip)
+    if held_until == trip.held_until { return }
+    _ = trips.update(id, each => each.hold_until(held_until))
+    next = first_to_leave(trips, bus, trip.ends())
   }
-
-  found
 }
 
-// Each of the bus's trips that it called late for, or that such a call holds back.
-pub fn late_trips(trips: Trips, bus: Name, now: Moment) -> Map<Name, LateTrip> {
-  var found = Map<Name, LateTrip>()
-  for (called, trip) in trips.all_by(it => it.by_bus).under(bus).before((bus, now)).to_list() {
-    if trip.delay() == 0s { continue }
-    for (id, late) in [(called, LateTrip { trip, delay: trip.delay() })]
-        + held_back_by(trips, trip) {
-      if found.get(id) is not some(known) or known.delay < late.delay { found[id] = late }
-    }
+pub fn held_by_previous(trips: Trips, trip: Trip) -> Moment? {
+  (_, previous) = try last_to_leave(trips, trip.bus, trip.departs())
+  trip.held_by(previous)
+}
+
+// Whether the bus has yet to catch up after `late`. Until it has, that trip may decide when a new
+// one starts, or one whose previous trip is canceled.
+pub fn is_behind_after(trips: Trips, late: Trip, now: Moment) -> Bool {
+  if late.status is :canceled { return false }
+  if now < late.expected_end() + max_pause { return true }
+  if late.last_call is not some(called) or called <= late.departs() { return false }
+
+  var previous = copy late
+  for row in trips.all_by(it => it.by_bus).under(late.bus).from((late.bus, late.ends())) {
+    trip = row.value()
+    if trip.departs() >= previous.expected_end() + max_pause { break }
+    ready = trip.held_by(previous) else continue
+    if trip.last_call is some(time) and time >= ready { continue }
+    if now < trip.expected_end() { return true }
+    previous = copy trip
   }
 
-  found
+  false
+}
+
+// The trips whose times have changed since `before`, which is a copy from earlier in this change.
+pub fn moved_since(trips: Trips, before: Trips) -> Map<Name, Trip> {
+  var moved = Map<Name, Trip>()
+  _ = trips.all_changes(before, (id, old_trip, trip) => {
+    if old_trip is some(earlier)
+        and trip is some(later)
+        and later.legs == earlier.legs
+        and later.delay() != earlier.delay() {
+      moved[id] = later
+    }
+
+    true
+  })
+
+  moved
+}
+
+// Whether the trips that have moved make a copy miss a transfer, or arrive after `deadline`.
+pub fn holds_up(trips: Trips, moved: Map<Name, Trip>, route: Route, deadline: Moment) -> Bool {
+  for at in 1..route.rides.size {
+    (ride, next) = (route.rides[at - 1], route.rides[at])
+    if not has_moved(moved, ride) and not has_moved(moved, next) { continue }
+    if expected(trips, ride).until + handover > expected(trips, next).from { return true }
+  }
+
+  last = route.last()
+  has_moved(moved, last) and expected(trips, last).until > max(deadline, last.arrives)
+}
+
+fn has_moved(moved: Map<Name, Trip>, ride: Ride) -> Bool {
+  moved.get(ride.trip) is some(trip) and ride.is_on(ride.trip, trip)
+}
+
+// A ride's times as they're now known. If its trip is canceled or forgotten, they're its slip's.
+fn expected(trips: Trips, ride: Ride) -> Span {
+  on_slip = Span { from: ride.departs, until: ride.arrives }
+  trips.read(ride.trip, trip => {
+    is_known = ride.is_on(ride.trip, trip) and trip.status is not :canceled
+    if is_known { trip.time_aboard(ride.first, ride.last) } else { on_slip }
+  }) else on_slip
 }

@@ -1,4 +1,4 @@
-import ./helpers { at, office_with, send_request }
+import ./helpers { at, Office, office_with, send_request }
 
 const out = "TRIP out blue depot@08:00 ash@09:00"
 const back_in = "TRIP in blue ash@09:10 depot@10:10"
@@ -44,4 +44,92 @@ test "a delay is passed on from trip to trip, with a pause that's no longer than
   expect office.ask_as("red", "CALL r")
     == "OK 1\nm1 oak 10 12:30 r@08:50>elm,c@10:15>oak c@10:40>depot"
   expect office.ask("STRANDED") == "OK 1\nm1 oak 10:15 late 10:30"
+}
+
+test "a copy that changes onto its own bus's next trip is held up only by its deadline" {
+  var office = office_with([
+    out,
+    "TRIP on blue ash@09:10 elm@09:30/09:35 depot@10:30",
+    send_request("m1", "elm 09:45", 10),
+  ])
+  expect office.call("blue", "out") == ["m1"]
+  (clock, report) = each(("08:20", "OK 0"), ("08:21", "OK 1\nm1 elm 09:45 held_up"))
+  office.now = at(clock)
+  expect office.call("blue", "out") == ["m1"]
+  expect office.ask("STRANDED") == report
+}
+
+// The blue bus has called 20 minutes late for a, and so b is 10 minutes late.
+fn office_with_late_loop(requests: [Str]) -> Office {
+  var office = office_with([
+    "TRIP a blue depot@08:00 ash@09:00/09:10 depot@10:10",
+    "TRIP b blue depot@10:20 elm@11:00/11:10 oak@11:30/11:40 depot@12:30",
+  ])
+  office.now = at("08:20")
+  expect office.call("blue", "a") == []
+  office.set_up(requests)
+  office
+}
+
+test "a copy is reported when the trip that it was to change onto is brought forward" {
+  var office =
+    office_with_late_loop(["TRIP r red depot@10:00 elm@11:12", send_request("m1", "oak 13:00", 10)])
+  office.now = at("10:00")
+  expect office.ask_as("red", "CALL r")
+    == "OK 1\nm1 oak 10 13:40 r@10:00>elm,b@11:20>oak b@11:50>depot"
+  expect office.ask("STRANDED") == "OK 0"
+
+  office.now = at("10:15")
+  office.set_up(["CANCEL a"])
+  expect office.ask("STRANDED") == "OK 1\nm1 oak 13:00 held_up"
+  expect office.ask("STATUS m1") == "OK sent 1 13:40"
+}
+
+test "a call is an overlap only once a later trip has taken something on at the depot" {
+  var office = office_with([
+    "TRIP a blue depot@08:00 ash@08:10",
+    "TRIP b blue depot@08:15 elm@08:25/08:30 oak@08:40/08:45 depot@09:00",
+    "TRIP r red depot@07:40 elm@07:50",
+    send_request("m1", "oak 12:00", 500),
+  ])
+  expect office.call("red", "r") == ["m1"]  // It's on b from 08:30.
+
+  (requests, reply) = each((0, "OK 0"), (1, "ERR overlap"))
+  for _ in 0..requests { office.set_up([send_request("empty", "elm 12:00", 0)]) }
+  office.now = at("08:35")
+  expect office.call("blue", "b").size == requests
+  expect office.ask_as("blue", "CALL a") == reply
+}
+
+test "a trip that was an hour late still holds up one that's added as it ends" {
+  var office = office_with([out])
+  office.now = at("09:00")
+  expect office.call("blue", "out") == []
+  office.now = at("10:01")
+  office.set_up([
+    "TRIP on blue ash@10:02 oak@10:30 elm@11:00/11:05 depot@12:00",
+    "TRIP r red depot@10:05 oak@10:15",
+    send_request("m1", "elm 11:00", 10),
+  ])
+  expect office.ask("STRANDED") == "OK 1\nm1 elm 11:00 late 11:03"
+}
+
+test "an old trip still holds up its bus when the one that was called for after it is canceled" {
+  var office = office_with([
+    "TRIP a blue depot@08:00 ash@08:10 depot@08:30",
+    "TRIP b blue depot@08:35 ash@08:50",
+    "TRIP c blue ash@09:00 oak@10:30 elm@11:00/11:05 depot@12:00",
+  ])
+  for (clock, trip) in [("08:50", "a"), ("09:20", "b")] {
+    office.now = at(clock)
+    expect office.call("blue", trip) == []
+  }
+
+  office.now = at("09:35")
+  office.set_up([
+    "TRIP r red depot@10:00 oak@10:15",
+    "CANCEL b",
+    send_request("m1", "elm 11:00", 10),
+  ])
+  expect office.ask("STRANDED") == "OK 1\nm1 elm 11:00 late 11:25"
 }

@@ -62,27 +62,5 @@ pub fn Journey.due(self) -> Moment {
   @back.arrives() + grace
 }
 
-// A trip that's known to be running at least `delay` behind its times.
-pub data LateTrip { trip: Trip, delay: Duration }
-
-// Whether a late trip makes the copy miss a transfer, or makes it arrive after `deadline`.
-pub fn Journey.is_held_up(self, late: Map<Name, LateTrip>, deadline: Moment) -> Bool {
-  for at, ride in @outward.rides {
-    found = late.get(ride.trip) else continue
-    if not ride.is_on(ride.trip, found.trip) { continue }
-
-    arrives = found.trip.legs[ride.last].arrives + found.delay
-    latest = if @outward.rides.get(at + 1) is some(next) {
-      next.departs - handover
-    } else {
-      deadline
-    }
-
-    if arrives > max(latest, ride.arrives) { return true }
-  }
-
-  false
-}
-
 // A new copy of a message, which a bus is to take.
 pub data Dispatch { id: Name, size: PayloadSize, journey: Journey }

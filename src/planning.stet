@@ -18,8 +18,8 @@ pub type Outlook =
 
 pub data Plan { id: Name, envelope: Envelope, outlook: Outlook }
 
-pub spec fn can_book(trips: Trips, route: Route) -> Bool {
-  has_route(trips, route) and are_boxes_free(trips, route)
+pub spec fn can_book(trips: Trips, route: Route, calling: Name?) -> Bool {
+  has_route(trips, route) and are_boxes_free(trips, route, calling)
 }
 
 pub spec fn has_plan(plans: [Plan], id: Name) -> Bool {
@@ -35,7 +35,7 @@ pub fn plan(trips: Trips, messages: [(Name, Message)], now: Moment, calling: Nam
   // **Routes.** Every ride, out and back, is in the timetable, and its box is free for it.
   claim every each in result {
     if each.outlook is :routed(journey) {
-      can_book(trips, journey.outward) and can_book(trips, journey.back)
+      can_book(trips, journey.outward, calling) and can_book(trips, journey.back, calling)
     }
   }
 
@@ -47,7 +47,7 @@ pub fn plan(trips: Trips, messages: [(Name, Message)], now: Moment, calling: Nam
 
   // Each run is a trip of the timetable, and offers only legs that its box is free for.
   prove every route: Route {
-    if is_carried(network.runs, route) { can_book(trips, route) }
+    if is_carried(network.runs, route) { can_book(trips, route, calling) }
   }
 
   var plans = List<Plan>(), late = List<(Name, Envelope)>()
@@ -86,8 +86,8 @@ pub fn dispatches(
 ) -> List<Dispatch> {
   claim every each in result {
     each.journey.outward.first().trip == calling
-      and can_book(trips, each.journey.outward)
-      and can_book(trips, each.journey.back)
+      and can_book(trips, each.journey.outward, calling)
+      and can_book(trips, each.journey.back, calling)
   }
 
   var found = List<Dispatch>()

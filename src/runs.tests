@@ -1,7 +1,7 @@
 import ./helpers { at, Office, office_with, send_request }
 import ./model { clock }
 
-// If the blue bus calls for a at 08:30, it starts b at 09:00, and can't start c until 09:55.
+// If the blue bus calls for a at 08:30, it starts b at 09:05, and c at 10:05.
 const shuttle: List<Text> = [
   "TRIP a blue depot@08:00 ash@08:30",
   "TRIP b blue ash@08:35 oak@09:30",
@@ -19,11 +19,12 @@ fn Office.call_late(edit self) {
   expect @call("blue", "a") == []
 }
 
-test "no message counts on a trip that a late bus is still behind for, two trips later" {
+test "a slip has the late times of a bus that's still behind, two trips later" {
   var office = office_with_shuttle(["TRIP feeder red depot@09:00 ash@09:30"])
   office.call_late()
   office.set_up([send_request("m1", "elm 10:00", 1)])
-  expect office.call("red", "feeder") == []
+  expect office.ask_as("red", "CALL feeder")
+    == "OK 1\nm1 elm 1 12:30 feeder@09:00>ash,c@10:15>elm c@10:35>depot"
 }
 
 test "a copy is reported if its bus is still behind, two trips after a late call" {
@@ -45,18 +46,18 @@ test "a bus is still late once the trip that it called for could be forgotten" {
   office.call_late()
   office.now = at("09:45")
   office.set_up([send_request("m1", "elm 11:30", 1)])
-  expect office.ask("STRANDED") == "OK 1\nm1 elm 11:30 no_route"
+  expect office.ask("STRANDED") == "OK 1\nm1 elm 11:30 late 12:00"
   office.set_up(["BOX green 1000"])
-  expect office.ask("STRANDED") == "OK 1\nm1 elm 11:30 no_route"
+  expect office.ask("STRANDED") == "OK 1\nm1 elm 11:30 late 12:00"
 
-  // b is expected to end at 12:25.
-  for (clock, reply) in [("12:24", "ERR exists"), ("12:25", "OK")] {
+  // b is expected to end at 12:30.
+  for (clock, reply) in [("12:29", "ERR exists"), ("12:30", "OK")] {
     office.now = at(clock)
     expect office.ask("TRIP a green depot@13:00 ash@14:00") == reply
   }
 }
 
-test "a bus that has made up the time is loaded, and its later trips count again" {
+test "a call is early until the trips that an earlier one held up are expected to have ended" {
   var office = office_with_shuttle([
     "TRIP d blue depot@11:00 oak@11:05",
     "TRIP e blue oak@11:10 elm@11:30/11:35 depot@12:00",
@@ -64,21 +65,23 @@ test "a bus that has made up the time is loaded, and its later trips count again
   office.call_late()
   office.now = at("11:00")
   office.set_up([send_request("m1", "elm 11:30", 1)])
-  expect office.ask("STRANDED") == "OK 1\nm1 elm 11:30 no_route"
+  expect office.ask("STRANDED") == "OK 1\nm1 elm 11:30 late 12:00"
+  office.now = at("11:29")
+  expect office.ask_as("blue", "CALL d") == "ERR early"
+  office.now = at("11:30")
   expect office.call("blue", "d") == ["m1"]
-  expect office.ask("STRANDED") == "OK 0"
 }
 
-test "a bus that's a little late on a day of back-to-back loops loses only the next one" {
+test "a bus that's a little late on a day of back-to-back loops is that late for each" {
   var office = office_with([
     "TRIP a blue depot@08:00 ash@08:30/08:35 depot@09:00",
     "TRIP b blue depot@09:00 ash@09:30/09:35 depot@10:00",
-    "TRIP c blue depot@10:00 ash@10:30/10:35 depot@11:00",
+    "TRIP c blue depot@10:00 elm@10:30/10:35 depot@11:00",
   ])
   office.now = at("08:01")
   expect office.call("blue", "a") == []
-  office.set_up([send_request("m1", "ash 10:00", 1)])
-  expect office.ask("STRANDED") == "OK 1\nm1 ash 10:00 late 10:30"
+  office.set_up([send_request("m1", "ash 09:30", 1), send_request("m2", "elm 10:30", 1)])
+  expect office.ask("STRANDED") == "OK 2\nm1 ash 09:30 late 09:31\nm2 elm 10:30 late 10:31"
 }
 
 // ## Against a bus that just drives its trips in turn

@@ -7,7 +7,6 @@ import ./journeys { Route }
 import ./messages { Message }
 import ./receipts
 import ./timetable { has_route, Timetable }
-import ./trips { Span }
 import ./units { Name }
 
 pub type State { pub timetable: Timetable = Timetable.new(), pub custody: Custody = Custody.new() }
@@ -118,9 +117,10 @@ fn State.runs_route(self, route: Route) -> Bool {
   claim if result { has_route(@timetable.trips, route) }
 
   route.rides.all(ride => {
-    aboard = Span { from: ride.departs, until: ride.arrives }
-    @timetable.trips.read(ride.trip, trip => ride.follows(trip) and trip.has_box_for(aboard))
-      == true
+    @timetable.trips.read(
+      ride.trip,
+      trip => ride.follows(trip) and trip.is_booked_for(ride.first, ride.arrives),
+    ) == true
   })
 }
 

@@ -25,7 +25,7 @@ fn with_second_copy(before: State, booked: fn(Dispatch) -> List<Dispatch>) -> St
   now = at("11:01")
   sent = planning.dispatches(before.timetable.trips, before.custody.needing_copies(now), now, "t2")
   var after = copy before
-  after.timetable.book(booked(sent[0]))
+  after.timetable.book(booked(sent[0]), proof_only("t2"))
   after.custody.send_copies(sent, now)
   after
 }

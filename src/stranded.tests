@@ -114,7 +114,7 @@ test "a copy is reported if the bus that it changes onto can't start that trip i
     send_request("m1", "elm 09:00", 1),
   ])
   expect office.call("red", "feeder") == ["m1"]
-  (clock, report) = each(("08:05", "OK 0"), ("08:06", "OK 1\nm1 elm 09:00 held_up"))
+  (clock, report) = each(("08:00", "OK 0"), ("08:01", "OK 1\nm1 elm 09:00 held_up"))
   office.now = at(clock)
   expect office.call("blue", "a") == []
   expect office.ask("STRANDED") == report

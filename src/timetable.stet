@@ -142,7 +142,9 @@ pub fn Timetable.add_trip(edit self, id: Name, bus: Name, stops: [Stop], now: Mo
   // **The quota.** Only trips that are still on, or that a slip has named, can leave it no room.
   claim if fails Rejection.quota {
     @leg_count + stops.size - 1 > 50_000 and every key: Name {
-      if @trips.row(key) is some(kept) { kept.status is not :canceled or kept.in_use is not none }
+      if @trips.row(key) is some(kept) {
+        kept.status is not :canceled or kept.booked_until is not none
+      }
     }
   }
 
@@ -151,7 +153,7 @@ pub fn Timetable.add_trip(edit self, id: Name, bus: Name, stops: [Stop], now: Mo
     fail Rejection.no_village
   }
 
-  trip = Trip(bus, box.capacity, stops)
+  var trip = Trip(bus, box.capacity, stops)
   @forget_ended_trips(now)
   if @trips.get(id) is some(known) {
     if known.bus == bus and known.legs == trip.legs and known.status is not :canceled { return }
@@ -165,7 +167,9 @@ pub fn Timetable.add_trip(edit self, id: Name, bus: Name, stops: [Stop], now: Mo
   if @is_bus_out_during(trip) { fail Rejection.overlap }
   @make_room(trip.legs.size)
   @leg_count += trip.legs.size
+  trip.hold_until(delays.held_by_previous(@trips, trip))
   @trips.insert(id, trip)
+  delays.pass_on(edit @trips, bus, trip.ends())
 }
 
 // Forgets no more of the unused trips than it takes to fit `legs` in.
@@ -214,7 +218,10 @@ pub fn Timetable.cancel_trip(edit self, id: Name) {
   claim if (old self).is_valid() { @is_valid() }
   claim every now: Moment { booking.keeps_bookings(@trips, old @trips, now) }
 
-  if not @trips.update(id, trip => trip.cancel()) { fail Rejection.no_trip }
+  trip = @trip(id)
+  if trip.status is :canceled { return }
+  _ = @trips.update(id, each => each.cancel())
+  delays.pass_on(edit @trips, trip.bus, trip.ends())
 }
 
 // Records that the trip's bus is at the depot, if its box is free to be loaded.
@@ -222,19 +229,19 @@ pub fn Timetable.mark_called(edit self, id: Name, now: Moment) {
   require @trips.get(id)?.status is not some(:canceled)
   claim if (old self).is_valid() { @is_valid() }
   claim booking.keeps_bookings(@trips, old @trips, now)
-  claim @trips.differs_only_at(old @trips, id)
-  claim @trips.row(id)?.last_call == (old @trips).row(id)?.last_call
-    or @trips.row(id)?.last_call == now
+  claim every key: Name {
+    spec last_call = @trips.row(key)?.last_call
+    last_call == (old @trips).row(key)?.last_call or (key == id and last_call == now)
+  }
 
   trip = @trip(id)
   for (_, other) in trips_of(@trips, trip.bus) {
     if other.departs() < trip.departs() and other.expected_end() > now { fail Rejection.early }
-    if other.departs() > trip.departs() and other.in_use is some(span) and span.from <= now {
-      fail Rejection.overlap
-    }
+    if other.departs() > trip.departs() and other.is_loaded { fail Rejection.overlap }
   }
 
   _ = @trips.update(id, called => called.mark_called(now))
+  delays.pass_on(edit @trips, trip.bus, trip.ends())
 }
 
 pub spec fn has_route(trips: Trips, route: Route) -> Bool {
@@ -251,13 +258,13 @@ pub proof fn due_after_scheduled_return(trips: Trips, journey: Journey) {
 }
 
 // Books room for each copy and for its receipt.
-pub fn Timetable.book(edit self, dispatches: [Dispatch]) {
+pub fn Timetable.book(edit self, dispatches: [Dispatch], calling: ProofOnly<Name>) {
   proved require every each in dispatches {
-    booking.are_boxes_free(@trips, each.journey.outward)
-      and booking.are_boxes_free(@trips, each.journey.back)
+    booking.are_boxes_free(@trips, each.journey.outward, calling)
+      and booking.are_boxes_free(@trips, each.journey.back, calling)
   }
 
-  booking.book_all(edit @trips, dispatches)
+  booking.book_all(edit @trips, dispatches, calling)
 }
 
 fn Timetable.forget_ended_trips(edit self, now: Moment) {
@@ -270,16 +277,15 @@ fn Timetable.forget_ended_trips(edit self, now: Moment) {
     if (old @trips).row(id) is some(trip) and now - 1h <= trip.ends() { @trips.row(id) is not none }
   }
 
-  var needed = Set<Name>()
+  var behind = Set<Name>()  // the buses that have yet to catch up
   for (id, trip) in @trips.all_by(it => it.by_end).before(now - keep_ended_for).to_list() {
-    // These are how the depot knows that their bus is still behind.
-    held_back = delays.held_back_by(@trips, trip)
-    if held_back.any(((_, late)) => now < late.trip.ends() + late.delay) {
-      needed.extend([id] + held_back.map(each => each.0))
+    if behind.has(trip.bus) and trip.status is not :canceled { continue }
+    if delays.is_behind_after(@trips, trip, now) {
+      behind.add(trip.bus)
+      continue
     }
 
-    if needed.has(id) { continue }
-    if trip.in_use is some(span) { @past_trips.put(id, PastTrip { until: span.until }) }
+    if trip.booked_until is some(until) { @past_trips.put(id, PastTrip { until }) }
     @leg_count -= trip.legs.size
     @trips.remove(id)
   }

@@ -13,6 +13,9 @@ pub data Span { from: Moment, until: Moment }
 
 pub type TripStatus = scheduled | called | canceled
 
+// The most that a late bus waits between two trips. It's time enough for a transfer.
+pub const max_pause = 5m
+
 pub type Trip {
   pub readonly bus: Name,
   pub readonly capacity: Room,
@@ -20,7 +23,9 @@ pub type Trip {
   pub readonly loads: List<Room>,  // The bytes that are booked on each leg.
   pub readonly status: TripStatus = :scheduled,
   pub readonly last_call: Moment? = none,
-  pub readonly in_use: Span? = none,  // From when its first load goes in until its last comes out.
+  pub readonly held_until: Moment? = none,    // by its bus's previous trip, if that makes it late
+  pub readonly is_loaded: Bool = false,       // It has taken on a load at the depot.
+  pub readonly booked_until: Moment? = none,  // When the last ride that a slip has on it arrives.
 }
   claim @legs.size >= 1 and @loads.size == @legs.size
   claim every leg in @legs {
@@ -28,21 +33,50 @@ pub type Trip {
   }
   // **Capacity.** No leg's load is ever more than the box holds.
   claim every load in @loads { load <= @capacity }
-  // It has its box no longer than `expected_end`.
+
+pub Trip is store.Row {
+  version = 3
+
+  // `Timetable.pass_on_delays` fills in `held_until`, which depends on other trips.
+  fn upgrade(take old: TripV2) -> Trip {
+    TripV2 { bus, capacity, legs, loads, status, last_call, in_use } = take old
+
+    // An empty message shows only in the time that the box has been in use since.
+    is_loaded = legs[0].from == depot
+      and (loads[0] > 0 or (in_use is some(span) and last_call is some(time) and span.from <= time))
+    Trip { bus, capacity, legs, loads, status, last_call, is_loaded, booked_until: in_use?.until }
+  }
+}
+
+// A trip as it was saved before a late bus's later trips went late with it.
+type TripV2 {
+  bus: Name,
+  capacity: Room,
+  legs: List<Leg>,
+  loads: List<Room>,
+  status: TripStatus = :scheduled,
+  last_call: Moment? = none,
+  in_use: Span? = none,  // From when its first load goes in until its last comes out.
+}
+  claim @legs.size >= 1 and @loads.size == @legs.size
+  claim every leg in @legs {
+    @legs[0].departs <= leg.departs and leg.arrives <= @legs[@legs.size - 1].arrives
+  }
+  claim every load in @loads { load <= @capacity }
   claim if @in_use is some(span) {
     span.until
       <= @legs[@legs.size - 1].arrives
         + max((@last_call else @legs[0].departs) - @legs[0].departs, 0s)
   }
 
-pub Trip is store.Row {
+pub TripV2 is store.Row {
   version = 2
 
-  fn upgrade(take old: TripV1) -> Trip {
+  fn upgrade(take old: TripV1) -> TripV2 {
     TripV1 { bus, capacity, legs, loads, status } = take old
     whole_trip = Span { from: legs[0].departs, until: legs[legs.size - 1].arrives }
     in_use: Span? = if loads.any(load => load > 0) { whole_trip } else { none }
-    Trip { bus, capacity, legs, loads, status, in_use }
+    TripV2 { bus, capacity, legs, loads, status, in_use }
   }
 }
 
@@ -69,7 +103,8 @@ pub fn Trip.new(bus: Name, capacity: Room, stops: [Stop]) -> Trip {
     result.bus == bus
       and result.capacity == capacity
       and result.status is :scheduled
-      and result.in_use is none
+      and result.last_call is none
+      and not result.is_loaded
   }
 
   // Its legs are just the ways between the stops that it was given.
@@ -101,57 +136,59 @@ pub fn Trip.departs(self) -> Moment { @legs[0].departs }
 
 pub fn Trip.ends(self) -> Moment { @legs[@legs.size - 1].arrives }
 
-// A bus that's still at the depot after its time will be that late all the way.
+pub fn Trip.expected_start(self) -> Moment {
+  max(@departs(), max(@last_call else @departs(), @held_until else @departs()))
+}
+
+// A trip that starts late will be that late all the way.
 pub fn Trip.delay(self) -> Duration {
   // No bus is counted on to run early.
   claim result >= 0s
-  claim if @last_call is some(called) and called > @departs() {
-    @departs() + result == called
-  } else {
-    result == 0s
-  }
+  claim @departs() + result == @expected_start()
 
-  if @last_call is some(called) { max(called - @departs(), 0s) } else { 0s }
+  @expected_start() - @departs()
 }
 
 pub fn Trip.expected_end(self) -> Moment { @ends() + @delay() }
 
-// When the box has to be free, for loads that board at `first_leg` or later.
-pub fn Trip.needs_box(self, first_leg: Size) -> Moment {
-  if first_leg == 0 { @time_aboard(0, 0).from } else { @departs() + @delay() }
+// When its bus will be ready for it after `previous`, or none if that's in time.
+pub fn Trip.held_by(self, previous: Trip) -> Moment? {
+  pause = if @legs[0].from == depot { 0s } else { min(max_pause, @departs() - previous.ends()) }
+  ready = previous.expected_end() + pause
+  if ready > @departs() { ready } else { none }
 }
 
-// When a load for the legs from `first` to `last` is in the box. At the depot, it goes in as soon
-// as the bus calls.
+// When it's expected to leave on its leg `first`, and to arrive by its leg `last`.
 pub fn Trip.time_aboard(self, first: Size, last: Size) -> Span {
   require first <= last < @legs.size
   claim never panics
 
-  departs = @legs[first].departs + @delay()
-  Span {
-    from: if first == 0 { @last_call else departs } else { departs },
-    until: @legs[last].arrives + @delay(),
-  }
+  Span { from: @legs[first].departs + @delay(), until: @legs[last].arrives + @delay() }
 }
 
 pub fn Trip.is_run_by(self, bus: Name) -> Bool { @bus == bus and @status is not :canceled }
 
 // Whether it was canceled before any slip named it, so that nothing is lost if it's forgotten.
-pub fn Trip.is_unused(self) -> Bool { @status is :canceled and @in_use is none }
+pub fn Trip.is_unused(self) -> Bool { @status is :canceled and @booked_until is none }
 
 pub fn Trip.runs_before(self, other: Trip) -> Bool {
   @is_run_by(other.bus) and other.is_run_by(@bus) and @departs() < other.departs()
 }
 
-pub fn Trip.has_box_for(self, time: Span) -> Bool {
-  @in_use is some(span) and span.from <= time.from and time.until <= span.until
+// Whether a load that boards for that leg goes into the box at once, with the bus at the depot.
+pub fn Trip.loads_at_call(self, leg: Size) -> Bool { leg == 0 and @status is :called }
+
+// Whether it has on record that a slip has a ride from its leg `first` until that time.
+pub fn Trip.is_booked_for(self, first: Size, arrives: Moment) -> Bool {
+  @booked_until is some(until) and arrives <= until and (@is_loaded or not @loads_at_call(first))
 }
 
-// Whether it has at least the loads that it had, and its box for at least as long.
+// Whether it has at least the loads that it had, and for at least as long.
 pub fn Trip.keeps_bookings_of(self, was: Trip) -> Bool {
   @loads.size == was.loads.size
     and (every at, load in was.loads { load <= @loads[at] })
-    and (was.in_use is not some(span) or @has_box_for(span))
+    and (@is_loaded or not was.is_loaded)
+    and (was.booked_until is not some(until) or (@booked_until is some(now) and until <= now))
 }
 
 // Whether the two differ at most in what's booked on them.
@@ -161,6 +198,7 @@ pub spec fn Trip.runs_like(self, other: Trip) -> Bool {
     and identical(@legs, other.legs)
     and @status == other.status
     and @last_call == other.last_call
+    and @held_until == other.held_until
 }
 
 // Books room on the legs from `first` to `last`. Returns false if one of them hasn't enough.
@@ -172,12 +210,8 @@ pub fn Trip.book(edit self, first: Size, last: Size, bytes: Room) -> Bool {
   }
 
   claim @runs_like(old self) and @keeps_bookings_of(old self)
-  claim if result {
-    spec aboard = (old self).time_aboard(first, last)
-    @has_box_for(aboard)
-      and (@in_use?.from == aboard.from or @in_use?.from == (old @in_use)?.from)
-      and (@in_use?.until == aboard.until or @in_use?.until == (old @in_use)?.until)
-  }
+  claim if result { @is_booked_for(first, @time_aboard(first, last).until) }
+  claim @is_loaded == (old @is_loaded or (result and @loads_at_call(first)))
 
   for at in first..last + 1 {
     if @loads[at] + bytes > @capacity { return false }
@@ -189,9 +223,9 @@ pub fn Trip.book(edit self, first: Size, last: Size, bytes: Room) -> Bool {
     @loads[at]
   })
 
-  aboard = @time_aboard(first, last)
-  so_far = @in_use else aboard
-  @in_use = Span { from: min(so_far.from, aboard.from), until: max(so_far.until, aboard.until) }
+  arrives = @time_aboard(first, last).until
+  @booked_until = max(@booked_until else arrives, arrives)
+  if @loads_at_call(first) { @is_loaded = true }
   true
 }
 
@@ -200,7 +234,9 @@ pub spec fn Trip.is_resized(self, was: Trip) -> Bool {
     and identical(@legs, was.legs)
     and @status == was.status
     and @last_call == was.last_call
-    and @in_use == was.in_use
+    and @held_until == was.held_until
+    and @is_loaded == was.is_loaded
+    and @booked_until == was.booked_until
     and identical(@loads, was.loads)
 }
 
@@ -217,5 +253,7 @@ pub fn Trip.mark_called(edit self, now: Moment) {
   @status = :called
   @last_call = max(@last_call else now, now)
 }
+
+pub fn Trip.hold_until(edit self, time: Moment?) { @held_until = time }
 
 pub fn Trip.cancel(edit self) { @status = :canceled }
