@@ -41,6 +41,13 @@ pub fn run(edit state: State, caller: Caller, command: Command, now: Moment) -> 
   "OK"
 }
 
+// Brings an earlier release's data up to date. It changes nothing that this release saved.
+pub fn upgrade(edit state: State) {
+  before = copy state.timetable.trips
+  state.timetable.pass_on_delays()
+  state.custody.mark_held_up(state.timetable.trips, before)
+}
+
 // **Accepting.** A SEND that gets OK has left the depot with that very envelope and payload.
 // Nothing calls this. The claim isn't on `run`, since the proofs of `State.rules` would then see
 // only that.

@@ -357,6 +357,7 @@ fn run_a_day(box_sizes: [Int]) {
     }
 
     model.timetable.expect_one_load_in_each_box()
+    if round % 5 == 0 { upgrade(edit model.office.state) }  // as each start does
     if round % 3 == 0 { model.check_loads() }
     model.check_messages()
     model.timetable.now += 5 * Sim.below(6)

@@ -7,9 +7,11 @@ import net
 import system
 import tasks
 import server/listener
+import server/rules
 import server/saved_state
 import server/saved_state_disk
 import ./access
+import ./commands
 import ./custody { Custody }
 import ./privacy
 import ./receipts
@@ -28,6 +30,13 @@ data Options is cli.Cli {
 // could never be loaded.
 const store_options: saved_state.Options = saved_state.Options { max_change_bytes: system.no_limit }
 
+fn upgrade_data() {
+  database.change(rules.no_caller(), (state, tx) => {
+    tx.allow_when_full()
+    commands.upgrade(edit state)
+  })
+}
+
 fn serve(address: net.Address, tokens: access.Tokens) {
   has_listened = listener.serve(
     address.host,
@@ -45,6 +54,9 @@ fn main() {
   options = cli.read<Options>("depot")
   tokens = access.tokens_from_env()
   with saved_state.Store = saved_state_disk.open_in(database, options.data.path(), store_options) {
-    database.upkeep().run(() => serve(options.listen, tokens))
+    database.upkeep().run(() => {
+      upgrade_data()
+      serve(options.listen, tokens)
+    })
   }
 }

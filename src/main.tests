@@ -335,6 +335,18 @@ test "a due time outlasts a restart, and then another copy goes" {
   })
 }
 
+test "the server starts, and answers queries, on a disk that can't be written" {
+  with_server(() => {
+    set_up_timetable()
+    set_up([hello])
+    send_sigterm()
+    scenarios.set_disk_fault(:full)
+    start([])
+    reconnect()
+    expect send("office", "STATUS m1") == "OK waiting"
+  })
+}
+
 // ## Settings
 
 test "the server won't start with a token that's both staff's and a bus's, or a bad bus name" {

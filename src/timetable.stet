@@ -244,6 +244,18 @@ pub fn Timetable.mark_called(edit self, id: Name, now: Moment) {
   delays.pass_on(edit @trips, trip.bus, trip.ends())
 }
 
+// An earlier release saved each trip's own call, but not how late that made the trips after it.
+pub fn Timetable.pass_on_delays(edit self) {
+  claim if (old self).is_valid() { @is_valid() }
+  claim every now: Moment { booking.keeps_bookings(@trips, old @trips, now) }
+
+  for (_, trip) in @trips.all().to_list() {
+    if trip.status is not :canceled and trip.delay() > 0s {
+      delays.pass_on(edit @trips, trip.bus, trip.ends())
+    }
+  }
+}
+
 pub spec fn has_route(trips: Trips, route: Route) -> Bool {
   every ride in route.rides { trips.row(ride.trip) is some(trip) and ride.follows(trip) }
 }

@@ -1,4 +1,5 @@
 import sim
+import ./commands
 import ./units { show_time }
 import ./helpers { at, office_with, send_request }
 
@@ -128,6 +129,22 @@ test "whatever the clock does, a trip has room booked for all that's on its mani
       }
     }
   })
+}
+
+test "a late call that an earlier release saved is passed on, and its copies are reported" {
+  var office = office_with([
+    "TRIP a blue depot@08:00 ash@08:30",
+    "TRIP b blue ash@08:35 oak@08:45",
+    "TRIP c blue oak@08:50 elm@09:00/09:05 depot@10:00",
+    "TRIP feeder red depot@08:00 oak@08:10",
+    send_request("m1", "elm 09:00", 1),
+  ])
+  expect office.call("red", "feeder") == ["m1"]
+  _ = office.state.timetable.trips.update("a", trip => trip.mark_called(at("08:03")))
+
+  commands.upgrade(edit office.state)
+  expect ["a", "b", "c"].map(id => office.state.timetable.trip(id).delay()) == [3m, 3m, 3m]
+  expect office.ask("STRANDED") == "OK 1\nm1 elm 09:00 held_up"
 }
 
 // ## The quota of legs
