@@ -73,7 +73,21 @@ fn leaving_between(trips: Trips, bus: Name, start: Moment, end: Moment) -> List<
   trips.all_by(it => it.by_bus).from((bus, start)).before((bus, end)).to_list()
 }
 
-// The first of the bus's trips to leave at `start` or later.
-pub fn first_to_leave(trips: Trips, bus: Name, start: Moment) -> (Name, Trip)? {
-  trips.all_by(it => it.by_bus).under(bus).from((bus, start)).limit(1).to_list().first()
+// The last of the bus's running trips to leave before `end`.
+pub fn last_to_run(trips: Trips, bus: Name, end: Moment) -> Trip? {
+  var found = last_to_leave(trips, bus, end)
+  while found is some((_, trip)) and not trip.is_running() {
+    found = last_to_leave(trips, bus, trip.departs())
+  }
+
+  found?.1
+}
+
+// The first of them to leave at `start` or later.
+pub fn first_to_run(trips: Trips, bus: Name, start: Moment) -> (Name, Trip)? {
+  for row in trips.all_by(it => it.by_bus).under(bus).from((bus, start)) {
+    if row.value().is_running() { return (row.key(), row.value()) }
+  }
+
+  none
 }

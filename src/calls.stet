@@ -16,7 +16,14 @@ const call_window = 1h
 
 // Assigns the messages whose earliest route begins with this trip. Returns the trip's manifest,
 // which also has what earlier calls assigned, so a bus that lost the reply can call again.
-pub fn call_in(edit state: State, caller: Caller, trip_id: Name, now: Moment) -> List<Text> {
+// `is_back` is the driver's word that the bus has finished its earlier trips.
+pub fn call_in(
+  edit state: State,
+  caller: Caller,
+  trip_id: Name,
+  is_back: Bool,
+  now: Moment,
+) -> List<Text> {
   // **Handing over isn't delivery.** The depot still holds every message, and marks none delivered.
   claim every id: Name {
     state.custody.held.row(id)?.contents == (old state).custody.held.row(id)?.contents
@@ -59,9 +66,11 @@ pub fn call_in(edit state: State, caller: Caller, trip_id: Name, now: Moment) ->
   }
 
   trip = own_trip(state, caller, trip_id)
+  if trip.is_over() { fail Rejection.departed }
   if trip.legs[0].from != depot { fail Rejection.stops }
   if now > trip.departs() + call_window { fail Rejection.departed }
   if now < trip.departs() - call_window { fail Rejection.early }
+  if is_back { state.timetable.mark_back(trip_id, now) }
   state.timetable.mark_called(trip_id, now)
 
   dispatches =

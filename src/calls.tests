@@ -119,6 +119,57 @@ test "a bus that called on time, but is still here, isn't loaded for its next tr
   expect office.call("blue", "b") == ["for-elm"]
 }
 
+test "a bus that says it's back is loaded, once it could have left its last stop" {
+  var office = office_with_two_full_trips()
+  office.now = at("07:55")
+  expect office.call("blue", "a") == ["for-ash"]
+  office.now = at("08:20")
+  expect office.ask_as("blue", "CALL b back") == "ERR early"
+  office.now = each(at("08:20") + 1ms, at("08:35"))
+  expect office.ask_as("blue", "CALL b") == "ERR early"
+  expect office.ask_as("blue", "CALL b back")
+    == "OK 1\nfor-elm elm 1000 10:25 b@08:45>elm b@09:05>depot"
+  expect office.ask("STATUS for-ash") == "OK sent 1 09:40"
+
+  if each(true, false) { office.set_up(["CANCEL b"]) }
+  expect office.ask_as("blue", each("CALL a", "CALL a back")) == "ERR departed"
+}
+
+test "a bus that didn't say it was back gets an overlap for its earlier trip" {
+  var office = office_with_two_full_trips()
+  office.now = at("07:55")
+  expect office.call("blue", "a") == ["for-ash"]
+  office.now = at("08:40")
+  expect office.call("blue", "b") == ["for-elm"]
+  office.now = at("08:41")
+  expect office.ask_as("blue", "CALL a") == "ERR overlap"
+}
+
+test "a trip that's over takes no new load, though it was expected at a stop later on" {
+  var office = office_with([
+    "TRIP a blue depot@08:00 ash@08:30 elm@08:40/08:45 depot@09:00",
+    "TRIP b blue depot@09:30 oak@10:00",
+    "TRIP r red depot@09:05 ash@09:10",
+  ])
+  office.now = at("08:50")
+  expect office.call("blue", "a") == []
+  office.set_up([send_request("m1", "elm 12:00", 10)])
+  expect office.ask("STRANDED") == "OK 0"
+  office.now = at("09:00")
+  expect office.call("blue", "b back") == []
+  expect office.call("red", "r") == []
+  expect office.ask("STRANDED") == "OK 1\nm1 elm 12:00 no_route"
+}
+
+test "a trip that's added after the bus said it was back isn't over" {
+  var office = office_with([morning, "TRIP t2 blue depot@10:30 ash@11:00"])
+  office.now = at("09:50")
+  expect office.call("blue", "t2 back") == []
+  office.set_up(["TRIP extra blue depot@10:00 elm@10:10 depot@10:20"])
+  expect office.ask_as("blue", each("CALL t2", "CALL t2 back")) == "ERR early"
+  expect office.call("blue", "extra") == []
+}
+
 test "a trip that's added ahead of one that's already loaded gets no load" {
   var office = office_with([morning, send_request("m1", "ash 13:00", 1000)])
   expect office.call("blue", "t1") == ["m1"]
@@ -186,6 +237,7 @@ test "a bus calls only for its own next trip from the depot, and near its time" 
     "TRIP t3 red ash@08:00 depot@09:00",
     "TRIP t4 green depot@08:31 ash@09:00",
   ])
+  expect office.ask_as("blue", "CALL t1 soon") == "ERR syntax"
   expect office.ask_as("blue", "CALL t9") == "ERR no_trip"
   expect office.ask_as("red", "CALL t1") == "ERR not_yours"
   expect office.ask_as("blue", "CALL t2") == "ERR early"

@@ -29,9 +29,9 @@ pub fn run(edit state: State, caller: Caller, command: Command, now: Moment) -> 
       if not state.timetable.villages.has(envelope.village) { fail Rejection.no_village }
       state.custody.accept(id, envelope, payload)
     }
-    :call(trip) => {
+    :call(trip, is_back) => {
       before = copy state.timetable.trips
-      manifest = calls.call_in(edit state, caller, trip, now)
+      manifest = calls.call_in(edit state, caller, trip, is_back, now)
       state.custody.mark_held_up(state.timetable.trips, before)
       return listing(manifest)
     }

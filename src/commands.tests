@@ -224,23 +224,26 @@ fn id_and_routes(slip: Str) -> Text {
 
 fn as_name(text: Str) -> Name { Name.of(text) else panic("not a name") }
 
-fn Model.call(edit self, index: Int) {
+fn Model.call(edit self, index: Int, is_back: Bool) {
   trip = copy @timetable.trips[index]
   now = @timetable.now
   (bus, name) = (as_name(trip.bus), as_name(trip.id))
-  if @timetable.call_refusal(trip) is some(word) {
-    expect @office.ask_as(bus, "CALL {name}") == "ERR {word}"
+  request = "CALL {name}{if is_back { " back" } else { "" }}"
+  if @timetable.call_refusal(trip, is_back) is some(word) {
+    expect @office.ask_as(bus, request) == "ERR {word}"
     return
   }
 
   before = copy @timetable
+  if is_back { @timetable.come_back(trip) }
   @timetable.trips[index].called_at = now
   @timetable.work_out_delays(trip.bus)
 
   var called = copy @office.state
+  if is_back { called.timetable.mark_back(name, @office.now) }
   called.timetable.mark_called(name, @office.now)
   allotted = @share_out(name, choices_in(called, @office.now, name))
-  reply = @office.ask_as(bus, "CALL {name}")
+  reply = @office.ask_as(bus, request)
   expect reply.starts_with("OK ")
   @expect_manifest(trip.id, allotted, reply.lines()[1..])
 
@@ -283,13 +286,18 @@ fn Model.call(edit self, index: Int) {
 // Looks at each transfer and arrival that a trip has moved for since `before`.
 fn Model.note_hold_ups(edit self, before: ModelTimetable) {
   moved = @timetable.trips
-    .filter(trip => before.trips.any(it => it.id == trip.id and it.delay != trip.delay))
+    .filter(
+      trip => before.trips.any(
+        it => it.id == trip.id and (it.delay, it.over_at) != (trip.delay, trip.over_at)
+      )
+    )
     .map(trip => copy trip.id)
   for edit message in @messages {
     for index, ride in copy message.rides_out {
       (_, arrives) = @timetable.times_of(ride)
       is_too_late = match message.rides_out.get(index + 1) {
         some(next) => (moved.has(ride.trip) or moved.has(next.trip))
+          and not (@timetable.is_over(ride.trip) and @timetable.is_over(next.trip))
           and arrives + 5 > @timetable.times_of(next).0
         none => moved.has(ride.trip) and arrives > message.deadline
       }
@@ -346,7 +354,7 @@ fn run_a_day(box_sizes: [Int]) {
     for _ in 0..2 { model.add_trip() }
     model.add_message()
     for index in 0..model.timetable.trips.size {
-      if Sim.below(3) == 0 { model.call(index) }
+      if Sim.below(3) == 0 { model.call(index, Sim.below(3) == 2) }
     }
 
     if Sim.below(3) == 0 { model.deliver(Sim.below(model.messages.size)) }

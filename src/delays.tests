@@ -71,6 +71,15 @@ fn office_with_late_loop(requests: [Str]) -> Office {
   office
 }
 
+test "a late trip from the depot is planned as late, until its bus says that it's back" {
+  var office = office_with_late_loop([send_request("m1", "elm 11:05", 10)])
+  expect office.ask("STRANDED") == "OK 1\nm1 elm 11:05 late 11:10"
+  office.now = at("10:15")
+  expect office.ask_as("blue", "CALL b") == "ERR early"
+  expect office.ask_as("blue", "CALL b back") == "OK 1\nm1 elm 10 13:30 b@10:20>elm b@11:10>depot"
+  expect office.ask("STRANDED") == "OK 0"
+}
+
 test "a copy is reported when the trip that it was to change onto is brought forward" {
   var office =
     office_with_late_loop(["TRIP r red depot@10:00 elm@11:12", send_request("m1", "oak 13:00", 10)])
@@ -80,9 +89,45 @@ test "a copy is reported when the trip that it was to change onto is brought for
   expect office.ask("STRANDED") == "OK 0"
 
   office.now = at("10:15")
-  office.set_up(["CANCEL a"])
+  if each(true, false) {
+    office.set_up(["CANCEL a"])
+  } else {
+    expect office.ask_as("blue", "CALL b back") == "OK 0"
+  }
+
   expect office.ask("STRANDED") == "OK 1\nm1 oak 13:00 held_up"
   expect office.ask("STATUS m1") == "OK sent 1 13:40"
+}
+
+test "a copy is reported if its bus is back before it could have changed onto it" {
+  var office = office_with([
+    "TRIP a blue depot@08:00 ash@08:30 elm@08:40/08:45 depot@09:00",
+    "TRIP b blue depot@09:30 ash@10:00",
+    "TRIP r red depot@08:50 ash@09:05",
+  ])
+  office.now = at("08:50")
+  expect office.call("blue", "a") == []
+  office.set_up([send_request("m1", "elm 12:00", 10)])
+  expect office.call("red", "r") == ["m1"]  // It can board a at ash from 09:10.
+
+  (clock, report) = each(("09:09", "OK 1\nm1 elm 12:00 held_up"), ("09:10", "OK 0"))
+  office.now = at(clock)
+  expect office.call("blue", "b back") == []
+  expect office.ask("STRANDED") == report
+}
+
+test "a copy that its bus carried over two trips isn't reported when the bus is back early" {
+  var office = office_with([
+    "TRIP a blue depot@08:00 ash@08:30",
+    "TRIP b blue ash@08:35 elm@08:40/08:45 depot@09:00",
+    "TRIP c blue depot@09:30 ash@10:00",
+    send_request("m1", "elm 12:00", 10),
+  ])
+  office.now = at("08:50")
+  expect office.call("blue", "a") == ["m1"]
+  office.now = at("09:20")
+  expect office.call("blue", "c back") == []
+  expect office.ask("STRANDED") == "OK 0"
 }
 
 test "a call is an overlap only once a later trip has taken something on at the depot" {

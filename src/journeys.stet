@@ -24,7 +24,7 @@ pub fn Ride.is_on(self, id: Name, trip: Trip) -> Bool { @trip == id and @departs
 
 // Whether the trip is still to run, and leaves and reaches the ride's stops at the ride's times.
 pub fn Ride.follows(self, trip: Trip) -> Bool {
-  if trip.status is :canceled or @last >= trip.legs.size { return false }
+  if not trip.is_running() or @last >= trip.legs.size { return false }
   (boards, alights) = (trip.legs[@first], trip.legs[@last])
   @from == boards.from
     and @departs == boards.departs + trip.delay()

@@ -35,6 +35,13 @@ fn reconnect() {
   sign_in_all()
 }
 
+fn restart_after(pause: Duration) {
+  power_loss()
+  move_clock(pause)
+  start([])
+  reconnect()
+}
+
 fn sign_in(connection: Str, credentials: Str) {
   expect send(connection, "AUTH {credentials}") == "OK"
 }
@@ -131,7 +138,7 @@ test "a bus can't do the staff's work" {
 
 test "staff can't stand in for a bus" {
   with_server(() => {
-    expect send("office", each("CALL t1", "FETCH t1 m1")) == "ERR denied"
+    expect send("office", each("CALL t1", "CALL t1 back", "FETCH t1 m1")) == "ERR denied"
   })
 }
 
@@ -244,6 +251,27 @@ test "when a late bus calls for two trips at once, its box is loaded for only on
   })
 }
 
+test "when a bus says it's back as it calls for its earlier trip, that trip gets nothing afterwards" {
+  with_server(() => {
+    set_up([
+      "VILLAGE ash {key_of("ash")}",
+      "BOX blue 1000",
+      "TRIP a blue depot@09:10 ash@09:25/09:30 depot@09:50",
+      "TRIP b blue depot@09:55 ash@10:10/10:15 depot@10:35",
+      send_request("m1", "ash 12:00", 1000),
+    ])
+    move_clock(35m)
+    reconnect()
+    sign_in("spare", "bus token-of-the-blue-bus")
+    (a, b) = simulate(only: [], () => {
+      tasks.all(() => send("blue", "CALL a"), () => send("spare", "CALL b back"))
+    })
+
+    expect (a.lines()[0], b.lines()[0]) is ("OK 1", "OK 0") | ("ERR departed", "OK 1")
+    expect send("blue", "CALL a") == "ERR departed"
+  })
+}
+
 test "a bus with two replies that it isn't reading has to wait, but no one else does" {
   with_server(() => {
     set_up_timetable()
@@ -332,6 +360,32 @@ test "a due time outlasts a restart, and then another copy goes" {
     move_clock(10m)
     expect send("red", "CALL t3") == "OK 1\nm1 ash 5 15:00 t3@12:30>ash t3@13:05>depot"
     expect send("office", "STRANDED") == "OK 1\nm1 ash 12:00 late 13:00"
+  })
+}
+
+test "a delay outlasts a restart, and so does a bus's word that it's back" {
+  with_server(() => {
+    for name in ["ash", "elm", "oak"] { set_up(["VILLAGE {name} {key_of(name)}"]) }
+    set_up(["BOX blue 1000"])
+    move_clock(-90m)
+    set_up([
+      "TRIP a blue depot@08:00 ash@09:00/09:10 depot@10:10",
+      "TRIP b blue depot@10:20 elm@11:00/11:10 oak@11:30/11:40 depot@12:30",
+    ])
+    move_clock(50m)
+    expect send("blue", "CALL a") == "OK 0"
+    set_up([send_request("m1", "elm 11:05", 10)])
+    restart_after(115m)
+    expect send("office", "STRANDED").starts_with("OK 1\nm1 elm 11:05 late 11:10")
+
+    expect send("blue", "CALL b") == "ERR early"
+
+    manifest = "OK 1\nm1 elm 10 13:30 b@10:20>elm b@11:10>depot"
+    expect send("blue", "CALL b back") == manifest
+    expect send("office", "STRANDED") == "OK 0"
+    restart_after(1m)
+    expect send("blue", "CALL b") == manifest
+    expect send("blue", "CALL b back") == manifest
   })
 }
 

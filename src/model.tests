@@ -20,9 +20,12 @@ pub data ModelTrip {
   delay: Int = 0,
   called_at: Int? = none,
   is_canceled: Bool = false,
+  over_at: Int? = none,  // when its bus said that it was back
 }
 
 pub fn ModelTrip.departs(self) -> Int { @legs[0].departs }
+
+pub fn ModelTrip.is_running(self) -> Bool { not @is_canceled and @over_at is none }
 
 pub fn ModelTrip.ends(self) -> Int { @legs[@legs.size - 1].arrives }
 
@@ -45,14 +48,14 @@ pub fn ModelTimetable.trips_of(self, bus: Str) -> List<ModelTrip> {
 
 // The trips that the bus is to drive, in turn.
 fn ModelTimetable.day_of(self, bus: Str) -> List<ModelTrip> {
-  @trips_of(bus).sorted_by(trip => trip.departs())
+  @trips.filter(trip => trip.bus == bus and trip.is_running()).sorted_by(trip => trip.departs())
 }
 
 pub fn ModelTimetable.forget_ended_trips(edit self) {
   all = copy self
   @trips.clear()
   for trip in all.trips {
-    is_needed = not trip.is_canceled
+    is_needed = trip.is_running()
       and all.day_of(trip.bus).any(it => it.departs() <= trip.departs() and all.is_behind_for(it))
     if trip.ends() + 60 >= @now or is_needed { @trips.push(trip) } else { @forgotten.push(trip) }
   }
@@ -75,7 +78,7 @@ fn ModelTimetable.is_behind_for(self, late: ModelTrip) -> Bool {
 
 // Drives each of the bus's trips in turn, from the first that it ever had.
 pub fn ModelTimetable.work_out_delays(edit self, bus: Str) {
-  earlier = @forgotten.filter(trip => trip.bus == bus and not trip.is_canceled)
+  earlier = @forgotten.filter(trip => trip.bus == bus and trip.is_running())
   var previous: ModelTrip? = earlier.max_by(trip => trip.departs())
   for id in @day_of(bus).map(trip => copy trip.id) {
     edit trip = @trips.first_where(each => each.id == id) else panic("no such trip")
@@ -100,9 +103,22 @@ pub fn ModelTimetable.cancel(edit self, index: Int) {
   @work_out_delays(trip.bus)
 }
 
-// Whether the bus has an earlier trip that it won't have finished by now.
-fn ModelTimetable.is_held_up(self, trip: ModelTrip) -> Bool {
-  @day_of(trip.bus).any(it => it.departs() < trip.departs() and it.ends() + it.delay > @now)
+// The bus has finished all of its trips before this one.
+pub fn ModelTimetable.come_back(edit self, next: ModelTrip) {
+  now = @now
+  @forgotten.retain(it => it.bus != next.bus)
+  for edit trip in @trips {
+    if trip.bus == next.bus and trip.is_running() and trip.departs() < next.departs() {
+      trip.over_at = now
+    }
+  }
+}
+
+// Whether the bus has an earlier trip that it won't have finished by now, or can't have.
+fn ModelTimetable.is_held_up(self, trip: ModelTrip, is_back: Bool) -> Bool {
+  @day_of(trip.bus).filter(it => it.departs() < trip.departs()).any(it => {
+    if is_back { it.legs.any(leg => leg.departs >= @now) } else { it.ends() + it.delay > @now }
+  })
 }
 
 // Whether a later trip has taken something on at the depot.
@@ -110,16 +126,17 @@ fn ModelTimetable.is_box_taken(self, trip: ModelTrip) -> Bool {
   @trips.any(
     other => other.loaded_at is not none
       and other.bus == trip.bus
-      and not other.is_canceled
+      and other.is_running()
       and other.departs() > trip.departs()
   )
 }
 
-pub fn ModelTimetable.call_refusal(self, trip: ModelTrip) -> Text? {
+pub fn ModelTimetable.call_refusal(self, trip: ModelTrip, is_back: Bool) -> Text? {
   if trip.is_canceled { return "canceled" }
+  if trip.over_at is not none { return "departed" }
   if trip.legs[0].from != "depot" { return "stops" }
   if @now > trip.departs() + 60 { return "departed" }
-  if @now < trip.departs() - 60 or @is_held_up(trip) { return "early" }
+  if @now < trip.departs() - 60 or @is_held_up(trip, is_back) { return "early" }
   if @is_box_taken(trip) { "overlap" } else { none }
 }
 
@@ -139,7 +156,7 @@ pub fn ModelTimetable.earliest(
 ) -> Int? {
   var arrivals = List<Int>()
   for trip in @trips {
-    if trip.is_canceled or (from == "depot" and not open.has(trip.id)) { continue }
+    if not trip.is_running() or (from == "depot" and not open.has(trip.id)) { continue }
     for first, boarding in trip.legs {
       if boarding.from != from or boarding.departs + trip.delay < ready { continue }
       if @is_box_taken(trip) { break }
@@ -166,7 +183,12 @@ pub data ModelRide { trip: Text, departs: Int, arrives: Int, delay: Int }
 pub fn ModelTimetable.times_of(self, ride: ModelRide) -> (Int, Int) {
   trip = @trips.first_where(it => it.id == ride.trip and not it.is_canceled)
   shift = (trip?.delay else ride.delay) - ride.delay
-  (ride.departs + shift, ride.arrives + shift)
+  latest = trip?.over_at else Int.max_value()
+  (min(ride.departs + shift, latest), min(ride.arrives + shift, latest))
+}
+
+pub fn ModelTimetable.is_over(self, id: Str) -> Bool {
+  @trips.any(trip => trip.id == id and not trip.is_canceled and trip.over_at is not none)
 }
 
 // Carries `bytes` along a slip's route as the stops would, and returns its rides.
@@ -183,7 +205,7 @@ pub fn ModelTimetable.carry(
     [id, leaves, stop] = ride.split_in(ascii_set("@>")).list() else panic("a malformed slip")
     departs = minutes_in(leaves)
     edit trip = @trips.first_where(each => each.id == id) else panic("no such trip")
-    expect not trip.is_canceled and departs >= time
+    expect trip.is_running() and departs >= time
     if place == "depot" and trip.called_at is not none { trip.loaded_at = trip.loaded_at else @now }
 
     var next = trip.legs.find_where(

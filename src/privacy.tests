@@ -29,7 +29,7 @@ fn World.new(letter: Str, key_size: Size) -> World {
   world
 }
 
-type Step = send | call | receipt | forgery | cancel | resize | change_key | wait
+type Step = send | call | come_back | receipt | forgery | cancel | resize | change_key | wait
 
 // Message `number` is always for the same village.
 fn World.take_step(edit self, step: Step, number: Int) -> Text {
@@ -38,6 +38,7 @@ fn World.take_step(edit self, step: Step, number: Int) -> Text {
   match step {
     :send => @office.ask("SEND {id} {village} 09:00 {payload.size}\n{payload}")
     :call => @office.ask_as(bus, "CALL {trip}")
+    :come_back => @office.ask_as(bus, "CALL {trip} back")
     :receipt => @office.ask_as(bus, receipt_request(id, village, payload, @key(village)))
     :forgery => @office.ask_as(bus, "RECEIPT {id} {"0".repeat(64)}")
     :cancel => @office.ask("CANCEL {trip}")
@@ -59,7 +60,7 @@ test "no reply depends on a key or a payload, but for a FETCH of what's on the b
       number = Sim.below(4)
       reply = one.take_step(step, number)
       expect other.take_step(step, number) == reply
-      if step is :call {
+      if step is :call | :come_back {
         for slip in reply.lines()[1..] { listed.add((trips[number].1, copy slip.cut(' ').0)) }
       }
 

@@ -20,7 +20,7 @@ pub type Command =
   | add_trip(id: Name, bus: Name, stops: List<Stop>)
   | cancel_trip(id: Name)
   | accept(id: Name, envelope: Envelope, payload: List<u8>)
-  | call(trip: Name)
+  | call(trip: Name, is_back: Bool)
   | receipt(message: Name, signature: Digest)
 
 pub fn parse(line: [u8]) -> Request {
@@ -37,7 +37,8 @@ pub fn parse(line: [u8]) -> Request {
       :send(parse_name(id), parse_envelope(village, deadline, size))
     ["STATUS", id] => :query(:status(parse_name(id)))
     ["STRANDED"] => :query(:stranded)
-    ["CALL", trip] => :command(:call(parse_name(trip)))
+    ["CALL", trip] => :command(:call(parse_name(trip), false))
+    ["CALL", trip, "back"] => :command(:call(parse_name(trip), true))
     ["FETCH", trip, id] => :fetch(parse_name(trip), parse_name(id))
     ["RECEIPT", id, signature] => :command(:receipt(parse_name(id), parse_signature(signature)))
     else => fail Rejection.syntax

@@ -17,7 +17,7 @@ pub type Rejection =
   | canceled    // The trip has been canceled.
   | not_yours   // The trip is another bus's.
   | early       // The trip leaves in over an hour, or the bus has another to finish first.
-  | departed    // The trip should have left over an hour ago.
+  | departed    // The trip should have left over an hour ago, or its bus is back from it.
   | forged      // The signature isn't the village's for that message.
 
 // After these the connection is closed, since what the client sent next may not be a command.

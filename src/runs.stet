@@ -10,7 +10,7 @@ import ./units { Name }
 pub data Run { id: Name, trip: Trip, first_leg: Size = 0 }
 
 pub fn Run.offers(self, leg: Size) -> Bool {
-  @trip.status is not :canceled and @first_leg <= leg < @trip.legs.size
+  @trip.is_running() and @first_leg <= leg < @trip.legs.size
 }
 
 pub fn Run.ride(self, first: Size, last: Size) -> Ride {
@@ -42,7 +42,7 @@ pub fn available(trips: Trips, calling: Name?) -> List<Run> {
   claim every run in result { identical(trips.row(run.id), some(run.trip)) }
   claim every run in result { run.has_free_box(trips, calling) }
 
-  running = trips.all().to_list().filter(((_, trip)) => trip.status is not :canceled)
+  running = trips.all().to_list().filter(((_, trip)) => trip.is_running())
   in_order = running.sorted_by(((_, trip)) => trip.departs())
   loaded = last_loaded(in_order, calling)
 

@@ -72,6 +72,21 @@ test "a call is early until the trips that an earlier one held up are expected t
   expect office.call("blue", "d") == ["m1"]
 }
 
+test "a bus that has made up the time, and says so, is loaded, and its later trips are on time again" {
+  var office = office_with_shuttle([
+    "TRIP d blue depot@11:00 oak@11:05",
+    "TRIP e blue oak@11:10 elm@11:30/11:35 depot@12:00",
+  ])
+  office.call_late()
+  office.now = at("11:00")
+  office.set_up([send_request("m1", "elm 11:30", 1)])
+  expect office.call("blue", "d back") == ["m1"]
+  expect office.ask("STRANDED") == "OK 0"
+  for trip in ["a", "b", "c"] {
+    expect office.ask_as("blue", "CALL {trip}") == "ERR departed"
+  }
+}
+
 test "a bus that's a little late on a day of back-to-back loops is that late for each" {
   var office = office_with([
     "TRIP a blue depot@08:00 ash@08:30/08:35 depot@09:00",

@@ -224,9 +224,24 @@ pub fn Timetable.cancel_trip(edit self, id: Name) {
   delays.pass_on(edit @trips, trip.bus, trip.ends())
 }
 
+// Takes the driver's word that the bus has finished its trips before this one, if it could have.
+pub fn Timetable.mark_back(edit self, id: Name, now: Moment) {
+  claim if (old self).is_valid() { @is_valid() }
+  claim booking.keeps_bookings(@trips, old @trips, now)
+
+  trip = @trip(id)
+  earlier = trips_of(@trips, trip.bus).filter(((_, other)) => other.runs_before(trip))
+  if earlier.any(((_, other)) => now <= other.legs[other.legs.size - 1].departs) {
+    fail Rejection.early
+  }
+
+  for (key, _) in earlier { _ = @trips.update(key, other => other.mark_over(now)) }
+  delays.pass_on(edit @trips, trip.bus, trip.departs())
+}
+
 // Records that the trip's bus is at the depot, if its box is free to be loaded.
 pub fn Timetable.mark_called(edit self, id: Name, now: Moment) {
-  require @trips.get(id)?.status is not some(:canceled)
+  require @trips.get(id)?.is_running() != false
   claim if (old self).is_valid() { @is_valid() }
   claim booking.keeps_bookings(@trips, old @trips, now)
   claim every key: Name {
@@ -236,8 +251,8 @@ pub fn Timetable.mark_called(edit self, id: Name, now: Moment) {
 
   trip = @trip(id)
   for (_, other) in trips_of(@trips, trip.bus) {
-    if other.departs() < trip.departs() and other.expected_end() > now { fail Rejection.early }
-    if other.departs() > trip.departs() and other.is_loaded { fail Rejection.overlap }
+    if other.runs_before(trip) and other.expected_end() > now { fail Rejection.early }
+    if trip.runs_before(other) and other.is_loaded { fail Rejection.overlap }
   }
 
   _ = @trips.update(id, called => called.mark_called(now))
@@ -250,7 +265,7 @@ pub fn Timetable.pass_on_delays(edit self) {
   claim every now: Moment { booking.keeps_bookings(@trips, old @trips, now) }
 
   for (_, trip) in @trips.all().to_list() {
-    if trip.status is not :canceled and trip.delay() > 0s {
+    if trip.is_running() and trip.delay() > 0s {
       delays.pass_on(edit @trips, trip.bus, trip.ends())
     }
   }
@@ -291,7 +306,7 @@ fn Timetable.forget_ended_trips(edit self, now: Moment) {
 
   var behind = Set<Name>()  // the buses that have yet to catch up
   for (id, trip) in @trips.all_by(it => it.by_end).before(now - keep_ended_for).to_list() {
-    if behind.has(trip.bus) and trip.status is not :canceled { continue }
+    if behind.has(trip.bus) and trip.is_running() { continue }
     if delays.is_behind_after(@trips, trip, now) {
       behind.add(trip.bus)
       continue

@@ -11,7 +11,8 @@ pub data Leg { from: Name, to: Name, departs: Moment, arrives: Moment } where de
 // It includes `from`, but not `until`.
 pub data Span { from: Moment, until: Moment }
 
-pub type TripStatus = scheduled | called | canceled
+// A trip is over once its bus has said that it's back.
+pub type TripStatus = scheduled | called | canceled | over(since: Moment)
 
 // The most that a late bus waits between two trips. It's time enough for a transfer.
 pub const max_pause = 5m
@@ -171,8 +172,13 @@ pub fn Trip.is_run_by(self, bus: Name) -> Bool { @bus == bus and @status is not 
 // Whether it was canceled before any slip named it, so that nothing is lost if it's forgotten.
 pub fn Trip.is_unused(self) -> Bool { @status is :canceled and @booked_until is none }
 
+// Whether it still takes its turn among its bus's trips.
+pub fn Trip.is_running(self) -> Bool { @status is :scheduled | :called }
+
+pub fn Trip.is_over(self) -> Bool { @status is :over(_) }
+
 pub fn Trip.runs_before(self, other: Trip) -> Bool {
-  @is_run_by(other.bus) and other.is_run_by(@bus) and @departs() < other.departs()
+  @bus == other.bus and @is_running() and other.is_running() and @departs() < other.departs()
 }
 
 // Whether a load that boards for that leg goes into the box at once, with the bus at the depot.
@@ -253,6 +259,8 @@ pub fn Trip.mark_called(edit self, now: Moment) {
   @status = :called
   @last_call = max(@last_call else now, now)
 }
+
+pub fn Trip.mark_over(edit self, now: Moment) { @status = :over(now) }
 
 pub fn Trip.hold_until(edit self, time: Moment?) { @held_until = time }
 
