@@ -50,6 +50,10 @@ pub fn call_in(
       or (id == trip_id and last_call == now)
   }
 
+  // It moves no trip but this one and its bus's later ones.
+  claim timetable.moves_only(state.timetable.trips, (old state).timetable.trips, trip_id)
+  claim booking.loads_in_turn(state.timetable.trips, (old state).timetable.trips, now)
+
   // The reply has only this trip's slips, which say nothing of a payload but its size.
   claim if succeeds { lists_own_slips(result, state, caller, trip_id) }
 
@@ -76,6 +80,11 @@ pub fn call_in(
   dispatches =
     planning.dispatches(state.timetable.trips, state.custody.needing_copies(now), now, trip_id)
   state.timetable.book(dispatches, proof_only(trip_id))
+  prove every each in dispatches {
+    has_route(state.timetable.trips, each.journey.outward)
+      and has_route(state.timetable.trips, each.journey.back)
+  }
+
   state.custody.send_copies(dispatches, now)
   manifest(state, trip_id, trip)
 }

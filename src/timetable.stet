@@ -56,7 +56,7 @@ pub fn Timetable.new() -> Timetable { Timetable {} }
 // **Boxes.** A trip's loads are held to its own capacity. These are what make that a limit on a
 // box.
 pub spec fn Timetable.is_valid(self) -> Bool {
-  @has_box_capacities() and are_in_turn(@trips) and booking.has_one_load_per_box(@trips)
+  @has_box_capacities() and are_in_turn(@trips) and delays.are_passed_on(@trips)
 }
 
 spec fn Timetable.has_box_capacities(self) -> Bool {
@@ -68,7 +68,7 @@ spec fn Timetable.has_box_capacities(self) -> Bool {
 }
 
 // No bus is scheduled for two trips at once.
-spec fn are_in_turn(trips: Trips) -> Bool {
+pub spec fn are_in_turn(trips: Trips) -> Bool {
   every a: Name, b: Name {
     if a != b
         and trips.row(a) is some(one)
@@ -81,6 +81,13 @@ spec fn are_in_turn(trips: Trips) -> Bool {
 }
 
 pub proof fn new_timetable_is_valid() { claim Timetable.new().is_valid() }
+
+pub proof fn valid_timetable_has_one_load_per_box(timetable: Timetable) {
+  require timetable.is_valid()
+  claim booking.has_one_load_per_box(timetable.trips)
+
+  delays.ends_before_later_starts(timetable.trips, 1 << 60)  // No two times are further apart.
+}
 
 pub fn Timetable.trip(self, id: Name) -> Trip { @trips.get(id) else fail Rejection.no_trip }
 
@@ -138,6 +145,7 @@ fn set_capacities(edit trips: Trips, bus: Name, capacity: Room) {
 pub fn Timetable.add_trip(edit self, id: Name, bus: Name, stops: [Stop], now: Moment) {
   claim if (old self).is_valid() { @is_valid() }
   claim booking.keeps_bookings(@trips, old @trips, now)
+  claim booking.loads_in_turn(@trips, old @trips, now)
 
   // **The quota.** Only trips that are still on, or that a slip has named, can leave it no room.
   claim if fails Rejection.quota {
@@ -167,13 +175,24 @@ pub fn Timetable.add_trip(edit self, id: Name, bus: Name, stops: [Stop], now: Mo
   if @is_bus_out_during(trip) { fail Rejection.overlap }
   @make_room(trip.legs.size)
   @leg_count += trip.legs.size
+  spec before = @trips
   trip.hold_until(delays.held_by_previous(@trips, trip))
   @trips.insert(id, trip)
+  prove if (old self).is_valid() { @has_box_capacities() and are_in_turn(@trips) }
+  prove if (old self).is_valid() { delays.are_passed_on_except(@trips, bus, trip.ends()) } by {
+    delays.changes_next_only(@trips, before, id)
+  }
+
+  prove booking.keeps_bookings(@trips, old @trips, now)
   delays.pass_on(edit @trips, bus, trip.ends())
 }
 
 // Forgets no more of the unused trips than it takes to fit `legs` in.
 fn Timetable.make_room(edit self, legs: Size) {
+  claim if (old self).is_valid() { @is_valid() } by {
+    delays.forgetting_moves_nothing(@trips, old @trips)
+  }
+
   claim identical(@buses, old @buses) and identical(@villages, old @villages)
   claim every id: Name {
     identical(@trips.row(id), (old @trips).row(id))
@@ -221,6 +240,8 @@ pub fn Timetable.cancel_trip(edit self, id: Name) {
   trip = @trip(id)
   if trip.status is :canceled { return }
   _ = @trips.update(id, each => each.cancel())
+  prove if (old self).is_valid() { are_in_turn(@trips) }
+  prove if (old self).is_valid() { delays.are_passed_on_except(@trips, trip.bus, trip.ends()) }
   delays.pass_on(edit @trips, trip.bus, trip.ends())
 }
 
@@ -228,15 +249,73 @@ pub fn Timetable.cancel_trip(edit self, id: Name) {
 pub fn Timetable.mark_back(edit self, id: Name, now: Moment) {
   claim if (old self).is_valid() { @is_valid() }
   claim booking.keeps_bookings(@trips, old @trips, now)
+  claim has_same_bookings(@trips, old @trips) and moves_only(@trips, old @trips, id)
+  claim every key: Name {
+    @trips.row(key)?.last_call == (old @trips).row(key)?.last_call
+  }
 
   trip = @trip(id)
-  earlier = trips_of(@trips, trip.bus).filter(((_, other)) => other.runs_before(trip))
-  if earlier.any(((_, other)) => now <= other.legs[other.legs.size - 1].departs) {
+  end_earlier_trips(edit @trips, trip, now)
+  prove if (old self).is_valid() { are_in_turn(@trips) and delays.are_passed_on(@trips) }
+  delays.pass_on(edit @trips, trip.bus, trip.departs())
+}
+
+// Ends all of them, or else none.
+fn end_earlier_trips(edit trips: Trips, next: Trip, now: Moment) {
+  claim fails == any id: Name {
+    (old trips).row(id) is some(was)
+      and was.runs_before(next)
+      and now <= was.legs[was.legs.size - 1].departs
+  }
+
+  claim if fails { identical(trips, old trips) }
+  claim if succeeds {
+    every id: Name {
+      if (old trips).row(id) is some(was) and was.runs_before(next) {
+        trips.row(id) is some(trip) and trip.is_ended(was)
+      } else {
+        identical(trips.row(id), (old trips).row(id))
+      }
+    }
+  }
+
+  earlier = trips_of(trips, next.bus).filter(((_, trip)) => trip.runs_before(next))
+  if earlier.any(((_, trip)) => now <= trip.legs[trip.legs.size - 1].departs) {
     fail Rejection.early
   }
 
-  for (key, _) in earlier { _ = @trips.update(key, other => other.mark_over(now)) }
-  delays.pass_on(edit @trips, trip.bus, trip.departs())
+  for done, (id, _) in earlier {
+    invariant every key: Name {
+      identical(trips.row(key), (old trips).row(key))
+        or ((old trips).row(key) is some(was)
+          and was.runs_before(next)
+          and trips.row(key) is some(trip)
+          and trip.is_ended(was))
+    }
+
+    invariant every i in 0..done { trips.row(earlier[i].0)?.is_over() == true }
+
+    _ = trips.update(id, trip => trip.mark_over(now))
+  }
+}
+
+spec fn has_same_bookings(trips: Trips, before: Trips) -> Bool {
+  every id: Name {
+    if before.row(id) is some(was) {
+      trips.row(id) is some(trip) and trip.is_booked_like(was)
+    } else {
+      trips.row(id) is none
+    }
+  }
+}
+
+// Whether every trip starts as it was going to, but for `first` and its bus's later ones.
+pub spec fn moves_only(trips: Trips, before: Trips, first: Name) -> Bool {
+  every id: Name {
+    if before.row(id) is some(was) and trips.row(id)?.expected_start() != was.expected_start() {
+      before.row(first) is some(it) and was.bus == it.bus and it.departs() <= was.departs()
+    }
+  }
 }
 
 // Records that the trip's bus is at the depot, if its box is free to be loaded.
@@ -244,9 +323,16 @@ pub fn Timetable.mark_called(edit self, id: Name, now: Moment) {
   require @trips.get(id)?.is_running() != false
   claim if (old self).is_valid() { @is_valid() }
   claim booking.keeps_bookings(@trips, old @trips, now)
+  claim has_same_bookings(@trips, old @trips) and moves_only(@trips, old @trips, id)
   claim every key: Name {
     spec last_call = @trips.row(key)?.last_call
     last_call == (old @trips).row(key)?.last_call or (key == id and last_call == now)
+  }
+
+  claim if succeeds {
+    @trips.row(id) is some(trip)
+      and trip.status is :called
+      and booking.is_free_from(@trips, trip, now)
   }
 
   trip = @trip(id)
@@ -256,6 +342,11 @@ pub fn Timetable.mark_called(edit self, id: Name, now: Moment) {
   }
 
   _ = @trips.update(id, called => called.mark_called(now))
+  prove if (old self).is_valid() { are_in_turn(@trips) }
+  prove if (old self).is_valid() { delays.are_passed_on_except(@trips, trip.bus, trip.ends()) } by {
+    delays.changes_next_only(@trips, old @trips, id)
+  }
+
   delays.pass_on(edit @trips, trip.bus, trip.ends())
 }
 
@@ -265,6 +356,8 @@ pub fn Timetable.pass_on_delays(edit self) {
   claim every now: Moment { booking.keeps_bookings(@trips, old @trips, now) }
 
   for (_, trip) in @trips.all().to_list() {
+    invariant has_same_bookings(@trips, old @trips) and if (old self).is_valid() { @is_valid() }
+
     if trip.is_running() and trip.delay() > 0s {
       delays.pass_on(edit @trips, trip.bus, trip.ends())
     }
@@ -304,12 +397,52 @@ fn Timetable.forget_ended_trips(edit self, now: Moment) {
     if (old @trips).row(id) is some(trip) and now - 1h <= trip.ends() { @trips.row(id) is not none }
   }
 
+  claim if (old self).is_valid() { @is_valid() } by {
+    delays.forgetting_moves_nothing(@trips, old @trips)
+  }
+
+  ended = @trips.all_by(it => it.by_end).before(now - keep_ended_for).to_list()
+  prove every (id, trip) in ended {
+    identical(@trips.row(id), some(trip)) and trip.ends() < now - 1h
+  }
+
+  prove every id: Name {
+    if @trips.row(id) is some(trip) and trip.ends() < now - 1h {
+      any (key, _) in ended { key == id }
+    }
+  }
+
+  prove every j in 0..ended.size {
+    every i in 0..j { ended[i].1.ends() <= ended[j].1.ends() }
+  }
+
   var behind = Set<Name>()  // the buses that have yet to catch up
-  for (id, trip) in @trips.all_by(it => it.by_end).before(now - keep_ended_for).to_list() {
+  for done, (id, trip) in ended {
+    invariant every key: Name {
+      identical(@trips.row(key), (old @trips).row(key))
+        or (@trips.row(key) is none
+          and (old @trips).row(key) is some(was)
+          and was.ends() < now - 1h)
+    }
+
+    invariant every i in 0..done {
+      if ended[i].1.is_running() { @trips.row(ended[i].0) is none or behind.has(ended[i].1.bus) }
+    }
+
+    invariant if are_in_turn(old @trips) { delays.forgets_in_turn(@trips, old @trips) }
+
     if behind.has(trip.bus) and trip.is_running() { continue }
     if delays.is_behind_after(@trips, trip, now) {
       behind.add(trip.bus)
       continue
+    }
+
+    prove if are_in_turn(old @trips) {
+      every key: Name {
+        if (old @trips).row(key) is some(earlier) and earlier.runs_before(trip) {
+          any i in 0..done { ended[i].0 == key }
+        }
+      }
     }
 
     if trip.booked_until is some(until) { @past_trips.put(id, PastTrip { until }) }

@@ -108,6 +108,8 @@ pub fn Trip.new(bus: Name, capacity: Room, stops: [Stop]) -> Trip {
       and not result.is_loaded
   }
 
+  claim succeeds or fails Rejection.stops or fails Rejection.times
+
   // Its legs are just the ways between the stops that it was given.
   claim if succeeds {
     result.legs.size == stops.size - 1 and every at, leg in result.legs {
@@ -175,10 +177,12 @@ pub fn Trip.is_unused(self) -> Bool { @status is :canceled and @booked_until is 
 // Whether it still takes its turn among its bus's trips.
 pub fn Trip.is_running(self) -> Bool { @status is :scheduled | :called }
 
+pub fn Trip.runs_for(self, bus: Name) -> Bool { @bus == bus and @is_running() }
+
 pub fn Trip.is_over(self) -> Bool { @status is :over(_) }
 
 pub fn Trip.runs_before(self, other: Trip) -> Bool {
-  @bus == other.bus and @is_running() and other.is_running() and @departs() < other.departs()
+  @runs_for(other.bus) and other.is_running() and @departs() < other.departs()
 }
 
 // Whether a load that boards for that leg goes into the box at once, with the bus at the depot.
@@ -233,6 +237,23 @@ pub fn Trip.book(edit self, first: Size, last: Size, bytes: Room) -> Bool {
   @booked_until = max(@booked_until else arrives, arrives)
   if @loads_at_call(first) { @is_loaded = true }
   true
+}
+
+// Whether the two differ at most in their calls, their status and their delay.
+pub spec fn Trip.is_booked_like(self, other: Trip) -> Bool {
+  @bus == other.bus
+    and @capacity == other.capacity
+    and identical(@legs, other.legs)
+    and identical(@loads, other.loads)
+    and @is_loaded == other.is_loaded
+    and @booked_until == other.booked_until
+}
+
+pub spec fn Trip.is_ended(self, was: Trip) -> Bool {
+  @is_over()
+    and @is_booked_like(was)
+    and @last_call == was.last_call
+    and @held_until == was.held_until
 }
 
 pub spec fn Trip.is_resized(self, was: Trip) -> Bool {
