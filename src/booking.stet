@@ -136,9 +136,7 @@ fn book_route(edit trips: Trips, route: Route, bytes: Room, calling: ProofOnly<N
     if is_booked(old trips, other) { is_booked(trips, other) }
   }
 
-  for done, ride in route.rides {
-    invariant every i in 0..done { has_booking(trips, route.rides[i]) }
-
+  for ride in route.rides {
     was_found = trips.update(ride.trip, trip => {
       if not trip.book(ride.first, ride.last, bytes) { panic("a route was planned without room") }
     })

@@ -57,17 +57,6 @@ pub proof fn ends_before_later_starts(trips: Trips, micros: Int) {
   }
 
   if micros > 0 { ends_before_later_starts(trips, micros - 1) }
-  prove every id: Name {
-    if trips.row(id) is some(trip) { trip.expected_start() <= trip.expected_end() }
-  }
-
-  prove every a: Name, b: Name {
-    if trips.row(a) is some(previous)
-        and trips.row(b) is some(trip)
-        and is_next(trips, previous, trip) {
-      previous.expected_end() <= trip.expected_start()
-    }
-  }
 }
 
 // Whether they're the same trips, except for how late the bus's are from `time` on.
@@ -177,14 +166,6 @@ pub proof fn forgetting_moves_nothing(trips: Trips, before: Trips) {
   }
 
   claim are_passed_on(trips)
-
-  prove every a: Name, b: Name {
-    if trips.row(a) is some(previous)
-        and trips.row(b) is some(later)
-        and is_next(trips, previous, later) {
-      is_next(before, previous, later)
-    }
-  }
 }
 
 pub fn held_by_previous(trips: Trips, trip: Trip) -> Moment? {

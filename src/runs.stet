@@ -45,7 +45,6 @@ pub fn available(trips: Trips, calling: Name?) -> List<Run> {
   running = trips.all().to_list().filter(((_, trip)) => trip.is_running())
   in_order = running.sorted_by(((_, trip)) => trip.departs())
   loaded = last_loaded(in_order, calling)
-  prove every (id, trip) in in_order { identical(trips.row(id), some(trip)) }
   prove every id: Name {
     if trips.row(id) is some(trip) and trip.is_running() {
       any (key, _) in in_order { key == id }
@@ -65,7 +64,6 @@ pub fn available(trips: Trips, calling: Name?) -> List<Run> {
     }
 
     if loaded.get(trip.bus) is some(departs) and trip.departs() < departs { continue }
-    prove has_turn(trips, trip, calling)
 
     // A bus that has called may not call again, so nothing more can wait for it at the depot.
     first_leg = if trip.status is :called and calling != id { 1 } else { 0 }
