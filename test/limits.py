@@ -149,6 +149,36 @@ def check_long_routes():
         stop(server)
 
 
+def check_late_bus():
+    """One bus has the whole timetable, with no layover, so a late call moves every trip. Saying back
+    brings them all forward again, and a new trip then takes a canceled one's room."""
+    server = start_server("late")
+    try:
+        send_all([(f"VILLAGE v{n} {KEY}",) for n in range(2)] + [(f"BOX b0 {1 << 30}",)])
+        way = ["depot", *(f"v{n % 2}" for n in range(LEGS - 2)), "depot"]
+        send_all([(f"TRIP t{n} b0 {way[n]}@{at(n)} {way[n + 1]}@{at(n + 1)}",) for n in range(LEGS - 1)])
+        office, bus = Client(), Client("bus token-of-the-first-bus")
+        soon = (time.time() + 4 - START) / 60
+        assert office.ask(f"TRIP first b0 depot@{at(soon)} v1@{at(0)}") == "OK"
+        time.sleep(5)
+        assert bus.listing("CALL first") == []
+        assert office.ask(f"SEND m v0 {at(1)} 1", b"x") == "OK"
+        assert [line[3] for line in office.listing("STRANDED")] == ["late"]
+
+        stop(server)
+        server = start_server("late")
+        office, bus = Client(), Client("bus token-of-the-first-bus")
+        assert bus.ask("CALL t0") == "ERR early"
+        assert [slip[3] for slip in bus.listing("CALL t0 back")] == [at(LEGS - 1 + 60)]
+
+        extra = f"TRIP extra b0 depot@{at(LEGS)} v0@{at(LEGS + 1)}"
+        assert office.ask(extra) == "ERR quota"
+        assert office.ask("CANCEL first") == "OK"
+        assert office.ask(extra) == "OK"
+    finally:
+        stop(server)
+
+
 def set_up_one_trip():
     send_all([(f"VILLAGE v0 {KEY}",), (f"BOX b0 {1 << 30}",)])
     send_all([(f"TRIP t0 b0 depot@{at(0)} v0@{at(10)}/{at(20)} depot@{at(30)}",)])
@@ -204,5 +234,6 @@ def check_floods():
 
 check_crowded_network()
 check_long_routes()
+check_late_bus()
 check_calls_take_turns()
 check_floods()
