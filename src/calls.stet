@@ -50,8 +50,8 @@ pub fn call_in(
       or (id == trip_id and last_call == now)
   }
 
-  // It moves no trip but this one and its bus's later ones.
-  claim timetable.moves_only(state.timetable.trips, (old state).timetable.trips, trip_id)
+  // It moves only this trip and its bus's later ones, and this one no later than the call.
+  claim timetable.moves_only(state.timetable.trips, (old state).timetable.trips, trip_id, now)
   claim booking.loads_in_turn(state.timetable.trips, (old state).timetable.trips, now)
 
   // The reply has only this trip's slips, which say nothing of a payload but its size.

@@ -37,6 +37,10 @@ spec fn is_next(trips: Trips, previous: Trip, trip: Trip) -> Bool {
   }
 }
 
+spec fn has_previous(trips: Trips, trip: Trip) -> Bool {
+  any id: Name { trips.row(id) is some(earlier) and earlier.runs_before(trip) }
+}
+
 spec fn starts_in_turn(previous: Trip, trip: Trip) -> Bool {
   pause = if trip.legs[0].from == depot { 0s } else { min(5m, trip.departs() - previous.ends()) }
   own_start = max(trip.departs(), trip.last_call else trip.departs())
@@ -68,6 +72,9 @@ pub spec fn is_retimed(trips: Trips, before: Trips, bus: Name, time: Moment) -> 
         and trip.status == was.status
         and trip.last_call == was.last_call
         and (trip.held_until == was.held_until or (was.runs_for(bus) and time <= was.departs()))
+        and (trip.held_until == was.held_until
+          or trip.held_until is none
+          or has_previous(before, was))
     } else {
       trips.row(id) is none
     }
@@ -169,6 +176,7 @@ pub proof fn forgetting_moves_nothing(trips: Trips, before: Trips) {
 }
 
 pub fn held_by_previous(trips: Trips, trip: Trip) -> Moment? {
+  claim if trip.is_running() and result is not none { has_previous(trips, trip) }
   claim if are_in_turn(trips) {
     every id: Name {
       if trips.row(id) is some(previous) and is_next(trips, previous, trip) {

@@ -247,9 +247,10 @@ pub fn Timetable.cancel_trip(edit self, id: Name) {
 
 // Takes the driver's word that the bus has finished its trips before this one, if it could have.
 pub fn Timetable.mark_back(edit self, id: Name, now: Moment) {
+  require @trips.get(id)?.is_running() != false
   claim if (old self).is_valid() { @is_valid() }
   claim booking.keeps_bookings(@trips, old @trips, now)
-  claim has_same_bookings(@trips, old @trips) and moves_only(@trips, old @trips, id)
+  claim has_same_bookings(@trips, old @trips) and moves_only(@trips, old @trips, id, now)
   claim every key: Name {
     @trips.row(key)?.last_call == (old @trips).row(key)?.last_call
   }
@@ -309,13 +310,17 @@ spec fn has_same_bookings(trips: Trips, before: Trips) -> Bool {
   }
 }
 
-// Whether every trip starts as it was going to, but for `first` and its bus's later ones.
-pub spec fn moves_only(trips: Trips, before: Trips, first: Name) -> Bool {
-  every id: Name {
-    if before.row(id) is some(was) and trips.row(id)?.expected_start() != was.expected_start() {
-      before.row(first) is some(it) and was.bus == it.bus and it.departs() <= was.departs()
+// Whether every trip starts as it was going to, but for `first` and its bus's later ones, and
+// `first` has been put off to no later than `now`.
+pub spec fn moves_only(trips: Trips, before: Trips, first: Name, now: Moment) -> Bool {
+  (if before.row(first) is some(was) and trips.row(first) is some(trip) {
+    trip.expected_start() <= max(was.expected_start(), now)
+  })
+    and every id: Name {
+      if before.row(id) is some(was) and trips.row(id)?.expected_start() != was.expected_start() {
+        before.row(first) is some(it) and was.bus == it.bus and it.departs() <= was.departs()
+      }
     }
-  }
 }
 
 // Records that the trip's bus is at the depot, if its box is free to be loaded.
@@ -323,7 +328,7 @@ pub fn Timetable.mark_called(edit self, id: Name, now: Moment) {
   require @trips.get(id)?.is_running() != false
   claim if (old self).is_valid() { @is_valid() }
   claim booking.keeps_bookings(@trips, old @trips, now)
-  claim has_same_bookings(@trips, old @trips) and moves_only(@trips, old @trips, id)
+  claim has_same_bookings(@trips, old @trips) and moves_only(@trips, old @trips, id, now)
   claim every key: Name {
     spec last_call = @trips.row(key)?.last_call
     last_call == (old @trips).row(key)?.last_call or (key == id and last_call == now)

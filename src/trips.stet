@@ -140,6 +140,11 @@ pub fn Trip.departs(self) -> Moment { @legs[0].departs }
 pub fn Trip.ends(self) -> Moment { @legs[@legs.size - 1].arrives }
 
 pub fn Trip.expected_start(self) -> Moment {
+  claim result >= @departs()
+    and result >= (@last_call else result)
+    and result >= (@held_until else result)
+  claim result == @departs() or result == @last_call or result == @held_until
+
   max(@departs(), max(@last_call else @departs(), @held_until else @departs()))
 }
 
