@@ -23,7 +23,7 @@ None.
 - A trip starts at the latest of its timetabled time, its own last call, and the expected end of its bus's previous trip plus a pause. The pause is five minutes, or the timetabled layover if that's shorter, and there's none before a trip from the depot. Canceled trips don't count. Every trip is then that late all the way, and passes its delay on.
 - New slips, their due times, `ERR early` and `STRANDED` go by those times. Old slips, `LOADS` and the hour for calling keep theirs.
 - A load that boards in a village keeps its room, and goes late or early with its trip. Once a trip has taken on a load at the depot, its bus's earlier trips get no more loads, and a call for one gets `ERR overlap`.
-- `CALL trip back` gets `ERR early` until the timetabled departure of each earlier trip's last leg has passed. Once it's accepted, those trips are over for good. They take no new loads and delay nothing, and a call for one gets `ERR departed`, wherever it starts. A trip that's added afterwards isn't over.
+- `CALL trip back` gets `ERR early` until the timetabled departure of each earlier trip's last leg has passed. Once it's accepted, those trips are over for good. They take no new loads and delay nothing, and a call for one gets `ERR departed`, wherever it starts. A trip that's added afterwards isn't over. One that is still counts for `TRIP`'s `ERR overlap` and `BOX`'s `ERR loaded` until it's forgotten.
 - When a trip moves, later or earlier, a copy that can no longer make a transfer or its deadline is `held_up`. That goes by both trips' expected times, so a copy whose next trip is just as late isn't. Once it's reported, it stays so until its receipt comes or is overdue, even if the times change again.
 - `back` doesn't say where the bus made up its time. So a copy that was to change onto a trip that's now over is `held_up` only if it couldn't have been ready for it before that call.
 - A box is taken to be emptied when its trip is canceled, so its bus can be fully loaded for a replacement at once.
@@ -35,5 +35,5 @@ None.
 - A message whose deadline has already passed is accepted, and reported.
 - A trip can be forgotten from an hour after its scheduled end, or once its bus has caught up if that's later, and its id can then be used again. Until then, its loads still limit how far its box can shrink.
 - A canceled trip that no slip has named never causes `ERR quota`. It keeps its id like any other, unless a new trip needs its room, and then it's forgotten. One that a slip has named still counts toward the 50,000 legs.
-- The depot trusts its clock. While that's fast, receipts fall due early, and `BOX` or `TRIP` can forget trips that haven't run. Once it's put right, such a trip has to be entered again, under a new id if it had a load, and its old copies count as sent until they're overdue.
+- The depot trusts its clock. While that's fast, receipts fall due early, and `BOX` or `TRIP` can forget trips that haven't run. Once it's put right, such a trip has to be entered again, under a new id if it had a load, and its old copies count as sent until they're overdue. Putting it right doesn't undo a call either, so trips stay over, and a load from the depot still shuts out the earlier ones.
 - Villages, buses, the record of each delivery and the id of each trip that had a load are kept for good.

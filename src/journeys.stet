@@ -22,7 +22,7 @@ pub data Ride {
 // A trip's name can be used again once it has ended, so the time has to match too.
 pub fn Ride.is_on(self, id: Name, trip: Trip) -> Bool { @trip == id and @departs >= trip.departs() }
 
-// Whether the trip is still to run, and leaves and reaches the ride's stops at the ride's times.
+// Whether the trip is still to run, and is expected at the ride's stops at the ride's times.
 pub fn Ride.follows(self, trip: Trip) -> Bool {
   if not trip.is_running() or @last >= trip.legs.size { return false }
   (boards, alights) = (trip.legs[@first], trip.legs[@last])
