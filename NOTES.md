@@ -4,13 +4,16 @@
 None.
 
 ## Rules that must always hold
-1. No box is planned to carry more than it holds, on any leg, counting both messages and receipts. A box holds one trip's load at a time, however late or early its bus is.
+1. No box is planned to carry more than it holds, on any leg, counting messages, receipts and pickups. A box holds one trip's load at a time, however late or early its bus is.
 2. Once the depot has accepted my message, it keeps it until my village's own receipt comes back. Nothing that a bus says or does counts as delivery, not even `back`.
 3. No second copy is sent until the receipt is overdue, and then one is.
 4. A receipt is never due before the timetable could have brought it back, and a due time that's been given doesn't move.
 5. A bus gets just the messages whose earliest available route begins with its trip, and every ride and transfer on a new slip can be made by buses that drive their trips in turn, as late as they're known to be.
 6. If my message isn't going to arrive by its deadline, that's reported.
-7. No reply depends on a village's key, beyond whether a receipt passes. A bus learns nothing of the bytes of a payload that isn't on its manifest.
+7. No reply depends on a village's key, beyond whether a receipt or a `POST` passes, and a notice's signature. A bus learns nothing of the bytes of a payload that isn't on its manifest.
+8. No bus can make up, alter or readdress a village's message.
+9. A village gets a notice only for its own message that the depot has safely stored, and no bus can make one up.
+10. A pickup never takes room that the plan gives to a held message, and nothing changes one that's been given. It counts as a slip and a load for every other rule.
 
 ## Other rules that a user would notice
 - A message with no timely route is reported, and still sent by its earliest route, in the room that the timely messages leave.
@@ -31,9 +34,14 @@ None.
 - A due time stays as it is when the receipt's return trip is canceled, and staff aren't told. A second copy goes at that time, even if a later trip has replaced the canceled one.
 - A receipt counts whenever it comes, and for whichever copy, but only under the village's current key.
 - A bus can tell from what it's given that other messages took up room, and from `RECEIPT`'s `no_message` or `forged` whether an id has been used.
-- When the disk or the memory is full, `SEND` gets `ERR down`. The other writes go on for as long as the store's reserve lasts, so that the depot can empty.
+- When the disk or the memory is full, `SEND` and `POST` get `ERR down`. The other writes go on for as long as the store's reserve lasts, so that the depot can empty.
 - A message whose deadline has already passed is accepted, and reported.
 - A trip can be forgotten from an hour after its scheduled end, or once its bus has caught up if that's later, and its id can then be used again. Until then, its loads still limit how far its box can shrink.
 - A canceled trip that no slip has named never causes `ERR quota`. It keeps its id like any other, unless a new trip needs its room, and then it's forgotten. One that a slip has named still counts toward the 50,000 legs.
 - The depot trusts its clock. While that's fast, receipts fall due early, and `BOX` or `TRIP` can forget trips that haven't run. Once it's put right, such a trip has to be entered again, under a new id if it had a load, and its old copies count as sent until they're overdue. Putting it right doesn't undo a call either, so trips stay over, and a load from the depot still shuts out the earlier ones.
-- Villages, buses, the record of each delivery and the id of each trip that had a load are kept for good.
+- A village may write to itself.
+- A repeat of a `POST` may spell the same deadline another way, if that's what was signed. Like the first, it has to be signed under the sender's current key.
+- `STATUS`, `FETCH` and `RECEIPT` give `ERR no_message` for a village's id that hasn't been used.
+- A village keeps its allowance when its key changes. After `ALLOW village 0`, its latest pickup is still listed by `CALL` and `NOTICES`, and still counts if it's given an allowance again.
+- Notices stay owed for as long as their village has no new pickup. Those that a pickup took aren't owed again if its trip is canceled, until the village repeats its `POST`.
+- Villages, buses, each village's latest pickup, the record of each delivery and the id of each trip that had a load are kept for good.
