@@ -51,7 +51,8 @@ pub fn Caller.may_send(self, request: Request) -> Bool {
     :command(:set_village(_, _) | :set_box(_, _) | :add_trip(_, _, _) | :cancel_trip(_)) =>
       self is :staff
     :command(:call(_, _)) | :fetch(_, _) => self is :bus(_)
-    :command(:receipt(_, _)) => true  // It's the signature that counts, and not who brings it.
+    // It's the signature that counts, and not who brings it.
+    :post(_) | :command(:accept_post(_, _) | :receipt(_, _)) => true
     :send(_, _) | :command(:accept(_, _, _)) => self is :staff
     :query(:loads(_) | :status(_) | :stranded) => self is :staff
   }

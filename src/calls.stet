@@ -8,7 +8,7 @@ import ./rejection { Rejection }
 import ./state { State }
 import ./timetable { has_route }
 import ./trips { Trip }
-import ./units { depot, Name, PayloadSize, show_time }
+import ./units { depot, MessageId, Name, PayloadSize, show_time }
 
 // How long before or after its departure time a trip can be called for. It mustn't be more than a
 // receipt's grace, or a late bus could bring back a receipt that's already overdue.
@@ -25,7 +25,7 @@ pub fn call_in(
   now: Moment,
 ) -> List<Text> {
   // **Handing over isn't delivery.** The depot still holds every message, and marks none delivered.
-  claim every id: Name {
+  claim every id: MessageId {
     state.custody.held.row(id)?.contents == (old state).custody.held.row(id)?.contents
   }
 
@@ -33,7 +33,7 @@ pub fn call_in(
   claim identical(state.custody.delivered, old state.custody.delivered)
 
   // A message whose receipt isn't overdue is left alone.
-  claim every id: Name {
+  claim every id: MessageId {
     if (old state).custody.held.row(id) is some(message) and not message.needs_copy(now) {
       state.custody.held.row(id) == message
     }
@@ -58,7 +58,7 @@ pub fn call_in(
   claim if succeeds { lists_own_slips(result, state, caller, trip_id) }
 
   // Each new copy leaves on this trip, and all of its rides are in the timetable.
-  claim every id: Name {
+  claim every id: MessageId {
     if state.custody.held.row(id)?.journey is some(journey)
         and (old state).custody.held.row(id)?.journey != journey {
       journey.outward.first().trip == trip_id
@@ -89,7 +89,7 @@ pub fn call_in(
   manifest(state, trip_id, trip)
 }
 
-pub spec fn is_on_own_manifest(state: State, caller: Caller, trip_id: Name, id: Name) -> Bool {
+pub spec fn is_on_own_manifest(state: State, caller: Caller, trip_id: Name, id: MessageId) -> Bool {
   state.timetable.trips.row(trip_id) is some(trip)
     and caller == :bus(trip.bus)
     and trip.status is not :canceled
@@ -99,7 +99,7 @@ pub spec fn is_on_own_manifest(state: State, caller: Caller, trip_id: Name, id: 
 }
 
 // A bus can fetch only the payloads on its manifest.
-pub fn fetch(state: State, caller: Caller, trip_id: Name, id: Name) -> List<u8> {
+pub fn fetch(state: State, caller: Caller, trip_id: Name, id: MessageId) -> List<u8> {
   claim succeeds == is_on_own_manifest(state, caller, trip_id, id)
   claim if succeeds {
     state.custody.payloads.row(id) is some(payload) and result == payload.bytes
@@ -110,7 +110,7 @@ pub fn fetch(state: State, caller: Caller, trip_id: Name, id: Name) -> List<u8> 
 }
 
 // It fails in the same way for a message that isn't on the manifest as for one that doesn't exist.
-pub fn size_to_fetch(state: State, caller: Caller, trip_id: Name, id: Name) -> PayloadSize {
+pub fn size_to_fetch(state: State, caller: Caller, trip_id: Name, id: MessageId) -> PayloadSize {
   trip = own_trip(state, caller, trip_id)
   message = state.custody.message(id)
   journey = message.journey else fail Rejection.no_message
@@ -128,7 +128,7 @@ fn own_trip(state: State, caller: Caller, trip_id: Name) -> Trip {
 // Whether each line is the slip of a message on the caller's manifest.
 spec fn lists_own_slips(lines: [Text], state: State, caller: Caller, trip_id: Name) -> Bool {
   every line in lines {
-    any id: Name {
+    any id: MessageId {
       is_on_own_manifest(state, caller, trip_id, id)
         and state.custody.held.row(id) is some(message)
         and message.journey is some(journey)
@@ -155,7 +155,7 @@ fn manifest(state: State, trip_id: Name, trip: Trip) -> List<Text> {
 }
 
 // This travels with the copy, and tells each stop which bus to put it or its receipt on.
-fn slip(id: Name, envelope: Envelope, journey: Journey) -> Text {
+fn slip(id: MessageId, envelope: Envelope, journey: Journey) -> Text {
   routes = "{show_route(journey.outward)} {show_route(journey.back)}"
   "{id} {envelope.village} {envelope.size} {show_time(journey.due())} {routes}"
 }

@@ -3,6 +3,7 @@
 import ./access { Caller }
 import ./calls
 import ./messages { Envelope }
+import ./posts
 import ./protocol { Command, listing }
 import ./rejection { Rejection }
 import ./state { State }
@@ -29,6 +30,7 @@ pub fn run(edit state: State, caller: Caller, command: Command, now: Moment) -> 
       if not state.timetable.villages.has(envelope.village) { fail Rejection.no_village }
       state.custody.accept(id, envelope, payload)
     }
+    :accept_post(post, payload) => posts.hand_in(edit state, post, payload)
     :call(trip, is_back) => {
       before = copy state.timetable.trips
       manifest = calls.call_in(edit state, caller, trip, is_back, now)

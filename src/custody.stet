@@ -8,7 +8,7 @@ import ./receipts
 import ./rejection { Rejection }
 import ./timetable { Timetable, Trips }
 import ./trips { Trip }
-import ./units { Digest, Name }
+import ./units { Digest, MessageId, Name }
 
 const max_held = 20_000
 
@@ -18,9 +18,9 @@ pub data Payload { bytes: List<u8> }
 pub data Delivery { contents: Contents, copies: Int, signature: Digest, received: Moment }
 
 pub type Custody {
-  pub readonly held: store.Table<Name, Message> = store.Table(),
-  pub readonly payloads: store.Table<Name, Payload, store.OnDisk> = store.Table(),
-  pub readonly delivered: store.Table<Name, Delivery, store.OnDisk> = store.Table(),
+  pub readonly held: store.Table<MessageId, Message> = store.Table(),
+  pub readonly payloads: store.Table<MessageId, Payload, store.OnDisk> = store.Table(),
+  pub readonly delivered: store.Table<MessageId, Delivery, store.OnDisk> = store.Table(),
   accepted_count: Int = 0,
 }
 
@@ -31,7 +31,7 @@ pub fn Custody.new() -> Custody { Custody {} }
 // **Payloads.** Every held message has a payload, with the size and digest that it was accepted
 // with.
 pub spec fn Custody.is_valid(self) -> Bool {
-  every id: Name {
+  every id: MessageId {
     if @held.row(id) is some(message) {
       @payloads.row(id) is some(payload)
         and payload.bytes.size == message.contents.envelope.size
@@ -47,7 +47,7 @@ pub proof fn new_custody_is_valid() { claim Custody.new().is_valid() }
 pub spec fn Custody.has_accepted(
   self,
   before: Custody,
-  id: Name,
+  id: MessageId,
   envelope: Envelope,
   payload: [u8],
 ) -> Bool {
@@ -64,19 +64,21 @@ pub spec fn Custody.has_accepted(
   }
 }
 
-pub fn Custody.message(self, id: Name) -> Message { @held.get(id) else fail Rejection.no_message }
+pub fn Custody.message(self, id: MessageId) -> Message {
+  @held.get(id) else fail Rejection.no_message
+}
 
-pub fn Custody.contents_of(self, id: Name) -> Contents? {
+pub fn Custody.contents_of(self, id: MessageId) -> Contents? {
   if @held.get(id) is some(message) { return message.contents }
   @delivered.get(id)?.contents
 }
 
-pub fn Custody.payload(self, id: Name) -> List<u8> {
+pub fn Custody.payload(self, id: MessageId) -> List<u8> {
   (@payloads.get(id) else panic("a held message has its payload")).bytes
 }
 
 // Accepting the same message again changes nothing, so a sender can retry.
-pub fn Custody.accept(edit self, id: Name, envelope: Envelope, payload: [u8]) {
+pub fn Custody.accept(edit self, id: MessageId, envelope: Envelope, payload: [u8]) {
   claim if succeeds {
     @has_accepted(old self, id, envelope, payload)
   } else {
@@ -103,12 +105,12 @@ pub fn Custody.accept(edit self, id: Name, envelope: Envelope, payload: [u8]) {
   @payloads.put(id, Payload { bytes: copy payload })
 }
 
-pub fn Custody.needing_copies(self, now: Moment) -> List<(Name, Message)> {
+pub fn Custody.needing_copies(self, now: Moment) -> List<(MessageId, Message)> {
   claim every (id, message) in result {
     identical(@held.row(id), some(message)) and message.needs_copy(now)
   }
 
-  claim every id: Name {
+  claim every id: MessageId {
     if @held.row(id) is some(message) and message.needs_copy(now) {
       any (key, _) in result { key == id }
     }
@@ -119,13 +121,13 @@ pub fn Custody.needing_copies(self, now: Moment) -> List<(Name, Message)> {
 
 pub fn Custody.send_copies(edit self, dispatches: [Dispatch], now: Moment) {
   claim identical(self, Custody { ..old self, held: @held })
-  claim every id: Name {
+  claim every id: MessageId {
     spec was = (old @held).row(id)
     @held.row(id)?.contents == was?.contents
       and if was is some(message) and not message.needs_copy(now) { @held.row(id) == message }
   }
 
-  claim every id: Name {
+  claim every id: MessageId {
     if @held.row(id)?.journey is some(journey) and (old @held).row(id)?.journey != journey {
       any each in dispatches { identical(each.journey, journey) }
     }
@@ -143,14 +145,14 @@ pub fn Custody.send_copies(edit self, dispatches: [Dispatch], now: Moment) {
 pub fn Custody.mark_cut_off(edit self, trip_id: Name, trip: Trip) {
   claim identical(self, Custody { ..old self, held: @held })
   claim if (old self).is_valid() { @is_valid() }
-  claim every id: Name {
+  claim every id: MessageId {
     spec was = (old @held).row(id)
     spec now = @held.row(id)
     now?.contents == was?.contents and now?.journey == was?.journey and now?.copies == was?.copies
   }
 
   // Just the copies with a ride out on that trip are newly marked.
-  claim every id: Name {
+  claim every id: MessageId {
     if (old @held).row(id) is some(was) {
       @held.row(id)?.is_cut_off == (was.is_cut_off or goes_out_on(was, trip_id, trip))
     }
@@ -158,7 +160,7 @@ pub fn Custody.mark_cut_off(edit self, trip_id: Name, trip: Trip) {
 
   held = @held.all().to_list()
   for done, (id, message) in held {
-    invariant every key: Name {
+    invariant every key: MessageId {
       if (old @held).row(key) is some(was) {
         @held.row(key) is some(it)
           and (it.is_cut_off == was.is_cut_off
@@ -187,7 +189,7 @@ spec fn goes_out_on(message: Message, trip_id: Name, trip: Trip) -> Bool {
 pub fn Custody.mark_held_up(edit self, trips: Trips, before: Trips) {
   claim identical(self, Custody { ..old self, held: @held })
   claim if (old self).is_valid() { @is_valid() }
-  claim every id: Name {
+  claim every id: MessageId {
     spec was = (old @held).row(id)
     spec now = @held.row(id)
     now?.contents == was?.contents and now?.journey == was?.journey and now?.copies == was?.copies
@@ -207,7 +209,7 @@ pub fn Custody.mark_held_up(edit self, trips: Trips, before: Trips) {
 pub fn Custody.take_receipt(
   edit self,
   timetable: Timetable,
-  id: Name,
+  id: MessageId,
   signature: Digest,
   now: Moment,
 ) {

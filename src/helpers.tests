@@ -46,6 +46,16 @@ pub fn receipt_request(id: Str, village: Str, payload: Str, key: Str) -> Text {
   "RECEIPT {id} {codec.hex(sha256.hmac_bytes(key, signed))}"
 }
 
+// The request that hands in a village's message, signed as README.md says.
+pub fn post_request(id: Str, address: Str, payload: Str, key: Str) -> Text {
+  signed = with_dates("POST {id} {address} {codec.hex(sha256.sha256(payload))}")
+  "POST {id} {address} {payload.size} {codec.hex(sha256.hmac_bytes(key, signed))}\n{payload}"
+}
+
+// This signature was worked out by the depot's owner.
+pub const hello_from_ash =
+  "POST ash/1 elm 12:00 5 78abbeae9d65891b56899c1da1ec1dbb5a873fcb70132db1ad8a8c3a305bdb8a\nhello"
+
 // A depot with three villages and three buses, which has then been sent `requests`.
 pub fn office_with(requests: [Str]) -> Office {
   var office = Office {}
@@ -82,6 +92,7 @@ fn Office.respond(edit self, caller: Caller, request: Str) -> Text {
     :fetch(trip, id) => calls.fetch(@state, caller, trip, id).utf8_lossy()
     :command(command) => @change(caller, command)
     :send(id, envelope) => @change(caller, :accept(id, envelope, copy (payload else "").bytes))
+    :post(post) => @change(caller, :accept_post(post, copy (payload else "").bytes))
   }
 }
 

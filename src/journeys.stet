@@ -1,6 +1,6 @@
 // The way that one copy of a message travels, and the way that its receipt comes back.
 import ./trips { Trip }
-import ./units { depot, Name, PayloadSize }
+import ./units { depot, MessageId, Name, PayloadSize }
 
 // The time that a stop needs to pass something from one bus to another, or to write a receipt.
 pub const handover = 5m
@@ -63,4 +63,4 @@ pub fn Journey.due(self) -> Moment {
 }
 
 // A new copy of a message, which a bus is to take.
-pub data Dispatch { id: Name, size: PayloadSize, journey: Journey }
+pub data Dispatch { id: MessageId, size: PayloadSize, journey: Journey }

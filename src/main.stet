@@ -13,13 +13,15 @@ import server/saved_state_disk
 import ./access
 import ./commands
 import ./custody { Custody }
+import ./posts
 import ./privacy
 import ./receipts
 import ./state { database, State }
 import ./talk
 
-// **Keys.** Only a receipt is ever checked against a village's key.
+// **Keys.** Only a receipt or a POST is ever checked against a village's key.
 claim never uses receipts.is_genuine except [Custody.take_receipt, State.rules]
+claim never uses receipts.is_signed_by except [posts.hand_in]
 
 data Options is cli.Cli {
   listen: net.Address,  // where staff and buses connect

@@ -1,11 +1,18 @@
 // A message that the depot is holding.
 import sha256 { sha256 }
+import time
 import server/store
 import ./journeys { Journey }
-import ./units { Digest, Name, PayloadSize }
+import ./units { Digest, Name, PayloadSize, PostId, sender_of }
 
 // What the sender says about a message.
 pub data Envelope { village: Name, deadline: Moment, size: PayloadSize }
+
+// What a village says about a message of its own. It signs the deadline as it wrote it.
+pub data Post { id: PostId, envelope: Envelope, written_deadline: Text, signature: Digest }
+  where time.parse(written_deadline) == envelope.deadline
+
+pub fn Post.sender(self) -> Name { sender_of(@id) else panic("a PostId has a sender") }
 
 // This tells a retry from a different message with the same id.
 pub data Contents { envelope: Envelope, digest: Digest }

@@ -9,29 +9,38 @@ import ./receipts { receipt_size }
 import ./routing { is_carried, Network, Path, Search }
 import ./runs
 import ./timetable { has_route, Trips }
-import ./units { depot, Name }
+import ./units { depot, MessageId, Name }
 
 pub type Outlook =
   | routed(Journey)  // It may still arrive after its deadline.
   | no_route         // No route to the village has room for it.
   | no_return        // It could get there, but no route back has room for its receipt.
 
-pub data Plan { id: Name, envelope: Envelope, outlook: Outlook }
+pub data Plan { id: MessageId, envelope: Envelope, outlook: Outlook }
 
 pub spec fn can_book(trips: Trips, route: Route, calling: Name?) -> Bool {
   has_route(trips, route) and are_boxes_free(trips, route, calling)
 }
 
-pub spec fn has_plan(plans: [Plan], id: Name) -> Bool {
+pub spec fn has_plan(plans: [Plan], id: MessageId) -> Bool {
   any each in plans { each.id == id }
 }
 
-pub spec fn has_message(messages: [(Name, Message)], id: Name, envelope: Envelope) -> Bool {
+pub spec fn has_message(
+  messages: [(MessageId, Message)],
+  id: MessageId,
+  envelope: Envelope,
+) -> Bool {
   any (key, message) in messages { key == id and message.contents.envelope == envelope }
 }
 
 // Returns a plan for each message. Nothing is booked. `calling` is the trip whose bus is here now.
-pub fn plan(trips: Trips, messages: [(Name, Message)], now: Moment, calling: Name?) -> List<Plan> {
+pub fn plan(
+  trips: Trips,
+  messages: [(MessageId, Message)],
+  now: Moment,
+  calling: Name?,
+) -> List<Plan> {
   // **Routes.** Every ride, out and back, is in the timetable, and its box is free for it.
   claim every each in result {
     if each.outlook is :routed(journey) {
@@ -50,7 +59,7 @@ pub fn plan(trips: Trips, messages: [(Name, Message)], now: Moment, calling: Nam
     if is_carried(network.runs, route) { can_book(trips, route, calling) }
   }
 
-  var plans = List<Plan>(), late = List<(Name, Envelope)>()
+  var plans = List<Plan>(), late = List<(MessageId, Envelope)>()
   in_order = messages.sorted_by(((_, each)) => each.priority())
   for (id, message) in in_order {
     invariant every (key, it) in late { has_message(messages, key, it) }
@@ -80,7 +89,7 @@ pub fn plan(trips: Trips, messages: [(Name, Message)], now: Moment, calling: Nam
 // The copies whose routes begin with the trip that's calling.
 pub fn dispatches(
   trips: Trips,
-  messages: [(Name, Message)],
+  messages: [(MessageId, Message)],
   now: Moment,
   calling: Name,
 ) -> List<Dispatch> {

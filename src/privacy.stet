@@ -4,7 +4,7 @@ import ./access { Caller }
 import ./calls
 import ./rejection { Rejection }
 import ./state { State }
-import ./units { Name }
+import ./units { MessageId, Name }
 
 type Outcome<T> = replied(T) | refused(Rejection)
 
@@ -19,7 +19,7 @@ pub fn fetch_tells_nothing_off_the_manifest(
   other: State,
   caller: Caller,
   trip: Name,
-  id: Name,
+  id: MessageId,
 ) -> ProofOnly<Bool> fails nothing {
   claim result
 

@@ -1,18 +1,19 @@
 // Parses a line into a request, and gives replies their shape. README.md lists the commands.
 import codec
 import time
-import ./messages { Envelope }
+import ./messages { Envelope, Post }
 import ./rejection { Rejection }
 import ./trips { Stop }
-import ./units { Digest, Name, PayloadSize, Room, VillageKey }
+import ./units { Digest, MessageId, Name, PayloadSize, PostId, Room, VillageKey }
 
 pub type Request =
   | query(Query)
   | command(Command)
-  | send(id: Name, envelope: Envelope)  // The payload follows the line, and makes it a command.
-  | fetch(trip: Name, message: Name)    // A payload follows the reply's line.
+  | send(id: Name, envelope: Envelope)     // The payload follows the line, and makes it a command.
+  | post(Post)                             // So does this one's.
+  | fetch(trip: Name, message: MessageId)  // A payload follows the reply's line.
 
-pub type Query = loads(trip: Name) | status(message: Name) | stranded
+pub type Query = loads(trip: Name) | status(message: MessageId) | stranded
 
 pub type Command =
   | set_village(name: Name, key: VillageKey)
@@ -20,8 +21,9 @@ pub type Command =
   | add_trip(id: Name, bus: Name, stops: List<Stop>)
   | cancel_trip(id: Name)
   | accept(id: Name, envelope: Envelope, payload: List<u8>)
+  | accept_post(post: Post, payload: List<u8>)
   | call(trip: Name, is_back: Bool)
-  | receipt(message: Name, signature: Digest)
+  | receipt(message: MessageId, signature: Digest)
 
 pub fn parse(line: [u8]) -> Request {
   text = line.utf8() else fail Rejection.syntax
@@ -35,12 +37,18 @@ pub fn parse(line: [u8]) -> Request {
     ["LOADS", trip] => :query(:loads(parse_name(trip)))
     ["SEND", id, village, deadline, size] =>
       :send(parse_name(id), parse_envelope(village, deadline, size))
-    ["STATUS", id] => :query(:status(parse_name(id)))
+    ["POST", id, village, deadline, size, signature] => :post(Post {
+      id: PostId.of(id) else fail Rejection.syntax,
+      envelope: parse_envelope(village, deadline, size),
+      written_deadline: deadline,
+      signature: parse_signature(signature),
+    })
+    ["STATUS", id] => :query(:status(parse_id(id)))
     ["STRANDED"] => :query(:stranded)
     ["CALL", trip] => :command(:call(parse_name(trip), false))
     ["CALL", trip, "back"] => :command(:call(parse_name(trip), true))
-    ["FETCH", trip, id] => :fetch(parse_name(trip), parse_name(id))
-    ["RECEIPT", id, signature] => :command(:receipt(parse_name(id), parse_signature(signature)))
+    ["FETCH", trip, id] => :fetch(parse_name(trip), parse_id(id))
+    ["RECEIPT", id, signature] => :command(:receipt(parse_id(id), parse_signature(signature)))
     else => fail Rejection.syntax
   }
 }
@@ -84,6 +92,8 @@ fn parse_signature(word: Str) -> Digest {
 fn parse_key(word: Str) -> VillageKey { VillageKey.of(word) else fail Rejection.syntax }
 
 fn parse_name(word: Str) -> Name { Name.of(word) else fail Rejection.syntax }
+
+fn parse_id(word: Str) -> MessageId { MessageId.of(word) else fail Rejection.syntax }
 
 fn parse_number(word: Str) -> Int { word.parse_digits(10) else fail Rejection.syntax }
 

@@ -4,7 +4,7 @@ import ./rejection { Rejection }
 import ./state { State }
 import ./stranded
 import ./trips { Trip }
-import ./units { Name, show_time }
+import ./units { MessageId, Name, show_time }
 
 // Returns the reply.
 pub fn run(state: State, query: Query, now: Moment) -> Text {
@@ -15,7 +15,7 @@ pub fn run(state: State, query: Query, now: Moment) -> Text {
   }
 }
 
-fn status(state: State, id: Name, now: Moment) -> Text {
+fn status(state: State, id: MessageId, now: Moment) -> Text {
   if state.custody.delivered.get(id) is some(delivery) {
     return "delivered {delivery.copies} {show_time(delivery.received)}"
   }

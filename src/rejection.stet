@@ -4,7 +4,7 @@ pub type Rejection =
   | denied      // The token is wrong, or the command isn't for this kind of caller.
   | busy        // The client should connect again later.
   | down        // The store failed, so a write may or may not have been saved.
-  | quota       // The depot already has as many of those as it allows.
+  | quota       // The depot already has as many of those as it allows, in all or from that village.
   | exists      // That name is taken by something different.
   | no_village  // There's no such village.
   | no_bus      // The bus has no box.

@@ -7,7 +7,7 @@ import ./journeys { Route }
 import ./messages { Message }
 import ./receipts
 import ./timetable { has_route, Timetable }
-import ./units { Name }
+import ./units { MessageId, Name }
 
 pub type State { pub timetable: Timetable = Timetable.new(), pub custody: Custody = Custody.new() }
 
@@ -103,7 +103,7 @@ pub State is saved_state.Stored {
       proved require if before.timetable.is_valid() { after.timetable.is_valid() }
       proved require if was.is_valid() { custody.is_valid() }
       proved require booking.loads_in_turn(after.timetable.trips, before.timetable.trips, tx.now)
-      proved require every id: Name {
+      proved require every id: MessageId {
         if custody.held.row(id)?.journey is some(journey) and was.held.row(id)?.journey != journey {
           has_boxes(after.timetable.trips, journey.outward)
             and has_boxes(after.timetable.trips, journey.back)
@@ -113,7 +113,7 @@ pub State is saved_state.Stored {
   }
 }
 
-fn State.has_receipt_for(self, id: Name, message: Message) -> Bool {
+fn State.has_receipt_for(self, id: MessageId, message: Message) -> Bool {
   delivery = @custody.delivered.get(id) else return false
   village = @timetable.villages.get(message.contents.envelope.village) else return false
   receipts.is_genuine(delivery.signature, village, id, message.contents)

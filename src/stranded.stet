@@ -4,7 +4,7 @@ import ./journeys { Journey }
 import ./messages { Envelope, Message }
 import ./planning { Plan }
 import ./timetable { Trips }
-import ./units { Name, show_time }
+import ./units { MessageId, Name, show_time }
 
 pub type Trouble = late(arrives: Moment) | no_route | no_return | canceled | held_up
 
@@ -27,7 +27,7 @@ fn lateness(envelope: Envelope, journey: Journey) -> Trouble? {
 }
 
 // Whether its copy, or else its plan, gets the message there by its deadline.
-pub spec fn is_on_time(plans: [Plan], id: Name, message: Message, now: Moment) -> Bool {
+pub spec fn is_on_time(plans: [Plan], id: MessageId, message: Message, now: Moment) -> Bool {
   if message.needs_copy(now) {
     (any plan in plans { plan.id == id }) and every plan in plans {
       if plan.id == id {
@@ -46,7 +46,7 @@ spec fn arrives_by(journey: Journey, deadline: Moment) -> Bool {
   journey.outward.rides[journey.outward.rides.size - 1].arrives <= deadline
 }
 
-data Finding { id: Name, envelope: Envelope, trouble: Trouble }
+data Finding { id: MessageId, envelope: Envelope, trouble: Trouble }
 
 // Returns a line for each such message, in order of id.
 pub fn report(trips: Trips, custody: Custody, now: Moment) -> List<Text> {
@@ -60,7 +60,7 @@ fn findings(trips: Trips, custody: Custody, now: Moment) -> List<Finding> {
   spec plans = planning.plan(trips, custody.needing_copies(now), now, none)
 
   // **Reports.** Every held message is considered, and it's listed unless it's on time.
-  claim every id: Name {
+  claim every id: MessageId {
     if custody.held.row(id) is some(message) and not is_on_time(plans, id, message, now) {
       any each in result { each.id == id }
     }

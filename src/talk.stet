@@ -14,6 +14,7 @@ import ./protocol { Command, Request }
 import ./queries
 import ./rejection { Rejection }
 import ./state { database, State }
+import ./units { PayloadSize }
 
 const max_line_size = 16_384
 
@@ -75,9 +76,19 @@ fn respond(edit connection: listener.Connection, caller: Caller, request: Reques
     }
   }
 
-  // It gets no OK until that change has been saved.
+  // The same goes for a POST.
+  claim before change(_, command) {
+    if request is :post(post) {
+      command is :accept_post(saved, payload)
+        and saved == post
+        and last listener.Connection.read_exact returned bytes
+        and bytes == payload
+    }
+  }
+
+  // Neither gets an OK until that change has been saved.
   claim before listener.Connection.send(_, _) {
-    if request is :send(_, _) { change returned _ }
+    if request is :send(_, _) | :post(_) { change returned _ }
   }
 
   match request {
@@ -87,11 +98,12 @@ fn respond(edit connection: listener.Connection, caller: Caller, request: Reques
     }
     :command(command) => connection.send("{change(caller, command)}\n")
     :send(id, envelope) => {
-      payload = connection.read_exact(envelope.size)
-
-      // If the line doesn't end here, the size was wrong, and so is the payload.
-      if not connection.read_line(1).is_empty() { fail Rejection.syntax }
+      payload = read_payload(edit connection, envelope.size)
       connection.send("{change(caller, :accept(id, envelope, payload))}\n")
+    }
+    :post(post) => {
+      payload = read_payload(edit connection, post.envelope.size)
+      connection.send("{change(caller, :accept_post(post, payload))}\n")
     }
     :fetch(trip, id) => {
       // The payload is copied twice on its way from the disk to the reply.
@@ -101,6 +113,14 @@ fn respond(edit connection: listener.Connection, caller: Caller, request: Reques
       connection.send(concat(["OK {payload.size}\n", payload, "\n"]))
     }
   }
+}
+
+fn read_payload(edit connection: listener.Connection, size: PayloadSize) -> List<u8> {
+  payload = connection.read_exact(size)
+
+  // If the line doesn't end here, the size was wrong, and so is the payload.
+  if not connection.read_line(1).is_empty() { fail Rejection.syntax }
+  payload
 }
 
 // Other connections are served while `look` runs, and it sees only what's on disk.
@@ -127,14 +147,14 @@ fn change(caller: Caller, command: Command) -> Text {
     any commands.run(_, _, _, _) returned reply { reply == result }
   }
 
-  // **A full disk.** Every command but a SEND may use the store's reserve.
+  // **A full disk.** Every command but a SEND or a POST may use the store's reserve.
   claim before commands.run(_, _, _, _) {
-    command is :accept(_, _, _) or saved_state.Tx.allow_when_full called
+    command is :accept(_, _, _) | :accept_post(_, _) or saved_state.Tx.allow_when_full called
   }
 
   outcome = database.change(rules.no_caller(), (state, tx) => {
     // A full depot can only empty by bus, so the timetable has to be kept up too.
-    if command is not :accept(_, _, _) { tx.allow_when_full() }
+    if command is not :accept(_, _, _) | :accept_post(_, _) { tx.allow_when_full() }
 
     reply = commands.run(edit state, caller, command, tx.now) catch reason {
       tx.rollback()

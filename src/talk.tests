@@ -3,7 +3,7 @@
 import system { FakeDisk }
 import server/saved_state
 import server/saved_state_disk
-import ./helpers { key_of, receipt_request, send_request, with_dates, without_dates }
+import ./helpers { key_of, post_request, receipt_request, send_request, with_dates, without_dates }
 
 with Fs, Disk, FileInfo, FileControl = FakeDisk.new()
 
@@ -14,6 +14,8 @@ fn save(caller: Caller, request: Str) -> Text {
     :command(command) => command
     :send(id, envelope) if payload?.size == envelope.size =>
       :accept(id, envelope, copy (payload else "").bytes)
+    :post(post) if payload?.size == post.envelope.size =>
+      :accept_post(post, copy (payload else "").bytes)
     else => return "ERR syntax"
   }
 
@@ -40,5 +42,12 @@ test "a depot whose disk is full of messages can still be given a trip, and deli
     expect save(:bus("blue"), "CALL t1") == "OK 1\nm0 ash 10000 12:00 t1@09:30>ash t1@10:05>depot"
     receipt = receipt_request("m0", "ash", "x".repeat(10_000), key_of("ash"))
     expect save(:bus("blue"), receipt) == "OK"
+  }
+}
+
+test "a full disk refuses a village's message too" {
+  with saved_state.Store = saved_state_disk.open_in(database, "data") {
+    fill_the_disk()
+    expect save(:bus("blue"), post_request("ash/1", "ash 12:00", "x", key_of("ash"))) == "ERR down"
   }
 }
