@@ -54,6 +54,7 @@ pub fn Caller.may_send(self, request: Request) -> Bool {
     // It's the signature that counts, and not who brings it.
     :post(_) | :command(:accept_post(_, _) | :receipt(_, _)) => true
     :send(_, _) | :command(:accept(_, _, _)) => self is :staff
+    :command(:allow(_, _)) | :query(:pickups) => self is :staff
     :query(:loads(_) | :status(_) | :stranded) => self is :staff
   }
 }

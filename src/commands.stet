@@ -13,6 +13,10 @@ import ./units { Name }
 pub fn run(edit state: State, caller: Caller, command: Command, now: Moment) -> Text {
   match command {
     :set_village(name, key) => state.timetable.set_village(name, key)
+    :allow(village, bytes) => {
+      if not state.timetable.villages.has(village) { fail Rejection.no_village }
+      state.pickups.allow(village, bytes)
+    }
     :set_box(bus, capacity) => state.timetable.set_box(bus, capacity, now)
     :add_trip(id, bus, stops) => {
       // It may take up the layover in which a late bus was to catch up.

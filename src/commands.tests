@@ -155,9 +155,10 @@ fn choices_in(state: State, now: Moment, calling: Name?) -> Map<Text, (Text, Tex
   for plan in planning.plan(
     state.timetable.trips,
     state.custody.needing_copies(now),
+    [],
     now,
     calling,
-  ) {
+  ).messages {
     if plan.outlook is :routed(journey) {
       choices[plan.id] = (route_text(journey.outward), route_text(journey.back))
     }

@@ -65,6 +65,16 @@ pub fn office_with(requests: [Str]) -> Office {
   office
 }
 
+// The same, where the blue bus goes to ash, and then to ash and elm.
+pub fn office_with_two_trips(requests: [Str]) -> Office {
+  var office = office_with([
+    "TRIP a blue depot@08:00 ash@09:00/09:10 depot@10:10",
+    "TRIP b blue depot@10:20 ash@11:00/11:10 elm@11:30/11:40 depot@12:30",
+  ])
+  office.set_up(requests)
+  office
+}
+
 pub fn Office.set_up(edit self, requests: [Str]) {
   for request in requests { expect (request, @ask(request)) == (request, "OK") }
 }

@@ -129,6 +129,8 @@ test "a bus can't do the staff's work" {
       "SEND m1 ash 12:00 2\nhi",
       "STATUS m1",
       "STRANDED",
+      "ALLOW ash 1",
+      "PICKUPS",
     )
     reply = write_bytes("blue", "{with_dates(request)}\n", 1s)
     expect reply.bytes() == "ERR denied\n"

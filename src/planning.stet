@@ -1,22 +1,28 @@
-// Shares out the room on the buses among the messages that need a copy sent.
+// Shares out the room on the buses among the messages that need a copy sent, and then what's left
+// among the villages that need a pickup.
 //
 // Every such message is planned, and not just those for the bus that's calling. Otherwise they'd
 // all wait for the same express, and those that didn't fit would have missed the slow bus too.
 import ./booking { are_boxes_free }
 import ./journeys { Dispatch, handover, Journey, Route }
 import ./messages { Envelope, Message }
+import ./pickups { Allowance }
 import ./receipts { receipt_size }
 import ./routing { is_carried, Network, Path, Search }
 import ./runs
 import ./timetable { has_route, Trips }
-import ./units { depot, MessageId, Name }
+import ./units { depot, MessageId, Name, PayloadSize, Room }
 
 pub type Outlook =
   | routed(Journey)  // It may still arrive after its deadline.
   | no_route         // No route to the village has room for it.
-  | no_return        // It could get there, but no route back has room for its receipt.
+  | no_return        // It could get there, but no route back has room for its receipt or allowance.
 
 pub data Plan { id: MessageId, envelope: Envelope, outlook: Outlook }
+
+pub data PickupPlan { village: Name, allowance: PayloadSize, outlook: Outlook }
+
+pub data Plans { messages: List<Plan>, pickups: List<PickupPlan> }
 
 pub spec fn can_book(trips: Trips, route: Route, calling: Name?) -> Bool {
   has_route(trips, route) and are_boxes_free(trips, route, calling)
@@ -34,23 +40,31 @@ pub spec fn has_message(
   any (key, message) in messages { key == id and message.contents.envelope == envelope }
 }
 
-// Returns a plan for each message. Nothing is booked. `calling` is the trip whose bus is here now.
+// Returns a plan for each message and each pickup that's needed. Nothing is booked. `calling` is
+// the trip whose bus is here now.
 pub fn plan(
   trips: Trips,
   messages: [(MessageId, Message)],
+  needed: [(Name, Allowance)],
   now: Moment,
   calling: Name?,
-) -> List<Plan> {
+) -> Plans {
   // **Routes.** Every ride, out and back, is in the timetable, and its box is free for it.
-  claim every each in result {
+  claim every each in result.messages {
     if each.outlook is :routed(journey) {
       can_book(trips, journey.outward, calling) and can_book(trips, journey.back, calling)
     }
   }
 
-  // No message is left out, and nothing else is planned.
-  claim every (id, _) in messages { has_plan(result, id) }
-  claim every each in result { has_message(messages, each.id, each.envelope) }
+  claim every each in result.pickups {
+    if each.outlook is :routed(journey) {
+      can_book(trips, journey.outward, calling) and can_book(trips, journey.back, calling)
+    }
+  }
+
+  // No message is left out, and no other is planned.
+  claim every (id, _) in messages { has_plan(result.messages, id) }
+  claim every each in result.messages { has_message(messages, each.id, each.envelope) }
 
   var network = Network(runs.available(trips, calling))
 
@@ -65,11 +79,12 @@ pub fn plan(
     invariant every (key, it) in late { has_message(messages, key, it) }
 
     envelope = message.contents.envelope
-    outward = outward_path(edit network, envelope, now, calling)
+    errand = errand_for(envelope)
+    outward = outward_path(edit network, errand, now, calling)
     if outward is some(path) and network.arrival(path) > envelope.deadline {
       late.push((id, envelope))
     } else {
-      plans.push(Plan { id, envelope, outlook: settle(edit network, envelope, outward) })
+      plans.push(Plan { id, envelope, outlook: settle(edit network, errand, outward) })
     }
   }
 
@@ -79,11 +94,21 @@ pub fn plan(
       has_plan(plans, key) or any i in done..late.size { late[i].0 == key }
     }
 
-    outward = outward_path(edit network, envelope, now, calling)
-    plans.push(Plan { id, envelope, outlook: settle(edit network, envelope, outward) })
+    errand = errand_for(envelope)
+    outward = outward_path(edit network, errand, now, calling)
+    plans.push(Plan { id, envelope, outlook: settle(edit network, errand, outward) })
   }
 
-  plans
+  // Nor may a pickup take any message's. It goes out empty.
+  var pickups = List<PickupPlan>()
+  for (village, allowance) in needed {
+    errand = Errand { village, bytes_out: 0, bytes_back: allowance.bytes }
+    outward = outward_path(edit network, errand, now, calling)
+    outlook = settle(edit network, errand, outward)
+    pickups.push(PickupPlan { village, allowance: allowance.bytes, outlook })
+  }
+
+  Plans { messages: plans, pickups }
 }
 
 // The copies whose routes begin with the trip that's calling.
@@ -100,7 +125,7 @@ pub fn dispatches(
   }
 
   var found = List<Dispatch>()
-  for each in plan(trips, messages, now, calling) {
+  for each in plan(trips, messages, [], now, calling).messages {
     if each.outlook is :routed(journey) and journey.outward.first().trip == calling {
       found.push(Dispatch { id: each.id, size: each.envelope.size, journey })
     }
@@ -109,11 +134,18 @@ pub fn dispatches(
   found
 }
 
+// A round trip to a village, and the room that it needs each way.
+data Errand { village: Name, bytes_out: Room, bytes_back: Room }
+
+fn errand_for(envelope: Envelope) -> Errand {
+  Errand { village: envelope.village, bytes_out: envelope.size, bytes_back: receipt_size }
+}
+
 // In a tie, the bus that's here wins, since another may never turn up.
-fn outward_path(edit network: Network, envelope: Envelope, now: Moment, calling: Name?) -> Path? {
+fn outward_path(edit network: Network, errand: Errand, now: Moment, calling: Name?) -> Path? {
   claim identical(network.runs, old network.runs)
 
-  search = Search { from: depot, to: envelope.village, ready: now, bytes: envelope.size }
+  search = Search { from: depot, to: errand.village, ready: now, bytes: errand.bytes_out }
   best = try network.earliest_path(search)
   if calling is none or calling == network.first_trip(best) { return best }
 
@@ -121,8 +153,8 @@ fn outward_path(edit network: Network, envelope: Envelope, now: Moment, calling:
   if network.arrival(by_caller) == network.arrival(best) { by_caller } else { best }
 }
 
-// Finds the receipt's way back, and sets aside the room for both ways.
-fn settle(edit network: Network, envelope: Envelope, path: Path?) -> Outlook {
+// Finds the way back, and sets aside the room for both ways.
+fn settle(edit network: Network, errand: Errand, path: Path?) -> Outlook {
   claim identical(network.runs, old network.runs)
   claim if result is :routed(journey) {
     is_carried(network.runs, journey.outward) and is_carried(network.runs, journey.back)
@@ -131,13 +163,13 @@ fn settle(edit network: Network, envelope: Envelope, path: Path?) -> Outlook {
   outward = path else return :no_route
   ready = network.arrival(outward) + handover
   back = network.earliest_path(Search {
-    from: envelope.village,
+    from: errand.village,
     to: depot,
     ready,
-    bytes: receipt_size,
+    bytes: errand.bytes_back,
   }) else return :no_return
 
-  network.set_aside(outward, envelope.size)
-  network.set_aside(back, receipt_size)
+  network.set_aside(outward, errand.bytes_out)
+  network.set_aside(back, errand.bytes_back)
   :routed(Journey { outward: network.route(outward), back: network.route(back) })
 }

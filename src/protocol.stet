@@ -13,10 +13,11 @@ pub type Request =
   | post(Post)                             // So does this one's.
   | fetch(trip: Name, message: MessageId)  // A payload follows the reply's line.
 
-pub type Query = loads(trip: Name) | status(message: MessageId) | stranded
+pub type Query = loads(trip: Name) | status(message: MessageId) | stranded | pickups
 
 pub type Command =
   | set_village(name: Name, key: VillageKey)
+  | allow(village: Name, bytes: PayloadSize)
   | set_box(bus: Name, capacity: Room)
   | add_trip(id: Name, bus: Name, stops: List<Stop>)
   | cancel_trip(id: Name)
@@ -30,6 +31,7 @@ pub fn parse(line: [u8]) -> Request {
   words = text.words().list()
   match words {
     ["VILLAGE", name, key] => :command(:set_village(parse_name(name), parse_key(key)))
+    ["ALLOW", village, bytes] => :command(:allow(parse_name(village), parse_size(bytes)))
     ["BOX", bus, capacity] => :command(:set_box(parse_name(bus), parse_room(capacity)))
     ["TRIP", id, bus, ..] =>
       :command(:add_trip(parse_name(id), parse_name(bus), words[3..].map(parse_stop)))
@@ -45,6 +47,7 @@ pub fn parse(line: [u8]) -> Request {
     })
     ["STATUS", id] => :query(:status(parse_id(id)))
     ["STRANDED"] => :query(:stranded)
+    ["PICKUPS"] => :query(:pickups)
     ["CALL", trip] => :command(:call(parse_name(trip), false))
     ["CALL", trip, "back"] => :command(:call(parse_name(trip), true))
     ["FETCH", trip, id] => :fetch(parse_name(trip), parse_id(id))
@@ -72,11 +75,7 @@ fn parse_stop(word: Str) -> Stop {
 }
 
 fn parse_envelope(village: Str, deadline: Str, size: Str) -> Envelope {
-  Envelope {
-    village: parse_name(village),
-    deadline: parse_time(deadline),
-    size: PayloadSize.of(parse_number(size)) else fail Rejection.syntax,
-  }
+  Envelope { village: parse_name(village), deadline: parse_time(deadline), size: parse_size(size) }
 }
 
 fn parse_time(word: Str) -> Moment { time.parse(word) else fail Rejection.syntax }
@@ -98,3 +97,7 @@ fn parse_id(word: Str) -> MessageId { MessageId.of(word) else fail Rejection.syn
 fn parse_number(word: Str) -> Int { word.parse_digits(10) else fail Rejection.syntax }
 
 fn parse_room(word: Str) -> Room { Room.of(parse_number(word)) else fail Rejection.syntax }
+
+fn parse_size(word: Str) -> PayloadSize {
+  PayloadSize.of(parse_number(word)) else fail Rejection.syntax
+}

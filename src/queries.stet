@@ -1,4 +1,5 @@
 // The commands that only read.
+import ./planning
 import ./protocol { listing, Query }
 import ./rejection { Rejection }
 import ./state { State }
@@ -12,6 +13,7 @@ pub fn run(state: State, query: Query, now: Moment) -> Text {
     :loads(id) => listing(load_lines(state.timetable.trip(id)))
     :status(id) => "OK {status(state, id, now)}"
     :stranded => listing(stranded.report(state.timetable.trips, state.custody, now))
+    :pickups => listing(pickup_lines(state, now))
   }
 }
 
@@ -32,5 +34,18 @@ fn load_lines(trip: Trip) -> List<Text> {
     leg = trip.legs[at]
     stops = "{leg.from}@{show_time(leg.departs)} {leg.to}@{show_time(leg.arrives)}"
     "{stops} {trip.loads[at]} {trip.capacity}"
+  })
+}
+
+fn pickup_lines(state: State, now: Moment) -> List<Text> {
+  (messages, needed) = (state.custody.needing_copies(now), state.pickups.needed())
+  planning.plan(state.timetable.trips, messages, needed, now, none).pickups.map(plan => {
+    outlook: Text = match plan.outlook {
+      :routed(journey) => "waiting {show_time(journey.back.arrives())}"
+      :no_route => "no_route"
+      :no_return => "no_return"
+    }
+
+    "{plan.village} {plan.allowance} {outlook}"
   })
 }

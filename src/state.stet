@@ -5,11 +5,16 @@ import ./booking { has_boxes }
 import ./custody { Custody }
 import ./journeys { Route }
 import ./messages { Message }
+import ./pickups { Pickups }
 import ./receipts
 import ./timetable { has_route, Timetable }
 import ./units { MessageId, Name }
 
-pub type State { pub timetable: Timetable = Timetable.new(), pub custody: Custody = Custody.new() }
+pub type State {
+  pub timetable: Timetable = Timetable.new(),
+  pub custody: Custody = Custody.new(),
+  pub pickups: Pickups = Pickups.new(),
+}
 
 pub State is store.Tables
 

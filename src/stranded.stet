@@ -57,7 +57,7 @@ pub fn report(trips: Trips, custody: Custody, now: Moment) -> List<Text> {
 }
 
 fn findings(trips: Trips, custody: Custody, now: Moment) -> List<Finding> {
-  spec plans = planning.plan(trips, custody.needing_copies(now), now, none)
+  spec plans = planning.plan(trips, custody.needing_copies(now), [], now, none).messages
 
   // **Reports.** Every held message is considered, and it's listed unless it's on time.
   claim every id: MessageId {
@@ -74,7 +74,7 @@ fn findings(trips: Trips, custody: Custody, now: Moment) -> List<Finding> {
   }
 
   var found = List<Finding>()
-  for done, plan in planning.plan(trips, custody.needing_copies(now), now, none) {
+  for done, plan in planning.plan(trips, custody.needing_copies(now), [], now, none).messages {
     invariant every i in 0..done {
       trouble_with(plans[i]) is none or any each in found { each.id == plans[i].id }
     }
