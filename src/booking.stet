@@ -1,7 +1,6 @@
-// Books room for new copies and their receipts, and says what keeps two trips' loads from being in
-// one box at the same time.
+// Books room for new copies, their receipts and pickups, and says what keeps two trips' loads from
+// being in one box at the same time.
 import ./journeys { Dispatch, Ride, Route }
-import ./receipts { receipt_size }
 import ./timetable { Trips }
 import ./trips { Trip }
 import ./units { Name, Room }
@@ -120,8 +119,8 @@ pub fn book_all(edit trips: Trips, dispatches: [Dispatch], calling: ProofOnly<Na
         and is_booked(trips, dispatches[i].journey.back)
     }
 
-    book_route(edit trips, each.journey.outward, each.size, calling)
-    book_route(edit trips, each.journey.back, receipt_size, calling)
+    book_route(edit trips, each.journey.outward, each.cargo.bytes_out(), calling)
+    book_route(edit trips, each.journey.back, each.cargo.bytes_back(), calling)
   }
 }
 

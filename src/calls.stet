@@ -3,6 +3,7 @@ import ./access { Caller }
 import ./booking { has_boxes }
 import ./journeys { Journey, Route }
 import ./messages { Envelope }
+import ./pickups { Pickup }
 import ./planning
 import ./rejection { Rejection }
 import ./state { State }
@@ -14,9 +15,9 @@ import ./units { depot, MessageId, Name, PayloadSize, show_time }
 // receipt's grace, or a late bus could bring back a receipt that's already overdue.
 const call_window = 1h
 
-// Assigns the messages whose earliest route begins with this trip. Returns the trip's manifest,
-// which also has what earlier calls assigned, so a bus that lost the reply can call again.
-// `is_back` is the driver's word that the bus has finished its earlier trips.
+// Assigns the messages and pickups whose earliest route begins with this trip. Returns the trip's
+// manifest, which also has what earlier calls assigned, so a bus that lost the reply can call
+// again. `is_back` is the driver's word that the bus has finished its earlier trips.
 pub fn call_in(
   edit state: State,
   caller: Caller,
@@ -77,8 +78,8 @@ pub fn call_in(
   if is_back { state.timetable.mark_back(trip_id, now) }
   state.timetable.mark_called(trip_id, now)
 
-  dispatches =
-    planning.dispatches(state.timetable.trips, state.custody.needing_copies(now), now, trip_id)
+  (messages, needed) = (state.custody.needing_copies(now), state.pickups.needed(now))
+  dispatches = planning.dispatches(state.timetable.trips, messages, needed, now, trip_id)
   state.timetable.book(dispatches, proof_only(trip_id))
   prove every each in dispatches {
     has_route(state.timetable.trips, each.journey.outward)
@@ -86,14 +87,19 @@ pub fn call_in(
   }
 
   state.custody.send_copies(dispatches, now)
+  state.pickups.send(dispatches)
   manifest(state, trip_id, trip)
 }
 
 pub spec fn is_on_own_manifest(state: State, caller: Caller, trip_id: Name, id: MessageId) -> Bool {
+  state.custody.held.row(id)?.journey is some(journey)
+    and leaves_on_own_trip(state, caller, trip_id, journey)
+}
+
+spec fn leaves_on_own_trip(state: State, caller: Caller, trip_id: Name, journey: Journey) -> Bool {
   state.timetable.trips.row(trip_id) is some(trip)
     and caller == :bus(trip.bus)
     and trip.status is not :canceled
-    and state.custody.held.row(id)?.journey is some(journey)
     and journey.outward.rides[0].trip == trip_id
     and journey.outward.rides[0].departs >= trip.legs[0].departs
 }
@@ -125,15 +131,20 @@ fn own_trip(state: State, caller: Caller, trip_id: Name) -> Trip {
   trip
 }
 
-// Whether each line is the slip of a message on the caller's manifest.
+// Whether each line is the slip of a message or a pickup on the caller's manifest.
 spec fn lists_own_slips(lines: [Text], state: State, caller: Caller, trip_id: Name) -> Bool {
   every line in lines {
-    any id: MessageId {
+    (any id: MessageId {
       is_on_own_manifest(state, caller, trip_id, id)
         and state.custody.held.row(id) is some(message)
         and message.journey is some(journey)
         and line == slip(id, message.contents.envelope, journey)
-    }
+    })
+      or any village: Name {
+        state.pickups.latest.row(village) is some(pickup)
+          and leaves_on_own_trip(state, caller, trip_id, pickup.journey)
+          and line == pickup_slip(village, pickup)
+      }
   }
 }
 
@@ -151,6 +162,12 @@ fn manifest(state: State, trip_id: Name, trip: Trip) -> List<Text> {
     }
   }
 
+  for (village, pickup) in state.pickups.latest.all().to_list() {
+    if pickup.journey.outward.first().is_on(trip_id, trip) {
+      lines.push(pickup_slip(village, pickup))
+    }
+  }
+
   lines
 }
 
@@ -158,6 +175,11 @@ fn manifest(state: State, trip_id: Name, trip: Trip) -> List<Text> {
 fn slip(id: MessageId, envelope: Envelope, journey: Journey) -> Text {
   routes = "{show_route(journey.outward)} {show_route(journey.back)}"
   "{id} {envelope.village} {envelope.size} {show_time(journey.due())} {routes}"
+}
+
+fn pickup_slip(village: Name, pickup: Pickup) -> Text {
+  routes = "{show_route(pickup.journey.outward)} {show_route(pickup.journey.back)}"
+  "+ {village} {pickup.allowance} {show_time(pickup.returns())} {routes}"
 }
 
 fn show_route(route: Route) -> Text {

@@ -134,7 +134,8 @@ pub fn Custody.send_copies(edit self, dispatches: [Dispatch], now: Moment) {
   }
 
   for each in dispatches {
-    if not @held.update(each.id, message => message.send_copy(each.journey, now)) {
+    :message(id, _) = each.cargo else continue
+    if not @held.update(id, message => message.send_copy(each.journey, now)) {
       panic("only held messages are planned")
     }
   }

@@ -1,6 +1,8 @@
-// The way that one copy of a message travels, and the way that its receipt comes back.
+// The way that one copy of a message travels, and the way that its receipt comes back. A pickup
+// makes the same kind of journey.
+import ./receipts { receipt_size }
 import ./trips { Trip }
-import ./units { depot, MessageId, Name, PayloadSize }
+import ./units { depot, MessageId, Name, PayloadSize, Room }
 
 // The time that a stop needs to pass something from one bus to another, or to write a receipt.
 pub const handover = 5m
@@ -62,5 +64,17 @@ pub fn Journey.due(self) -> Moment {
   @back.arrives() + grace
 }
 
-// A new copy of a message, which a bus is to take.
-pub data Dispatch { id: MessageId, size: PayloadSize, journey: Journey }
+pub type Cargo =
+  | message(id: MessageId, size: PayloadSize)
+  | pickup(village: Name, allowance: PayloadSize)
+
+pub fn Cargo.bytes_out(self) -> Room {
+  if self is :message(_, size) { size } else { 0 }
+}
+
+pub fn Cargo.bytes_back(self) -> Room {
+  if self is :pickup(_, allowance) { allowance } else { receipt_size }
+}
+
+// A new copy of a message, or a new pickup, which a bus is to take.
+pub data Dispatch { cargo: Cargo, journey: Journey }

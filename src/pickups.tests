@@ -1,4 +1,4 @@
-import ./helpers { office_with_two_trips, send_request }
+import ./helpers { at, hello_from_ash, Office, office_with_two_trips, send_request }
 
 test "PICKUPS has the plan for each village with an allowance, and STRANDED doesn't" {
   var office = office_with_two_trips(["ALLOW oak 100", "ALLOW ash 1001", "ALLOW elm 100"])
@@ -25,4 +25,122 @@ test "a pickup is planned after every message, even a late one" {
   expect office.ask("PICKUPS") == "OK 1\nash 873 waiting 12:30"
   office.set_up(["ALLOW ash 872"])
   expect office.ask("PICKUPS") == "OK 1\nash 872 waiting 10:10"
+}
+
+// Returns the lines of the reply to the blue bus.
+fn Office.call_at(edit self, clock: Str, trip: Str) -> List<Text> {
+  @now = at(clock)
+  @ask_as("blue", "CALL {trip}").lines().map(line => copy line)
+}
+
+fn Office.loads(edit self, trip: Str) -> Text {
+  @ask("LOADS {trip}").lines()[1..].map(line => copy line.words().list()[2]).join(" ")
+}
+
+test "a pickup books its allowance on the way back, and the next goes once that time has come" {
+  var office = office_with_two_trips(["ALLOW ash 500"])
+  expect office.ask("PICKUPS") == "OK 1\nash 500 waiting 10:10"
+  for _ in 0..2 {
+    expect office.call_at("07:55", "a") == ["OK 1", "+ ash 500 10:10 a@08:00>ash a@09:10>depot"]
+  }
+
+  expect office.loads("a") == "0 500"
+  for (clock, plan) in [
+    ("07:55", "out 10:10"),
+    ("10:09", "out 10:10"),
+    ("10:10", "waiting 12:30"),
+  ] {
+    office.now = at(clock)
+    expect office.ask("PICKUPS") == "OK 1\nash 500 {plan}"
+  }
+
+  expect office.ask_as("blue", hello_from_ash) == "OK"
+  expect office.call_at("10:15", "b") == [
+    "OK 2",
+    "ash/1 elm 5 13:30 b@10:20>elm b@11:40>depot",
+    "+ ash 500 12:30 b@10:20>ash b@11:10>depot",
+  ]
+  expect office.loads("b") == "5 505 628"
+  expect office.ask_as("blue", "FETCH b ash/1") == "hello"
+}
+
+test "a late call's pickup returns late, even if its bus then says that it's back" {
+  var office = office_with_two_trips(["ALLOW ash 500"])
+  expect office.call_at("08:20", "a") == ["OK 1", "+ ash 500 10:30 a@08:20>ash a@09:30>depot"]
+  expect office.call_at("10:15", "b back") == ["OK 0"]
+}
+
+test "a pickup comes back on a later trip if a receipt needs the room" {
+  var office = office_with_two_trips(["ALLOW ash 873", send_request("m1", "ash 12:00", 10)])
+  slip = "m1 ash 10 11:10 a@08:00>ash a@09:10>depot"
+  var smaller = copy office
+  smaller.set_up(["ALLOW ash 872"])
+  expect smaller.call_at("07:55", "a")
+    == ["OK 2", slip, "+ ash 872 10:10 a@08:00>ash a@09:10>depot"]
+
+  expect office.call_at("07:55", "a") == ["OK 2", slip, "+ ash 873 12:30 a@08:00>ash b@11:10>depot"]
+  expect office.ask("BOX blue 872") == "ERR loaded"
+  expect office.call_at("10:15", "b") == ["OK 0"]
+}
+
+test "a pickup leaves room for a message that's waiting for another bus" {
+  var office = office_with_two_trips([
+    "TRIP express red depot@08:10 ash@08:30",
+    "ALLOW oak 873",
+    "TRIP feeder green depot@08:00 oak@08:10/08:15 ash@08:40",
+    send_request("m1", "ash 12:00", 10),
+  ])
+  expect office.ask_as("green", "CALL feeder")
+    == "OK 1\n+ oak 873 12:30 feeder@08:00>oak feeder@08:15>ash,b@11:10>depot"
+  expect office.ask_as("red", "CALL express")
+    == "OK 1\nm1 ash 10 11:10 express@08:10>ash a@09:10>depot"
+}
+
+test "nothing changes a pickup that's been given" {
+  var office = office_with_two_trips(["ALLOW ash 1001", "ALLOW elm 100", "ALLOW oak 100"])
+  manifest = office.call_at("07:55", "a")
+  expect manifest == ["OK 1", "+ elm 100 12:30 a@08:00>ash,b@11:10>elm b@11:40>depot"]
+  for request in ["ALLOW elm 0", "ALLOW elm 300", "ALLOW oak 0"] {
+    office.set_up([request])
+    expect office.call_at("07:55", "a") == manifest
+  }
+
+  office.set_up(["CANCEL b", "TRIP c red depot@12:40 elm@13:00/13:05 depot@13:30"])
+  expect office.call_at("08:30", "a") == manifest
+  expect office.ask("PICKUPS") == "OK 2\nash 1001 no_route\nelm 300 out 12:30"
+  expect office.ask("STRANDED") == "OK 0"
+  office.now = at("12:30")
+  expect office.ask("PICKUPS") == "OK 2\nash 1001 no_route\nelm 300 waiting 13:30"
+}
+
+test "villages that have had no pickup go first, by name, and then the one that has waited longest" {
+  var office = office_with_two_trips(["CANCEL a", "ALLOW elm 600", "ALLOW ash 600"])
+  expect office.call_at("10:15", "b") == ["OK 1", "+ ash 600 12:30 b@10:20>ash b@11:10>depot"]
+  office.set_up(["TRIP c blue depot@13:00 ash@13:30/13:40 elm@14:00/14:10 depot@15:00"])
+  expect office.call_at("12:55", "c") == ["OK 1", "+ elm 600 15:00 c@13:00>elm c@14:10>depot"]
+  office.set_up(["TRIP d blue depot@15:00 ash@15:30/15:40 elm@16:00/16:10 depot@17:00"])
+  expect office.call_at("15:00", "d") == ["OK 1", "+ ash 600 17:00 d@15:00>ash d@15:40>depot"]
+  office.set_up(["TRIP e blue depot@17:00 ash@17:30/17:40 elm@18:00/18:10 depot@19:00"])
+  expect office.call_at("17:00", "e") == ["OK 1", "+ elm 600 19:00 e@17:00>elm e@18:10>depot"]
+}
+
+test "a pickup is a load from the depot, though it leaves empty" {
+  var office = helpers.office_with([
+    "TRIP a blue depot@08:00 oak@08:10/08:15 depot@08:25",
+    "TRIP b blue depot@08:30 ash@09:00",
+    "TRIP home red ash@09:10 depot@10:00",
+    "ALLOW ash 500",
+  ])
+  expect office.call_at("08:30", "b") == ["OK 1", "+ ash 500 10:00 b@08:30>ash home@09:10>depot"]
+  expect office.call_at("08:30", "a") == ["ERR overlap"]
+  office.set_up(["CANCEL b"])
+  expect not office.state.timetable.trip("b").is_unused()
+}
+
+test "a new trip doesn't list the pickup of an old one with its id" {
+  var office = office_with_two_trips(["ALLOW ash 500"])
+  expect office.call_at("07:55", "a")[0] == "OK 1"
+  office.now = at("12:30")
+  office.set_up(["TRIP a blue depot@13:00 oak@14:00"])
+  expect office.call_at("12:55", "a") == ["OK 0"]
 }

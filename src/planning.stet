@@ -4,14 +4,13 @@
 // Every such message is planned, and not just those for the bus that's calling. Otherwise they'd
 // all wait for the same express, and those that didn't fit would have missed the slow bus too.
 import ./booking { are_boxes_free }
-import ./journeys { Dispatch, handover, Journey, Route }
+import ./journeys { Cargo, Dispatch, handover, Journey, Route }
 import ./messages { Envelope, Message }
 import ./pickups { Allowance }
-import ./receipts { receipt_size }
 import ./routing { is_carried, Network, Path, Search }
 import ./runs
 import ./timetable { has_route, Trips }
-import ./units { depot, MessageId, Name, PayloadSize, Room }
+import ./units { depot, MessageId, Name, PayloadSize }
 
 pub type Outlook =
   | routed(Journey)  // It may still arrive after its deadline.
@@ -79,7 +78,7 @@ pub fn plan(
     invariant every (key, it) in late { has_message(messages, key, it) }
 
     envelope = message.contents.envelope
-    errand = errand_for(envelope)
+    errand = Errand { village: envelope.village, cargo: :message(id, envelope.size) }
     outward = outward_path(edit network, errand, now, calling)
     if outward is some(path) and network.arrival(path) > envelope.deadline {
       late.push((id, envelope))
@@ -94,7 +93,7 @@ pub fn plan(
       has_plan(plans, key) or any i in done..late.size { late[i].0 == key }
     }
 
-    errand = errand_for(envelope)
+    errand = Errand { village: envelope.village, cargo: :message(id, envelope.size) }
     outward = outward_path(edit network, errand, now, calling)
     plans.push(Plan { id, envelope, outlook: settle(edit network, errand, outward) })
   }
@@ -102,7 +101,7 @@ pub fn plan(
   // Nor may a pickup take any message's. It goes out empty.
   var pickups = List<PickupPlan>()
   for (village, allowance) in needed {
-    errand = Errand { village, bytes_out: 0, bytes_back: allowance.bytes }
+    errand = Errand { village, cargo: :pickup(village, allowance.bytes) }
     outward = outward_path(edit network, errand, now, calling)
     outlook = settle(edit network, errand, outward)
     pickups.push(PickupPlan { village, allowance: allowance.bytes, outlook })
@@ -111,10 +110,11 @@ pub fn plan(
   Plans { messages: plans, pickups }
 }
 
-// The copies whose routes begin with the trip that's calling.
+// The copies and pickups whose routes begin with the trip that's calling.
 pub fn dispatches(
   trips: Trips,
   messages: [(MessageId, Message)],
+  needed: [(Name, Allowance)],
   now: Moment,
   calling: Name,
 ) -> List<Dispatch> {
@@ -124,28 +124,31 @@ pub fn dispatches(
       and can_book(trips, each.journey.back, calling)
   }
 
+  plans = plan(trips, messages, needed, now, calling)
   var found = List<Dispatch>()
-  for each in plan(trips, messages, [], now, calling).messages {
+  for each in plans.messages {
     if each.outlook is :routed(journey) and journey.outward.first().trip == calling {
-      found.push(Dispatch { id: each.id, size: each.envelope.size, journey })
+      found.push(Dispatch { cargo: :message(each.id, each.envelope.size), journey })
+    }
+  }
+
+  for each in plans.pickups {
+    if each.outlook is :routed(journey) and journey.outward.first().trip == calling {
+      found.push(Dispatch { cargo: :pickup(each.village, each.allowance), journey })
     }
   }
 
   found
 }
 
-// A round trip to a village, and the room that it needs each way.
-data Errand { village: Name, bytes_out: Room, bytes_back: Room }
-
-fn errand_for(envelope: Envelope) -> Errand {
-  Errand { village: envelope.village, bytes_out: envelope.size, bytes_back: receipt_size }
-}
+// A round trip to a village that has yet to be routed.
+data Errand { village: Name, cargo: Cargo }
 
 // In a tie, the bus that's here wins, since another may never turn up.
 fn outward_path(edit network: Network, errand: Errand, now: Moment, calling: Name?) -> Path? {
   claim identical(network.runs, old network.runs)
 
-  search = Search { from: depot, to: errand.village, ready: now, bytes: errand.bytes_out }
+  search = Search { from: depot, to: errand.village, ready: now, bytes: errand.cargo.bytes_out() }
   best = try network.earliest_path(search)
   if calling is none or calling == network.first_trip(best) { return best }
 
@@ -166,10 +169,10 @@ fn settle(edit network: Network, errand: Errand, path: Path?) -> Outlook {
     from: errand.village,
     to: depot,
     ready,
-    bytes: errand.bytes_back,
+    bytes: errand.cargo.bytes_back(),
   }) else return :no_return
 
-  network.set_aside(outward, errand.bytes_out)
-  network.set_aside(back, errand.bytes_back)
+  network.set_aside(outward, errand.cargo.bytes_out())
+  network.set_aside(back, errand.cargo.bytes_back())
   :routed(Journey { outward: network.route(outward), back: network.route(back) })
 }

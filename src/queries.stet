@@ -37,15 +37,25 @@ fn load_lines(trip: Trip) -> List<Text> {
   })
 }
 
+// In order of village.
 fn pickup_lines(state: State, now: Moment) -> List<Text> {
-  (messages, needed) = (state.custody.needing_copies(now), state.pickups.needed())
-  planning.plan(state.timetable.trips, messages, needed, now, none).pickups.map(plan => {
-    outlook: Text = match plan.outlook {
-      :routed(journey) => "waiting {show_time(journey.back.arrives())}"
-      :no_route => "no_route"
-      :no_return => "no_return"
-    }
+  (messages, needed) = (state.custody.needing_copies(now), state.pickups.needed(now))
+  var lines =
+    planning.plan(state.timetable.trips, messages, needed, now, none).pickups.map(plan_line)
+  for (village, allowance) in state.pickups.allowances.all().to_list() {
+    returns = state.pickups.out_until(village, now) else continue
+    lines.push("{village} {allowance.bytes} out {show_time(returns)}")
+  }
 
-    "{plan.village} {plan.allowance} {outlook}"
-  })
+  lines.sorted()
+}
+
+fn plan_line(plan: planning.PickupPlan) -> Text {
+  outlook: Text = match plan.outlook {
+    :routed(journey) => "waiting {show_time(journey.back.arrives())}"
+    :no_route => "no_route"
+    :no_return => "no_return"
+  }
+
+  "{plan.village} {plan.allowance} {outlook}"
 }

@@ -84,6 +84,17 @@ pub State is saved_state.Stored {
       tx.keeps_rule("a new slip's rides are in the timetable, and have their boxes", by_timetable)
     proved require kept_by_timetable
 
+    pickups_in_turn = after.pickups.latest.all_changes(before.pickups.latest, (_, last, pickup) => {
+      (last is not some(it) or it.returns() <= tx.now)
+        and pickup is some(next)
+        and after.runs_route(next.journey.outward)
+        and after.runs_route(next.journey.back)
+    })
+
+    kept_pickups_in_turn =
+      tx.keeps_rule("a new pickup waits for the last one, and has its rides", pickups_in_turn)
+    proved require kept_pickups_in_turn
+
     still_booked = after.timetable.trips.all_changes(
       before.timetable.trips,
       (_, old_trip, trip) => {
@@ -102,7 +113,7 @@ pub State is saved_state.Stored {
       tx.keeps_rule("a trip keeps its bookings until an hour after it ends", still_booked)
     proved require kept_still_booked
 
-    tx.guard_rule("every copy and its receipt have room booked", books_new_copies(before, after))
+    tx.guard_rule("every slip has its room booked, out and back", books_new_slips(before, after))
 
     if not tx.skips_proof {
       proved require if before.timetable.is_valid() { after.timetable.is_valid() }
@@ -112,6 +123,14 @@ pub State is saved_state.Stored {
         if custody.held.row(id)?.journey is some(journey) and was.held.row(id)?.journey != journey {
           has_boxes(after.timetable.trips, journey.outward)
             and has_boxes(after.timetable.trips, journey.back)
+        }
+      }
+
+      proved require every village: Name {
+        if after.pickups.latest.row(village) is some(pickup)
+            and before.pickups.latest.row(village) != pickup {
+          has_boxes(after.timetable.trips, pickup.journey.outward)
+            and has_boxes(after.timetable.trips, pickup.journey.back)
         }
       }
     }
@@ -136,8 +155,9 @@ fn State.runs_route(self, route: Route) -> Bool {
   })
 }
 
-// Whether each leg's load grew by just what the change's new copies and their receipts put on it.
-fn books_new_copies(before: State, after: State) -> Bool {
+// Whether each leg's load grew by just what the change's new copies, receipts and pickups put on
+// it.
+fn books_new_slips(before: State, after: State) -> Bool {
   var unbooked = Map<(Name, Size), Int>()  // by trip and leg
   _ = after.custody.held.all_changes(before.custody.held, (_, old_message, message) => {
     if message is some(sent)
@@ -145,6 +165,14 @@ fn books_new_copies(before: State, after: State) -> Bool {
         and old_message?.journey != sent.journey {
       add_load(edit unbooked, journey.outward, sent.contents.envelope.size)
       add_load(edit unbooked, journey.back, receipts.receipt_size)
+    }
+
+    true
+  })
+
+  _ = after.pickups.latest.all_changes(before.pickups.latest, (_, last, pickup) => {
+    if pickup is some(sent) and last != pickup {
+      add_load(edit unbooked, sent.journey.back, sent.allowance)
     }
 
     true

@@ -2,6 +2,7 @@
 import ./helpers { at, key_of, office_with, receipt_request, send_request }
 import ./journeys { Dispatch, Journey, Ride }
 import ./planning
+import ./units { PayloadSize }
 
 // m1 has been sent, and its receipt is due at 11:00.
 fn state_with_m1_sent() -> State {
@@ -23,7 +24,8 @@ fn is_allowed(before: State, after: State, clock: Str) -> Bool {
 // Sends m1 again on t2, and books room for it as `booked` says.
 fn with_second_copy(before: State, booked: fn(Dispatch) -> List<Dispatch>) -> State {
   now = at("11:01")
-  sent = planning.dispatches(before.timetable.trips, before.custody.needing_copies(now), now, "t2")
+  sent =
+    planning.dispatches(before.timetable.trips, before.custody.needing_copies(now), [], now, "t2")
   var after = copy before
   after.timetable.book(booked(sent[0]), proof_only("t2"))
   after.custody.send_copies(sent, now)
@@ -46,12 +48,12 @@ test "a copy can't be saved without room for it and for its receipt" {
   before = state_with_m1_sent()
   expect not is_allowed(
     before,
-    with_second_copy(before, it => [Dispatch { ..it, size: 0 }]),
+    with_second_copy(before, it => [Dispatch { ..it, cargo: :message("m1", 0) }]),
     "11:01",
   )
   expect not is_allowed(
     before,
-    with_second_copy(before, it => [it, Dispatch { ..it, size: 0 }]),
+    with_second_copy(before, it => [it, Dispatch { ..it, cargo: :message("m1", 0) }]),
     "11:01",
   )
   expect not is_allowed(before, with_second_copy(before, it => [with_receipt_on_t1(it)]), "11:01")
@@ -67,6 +69,34 @@ test "a copy can't be saved with a ride on a canceled trip, or at some other tim
   }
 
   expect not is_allowed(before, after, "11:01")
+}
+
+// Gives ash a pickup on the trip, and books `booked` bytes for its way back.
+fn with_pickup(before: State, trip: Name, booked: PayloadSize) -> State {
+  needed = before.pickups.allowances.all().to_list()
+  sent = planning.dispatches(
+    before.timetable.trips,
+    [],
+    needed,
+    before.timetable.trip(trip).departs(),
+    trip,
+  )
+  var after = copy before
+  after.timetable.book([Dispatch { ..sent[0], cargo: :pickup("ash", booked) }], proof_only(trip))
+  after.pickups.send(sent)
+  after
+}
+
+test "a pickup can't be saved without its room, or before the last one has returned" {
+  before = helpers.office_with_two_trips(["ALLOW ash 500"]).state
+  first = with_pickup(before, "a", 500)
+  expect is_allowed(before, first, "08:00")
+  expect not is_allowed(before, with_pickup(before, "a", 128), "08:00")
+  expect is_allowed(first, with_pickup(first, "b", 500), "10:10")
+  expect not is_allowed(first, with_pickup(first, "b", 500), "10:09")
+
+  dropped = State { timetable: copy first.timetable }
+  expect not is_allowed(first, dropped, "10:10")
 }
 
 test "a trip's bookings can't be dropped until an hour after it ends" {

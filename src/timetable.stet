@@ -382,7 +382,7 @@ pub proof fn due_after_scheduled_return(trips: Trips, journey: Journey) {
     and trip.legs[journey.back.last().last].arrives + 1h <= journey.due()
 }
 
-// Books room for each copy and for its receipt.
+// Books room for each copy or pickup, out and back.
 pub fn Timetable.book(edit self, dispatches: [Dispatch], calling: ProofOnly<Name>) {
   proved require every each in dispatches {
     booking.are_boxes_free(@trips, each.journey.outward, calling)
