@@ -5,7 +5,7 @@ import ./journeys { Route }
 import ./planning
 import ./state { State }
 import ./units { Name }
-import ./helpers { at, key_of, Office, office_with, receipt_request, send_request }
+import ./helpers { at, key_of, Office, office_with, post_request, receipt_request, send_request }
 import ./model { arrival, clock, minutes_in, ModelLeg, ModelRide, ModelTimetable, ModelTrip }
 
 const places: List<Text> = ["depot", "ash", "elm", "oak"]
@@ -26,12 +26,21 @@ data ModelMessage {
   is_delivered: Bool = false,
 }
 
+data ModelVillage {
+  name: Text,
+  allowance: Int = 0,
+  slip: Text = "",  // its latest pickup's
+  trip: Text = "",  // The one that this left on. It's cleared once the id is reused.
+  returns: Int = -1,
+}
+
 type Model {
   box_sizes: List<Int>,
   office: Office,
   timetable: ModelTimetable = ModelTimetable {},
   trip_count: Int = 0,
   messages: List<ModelMessage> = [],
+  villages: List<ModelVillage>,  // by name
 }
 
 fn Model.set_box(edit self, bus: Str, capacity: Int) {
@@ -90,6 +99,10 @@ fn Model.offer_trip(edit self, trip: ModelTrip, stops: Str) {
         if ride.trip == trip.id { ride.trip = "" }
       }
     }
+
+    for edit village in @villages {
+      if village.trip == trip.id { village.trip = "" }
+    }
   }
 
   if reply != "OK" { return }
@@ -109,18 +122,32 @@ fn Model.cancel(edit self, index: Int) {
   @note_hold_ups(before)
 }
 
-fn Model.add_message(edit self) {
+fn Model.allow(edit self, index: Int, bytes: Int) {
+  @office.set_up(["ALLOW {@villages[index].name} {bytes}"])
+  @villages[index].allowance = bytes
+}
+
+// `prefix` is a village and a slash, or empty for staff.
+fn Model.add_message(edit self, prefix: Str) {
   message = ModelMessage {
-    id: "m{@messages.size}",
+    id: "{prefix}m{@messages.size}",
     village: places[1 + Sim.below(3)],
     deadline: @timetable.now + 10 * Sim.below(20),
     size: sim.one_of([1, 200, 300, 472]),
   }
 
-  @office.set_up([
-    send_request(message.id, "{message.village} {clock(message.deadline)}", message.size),
-  ])
+  @hand_in(message)
   @messages.push(message)
+}
+
+fn Model.hand_in(edit self, message: ModelMessage) {
+  address = "{message.village} {clock(message.deadline)}"
+  if @villages.find_where(it => message.id.starts_with("{it.name}/")) is some(index) {
+    key = key_of(@villages[index].name)
+    @office.set_up([post_request(message.id, address, "x".repeat(message.size), key)])
+  } else {
+    @office.set_up([send_request(message.id, address, message.size)])
+  }
 }
 
 fn Model.deliver(edit self, index: Int) {
@@ -141,8 +168,8 @@ fn Model.round_trip(self, message: ModelMessage, open: [Text]) -> (Int, Int)? {
   (arrives, try @timetable.earliest(message.village, arrives + 5, "depot", 128, []))
 }
 
-// The routes that a message should be given, as a slip writes them.
-data Allotment { outward: Text, back: Text, arrives: Int }
+// The routes that a message or a pickup should be given, as a slip writes them.
+data Allotment { outward: Text, back: Text, arrives: Int, returns: Int }
 
 fn route_text(route: Route) -> Text {
   route.rides.map(it => "{it.trip}@{clock((it.departs - at("00:00")) / 1m)}>{it.to}").join(",")
@@ -152,56 +179,95 @@ fn route_text(route: Route) -> Text {
 // rules leave that open. So these are the depot's choices, by id, for `share_out` to check.
 fn choices_in(state: State, now: Moment, calling: Name?) -> Map<Text, (Text, Text)> {
   var choices = Map<Text, (Text, Text)>()
-  for plan in planning.plan(
-    state.timetable.trips,
-    state.custody.needing_copies(now),
-    [],
-    now,
-    calling,
-  ).messages {
-    if plan.outlook is :routed(journey) {
-      choices[plan.id] = (route_text(journey.outward), route_text(journey.back))
+  (messages, needed) = (state.custody.needing_copies(now), state.pickups.needed(now))
+  plans = planning.plan(state.timetable.trips, messages, needed, now, calling)
+  outlooks = plans.messages.map(it => ("{it.id}", it.outlook))
+    + plans.pickups.map(it => ("+{it.village}", it.outlook))
+  for (id, outlook) in outlooks {
+    if outlook is :routed(journey) {
+      choices[id] = (route_text(journey.outward), route_text(journey.back))
     }
   }
 
   choices
 }
 
+// A message or a pickup that's in line for room. A pickup's id is "+" and its village.
+data Want { id: Text, village: Text, deadline: Int, size: Int, size_back: Int }
+
 // Gives each message in turn its earliest route in the room that's left. The earliest deadline goes
-// first, but a message that would be late goes to the back of the line.
+// first, but a message that would be late goes to the back of the line. Pickups come after those.
 fn Model.share_out(self, calling: Name?, choices: Map<Text, (Text, Text)>) -> Map<Text, Allotment> {
   var timetable = copy @timetable, allotted = Map<Text, Allotment>()
   now = timetable.now
   here: List<Text> = if calling is some(id) { [id] } else { [] }
   open = timetable.uncalled() + here
 
-  var line =
-    @messages.filter(it => not it.is_delivered and now > it.due).sorted_by(it => it.deadline)
+  var line = @messages
+    .filter(it => not it.is_delivered and now > it.due)
+    .sorted_by(it => it.deadline)
+    .map(it => Want {
+      id: it.id,
+      village: it.village,
+      deadline: it.deadline,
+      size: it.size,
+      size_back: 128,
+    })
+
+  pickups = @villages
+    .filter(it => it.allowance > 0 and it.returns <= now)
+    .sorted_by(it => it.returns)
+    .map(it => Want {
+      id: "+{it.name}",
+      village: it.name,
+      deadline: 0,
+      size: 0,
+      size_back: it.allowance,
+    })
+
   first_pass = line.size
   var turn = 0
-  while line.get(turn) is some(next) {
-    message = copy next
+  while turn < line.size + pickups.size {
+    want = if turn < line.size { copy line[turn] } else { copy pickups[turn - line.size] }
     turn += 1
-    (village, size) = (message.village, message.size)
+    (village, size) = (want.village, want.size)
     arrives = timetable.earliest("depot", now, village, size, open) else continue
-    if turn <= first_pass and arrives > message.deadline {
-      line.push(message)
+    if turn <= first_pass and arrives > want.deadline {
+      line.push(want)
       continue
     }
 
-    returns = timetable.earliest(village, arrives + 5, "depot", 128, []) else continue
-    (outward, back) = choices.get(message.id) else panic("{message.id} wasn't given its route")
+    returns = timetable.earliest(village, arrives + 5, "depot", want.size_back, []) else continue
+    (outward, back) = choices.get(want.id) else panic("{want.id} wasn't given its route")
     if timetable.earliest("depot", now, village, size, here) == arrives {
       expect outward.starts_with("{here[0]}@")
     }
 
     expect open.has(outward.cut('@').0)
     expect arrival(timetable.carry(outward, "depot", village, now, size)) == arrives
-    expect arrival(timetable.carry(back, village, "depot", arrives + 5, 128)) == returns
-    allotted[message.id] = Allotment { outward, back, arrives }
+    expect arrival(timetable.carry(back, village, "depot", arrives + 5, want.size_back)) == returns
+    allotted[want.id] = Allotment { outward, back, arrives, returns }
   }
 
   allotted
+}
+
+// Books the pickups whose allotted route begins with the trip, and returns all of its pickups'
+// slips.
+fn Model.send_pickups(edit self, trip: Str, allotted: Map<Text, Allotment>) -> List<Text> {
+  now = @timetable.now
+  for edit village in @villages {
+    routes = allotted.get("+{village.name}") else continue
+    if not routes.outward.starts_with("{trip}@") { continue }
+    ready = arrival(@timetable.carry(routes.outward, "depot", village.name, now, 0)) + 5
+    village.returns =
+      arrival(@timetable.carry(routes.back, village.name, "depot", ready, village.allowance))
+    village.trip = trip
+    village.slip =
+      "+ {village.name} {village.allowance} {clock(village.returns)} {routes.outward} {routes.back}"
+  }
+
+  @villages.filter(it => it.trip == trip).map(it => copy it.slip)
 }
 
 // It has the copies that the trip already had, and those whose allotted route begins with it.
@@ -246,7 +312,9 @@ fn Model.call(edit self, index: Int, is_back: Bool) {
   allotted = @share_out(name, choices_in(called, @office.now, name))
   reply = @office.ask_as(bus, request)
   expect reply.starts_with("OK ")
-  @expect_manifest(trip.id, allotted, reply.lines()[1..])
+  lines = reply.lines()
+  end_of_messages = lines.count(line => not line.starts_with("+"))
+  @expect_manifest(trip.id, allotted, lines[1..end_of_messages])
 
   // The round trip of each message that should go, if nothing is in its way.
   expected = @messages.map(message => {
@@ -257,7 +325,7 @@ fn Model.call(edit self, index: Int, is_back: Bool) {
   })
 
   var assigned = List<(Int, Int)?>.filled(@messages.size, none)
-  for slip in reply.lines()[1..] {
+  for slip in lines[1..end_of_messages] {
     [id, _, _, due, outward, back] = slip.words().list() else panic("a malformed slip")
     number = @messages.find_where(message => message.id == id) else panic("no such message")
     var message = copy @messages[number]
@@ -281,6 +349,7 @@ fn Model.call(edit self, index: Int, is_back: Bool) {
   }
 
   if @is_roomy() { expect assigned == expected }
+  expect lines[end_of_messages..].map(line => copy line) == @send_pickups(trip.id, allotted)
   @note_hold_ups(before)
 }
 
@@ -317,9 +386,29 @@ fn Model.check_loads(edit self) {
   }
 }
 
+fn Model.check_pickups(edit self, allotted: Map<Text, Allotment>) {
+  now = @timetable.now
+  expected = @villages.filter(it => it.allowance > 0).map(village => {
+    plan: Text = if now < village.returns {
+      "out {clock(village.returns)}"
+    } else if allotted.get("+{village.name}") is some(it) {
+      "waiting {clock(it.returns)}"
+    } else if @timetable.earliest("depot", now, village.name, 0, @timetable.uncalled()) is none {
+      "no_route"
+    } else {
+      "no_return"
+    }
+
+    "\n{village.name} {village.allowance} {plan}"
+  })
+
+  expect @office.ask("PICKUPS") == "OK {expected.size}{expected.join("")}"
+}
+
 fn Model.check_messages(edit self) {
   reported = @office.ask("STRANDED").lines()[1..].map(line => copy line.cut(' ').0)
   allotted = @share_out(none, choices_in(@office.state, @office.now, none))
+  @check_pickups(allotted)
   for message in copy @messages {
     status = @office.ask("STATUS {message.id}")
     is_reported = reported.has(message.id)
@@ -347,13 +436,21 @@ fn Model.check_messages(edit self) {
   }
 }
 
-fn run_a_day(box_sizes: [Int]) {
-  var model = Model { box_sizes: copy box_sizes, office: office_with([]) }
+fn run_a_day(box_sizes: [Int], do_villages_write: Bool = false) {
+  villages = places[1..].map(name => ModelVillage { name })
+  var model = Model { box_sizes: copy box_sizes, office: office_with([]), villages }
   for bus in buses { model.set_box(bus, sim.one_of(box_sizes)) }
   for _ in 0..6 { model.add_trip() }
   for round in 1..=15 {
     for _ in 0..2 { model.add_trip() }
-    model.add_message()
+    if do_villages_write {
+      model.allow(Sim.below(3), sim.one_of([0, 1, 172, 300, 472]))
+      model.add_message(sim.one_of(["", "ash/", "elm/", "oak/"]))
+      model.hand_in(sim.one_of(model.messages))
+    } else {
+      model.add_message("")
+    }
+
     for index in 0..model.timetable.trips.size {
       if Sim.below(3) == 0 { model.call(index, Sim.below(3) == 2) }
     }
@@ -384,4 +481,8 @@ test "with little room, it goes to the most urgent, no box is overfilled, and th
 
 test "with boxes that hold only a receipt or two, the receipts compete for room too" {
   simulate(() => run_a_day([128, 256, 300, 1000]))
+}
+
+test "when villages write too, their pickups take turns at the room that the messages leave" {
+  simulate(() => run_a_day([256, 300, 600, 1000], do_villages_write: true))
 }
