@@ -50,7 +50,7 @@ pub fn Caller.may_send(self, request: Request) -> Bool {
   match request {
     :command(:set_village(_, _) | :set_box(_, _) | :add_trip(_, _, _) | :cancel_trip(_)) =>
       self is :staff
-    :command(:call(_, _)) | :fetch(_, _) => self is :bus(_)
+    :command(:call(_, _)) | :fetch(_, _) | :notices(_, _) => self is :bus(_)
     // It's the signature that counts, and not who brings it.
     :post(_) | :command(:accept_post(_, _) | :receipt(_, _)) => true
     :send(_, _) | :command(:accept(_, _, _)) => self is :staff

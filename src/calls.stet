@@ -1,10 +1,12 @@
 // What happens when a bus calls in at the depot for a trip.
+import codec
 import ./access { Caller }
 import ./booking { has_boxes }
 import ./journeys { Journey, Route }
 import ./messages { Envelope }
 import ./pickups { Pickup }
 import ./planning
+import ./receipts { Village }
 import ./rejection { Rejection }
 import ./state { State }
 import ./timetable { has_route }
@@ -88,6 +90,7 @@ pub fn call_in(
 
   state.custody.send_copies(dispatches, now)
   state.pickups.send(dispatches)
+  state.notices.send(dispatches)
   manifest(state, trip_id, trip)
 }
 
@@ -122,6 +125,21 @@ pub fn size_to_fetch(state: State, caller: Caller, trip_id: Name, id: MessageId)
   journey = message.journey else fail Rejection.no_message
   if not journey.outward.first().is_on(trip_id, trip) { fail Rejection.no_message }
   message.contents.envelope.size
+}
+
+// The notices that travel with the village's latest pickup, if that's the caller's to carry.
+pub fn list_notices(state: State, caller: Caller, trip_id: Name, name: Name) -> List<Text> {
+  trip = own_trip(state, caller, trip_id)
+  pickup = state.pickups.latest.get(name) else fail Rejection.no_message
+  if not pickup.journey.outward.first().is_on(trip_id, trip) { fail Rejection.no_message }
+
+  village = state.timetable.villages.get(name) else panic("villages aren't removed")
+  batch = state.notices.taken.get(name) else panic("every pickup takes a batch of notices")
+  batch.ids.map(id => notice(village, id))
+}
+
+fn notice(village: Village, id: MessageId) -> Text {
+  "{id} {codec.hex(receipts.sign_notice(village, id))}"
 }
 
 fn own_trip(state: State, caller: Caller, trip_id: Name) -> Trip {

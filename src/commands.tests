@@ -32,6 +32,8 @@ data ModelVillage {
   slip: Text = "",  // its latest pickup's
   trip: Text = "",  // The one that this left on. It's cleared once the id is reused.
   returns: Int = -1,
+  notices: List<Text> = [],
+  owed: List<Text> = [],
 }
 
 type Model {
@@ -145,6 +147,7 @@ fn Model.hand_in(edit self, message: ModelMessage) {
   if @villages.find_where(it => message.id.starts_with("{it.name}/")) is some(index) {
     key = key_of(@villages[index].name)
     @office.set_up([post_request(message.id, address, "x".repeat(message.size), key)])
+    @villages[index].owed.push_unique(message.id)
   } else {
     @office.set_up([send_request(message.id, address, message.size)])
   }
@@ -263,6 +266,7 @@ fn Model.send_pickups(edit self, trip: Str, allotted: Map<Text, Allotment>) -> L
     village.returns =
       arrival(@timetable.carry(routes.back, village.name, "depot", ready, village.allowance))
     village.trip = trip
+    village.notices = replace(edit village.owed, []).sorted()
     village.slip =
       "+ {village.name} {village.allowance} {clock(village.returns)} {routes.outward} {routes.back}"
   }
@@ -350,6 +354,14 @@ fn Model.call(edit self, index: Int, is_back: Bool) {
 
   if @is_roomy() { expect assigned == expected }
   expect lines[end_of_messages..].map(line => copy line) == @send_pickups(trip.id, allotted)
+  for village in copy @villages {
+    if village.trip == trip.id {
+      expect @office.notices(bus, name, village.name) == village.notices
+    } else {
+      expect @office.ask_as(bus, "NOTICES {name} {village.name}") == "ERR no_message"
+    }
+  }
+
   @note_hold_ups(before)
 }
 

@@ -52,9 +52,11 @@ pub fn post_request(id: Str, address: Str, payload: Str, key: Str) -> Text {
   "POST {id} {address} {payload.size} {codec.hex(sha256.hmac_bytes(key, signed))}\n{payload}"
 }
 
-// This signature was worked out by the depot's owner.
+// These two signatures were worked out by the depot's owner.
 pub const hello_from_ash =
   "POST ash/1 elm 12:00 5 78abbeae9d65891b56899c1da1ec1dbb5a873fcb70132db1ad8a8c3a305bdb8a\nhello"
+
+pub const notice_of_hello = "ash/1 b8b6d53bca2e8bea1b96bd4c17ec3b67556f36cea2f88f0eb6a0e6dc77ff5778"
 
 // A depot with three villages and three buses, which has then been sent `requests`.
 pub fn office_with(requests: [Str]) -> Office {
@@ -85,7 +87,15 @@ pub fn Office.ask_as(edit self, bus: Name, request: Str) -> Text { @reply_to(:bu
 
 // Returns the ids on the trip's manifest.
 pub fn Office.call(edit self, bus: Name, trip: Str) -> List<Text> {
-  reply = @ask_as(bus, "CALL {trip}")
+  listed_ids(@ask_as(bus, "CALL {trip}"))
+}
+
+// Returns the ids that the village's pickup has notices for.
+pub fn Office.notices(edit self, bus: Name, trip: Str, village: Str) -> List<Text> {
+  listed_ids(@ask_as(bus, "NOTICES {trip} {village}"))
+}
+
+fn listed_ids(reply: Str) -> List<Text> {
   expect reply.starts_with("OK ")
   reply.lines()[1..].map(line => copy line.cut(' ').0)
 }
@@ -100,6 +110,7 @@ fn Office.respond(edit self, caller: Caller, request: Str) -> Text {
   match protocol.parse(line) {
     :query(query) => queries.run(@state, query, @now)
     :fetch(trip, id) => calls.fetch(@state, caller, trip, id).utf8_lossy()
+    :notices(trip, village) => protocol.listing(calls.list_notices(@state, caller, trip, village))
     :command(command) => @change(caller, command)
     :send(id, envelope) => @change(caller, :accept(id, envelope, copy (payload else "").bytes))
     :post(post) => @change(caller, :accept_post(post, copy (payload else "").bytes))

@@ -11,6 +11,7 @@ import server/rules
 import server/saved_state
 import server/saved_state_disk
 import ./access
+import ./calls
 import ./commands
 import ./custody { Custody }
 import ./posts
@@ -19,9 +20,11 @@ import ./receipts
 import ./state { database, State }
 import ./talk
 
-// **Keys.** Only a receipt or a POST is ever checked against a village's key.
+// **Keys.** Only a receipt or a POST is ever checked against a village's key, and only a notice
+// is signed with it.
 claim never uses receipts.is_genuine except [Custody.take_receipt, State.rules]
 claim never uses receipts.is_signed_by except [posts.hand_in]
+claim never uses receipts.sign_notice except [calls.list_notices]
 
 data Options is cli.Cli {
   listen: net.Address,  // where staff and buses connect

@@ -140,7 +140,8 @@ test "a bus can't do the staff's work" {
 
 test "staff can't stand in for a bus" {
   with_server(() => {
-    expect send("office", each("CALL t1", "CALL t1 back", "FETCH t1 m1")) == "ERR denied"
+    expect send("office", each("CALL t1", "CALL t1 back", "FETCH t1 m1", "NOTICES t1 ash"))
+      == "ERR denied"
   })
 }
 

@@ -18,4 +18,5 @@ pub fn hand_in(edit state: State, post: Post, payload: [u8]) {
   }
 
   state.custody.accept(post.id, post.envelope, payload)
+  state.notices.owe(post.sender(), post.id)
 }

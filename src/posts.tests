@@ -37,7 +37,7 @@ test "a bus can't alter or readdress a village's message" {
     expect office.ask_as("blue", hello_from_ash.replace(part, altered)) == "ERR {word}"
   }
 
-  expect office.state.custody.held.size() == 0
+  expect office.state.custody.held.size() == 0 and office.state.notices.owed.size() == 0
   expect office.ask("STATUS ash/1") == "ERR no_message"
 }
 
@@ -79,8 +79,9 @@ fn for_oak(id: Str, payload: Str = "x") -> Text {
   post_request(id, "oak 12:00", payload, key_of(id.cut('/').0))
 }
 
-test "a village may have sent 1,000 undelivered messages" {
-  var office = office_with(["VILLAGE as {key_of("as")}", "SEND ash oak 12:00 1\nx"])
+test "a village may have sent 1,000 undelivered messages, and a pickup takes 1,000 notices" {
+  var office =
+    helpers.office_with_two_trips(["VILLAGE as {key_of("as")}", "SEND ash oak 12:00 1\nx"])
   for number in 0..1_000 { office.set_up([for_oak("ash/{number.zero_pad(4)}")]) }
   expect office.ask(for_oak("ash/1000")) == "ERR quota"
   expect office.ask(for_oak("ash/1000").replace("oak", "elm")) == "ERR forged"
@@ -90,6 +91,14 @@ test "a village may have sent 1,000 undelivered messages" {
   office.set_up([receipt_request("ash/0000", "oak", "x", key_of("oak")), for_oak("ash/1000")])
   office.set_up([for_oak("ash/0000")])
   expect office.ask(for_oak("ash/1001")) == "ERR quota"
+
+  office.set_up(["ALLOW ash 500"])
+  for (clock, trip, first, count) in [("07:55", "a", 0, 1_000), ("10:15", "b", 1_000, 1)] {
+    office.now = at(clock)
+    expect office.call("blue", trip) == ["+"]
+    expect office.notices("blue", trip, "ash")
+      == List.filled_by(count, n => "ash/{(first + n).zero_pad(4)}")
+  }
 }
 
 test "the depot's quota applies to a village's messages too" {

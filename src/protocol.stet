@@ -12,6 +12,7 @@ pub type Request =
   | send(id: Name, envelope: Envelope)     // The payload follows the line, and makes it a command.
   | post(Post)                             // So does this one's.
   | fetch(trip: Name, message: MessageId)  // A payload follows the reply's line.
+  | notices(trip: Name, village: Name)
 
 pub type Query = loads(trip: Name) | status(message: MessageId) | stranded | pickups
 
@@ -51,6 +52,7 @@ pub fn parse(line: [u8]) -> Request {
     ["CALL", trip] => :command(:call(parse_name(trip), false))
     ["CALL", trip, "back"] => :command(:call(parse_name(trip), true))
     ["FETCH", trip, id] => :fetch(parse_name(trip), parse_id(id))
+    ["NOTICES", trip, village] => :notices(parse_name(trip), parse_name(village))
     ["RECEIPT", id, signature] => :command(:receipt(parse_id(id), parse_signature(signature)))
     else => fail Rejection.syntax
   }

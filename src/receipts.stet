@@ -1,5 +1,6 @@
 // A receipt is signed with its village's key. A bus knows all about the message but not that key,
-// so it can carry a receipt but can't write one. The same goes for a village's own message.
+// so it can carry a receipt but can't write one. The same goes for a village's own message, and for
+// the depot's notice that it has kept one.
 import codec
 import sha256
 import server/store
@@ -26,7 +27,8 @@ fn signed_text(id: MessageId, contents: Contents) -> Text {
   "{contents.envelope.village} {id} {codec.hex(contents.digest)}"
 }
 
-// `digest` is the payload's. A name has no capitals, so a receipt's text is never a POST's.
+// `digest` is the payload's. A name has no capitals, so no receipt's text is a POST's or a
+// notice's.
 pub fn is_signed_by(post: Post, digest: Digest, sender: Village) -> Bool {
   claim result == (sha256.hmac_of(sender.key, posted_text(post, digest)) == post.signature)
 
@@ -36,3 +38,11 @@ pub fn is_signed_by(post: Post, digest: Digest, sender: Village) -> Bool {
 fn posted_text(post: Post, digest: Digest) -> Text {
   "POST {post.id} {post.envelope.village} {post.written_deadline} {codec.hex(digest)}"
 }
+
+pub fn sign_notice(village: Village, id: MessageId) -> Digest {
+  claim sha256.hmac_of(village.key, kept_text(id)) == result
+
+  sha256.hmac_bytes(village.key, kept_text(id))
+}
+
+fn kept_text(id: MessageId) -> Text { "KEPT {id}" }

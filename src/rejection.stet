@@ -9,7 +9,7 @@ pub type Rejection =
   | no_village  // There's no such village.
   | no_bus      // The bus has no box.
   | no_trip     // There's no such trip.
-  | no_message  // There's no such message, or it isn't on that trip's manifest.
+  | no_message  // There's no such message or pickup, or it isn't on that trip's manifest.
   | stops       // The stops don't make a trip, or a trip that's called for starts elsewhere.
   | times       // A trip's times are out of order, in the past, or over a year away.
   | overlap     // The bus is on another trip at that time, or its box has a later trip's load.

@@ -5,6 +5,7 @@ import ./booking { has_boxes }
 import ./custody { Custody }
 import ./journeys { Route }
 import ./messages { Message }
+import ./notices { Notices }
 import ./pickups { Pickups }
 import ./receipts
 import ./timetable { has_route, Timetable }
@@ -14,6 +15,7 @@ pub type State {
   pub timetable: Timetable = Timetable.new(),
   pub custody: Custody = Custody.new(),
   pub pickups: Pickups = Pickups.new(),
+  pub notices: Notices = Notices.new(),
 }
 
 pub State is store.Tables

@@ -112,6 +112,10 @@ fn respond(edit connection: listener.Connection, caller: Caller, request: Reques
       payload = read_store(state => calls.fetch(state, caller, trip, id))
       connection.send(concat(["OK {payload.size}\n", payload, "\n"]))
     }
+    :notices(trip, village) => {
+      lines = read_store(state => calls.list_notices(state, caller, trip, village))
+      connection.send("{protocol.listing(lines)}\n")
+    }
   }
 }
 

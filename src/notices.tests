@@ -1,0 +1,91 @@
+import codec
+import sha256
+import ./helpers {
+  at, hello_from_ash, key_of, notice_of_hello, Office, office_with_two_trips, post_request,
+  receipt_request,
+}
+
+// Ash's first pickup has brought in ash/1, and its second has left on b with the notice.
+fn office_with_notice_sent() -> Office {
+  var office = office_with_two_trips(["ALLOW ash 500"])
+  office.now = at("07:55")
+  expect office.call("blue", "a") == ["+"]
+  expect office.ask_as("blue", "NOTICES a ash") == "OK 0"
+
+  office.now = at("10:10")
+  expect office.ask_as("blue", hello_from_ash) == "OK"
+  expect office.ask_as("blue", "NOTICES a ash") == "OK 0"
+  office.now = at("10:15")
+  expect office.call("blue", "b") == ["ash/1", "+"]
+  office
+}
+
+test "only the bus that takes a village's latest pickup gets its notices" {
+  var office = office_with_notice_sent()
+  expect office.ask_as("blue", "NOTICES b ash") == "OK 1\n{notice_of_hello}"
+  expect office.ask_as("red", "NOTICES b ash") == "ERR not_yours"
+  for request in ["NOTICES a ash", "NOTICES b elm", "NOTICES b yew"] {
+    expect office.ask_as("blue", request) == "ERR no_message"
+  }
+
+  expect office.ask_as("blue", "NOTICES c ash") == "ERR no_trip"
+  office.set_up(["CANCEL b"])
+  expect office.ask_as("blue", "NOTICES b ash") == "ERR canceled"
+}
+
+test "a notice is owed again only if its POST comes again, even after delivery" {
+  var office = office_with_notice_sent()
+  office.now = at("12:30")
+  office.set_up([
+    receipt_request("ash/1", "elm", "hello", key_of("elm")),
+    "TRIP c blue depot@13:00 ash@13:30/13:40 depot@14:10",
+  ])
+  (repeats, reply) = each((0, "OK 0"), (2, "OK 1\n{notice_of_hello}"))
+  for _ in 0..repeats { expect office.ask_as("blue", hello_from_ash) == "OK" }
+  expect office.ask(post_request("ash/1", "elm 12:00", "jello", key_of("ash"))) == "ERR exists"
+  expect office.ask("STATUS ash/1") == "OK delivered 1 12:30"
+
+  office.now = at("12:55")
+  expect office.ask_as("blue", "CALL c") == "OK 1\n+ ash 500 14:10 c@13:00>ash c@13:40>depot"
+  expect office.ask_as("blue", "NOTICES c ash") == reply
+}
+
+test "a second call neither adds to a pickup's notices nor drops them" {
+  var office = office_with_notice_sent()
+  office.set_up([post_request("ash/2", "oak 12:00", "", key_of("ash"))])
+  for allowance in [500, 0] {
+    office.set_up(["ALLOW ash {allowance}"])
+    expect office.call("blue", "b") == ["ash/1", "+"]
+    expect office.notices("blue", "b", "ash") == ["ash/1"]
+  }
+}
+
+test "a notice is signed under the village's current key" {
+  var office = office_with_notice_sent()
+  office.set_up(["VILLAGE ash a-new-key-for-ash"])
+  signature = codec.hex(sha256.hmac_bytes("a-new-key-for-ash", "KEPT ash/1"))
+  expect office.ask_as("blue", "NOTICES b ash") == "OK 1\nash/1 {signature}"
+}
+
+test "a village gets only its own notices, by id, even if another's name begins like its own" {
+  var office = office_with_two_trips(["ALLOW ash 1"])
+  for id in ["ash/2", "as/1", "ash-by/1", "ashby/1", "ash/10"] {
+    village = id.cut('/').0
+    office.set_up([
+      "VILLAGE {village} {key_of(village)}",
+      post_request(id, "oak 12:00", "", key_of(village)),
+    ])
+  }
+
+  expect office.call("blue", "a") == ["+"]
+  expect office.notices("blue", "a", "ash") == ["ash/10", "ash/2"]
+}
+
+test "when a village writes to itself, neither its POST nor its notice passes for the receipt" {
+  post = post_request("ash/1", "ash 12:00", "", key_of("ash"))
+  var office = office_with_two_trips(["ALLOW ash 1", post])
+  expect office.call("blue", "a") == ["ash/1", "+"]
+  for seen in [post, office.ask_as("blue", "NOTICES a ash")] {
+    expect office.ask_as("blue", "RECEIPT ash/1 {seen.trim().last_bytes(64)}") == "ERR forged"
+  }
+}
