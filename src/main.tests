@@ -4,7 +4,10 @@ import tasks
 import server/scenarios {
   checkpoint, close, move_clock, power_loss, send_sigterm, start, write_bytes,
 }
-import ./helpers { key_of, receipt_request, send_request, with_dates, without_dates }
+import ./helpers {
+  hello_from_ash, key_of, notice_of_hello, post_request, receipt_request, send_request, with_dates,
+  without_dates,
+}
 
 with scenarios
 
@@ -401,6 +404,103 @@ test "the server starts, and answers queries, on a disk that can't be written" {
     start([])
     reconnect()
     expect send("office", "STATUS m1") == "OK waiting"
+  })
+}
+
+// ## Villages' messages
+
+fn set_up_pickup() {
+  set_up_timetable()
+  set_up(["VILLAGE elm {key_of("elm")}", "ALLOW ash 500"])
+}
+
+const pickup_manifest = "OK 1\n+ ash 500 11:00 t1@09:30>ash t1@10:05>depot"
+
+test "a refused POST's payload isn't run as a command, and one of the wrong size isn't accepted" {
+  with_server(() => {
+    set_up_pickup()
+    expect send("blue", post_request("ash/1", "elm 12:00", "CALL t1\n", key_of("elm")))
+      == "ERR forged"
+    expect send("blue", "NOTICES t1 ash") == "ERR no_message"
+    expect send("blue", "{hello_from_ash}!") == "ERR syntax"
+    expect send("office", "STATUS ash/1") == "ERR no_message"
+  })
+}
+
+test "when two buses hand in one message and call at once, there's one pickup, with one notice" {
+  with_server(() => {
+    set_up_pickup()
+    replies = simulate(only: [], () => {
+      tasks.map([("blue", "t1"), ("red", "t2")], ((bus, trip)) => {
+        expect send(bus, hello_from_ash) == "OK"
+        (send(bus, "CALL {trip}").lines().size - 1, send(bus, "NOTICES {trip} ash"))
+      })
+    })
+
+    expect replies.sorted() == [(0, "ERR no_message"), (1, "OK 1\n{notice_of_hello}")]
+    expect send("office", "STRANDED") == "OK 1\nash/1 elm 12:00 no_route"
+  })
+}
+
+test "whatever fails, a village gets a notice exactly when its message has been kept" {
+  with_server(() => {
+    set_up_pickup()
+    reply = simulate(() => send("blue", hello_from_ash))
+
+    reconnect()
+    expect send("blue", "CALL t1") == pickup_manifest
+    is_kept = send("office", "STATUS ash/1") == "OK waiting"
+    expect is_kept or reply != "OK"
+    expect send("blue", "NOTICES t1 ash")
+      == if is_kept { "OK 1\n{notice_of_hello}" } else { "OK 0" }
+  })
+}
+
+test "whatever fails, a bus that calls again gets one pickup, which has its notices" {
+  with_server(() => {
+    set_up_pickup()
+    set_up([hello_from_ash])
+    reply = simulate(() => send("blue", "CALL t1"))
+
+    reconnect()
+    if reply == pickup_manifest { expect send("red", "CALL t2") == "OK 0" }
+    expect send("blue", "CALL t1") == pickup_manifest
+    expect send("blue", "NOTICES t1 ash") == "OK 1\n{notice_of_hello}"
+    expect send("office", "LOADS t1")
+      == "OK 2\ndepot@09:30 ash@10:00 0 1000\nash@10:05 depot@11:00 500 1000"
+  })
+}
+
+test "allowances, pickups, villages' messages and their notices outlast restarts" {
+  with_server(() => {
+    for name in ["ash", "elm"] { set_up(["VILLAGE {name} {key_of(name)}"]) }
+    move_clock(-65m)
+    set_up([
+      "BOX blue 1000",
+      "TRIP a blue depot@08:00 ash@09:00/09:10 depot@10:10",
+      "TRIP b blue depot@10:20 ash@11:00/11:10 elm@11:30/11:40 depot@12:30",
+      "ALLOW ash 500",
+    ])
+    expect send("blue", "CALL a") == "OK 1\n+ ash 500 10:10 a@08:00>ash a@09:10>depot"
+    restart_after(1m)
+    expect send("office", "PICKUPS") == "OK 1\nash 500 out 10:10"
+    expect send("blue", hello_from_ash) == "OK"
+    restart_after(139m)
+    expect send("blue", "CALL b").starts_with("OK 2\n")
+    restart_after(135m)
+    expect send("blue", "FETCH b ash/1") == "OK 5\nhello"
+    expect send("blue", "NOTICES b ash") == "OK 1\n{notice_of_hello}"
+
+    set_up([
+      receipt_request("ash/1", "elm", "hello", key_of("elm")),
+      "TRIP c blue depot@13:00 ash@13:30/13:40 depot@14:10",
+      hello_from_ash,
+      hello_from_ash,
+    ])
+    restart_after(25m)
+    expect send("office", "STATUS ash/1").starts_with("OK delivered 1 12:30")
+    expect send("blue", "CALL c") == "OK 1\n+ ash 500 14:10 c@13:00>ash c@13:40>depot"
+    expect send("blue", "NOTICES c ash") == "OK 1\n{notice_of_hello}"
   })
 }
 

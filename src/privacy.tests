@@ -1,9 +1,9 @@
 // Sends the same requests to two depots whose keys and payloads differ, and compares the replies.
 import sim
-import ./helpers { Office, office_with, receipt_request }
+import ./helpers { Office, office_with, post_request, receipt_request }
 
 const villages: List<Text> = ["ash", "elm"]
-const ids: List<Text> = ["m0", "m1", "m2", "m3"]
+const ids: List<Text> = ["m0", "m1", "m2", "m3", "elm/0", "ash/1", "elm/2", "ash/3"]
 const trips: List<(Name, Text)> = [("blue", "t1"), ("red", "t2"), ("blue", "t3"), ("green", "t4")]
 
 const timetable: List<Text> = [
@@ -29,7 +29,20 @@ fn World.new(letter: Str, key_size: Size) -> World {
   world
 }
 
-type Step = send | call | come_back | receipt | forgery | cancel | resize | change_key | wait
+type Step =
+  | send
+  | call
+  | come_back
+  | receipt
+  | forgery
+  | cancel
+  | resize
+  | change_key
+  | wait
+  | allow
+  | post
+  | forged_post
+  | notices
 
 // Message `number` is always for the same village.
 fn World.take_step(edit self, step: Step, number: Int) -> Text {
@@ -44,6 +57,14 @@ fn World.take_step(edit self, step: Step, number: Int) -> Text {
     :cancel => @office.ask("CANCEL {trip}")
     :resize => @office.ask("BOX {bus} {300 * number}")
     :change_key => @office.ask("VILLAGE {village} {@key(village)}")
+    :allow => @office.ask("ALLOW {village} {100 * number + 1}")
+    :post | :forged_post => {
+      signer = if step is :post { villages[1 - number % 2] } else { village }
+      @office.ask_as(bus, post_request(ids[4 + number], "{village} 09:00", payload, @key(signer)))
+    }
+    :notices => villages
+      .map(name => without_signatures(@office.ask_as(bus, "NOTICES {trip} {name}")))
+      .join("\n")
     :wait => {
       @office.now += 20m * number
       @office.ask("STRANDED")
@@ -51,12 +72,21 @@ fn World.take_step(edit self, step: Step, number: Int) -> Text {
   }
 }
 
-test "no reply depends on a key or a payload, but for a FETCH of what's on the bus's manifest" {
+fn without_signatures(reply: Str) -> Text {
+  reply.words().filter(word => word.size != 64).join(" ")
+}
+
+test "no reply depends on a key or a payload, but for a notice's signature and a bus's own FETCH" {
   simulate(() => {
     var one = World("a", 16), other = World("z", 100)
     var listed = Set<(Text, Text)>()  // by trip and message
-    for _ in 0..20 {
-      step = if Sim.below(2) == 0 { sim.one_of([Step.send, :call]) } else { sim.one_of(Step.all) }
+    for _ in 0..30 {
+      step = if Sim.below(2) == 0 {
+        sim.one_of([Step.send, :call, :post])
+      } else {
+        sim.one_of(Step.all)
+      }
+
       number = Sim.below(4)
       reply = one.take_step(step, number)
       expect other.take_step(step, number) == reply
