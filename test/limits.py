@@ -12,7 +12,7 @@ import subprocess
 import time
 from concurrent.futures import ThreadPoolExecutor
 
-VILLAGES, LEGS, MESSAGES, PAYLOAD = 1_000, 50_000, 20_000, 8 << 20
+VILLAGES, LEGS, MESSAGES, POSTS, PAYLOAD = 1_000, 50_000, 20_000, 1_000, 8 << 20
 LEGS_PER_TRIP = 20
 KEY = "the-key-of-every-village"
 PORT = int(os.environ["PORT"])
@@ -49,7 +49,7 @@ class Client:
         reply = self.ask(line)
         assert reply.startswith("OK "), (line, reply)
         lines = [self.input.readline().decode().split() for _ in range(int(reply[3:]))]
-        if not line.startswith("LOADS"):
+        if not line.startswith(("LOADS", "NOTICES")):
             print(f"{line}: {len(lines)} lines in {time.monotonic() - began:.1f} s")
         return lines
 
@@ -69,9 +69,18 @@ def at(minutes):
     return time.strftime("%Y-%m-%dT%H:%M:%SZ", time.gmtime(START + 60 * minutes))
 
 
+def sign(text):
+    return hmac.new(KEY.encode(), text.encode(), "sha256").hexdigest()
+
+
 def receipt(id, village, payload):
     signed = f"{village} {id} {hashlib.sha256(payload).hexdigest()}"
-    return f"RECEIPT {id} {hmac.new(KEY.encode(), signed.encode(), 'sha256').hexdigest()}"
+    return f"RECEIPT {id} {sign(signed)}"
+
+
+def post(id, village, payload):
+    signed = f"POST {id} {village} {at(900)} {hashlib.sha256(payload).hexdigest()}"
+    return f"POST {id} {village} {at(900)} {len(payload)} {sign(signed)}", payload
 
 
 def set_up_timetable(rng):
@@ -105,9 +114,12 @@ def check_crowded_network():
         office = Client()
         assert office.ask(f"TRIP extra b0 depot@{at(900)} v1@{at(960)}") == "ERR quota"
         assert office.ask(f"SEND extra v1 {at(900)} 1", b"x") == "ERR quota"
+        assert office.ask(*post("v0/extra", "v1", b"x")) == "ERR quota"
+        send_all([(f"ALLOW v{n} {PAYLOAD if n < 20 else 1 + rng.randrange(4_000)}",) for n in range(VILLAGES)])
         manifest = Client("bus token-of-the-first-bus").listing("CALL t0")
-        loaded = [slip[0] for slip in manifest]
-        assert "large" in loaded
+        loaded = [slip[0] for slip in manifest if slip[0] != "+"]
+        picked_up = [slip[1] for slip in manifest if slip[0] == "+"]
+        assert "large" in loaded and "v1" in picked_up
 
         stop(server)
         server = start_server("crowded")
@@ -122,6 +134,10 @@ def check_crowded_network():
 
         reported = {line[0] for line in office.listing("STRANDED")}
         assert all(id in reported for id, (village, _) in messages.items() if int(village[1:]) >= VILLAGES - 100)
+
+        pickups = office.listing("PICKUPS")
+        assert [line[0] for line in pickups] == sorted(f"v{n}" for n in range(VILLAGES))
+        assert [line[0] for line in pickups if line[2] == "out"] == picked_up
 
         assert office.ask("STATUS large").startswith("OK sent 1 ")
         send_all([(receipt(id, *messages[id]),) for id in loaded], "bus token-of-the-first-bus")
@@ -179,6 +195,27 @@ def check_late_bus():
         stop(server)
 
 
+def check_notices():
+    """The backlog is all villages' messages, with the longest ids, and one call takes all their notices."""
+    server = start_server("notices")
+    try:
+        villages = [f"v{n}".ljust(40, "x") for n in range(MESSAGES // POSTS)]
+        ids = {village: [f"{village}/{n:020}" for n in range(POSTS)] for village in villages}
+        stops = " ".join(f"{stop}@{at(10 * n)}/{at(10 * n + 5)}" for n, stop in enumerate(["depot", *villages, "depot"]))
+        send_all([(f"VILLAGE {village} {KEY}",) for village in ["v0", *villages]] + [(f"BOX b0 {1 << 40}",)])
+        send_all([(f"ALLOW {village} {PAYLOAD}",) for village in villages] + [(f"TRIP t0 b0 {stops}",)])
+        send_all([post(id, "v0", b"x") for village in villages for id in ids[village]])
+        assert len(Client("bus token-of-the-first-bus").listing("CALL t0")) == len(villages)
+
+        stop(server)
+        server = start_server("notices")
+        bus = Client("bus token-of-the-first-bus")
+        for village in villages:
+            assert bus.listing(f"NOTICES t0 {village}") == [[id, sign(f"KEPT {id}")] for id in ids[village]]
+    finally:
+        stop(server)
+
+
 def set_up_one_trip():
     send_all([(f"VILLAGE v0 {KEY}",), (f"BOX b0 {1 << 30}",)])
     send_all([(f"TRIP t0 b0 depot@{at(0)} v0@{at(10)}/{at(20)} depot@{at(30)}",)])
@@ -232,8 +269,28 @@ def check_floods():
             stop(server)
 
 
+def check_flood_of_posts():
+    """The same goes for a bus that hands in a village's largest message on many connections at once."""
+    payload = bytes(PAYLOAD)
+    server = start_server("flood-POST", STET_MEMORY="128M")
+    try:
+        set_up_one_trip()
+        office = Client()
+        with ThreadPoolExecutor(1) as pool:
+            posts = pool.submit(send_all, [post("v0/large", "v0", payload)] * 50, "bus token-of-the-first-bus")
+            for n in range(5):
+                time.sleep(0.1)
+                assert office.ask(f"SEND m{n} v0 {at(900)} {PAYLOAD}", payload) == "OK"
+            posts.result()
+        assert office.ask("STATUS v0/large") == "OK waiting"
+    finally:
+        stop(server)
+
+
 check_crowded_network()
 check_long_routes()
 check_late_bus()
+check_notices()
 check_calls_take_turns()
 check_floods()
+check_flood_of_posts()
