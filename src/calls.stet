@@ -72,6 +72,21 @@ pub fn call_in(
     }
   }
 
+  // So does each new pickup, which has the whole allowance of a village that needed one.
+  claim every village: Name {
+    identical(state.pickups.latest.row(village), (old state).pickups.latest.row(village))
+      or ((old state).pickups.is_back(village, now)
+        and state.pickups.latest.row(village) is some(pickup)
+        and (old state).pickups.allowances.row(village)?.bytes == pickup.allowance
+        and pickup.journey.outward.first().trip == trip_id
+        and has_route(state.timetable.trips, pickup.journey.outward)
+        and has_route(state.timetable.trips, pickup.journey.back)
+        and has_boxes(state.timetable.trips, pickup.journey.outward)
+        and has_boxes(state.timetable.trips, pickup.journey.back))
+  }
+
+  claim state.notices.are_among(old state.notices)
+
   trip = own_trip(state, caller, trip_id)
   if trip.is_over() { fail Rejection.departed }
   if trip.legs[0].from != depot { fail Rejection.stops }
@@ -129,6 +144,17 @@ pub fn size_to_fetch(state: State, caller: Caller, trip_id: Name, id: MessageId)
 
 // The notices that travel with the village's latest pickup, if that's the caller's to carry.
 pub fn list_notices(state: State, caller: Caller, trip_id: Name, name: Name) -> List<Text> {
+  claim succeeds
+    == (state.pickups.latest.row(name) is some(it)
+      and leaves_on_own_trip(state, caller, trip_id, it.journey))
+
+  // Nothing is signed but that village's notices, and only under its key.
+  claim if succeeds {
+    state.timetable.villages.row(name) is some(signer)
+      and state.notices.taken.row(name) is some(taken)
+      and result == taken.ids.map(id => notice(signer, id))
+  }
+
   trip = own_trip(state, caller, trip_id)
   pickup = state.pickups.latest.get(name) else fail Rejection.no_message
   if not pickup.journey.outward.first().is_on(trip_id, trip) { fail Rejection.no_message }

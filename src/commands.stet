@@ -1,13 +1,15 @@
 // The commands that write. Each edits a draft of the State, which is discarded if the command is
 // rejected, so a command doesn't have to undo its earlier edits.
+import sha256 { sha256 }
 import ./access { Caller }
 import ./calls
 import ./messages { Envelope }
 import ./posts
 import ./protocol { Command, listing }
+import ./receipts
 import ./rejection { Rejection }
 import ./state { State }
-import ./units { Name }
+import ./units { MessageId, Name, sender_of }
 
 // Returns the reply.
 pub fn run(edit state: State, caller: Caller, command: Command, now: Moment) -> Text {
@@ -69,4 +71,29 @@ pub fn keeps_what_was_sent(
   }
 
   _ = run(edit state, :staff, :accept(id, envelope, payload), now)
+}
+
+// **Villages' messages.** Nothing calls this either. It stands for any command that a bus may send.
+pub fn bus_adds_only_what_was_signed(edit state: State, bus: Name, command: Command, now: Moment) {
+  require Caller.bus(bus).may_send(:command(command))
+
+  // The only message that it can add is that of a POST.
+  claim every id: MessageId {
+    if succeeds
+        and state.custody.held.row(id) is not none
+        and (old state).custody.held.row(id) is none {
+      command is :accept_post(post, _) and post.id == id
+    }
+  }
+
+  // One that gets OK was signed by the village in its id, and is kept just as it was signed.
+  claim if succeeds and command is :accept_post(post, payload) {
+    sender_of(post.id) is some(name)
+      and (old state).timetable.villages.row(name) is some(sender)
+      and receipts.is_signed_by(post, sha256(payload), sender)
+      and state.custody.has_accepted((old state).custody, post.id, post.envelope, payload)
+      and state.notices.owed.row((name, post.id)) is not none
+  }
+
+  _ = run(edit state, :bus(bus), command, now)
 }

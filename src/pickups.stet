@@ -29,6 +29,8 @@ pub fn Pickups.allow(edit self, village: Name, bytes: PayloadSize) {
 
 // When the village's pickup is to return, or none if it has none that's still out.
 pub fn Pickups.out_until(self, village: Name, now: Moment) -> Moment? {
+  claim (result is none) == @is_back(village, now)
+
   returns = try @last_return(village)
   if now < returns { returns } else { none }
 }
@@ -37,9 +39,31 @@ fn Pickups.last_return(self, village: Name) -> Moment? {
   @latest.read(village, pickup => pickup.returns())
 }
 
+// Whether the village has had no pickup, or its last one's return time has come.
+pub spec fn Pickups.is_back(self, village: Name, now: Moment) -> Bool {
+  @latest.row(village) is not some(pickup)
+    or pickup.journey.back.rides[pickup.journey.back.rides.size - 1].arrives <= now
+}
+
 // The villages that need a pickup, in the order that they get their choice of room.
 pub fn Pickups.needed(self, now: Moment) -> List<(Name, Allowance)> {
+  claim every (village, allowance) in result {
+    @allowances.row(village) == allowance and @is_back(village, now)
+  }
+
+  claim every village: Name {
+    if @allowances.row(village) is not none and @is_back(village, now) {
+      any (name, _) in result { name == village }
+    }
+  }
+
   by_name = @allowances.all().to_list().filter(((village, _)) => @out_until(village, now) is none)
+  prove every village: Name {
+    if @allowances.row(village) is not none and @is_back(village, now) {
+      any (name, _) in by_name { name == village }
+    }
+  }
+
   by_name.sorted_by(((village, _)) => {
     returned = @last_return(village)
     (returned is not none, returned else now)
@@ -47,6 +71,13 @@ pub fn Pickups.needed(self, now: Moment) -> List<(Name, Allowance)> {
 }
 
 pub fn Pickups.send(edit self, dispatches: [Dispatch]) {
+  claim every village: Name {
+    identical(@latest.row(village), (old @latest).row(village))
+      or (@latest.row(village) is some(pickup) and any each in dispatches {
+        each.cargo == :pickup(village, pickup.allowance) and identical(each.journey, pickup.journey)
+      })
+  }
+
   for each in dispatches {
     :pickup(village, allowance) = each.cargo else continue
     @latest.put(village, Pickup { allowance, journey: each.journey })

@@ -39,6 +39,10 @@ pub spec fn has_message(
   any (key, message) in messages { key == id and message.contents.envelope == envelope }
 }
 
+pub spec fn has_need(needed: [(Name, Allowance)], village: Name, bytes: PayloadSize) -> Bool {
+  any (name, allowance) in needed { name == village and allowance.bytes == bytes }
+}
+
 // Returns a plan for each message and each pickup that's needed. Nothing is booked. `calling` is
 // the trip whose bus is here now.
 pub fn plan(
@@ -64,6 +68,7 @@ pub fn plan(
   // No message is left out, and no other is planned.
   claim every (id, _) in messages { has_plan(result.messages, id) }
   claim every each in result.messages { has_message(messages, each.id, each.envelope) }
+  claim every each in result.pickups { has_need(needed, each.village, each.allowance) }
 
   var network = Network(runs.available(trips, calling))
 
@@ -122,6 +127,10 @@ pub fn dispatches(
     each.journey.outward.first().trip == calling
       and can_book(trips, each.journey.outward, calling)
       and can_book(trips, each.journey.back, calling)
+  }
+
+  claim every each in result {
+    if each.cargo is :pickup(village, allowance) { has_need(needed, village, allowance) }
   }
 
   plans = plan(trips, messages, needed, now, calling)

@@ -120,6 +120,7 @@ pub State is saved_state.Stored {
     if not tx.skips_proof {
       proved require if before.timetable.is_valid() { after.timetable.is_valid() }
       proved require if was.is_valid() { custody.is_valid() }
+      proved require if before.notices.are_true_of(was) { after.notices.are_true_of(custody) }
       proved require booking.loads_in_turn(after.timetable.trips, before.timetable.trips, tx.now)
       proved require every id: MessageId {
         if custody.held.row(id)?.journey is some(journey) and was.held.row(id)?.journey != journey {

@@ -100,6 +100,7 @@ pub fn Timetable.set_village(edit self, name: Name, key: VillageKey) {
 pub fn Timetable.set_box(edit self, bus: Name, capacity: Room, now: Moment) {
   claim if (old self).is_valid() { @is_valid() }
   claim booking.keeps_bookings(@trips, old @trips, now)
+  claim booking.loads_in_turn(@trips, old @trips, now)
 
   if not @buses.has(bus) and @buses.size() >= max_buses { fail Rejection.quota }
   @forget_ended_trips(now)
@@ -236,6 +237,7 @@ fn Timetable.is_bus_out_during(self, trip: Trip) -> Bool {
 pub fn Timetable.cancel_trip(edit self, id: Name) {
   claim if (old self).is_valid() { @is_valid() }
   claim every now: Moment { booking.keeps_bookings(@trips, old @trips, now) }
+  claim every now: Moment { booking.loads_in_turn(@trips, old @trips, now) }
 
   trip = @trip(id)
   if trip.status is :canceled { return }
