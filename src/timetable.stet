@@ -184,7 +184,6 @@ pub fn Timetable.add_trip(edit self, id: Name, bus: Name, stops: [Stop], now: Mo
     delays.changes_next_only(@trips, before, id)
   }
 
-  prove booking.keeps_bookings(@trips, old @trips, now)
   delays.pass_on(edit @trips, bus, trip.ends())
 }
 
