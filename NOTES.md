@@ -1,7 +1,7 @@
 # Notes
 
 ## Open questions about the spec
-None.
+- Should a repeat of an old `POST` be able to hold back newer notices? A pickup takes the first 1,000 by id, and any repeat makes one owed. So a bus that has kept 1,000 of a village's old messages can hand them in before each call, and that village then gets no notice for a later id until its key is changed. No message is lost or altered, but the village goes on sending what the depot already has. That's the ticket's rule, and it's what the depot does.
 
 ## Rules that must always hold
 1. No box is planned to carry more than it holds, on any leg, counting messages, receipts and pickups. A box holds one trip's load at a time, however late or early its bus is.

@@ -1,5 +1,5 @@
 # Village bus depot
-A TCP server for villages that exchange data through storage boxes on buses. It takes messages, a timetable and each box's capacity. When a bus calls in, it gets the messages whose earliest route with room begins with that trip, transfers included. The depot keeps each message until its village's signed receipt comes back, and sends another copy only once that receipt is overdue.
+A TCP server for villages that exchange data through storage boxes on buses. It takes messages, a timetable and each box's capacity. When a bus calls in, it gets the messages whose earliest route with room begins with that trip, transfers included. The depot keeps each message until its village's signed receipt comes back, and sends another copy only once that receipt is overdue. Villages can write to each other through the depot too.
 
 ## Running it
     stet build
@@ -26,7 +26,7 @@ With the server running, this takes one message there and back, in bash:
     talk 'AUTH staff change-this-staff-token' 'STATUS m1'
 
 ## The protocol
-A request is one line of words, and the first must be `AUTH staff TOKEN` or `AUTH bus TOKEN`. The reply is `OK …` or `ERR word`, and src/rejection.stet explains each word. A listing is `OK n` and then n lines. A name or an id has up to 40 of `a-z 0-9 - _ .`, times are RFC 3339, and sizes are in bytes.
+A request is one line of words, and the first must be `AUTH staff TOKEN` or `AUTH bus TOKEN`. The reply is `OK …` or `ERR word`, and src/rejection.stet explains each word. A listing is `OK n` and then n lines. A name or an id has up to 40 of `a-z 0-9 - _ .`, except that the id of a village's own message is the village, a slash and up to 20 of those, as in `ash/1`. Times are RFC 3339, and sizes are in bytes.
 
 A write is on disk before its `OK`. Every request is safe to repeat, so repeat one that got `ERR down` or no reply. The server closes the connection after `ERR syntax`, `denied`, `busy` or `down`, and after a minute of silence. A bus is served two requests at a time, over all its connections, and one that has waited 30 seconds for its turn gets `ERR busy`.
 
@@ -40,19 +40,45 @@ A write is on disk before its `OK`. Every request is safe to repeat, so repeat o
 | `SEND id village deadline size` | Is followed by that many bytes and a newline. The id is the sender's choice, and is never used for another message. |
 | `STATUS id` | `OK waiting`, `OK sent copies due`, `OK overdue copies due` or `OK delivered copies time`. |
 | `STRANDED` | Lists the messages with no timely route, as `id village deadline reason`. |
+| `ALLOW village bytes` | Sets how much a village may send at a time, from 0, as at first, to 8 MiB. |
+| `PICKUPS` | Lists each village with an allowance, by name, as `village allowance`, and then `out return` if it needs no pickup, or else its plan: `waiting return`, `no_route` or `no_return`. |
 
-The reason is `late` with the planned arrival, `no_route` if no route has room, `no_return` if the receipt has no way back, `canceled` if a copy was to go on a trip that's been canceled since, or `held_up` if a trip has since become so late, or been brought so far forward, that the copy would miss a transfer or its deadline.
+`STRANDED` doesn't list pickups. Its reason is `late` with the planned arrival, `no_route` if no route has room, `no_return` if the receipt has no way back, `canceled` if a copy was to go on a trip that's been canceled since, or `held_up` if a trip has since become so late, or been brought so far forward, that the copy would miss a transfer or its deadline.
 
 | From a bus | |
 |-|-|
 | `RECEIPT id signature` | Hands in a receipt, which staff can do too. Hand these in before calling, or an overdue one's message is sent again. |
-| `CALL trip` | Assigns messages to the trip, within an hour of its departure time, and lists a slip for each. A later call lists those again, with any new ones. It's `early` until the bus's earlier trips are expected to have ended, and an `overlap` once a later trip has taken on a load at the depot. |
+| `POST id village deadline size signature` | Hands in a village's message, which staff can do too. A payload follows, as with `SEND`, and it's then a message like any other. The refusals, in order, are `no_village` for either end, `forged`, `exists` and `quota`. It needs no pickup. Hand these in before calling too, so that they and their notices can leave on that trip. |
+| `CALL trip` | Assigns messages and pickups to the trip, within an hour of its departure time, and lists a slip for each. A later call lists those again, with any new ones. It's `early` until the bus's earlier trips are expected to have ended, and an `overlap` once a later trip has taken on a load at the depot. |
 | `CALL trip back` | The same, with the driver's word that the bus has finished all its earlier trips and emptied their loads. It's `early` only until the timetabled departure of each one's last leg has passed. Those trips are then over, and a call for one is `departed`. |
 | `FETCH trip id` | `OK size`, and then the payload and a newline. |
+| `NOTICES trip village` | Lists the notices that go with a village's pickup, by id, as `id signature`. It's refused as `FETCH` is, with `no_message` unless the village's latest pickup leaves on that trip. |
 
 A **slip** is `id village size due outward back`, and travels with its copy. Each of its two routes is a list of rides, as in `t1@TIME>ash,t2@TIME>elm`, which says to take t1 at that time as far as ash, and then t2. Stops and boxes follow the slips, and a box starts each trip empty. A copy that misses a ride is dropped, since no later bus has room booked for it.
 
-A **signature** is the HMAC-SHA-256, under the village's key, of `VILLAGE ID DIGEST`, where DIGEST is the payload's SHA-256 in lower-case hex. It's sent in hex too.
+A **pickup** is room that's booked for a village to fill. Its slip is `+ village allowance return outward back`, where the return time is when the last ride reaches the depot. `CALL` lists those after the messages, by village, and only each village's latest. Nothing changes a pickup that's been given.
+
+A **signature** is an HMAC-SHA-256 under a village's current key, and is sent in hex. DIGEST is the payload's SHA-256 in lower-case hex, and VILLAGE is where the message is going.
+
+| For | Under the key of | The text that's signed |
+|-|-|-|
+| A receipt | VILLAGE | `VILLAGE ID DIGEST` |
+| A `POST` | The sender | `POST ID VILLAGE DEADLINE DIGEST`, with the deadline as it's written on the line |
+| A notice | The sender | `KEPT ID` |
+
+## For villages
+1. **Ask staff for an allowance.** No pickup comes without one.
+2. **Give each message a new id,** such as `ash/1`, and sign its `POST` line. Never use an id for a second message, since a notice names only the id. If your key changes, sign what you're keeping again.
+3. **When a pickup's slip arrives, check its notices.** One whose signature is right means that the depot has stored that message, so you can drop it. It doesn't mean that it has been delivered. Ignore any other.
+4. **Send what you still have by the slip's way back,** each with its `POST` line, up to the slip's allowance in all. **The depot can't check that you keep to your allowance.** If you don't, a box can overflow.
+5. **Keep each message, and send it with every pickup, until you get its notice.** A repeat makes no second message, and has a lost notice sent again.
+
+This signs a message from ash to elm, and works out the signature that its notice should have:
+
+    sign() { printf %s "$1" | openssl dgst -sha256 -hmac the-secret-key-of-ash -r | cut -c-64; }
+    line='POST ash/1 elm 2027-03-01T12:00:00Z'
+    echo "$line 5 $(sign "$line $(printf hello | sha256sum | cut -c-64)")"
+    sign 'KEPT ash/1'
 
 ## For drivers
 - **Keep the pause.** When you're late, wait five minutes before you start a trip from a village, or the timetabled layover if that's shorter. Slips count on it, and on your driving your trips in turn.
@@ -66,8 +92,11 @@ The depot can't check any of these. If one isn't kept, a copy can miss its trans
 - A transfer takes 5 minutes, and so does writing a receipt. So a receipt can leave on the bus that brought its message only if that waits 5 minutes.
 - A copy takes its payload's size on each leg out, and its receipt takes 128 bytes on each leg back. Leave slips and file overhead out of the capacity that you give.
 - A receipt is due an hour after its last bus is expected at the depot, as of when its slip is written.
+- A village with an allowance needs a pickup if it has had none, or once its last one's return time has come, even if a trip was canceled. A pickup is planned like an empty message, with the whole allowance on each leg back.
+- Pickups are planned after every message. Villages that have had none go first, and then the earliest last return time, with ties by name.
+- Each `POST` that gets `OK` makes a notice owed. The village's next new pickup takes the first 1,000 by id, which are then no longer owed. Notices take no room.
 
-The depot allows 1,000 villages, 1,000 buses, 50,000 legs up to 366 days ahead (not counting canceled trips that no slip has named), 20,000 undelivered messages of up to 8 MiB, and lines of 16 KB. With both the timetable and the backlog at those limits, a `CALL` takes 4 to 10 seconds, and other writes wait for it. Long routes cost more: a full backlog with 50 rides each way needs about 800 MB of memory, and that grows in step with the rides.
+The depot allows 1,000 villages, 1,000 buses, 50,000 legs up to 366 days ahead (not counting canceled trips that no slip has named), 20,000 undelivered messages of up to 8 MiB (at most 1,000 from any one village), and lines of 16 KB. With both the timetable and the backlog at those limits, a `CALL` takes 4 to 10 seconds, and other writes wait for it. Long routes cost more: a full backlog with 50 rides each way needs about 800 MB of memory, and that grows in step with the rides. So do notices: a call that takes 20,000 needs 0.2 seconds, and one that takes 1,000 for every village needs 10 seconds and 1.2 GB.
 
 ## What's proved, and what isn't
 The numbers are those of the rules in NOTES.md. The proofs assume that the library's store works as documented. Most say what can't happen, so that valid requests are carried out is only tested, unless it says otherwise here.
@@ -81,20 +110,24 @@ The numbers are those of the rules in NOTES.md. The proofs assume that the libra
 - **Delays (5).** A trip whose bus has an earlier one in the timetable, neither canceled nor over, is expected to start just as Planning says. A call moves only its own trip and its bus's later ones, and makes its own late only until the time of the call. With or without `back`, it delivers nothing, and leaves alone each message whose receipt isn't overdue.
 - **The quota.** `TRIP` gets `ERR quota` only once every canceled trip that no slip has named has been given up for it. The count of legs is only tested.
 - **The report (6).** Every held message is considered. One with a copy on its way is listed exactly when that copy arrives after the deadline, or is marked as canceled or held up. Every other gets a plan, and is listed exactly when that has no round trip, or arrives after the deadline. That `CANCEL`, `CALL` and `TRIP` mark the right copies, that the plan is the best one, and the wording of a line, are only tested.
-- **Keys (7).** A key is a private field, which only the signature check reads, and only a receipt is put to that check. The reply to a `RECEIPT` and its record depend on the key only through whether the signature passes. This wouldn't stop new code from encoding or comparing a village's whole row.
-- **Payloads (7).** `FETCH` succeeds exactly for a message on the caller's manifest, and its refusal is the same whatever other messages the depot has. The reply to `CALL` has only that trip's slips, which are made from no more than the id, the envelope and the routes. Timing isn't covered.
-- **A full disk.** Every write but `SEND` asks for the store's reserve. That they then go through is only tested.
+- **Keys (7).** A key is a private field, which is read only to check a receipt, to check a `POST`, and to sign the reply to `NOTICES`. Each check gives away only whether the signature is the HMAC. The reply to a `RECEIPT` and its record depend on the key only through whether the signature passes. This wouldn't stop new code from encoding or comparing a village's whole row.
+- **Payloads (7).** `FETCH` succeeds exactly for a message on the caller's manifest, and its refusal is the same whatever other messages the depot has. The reply to `CALL` has only that trip's slips, which are made from no more than the id, the envelope and the routes, or a pickup's village, allowance and routes. Timing isn't covered.
+- **Villages' messages (8).** A bus can add a message only by `POST`. That gets `OK` only if its signature is the HMAC under the current key of the village in its id, and then all that's said of accepting and keeping goes for it too. The wording of the text that's signed, reading the village from an id, the order of the refusals and the village's quota are only tested.
+- **Notices (9).** Every notice that's owed to a village, or is with its pickup, is for an id of that village's that the depot holds or has delivered. A `POST` that gets `OK` leaves one owed. `NOTICES` succeeds exactly when the village's latest pickup leaves on the caller's trip, and signs just the notices that were last taken for that village, under its key. Which of those that are owed a pickup takes, and the wording of the text that's signed, are only tested.
+- **Pickups (10).** A village counts as needing a pickup exactly when Planning says, and only such a village gets one, for its whole allowance. A new one leaves on the trip that called, and what's said of a new slip's rides goes for it too. No request changes or removes one, except to replace it once its return time has come.
+- **A full disk.** Every write but `SEND` and `POST` asks for the store's reserve. That they then go through is only tested.
 
-What's said of a box's capacity, its trips and their starts, and that each held message has its payload, is proved of an empty depot and kept by every change. Nothing checks it of data that an earlier release saved. That release's late calls are passed on to later trips as the server starts, which is only tested. Earlier releases won't start on this one's data.
+What's said of a box's capacity, its trips and their starts, that each held message has its payload, and that each notice has its message, is proved of an empty depot and kept by every change. Nothing checks it of data that an earlier release saved. An earlier release's late calls are passed on to later trips as the server starts, which is only tested. Earlier releases won't start on this one's data.
 
 **Checked on every change,** so that a bug saves nothing
-- Each copy and its receipt have their room booked on every leg (1).
+- Each copy, its receipt and each pickup have their room booked on every leg (1).
 - A slip's rides join up, from the depot to the village and back, with time for each transfer (5).
 
 **Only tested**
-- That a route is the earliest, that a bus gets just the right messages, and who gets the room when it's short (5). Random days compare every manifest, refusal and report with a plain model. They have shared buses, late calls, buses that say `back`, changed boxes, cancellations and reused trip ids. The model lets the depot choose between equally early routes.
+- That a route is the earliest, that a bus gets just the right messages, and who gets the room when it's short (5). Random days compare every manifest, refusal and report with a plain model. They have shared buses, late calls, buses that say `back`, changed boxes, cancellations, reused trip ids, allowances and villages' messages. The model lets the depot choose between equally early routes.
+- That a pickup takes no room that the plan gives to a message, and that villages take turns (10). The same days check every pickup, its notices and `PICKUPS`.
 - That a late trip isn't forgotten while it can still hold up another, and that a trip with none before it is on time (5, 6). Slips and the report are compared with a bus that just drives its trips in turn.
 - When a call is refused, that `back` ends just the earlier trips, and that they stay over.
 - That a trip has room booked for its manifest after the clock has been put back (1). The proofs take an id and a time to mean one trip.
-- That a key or a payload's bytes make no other difference, such as to a route. Two depots that differ only in those have to give the same replies (7).
+- That a key or a payload's bytes make no other difference, such as to a route. Two depots that differ only in those have to give the same replies, but for a notice's signature (7).
 - Sign-in, the protocol, clients that act at once, a bus that floods the server, and that confirmed writes survive crashes, power failures and bad disks.
