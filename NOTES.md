@@ -1,7 +1,8 @@
 # Notes
 
 ## Open questions about the spec
-- Should a repeat of an old `POST` be able to hold back newer notices? A pickup takes the first 1,000 by id, and any repeat makes one owed. So a bus that has kept 1,000 of a village's old messages can hand them in before each call, and that village then gets no notice for a later id until its key is changed. No message is lost or altered, but the village goes on sending what the depot already has. That's the ticket's rule, and it's what the depot does.
+- What should happen to a raise that has no room? The ticket raises a pickup whenever the village's allowance is larger, but that could overfill a box (rule 1), or take room that the plan gives to a held message (rule 10). Those rules win. The call is accepted, and the pickup stays as it is, with no part of the raise. Only the slip and `LOADS` show that. Each later call tries again, so staff can ask for less or fit a larger box.
+- Should a raise go before another village's new pickup? It does, since the ticket makes no exception for one. So a village that `PICKUPS` showed as `waiting` can lose that room to a raise, and have to wait for a later bus.
 
 ## Rules that must always hold
 1. No box is planned to carry more than it holds, on any leg, counting messages, receipts and pickups. A box holds one trip's load at a time, however late or early its bus is.
@@ -13,7 +14,9 @@
 7. No reply depends on a village's key, beyond whether a receipt or a `POST` passes, and a notice's signature. A bus learns nothing of the bytes of a payload that isn't on its manifest.
 8. No bus can make up, alter or readdress a village's message.
 9. A village gets a notice only for its own message that the depot has safely stored, and no bus can make one up.
-10. A pickup never takes room that the plan gives to a held message, and nothing changes one that's been given. It counts as a slip and a load for every other rule.
+10. A pickup never takes room that the plan gives to a held message, and nothing changes one that's been given, except that a call for its own trip can raise its allowance. It counts as a slip and a load for every other rule.
+11. Once a pickup is given, its allowance never goes down, and its routes, return time and notices never change.
+12. However often a bus calls, a raise is booked only once.
 
 ## Other rules that a user would notice
 - A message with no timely route is reported, and still sent by its earliest route, in the room that the timely messages leave.
@@ -43,5 +46,7 @@
 - A repeat of a `POST` may spell the same deadline another way, if that's what was signed. Like the first, it has to be signed under the sender's current key.
 - `STATUS`, `FETCH` and `RECEIPT` give `ERR no_message` for a village's id that hasn't been used.
 - A village keeps its allowance when its key changes. After `ALLOW village 0`, its latest pickup is still listed by `CALL` and `NOTICES`, and still counts if it's given an allowance again.
+- When there isn't room for every raise, villages get theirs in order of name.
+- A pickup isn't raised if a trip on its way back can take no more loads, because it's over or its bus has since been loaded at the depot for a later one (rule 1). Nor is it if any of its trips has been forgotten, since that one may have been canceled.
 - Notices stay owed for as long as their village has no new pickup. Those that a pickup took aren't owed again if its trip is canceled, until the village repeats its `POST`.
 - Villages, buses, each village's latest pickup, the record of each delivery and the id of each trip that had a load are kept for good.
