@@ -73,6 +73,8 @@ A **signature** is an HMAC-SHA-256 under a village's current key, and is sent in
 4. **Send what you still have by the slip's way back,** each with its `POST` line, up to the slip's allowance in all. **The depot can't check that you keep to your allowance.** If you don't, a box can overflow.
 5. **Keep each message, and send it with every pickup, until you get its notice.** A repeat makes no second message, and has a lost notice sent again.
 
+**A pickup carries at most 1,000 notices,** the first by id. So a bus that keeps repeating 1,000 of your old `POST`s can hold back the notices for later ids. Ask staff to change your key, which stops such repeats. The notices that are already owed still go.
+
 This signs a message from ash to elm, and works out the signature that its notice should have:
 
     sign() { printf %s "$1" | openssl dgst -sha256 -hmac the-secret-key-of-ash -r | cut -c-64; }

@@ -101,6 +101,25 @@ test "a village may have sent 1,000 undelivered messages, and a pickup takes 1,0
   }
 }
 
+test "repeats of 1,000 old POSTs hold back a later notice, until the village's key is changed" {
+  var office = helpers.office_with_two_trips(["ALLOW ash 500"])
+  ids = List.filled_by(1_000, n => "ash/{n.zero_pad(4)}")
+  for id in ids {
+    office.set_up([for_oak(id), receipt_request(id, "oak", "x", key_of("oak"))])
+  }
+
+  office.set_up([for_oak("ash/1000")])
+  expect office.call("blue", "a") == ["+"]
+
+  (key, reply, notices) =
+    each((key_of("ash"), "OK", copy ids), ("a-new-key-for-ash", "ERR forged", ["ash/1000"]))
+  office.set_up(["VILLAGE ash {key}"])
+  office.now = at("10:15")
+  for id in ids { expect office.ask_as("blue", for_oak(id)) == reply }
+  expect office.call("blue", "b") == ["+"]
+  expect office.notices("blue", "b", "ash") == notices
+}
+
 test "the depot's quota applies to a village's messages too" {
   var office = office_with([hello_from_ash])
   envelope = Envelope { village: "oak", deadline: at("12:00"), size: 0 }
