@@ -19,7 +19,8 @@ data Link {
 pub type Network {
   pub readonly runs: List<Run>,
   stop_numbers: Map<Name, Size>,
-  links: List<Link>,  // in order of departure
+  links: List<Link>,            // in order of departure
+  last_links: Map<Name, Size>,  // by trip
   answers: Map<Question, List<Answer>> = Map(),
 }
   claim every link in @links { link.trip < @runs.size and @runs[link.trip].offers(link.leg) }
@@ -52,7 +53,12 @@ pub fn Network.new(take runs: List<Run>) -> Network {
     latest[link.trip] = at
   }
 
-  Network { runs, stop_numbers, links }
+  var last_links = Map<Name, Size>()
+  for number, run in runs {
+    if latest[number] is some(at) { last_links[run.id] = at }
+  }
+
+  Network { runs, stop_numbers, links, last_links }
 }
 
 fn number_stop(edit numbers: Map<Name, Size>, name: Name) -> Size {
@@ -181,6 +187,31 @@ pub fn Network.set_aside(edit self, path: Path, bytes: Room) {
   claim identical(@runs, old @runs)
 
   for at in path.links { @links[at].room -= bytes }
+}
+
+// The same for a route that's already on a slip, however late its trips now are. If one of its legs
+// isn't offered or hasn't the room, it returns false and sets nothing aside.
+pub fn Network.set_aside_on(edit self, route: Route, bytes: Room) -> Bool {
+  claim identical(@runs, old @runs)
+
+  var links = List<Size>()
+  for ride in route.rides { links.append(@links_of(ride) else return false) }
+  if links.any(at => @links[at].room < bytes) { return false }
+  for at in links { @links[at].room -= bytes }
+  true
+}
+
+// Last leg first, or none unless they're all offered.
+fn Network.links_of(self, ride: Ride) -> List<Size>? {
+  var links = List<Size>(), at = try @last_links.get(ride.trip)
+  run = @runs[@links[at].trip]
+  if not ride.is_on(run.id, run.trip) or not run.offers(ride.first) { return none }
+  loop {
+    link = @links[at]
+    if link.leg <= ride.last { links.push(at) }
+    if link.leg == ride.first { return links }
+    at = link.before else panic("every leg that's offered has a link")
+  }
 }
 
 pub spec fn is_carried(runs: [Run], route: Route) -> Bool {

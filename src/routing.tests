@@ -67,6 +67,29 @@ test "a route doesn't go round and back to the depot for another bus" {
   expect network.way(Search { ..to("elm"), first_trip: "loop" }) == "none"
 }
 
+test "room is set aside on every leg of a slip's route and on no other, or else on none" {
+  var network = network_of([
+    "TRIP t1 blue depot@08:00 ash@09:00 elm@09:30 oak@10:00 depot@10:30",
+    "TRIP t2 red depot@08:10 ash@08:50",
+  ])
+  from_ash = Search { ..to("oak"), from: "ash" }
+  from_elm = Search { ..to("oak"), from: "elm" }
+  route = network.route(network.earliest_path(from_ash) else panic("no path"))
+  network.set_aside(network.earliest_path(from_elm) else panic("no path"), 400)
+  expect not network.set_aside_on(route, 601)
+  expect network.links.map(link => link.room) == [1000, 1000, 1000, 600, 1000]
+  expect network.set_aside_on(route, 600)
+  expect network.links.map(link => link.room) == [1000, 1000, 400, 0, 1000]
+}
+
+test "a slip's route gets no room once its trip is gone, even if another has that id" {
+  var network = network_of(["TRIP t1 blue depot@08:00 ash@09:00"])
+  route = network.route(network.earliest_path(to("ash")) else panic("no path"))
+  network =
+    network_of([each("TRIP t2 blue depot@08:00 ash@09:00", "TRIP t1 blue depot@11:00 ash@12:00")])
+  expect not network.set_aside_on(route, 1)
+}
+
 // ## Against a plain search
 
 type Small = Int where 0 <= it <= 3
