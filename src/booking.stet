@@ -1,6 +1,7 @@
 // Books room for new copies, their receipts and pickups, and says what keeps two trips' loads from
 // being in one box at the same time.
 import ./journeys { Dispatch, Ride, Route }
+import ./pickups { Raise }
 import ./timetable { Trips }
 import ./trips { Trip }
 import ./units { Name, Room }
@@ -121,6 +122,14 @@ pub fn book_all(edit trips: Trips, dispatches: [Dispatch], calling: ProofOnly<Na
 
     book_route(edit trips, each.journey.outward, each.cargo.bytes_out(), calling)
     book_route(edit trips, each.journey.back, each.cargo.bytes_back(), calling)
+  }
+}
+
+pub fn book_raises(edit trips: Trips, raises: [Raise], calling: ProofOnly<Name>) {
+  proved require every each in raises { are_boxes_free(trips, each.pickup.journey.back, calling) }
+
+  for each in raises {
+    book_route(edit trips, each.pickup.journey.back, each.extra(), calling)
   }
 }
 

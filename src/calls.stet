@@ -17,9 +17,10 @@ import ./units { depot, MessageId, Name, PayloadSize, show_time }
 // receipt's grace, or a late bus could bring back a receipt that's already overdue.
 const call_window = 1h
 
-// Assigns the messages and pickups whose earliest route begins with this trip. Returns the trip's
-// manifest, which also has what earlier calls assigned, so a bus that lost the reply can call
-// again. `is_back` is the driver's word that the bus has finished its earlier trips.
+// Assigns the messages and pickups whose earliest route begins with this trip, and raises the
+// pickups that it already has to their villages' allowances. Returns the trip's manifest, which
+// also has what earlier calls assigned, so a bus that lost the reply can call again. `is_back` is
+// the driver's word that the bus has finished its earlier trips.
 pub fn call_in(
   edit state: State,
   caller: Caller,
@@ -96,7 +97,10 @@ pub fn call_in(
   state.timetable.mark_called(trip_id, now)
 
   (messages, needed) = (state.custody.needing_copies(now), state.pickups.needed(now))
-  dispatches = planning.dispatches(state.timetable.trips, messages, needed, now, trip_id)
+  to_raise = state.pickups.to_raise(state.timetable.trips, trip_id, now)
+  (dispatches, raises) =
+    planning.dispatches(state.timetable.trips, messages, needed, now, trip_id, to_raise)
+  state.timetable.book_raises(raises, proof_only(trip_id))
   state.timetable.book(dispatches, proof_only(trip_id))
   prove every each in dispatches {
     has_route(state.timetable.trips, each.journey.outward)
@@ -104,6 +108,7 @@ pub fn call_in(
   }
 
   state.custody.send_copies(dispatches, now)
+  state.pickups.raise(raises)
   state.pickups.send(dispatches)
   state.notices.send(dispatches)
   manifest(state, trip_id, trip)

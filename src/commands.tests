@@ -29,12 +29,17 @@ data ModelMessage {
 data ModelVillage {
   name: Text,
   allowance: Int = 0,
-  slip: Text = "",  // its latest pickup's
-  trip: Text = "",  // The one that this left on. It's cleared once the id is reused.
+  // The rest but `owed` are its latest pickup's. A trip's id is cleared once it's reused.
+  booked: Int = 0,
+  routes: Text = "",
+  rides_out: List<ModelRide> = [],
+  rides_back: List<ModelRide> = [],
   returns: Int = -1,
   notices: List<Text> = [],
   owed: List<Text> = [],
 }
+
+fn ModelVillage.leaves_on(self, trip: Str) -> Bool { @rides_out.first()?.trip == trip }
 
 type Model {
   box_sizes: List<Int>,
@@ -96,20 +101,22 @@ fn Model.offer_trip(edit self, trip: ModelTrip, stops: Str) {
   } else {
     expect reply == "OK"
     after.trips.push(trip)
-    for edit message in @messages {
-      for edit ride in message.rides_out {
-        if ride.trip == trip.id { ride.trip = "" }
-      }
-    }
-
+    for edit message in @messages { clear_trip(edit message.rides_out, trip.id) }
     for edit village in @villages {
-      if village.trip == trip.id { village.trip = "" }
+      clear_trip(edit village.rides_out, trip.id)
+      clear_trip(edit village.rides_back, trip.id)
     }
   }
 
   if reply != "OK" { return }
   after.work_out_delays(trip.bus)
   @note_hold_ups(replace(edit @timetable, after))
+}
+
+fn clear_trip(edit rides: List<ModelRide>, id: Str) {
+  for edit ride in rides {
+    if ride.trip == id { ride.trip = "" }
+  }
 }
 
 fn Model.cancel(edit self, index: Int) {
@@ -183,7 +190,13 @@ fn route_text(route: Route) -> Text {
 fn choices_in(state: State, now: Moment, calling: Name?) -> Map<Text, (Text, Text)> {
   var choices = Map<Text, (Text, Text)>()
   (messages, needed) = (state.custody.needing_copies(now), state.pickups.needed(now))
-  plans = planning.plan(state.timetable.trips, messages, needed, now, calling)
+  to_raise = if calling is some(id) {
+    state.pickups.to_raise(state.timetable.trips, id, now)
+  } else {
+    []
+  }
+
+  plans = planning.plan(state.timetable.trips, messages, needed, now, calling, to_raise)
   outlooks = plans.messages.map(it => ("{it.id}", it.outlook))
     + plans.pickups.map(it => ("+{it.village}", it.outlook))
   for (id, outlook) in outlooks {
@@ -195,13 +208,34 @@ fn choices_in(state: State, now: Moment, calling: Name?) -> Map<Text, (Text, Tex
   choices
 }
 
-// A message or a pickup that's in line for room. A pickup's id is "+" and its village.
-data Want { id: Text, village: Text, deadline: Int, size: Int, size_back: Int }
+// A message, a raise or a pickup that's in line for room. A pickup's id is "+" and its village.
+data Want {
+  id: Text = "",
+  village: Text,
+  deadline: Int = 0,
+  size: Int = 0,
+  size_back: Int,
+  raise_on: List<ModelRide>? = none,
+}
+
+fn Model.wants_raise(self, village: ModelVillage, calling: Name?) -> Bool {
+  calling is some(id)
+    and village.leaves_on(id)
+    and @timetable.now < village.returns
+    and village.allowance > village.booked
+    and (village.rides_out + village.rides_back).all(ride => {
+      @timetable.trips.any(trip => trip.id == ride.trip and not trip.is_canceled)
+    })
+}
+
+// The routes by id, and the villages whose pickups are to be raised.
+data Shares { allotted: Map<Text, Allotment>, raised: List<Text> }
 
 // Gives each message in turn its earliest route in the room that's left. The earliest deadline goes
-// first, but a message that would be late goes to the back of the line. Pickups come after those.
-fn Model.share_out(self, calling: Name?, choices: Map<Text, (Text, Text)>) -> Map<Text, Allotment> {
-  var timetable = copy @timetable, allotted = Map<Text, Allotment>()
+// first, but a message that would be late goes to the back of the line. Raises come after those,
+// and then new pickups.
+fn Model.share_out(self, calling: Name?, choices: Map<Text, (Text, Text)>) -> Shares {
+  var timetable = copy @timetable, allotted = Map<Text, Allotment>(), raised = List<Text>()
   now = timetable.now
   here: List<Text> = if calling is some(id) { [id] } else { [] }
   open = timetable.uncalled() + here
@@ -217,16 +251,17 @@ fn Model.share_out(self, calling: Name?, choices: Map<Text, (Text, Text)>) -> Ma
       size_back: 128,
     })
 
-  pickups = @villages
-    .filter(it => it.allowance > 0 and it.returns <= now)
-    .sorted_by(it => it.returns)
-    .map(it => Want {
-      id: "+{it.name}",
-      village: it.name,
-      deadline: 0,
-      size: 0,
-      size_back: it.allowance,
-    })
+  raises = @villages.filter(it => @wants_raise(it, calling)).map(it => Want {
+    village: it.name,
+    size_back: it.allowance - it.booked,
+    raise_on: it.rides_back,
+  })
+
+  pickups = raises
+    + @villages
+      .filter(it => it.allowance > 0 and it.returns <= now)
+      .sorted_by(it => it.returns)
+      .map(it => Want { id: "+{it.name}", village: it.name, size_back: it.allowance })
 
   first_pass = line.size
   var turn = 0
@@ -234,6 +269,11 @@ fn Model.share_out(self, calling: Name?, choices: Map<Text, (Text, Text)>) -> Ma
     want = if turn < line.size { copy line[turn] } else { copy pickups[turn - line.size] }
     turn += 1
     (village, size) = (want.village, want.size)
+    if want.raise_on is some(rides) {
+      if timetable.carry_more(rides, want.size_back) { raised.push(village) }
+      continue
+    }
+
     arrives = timetable.earliest("depot", now, village, size, open) else continue
     if turn <= first_pass and arrives > want.deadline {
       line.push(want)
@@ -252,26 +292,33 @@ fn Model.share_out(self, calling: Name?, choices: Map<Text, (Text, Text)>) -> Ma
     allotted[want.id] = Allotment { outward, back, arrives, returns }
   }
 
-  allotted
+  Shares { allotted, raised }
 }
 
-// Books the pickups whose allotted route begins with the trip, and returns all of its pickups'
-// slips.
-fn Model.send_pickups(edit self, trip: Str, allotted: Map<Text, Allotment>) -> List<Text> {
+// Books the raises, and the pickups whose allotted route begins with the trip. Returns all of its
+// pickups' slips.
+fn Model.send_pickups(edit self, trip: Str, shares: Shares) -> List<Text> {
   now = @timetable.now
   for edit village in @villages {
-    routes = allotted.get("+{village.name}") else continue
+    if shares.raised.has(village.name) {
+      expect @timetable.carry_more(village.rides_back, village.allowance - village.booked)
+      village.booked = village.allowance
+    }
+
+    routes = shares.allotted.get("+{village.name}") else continue
     if not routes.outward.starts_with("{trip}@") { continue }
-    ready = arrival(@timetable.carry(routes.outward, "depot", village.name, now, 0)) + 5
-    village.returns =
-      arrival(@timetable.carry(routes.back, village.name, "depot", ready, village.allowance))
-    village.trip = trip
+    village.booked = village.allowance
+    village.routes = "{routes.outward} {routes.back}"
+    village.rides_out = @timetable.carry(routes.outward, "depot", village.name, now, 0)
+    ready = arrival(village.rides_out) + 5
+    village.rides_back = @timetable.carry(routes.back, village.name, "depot", ready, village.booked)
+    village.returns = arrival(village.rides_back)
     village.notices = replace(edit village.owed, []).sorted()
-    village.slip =
-      "+ {village.name} {village.allowance} {clock(village.returns)} {routes.outward} {routes.back}"
   }
 
-  @villages.filter(it => it.trip == trip).map(it => copy it.slip)
+  @villages
+    .filter(it => it.leaves_on(trip))
+    .map(it => "+ {it.name} {it.booked} {clock(it.returns)} {it.routes}")
 }
 
 // It has the copies that the trip already had, and those whose allotted route begins with it.
@@ -313,12 +360,12 @@ fn Model.call(edit self, index: Int, is_back: Bool) {
   var called = copy @office.state
   if is_back { called.timetable.mark_back(name, @office.now) }
   called.timetable.mark_called(name, @office.now)
-  allotted = @share_out(name, choices_in(called, @office.now, name))
+  shares = @share_out(name, choices_in(called, @office.now, name))
   reply = @office.ask_as(bus, request)
   expect reply.starts_with("OK ")
   lines = reply.lines()
   end_of_messages = lines.count(line => not line.starts_with("+"))
-  @expect_manifest(trip.id, allotted, lines[1..end_of_messages])
+  @expect_manifest(trip.id, shares.allotted, lines[1..end_of_messages])
 
   // The round trip of each message that should go, if nothing is in its way.
   expected = @messages.map(message => {
@@ -353,9 +400,9 @@ fn Model.call(edit self, index: Int, is_back: Bool) {
   }
 
   if @is_roomy() { expect assigned == expected }
-  expect lines[end_of_messages..].map(line => copy line) == @send_pickups(trip.id, allotted)
+  expect lines[end_of_messages..].map(line => copy line) == @send_pickups(trip.id, shares)
   for village in copy @villages {
-    if village.trip == trip.id {
+    if village.leaves_on(trip.id) {
       expect @office.notices(bus, name, village.name) == village.notices
     } else {
       expect @office.ask_as(bus, "NOTICES {name} {village.name}") == "ERR no_message"
@@ -419,7 +466,7 @@ fn Model.check_pickups(edit self, allotted: Map<Text, Allotment>) {
 
 fn Model.check_messages(edit self) {
   reported = @office.ask("STRANDED").lines()[1..].map(line => copy line.cut(' ').0)
-  allotted = @share_out(none, choices_in(@office.state, @office.now, none))
+  allotted = @share_out(none, choices_in(@office.state, @office.now, none)).allotted
   @check_pickups(allotted)
   for message in copy @messages {
     status = @office.ask("STATUS {message.id}")

@@ -228,6 +228,23 @@ pub fn ModelTimetable.carry(
   rides
 }
 
+// Puts `bytes` more on each leg of these rides, if every one of them can take it.
+pub fn ModelTimetable.carry_more(edit self, rides: [ModelRide], bytes: Int) -> Bool {
+  var trips = copy @trips
+  for ride in rides {
+    edit trip = trips.first_where(each => each.id == ride.trip) else panic("no such trip")
+    if not trip.is_running() or @is_box_taken(trip) { return false }
+    for edit leg in trip.legs {
+      if ride.departs <= leg.departs + ride.delay < ride.arrives { leg.load += bytes }
+    }
+
+    if trip.legs.any(leg => leg.load > @capacities[trip.bus]) { return false }
+  }
+
+  @trips = trips
+  true
+}
+
 pub fn arrival(rides: [ModelRide]) -> Int { rides[rides.size - 1].arrives }
 
 // When it has something in its box, as late or as early as it's now known to be.

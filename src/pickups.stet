@@ -1,6 +1,7 @@
 // A pickup is room that's booked for a village to fill with its own messages.
 import server/store
-import ./journeys { Dispatch, Journey }
+import ./journeys { Dispatch, Journey, Route }
+import ./timetable { Trips }
 import ./units { Name, PayloadSize }
 
 // How much a village may send at a time.
@@ -9,6 +10,13 @@ pub data Allowance { bytes: PayloadSize }
 pub data Pickup { allowance: PayloadSize, journey: Journey }
 
 pub fn Pickup.returns(self) -> Moment { @journey.back.arrives() }
+
+// A larger allowance for a pickup that's been given.
+pub data Raise { village: Name, pickup: Pickup, allowance: PayloadSize }
+  where pickup.allowance < allowance
+
+// What it adds to each leg of the way back.
+pub fn Raise.extra(self) -> PayloadSize { @allowance - @pickup.allowance }
 
 pub type Pickups {
   pub readonly allowances: store.Table<Name, Allowance> = store.Table(),  // those that aren't 0
@@ -68,6 +76,38 @@ pub fn Pickups.needed(self, now: Moment) -> List<(Name, Allowance)> {
     returned = @last_return(village)
     (returned is not none, returned else now)
   })
+}
+
+// The raises that a call for this trip should make if there's room, in order of village.
+pub fn Pickups.to_raise(self, trips: Trips, trip_id: Name, now: Moment) -> List<Raise> {
+  trip = trips.get(trip_id) else return []
+  var raises = List<Raise>()
+  for (village, pickup) in @latest.all().to_list() {
+    allowance = @allowances.get(village) else continue
+    if pickup.allowance < allowance.bytes
+        and now < pickup.returns()
+        and pickup.journey.outward.first().is_on(trip_id, trip)
+        and is_intact(trips, pickup.journey.outward)
+        and is_intact(trips, pickup.journey.back) {
+      raises.push(Raise { village, pickup, allowance: allowance.bytes })
+    }
+  }
+
+  raises
+}
+
+// Whether none of its trips has been canceled. One that's been forgotten may have been.
+fn is_intact(trips: Trips, route: Route) -> Bool {
+  route.rides.all(ride => {
+    trips.read(ride.trip, trip => ride.is_on(ride.trip, trip) and trip.status is not :canceled)
+      == true
+  })
+}
+
+pub fn Pickups.raise(edit self, raises: [Raise]) {
+  for each in raises {
+    @latest.put(each.village, Pickup { ..each.pickup, allowance: each.allowance })
+  }
 }
 
 pub fn Pickups.send(edit self, dispatches: [Dispatch]) {

@@ -96,16 +96,16 @@ test "a pickup leaves room for a message that's waiting for another bus" {
     == "OK 1\nm1 ash 10 11:10 express@08:10>ash a@09:10>depot"
 }
 
-test "nothing changes a pickup that's been given" {
+test "nothing but a raise changes a pickup that's been given" {
   var office = office_with_two_trips(["ALLOW ash 1001", "ALLOW elm 100", "ALLOW oak 100"])
   manifest = office.call_at("07:55", "a")
   expect manifest == ["OK 1", "+ elm 100 12:30 a@08:00>ash,b@11:10>elm b@11:40>depot"]
-  for request in ["ALLOW elm 0", "ALLOW elm 300", "ALLOW oak 0"] {
+  for request in ["ALLOW elm 0", "ALLOW elm 99", "ALLOW oak 0"] {
     office.set_up([request])
     expect office.call_at("07:55", "a") == manifest
   }
 
-  office.set_up(["CANCEL b", "TRIP c red depot@12:40 elm@13:00/13:05 depot@13:30"])
+  office.set_up(["ALLOW elm 300", "CANCEL b", "TRIP c red depot@12:40 elm@13:00/13:05 depot@13:30"])
   expect office.call_at("08:30", "a") == manifest
   expect office.ask("PICKUPS") == "OK 2\nash 1001 no_route\nelm 300 out 12:30"
   expect office.ask("STRANDED") == "OK 0"
@@ -143,4 +143,92 @@ test "a new trip doesn't list the pickup of an old one with its id" {
   office.now = at("12:30")
   office.set_up(["TRIP a blue depot@13:00 oak@14:00"])
   expect office.call_at("12:55", "a") == ["OK 0"]
+}
+
+// ## Raises
+
+// The blue bus has been given a pickup on a, and `requests` have come since.
+fn office_with_pickup(allowance: Str, requests: [Str]) -> Office {
+  var office = office_with_two_trips(["ALLOW {allowance}"])
+  expect office.call_at("07:55", "a")[1].starts_with("+ {allowance} ")
+  office.set_up(requests)
+  office
+}
+
+fn ash_on_a(allowance: Int) -> Text { "+ ash {allowance} 10:10 a@08:00>ash a@09:10>depot" }
+
+fn elm_on_a(allowance: Int) -> Text {
+  "+ elm {allowance} 12:30 a@08:00>ash,b@11:10>elm b@11:40>depot"
+}
+
+test "a call raises its pickup to the village's allowance, books that once, and never lowers it" {
+  var office = office_with_pickup("ash 500", ["ALLOW ash 800"])
+  expect office.loads("a") == "0 500"
+  expect office.ask("PICKUPS") == "OK 1\nash 800 out 10:10"
+  for allowance in [800, 800, 300, 0] {
+    office.set_up(["ALLOW ash {allowance}"])
+    expect office.call_at("07:58", "a") == ["OK 1", ash_on_a(800)]
+    expect office.loads("a") == "0 800"
+  }
+
+  office.set_up(["ALLOW ash 900"])
+  expect office.call_at("07:58", "a back") == ["OK 1", ash_on_a(900)]
+  expect office.loads("a") == "0 900"
+  office.set_up(["ALLOW ash 300"])
+  expect office.call_at("10:15", "b") == ["OK 1", "+ ash 300 12:30 b@10:20>ash b@11:10>depot"]
+}
+
+test "a raise is booked on the way back, even if that's another trip" {
+  var office = office_with_pickup("elm 100", ["ALLOW elm 300"])
+  expect office.call_at("07:58", "a") == ["OK 1", elm_on_a(300)]
+  expect (office.loads("a"), office.loads("b")) == ("0 0", "0 0 300")
+}
+
+test "a call for another of a pickup's trips doesn't raise it" {
+  var office = office_with_pickup("elm 100", ["ALLOW elm 300"])
+  expect office.call_at("10:15", "b") == ["OK 0"]
+  expect office.loads("b") == "0 0 100"
+}
+
+test "a pickup with a ride on a canceled trip isn't raised" {
+  var office = office_with_pickup("elm 100", ["ALLOW elm 300", "CANCEL b"])
+  expect office.call_at("07:58", "a") == ["OK 1", elm_on_a(100)]
+}
+
+test "a raised pickup takes no more notices" {
+  var office = office_with_two_trips([for_oak("ash/1"), "ALLOW ash 500"])
+  expect office.call_at("07:55", "a") == ["OK 1", ash_on_a(500)]
+  office.set_up([for_oak("ash/2"), "ALLOW ash 800"])
+  expect office.call_at("07:58", "a") == ["OK 1", ash_on_a(800)]
+  expect office.notices("blue", "a", "ash") == ["ash/1"]
+  expect office.call_at("10:15", "b")[0] == "OK 1"
+  expect office.notices("blue", "b", "ash") == ["ash/2"]
+}
+
+fn for_oak(id: Str) -> Text {
+  helpers.post_request(id, "oak 12:00", "x", helpers.key_of("ash"))
+}
+
+test "a refused call raises nothing, and a late one keeps the pickup's times" {
+  var office = office_with_pickup("ash 500", ["ALLOW ash 800"])
+  office.now = at("07:58")
+  expect office.ask_as("red", "CALL a") == "ERR not_yours"
+  expect office.loads("a") == "0 500"
+  expect office.call_at("08:20", "a") == ["OK 1", ash_on_a(800)]
+  office.set_up(["ALLOW ash 900"])
+  expect office.call_at("09:01", "a") == ["ERR departed"]
+  expect office.loads("a") == "0 800"
+}
+
+test "one call raises several pickups, and takes a new message too" {
+  var office = office_with_two_trips(["ALLOW ash 200", "ALLOW elm 100", "CANCEL a"])
+  expect office.call_at("10:15", "b")[0] == "OK 2"
+  office.set_up(["ALLOW ash 300", "ALLOW elm 150", send_request("m1", "elm 12:00", 10)])
+  expect office.call_at("10:18", "b") == [
+    "OK 3",
+    "m1 elm 10 13:30 b@10:20>elm b@11:40>depot",
+    "+ ash 300 12:30 b@10:20>ash b@11:10>depot",
+    "+ elm 150 12:30 b@10:20>elm b@11:40>depot",
+  ]
+  expect office.loads("b") == "10 310 578"
 }

@@ -1,12 +1,12 @@
 // Shares out the room on the buses among the messages that need a copy sent, and then what's left
-// among the villages that need a pickup.
+// among the pickups that are to be raised and the villages that need a new one.
 //
 // Every such message is planned, and not just those for the bus that's calling. Otherwise they'd
 // all wait for the same express, and those that didn't fit would have missed the slow bus too.
 import ./booking { are_boxes_free }
 import ./journeys { Cargo, Dispatch, handover, Journey, Route }
 import ./messages { Envelope, Message }
-import ./pickups { Allowance }
+import ./pickups { Allowance, Raise }
 import ./routing { is_carried, Network, Path, Search }
 import ./runs
 import ./timetable { has_route, Trips }
@@ -21,7 +21,7 @@ pub data Plan { id: MessageId, envelope: Envelope, outlook: Outlook }
 
 pub data PickupPlan { village: Name, allowance: PayloadSize, outlook: Outlook }
 
-pub data Plans { messages: List<Plan>, pickups: List<PickupPlan> }
+pub data Plans { messages: List<Plan>, raises: List<Raise>, pickups: List<PickupPlan> }
 
 pub spec fn can_book(trips: Trips, route: Route, calling: Name?) -> Bool {
   has_route(trips, route) and are_boxes_free(trips, route, calling)
@@ -43,14 +43,15 @@ pub spec fn has_need(needed: [(Name, Allowance)], village: Name, bytes: PayloadS
   any (name, allowance) in needed { name == village and allowance.bytes == bytes }
 }
 
-// Returns a plan for each message and each pickup that's needed. Nothing is booked. `calling` is
-// the trip whose bus is here now.
+// Returns a plan for each message and each pickup that's needed, and those of `to_raise` that have
+// room. Nothing is booked. `calling` is the trip whose bus is here now.
 pub fn plan(
   trips: Trips,
   messages: [(MessageId, Message)],
   needed: [(Name, Allowance)],
   now: Moment,
   calling: Name?,
+  to_raise: [Raise] = [],
 ) -> Plans {
   // **Routes.** Every ride, out and back, is in the timetable, and its box is free for it.
   claim every each in result.messages {
@@ -103,7 +104,13 @@ pub fn plan(
     plans.push(Plan { id, envelope, outlook: settle(edit network, errand, outward) })
   }
 
-  // Nor may a pickup take any message's. It goes out empty.
+  // Nor may a pickup take any message's, whether it's raised or new.
+  var raises = List<Raise>()
+  for each in to_raise {
+    if network.set_aside_on(each.pickup.journey.back, each.extra()) { raises.push(each) }
+  }
+
+  // A pickup goes out empty.
   var pickups = List<PickupPlan>()
   for (village, allowance) in needed {
     errand = Errand { village, cargo: :pickup(village, allowance.bytes) }
@@ -112,28 +119,30 @@ pub fn plan(
     pickups.push(PickupPlan { village, allowance: allowance.bytes, outlook })
   }
 
-  Plans { messages: plans, pickups }
+  Plans { messages: plans, raises, pickups }
 }
 
-// The copies and pickups whose routes begin with the trip that's calling.
+// The copies and pickups whose routes begin with the trip that's calling, and the raises that have
+// room.
 pub fn dispatches(
   trips: Trips,
   messages: [(MessageId, Message)],
   needed: [(Name, Allowance)],
   now: Moment,
   calling: Name,
-) -> List<Dispatch> {
-  claim every each in result {
+  to_raise: [Raise] = [],
+) -> (List<Dispatch>, List<Raise>) {
+  claim every each in result.0 {
     each.journey.outward.first().trip == calling
       and can_book(trips, each.journey.outward, calling)
       and can_book(trips, each.journey.back, calling)
   }
 
-  claim every each in result {
+  claim every each in result.0 {
     if each.cargo is :pickup(village, allowance) { has_need(needed, village, allowance) }
   }
 
-  plans = plan(trips, messages, needed, now, calling)
+  plans = plan(trips, messages, needed, now, calling, to_raise)
   var found = List<Dispatch>()
   for each in plans.messages {
     if each.outlook is :routed(journey) and journey.outward.first().trip == calling {
@@ -147,7 +156,7 @@ pub fn dispatches(
     }
   }
 
-  found
+  (found, plans.raises)
 }
 
 // A round trip to a village that has yet to be routed.

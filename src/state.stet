@@ -87,15 +87,27 @@ pub State is saved_state.Stored {
     proved require kept_by_timetable
 
     pickups_in_turn = after.pickups.latest.all_changes(before.pickups.latest, (_, last, pickup) => {
-      (last is not some(it) or it.returns() <= tx.now)
-        and pickup is some(next)
-        and after.runs_route(next.journey.outward)
-        and after.runs_route(next.journey.back)
+      next = pickup else return false
+      if last is some(given) and tx.now < given.returns() {
+        next.journey == given.journey and next.allowance > given.allowance
+      } else {
+        after.runs_route(next.journey.outward) and after.runs_route(next.journey.back)
+      }
     })
 
-    kept_pickups_in_turn =
-      tx.keeps_rule("a new pickup waits for the last one, and has its rides", pickups_in_turn)
+    kept_pickups_in_turn = tx.keeps_rule(
+      "a pickup that's out is only raised, and a new one has its rides",
+      pickups_in_turn,
+    )
     proved require kept_pickups_in_turn
+
+    notices_untouched = after.notices.taken.all_changes(before.notices.taken, (village, _, _) => {
+      before.pickups.out_until(village, tx.now) is none
+    })
+
+    kept_notices_untouched =
+      tx.keeps_rule("a pickup that's out keeps its notices", notices_untouched)
+    proved require kept_notices_untouched
 
     still_booked = after.timetable.trips.all_changes(
       before.timetable.trips,
@@ -132,8 +144,9 @@ pub State is saved_state.Stored {
       proved require every village: Name {
         if after.pickups.latest.row(village) is some(pickup)
             and before.pickups.latest.row(village) != pickup {
-          has_boxes(after.timetable.trips, pickup.journey.outward)
-            and has_boxes(after.timetable.trips, pickup.journey.back)
+          has_boxes(after.timetable.trips, pickup.journey.back)
+            and (has_boxes(after.timetable.trips, pickup.journey.outward)
+              or not before.pickups.is_back(village, tx.now))
         }
       }
     }
@@ -158,8 +171,8 @@ fn State.runs_route(self, route: Route) -> Bool {
   })
 }
 
-// Whether each leg's load grew by just what the change's new copies, receipts and pickups put on
-// it.
+// Whether each leg's load grew by just what the change's new copies, receipts, pickups and raises
+// put on it.
 fn books_new_slips(before: State, after: State) -> Bool {
   var unbooked = Map<(Name, Size), Int>()  // by trip and leg
   _ = after.custody.held.all_changes(before.custody.held, (_, old_message, message) => {
@@ -174,8 +187,14 @@ fn books_new_slips(before: State, after: State) -> Bool {
   })
 
   _ = after.pickups.latest.all_changes(before.pickups.latest, (_, last, pickup) => {
-    if pickup is some(sent) and last != pickup {
-      add_load(edit unbooked, sent.journey.back, sent.allowance)
+    if pickup is some(sent) {
+      booked = if last is some(given) and given.journey == sent.journey {
+        given.allowance
+      } else {
+        0
+      }
+
+      add_load(edit unbooked, sent.journey.back, sent.allowance - booked)
     }
 
     true

@@ -24,7 +24,7 @@ fn is_allowed(before: State, after: State, clock: Str) -> Bool {
 // Sends m1 again on t2, and books room for it as `booked` says.
 fn with_second_copy(before: State, booked: fn(Dispatch) -> List<Dispatch>) -> State {
   now = at("11:01")
-  sent =
+  (sent, _) =
     planning.dispatches(before.timetable.trips, before.custody.needing_copies(now), [], now, "t2")
   var after = copy before
   after.timetable.book(booked(sent[0]), proof_only("t2"))
@@ -74,7 +74,7 @@ test "a copy can't be saved with a ride on a canceled trip, or at some other tim
 // Gives ash a pickup on the trip, and books `booked` bytes for its way back.
 fn with_pickup(before: State, trip: Name, booked: PayloadSize) -> State {
   needed = before.pickups.allowances.all().to_list()
-  sent = planning.dispatches(
+  (sent, _) = planning.dispatches(
     before.timetable.trips,
     [],
     needed,

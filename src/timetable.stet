@@ -4,6 +4,7 @@ import ./booking
 import ./bus_trips { last_to_leave, trips_of }
 import ./delays
 import ./journeys { Dispatch, Journey, Route }
+import ./pickups { Raise }
 import ./receipts { Village }
 import ./rejection { Rejection }
 import ./trips { Stop, Trip }
@@ -391,6 +392,15 @@ pub fn Timetable.book(edit self, dispatches: [Dispatch], calling: ProofOnly<Name
   }
 
   booking.book_all(edit @trips, dispatches, calling)
+}
+
+// Books what each raise adds to its pickup's way back.
+pub fn Timetable.book_raises(edit self, raises: [Raise], calling: ProofOnly<Name>) {
+  proved require every each in raises {
+    booking.are_boxes_free(@trips, each.pickup.journey.back, calling)
+  }
+
+  booking.book_raises(edit @trips, raises, calling)
 }
 
 fn Timetable.forget_ended_trips(edit self, now: Moment) {
