@@ -232,3 +232,119 @@ test "one call raises several pickups, and takes a new message too" {
   ]
   expect office.loads("b") == "10 310 578"
 }
+
+test "a raise that would overfill a box isn't made, until a later call finds room" {
+  var office = office_with_pickup("ash 500", ["ALLOW ash 1001"])
+  expect office.call_at("07:58", "a") == ["OK 1", ash_on_a(500)]
+  expect office.loads("a") == "0 500"
+
+  (request, allowance) = each(("ALLOW ash 1000", 1000), ("BOX blue 1001", 1001))
+  office.set_up([request])
+  expect office.call_at("07:58", "a") == ["OK 1", ash_on_a(allowance)]
+  expect office.loads("a") == "0 {allowance}"
+  expect office.ask("BOX blue {allowance - 1}") == "ERR loaded"
+}
+
+// Oak's pickup has left on green's trip g, and comes back by red's r and then blue's a.
+fn office_with_long_way_back() -> Office {
+  var office = office_with_two_trips([
+    "TRIP g green depot@08:00 elm@08:05 oak@08:10",
+    "TRIP r red oak@08:20 ash@08:30",
+    "ALLOW oak 100",
+  ])
+  expect office.ask_as("green", "CALL g") == oak_on_g(100)
+  office
+}
+
+fn oak_on_g(allowance: Int) -> Text {
+  "OK 1\n+ oak {allowance} 10:10 g@08:00>oak r@08:20>ash,a@09:10>depot"
+}
+
+test "a raise is booked on every ride back, or on none" {
+  var office = office_with_long_way_back()
+  office.set_up(["BOX {each("red", "blue")} 300"])
+  for (allowance, booked) in [(301, 100), (300, 300)] {
+    office.set_up(["ALLOW oak {allowance}"])
+    expect office.ask_as("green", "CALL g") == oak_on_g(booked)
+    expect ["g", "r", "a"].map(trip => office.loads(trip)) == ["0 0", "{booked}", "0 {booked}"]
+  }
+}
+
+test "a raise leaves room for the receipt of a message that goes with the same call, even late" {
+  (allowance, booked) = each((872, 872), (873, 500))
+  var office = office_with_pickup("ash 500", [
+    "ALLOW ash {allowance}",
+    send_request("m1", "ash {each("12:00", "08:00")}", 10),
+  ])
+  expect office.call_at("07:58", "a")
+    == ["OK 2", "m1 ash 10 11:10 a@08:00>ash a@09:10>depot", ash_on_a(booked)]
+  expect office.loads("a") == "10 {booked + 128}"
+}
+
+test "a raise leaves room for a message that's waiting for another bus" {
+  (allowance, booked) = each((872, 872), (873, 100))
+  var office = office_with_long_way_back()
+  office.set_up(["ALLOW oak {allowance}", send_request("m1", "ash 12:00", 900)])
+  office.set_up(["BOX green 0"])  // so that m1 has to wait for a
+  expect office.ask_as("green", "CALL g") == oak_on_g(booked)
+  expect office.call_at("07:55", "a") == ["OK 1", "m1 ash 900 11:10 a@08:00>ash a@09:10>depot"]
+}
+
+test "raises take what room there is by name, and before a new pickup does" {
+  var office = office_with_two_trips(["CANCEL a", "ALLOW elm 100"])
+  expect office.call_at("10:15", "b")[0] == "OK 1"
+  office.set_up(["ALLOW elm 200", "ALLOW ash 801"])
+  elm = "+ elm 200 12:30 b@10:20>elm b@11:40>depot"
+  expect office.call_at("10:15", "b") == ["OK 1", elm]
+
+  office.set_up(["ALLOW ash 100"])
+  expect office.call_at("10:15", "b")[0] == "OK 2"
+  office.set_up(["ALLOW elm 600", "ALLOW ash 600"])
+  expect office.call_at("10:15", "b") == ["OK 2", "+ ash 600 12:30 b@10:20>ash b@11:10>depot", elm]
+  expect office.loads("b") == "0 600 800"
+}
+
+test "a raise adds nothing to a trip that's over, or whose box has been loaded for a later one" {
+  (call, has_load, booked) =
+    each(("CALL next", false, 300), ("CALL next", true, 100), ("CALL next back", false, 100))
+  var office = office_with_long_way_back()
+  office.set_up(["TRIP next red depot@08:40 elm@09:00/09:05 depot@09:30", "ALLOW oak 300"])
+  if has_load { office.set_up([send_request("m1", "elm 12:00", 1000)]) }
+  office.now = at("08:35")
+  expect office.ask_as("red", call).lines()[0] == if has_load { "OK 1" } else { "OK 0" }
+  expect office.ask_as("green", "CALL g") == oak_on_g(booked)
+  expect office.loads("r") == "{booked}"
+}
+
+test "a pickup isn't raised once its return time has come" {
+  var office = helpers.office_with([
+    "TRIP a blue depot@08:00 ash@08:10",
+    "TRIP home red ash@08:15 depot@08:30",
+    "ALLOW ash 500",
+  ])
+  expect office.call("blue", "a") == ["+"]
+  office.set_up(["ALLOW ash 800"])
+  (clock, booked) = each(("08:29", 800), ("08:30", 500))
+  expect office.call_at(clock, "a") == ["OK 1", "+ ash {booked} 08:30 a@08:00>ash home@08:15>depot"]
+}
+
+test "a canceled ride on the way out stops a raise too, even once its trip has been forgotten" {
+  var office = helpers.office_with([
+    "TRIP first red depot@07:30 oak@07:35",
+    "TRIP link red ash@07:40 elm@07:50",
+    "TRIP a blue depot@08:20 ash@08:25",
+    "TRIP home green elm@10:00 depot@11:00",
+  ])
+  office.now = at("08:20")
+  expect office.ask_as("red", "CALL first") == "OK 0"
+  office.set_up(["ALLOW elm 100"])
+  manifest: List<Text> = ["OK 1", "+ elm 100 11:00 a@08:20>ash,link@08:30>elm home@10:00>depot"]
+  expect office.call_at("08:20", "a") == manifest
+
+  office.now = at("08:55")
+  office.set_up(["ALLOW elm 300"])
+  for request in ["CANCEL link", "BOX red 1000", "TRIP link red ash@09:10 elm@09:20"] {
+    office.set_up([request])
+    expect office.call_at("08:55", "a") == manifest
+  }
+}

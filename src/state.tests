@@ -1,6 +1,7 @@
 // These tests break each rule in `State.rules` on purpose, which the commands never do.
 import ./helpers { at, key_of, office_with, receipt_request, send_request }
 import ./journeys { Dispatch, Journey, Ride }
+import ./pickups { Pickup, Raise }
 import ./planning
 import ./units { PayloadSize }
 
@@ -97,6 +98,35 @@ test "a pickup can't be saved without its room, or before the last one has retur
 
   dropped = State { timetable: copy first.timetable }
   expect not is_allowed(first, dropped, "10:10")
+}
+
+// Changes ash's pickup from 500 bytes to `allowance`, and books `extra` more on its way back.
+fn with_raise(before: State, allowance: PayloadSize, extra: PayloadSize) -> State {
+  given = before.pickups.latest.get("ash") else panic("ash has no pickup")
+  empty = Raise { village: "ash", pickup: Pickup { ..given, allowance: 0 }, allowance }
+  var after = copy before
+  if extra > 0 {
+    after.timetable.book_raises([Raise { ..empty, allowance: extra }], proof_only("a"))
+  }
+
+  after.pickups.raise([empty])
+  after
+}
+
+test "a raise can't be saved unless just its extra room is booked, and a cut can't be at all" {
+  before = with_pickup(helpers.office_with_two_trips(["ALLOW ash 500"]).state, "a", 500)
+  expect is_allowed(before, with_raise(before, 600, 100), "08:00")
+  expect not is_allowed(before, with_raise(before, 600, each(0, 200)), "08:00")
+  expect not is_allowed(before, with_raise(before, 400, 0), "08:00")
+}
+
+test "a pickup that's out can't be given other notices" {
+  before = with_pickup(helpers.office_with_two_trips(["ALLOW ash 500"]).state, "a", 500)
+  given = before.pickups.latest.get("ash") else panic("ash has no pickup")
+  var after = copy before
+  after.notices.send([Dispatch { cargo: :pickup("ash", 500), journey: given.journey }])
+  expect is_allowed(before, after, "10:10")
+  expect not is_allowed(before, after, "10:09")
 }
 
 test "a trip's bookings can't be dropped until an hour after it ends" {
