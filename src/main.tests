@@ -504,6 +504,60 @@ test "allowances, pickups, villages' messages and their notices outlast restarts
   })
 }
 
+const raised_manifest = "OK 1\n+ ash 800 11:00 t1@09:30>ash t1@10:05>depot"
+const raised_loads = "OK 2\ndepot@09:30 ash@10:00 0 1000\nash@10:05 depot@11:00 800 1000"
+
+fn set_up_raise() {
+  set_up_pickup()
+  expect send("blue", "CALL t1") == pickup_manifest
+  set_up(["ALLOW ash 800"])
+}
+
+test "a raise outlasts a restart, and isn't booked again" {
+  with_server(() => {
+    set_up_raise()
+    for _ in 0..2 {
+      expect send("blue", "CALL t1") == raised_manifest
+      restart_after(1m)
+      expect send("office", "LOADS t1") == raised_loads
+    }
+  })
+}
+
+test "whatever fails, a raise that a bus was given is kept, and it's booked once" {
+  with_server(() => {
+    set_up_raise()
+    reply = simulate(() => send("blue", "CALL t1"))
+
+    reconnect()
+    if reply == raised_manifest { expect send("office", "LOADS t1") == raised_loads }
+    expect send("blue", "CALL t1") == raised_manifest
+    expect send("office", "LOADS t1") == raised_loads
+  })
+}
+
+test "when a bus calls twice at once as its box shrinks, a raise is booked once, or not at all" {
+  with_server(() => {
+    set_up_raise()
+    sign_in("spare", "bus token-of-the-blue-bus")
+    (resized, first, second) = simulate(only: [], () => {
+      tasks.all(
+        () => send("office", "BOX blue 700"),
+        () => send("blue", "CALL t1"),
+        () => send("spare", "CALL t1"),
+      )
+    })
+
+    loads = send("office", "LOADS t1")
+    if resized == "OK" {
+      expect first == pickup_manifest and second == first and loads.ends_with(" 500 700")
+    } else {
+      expect resized == "ERR loaded"
+      expect first == raised_manifest and second == first and loads == raised_loads
+    }
+  })
+}
+
 // ## Settings
 
 test "the server won't start with a token that's both staff's and a bus's, or a bad bus name" {
