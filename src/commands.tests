@@ -495,7 +495,24 @@ fn Model.check_messages(edit self) {
   }
 }
 
-fn run_a_day(box_sizes: [Int], do_villages_write: Bool = false) {
+// Staff raise the allowances, often to all of a box or all but a receipt's room, and the buses that
+// took the latest pickups call again. The allowances then go back down, so that new ones fit.
+fn Model.raise_allowances(edit self) {
+  trips = @villages.filter_map(it => it.rides_out.first()?.trip)
+  for index in 0..@villages.size {
+    full = sim.one_of(@box_sizes)
+    @allow(index, sim.one_of([@villages[index].booked + 100, full - 128, full]))
+  }
+
+  for id in trips {
+    index = @timetable.trips.find_where(trip => trip.id == id) else continue
+    @call(index, Sim.below(3) == 2)
+  }
+
+  for index in 0..@villages.size { @allow(index, 100) }
+}
+
+fn run_a_day(box_sizes: [Int], do_villages_write: Bool = false, do_staff_raise: Bool = false) {
   villages = places[1..].map(name => ModelVillage { name })
   var model = Model { box_sizes: copy box_sizes, office: office_with([]), villages }
   for bus in buses { model.set_box(bus, sim.one_of(box_sizes)) }
@@ -510,6 +527,7 @@ fn run_a_day(box_sizes: [Int], do_villages_write: Bool = false) {
       model.add_message("")
     }
 
+    if do_staff_raise { model.raise_allowances() }
     for index in 0..model.timetable.trips.size {
       if Sim.below(3) == 0 { model.call(index, Sim.below(3) == 2) }
     }
@@ -544,4 +562,8 @@ test "with boxes that hold only a receipt or two, the receipts compete for room 
 
 test "when villages write too, their pickups take turns at the room that the messages leave" {
   simulate(() => run_a_day([256, 300, 600, 1000], do_villages_write: true))
+}
+
+test "when staff keep raising allowances, a pickup grows only into room that no message needs" {
+  simulate(() => run_a_day([300, 600, 1000], do_villages_write: true, do_staff_raise: true))
 }
