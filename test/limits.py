@@ -216,6 +216,33 @@ def check_notices():
         stop(server)
 
 
+def check_raises():
+    """One call raises a pickup for every village, each by hundreds of legs, until the box is full."""
+    server = start_server("raises")
+    try:
+        villages = [f"v{n}" for n in range(VILLAGES)]
+        way = ["depot", *villages, *reversed(villages[:-1]), "depot"]
+        send_all([(f"VILLAGE {village} {KEY}",) for village in villages] + [(f"BOX b0 {VILLAGES * PAYLOAD - 1}",)])
+        starts = range(0, len(way) - 1, LEGS_PER_TRIP)
+        for start in starts:
+            stops = enumerate(way[start : start + LEGS_PER_TRIP + 1], start)
+            calls = " ".join(f"{name}@{at(10 * n - 5)}/{at(10 * n)}" for n, name in stops)
+            assert Client().ask(f"TRIP t{start} b0 {calls}") == "OK"
+        send_all([(f"ALLOW {village} 1",) for village in villages])
+        given = Client("bus token-of-the-first-bus").listing("CALL t0")
+        assert [slip[1] for slip in given] == sorted(villages)
+
+        send_all([(f"ALLOW {village} {PAYLOAD}",) for village in villages])
+        raised = [[*slip[:2], str(PAYLOAD), *slip[3:]] for slip in given[:-1]] + given[-1:]
+        for _ in range(2):
+            assert Client("bus token-of-the-first-bus").listing("CALL t0") == raised
+            stop(server)
+            server = start_server("raises")
+            assert int(Client().listing(f"LOADS t{starts[-1]}")[-1][2]) == (VILLAGES - 1) * PAYLOAD + 1
+    finally:
+        stop(server)
+
+
 def set_up_one_trip():
     send_all([(f"VILLAGE v0 {KEY}",), (f"BOX b0 {1 << 30}",)])
     send_all([(f"TRIP t0 b0 depot@{at(0)} v0@{at(10)}/{at(20)} depot@{at(30)}",)])
@@ -291,6 +318,7 @@ check_crowded_network()
 check_long_routes()
 check_late_bus()
 check_notices()
+check_raises()
 check_calls_take_turns()
 check_floods()
 check_flood_of_posts()
