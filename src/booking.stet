@@ -1,5 +1,5 @@
-// Books room for new copies, their receipts and pickups, and says what keeps two trips' loads from
-// being in one box at the same time.
+// Books room for new copies, their receipts, pickups and raises, and says what keeps two trips'
+// loads from being in one box at the same time.
 import ./journeys { Dispatch, Ride, Route }
 import ./pickups { Raise }
 import ./timetable { Trips }
@@ -103,18 +103,33 @@ spec fn has_loaded_only(trips: Trips, before: Trips, calling: Name) -> Bool {
   }
 }
 
-pub fn book_all(edit trips: Trips, dispatches: [Dispatch], calling: ProofOnly<Name>) {
+pub fn book_all(
+  edit trips: Trips,
+  dispatches: [Dispatch],
+  raises: [Raise],
+  calling: ProofOnly<Name>,
+) {
   proved require every each in dispatches {
     are_boxes_free(trips, each.journey.outward, calling)
       and are_boxes_free(trips, each.journey.back, calling)
   }
 
+  proved require every each in raises { are_boxes_free(trips, each.pickup.journey.back, calling) }
+
   claim has_grown_from(trips, old trips) and has_loaded_only(trips, old trips, calling)
+  claim every each in raises { has_boxes(trips, each.pickup.journey.back) }
   claim every each in dispatches {
     has_boxes(trips, each.journey.outward) and has_boxes(trips, each.journey.back)
   }
 
+  for done, each in raises {
+    invariant every i in 0..done { is_booked(trips, raises[i].pickup.journey.back) }
+
+    book_route(edit trips, each.pickup.journey.back, each.extra(), calling)
+  }
+
   for done, each in dispatches {
+    invariant every it in raises { is_booked(trips, it.pickup.journey.back) }
     invariant every i in 0..done {
       is_booked(trips, dispatches[i].journey.outward)
         and is_booked(trips, dispatches[i].journey.back)
@@ -122,14 +137,6 @@ pub fn book_all(edit trips: Trips, dispatches: [Dispatch], calling: ProofOnly<Na
 
     book_route(edit trips, each.journey.outward, each.cargo.bytes_out(), calling)
     book_route(edit trips, each.journey.back, each.cargo.bytes_back(), calling)
-  }
-}
-
-pub fn book_raises(edit trips: Trips, raises: [Raise], calling: ProofOnly<Name>) {
-  proved require every each in raises { are_boxes_free(trips, each.pickup.journey.back, calling) }
-
-  for each in raises {
-    book_route(edit trips, each.pickup.journey.back, each.extra(), calling)
   }
 }
 

@@ -73,9 +73,11 @@ pub fn call_in(
     }
   }
 
-  // So does each new pickup, which has the whole allowance of a village that needed one.
+  // So does each new pickup, which has the whole allowance of a village that needed one. Any other
+  // is left alone, or raised.
   claim every village: Name {
     identical(state.pickups.latest.row(village), (old state).pickups.latest.row(village))
+      or is_raised(state, old state, village, trip_id, now)
       or ((old state).pickups.is_back(village, now)
         and state.pickups.latest.row(village) is some(pickup)
         and (old state).pickups.allowances.row(village)?.bytes == pickup.allowance
@@ -87,6 +89,12 @@ pub fn call_in(
   }
 
   claim state.notices.are_among(old state.notices)
+
+  // A pickup that's out keeps its notices.
+  claim every village: Name {
+    (old state).pickups.is_back(village, now)
+      or identical(state.notices.taken.row(village), (old state).notices.taken.row(village))
+  }
 
   trip = own_trip(state, caller, trip_id)
   if trip.is_over() { fail Rejection.departed }
@@ -100,8 +108,7 @@ pub fn call_in(
   to_raise = state.pickups.to_raise(state.timetable.trips, trip_id, now)
   (dispatches, raises) =
     planning.dispatches(state.timetable.trips, messages, needed, now, trip_id, to_raise)
-  state.timetable.book_raises(raises, proof_only(trip_id))
-  state.timetable.book(dispatches, proof_only(trip_id))
+  state.timetable.book(dispatches, raises, proof_only(trip_id))
   prove every each in dispatches {
     has_route(state.timetable.trips, each.journey.outward)
       and has_route(state.timetable.trips, each.journey.back)
@@ -112,6 +119,19 @@ pub fn call_in(
   state.pickups.send(dispatches)
   state.notices.send(dispatches)
   manifest(state, trip_id, trip)
+}
+
+// **Raises.** It's the same pickup, which is out and leaves on this trip, with the village's larger
+// allowance. The boxes on its way back are free for that.
+spec fn is_raised(state: State, before: State, village: Name, trip_id: Name, now: Moment) -> Bool {
+  before.pickups.latest.row(village) is some(given)
+    and state.pickups.latest.row(village) is some(pickup)
+    and not before.pickups.is_back(village, now)
+    and identical(pickup.journey, given.journey)
+    and pickup.journey.outward.first().trip == trip_id
+    and pickup.allowance > given.allowance
+    and before.pickups.allowances.row(village)?.bytes == pickup.allowance
+    and has_boxes(state.timetable.trips, pickup.journey.back)
 }
 
 pub spec fn is_on_own_manifest(state: State, caller: Caller, trip_id: Name, id: MessageId) -> Bool {

@@ -52,6 +52,10 @@ pub fn Notices.owe(edit self, village: Name, id: MessageId) {
 // Each new pickup takes what its village is owed.
 pub fn Notices.send(edit self, dispatches: [Dispatch]) {
   claim @are_among(old self)
+  claim every village: Name {
+    identical(@taken.row(village), (old @taken).row(village))
+      or any each in dispatches { each.cargo is :pickup(name, _) and name == village }
+  }
 
   for each in dispatches {
     if each.cargo is :pickup(village, _) { @take_owed(village) }
@@ -59,7 +63,7 @@ pub fn Notices.send(edit self, dispatches: [Dispatch]) {
 }
 
 fn Notices.take_owed(edit self, village: Name) {
-  claim @are_among(old self)
+  claim @are_among(old self) and @taken.differs_only_at(old @taken, village)
 
   var ids = List<MessageId>()
   for row in @owed.all().under(village) {

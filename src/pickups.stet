@@ -80,6 +80,13 @@ pub fn Pickups.needed(self, now: Moment) -> List<(Name, Allowance)> {
 
 // The raises that a call for this trip should make if there's room, in order of village.
 pub fn Pickups.to_raise(self, trips: Trips, trip_id: Name, now: Moment) -> List<Raise> {
+  claim every each in result {
+    identical(@latest.row(each.village), some(each.pickup))
+      and @allowances.row(each.village)?.bytes == each.allowance
+      and not @is_back(each.village, now)
+      and each.pickup.journey.outward.first().trip == trip_id
+  }
+
   trip = trips.get(trip_id) else return []
   var raises = List<Raise>()
   for (village, pickup) in @latest.all().to_list() {
@@ -105,6 +112,16 @@ fn is_intact(trips: Trips, route: Route) -> Bool {
 }
 
 pub fn Pickups.raise(edit self, raises: [Raise]) {
+  claim identical(@allowances, old @allowances)
+  claim every village: Name {
+    identical(@latest.row(village), (old @latest).row(village))
+      or (@latest.row(village) is some(pickup) and any each in raises {
+        each.village == village
+          and each.allowance == pickup.allowance
+          and identical(each.pickup.journey, pickup.journey)
+      })
+  }
+
   for each in raises {
     @latest.put(each.village, Pickup { ..each.pickup, allowance: each.allowance })
   }

@@ -27,6 +27,11 @@ pub spec fn can_book(trips: Trips, route: Route, calling: Name?) -> Bool {
   has_route(trips, route) and are_boxes_free(trips, route, calling)
 }
 
+// Whether it's one of those that were asked for, and its way back can take a new load.
+pub spec fn can_raise(trips: Trips, asked: [Raise], raise: Raise, calling: Name?) -> Bool {
+  asked.has(raise) and are_boxes_free(trips, raise.pickup.journey.back, calling)
+}
+
 pub spec fn has_plan(plans: [Plan], id: MessageId) -> Bool {
   any each in plans { each.id == id }
 }
@@ -65,6 +70,8 @@ pub fn plan(
       can_book(trips, journey.outward, calling) and can_book(trips, journey.back, calling)
     }
   }
+
+  claim every each in result.raises { can_raise(trips, to_raise, each, calling) }
 
   // No message is left out, and no other is planned.
   claim every (id, _) in messages { has_plan(result.messages, id) }
@@ -141,6 +148,8 @@ pub fn dispatches(
   claim every each in result.0 {
     if each.cargo is :pickup(village, allowance) { has_need(needed, village, allowance) }
   }
+
+  claim every each in result.1 { can_raise(trips, to_raise, each, calling) }
 
   plans = plan(trips, messages, needed, now, calling, to_raise)
   var found = List<Dispatch>()

@@ -189,10 +189,18 @@ pub fn Network.set_aside(edit self, path: Path, bytes: Room) {
   for at in path.links { @links[at].room -= bytes }
 }
 
-// The same for a route that's already on a slip, however late its trips now are. If one of its legs
-// isn't offered or hasn't the room, it returns false and sets nothing aside.
+// Whether each ride's trip takes new loads where it boards, whatever its times now are.
+pub spec fn is_offered(runs: [Run], route: Route) -> Bool {
+  every ride in route.rides {
+    any run in runs { run.id == ride.trip and run.offers(ride.first) }
+  }
+}
+
+// Sets aside room on a route that's already on a slip, however late its trips now are. If one of
+// its legs isn't offered or hasn't the room, it returns false and sets nothing aside.
 pub fn Network.set_aside_on(edit self, route: Route, bytes: Room) -> Bool {
   claim identical(@runs, old @runs)
+  claim if result { is_offered(@runs, route) }
 
   var links = List<Size>()
   for ride in route.rides { links.append(@links_of(ride) else return false) }
@@ -203,6 +211,10 @@ pub fn Network.set_aside_on(edit self, route: Route, bytes: Room) -> Bool {
 
 // Last leg first, or none unless they're all offered.
 fn Network.links_of(self, ride: Ride) -> List<Size>? {
+  claim if result is not none {
+    any run in @runs { run.id == ride.trip and run.offers(ride.first) }
+  }
+
   var links = List<Size>(), at = try @last_links.get(ride.trip)
   run = @runs[@links[at].trip]
   if not ride.is_on(run.id, run.trip) or not run.offers(ride.first) { return none }

@@ -28,7 +28,7 @@ fn with_second_copy(before: State, booked: fn(Dispatch) -> List<Dispatch>) -> St
   (sent, _) =
     planning.dispatches(before.timetable.trips, before.custody.needing_copies(now), [], now, "t2")
   var after = copy before
-  after.timetable.book(booked(sent[0]), proof_only("t2"))
+  after.timetable.book(booked(sent[0]), [], proof_only("t2"))
   after.custody.send_copies(sent, now)
   after
 }
@@ -83,7 +83,11 @@ fn with_pickup(before: State, trip: Name, booked: PayloadSize) -> State {
     trip,
   )
   var after = copy before
-  after.timetable.book([Dispatch { ..sent[0], cargo: :pickup("ash", booked) }], proof_only(trip))
+  after.timetable.book(
+    [Dispatch { ..sent[0], cargo: :pickup("ash", booked) }],
+    [],
+    proof_only(trip),
+  )
   after.pickups.send(sent)
   after
 }
@@ -106,7 +110,7 @@ fn with_raise(before: State, allowance: PayloadSize, extra: PayloadSize) -> Stat
   empty = Raise { village: "ash", pickup: Pickup { ..given, allowance: 0 }, allowance }
   var after = copy before
   if extra > 0 {
-    after.timetable.book_raises([Raise { ..empty, allowance: extra }], proof_only("a"))
+    after.timetable.book([], [Raise { ..empty, allowance: extra }], proof_only("a"))
   }
 
   after.pickups.raise([empty])

@@ -384,23 +384,23 @@ pub proof fn due_after_scheduled_return(trips: Trips, journey: Journey) {
     and trip.legs[journey.back.last().last].arrives + 1h <= journey.due()
 }
 
-// Books room for each copy or pickup, out and back.
-pub fn Timetable.book(edit self, dispatches: [Dispatch], calling: ProofOnly<Name>) {
+// Books room for each copy or pickup, out and back, and for what each raise adds to its way back.
+pub fn Timetable.book(
+  edit self,
+  dispatches: [Dispatch],
+  raises: [Raise],
+  calling: ProofOnly<Name>,
+) {
   proved require every each in dispatches {
     booking.are_boxes_free(@trips, each.journey.outward, calling)
       and booking.are_boxes_free(@trips, each.journey.back, calling)
   }
 
-  booking.book_all(edit @trips, dispatches, calling)
-}
-
-// Books what each raise adds to its pickup's way back.
-pub fn Timetable.book_raises(edit self, raises: [Raise], calling: ProofOnly<Name>) {
   proved require every each in raises {
     booking.are_boxes_free(@trips, each.pickup.journey.back, calling)
   }
 
-  booking.book_raises(edit @trips, raises, calling)
+  booking.book_all(edit @trips, dispatches, raises, calling)
 }
 
 fn Timetable.forget_ended_trips(edit self, now: Moment) {
