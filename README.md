@@ -40,7 +40,7 @@ A write is on disk before its `OK`. Every request is safe to repeat, so repeat o
 | `SEND id village deadline size` | Is followed by that many bytes and a newline. The id is the sender's choice, and is never used for another message. |
 | `STATUS id` | `OK waiting`, `OK sent copies due`, `OK overdue copies due` or `OK delivered copies time`. |
 | `STRANDED` | Lists the messages with no timely route, as `id village deadline reason`. |
-| `ALLOW village bytes` | Sets how much a village may send at a time, from 0, as at first, to 8 MiB. |
+| `ALLOW village bytes` | Sets how much a village may send at a time, from 0, as at first, to 8 MiB. A pickup that's been given gets a larger allowance only if its bus calls again. |
 | `PICKUPS` | Lists each village with an allowance, by name, as `village allowance`, and then `out return` if it needs no pickup, or else its plan: `waiting return`, `no_route` or `no_return`. |
 
 `STRANDED` doesn't list pickups. Its reason is `late` with the planned arrival, `no_route` if no route has room, `no_return` if the receipt has no way back, `canceled` if a copy was to go on a trip that's been canceled since, or `held_up` if a trip has since become so late, or been brought so far forward, that the copy would miss a transfer or its deadline.
@@ -49,14 +49,16 @@ A write is on disk before its `OK`. Every request is safe to repeat, so repeat o
 |-|-|
 | `RECEIPT id signature` | Hands in a receipt, which staff can do too. Hand these in before calling, or an overdue one's message is sent again. |
 | `POST id village deadline size signature` | Hands in a village's message, which staff can do too. A payload follows, as with `SEND`, and it's then a message like any other. The refusals, in order, are `no_village` for either end, `forged`, `exists` and `quota`. It needs no pickup. Hand these in before calling too, so that they and their notices can leave on that trip. |
-| `CALL trip` | Assigns messages and pickups to the trip, within an hour of its departure time, and lists a slip for each. A later call lists those again, with any new ones. It's `early` until the bus's earlier trips are expected to have ended, and an `overlap` once a later trip has taken on a load at the depot. |
+| `CALL trip` | Assigns messages and pickups to the trip, within an hour of its departure time, and lists a slip for each. A later call lists those again, with any new ones, and raises their pickups if their villages' allowances have gone up. It's `early` until the bus's earlier trips are expected to have ended, and an `overlap` once a later trip has taken on a load at the depot. |
 | `CALL trip back` | The same, with the driver's word that the bus has finished all its earlier trips and emptied their loads. It's `early` only until the timetabled departure of each one's last leg has passed. Those trips are then over, and a call for one is `departed`. |
 | `FETCH trip id` | `OK size`, and then the payload and a newline. |
 | `NOTICES trip village` | Lists the notices that go with a village's pickup, by id, as `id signature`. It's refused as `FETCH` is, with `no_message` unless the village's latest pickup leaves on that trip. |
 
 A **slip** is `id village size due outward back`, and travels with its copy. Each of its two routes is a list of rides, as in `t1@TIME>ash,t2@TIME>elm`, which says to take t1 at that time as far as ash, and then t2. Stops and boxes follow the slips, and a box starts each trip empty. A copy that misses a ride is dropped, since no later bus has room booked for it.
 
-A **pickup** is room that's booked for a village to fill. Its slip is `+ village allowance return outward back`, where the return time is when the last ride reaches the depot. `CALL` lists those after the messages, by village, and only each village's latest. Nothing changes a pickup that's been given.
+A **pickup** is room that's booked for a village to fill. Its slip is `+ village allowance return outward back`, where the return time is when the last ride reaches the depot. `CALL` lists those after the messages, by village, and only each village's latest. Nothing changes a pickup that's been given, but a raise.
+
+A **raise** lets a larger allowance catch a bus that's still at the depot. Each accepted `CALL` brings the latest pickups that leave on its trip up to their villages' allowances, unless a pickup's return time has come or it has a ride on a canceled trip. Its routes, return time and notices stay as they were, even if the bus is now late, and its allowance never goes down. **A raise needs room:** if a leg of the way back can't take all of it, the pickup stays as it is, and the next call tries again. `PICKUPS` shows the village's allowance either way, so look at the slip.
 
 A **signature** is an HMAC-SHA-256 under a village's current key, and is sent in hex. DIGEST is the payload's SHA-256 in lower-case hex, and VILLAGE is where the message is going.
 
@@ -83,11 +85,12 @@ This signs a message from ash to elm, and works out the signature that its notic
     sign 'KEPT ash/1'
 
 ## For drivers
+- **Carry the slip from your last call.** If you call again for a trip, a pickup's allowance may have gone up, and its new slip replaces the old one.
 - **Keep the pause.** When you're late, wait five minutes before you start a trip from a village, or the timetabled layover if that's shorter. Slips count on it, and on your driving your trips in turn.
 - **Empty the box when a trip is canceled.** The depot may fill it at once for another.
 - **Say `back` only when it's true:** you've finished all your earlier trips, and their loads are out of the box.
 
-The depot can't check any of these. If one isn't kept, a copy can miss its transfer or a box can overflow.
+The depot can't check any of these. If one isn't kept, a village can send less than it may, a copy can miss its transfer or a box can overflow.
 
 ## Planning
 - A trip starts at the latest of its timetabled time, its own last call, and the expected end of its bus's previous trip plus the pause. There's no pause before a trip from the depot. It's then that late all the way.
@@ -95,10 +98,11 @@ The depot can't check any of these. If one isn't kept, a copy can miss its trans
 - A copy takes its payload's size on each leg out, and its receipt takes 128 bytes on each leg back. Leave slips and file overhead out of the capacity that you give.
 - A receipt is due an hour after its last bus is expected at the depot, as of when its slip is written.
 - A village with an allowance needs a pickup if it has had none, or once its last one's return time has come, even if a trip was canceled. A pickup is planned like an empty message, with the whole allowance on each leg back.
-- Pickups are planned after every message. Villages that have had none go first, and then the earliest last return time, with ties by name.
+- Raises get the room that's left once every message is planned, even one that's waiting for another bus.
+- New pickups are planned after every message and raise. Villages that have had none go first, and then the earliest last return time, with ties by name.
 - Each `POST` that gets `OK` makes a notice owed. The village's next new pickup takes the first 1,000 by id, which are then no longer owed. Notices take no room.
 
-The depot allows 1,000 villages, 1,000 buses, 50,000 legs up to 366 days ahead (not counting canceled trips that no slip has named), 20,000 undelivered messages of up to 8 MiB (at most 1,000 from any one village), and lines of 16 KB. With both the timetable and the backlog at those limits, a `CALL` takes 4 to 10 seconds, and other writes wait for it. Long routes cost more: a full backlog with 50 rides each way needs about 800 MB of memory, and that grows in step with the rides. So do notices: a call that takes 20,000 needs 0.2 seconds, and one that takes 1,000 for every village needs 10 seconds and 1.2 GB.
+The depot allows 1,000 villages, 1,000 buses, 50,000 legs up to 366 days ahead (not counting canceled trips that no slip has named), 20,000 undelivered messages of up to 8 MiB (at most 1,000 from any one village), and lines of 16 KB. With both the timetable and the backlog at those limits, a `CALL` takes 4 to 10 seconds, and other writes wait for it. Long routes cost more: a full backlog with 50 rides each way needs about 800 MB of memory, and that grows in step with the rides. So do notices: a call that takes 20,000 needs 0.2 seconds, and one that takes 1,000 for every village needs 10 seconds and 1.2 GB. Raising a pickup for every village, over 500 legs each on average, takes 0.1 seconds.
 
 ## What's proved, and what isn't
 The numbers are those of the rules in NOTES.md. The proofs assume that the library's store works as documented. Most say what can't happen, so that valid requests are carried out is only tested, unless it says otherwise here.
@@ -116,18 +120,20 @@ The numbers are those of the rules in NOTES.md. The proofs assume that the libra
 - **Payloads (7).** `FETCH` succeeds exactly for a message on the caller's manifest, and its refusal is the same whatever other messages the depot has. The reply to `CALL` has only that trip's slips, which are made from no more than the id, the envelope and the routes, or a pickup's village, allowance and routes. Timing isn't covered.
 - **Villages' messages (8).** A bus can add a message only by `POST`. That gets `OK` only if its signature is the HMAC under the current key of the village in its id, and then all that's said of accepting and keeping goes for it too. The wording of the text that's signed, reading the village from an id, the order of the refusals and the village's quota are only tested.
 - **Notices (9).** Every notice that's owed to a village, or is with its pickup, is for an id of that village's that the depot holds or has delivered. A `POST` that gets `OK` leaves one owed. `NOTICES` succeeds exactly when the village's latest pickup leaves on the caller's trip, and signs just the notices that were last taken for that village, under its key. Which of those that are owed a pickup takes, and the wording of the text that's signed, are only tested.
-- **Pickups (10).** A village counts as needing a pickup exactly when Planning says, and only such a village gets one, for its whole allowance. A new one leaves on the trip that called, and what's said of a new slip's rides goes for it too. No request changes or removes one, except to replace it once its return time has come.
+- **Pickups (10, 11).** A village counts as needing a pickup exactly when Planning says, and only such a village gets one, for its whole allowance. A new one leaves on the trip that called, and what's said of a new slip's rides goes for it too. No request removes one, except to replace it once its return time has come. Until then, its routes, return time and notices never change, and its allowance never goes down. A call raises only a pickup that leaves on its own trip, and only to its village's allowance. It adds nothing to a trip whose bus has since been loaded at the depot for a later one.
 - **A full disk.** Every write but `SEND` and `POST` asks for the store's reserve. That they then go through is only tested.
 
 What's said of a box's capacity, its trips and their starts, that each held message has its payload, and that each notice has its message, is proved of an empty depot and kept by every change. Nothing checks it of data that an earlier release saved. An earlier release's late calls are passed on to later trips as the server starts, which is only tested. Earlier releases won't start on this one's data.
 
 **Checked on every change,** so that a bug saves nothing
 - Each copy, its receipt and each pickup have their room booked on every leg (1).
+- A raise adds just the difference to each leg of its way back, so it's booked only once (12).
 - A slip's rides join up, from the depot to the village and back, with time for each transfer (5).
 
 **Only tested**
-- That a route is the earliest, that a bus gets just the right messages, and who gets the room when it's short (5). Random days compare every manifest, refusal and report with a plain model. They have shared buses, late calls, buses that say `back`, changed boxes, cancellations, reused trip ids, allowances and villages' messages. The model lets the depot choose between equally early routes.
+- That a route is the earliest, that a bus gets just the right messages, and who gets the room when it's short (5). Random days compare every manifest, refusal and report with a plain model. They have shared buses, late calls, buses that say `back`, changed boxes, cancellations, reused trip ids, allowances, raises and villages' messages. The model lets the depot choose between equally early routes.
 - That a pickup takes no room that the plan gives to a message, and that villages take turns (10). The same days check every pickup, its notices and `PICKUPS`.
+- That a raise is made whenever it has room, takes none that the plan gives to a message, and isn't made with a ride on a canceled trip or a way back that's over (10). The same days check those too.
 - That a late trip isn't forgotten while it can still hold up another, and that a trip with none before it is on time (5, 6). Slips and the report are compared with a bus that just drives its trips in turn.
 - When a call is refused, that `back` ends just the earlier trips, and that they stay over.
 - That a trip has room booked for its manifest after the clock has been put back (1). The proofs take an id and a time to mean one trip.
