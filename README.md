@@ -105,27 +105,33 @@ The depot can't check any of these. If one isn't kept, a village can send less t
 The depot allows 1,000 villages, 1,000 buses, 50,000 legs up to 366 days ahead (not counting canceled trips that no slip has named), 20,000 undelivered messages of up to 8 MiB (at most 1,000 from any one village), and lines of 16 KB. With both the timetable and the backlog at those limits, a `CALL` takes 4 to 10 seconds, and other writes wait for it. Long routes cost more: a full backlog with 50 rides each way needs about 800 MB of memory, and that grows in step with the rides. So do notices: a call that takes 20,000 needs 0.2 seconds, and one that takes 1,000 for every village needs 10 seconds and 1.2 GB. Raising a pickup for every village, over 500 legs each on average, takes 0.1 seconds.
 
 ## What's proved, and what isn't
-The numbers are those of the rules in NOTES.md. The proofs assume that the library's store works as documented. Most say what can't happen, so that valid requests are carried out is only tested, unless it says otherwise here.
+The numbers are those of the rules in NOTES.md. A trip's *manifest* is the slips that leave the depot on it.
 
 **Proved**
-- **Boxes (1).** The load that's booked on a leg never exceeds its trip's capacity, and that's its box's capacity. No bus is scheduled for two trips at once. However late or early a bus is, each of its trips is expected to end before a later one starts. A trip takes on its first load at the depot only once the earlier ones are over or expected to have ended, and no new slip has a ride on those afterwards. A trip keeps its loads until an hour after its scheduled end. A booking succeeds exactly when it fits on all of its legs, and adds its size to just those. A canceled trip no longer counts toward its box, and one that's over no longer takes its turn in it.
-- **Accepting (2).** When a `SEND` with a new id is accepted, the depot holds that envelope and the very bytes that followed the line, and replies `OK` only once the store has saved that very change. A repeat is known by its envelope and SHA-256, and changes nothing. `FETCH` gives the bytes that are held. Parsing the line and writing the reply are only tested.
-- **Keeping (2).** No request changes a held message's village, deadline or payload, and none removes a message without recording a receipt whose signature is the HMAC under that village's key. Such a receipt does release it, and nothing else adds, changes or removes the record of a delivery. The wording of the text that's signed is only tested.
-- **Copies (3).** No second copy is recorded before the receipt is overdue. A message counts as needing a copy exactly when it has had none, or that time has passed. That one then goes is only tested.
-- **Due times (4).** Every ride on a new slip, out and back, has the stops and expected times of a trip in the timetable that's neither canceled nor over. The receipt is due an hour after the last ride reaches the depot. A new copy's first ride is on the trip that called (5).
-- **Delays (5).** A trip whose bus has an earlier one in the timetable, neither canceled nor over, is expected to start just as Planning says. A call moves only its own trip and its bus's later ones, and makes its own late only until the time of the call. With or without `back`, it delivers nothing, and leaves alone each message whose receipt isn't overdue.
-- **The quota.** `TRIP` gets `ERR quota` only once every canceled trip that no slip has named has been given up for it. The count of legs is only tested.
-- **The report (6).** Every held message is considered. One with a copy on its way is listed exactly when that copy arrives after the deadline, or is marked as canceled or held up. Every other gets a plan, and is listed exactly when that has no round trip, or arrives after the deadline. That `CANCEL`, `CALL` and `TRIP` mark the right copies, that the plan is the best one, and the wording of a line, are only tested.
-- **Keys (7).** A key is a private field, which is read only to check a receipt, to check a `POST`, and to sign the reply to `NOTICES`. Each check gives away only whether the signature is the HMAC. The reply to a `RECEIPT` and its record depend on the key only through whether the signature passes. This wouldn't stop new code from encoding or comparing a village's whole row.
-- **Payloads (7).** `FETCH` succeeds exactly for a message on the caller's manifest, and its refusal is the same whatever other messages the depot has. The reply to `CALL` has only that trip's slips, which are made from no more than the id, the envelope and the routes, or a pickup's village, allowance and routes. Timing isn't covered.
-- **Villages' messages (8).** A bus can add a message only by `POST`. That gets `OK` only if its signature is the HMAC under the current key of the village in its id, and then all that's said of accepting and keeping goes for it too. The wording of the text that's signed, reading the village from an id, the order of the refusals and the village's quota are only tested.
-- **Notices (9).** Every notice that's owed to a village, or is with its pickup, is for an id of that village's that the depot holds or has delivered. A `POST` that gets `OK` leaves one owed. `NOTICES` succeeds exactly when the village's latest pickup leaves on the caller's trip, and signs just the notices that were last taken for that village, under its key. Which of those that are owed a pickup takes, and the wording of the text that's signed, are only tested.
-- **Pickups (10, 11).** A village counts as needing a pickup exactly when Planning says, and only such a village gets one, for its whole allowance. A new one leaves on the trip that called, and what's said of a new slip's rides goes for it too. No request removes one, except to replace it once its return time has come. Until then, its routes, return time and notices never change, and its allowance never goes down. A call raises only a pickup that leaves on its own trip, and only to its village's allowance. It adds nothing to a trip whose bus has since been loaded at the depot for a later one.
-- **A full disk.** Every write but `SEND` and `POST` asks for the store's reserve. That they then go through is only tested.
+- **Boxes (1).** The load that's booked on a leg never exceeds its box's capacity. A booking goes through exactly when it fits on all of its legs, and stays until at least an hour after the trip's scheduled end. That every slip has its booking is checked on every change.
+- **One trip at a time (1).** However late a bus is known to be, each of its trips is expected to end before the next starts. A trip is loaded at the depot only once the earlier ones are expected to have ended, and those then get no more loads. This leaves out trips that are canceled, or that the driver has ended with `back`.
+- **Accepting (2).** A `SEND` gets `OK` only once the depot has saved its village, its deadline and the very bytes that were sent. A repeat changes nothing. `FETCH` gives those same bytes.
+- **Keeping (2).** A held message's village, deadline and payload never change. It's released, and recorded as delivered, exactly when a receipt comes that's signed with its village's current key. That record never changes. No `CALL` counts as delivery, even with `back`.
+- **Copies (3).** No second copy is given a slip until the receipt is overdue. From then on, the message counts as needing one. That it then goes is only tested.
+- **New slips (4, 5).** A new copy or pickup leaves on the trip that called. Each of its rides, out and back, has the stops and expected times of a trip that's neither canceled nor over. A receipt is due an hour after the last ride reaches the depot.
+- **Delays (5).** A bus's delay is passed from each trip to its next, just as Planning says. A call changes the times of only its own trip and that bus's later ones. It puts its own off to no later than the time of the call.
+- **The report (6).** `STRANDED` considers every held message. One with a copy on its way is listed exactly when its slip arrives after the deadline, or it's been marked `canceled` or `held_up`. Any other is listed exactly when its plan is late, or has no way there or back. That the marks and the plan are right is only tested. The plan can change when a bus calls, and the depot knows of a delay only from a call that it accepts, so a message that isn't listed can still be late.
+- **Keys (7).** A village's key is used only to check receipts and `POST`s, and to sign notices. A check gives away only whether the signature is right. This wouldn't stop new code from printing or comparing a village's whole record.
+- **Payloads (7).** A bus can `FETCH` exactly the messages on its own manifests. The refusal for any other doesn't show whether it exists. `CALL` lists only that trip's slips, which say nothing of a payload but its size. What a reply's timing gives away isn't covered.
+- **Villages' messages (8).** Of the requests that a bus may send, only `POST` adds a message. It gets `OK` only if it's signed with the sender's current key, and is then saved and kept like a `SEND`.
+- **Notices (9).** A village gets a notice only for its own message, which the depot holds or has delivered. Each `POST` that gets `OK` makes one owed. A bus gets `NOTICES` exactly when the village's latest pickup leaves on its trip, and they're signed with that village's key. Which of the owed notices a pickup takes is only tested.
+- **Pickups (10, 11).** A village counts as needing a pickup exactly when Planning says. Only such a village gets one, and for its whole allowance. Until its return time, a pickup isn't removed, its routes and notices don't change, and its allowance doesn't go down. A call raises only its own trip's pickups, and only to their villages' allowances.
+- **The timetable's quota.** `TRIP` never gets `ERR quota` while a canceled trip that no slip has named could be dropped for it. The count of legs is only tested.
+- **A full disk.** Every write but `SEND` and `POST` may use the store's reserve. That they then go through is only tested.
 
-What's said of a box's capacity, its trips and their starts, that each held message has its payload, and that each notice has its message, is proved of an empty depot and kept by every change. Nothing checks it of data that an earlier release saved. An earlier release's late calls are passed on to later trips as the server starts, which is only tested. Earlier releases won't start on this one's data.
+**What those proofs leave out**
+- Most say what can't happen. Unless it says "exactly" above, it's only tested that a valid request is carried out.
+- Reading requests, wording replies and slips, signing in, and keeping a bus from sending staff's requests are only tested.
+- So is the text that's signed. That a signature fits only one message, so that a bus can't reuse a receipt or alter a `POST`, rests on tests.
+- They assume that the library's store works as documented, and they go by the depot's clock. They can't say what drivers and villages really put in a box.
+- Some assume a depot that started empty under this release, since nothing checks the boxes, trip times, payloads or notices that an earlier release saved. Its late calls are passed on to later trips as the server starts, which is only tested. Earlier releases won't start on this one's data.
 
-**Checked on every change,** so that a bug saves nothing
+**Checked on every change,** which isn't saved if a check fails
 - Each copy, its receipt and each pickup have their room booked on every leg (1).
 - A raise adds just the difference to each leg of its way back, so it's booked only once (12).
 - A slip's rides join up, from the depot to the village and back, with time for each transfer (5).
@@ -138,4 +144,5 @@ What's said of a box's capacity, its trips and their starts, that each held mess
 - When a call is refused, that `back` ends just the earlier trips, and that they stay over.
 - That a trip has room booked for its manifest after the clock has been put back (1). The proofs take an id and a time to mean one trip.
 - That a key or a payload's bytes make no other difference, such as to a route. Two depots that differ only in those have to give the same replies, but for a notice's signature (7).
-- Sign-in, the protocol, clients that act at once, a bus that floods the server, and that confirmed writes survive crashes, power failures and bad disks.
+- The order of a `POST`'s refusals, and each village's quota.
+- Clients that act at once, a bus that floods the server, and that confirmed writes survive crashes, power failures and bad disks.
