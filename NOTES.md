@@ -1,8 +1,7 @@
 # Notes
 
 ## Open questions about the spec
-- What should happen to a raise that has no room? The ticket raises a pickup whenever the village's allowance is larger, but that could overfill a box (rule 1), or take room that the plan gives to a held message (rule 10). Those rules win. The call is accepted, and the pickup stays as it is, with no part of the raise. Only the slip and `LOADS` show that. Each later call tries again, so staff can ask for less or fit a larger box.
-- Should a raise go before another village's new pickup? It does, since the ticket makes no exception for one. So a village that `PICKUPS` showed as `waiting` can lose that room to a raise, and have to wait for a later bus.
+None.
 
 ## Rules that must always hold
 1. No box is planned to carry more than it holds, on any leg, counting messages, receipts and pickups. A box holds one trip's load at a time, however late or early its bus is.
@@ -46,7 +45,7 @@
 - A repeat of a `POST` may spell the same deadline another way, if that's what was signed. Like the first, it has to be signed under the sender's current key.
 - `STATUS`, `FETCH` and `RECEIPT` give `ERR no_message` for a village's id that hasn't been used.
 - A village keeps its allowance when its key changes. After `ALLOW village 0`, its latest pickup is still listed by `CALL` and `NOTICES`, and still counts if it's given an allowance again.
-- When there isn't room for every raise, villages get theirs in order of name.
+- When there isn't room for every raise, villages get theirs in order of name. A raise goes before another village's new pickup, so one that `PICKUPS` showed as `waiting` can have to wait for a later bus.
 - A pickup isn't raised if a trip on its way back can take no more loads, because it's over or its bus has since been loaded at the depot for a later one (rule 1). Nor is it if any of its trips has been forgotten, since that one may have been canceled.
 - Notices stay owed for as long as their village has no new pickup. Those that a pickup took aren't owed again if its trip is canceled, until the village repeats its `POST`.
 - Villages, buses, each village's latest pickup, the record of each delivery and the id of each trip that had a load are kept for good.
