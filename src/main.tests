@@ -504,6 +504,23 @@ test "allowances, pickups, villages' messages and their notices outlast restarts
   })
 }
 
+test "a notice is the same after its message's receipt, and after a restart" {
+  with_server(() => {
+    set_up_pickup()
+    set_up([
+      "VILLAGE oak {key_of("oak")}",
+      post_request("ash/1", "oak 12:00", "hello", key_of("ash")),
+    ])
+    expect send("blue", "CALL t1") == pickup_manifest
+    notices = "OK 1\nash/1 1f0bc39eac5c77bff899249b305aa80289f46953e6761089c9597bce6b934ffc"
+    expect send("blue", "NOTICES t1 ash") == notices
+    set_up([receipt_request("ash/1", "oak", "hello", key_of("oak"))])
+    expect send("blue", "NOTICES t1 ash") == notices
+    restart_after(1m)
+    expect send("blue", "NOTICES t1 ash") == notices
+  })
+}
+
 const raised_manifest = "OK 1\n+ ash 800 11:00 t1@09:30>ash t1@10:05>depot"
 const raised_loads = "OK 2\ndepot@09:30 ash@10:00 0 1000\nash@10:05 depot@11:00 800 1000"
 

@@ -89,3 +89,19 @@ test "when a village writes to itself, neither its POST nor its notice passes fo
     expect office.ask_as("blue", "RECEIPT ash/1 {seen.trim().last_bytes(64)}") == "ERR forged"
   }
 }
+
+test "a notice for what a thief posted doesn't pass for the village's own message with that id" {
+  key = "the-second-key-of-ash"
+  var office = office_with_two_trips([
+    "ALLOW ash 500",
+    post_request("ash/7", "oak 12:00", "jello", key_of("ash")),
+    "VILLAGE ash {key}",
+  ])
+  expect office.ask(post_request("ash/7", "oak 12:00", "hello", key)) == "ERR exists"
+  office.now = at("07:55")
+  expect office.call("blue", "a") == ["+"]
+
+  // For hello, ash works out one that begins 13da2c3c.
+  expect office.ask_as("blue", "NOTICES a ash")
+    == "OK 1\nash/7 96e4f32618f01a22322fb070009eb00ea451d6179618f9c317c6172166420047"
+}
