@@ -105,3 +105,41 @@ test "a notice for what a thief posted doesn't pass for the village's own messag
   expect office.ask_as("blue", "NOTICES a ash")
     == "OK 1\nash/7 96e4f32618f01a22322fb070009eb00ea451d6179618f9c317c6172166420047"
 }
+
+// ## Whatever two messages share an id
+
+data Letter { is_for_oak: Bool, payload: Payload }
+type Payload = empty | hello | jello
+type Delivery = never_comes | before_call | after_call
+
+fn Letter.village(self) -> Str {
+  if @is_for_oak { "oak" } else { "elm" }
+}
+
+fn Letter.text(self) -> Str {
+  if @payload is :empty { "" } else { @payload.name }
+}
+
+// What ash is told of ash/1, if the depot has stored this letter under that id.
+fn Letter.notice(self, delivery: Delivery, key: Str) -> Text {
+  var office = office_with_two_trips([
+    "ALLOW ash 1",
+    post_request("ash/1", "{@village()} 12:00", @text(), key_of("ash")),
+  ])
+  receipt = receipt_request("ash/1", @village(), @text(), key_of(@village()))
+  if delivery is :before_call { office.set_up([receipt]) }
+  expect office.call("blue", "a").has("+")
+  if delivery is :after_call { office.set_up([receipt]) }
+  office.set_up(["VILLAGE ash {key}"])
+  office.ask_as("blue", "NOTICES a ash")
+}
+
+test "a notice passes for the message that a village keeps exactly when the depot stored that one" (
+  kept: Letter,
+  stored: Letter,
+  delivery: Delivery,
+  has_new_key: Bool,
+) {
+  key = key_of(if has_new_key { "ash-again" } else { "ash" })
+  expect (stored.notice(delivery, key) == kept.notice(:never_comes, key)) == (stored == kept)
+}
