@@ -1,7 +1,7 @@
 # Notes
 
 ## Open questions about the spec
-None.
+- Should a notice sign the deadline too? The ticket's text leaves it out. So if someone with a stolen key posts the same payload to the same village under the same id, but with another deadline, the notice checks, and the depot goes by that deadline.
 
 ## Rules that must always hold
 1. No box is planned to carry more than it holds, on any leg, counting messages, receipts and pickups. A box holds one trip's load at a time, however late or early its bus is.
@@ -10,9 +10,9 @@ None.
 4. A receipt is never due before the timetable could have brought it back, and a due time that's been given doesn't move.
 5. A bus gets just the messages whose earliest available route begins with its trip, and every ride and transfer on a new slip can be made by buses that drive their trips in turn, as late as they're known to be.
 6. If my message isn't going to arrive by its deadline, that's reported.
-7. No reply depends on a village's key, beyond whether a receipt or a `POST` passes, and a notice's signature. A bus learns nothing of the bytes of a payload that isn't on its manifest.
+7. No reply depends on a village's key, beyond whether a receipt or a `POST` passes, and a notice's signature. A bus learns nothing of the bytes of a payload that isn't on its manifest, though a notice's signature depends on them.
 8. No bus can make up, alter or readdress a village's message.
-9. A village gets a notice only for its own message that the depot has safely stored, and no bus can make one up.
+9. A village gets a notice only for its own message that the depot has safely stored, and no bus can make one up. A notice that checks is for the very message that I'm keeping.
 10. A pickup never takes room that the plan gives to a held message, and nothing changes one that's been given, except that a call for its own trip can raise its allowance. It counts as a slip and a load for every other rule.
 11. Once a pickup is given, its allowance never goes down, and its routes, return time and notices never change.
 12. However often a bus calls, a raise is booked only once.

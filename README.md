@@ -66,14 +66,15 @@ A **signature** is an HMAC-SHA-256 under a village's current key, and is sent in
 |-|-|-|
 | A receipt | VILLAGE | `VILLAGE ID DIGEST` |
 | A `POST` | The sender | `POST ID VILLAGE DEADLINE DIGEST`, with the deadline as it's written on the line |
-| A notice | The sender | `KEPT ID` |
+| A notice | The sender | `KEPT ID VILLAGE DIGEST`, of the message that the depot has stored under that id |
 
 ## For villages
 1. **Ask staff for an allowance.** No pickup comes without one.
-2. **Give each message a new id,** such as `ash/1`, and sign its `POST` line. Never use an id for a second message, since a notice names only the id. If your key changes, sign what you're keeping again.
-3. **When a pickup's slip arrives, check its notices.** One whose signature is right means that the depot has stored that message, so you can drop it. It doesn't mean that it has been delivered. Ignore any other.
+2. **Give each message a new id,** such as `ash/1`, and sign its `POST` line. Never use an id for a second message, since the depot keeps only the first. If your key changes, sign what you're keeping again.
+3. **When a pickup's slip arrives, check its notices.** One whose signature is right for the id, address and payload that you're keeping means that the depot has stored that message, so you can drop it. It doesn't mean that it has been delivered. Ignore any other.
 4. **Send what you still have by the slip's way back,** each with its `POST` line, up to the slip's allowance in all. **The depot can't check that you keep to your allowance.** If you don't, a box can overflow.
 5. **Keep each message, and send it with every pickup, until you get its notice.** A repeat makes no second message, and has a lost notice sent again.
+6. **Ask staff if no right notice comes.** Your message's id may be taken, or its address wrong.
 
 **A pickup carries at most 1,000 notices,** the first by id. So a bus that keeps repeating 1,000 of your old `POST`s can hold back the notices for later ids. Ask staff to change your key, which stops such repeats. The notices that are already owed still go.
 
@@ -81,8 +82,9 @@ This signs a message from ash to elm, and works out the signature that its notic
 
     sign() { printf %s "$1" | openssl dgst -sha256 -hmac the-secret-key-of-ash -r | cut -c-64; }
     line='POST ash/1 elm 2027-03-01T12:00:00Z'
-    echo "$line 5 $(sign "$line $(printf hello | sha256sum | cut -c-64)")"
-    sign 'KEPT ash/1'
+    digest=$(printf hello | sha256sum | cut -c-64)
+    echo "$line 5 $(sign "$line $digest")"
+    sign "KEPT ash/1 elm $digest"
 
 ## For drivers
 - **Carry the slip from your last call.** If you call again for a trip, a pickup's allowance may have gone up, and its new slip replaces the old one.
@@ -127,7 +129,7 @@ The numbers are those of the rules in NOTES.md. A trip's *manifest* is the slips
 **What those proofs leave out**
 - Most say what can't happen. Unless it says "exactly" above, it's only tested that a valid request is carried out.
 - Reading requests, wording replies and slips, signing in, and keeping a bus from sending staff's requests are only tested.
-- So is the text that's signed. That a signature fits only one message, so that a bus can't reuse a receipt or alter a `POST`, rests on tests.
+- So is the text that's signed. That a signature fits only one message, so that a bus can't reuse a receipt or alter a `POST`, and a notice can't pass for another message with its id, rests on tests.
 - They assume that the library's store works as documented, and they go by the depot's clock. They can't say what drivers and villages really put in a box.
 - Some assume a depot that started empty under this release, since nothing checks the boxes, trip times, payloads or notices that an earlier release saved. Its late calls are passed on to later trips as the server starts, which is only tested. Earlier releases won't start on this one's data.
 

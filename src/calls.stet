@@ -3,7 +3,7 @@ import codec
 import ./access { Caller }
 import ./booking { has_boxes }
 import ./journeys { Journey, Route }
-import ./messages { Envelope }
+import ./messages { Contents, Envelope }
 import ./pickups { Pickup }
 import ./planning
 import ./receipts { Village }
@@ -173,11 +173,13 @@ pub fn list_notices(state: State, caller: Caller, trip_id: Name, name: Name) -> 
     == (state.pickups.latest.row(name) is some(it)
       and leaves_on_own_trip(state, caller, trip_id, it.journey))
 
-  // Nothing is signed but that village's notices, and only under its key.
+  // Nothing is signed but that village's notices, for the messages as they're stored, and only
+  // under its key.
   claim if succeeds {
     state.timetable.villages.row(name) is some(signer)
       and state.notices.taken.row(name) is some(taken)
-      and result == taken.ids.map(id => notice(signer, id))
+      and result.size == taken.ids.size
+      and every at, id in taken.ids { is_notice_of(result[at], state, signer, id) }
   }
 
   trip = own_trip(state, caller, trip_id)
@@ -186,11 +188,25 @@ pub fn list_notices(state: State, caller: Caller, trip_id: Name, name: Name) -> 
 
   village = state.timetable.villages.get(name) else panic("villages aren't removed")
   batch = state.notices.taken.get(name) else panic("every pickup takes a batch of notices")
-  batch.ids.map(id => notice(village, id))
+  var lines = List<Text>()
+  for done, id in batch.ids {
+    invariant lines.size == done
+    invariant every at in 0..done { is_notice_of(lines[at], state, village, batch.ids[at]) }
+
+    contents = state.custody.contents_of(id) else panic("a notice's message is held or delivered")
+    lines.push(notice(village, id, contents))
+  }
+
+  lines
 }
 
-fn notice(village: Village, id: MessageId) -> Text {
-  "{id} {codec.hex(receipts.sign_notice(village, id))}"
+spec fn is_notice_of(line: Text, state: State, sender: Village, id: MessageId) -> Bool {
+  stored = state.custody.held.row(id)?.contents else state.custody.delivered.row(id)?.contents
+  stored is some(contents) and line == notice(sender, id, contents)
+}
+
+fn notice(sender: Village, id: MessageId, contents: Contents) -> Text {
+  "{id} {codec.hex(receipts.sign_notice(sender, id, contents))}"
 }
 
 fn own_trip(state: State, caller: Caller, trip_id: Name) -> Trip {

@@ -52,11 +52,11 @@ pub fn post_request(id: Str, address: Str, payload: Str, key: Str) -> Text {
   "POST {id} {address} {payload.size} {codec.hex(sha256.hmac_bytes(key, signed))}\n{payload}"
 }
 
-// These two signatures were worked out by the depot's owner.
+// This signature was worked out by the depot's owner, and the notice's with Python's hmac.
 pub const hello_from_ash =
   "POST ash/1 elm 12:00 5 78abbeae9d65891b56899c1da1ec1dbb5a873fcb70132db1ad8a8c3a305bdb8a\nhello"
 
-pub const notice_of_hello = "ash/1 b8b6d53bca2e8bea1b96bd4c17ec3b67556f36cea2f88f0eb6a0e6dc77ff5778"
+pub const notice_of_hello = "ash/1 a115a3622b185bc59d1f0be14f6828c90b6a83988ca9abb5b6139515d70ccc60"
 
 // A depot with three villages and three buses, which has then been sent `requests`.
 pub fn office_with(requests: [Str]) -> Office {

@@ -63,7 +63,8 @@ test "a second call neither adds to a pickup's notices nor drops them" {
 test "a notice is signed under the village's current key" {
   var office = office_with_notice_sent()
   office.set_up(["VILLAGE ash a-new-key-for-ash"])
-  signature = codec.hex(sha256.hmac_bytes("a-new-key-for-ash", "KEPT ash/1"))
+  signed = "KEPT ash/1 elm {codec.hex(sha256.sha256("hello"))}"
+  signature = codec.hex(sha256.hmac_bytes("a-new-key-for-ash", signed))
   expect office.ask_as("blue", "NOTICES b ash") == "OK 1\nash/1 {signature}"
 }
 

@@ -39,10 +39,12 @@ fn posted_text(post: Post, digest: Digest) -> Text {
   "POST {post.id} {post.envelope.village} {post.written_deadline} {codec.hex(digest)}"
 }
 
-pub fn sign_notice(village: Village, id: MessageId) -> Digest {
-  claim sha256.hmac_of(village.key, kept_text(id)) == result
+pub fn sign_notice(sender: Village, id: MessageId, contents: Contents) -> Digest {
+  claim sha256.hmac_of(sender.key, kept_text(id, contents)) == result
 
-  sha256.hmac_bytes(village.key, kept_text(id))
+  sha256.hmac_bytes(sender.key, kept_text(id, contents))
 }
 
-fn kept_text(id: MessageId) -> Text { "KEPT {id}" }
+fn kept_text(id: MessageId, contents: Contents) -> Text {
+  "KEPT {id} {contents.envelope.village} {codec.hex(contents.digest)}"
+}

@@ -210,8 +210,9 @@ def check_notices():
         stop(server)
         server = start_server("notices")
         bus = Client("bus token-of-the-first-bus")
+        digest = hashlib.sha256(b"x").hexdigest()
         for village in villages:
-            assert bus.listing(f"NOTICES t0 {village}") == [[id, sign(f"KEPT {id}")] for id in ids[village]]
+            assert bus.listing(f"NOTICES t0 {village}") == [[id, sign(f"KEPT {id} v0 {digest}")] for id in ids[village]]
     finally:
         stop(server)
 
