@@ -181,13 +181,20 @@ fn Model.round_trip(self, message: ModelMessage, open: [Text]) -> (Int, Int)? {
 // The routes that a message or a pickup should be given, as a slip writes them.
 data Allotment { outward: Text, back: Text, arrives: Int, returns: Int }
 
-fn route_text(route: Route) -> Text {
-  route.rides.map(it => "{it.trip}@{clock((it.departs - at("00:00")) / 1m)}>{it.to}").join(",")
+fn Model.route_text(self, route: Route) -> Text {
+  route.rides
+    .map(ride => {
+      trip = @timetable.trips.first_where(it => it.id == ride.trip) else panic("no such trip")
+      earlier = trip.visits_to(ride.from).find(ride.first) else panic("no such visit")
+      count: Text = if earlier == 0 { "" } else { "#{earlier + 1}" }
+      "{ride.trip}{count}@{clock((ride.departs - at("00:00")) / 1m)}>{ride.to}"
+    })
+    .join(",")
 }
 
 // Which of two equally early routes a message takes decides what room is left for the next, and the
 // rules leave that open. So these are the depot's choices, by id, for `share_out` to check.
-fn choices_in(state: State, now: Moment, calling: Name?) -> Map<Text, (Text, Text)> {
+fn Model.choices_in(self, state: State, now: Moment, calling: Name?) -> Map<Text, (Text, Text)> {
   var choices = Map<Text, (Text, Text)>()
   (messages, needed) = (state.custody.needing_copies(now), state.pickups.needed(now))
   to_raise = if calling is some(id) {
@@ -201,7 +208,7 @@ fn choices_in(state: State, now: Moment, calling: Name?) -> Map<Text, (Text, Tex
     + plans.pickups.map(it => ("+{it.village}", it.outlook))
   for (id, outlook) in outlooks {
     if outlook is :routed(journey) {
-      choices[id] = (route_text(journey.outward), route_text(journey.back))
+      choices[id] = (@route_text(journey.outward), @route_text(journey.back))
     }
   }
 
@@ -360,7 +367,7 @@ fn Model.call(edit self, index: Int, is_back: Bool) {
   var called = copy @office.state
   if is_back { called.timetable.mark_back(name, @office.now) }
   called.timetable.mark_called(name, @office.now)
-  shares = @share_out(name, choices_in(called, @office.now, name))
+  shares = @share_out(name, @choices_in(called, @office.now, name))
   reply = @office.ask_as(bus, request)
   expect reply.starts_with("OK ")
   lines = reply.lines()
@@ -466,7 +473,7 @@ fn Model.check_pickups(edit self, allotted: Map<Text, Allotment>) {
 
 fn Model.check_messages(edit self) {
   reported = @office.ask("STRANDED").lines()[1..].map(line => copy line.cut(' ').0)
-  allotted = @share_out(none, choices_in(@office.state, @office.now, none)).allotted
+  allotted = @share_out(none, @choices_in(@office.state, @office.now, none)).allotted
   @check_pickups(allotted)
   for message in copy @messages {
     status = @office.ask("STATUS {message.id}")

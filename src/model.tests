@@ -29,6 +29,11 @@ pub fn ModelTrip.is_running(self) -> Bool { not @is_canceled and @over_at is non
 
 pub fn ModelTrip.ends(self) -> Int { @legs[@legs.size - 1].arrives }
 
+// The legs by which it leaves that stop.
+pub fn ModelTrip.visits_to(self, stop: Str) -> List<Int> {
+  List.filled_by(@legs.size, leg => Int(leg)).filter(leg => @legs[leg].from == stop)
+}
+
 // When it can start, as far as the trip before it goes.
 fn ModelTrip.start_after(self, previous: ModelTrip) -> Int {
   pause = if @legs[0].from == "depot" { 0 } else { min(5, @departs() - previous.ends()) }
@@ -191,7 +196,8 @@ pub fn ModelTimetable.is_over(self, id: Str) -> Bool {
   @trips.any(trip => trip.id == id and not trip.is_canceled and trip.over_at is not none)
 }
 
-// Carries `bytes` along a slip's route as the stops would, and returns its rides.
+// Carries `bytes` along a slip's route as the stops would, and returns its rides. They go by the trip
+// and the visit, whatever the time, and a ride ends when it first reaches its stop.
 pub fn ModelTimetable.carry(
   edit self,
   route: Str,
@@ -202,15 +208,16 @@ pub fn ModelTimetable.carry(
 ) -> List<ModelRide> {
   var place: Text = from, time = ready, rides = List<ModelRide>()
   for ride in route.split(',') {
-    [id, leaves, stop] = ride.split_in(ascii_set("@>")).list() else panic("a malformed slip")
+    [boards, leaves, stop] = ride.split_in(ascii_set("@>")).list() else panic("a malformed slip")
+    (id, count) = boards.cut('#')
+    visit = (count else "1").to_int() else panic("a malformed slip")
     departs = minutes_in(leaves)
     edit trip = @trips.first_where(each => each.id == id) else panic("no such trip")
     expect trip.is_running() and departs >= time
     if place == "depot" and trip.called_at is not none { trip.loaded_at = trip.loaded_at else @now }
 
-    var next = trip.legs.find_where(
-      leg => leg.from == place and leg.departs + trip.delay == departs
-    ) else panic("the bus doesn't leave there then")
+    var next = trip.visits_to(place).get(visit - 1) else panic("the bus makes no such visit")
+    expect trip.legs[next].departs + trip.delay == departs
     while place != stop {
       edit leg = trip.legs[next]
       leg.load += bytes
