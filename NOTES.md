@@ -16,6 +16,7 @@
 10. A pickup never takes room that the plan gives to a held message, and nothing changes one that's been given, except that a call for its own trip can raise its allowance. It counts as a slip and a load for every other rule.
 11. Once a pickup is given, its allowance never goes down, and its routes, return time and notices never change.
 12. However often a bus calls, a raise is booked only once.
+13. A slip names just the legs that are booked for it, however late the bus is.
 
 ## Other rules that a user would notice
 - A message with no timely route is reported, and still sent by its earliest route, in the room that the timely messages leave.
@@ -39,6 +40,7 @@
 - When the disk or the memory is full, `SEND` and `POST` get `ERR down`. The other writes go on for as long as the store's reserve lasts, so that the depot can empty.
 - A message whose deadline has already passed is accepted, and reported.
 - A trip can be forgotten from an hour after its scheduled end, or once its bus has caught up if that's later, and its id can then be used again. Until then, its loads still limit how far its box can shrink.
+- A trip that leaves a village twice is kept until an hour after the last time that a slip has for arriving on it, and so are its bus's later trips. If an earlier release or a fast clock has already forgotten it, its rides are listed with no count.
 - A canceled trip that no slip has named never causes `ERR quota`. It keeps its id like any other, unless a new trip needs its room, and then it's forgotten. One that a slip has named still counts toward the 50,000 legs.
 - The depot trusts its clock. While that's fast, receipts fall due early, and `BOX` or `TRIP` can forget trips that haven't run. Once it's put right, such a trip has to be entered again, under a new id if it had a load, and its old copies count as sent until they're overdue. Putting it right doesn't undo a call either, so trips stay over, and a load from the depot still shuts out the earlier ones.
 - A village may write to itself.

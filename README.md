@@ -54,7 +54,7 @@ A write is on disk before its `OK`. Every request is safe to repeat, so repeat o
 | `FETCH trip id` | `OK size`, and then the payload and a newline. |
 | `NOTICES trip village` | Lists the notices that go with a village's pickup, by id, as `id signature`. It's refused as `FETCH` is, with `no_message` unless the village's latest pickup leaves on that trip. |
 
-A **slip** is `id village size due outward back`, and travels with its copy. Each of its two routes is a list of rides, as in `t1@TIME>ash,t2@TIME>elm`, which says to take t1 at that time as far as ash, and then t2. Stops and boxes follow the slips, and a box starts each trip empty. A copy that misses a ride is dropped, since no later bus has room booked for it.
+A **slip** is `id village size due outward back`, and travels with its copy. Each of its two routes is a list of rides, as in `t1@TIME>ash,t2@TIME>elm`, which says to take t1, expected at that time, as far as ash, and then t2. A ride that boards where its trip leaves a village for the second or a later time gives that count, as in `t2#2@TIME>elm`. **Stops go by the trip and the visit, whatever the time,** since a late bus's first visit can come at the time that's written for its second. A ride ends when it first reaches its stop. Stops and boxes follow the slips, and a box starts each trip empty. A copy that misses a ride is dropped, since no later bus has room booked for it.
 
 A **pickup** is room that's booked for a village to fill. Its slip is `+ village allowance return outward back`, where the return time is when the last ride reaches the depot. `CALL` lists those after the messages, by village, and only each village's latest. Nothing changes a pickup that's been given, but a raise.
 
@@ -140,6 +140,7 @@ The numbers are those of the rules in NOTES.md. A trip's *manifest* is the slips
 
 **Only tested**
 - That a route is the earliest, that a bus gets just the right messages, and who gets the room when it's short (5). Random days compare every manifest, refusal and report with a plain model. They have shared buses, late calls, buses that say `back`, changed boxes, cancellations, reused trip ids, allowances, raises and villages' messages. The model lets the depot choose between equally early routes.
+- That a slip names just the legs that are booked for it (13). On those days, the stops board by the trip and the visit.
 - That a pickup takes no room that the plan gives to a message, and that villages take turns (10). The same days check every pickup, its notices and `PICKUPS`.
 - That a raise is made whenever it has room, takes none that the plan gives to a message, and isn't made with a ride on a canceled trip or a way back that's over (10). The same days check those too.
 - That a late trip isn't forgotten while it can still hold up another, and that a trip with none before it is on time (5, 6). Slips and the report are compared with a bus that just drives its trips in turn.

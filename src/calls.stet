@@ -2,20 +2,16 @@
 import codec
 import ./access { Caller }
 import ./booking { has_boxes }
-import ./journeys { Journey, Route }
+import ./journeys { Journey, Ride, Route }
 import ./messages { Contents, Envelope }
 import ./pickups { Pickup }
 import ./planning
 import ./receipts { Village }
 import ./rejection { Rejection }
 import ./state { State }
-import ./timetable { has_route }
+import ./timetable { call_window, has_route, Trips }
 import ./trips { Trip }
 import ./units { depot, MessageId, Name, PayloadSize, show_time }
-
-// How long before or after its departure time a trip can be called for. It mustn't be more than a
-// receipt's grace, or a late bus could bring back a receipt that's already overdue.
-const call_window = 1h
 
 // Assigns the messages and pickups whose earliest route begins with this trip, and raises the
 // pickups that it already has to their villages' allowances. Returns the trip's manifest, which
@@ -223,12 +219,12 @@ spec fn lists_own_slips(lines: [Text], state: State, caller: Caller, trip_id: Na
       is_on_own_manifest(state, caller, trip_id, id)
         and state.custody.held.row(id) is some(message)
         and message.journey is some(journey)
-        and line == slip(id, message.contents.envelope, journey)
+        and line == slip(state.timetable.trips, id, message.contents.envelope, journey)
     })
       or any village: Name {
         state.pickups.latest.row(village) is some(pickup)
           and leaves_on_own_trip(state, caller, trip_id, pickup.journey)
-          and line == pickup_slip(village, pickup)
+          and line == pickup_slip(state.timetable.trips, village, pickup)
       }
   }
 }
@@ -243,13 +239,13 @@ fn manifest(state: State, trip_id: Name, trip: Trip) -> List<Text> {
   var lines = List<Text>()
   for (id, message) in state.custody.held.all().to_list() {
     if message.journey is some(journey) and journey.outward.first().is_on(trip_id, trip) {
-      lines.push(slip(id, message.contents.envelope, journey))
+      lines.push(slip(state.timetable.trips, id, message.contents.envelope, journey))
     }
   }
 
   for (village, pickup) in state.pickups.latest.all().to_list() {
     if pickup.journey.outward.first().is_on(trip_id, trip) {
-      lines.push(pickup_slip(village, pickup))
+      lines.push(pickup_slip(state.timetable.trips, village, pickup))
     }
   }
 
@@ -257,16 +253,26 @@ fn manifest(state: State, trip_id: Name, trip: Trip) -> List<Text> {
 }
 
 // This travels with the copy, and tells each stop which bus to put it or its receipt on.
-fn slip(id: MessageId, envelope: Envelope, journey: Journey) -> Text {
-  routes = "{show_route(journey.outward)} {show_route(journey.back)}"
+fn slip(trips: Trips, id: MessageId, envelope: Envelope, journey: Journey) -> Text {
+  routes = "{show_route(trips, journey.outward)} {show_route(trips, journey.back)}"
   "{id} {envelope.village} {envelope.size} {show_time(journey.due())} {routes}"
 }
 
-fn pickup_slip(village: Name, pickup: Pickup) -> Text {
-  routes = "{show_route(pickup.journey.outward)} {show_route(pickup.journey.back)}"
+fn pickup_slip(trips: Trips, village: Name, pickup: Pickup) -> Text {
+  routes = "{show_route(trips, pickup.journey.outward)} {show_route(trips, pickup.journey.back)}"
   "+ {village} {pickup.allowance} {show_time(pickup.returns())} {routes}"
 }
 
-fn show_route(route: Route) -> Text {
-  route.rides.map(ride => "{ride.trip}@{show_time(ride.departs)}>{ride.to}").join(",")
+fn show_route(trips: Trips, route: Route) -> Text {
+  route.rides.map(ride => show_ride(trips, ride)).join(",")
+}
+
+// A trip that leaves a village twice isn't forgotten while a slip that names it can be listed.
+fn show_ride(trips: Trips, ride: Ride) -> Text {
+  found = trips.read(ride.trip, trip => {
+    if ride.is_on(ride.trip, trip) { trip.visit_for(ride.first) } else { 1 }
+  })
+
+  count: Text = if found is some(visit) and visit > 1 { "#{visit}" } else { "" }
+  "{ride.trip}{count}@{show_time(ride.departs)}>{ride.to}"
 }

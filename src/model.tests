@@ -17,6 +17,7 @@ pub data ModelTrip {
   legs: List<ModelLeg>,
   parcels: List<Parcel> = [],
   loaded_at: Int? = none,  // when it first took something on at the depot
+  last_arrival: Int = 0,   // of any ride that a slip has on it
   delay: Int = 0,
   called_at: Int? = none,
   is_canceled: Bool = false,
@@ -60,10 +61,17 @@ pub fn ModelTimetable.forget_ended_trips(edit self) {
   all = copy self
   @trips.clear()
   for trip in all.trips {
-    is_needed = trip.is_running()
-      and all.day_of(trip.bus).any(it => it.departs() <= trip.departs() and all.is_behind_for(it))
-    if trip.ends() + 60 >= @now or is_needed { @trips.push(trip) } else { @forgotten.push(trip) }
+    is_in_turn = trip.is_running() and all.day_of(trip.bus).any(it => {
+      it.departs() <= trip.departs() and (all.is_behind_for(it) or all.is_needed(it))
+    })
+
+    is_kept = trip.ends() + 60 >= @now or all.is_needed(trip) or is_in_turn
+    if is_kept { @trips.push(trip) } else { @forgotten.push(trip) }
   }
+}
+
+fn ModelTimetable.is_needed(self, trip: ModelTrip) -> Bool {
+  @now <= trip.last_arrival + 60 and trip.legs.any(leg => trip.visits_to(leg.from).size > 1)
 }
 
 // Whether the bus has yet to catch up after this trip.
@@ -196,8 +204,8 @@ pub fn ModelTimetable.is_over(self, id: Str) -> Bool {
   @trips.any(trip => trip.id == id and not trip.is_canceled and trip.over_at is not none)
 }
 
-// Carries `bytes` along a slip's route as the stops would, and returns its rides. They go by the trip
-// and the visit, whatever the time, and a ride ends when it first reaches its stop.
+// Carries `bytes` along a slip's route as the stops would, and returns its rides. They go by the
+// trip and the visit, whatever the time, and a ride ends when it first reaches its stop.
 pub fn ModelTimetable.carry(
   edit self,
   route: Str,
@@ -227,6 +235,7 @@ pub fn ModelTimetable.carry(
       next += 1
     }
 
+    trip.last_arrival = max(trip.last_arrival, time - 5)
     trip.parcels.push(Parcel { from: departs - trip.delay, until: time - 5 - trip.delay })
     rides.push(ModelRide { trip: id, departs, arrives: time - 5, delay: trip.delay })
   }

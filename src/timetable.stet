@@ -17,6 +17,10 @@ const max_legs = 50_000
 // A mistyped year would otherwise give a receipt a due time that never comes.
 const horizon = 366 * 24h
 
+// How long before or after its departure time a trip can be called for. It mustn't be more than a
+// receipt's grace, or a late bus could bring back a receipt that's already overdue.
+pub const call_window = 1h
+
 // How long a trip stays in the timetable once it's scheduled to end, if its bus has caught up.
 const keep_ended_for = 1h
 
@@ -432,7 +436,7 @@ fn Timetable.forget_ended_trips(edit self, now: Moment) {
     every i in 0..j { ended[i].1.ends() <= ended[j].1.ends() }
   }
 
-  var behind = Set<Name>()  // the buses that have yet to catch up
+  var waiting = Set<Name>()  // the buses that have a running trip which has to be kept
   for done, (id, trip) in ended {
     invariant every key: Name {
       identical(@trips.row(key), (old @trips).row(key))
@@ -442,14 +446,16 @@ fn Timetable.forget_ended_trips(edit self, now: Moment) {
     }
 
     invariant every i in 0..done {
-      if ended[i].1.is_running() { @trips.row(ended[i].0) is none or behind.has(ended[i].1.bus) }
+      if ended[i].1.is_running() {
+        @trips.row(ended[i].0) is none or waiting.has(ended[i].1.bus)
+      }
     }
 
     invariant if are_in_turn(old @trips) { delays.forgets_in_turn(@trips, old @trips) }
 
-    if behind.has(trip.bus) and trip.is_running() { continue }
-    if delays.is_behind_after(@trips, trip, now) {
-      behind.add(trip.bus)
+    if waiting.has(trip.bus) and trip.is_running() { continue }
+    if is_needed_for_slips(trip, now) or delays.is_behind_after(@trips, trip, now) {
+      if trip.is_running() { waiting.add(trip.bus) }
       continue
     }
 
@@ -465,4 +471,10 @@ fn Timetable.forget_ended_trips(edit self, now: Moment) {
     @leg_count -= trip.legs.size
     @trips.remove(id)
   }
+}
+
+// Whether a call may yet list a slip that has to say which of the trip's visits to board. That's
+// only within the call window of the slip's first ride, which leaves before any other arrives.
+fn is_needed_for_slips(trip: Trip, now: Moment) -> Bool {
+  trip.booked_until is some(until) and now <= until + call_window and trip.leaves_a_stop_twice()
 }

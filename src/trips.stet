@@ -174,6 +174,15 @@ pub fn Trip.time_aboard(self, first: Size, last: Size) -> Span {
   Span { from: @legs[first].departs + @delay(), until: @legs[last].arrives + @delay() }
 }
 
+// How many times it has left a stop, once it has left it on that leg.
+pub fn Trip.visit_for(self, leg: Size) -> Int {
+  @legs[..=leg].count(each => each.from == @legs[leg].from)
+}
+
+pub fn Trip.leaves_a_stop_twice(self) -> Bool {
+  Set.of(@legs.map(leg => copy leg.from)).size < @legs.size
+}
+
 pub fn Trip.is_run_by(self, bus: Name) -> Bool { @bus == bus and @status is not :canceled }
 
 // Whether it was canceled before any slip named it, so that nothing is lost if it's forgotten.
