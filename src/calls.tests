@@ -308,6 +308,15 @@ test "a transfer says which visit to board too, unless it's the first" {
     """
 }
 
+test "a bus that's over an hour late holds up the copies that were to change onto it" {
+  var office = office_with_two_changes()
+  office.now = at("09:01")
+  expect office.ask_as("red", "CALL a") == "ERR not_yours"
+  expect office.ask("STRANDED") == "OK 0"
+  expect office.ask_as("blue", "CALL a back") == "ERR departed"
+  expect office.ask("STRANDED") == "OK 2\nm1 oak 12:00 held_up\nm2 elm 12:00 held_up"
+}
+
 test "a slip keeps its count when it's listed again, though that late trip ended long ago" {
   var office = office_with([
     "TRIP first red depot@07:30 oak@07:31",

@@ -395,6 +395,42 @@ test "a delay outlasts a restart, and so does a bus's word that it's back" {
   })
 }
 
+// The blue bus was loaded for 09:30, and it's now 10:31.
+fn set_up_stuck_bus() {
+  set_up_timetable()
+  set_up([hello])
+  expect send("blue", "CALL t1") == hello_manifest
+  restart_after(91m)
+}
+
+test "whatever fails, a call that's refused as over an hour late leaves its copy reported" {
+  with_server(() => {
+    set_up_stuck_bus()
+    reply = simulate(() => send("blue", "CALL t1"))
+
+    reconnect()
+    if reply != "ERR departed" { expect send("blue", "CALL t1") == "ERR departed" }
+    restart_after(1m)
+    expect send("office", "STRANDED") == "OK 1\nm1 ash 12:00 held_up"
+    expect send("office", "STATUS m1") == "OK sent 1 12:00"
+  })
+}
+
+test "when such a call comes with the copy's receipt, the message is delivered and not reported" {
+  with_server(() => {
+    set_up_stuck_bus()
+    replies = simulate(only: [], () => {
+      tasks.all(
+        () => send("blue", "CALL t1"),
+        () => send("red", receipt_request("m1", "ash", "hello", key_of("ash"))),
+      )
+    })
+
+    expect replies == ("ERR departed", "OK")
+    expect send("office", "STRANDED") == "OK 0"
+  })
+}
+
 test "the server starts, and answers queries, on a disk that can't be written" {
   with_server(() => {
     set_up_timetable()

@@ -1,4 +1,4 @@
-import ./helpers { at, key_of, office_with, receipt_request, send_request }
+import ./helpers { at, key_of, office_with, office_with_two_trips, receipt_request, send_request }
 
 test "a message is reported with the reason that it has no timely route" {
   var office = office_with([
@@ -134,4 +134,61 @@ test "a message whose copy was held up isn't reported once a timely one has repl
   office.now = at("10:31")
   expect office.call("green", "t3") == ["m1"]
   expect office.ask("STRANDED") == "OK 0"
+}
+
+// ## A call that's over an hour late
+
+test "a copy whose bus is still here after an hour is reported, and nothing else changes" {
+  var office = office_with_two_trips([send_request("m1", "ash 09:30", 10)])
+  office.now = at("07:55")
+  expect office.call("blue", "a") == ["m1"]
+  office.now = at("09:01")
+  expect office.ask_as("blue", "CALL a") == "ERR departed"
+  report = "OK 1\nm1 ash 09:30 held_up"
+  expect office.ask("STRANDED") == report
+  expect office.ask("STATUS m1") == "OK sent 1 11:10"
+
+  office.set_up([send_request("m2", "elm 12:00", 10)])
+  office.now = at("10:15")
+  expect office.ask_as("blue", "CALL b") == "OK 1\nm2 elm 10 13:30 b@10:20>elm b@11:40>depot"
+  expect office.ask("STRANDED") == report
+  office.set_up([receipt_request("m1", "ash", "x".repeat(10), key_of("ash"))])
+  expect office.ask("STRANDED") == "OK 0"
+}
+
+test "such a call counts until an hour after the trip was to end" {
+  var office = office_with([
+    "TRIP a blue depot@08:00 ash@09:00",
+    "TRIP r red ash@15:00 depot@16:00",
+    send_request("m1", "ash 09:30", 10),
+  ])
+  office.now = at("07:55")
+  expect office.ask_as("blue", "CALL a") == "OK 1\nm1 ash 10 17:00 a@08:00>ash r@15:00>depot"
+  (clock, report) = each(("10:00", "OK 1\nm1 ash 09:30 held_up"), ("10:01", "OK 0"))
+  office.now = at(clock)
+  expect office.ask_as("blue", "CALL a") == "ERR departed"
+  expect office.ask("STRANDED") == report
+}
+
+test "it doesn't count for a trip that's over, or that starts in a village, or for a way back" {
+  var office = office_with([
+    "TRIP a blue depot@08:00 ash@08:30",
+    "TRIP b blue depot@09:00 oak@09:30",
+    "TRIP on red ash@08:40 elm@09:00",
+    "TRIP home green depot@08:10 oak@08:20 elm@09:10 depot@10:00",
+    "BOX green 128",
+    send_request("m1", "elm 12:00", 500),
+  ])
+  expect office.call("blue", "a") == ["m1"]
+  office.now = at("08:55")
+  expect office.call("blue", "b back") == []
+  for (clock, bus, trip, reply) in [
+    ("09:15", "blue", "a", "ERR departed"),
+    ("09:15", "green", "home", "ERR departed"),
+    ("09:45", "red", "on", "ERR stops"),
+  ] {
+    office.now = at(clock)
+    expect office.ask_as(bus, "CALL {trip}") == reply
+    expect office.ask("STRANDED") == "OK 0"
+  }
 }
