@@ -3,13 +3,15 @@
 import sha256 { sha256 }
 import ./access { Caller }
 import ./calls
+import ./custody { goes_out_on }
 import ./messages { Envelope }
 import ./posts
 import ./protocol { Command, listing }
 import ./receipts
 import ./rejection { Rejection }
 import ./state { State }
-import ./units { MessageId, Name, sender_of }
+import ./trips { Trip }
+import ./units { depot, MessageId, Name, sender_of }
 
 // Returns the reply.
 pub fn run(edit state: State, caller: Caller, command: Command, now: Moment) -> Text {
@@ -96,4 +98,30 @@ pub fn bus_adds_only_what_was_signed(edit state: State, bus: Name, command: Comm
   }
 
   _ = run(edit state, :bus(bus), command, now)
+}
+
+// **Late buses.** Nor does anything call this. A bus that calls over an hour late for a trip that's
+// still to run, up to an hour after its end, is refused, but what it was to carry out is reported.
+pub fn reports_a_bus_that_has_not_left(
+  edit state: State,
+  trip_id: Name,
+  trip: Trip,
+  is_back: Bool,
+  now: Moment,
+) -> Text {
+  require state.timetable.trips.get(trip_id) == trip
+  require trip.status is :scheduled | :called and trip.legs[0].from == depot
+  require trip.departs() + 1h < now <= trip.ends() + 1h
+
+  claim succeeds and result == "ERR departed"
+  claim every id: MessageId {
+    if (old state).custody.held.row(id) is some(was) {
+      state.custody.held.row(id)?.is_held_up == (was.is_held_up or goes_out_on(was, trip_id, trip))
+    }
+  }
+
+  // No trip moves, and no pickup or notice changes.
+  claim identical(state, State { ..old state, custody: state.custody })
+
+  run(edit state, :bus(trip.bus), :call(trip_id, is_back), now)
 }

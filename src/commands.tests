@@ -355,7 +355,21 @@ fn Model.call(edit self, index: Int, is_back: Bool) {
   (bus, name) = (as_name(trip.bus), as_name(trip.id))
   request = "CALL {name}{if is_back { " back" } else { "" }}"
   if @timetable.call_refusal(trip, is_back) is some(word) {
+    // Most of these come long after the trip's time. If they all counted, so many copies would be
+    // held up by them that the other causes would go unchecked.
+    if word == "departed" and Sim.below(4) > 0 {
+      var office = copy @office
+      expect office.ask_as(bus, request) == "ERR departed"
+      return
+    }
+
     expect @office.ask_as(bus, request) == "ERR {word}"
+    if word == "departed" and trip.is_running() and now <= trip.ends() + 60 {
+      for edit message in @messages {
+        if message.rides_out.any(ride => ride.trip == trip.id) { message.is_held_up = true }
+      }
+    }
+
     return
   }
 

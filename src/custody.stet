@@ -180,7 +180,7 @@ pub fn Custody.mark_cut_off(edit self, trip_id: Name, trip: Trip) {
   }
 }
 
-spec fn goes_out_on(message: Message, trip_id: Name, trip: Trip) -> Bool {
+pub spec fn goes_out_on(message: Message, trip_id: Name, trip: Trip) -> Bool {
   message.journey is some(journey) and any ride in journey.outward.rides {
     ride.trip == trip_id and ride.departs >= trip.legs[0].departs
   }
