@@ -31,6 +31,7 @@
 - A load that boards in a village keeps its room, and goes late or early with its trip. Once a trip has taken on a load at the depot, its bus's earlier trips get no more loads, and a call for one gets `ERR overlap`.
 - `CALL trip back` gets `ERR early` until the timetabled departure of each earlier trip's last leg has passed. Once it's accepted, those trips are over for good. They take no new loads and delay nothing, and a call for one gets `ERR departed`, wherever it starts. A trip that's added afterwards isn't over. One that is still counts for `TRIP`'s `ERR overlap` and `BOX`'s `ERR loaded` until it's forgotten.
 - When a trip moves, later or earlier, a copy that can no longer make a transfer or its deadline is `held_up`. That goes by both trips' expected times, so a copy whose next trip is just as late isn't. Once it's reported, it stays so until its receipt comes or is overdue, even if the times change again.
+- A call that's over an hour late holds up only the copies that already have an outward ride on its trip, and not those with just a receipt on it or that are given a ride later. One for a trip that starts in a village gets `ERR stops`, and holds up nothing. A copy that's both `canceled` and `held_up` is listed as `canceled`.
 - `back` doesn't say where the bus made up its time. So a copy that was to change onto a trip that's now over is `held_up` only if it couldn't have been ready for it before that call.
 - A box is taken to be emptied when its trip is canceled, so its bus can be fully loaded for a replacement at once.
 - Booked room is never given back, even after a receipt or a cancellation, since the copy may still be traveling.

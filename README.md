@@ -28,7 +28,7 @@ With the server running, this takes one message there and back, in bash:
 ## The protocol
 A request is one line of words, and the first must be `AUTH staff TOKEN` or `AUTH bus TOKEN`. The reply is `OK …` or `ERR word`, and src/rejection.stet explains each word. A listing is `OK n` and then n lines. A name or an id has up to 40 of `a-z 0-9 - _ .`, except that the id of a village's own message is the village, a slash and up to 20 of those, as in `ash/1`. Times are RFC 3339, and sizes are in bytes.
 
-A write is on disk before its `OK`. Every request is safe to repeat, so repeat one that got `ERR down` or no reply. The server closes the connection after `ERR syntax`, `denied`, `busy` or `down`, and after a minute of silence. A bus is served two requests at a time, over all its connections, and one that has waited 30 seconds for its turn gets `ERR busy`.
+A write is on disk before its `OK`. Every request is safe to repeat, so repeat one that got `ERR down` or no reply, but don't `CALL` for a trip once it's been driven. The server closes the connection after `ERR syntax`, `denied`, `busy` or `down`, and after a minute of silence. A bus is served two requests at a time, over all its connections, and one that has waited 30 seconds for its turn gets `ERR busy`.
 
 | From staff | |
 |-|-|
@@ -44,6 +44,8 @@ A write is on disk before its `OK`. Every request is safe to repeat, so repeat o
 | `PICKUPS` | Lists each village with an allowance, by name, as `village allowance`, and then `out return` if it needs no pickup, or else its plan: `waiting return`, `no_route` or `no_return`. |
 
 `STRANDED` doesn't list pickups. Its reason is `late` with the planned arrival, `no_route` if no route has room, `no_return` if the receipt has no way back, `canceled` if a copy was to go on a trip that's been canceled since, or `held_up` if a trip has since become so late, or been brought so far forward, that the copy would miss a transfer or its deadline.
+
+**A bus that's over an hour late** gets `ERR departed` for its `CALL`, with or without `back`. The depot takes that call as word that the bus hasn't left, if it's from the trip's own bus, the trip is neither canceled nor over, and it's at most an hour past the trip's timetabled end. Every copy with an outward ride on that trip is then `held_up`, whatever its deadline. The call changes nothing else, so plans still count on that trip: **staff should cancel it and add a replacement.** Other refused calls change nothing.
 
 | From a bus | |
 |-|-|
@@ -88,11 +90,12 @@ This signs a message from ash to elm, and works out the signature that its notic
 
 ## For drivers
 - **Carry the slip from your last call.** If you call again for a trip, a pickup's allowance may have gone up, and its new slip replaces the old one.
+- **Don't call for a trip that you've driven.** The depot would take it that you haven't left, and could report your load as held up.
 - **Keep the pause.** When you're late, wait five minutes before you start a trip from a village, or the timetabled layover if that's shorter. Slips count on it, and on your driving your trips in turn.
 - **Empty the box when a trip is canceled.** The depot may fill it at once for another.
 - **Say `back` only when it's true:** you've finished all your earlier trips, and their loads are out of the box.
 
-The depot can't check any of these. If one isn't kept, a village can send less than it may, a copy can miss its transfer or a box can overflow.
+The depot can't check any of these. If one isn't kept, a village can send less than it may, a copy can miss its transfer or be reported falsely, or a box can overflow.
 
 ## Planning
 - A trip starts at the latest of its timetabled time, its own last call, and the expected end of its bus's previous trip plus the pause. There's no pause before a trip from the depot. It's then that late all the way.
@@ -117,7 +120,7 @@ The numbers are those of the rules in NOTES.md. A trip's *manifest* is the slips
 - **Copies (3).** No second copy is given a slip until the receipt is overdue. From then on, the message counts as needing one. That it then goes is only tested.
 - **New slips (4, 5).** A new copy or pickup leaves on the trip that called. Each of its rides, out and back, has the stops and expected times of a trip that's neither canceled nor over. A receipt is due an hour after the last ride reaches the depot.
 - **Delays (5).** A bus's delay is passed from each trip to its next, just as Planning says. A call changes the times of only its own trip and that bus's later ones. It puts its own off to no later than the time of the call.
-- **The report (6).** `STRANDED` considers every held message. One with a copy on its way is listed exactly when its slip arrives after the deadline, or it's been marked `canceled` or `held_up`. Any other is listed exactly when its plan is late, or has no way there or back. That the marks and the plan are right is only tested. The plan can change when a bus calls, and the depot knows of a delay only from a call that it accepts, so a message that isn't listed can still be late.
+- **The report (6).** `STRANDED` considers every held message. One with a copy on its way is listed exactly when its slip arrives after the deadline, or it's been marked `canceled` or `held_up`. Any other is listed exactly when its plan is late, or has no way there or back. A call that says that a bus hasn't left gets `ERR departed`, marks exactly the copies with an outward ride on that trip, and changes no trip, pickup or notice. That the other marks and the plan are right is only tested. The plan can change when a bus calls, and the depot knows of a delay only from a call, so a message that isn't listed can still be late.
 - **Keys (7).** A village's key is used only to check receipts and `POST`s, and to sign notices. A check gives away only whether the signature is right. This wouldn't stop new code from printing or comparing a village's whole record.
 - **Payloads (7).** A bus can `FETCH` exactly the messages on its own manifests. The refusal for any other doesn't show whether it exists. `CALL` lists only that trip's slips, which say nothing of a payload but its size. What a reply's timing gives away isn't covered.
 - **Villages' messages (8).** Of the requests that a bus may send, only `POST` adds a message. It gets `OK` only if it's signed with the sender's current key, and is then saved and kept like a `SEND`.
@@ -144,7 +147,7 @@ The numbers are those of the rules in NOTES.md. A trip's *manifest* is the slips
 - That a pickup takes no room that the plan gives to a message, and that villages take turns (10). The same days check every pickup, its notices and `PICKUPS`.
 - That a raise is made whenever it has room, takes none that the plan gives to a message, and isn't made with a ride on a canceled trip or a way back that's over (10). The same days check those too.
 - That a late trip isn't forgotten while it can still hold up another, and that a trip with none before it is on time (5, 6). Slips and the report are compared with a bus that just drives its trips in turn.
-- When a call is refused, that `back` ends just the earlier trips, and that they stay over.
+- When a call is refused, that any other refused call changes nothing, that `back` ends just the earlier trips, and that they stay over.
 - That a trip has room booked for its manifest after the clock has been put back (1). The proofs take an id and a time to mean one trip.
 - That a key or a payload's bytes make no other difference, such as to a route. Two depots that differ only in those have to give the same replies, but for a notice's signature (7).
 - The order of a `POST`'s refusals, and each village's quota.

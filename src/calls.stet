@@ -13,6 +13,9 @@ import ./timetable { call_window, has_route, Trips }
 import ./trips { Trip }
 import ./units { depot, MessageId, Name, PayloadSize, show_time }
 
+// How long after a trip's timetabled end a call can still say that its bus hasn't left.
+const stuck_window = 1h
+
 // Assigns the messages and pickups whose earliest route begins with this trip, and raises the
 // pickups that it already has to their villages' allowances. Returns the trip's manifest, which
 // also has what earlier calls assigned, so a bus that lost the reply can call again. `is_back` is
@@ -115,6 +118,14 @@ pub fn call_in(
   state.pickups.send(dispatches)
   state.notices.send(dispatches)
   manifest(state, trip_id, trip)
+}
+
+// Whether it's a call that's too late to be accepted, but is word that the bus has yet to leave.
+pub fn says_bus_is_stuck(state: State, caller: Caller, trip_id: Name, now: Moment) -> Bool {
+  trip = own_trip(state, caller, trip_id)
+  not trip.is_over()
+    and trip.legs[0].from == depot
+    and trip.departs() + call_window < now <= trip.ends() + stuck_window
 }
 
 // **Raises.** It's the same pickup, which is out and leaves on this trip, with the village's larger

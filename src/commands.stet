@@ -6,7 +6,7 @@ import ./calls
 import ./custody { goes_out_on }
 import ./messages { Envelope }
 import ./posts
-import ./protocol { Command, listing }
+import ./protocol { Command, listing, refusal }
 import ./receipts
 import ./rejection { Rejection }
 import ./state { State }
@@ -40,6 +40,11 @@ pub fn run(edit state: State, caller: Caller, command: Command, now: Moment) -> 
     }
     :accept_post(post, payload) => posts.hand_in(edit state, post, payload)
     :call(trip, is_back) => {
+      if calls.says_bus_is_stuck(state, caller, trip, now) {
+        state.custody.mark_stuck(trip, state.timetable.trip(trip))
+        return refusal(:departed)  // Failing would discard the marks.
+      }
+
       before = copy state.timetable.trips
       manifest = calls.call_in(edit state, caller, trip, is_back, now)
       state.custody.mark_held_up(state.timetable.trips, before)

@@ -180,6 +180,43 @@ pub fn Custody.mark_cut_off(edit self, trip_id: Name, trip: Trip) {
   }
 }
 
+// So are those that were to go out on a trip whose bus is stuck at the depot.
+pub fn Custody.mark_stuck(edit self, trip_id: Name, trip: Trip) {
+  claim identical(self, Custody { ..old self, held: @held })
+  claim if (old self).is_valid() { @is_valid() }
+  claim every id: MessageId {
+    spec was = (old @held).row(id)
+    spec now = @held.row(id)
+    now?.contents == was?.contents and now?.journey == was?.journey and now?.copies == was?.copies
+  }
+
+  claim every id: MessageId {
+    if (old @held).row(id) is some(was) {
+      @held.row(id)?.is_held_up == (was.is_held_up or goes_out_on(was, trip_id, trip))
+    }
+  }
+
+  held = @held.all().to_list()
+  for done, (id, message) in held {
+    invariant every key: MessageId {
+      if (old @held).row(key) is some(was) {
+        @held.row(key) is some(it)
+          and (it.is_held_up == was.is_held_up
+            or (it.is_held_up and goes_out_on(was, trip_id, trip)))
+      }
+    }
+
+    invariant every i in 0..done {
+      if goes_out_on(held[i].1, trip_id, trip) { @held.row(held[i].0)?.is_held_up == true }
+    }
+
+    journey = message.journey else continue
+    if not message.is_held_up and journey.outward.rides.any(ride => ride.is_on(trip_id, trip)) {
+      _ = @held.update(id, each => each.mark_held_up())
+    }
+  }
+}
+
 pub spec fn goes_out_on(message: Message, trip_id: Name, trip: Trip) -> Bool {
   message.journey is some(journey) and any ride in journey.outward.rides {
     ride.trip == trip_id and ride.departs >= trip.legs[0].departs

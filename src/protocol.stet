@@ -65,6 +65,8 @@ pub fn listing(lines: [Text]) -> Text {
   reply
 }
 
+pub fn refusal(reason: Rejection) -> Text { "ERR {reason.name}" }
+
 // Reads NAME@TIME, or NAME@ARRIVAL/DEPARTURE.
 fn parse_stop(word: Str) -> Stop {
   (name, times) = word.cut('@')

@@ -30,7 +30,7 @@ pub const options: listener.Options = listener.Options {
 
 pub fn handle_connection(edit connection: listener.Connection, tokens: access.Tokens) {
   converse(edit connection, tokens) catch Rejection(reason) {
-    connection.send("ERR {reason.name}\n")
+    connection.send("{protocol.refusal(reason)}\n")
   }
 }
 
@@ -48,7 +48,7 @@ fn converse(edit connection: listener.Connection, tokens: access.Tokens) {
 
     respond_in_turn(edit connection, caller, request) catch Rejection(reason) {
       if reason.ends_connection() { fail reason }
-      connection.send("ERR {reason.name}\n")
+      connection.send("{protocol.refusal(reason)}\n")
     }
   }
 }
