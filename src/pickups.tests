@@ -145,6 +145,54 @@ test "a new trip doesn't list the pickup of an old one with its id" {
   expect office.call_at("12:55", "a") == ["OK 0"]
 }
 
+// The blue bus was given ash's pickup on a, and its return time has come with the bus still here.
+fn office_with_overdue_pickup(requests: [Str]) -> Office {
+  var office = helpers.office_with([
+    "TRIP a blue depot@08:00 ash@08:10/08:15 depot@08:25",
+    "TRIP b blue depot@10:00 ash@10:10/10:15 depot@10:25",
+    "ALLOW ash 400",
+    for_oak("ash/1"),
+  ])
+  expect office.call_at("07:55", "a") == ["OK 1", short_pickup]
+  office.set_up([for_oak("ash/2")])
+  office.now = at("08:30")
+  office.set_up(requests)
+  office
+}
+
+const short_pickup = "+ ash 400 08:25 a@08:00>ash a@08:15>depot"
+
+test "a bus that calls again after its pickup's return time keeps that pickup, and its notices" {
+  var office = office_with_overdue_pickup(["ALLOW ash {each(400, 500)}"])
+  expect office.call_at("08:30", "a") == ["OK 1", short_pickup]
+  expect office.loads("a") == "0 400"
+  expect office.notices("blue", "a", "ash") == ["ash/1"]
+
+  office.set_up(["ALLOW ash 400"])
+  expect office.ask("PICKUPS") == "OK 1\nash 400 waiting 10:25"
+  expect office.call_at("09:55", "b") == ["OK 1", "+ ash 400 10:25 b@10:00>ash b@10:15>depot"]
+  expect office.notices("blue", "b", "ash") == ["ash/2"]
+}
+
+test "that call sets no room aside for the village either, so another's pickup can have it" {
+  var office = office_with_overdue_pickup([
+    "TRIP r red depot@08:30 elm@08:35/08:40 depot@08:45",
+    "ALLOW elm 1",
+  ])
+  expect office.call("red", "r") == ["+"]
+  office.set_up(["TRIP on green ash@09:00 elm@09:10/09:15 depot@09:20", "ALLOW elm 700"])
+  office.set_up(["ALLOW ash 700"])  // which is too much to come back on a
+  expect office.call_at("08:45", "a")
+    == ["OK 2", short_pickup, "+ elm 700 09:20 a@08:45>ash,on@09:00>elm on@09:15>depot"]
+}
+
+test "a new trip gets a new pickup, though the village's latest left on an old one with its id" {
+  var office = office_with_overdue_pickup(["CANCEL b"])
+  office.now = at("10:00")
+  office.set_up(["TRIP a blue depot@10:30 ash@10:40/10:45 depot@10:55"])
+  expect office.call_at("10:25", "a") == ["OK 1", "+ ash 400 10:55 a@10:30>ash a@10:45>depot"]
+}
+
 // ## Raises
 
 // The blue bus has been given a pickup on a, and `requests` have come since.
