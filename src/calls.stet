@@ -95,6 +95,17 @@ pub fn call_in(
       or identical(state.notices.taken.row(village), (old state).notices.taken.row(village))
   }
 
+  // **Calling again.** However late it is, a pickup that leaves on this trip isn't replaced, and
+  // nor are its notices.
+  claim every village: Name {
+    if (old state).pickups.latest.row(village) is some(given)
+        and leaves_on_own_trip(old state, caller, trip_id, given.journey) {
+      state.pickups.latest.row(village) is some(pickup)
+        and identical(pickup.journey, given.journey)
+        and identical(state.notices.taken.row(village), (old state).notices.taken.row(village))
+    }
+  }
+
   trip = own_trip(state, caller, trip_id)
   if trip.is_over() { fail Rejection.departed }
   if trip.legs[0].from != depot { fail Rejection.stops }

@@ -266,7 +266,7 @@ fn Model.share_out(self, calling: Name?, choices: Map<Text, (Text, Text)>) -> Sh
 
   pickups = raises
     + @villages
-      .filter(it => it.allowance > 0 and it.returns <= now)
+      .filter(it => it.allowance > 0 and it.returns <= now and not here.any(id => it.leaves_on(id)))
       .sorted_by(it => it.returns)
       .map(it => Want { id: "+{it.name}", village: it.name, size_back: it.allowance })
 
