@@ -2,6 +2,7 @@
 
 ## Open questions about the spec
 - Should a notice sign the deadline too? The ticket's text leaves it out. So if someone with a stolen key posts the same payload to the same village under the same id, but with another deadline, the notice checks, and the depot goes by that deadline.
+- Should a trip get a second pickup for a village once another trip's has replaced its first? The ticket goes by the village's latest, so it can, if that one's return time comes while the first bus is still calling. Both pickups then have their room booked.
 
 ## Rules that must always hold
 1. No box is planned to carry more than it holds, on any leg, counting messages, receipts and pickups. A box holds one trip's load at a time, however late or early its bus is.
@@ -17,6 +18,7 @@
 11. Once a pickup is given, its allowance never goes down, and its routes, return time and notices never change.
 12. However often a bus calls, a raise is booked only once.
 13. A slip names just the legs that are booked for it, however late the bus is.
+14. Repeating a call never replaces that trip's pickup or its notices.
 
 ## Other rules that a user would notice
 - A message with no timely route is reported, and still sent by its earliest route, in the room that the timely messages leave.

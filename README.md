@@ -102,7 +102,7 @@ The depot can't check any of these. If one isn't kept, a village can send less t
 - A transfer takes 5 minutes, and so does writing a receipt. So a receipt can leave on the bus that brought its message only if that waits 5 minutes.
 - A copy takes its payload's size on each leg out, and its receipt takes 128 bytes on each leg back. Leave slips and file overhead out of the capacity that you give.
 - A receipt is due an hour after its last bus is expected at the depot, as of when its slip is written.
-- A village with an allowance needs a pickup if it has had none, or once its last one's return time has come, even if a trip was canceled. A pickup is planned like an empty message, with the whole allowance on each leg back.
+- A village with an allowance needs a pickup if it has had none, or once its last one's return time has come, even if a trip was canceled. But a call plans none for a village whose latest one leaves on the calling trip, and lists that one again. A pickup is planned like an empty message, with the whole allowance on each leg back.
 - Raises get the room that's left once every message is planned, even one that's waiting for another bus.
 - New pickups are planned after every message and raise. Villages that have had none go first, and then the earliest last return time, with ties by name.
 - Each `POST` that gets `OK` makes a notice owed. The village's next new pickup takes the first 1,000 by id, which are then no longer owed. Notices take no room.
@@ -125,7 +125,7 @@ The numbers are those of the rules in NOTES.md. A trip's *manifest* is the slips
 - **Payloads (7).** A bus can `FETCH` exactly the messages on its own manifests. The refusal for any other doesn't show whether it exists. `CALL` lists only that trip's slips, which say nothing of a payload but its size. What a reply's timing gives away isn't covered.
 - **Villages' messages (8).** Of the requests that a bus may send, only `POST` adds a message. It gets `OK` only if it's signed with the sender's current key, and is then saved and kept like a `SEND`.
 - **Notices (9).** A village gets a notice only for its own message, which the depot holds or has delivered. Each `POST` that gets `OK` makes one owed. A bus gets `NOTICES` exactly when the village's latest pickup leaves on its trip, and they're signed with that village's key. Which of the owed notices a pickup takes is only tested.
-- **Pickups (10, 11).** A village counts as needing a pickup exactly when Planning says. Only such a village gets one, and for its whole allowance. Until its return time, a pickup isn't removed, its routes and notices don't change, and its allowance doesn't go down. A call raises only its own trip's pickups, and only to their villages' allowances.
+- **Pickups (10, 11, 14).** A village counts as needing a pickup exactly when Planning says. Only such a village gets one, and for its whole allowance. Until its return time, a pickup isn't removed, its routes and notices don't change, and its allowance doesn't go down. Even after that time, a call for its own trip leaves a village's latest pickup its routes and notices. A call raises only its own trip's pickups, and only to their villages' allowances.
 - **The timetable's quota.** `TRIP` never gets `ERR quota` while a canceled trip that no slip has named could be dropped for it. The count of legs is only tested.
 - **A full disk.** Every write but `SEND` and `POST` may use the store's reserve. That they then go through is only tested.
 

@@ -114,7 +114,8 @@ pub fn call_in(
   if is_back { state.timetable.mark_back(trip_id, now) }
   state.timetable.mark_called(trip_id, now)
 
-  (messages, needed) = (state.custody.needing_copies(now), state.pickups.needed(now))
+  messages = state.custody.needing_copies(now)
+  needed = state.pickups.needed_at_call(trip_id, trip, now)
   to_raise = state.pickups.to_raise(state.timetable.trips, trip_id, now)
   (dispatches, raises) =
     planning.dispatches(state.timetable.trips, messages, needed, now, trip_id, to_raise)

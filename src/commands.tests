@@ -2,6 +2,7 @@
 // the requests and the replies, except that it lets the depot choose between equally early routes.
 import sim
 import ./journeys { Route }
+import ./pickups { Raise }
 import ./planning
 import ./state { State }
 import ./units { Name }
@@ -196,11 +197,11 @@ fn Model.route_text(self, route: Route) -> Text {
 // rules leave that open. So these are the depot's choices, by id, for `share_out` to check.
 fn Model.choices_in(self, state: State, now: Moment, calling: Name?) -> Map<Text, (Text, Text)> {
   var choices = Map<Text, (Text, Text)>()
-  (messages, needed) = (state.custody.needing_copies(now), state.pickups.needed(now))
-  to_raise = if calling is some(id) {
-    state.pickups.to_raise(state.timetable.trips, id, now)
-  } else {
-    []
+  messages = state.custody.needing_copies(now)
+  var needed = state.pickups.needed(now), to_raise = List<Raise>()
+  if calling is some(id) {
+    needed = state.pickups.needed_at_call(id, state.timetable.trip(id), now)
+    to_raise = state.pickups.to_raise(state.timetable.trips, id, now)
   }
 
   plans = planning.plan(state.timetable.trips, messages, needed, now, calling, to_raise)

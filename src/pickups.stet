@@ -2,6 +2,7 @@
 import server/store
 import ./journeys { Dispatch, Journey, Route }
 import ./timetable { Trips }
+import ./trips { Trip }
 import ./units { Name, PayloadSize }
 
 // How much a village may send at a time.
@@ -76,6 +77,35 @@ pub fn Pickups.needed(self, now: Moment) -> List<(Name, Allowance)> {
     returned = @last_return(village)
     (returned is not none, returned else now)
   })
+}
+
+// Those that a call for this trip plans for. If a village's latest pickup leaves on it, that hasn't
+// left yet, whatever its return time says.
+pub fn Pickups.needed_at_call(
+  self,
+  trip_id: Name,
+  trip: Trip,
+  now: Moment,
+) -> List<(Name, Allowance)> {
+  claim every (village, allowance) in result {
+    @allowances.row(village) == allowance
+      and @is_back(village, now)
+      and not @leaves_on(village, trip_id, trip)
+  }
+
+  claim every village: Name {
+    if @allowances.row(village) is not none
+        and @is_back(village, now)
+        and not @leaves_on(village, trip_id, trip) {
+      any (name, _) in result { name == village }
+    }
+  }
+
+  @needed(now).filter(((village, _)) => not @leaves_on(village, trip_id, trip))
+}
+
+fn Pickups.leaves_on(self, village: Name, trip_id: Name, trip: Trip) -> Bool {
+  @latest.read(village, pickup => pickup.journey.outward.first().is_on(trip_id, trip)) == true
 }
 
 // The raises that a call for this trip should make if there's room, in order of village.
