@@ -178,3 +178,47 @@ test "an old trip still holds up its bus when the one that was called for after 
   ])
   expect office.ask("STRANDED") == "OK 1\nm1 elm 11:00 late 11:25"
 }
+
+// ## Trips that could have been forgotten
+
+test "a copy that misses its transfer is reported, even if a BOX comes after its first trip's end" {
+  var office = office_with([
+    "TRIP a blue depot@08:00 ash@08:15",
+    "TRIP r red depot@08:00 oak@08:15/08:20 depot@08:30",
+    "TRIP s red ash@09:05 elm@09:20/09:30 depot@10:00",
+    send_request("m1", "elm 12:00", 10),
+  ])
+  office.now = at("07:55")
+  expect office.ask_as("blue", "CALL a")
+    == "OK 1\nm1 elm 10 11:00 a@08:00>ash,s@09:05>elm s@09:30>depot"
+  for (clock, bus, trip) in [("08:45", "red", "r"), ("08:50", "blue", "a")] {
+    office.now = at(clock)
+    _ = office.call(bus, trip)
+  }
+
+  expect office.ask("STRANDED") == "OK 0"
+  office.now = at("09:16")
+  if each(true, false) { office.set_up(["BOX green 1000"]) }
+  office.set_up(["CANCEL r"])
+  expect office.ask("STRANDED") == "OK 1\nm1 elm 12:00 held_up"
+}
+
+test "a copy that made its transfer isn't reported because the trip that delayed it was forgotten" {
+  var office = office_with([
+    "TRIP w red depot@08:00 oak@08:10",
+    "TRIP y red oak@08:20 ash@08:30",
+    "TRIP x red ash@08:35 elm@08:40",
+    "TRIP a blue depot@08:50 ash@08:55",
+    "TRIP home green elm@11:00 depot@12:00",
+  ])
+  office.now = at("08:45")
+  expect office.call("red", "w") == []
+  office.set_up([send_request("m1", "elm 12:00", 10)])
+  expect office.ask_as("blue", "CALL a").contains(" a@08:50>ash,x@09:15>elm ")
+
+  // Without y, w would still have held x up until 09:00.
+  office.now = at("09:25")
+  if each(true, false) { office.set_up(["BOX green 1000"]) }
+  office.set_up(["CANCEL y"])
+  expect office.ask("STRANDED") == "OK 0"
+}
