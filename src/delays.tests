@@ -1,4 +1,5 @@
 import ./helpers { at, Office, office_with, send_request }
+import ./model
 
 const out = "TRIP out blue depot@08:00 ash@09:00"
 const back_in = "TRIP in blue ash@09:10 depot@10:10"
@@ -222,3 +223,67 @@ test "a copy that made its transfer isn't reported because the trip that delayed
   office.set_up(["CANCEL y"])
   expect office.ask("STRANDED") == "OK 0"
 }
+
+type Gap = Int where 0 <= it <= 3
+
+// A bus's trips last ten minutes each, and it calls for the first up to an hour late.
+data Duty { has_extra_trip: Bool, layover: Gap, earliness: Gap }
+
+// Its trips go from the depot to `end`, by 08:45 at the latest.
+fn Duty.trips(self, bus: Str, end: Str) -> List<Text> {
+  if not @has_extra_trip { return ["TRIP {bus}1 {bus} depot@08:00 {end}@08:10"] }
+  departs = 8 * 60 + [10, 15, 20, 35][@layover]
+  [
+    "TRIP {bus}1 {bus} depot@08:00 oak@08:10",
+    "TRIP {bus}2 {bus} oak@{model.clock(departs)} {end}@{model.clock(departs + 10)}",
+  ]
+}
+
+fn Duty.calls_at(self) -> Moment { at("09:00") - [0m, 10m, 15m, 40m][@earliness] }
+
+fn Office.is_held_up(edit self) -> Bool { @ask("STRANDED").ends_with(" held_up") }
+
+test "whatever moves a trip, a copy is held up just as in a depot that has forgotten nothing" (
+  blue: Duty,
+  red: Duty,
+  wait: Gap,
+  is_sent_late: Bool,
+) {
+  // m1 leaves on the blue bus, and changes onto the red one at ash.
+  departs = 8 * 60 + [50, 55, 65, 75][wait]
+  var office = office_with([
+    "TRIP red3 red ash@{model.clock(departs)} elm@{model.clock(departs + 5)}",
+    "TRIP blue4 blue depot@10:00 oak@10:10",
+    "TRIP red4 red depot@10:00 oak@10:10",
+    "TRIP home green elm@15:00 depot@16:00",
+    "VILLAGE fir a-key-that-is-long-enough",
+    send_request("m1", "elm 12:00", 1),
+  ])
+  for request in blue.trips("blue", "ash") + red.trips("red", "fir") { office.set_up([request]) }
+  if not is_sent_late { expect office.call("blue", "blue1") == ["m1"] }
+  calls: List<(Moment, Name)> = [(red.calls_at(), "red"), (blue.calls_at(), "blue")]
+  for (time, bus) in calls.sorted_by(it => it.0) {
+    office.now = time
+    _ = office.call(bus, "{bus}1")
+  }
+
+  for minutes in [11, 16, 26, 36, 51] {
+    office.now = at("09:00") + minutes * 1m
+    var tidy = copy office
+    tidy.set_up(["BOX green 1000"])
+    for (bus, request) in moves {
+      var one = copy tidy, other = copy office
+      if one.ask_as(bus, request) == "ERR no_trip" { continue }
+      _ = other.ask_as(bus, request)
+      expect (request, one.is_held_up()) == (request, other.is_held_up())
+    }
+  }
+}
+
+const moves: List<(Name, Text)> = [
+  ("blue", "CANCEL blue2"),
+  ("blue", "CALL blue4 back"),
+  ("red", "CANCEL red1"),
+  ("red", "CANCEL red2"),
+  ("red", "CALL red4 back"),
+]
