@@ -10,7 +10,7 @@
 3. No second copy is sent until the receipt is overdue, and then one is.
 4. A receipt is never due before the timetable could have brought it back, and a due time that's been given doesn't move.
 5. A bus gets just the messages whose earliest available route begins with its trip, and every ride and transfer on a new slip can be made by buses that drive their trips in turn, as late as they're known to be.
-6. If my message isn't going to arrive by its deadline, that's reported.
+6. If my message isn't going to arrive by its deadline, that's reported. Whether its copy is `held_up` doesn't depend on whether a trip that it rode has been forgotten.
 7. No reply depends on a village's key, beyond whether a receipt or a `POST` passes, and a notice's signature. A bus learns nothing of the bytes of a payload that isn't on its manifest, though a notice's signature depends on them.
 8. No bus can make up, alter or readdress a village's message.
 9. A village gets a notice only for its own message that the depot has safely stored, and no bus can make one up. A notice that checks is for the very message that I'm keeping.
@@ -44,6 +44,7 @@
 - A message whose deadline has already passed is accepted, and reported.
 - A trip can be forgotten from an hour after its scheduled end, or once its bus has caught up if that's later, and its id can then be used again. Until then, its loads still limit how far its box can shrink.
 - A trip that leaves a village twice is kept until an hour after the last time that a slip has for arriving on it, and so are its bus's later trips. If an earlier release or a fast clock has already forgotten it, its rides are listed with no count.
+- If a copy has a transfer on its way out, that way's trips are kept until its receipt's due time, even if the receipt comes sooner. So are their buses' later trips, and any earlier one whose late call held them up. Until then, they keep their ids, limit `BOX` and count toward the 50,000 legs.
 - A canceled trip that no slip has named never causes `ERR quota`. It keeps its id like any other, unless a new trip needs its room, and then it's forgotten. One that a slip has named still counts toward the 50,000 legs.
 - The depot trusts its clock. While that's fast, receipts fall due early, and `BOX` or `TRIP` can forget trips that haven't run. Once it's put right, such a trip has to be entered again, under a new id if it had a load, and its old copies count as sent until they're overdue. Putting it right doesn't undo a call either, so trips stay over, and a load from the depot still shuts out the earlier ones.
 - A village may write to itself.

@@ -147,6 +147,7 @@ The numbers are those of the rules in NOTES.md. A trip's *manifest* is the slips
 - That a pickup takes no room that the plan gives to a message, and that villages take turns (10). The same days check every pickup, its notices and `PICKUPS`.
 - That a raise is made whenever it has room, takes none that the plan gives to a message, and isn't made with a ride on a canceled trip or a way back that's over (10). The same days check those too.
 - That a late trip isn't forgotten while it can still hold up another, and that a trip with none before it is on time (5, 6). Slips and the report are compared with a bus that just drives its trips in turn.
+- That forgetting old trips doesn't change whether a copy is `held_up` (6). Two depots are compared, of which only one has forgotten any.
 - When a call is refused, that any other refused call changes nothing, that `back` ends just the earlier trips, and that they stay over.
 - That a trip has room booked for its manifest after the clock has been put back (1). The proofs take an id and a time to mean one trip.
 - That a key or a payload's bytes make no other difference, such as to a route. Two depots that differ only in those have to give the same replies, but for a notice's signature (7).

@@ -61,6 +61,9 @@ pub fn upgrade(edit state: State) {
   before = copy state.timetable.trips
   state.timetable.pass_on_delays()
   state.custody.mark_held_up(state.timetable.trips, before)
+  for row in state.custody.held.all() {
+    if row.value().journey is some(journey) { state.timetable.keep_trips_for(journey) }
+  }
 }
 
 // **Accepting.** A SEND that gets OK has left the depot with that very envelope and payload.

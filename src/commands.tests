@@ -410,6 +410,12 @@ fn Model.call(edit self, index: Int, is_back: Bool) {
     message.arrives = arrival(message.rides_out)
     returns = arrival(@timetable.carry(back, message.village, "depot", message.arrives + 5, 128))
     expect minutes_in(due) == returns + 60
+    for edit ridden in @timetable.trips {
+      if message.rides_out.size > 1 and message.rides_out.any(ride => ride.trip == ridden.id) {
+        ridden.last_due = max(ridden.last_due, returns + 60)
+      }
+    }
+
     assigned[number] = (message.arrives, returns)
     @messages[number] = ModelMessage {
       ..message,

@@ -190,8 +190,14 @@ pub fn held_by_previous(trips: Trips, trip: Trip) -> Moment? {
 }
 
 // Whether the bus has yet to catch up after `late`. Until it has, that trip may decide when a new
-// one starts, or one whose previous trip is canceled.
-pub fn is_behind_after(trips: Trips, late: Trip, now: Moment) -> Bool {
+// one starts, or one whose previous trip is canceled. A trip that `still_matters` counts as one
+// that has yet to end.
+pub fn is_behind_after(
+  trips: Trips,
+  late: Trip,
+  now: Moment,
+  still_matters: fn(Name) -> Bool,
+) -> Bool {
   if not late.is_running() { return false }
   if now < late.expected_end() + max_pause { return true }
   if late.last_call is not some(called) or called <= late.departs() { return false }
@@ -203,7 +209,7 @@ pub fn is_behind_after(trips: Trips, late: Trip, now: Moment) -> Bool {
     if not trip.is_running() { continue }
     ready = trip.held_by(previous) else continue
     if trip.last_call is some(time) and time >= ready { continue }
-    if now < trip.expected_end() { return true }
+    if now < trip.expected_end() or still_matters(row.key()) { return true }
     previous = copy trip
   }
 
@@ -246,7 +252,8 @@ fn has_moved(moved: Map<Name, Trip>, ride: Ride) -> Bool {
   moved.get(ride.trip) is some(trip) and ride.is_on(ride.trip, trip)
 }
 
-// A ride's times as they're now known. If its trip is canceled or forgotten, they're its slip's.
+// A ride's times as they're now known. If its trip is canceled, they're its slip's. So they are if
+// an earlier release or a fast clock has forgotten it.
 fn expected(trips: Trips, ride: Ride) -> Span {
   on_slip = Span { from: ride.departs, until: ride.arrives }
   trips.read(ride.trip, trip => {

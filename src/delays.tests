@@ -260,7 +260,8 @@ test "whatever moves a trip, a copy is held up just as in a depot that has forgo
     send_request("m1", "elm 12:00", 1),
   ])
   for request in blue.trips("blue", "ash") + red.trips("red", "fir") { office.set_up([request]) }
-  if not is_sent_late { expect office.call("blue", "blue1") == ["m1"] }
+  has_route = not blue.has_extra_trip or blue.layover > 0  // A transfer takes five minutes.
+  if not is_sent_late { expect office.call("blue", "blue1").has("m1") == has_route }
   calls: List<(Moment, Name)> = [(red.calls_at(), "red"), (blue.calls_at(), "blue")]
   for (time, bus) in calls.sorted_by(it => it.0) {
     office.now = time

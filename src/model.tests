@@ -18,6 +18,7 @@ pub data ModelTrip {
   parcels: List<Parcel> = [],
   loaded_at: Int? = none,  // when it first took something on at the depot
   last_arrival: Int = 0,   // of any ride that a slip has on it
+  last_due: Int = 0,       // of any copy that has a transfer and rides out on it
   delay: Int = 0,
   called_at: Int? = none,
   is_canceled: Bool = false,
@@ -71,7 +72,8 @@ pub fn ModelTimetable.forget_ended_trips(edit self) {
 }
 
 fn ModelTimetable.is_needed(self, trip: ModelTrip) -> Bool {
-  @now <= trip.last_arrival + 60 and trip.legs.any(leg => trip.visits_to(leg.from).size > 1)
+  @now <= trip.last_due
+    or (@now <= trip.last_arrival + 60 and trip.legs.any(leg => trip.visits_to(leg.from).size > 1))
 }
 
 // Whether the bus has yet to catch up after this trip.
@@ -82,7 +84,7 @@ fn ModelTimetable.is_behind_for(self, late: ModelTrip) -> Bool {
   var previous = copy late
   for trip in @day_of(late.bus).filter(trip => trip.departs() > late.departs()) {
     if trip.start_after(previous) <= max(trip.departs(), trip.called_at else 0) { continue }
-    if trip.ends() + trip.delay > @now { return true }
+    if trip.ends() + trip.delay > @now or trip.last_due >= @now { return true }
     previous = copy trip
   }
 

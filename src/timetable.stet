@@ -21,7 +21,7 @@ const horizon = 366 * 24h
 // receipt's grace, or a late bus could bring back a receipt that's already overdue.
 pub const call_window = 1h
 
-// How long a trip stays in the timetable once it's scheduled to end, if its bus has caught up.
+// How long a trip stays in the timetable once it's scheduled to end, if nothing else needs it.
 const keep_ended_for = 1h
 
 pub data Bus { capacity: Room }
@@ -29,6 +29,9 @@ pub data Bus { capacity: Room }
 // What's kept of the last trip with some id that had a load. No slip has a ride on it after
 // `until`.
 pub data PastTrip { until: Moment }
+
+// A copy that changes on or off some trip is out until then, unless its receipt comes.
+pub data Transfers { until: Moment }
 
 pub data TripIndexes {
   by_bus: store.Index<(Name, Moment)>,  // leaves out the canceled ones
@@ -51,7 +54,8 @@ pub type Timetable {
   pub readonly buses: store.Table<Name, Bus> = store.Table(),
   pub readonly trips: Trips = store.Table(),
   past_trips: store.Table<Name, PastTrip, store.OnDisk> = store.Table(),
-  leg_count: Int = 0,  // of all the trips
+  transfers: store.Table<Name, Transfers> = store.Table(),  // by trip
+  leg_count: Int = 0,                                       // of all the trips
 }
 
 pub Timetable is store.Tables
@@ -405,6 +409,28 @@ pub fn Timetable.book(
   }
 
   booking.book_all(edit @trips, dispatches, raises, calling)
+  for each in dispatches {
+    if each.cargo is :message(_, _) { @keep_trips_for(each.journey) }
+  }
+}
+
+// Whether a copy makes a transfer goes by both trips' times, so neither is forgotten while it's
+// out.
+pub fn Timetable.keep_trips_for(edit self, journey: Journey) {
+  claim identical(self, Timetable { ..old self, transfers: @transfers })
+
+  if journey.outward.rides.size == 1 { return }
+  due = journey.due()
+  for ride in journey.outward.rides {
+    if not @has_transfers(ride.trip, due)
+        and @trips.read(ride.trip, trip => ride.is_on(ride.trip, trip)) == true {
+      @transfers.put(ride.trip, Transfers { until: due })
+    }
+  }
+}
+
+fn Timetable.has_transfers(self, id: Name, time: Moment) -> Bool {
+  @transfers.get(id) is some(transfers) and time <= transfers.until
 }
 
 fn Timetable.forget_ended_trips(edit self, now: Moment) {
@@ -454,7 +480,9 @@ fn Timetable.forget_ended_trips(edit self, now: Moment) {
     invariant if are_in_turn(old @trips) { delays.forgets_in_turn(@trips, old @trips) }
 
     if waiting.has(trip.bus) and trip.is_running() { continue }
-    if is_needed_for_slips(trip, now) or delays.is_behind_after(@trips, trip, now) {
+    if is_needed_for_slips(trip, now)
+        or @has_transfers(id, now)
+        or delays.is_behind_after(@trips, trip, now, later => @has_transfers(later, now)) {
       if trip.is_running() { waiting.add(trip.bus) }
       continue
     }
@@ -469,6 +497,7 @@ fn Timetable.forget_ended_trips(edit self, now: Moment) {
 
     if trip.booked_until is some(until) { @past_trips.put(id, PastTrip { until }) }
     @leg_count -= trip.legs.size
+    @transfers.remove(id)
     @trips.remove(id)
   }
 }

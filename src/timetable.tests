@@ -147,6 +147,29 @@ test "a late call that an earlier release saved is passed on, and its copies are
   expect office.ask("STRANDED") == "OK 1\nm1 elm 09:00 held_up"
 }
 
+test "a transfer's trips are kept until the receipt is due, even if an earlier release planned it" {
+  var office = office_with([
+    "TRIP a blue depot@08:00 ash@08:30",
+    "TRIP b red ash@08:35 elm@09:00",
+    "TRIP home green elm@15:00 depot@16:00",
+    send_request("m1", "elm 12:00", 1),
+  ])
+  expect office.call("blue", "a") == ["m1"]
+  if each(true, false) {
+    office.state.timetable.transfers.clear()
+    commands.upgrade(edit office.state)
+  }
+
+  for (clock, reply) in [("17:00", "ERR exists"), ("17:01", "OK")] {
+    office.now = at(clock)
+    expect office.ask("TRIP a blue depot@18:00 ash@18:30") == reply
+    expect office.ask("TRIP b red ash@18:35 elm@19:00") == reply
+  }
+
+  commands.upgrade(edit office.state)
+  expect office.state.timetable.transfers.size() == 0
+}
+
 // ## The quota of legs
 
 // The blue bus shuttles between ash and elm, a leg a minute, from 08:00 on a later day.
