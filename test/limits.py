@@ -195,6 +195,22 @@ def check_late_bus():
         stop(server)
 
 
+def check_visits():
+    """A full backlog changes onto a shuttle with as many stops as a line holds, near its last visit."""
+    server = start_server("visits")
+    try:
+        shuttle = ["a", "b"] * 300 + ["a", "far", "a", "depot"]
+        stops = " ".join(f"{stop}@{at(10 * n)}" for n, stop in enumerate(shuttle))
+        stops = stops.replace(f"far@{at(6010)}", f"far@{at(6005)}/{at(6010)}")
+        send_all([(f"VILLAGE {name} {KEY}",) for name in ["a", "b", "far"]] + [(f"BOX b{n} {1 << 30}",) for n in range(2)])
+        send_all([(f"TRIP t0 b0 depot@{at(0)} a@{at(5990)}",), (f"TRIP shuttle b1 {stops}",)])
+        send_all([(f"SEND m{n} far {at(9_000)} 1", b"x") for n in range(MESSAGES)])
+        slips = Client("bus token-of-the-first-bus").listing("CALL t0")
+        assert [slip[4] for slip in slips] == [f"t0@{at(0)}>a,shuttle#301@{at(6000)}>far"] * MESSAGES
+    finally:
+        stop(server)
+
+
 def check_notices():
     """The backlog is all villages' messages, with the longest ids, and one call takes all their notices."""
     server = start_server("notices")
@@ -318,6 +334,7 @@ def check_flood_of_posts():
 check_crowded_network()
 check_long_routes()
 check_late_bus()
+check_visits()
 check_notices()
 check_raises()
 check_calls_take_turns()
