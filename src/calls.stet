@@ -290,12 +290,16 @@ fn show_route(trips: Trips, route: Route) -> Text {
   route.rides.map(ride => show_ride(trips, ride)).join(",")
 }
 
-// A trip that leaves a village twice isn't forgotten while a slip that names it can be listed.
 fn show_ride(trips: Trips, ride: Ride) -> Text {
-  found = trips.read(ride.trip, trip => {
-    if ride.is_on(ride.trip, trip) { trip.visit_for(ride.first) } else { 1 }
-  })
-
-  count: Text = if found is some(visit) and visit > 1 { "#{visit}" } else { "" }
+  visit = visit_of(trips, ride)
+  count: Text = if visit > 1 { "#{visit}" } else { "" }
   "{ride.trip}{count}@{show_time(ride.departs)}>{ride.to}"
+}
+
+// A trip that leaves a village twice isn't forgotten while a slip that names it can be listed.
+fn visit_of(trips: Trips, ride: Ride) -> Int {
+  if ride.first < 2 { return 1 }  // It takes two legs to come back, so this saves a lookup.
+  trips.read(ride.trip, trip => {
+    if ride.is_on(ride.trip, trip) { trip.visit_for(ride.first) } else { 1 }
+  }) else 1
 }
