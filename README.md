@@ -107,7 +107,7 @@ The depot can't check any of these. If one isn't kept, a village can send less t
 - New pickups are planned after every message and raise. Villages that have had none go first, and then the earliest last return time, with ties by name.
 - Each `POST` that gets `OK` makes a notice owed. The village's next new pickup takes the first 1,000 by id, which are then no longer owed. Notices take no room.
 
-The depot allows 1,000 villages, 1,000 buses, 50,000 legs up to 366 days ahead (not counting canceled trips that no slip has named), 20,000 undelivered messages of up to 8 MiB (at most 1,000 from any one village), and lines of 16 KB. With both the timetable and the backlog at those limits, a `CALL` takes 4 to 10 seconds, and other writes wait for it. Long routes cost more: a full backlog with 50 rides each way needs about 800 MB of memory, and that grows in step with the rides. So do notices: a call that takes 20,000 needs 0.2 seconds, and one that takes 1,000 for every village needs 10 seconds and 1.2 GB. Raising a pickup for every village, over 500 legs each on average, takes 0.1 seconds.
+The depot allows 1,000 villages, 1,000 buses, 50,000 legs up to 366 days ahead (not counting canceled trips that no slip has named), 20,000 undelivered messages of up to 8 MiB (at most 1,000 from any one village), and lines of 16 KB. With both the timetable and the backlog at those limits, a `CALL` takes 4 to 10 seconds, and other writes wait for it. Long routes cost more: a full backlog with 50 rides each way needs up to 3 GB of memory if the names are long, and that grows in step with the rides. A `CANCEL` or a call that's over an hour late takes about 4 seconds to mark all of those. Notices cost more too: a call that takes 20,000 needs 0.2 seconds, and one that takes 1,000 for every village needs 10 seconds and 1.2 GB. Raising a pickup for every village, over 500 legs each on average, takes 0.1 seconds.
 
 ## What's proved, and what isn't
 The numbers are those of the rules in NOTES.md. A trip's *manifest* is the slips that leave the depot on it.
@@ -124,7 +124,7 @@ The numbers are those of the rules in NOTES.md. A trip's *manifest* is the slips
 - **Keys (7).** A village's key is used only to check receipts and `POST`s, and to sign notices. A check gives away only whether the signature is right. This wouldn't stop new code from printing or comparing a village's whole record.
 - **Payloads (7).** A bus can `FETCH` exactly the messages on its own manifests. The refusal for any other doesn't show whether it exists. `CALL` lists only that trip's slips, which say nothing of a payload but its size. What a reply's timing gives away isn't covered.
 - **Villages' messages (8).** Of the requests that a bus may send, only `POST` adds a message. It gets `OK` only if it's signed with the sender's current key, and is then saved and kept like a `SEND`.
-- **Notices (9).** A village gets a notice only for its own message, which the depot holds or has delivered. Each `POST` that gets `OK` makes one owed. A bus gets `NOTICES` exactly when the village's latest pickup leaves on its trip, and they're signed with that village's key. Which of the owed notices a pickup takes is only tested.
+- **Notices (9).** A village gets a notice only for its own message, which the depot holds or has delivered. Each `POST` that gets `OK` makes one owed. A bus gets `NOTICES` exactly when the village's latest pickup leaves on its trip, and they're signed with that village's key, for each message as it's stored. Which of the owed notices a pickup takes is only tested.
 - **Pickups (10, 11, 14).** A village counts as needing a pickup exactly when Planning says. Only such a village gets one, and for its whole allowance. Until its return time, a pickup isn't removed, its routes and notices don't change, and its allowance doesn't go down. Even after that time, a call for its own trip leaves a village's latest pickup its routes and notices. A call raises only its own trip's pickups, and only to their villages' allowances.
 - **The timetable's quota.** `TRIP` never gets `ERR quota` while a canceled trip that no slip has named could be dropped for it. The count of legs is only tested.
 - **A full disk.** Every write but `SEND` and `POST` may use the store's reserve. That they then go through is only tested.
@@ -134,7 +134,7 @@ The numbers are those of the rules in NOTES.md. A trip's *manifest* is the slips
 - Reading requests, wording replies and slips, signing in, and keeping a bus from sending staff's requests are only tested.
 - So is the text that's signed. That a signature fits only one message, so that a bus can't reuse a receipt or alter a `POST`, and a notice can't pass for another message with its id, rests on tests.
 - They assume that the library's store works as documented, and they go by the depot's clock. They can't say what drivers and villages really put in a box.
-- Some assume a depot that started empty under this release, since nothing checks the boxes, trip times, payloads or notices that an earlier release saved. Its late calls are passed on to later trips as the server starts, which is only tested. Earlier releases won't start on this one's data.
+- Some assume a depot that started empty under this release, since nothing checks the boxes, trip times, payloads or notices that an earlier release saved. Its late calls are passed on to later trips as the server starts, and the trips that its copies change between are kept, which is only tested. Earlier releases won't start on this one's data.
 
 **Checked on every change,** which isn't saved if a check fails
 - Each copy, its receipt and each pickup have their room booked on every leg (1).
