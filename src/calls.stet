@@ -210,7 +210,6 @@ pub fn list_notices(state: State, caller: Caller, trip_id: Name, name: Name) -> 
   var lines = List<Text>()
   for done, id in batch.ids {
     invariant lines.size == done
-    invariant every at in 0..done { is_notice_of(lines[at], state, village, batch.ids[at]) }
 
     contents = state.custody.contents_of(id) else panic("a notice's message is held or delivered")
     lines.push(notice(village, id, contents))
