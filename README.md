@@ -125,7 +125,7 @@ The numbers are those of the rules in NOTES.md. A trip's *manifest* is the slips
 - **Payloads (7).** A bus can `FETCH` exactly the messages on its own manifests. The refusal for any other doesn't show whether it exists. `CALL` lists only that trip's slips, which say nothing of a payload but its size. What a reply's timing gives away isn't covered.
 - **Villages' messages (8).** Of the requests that a bus may send, only `POST` adds a message. It gets `OK` only if it's signed with the sender's current key, and is then saved and kept like a `SEND`.
 - **Notices (9).** A village gets a notice only for its own message, which the depot holds or has delivered. Each `POST` that gets `OK` makes one owed. A bus gets `NOTICES` exactly when the village's latest pickup leaves on its trip, and they're signed with that village's key, for each message as it's stored. Which of the owed notices a pickup takes is only tested.
-- **Pickups (10, 11, 14).** A village counts as needing a pickup exactly when Planning says. Only such a village gets one, and for its whole allowance. Until its return time, a pickup isn't removed, its routes and notices don't change, and its allowance doesn't go down. Even after that time, a call for its own trip leaves a village's latest pickup its routes and notices. A call raises only its own trip's pickups, and only to their villages' allowances.
+- **Pickups (10).** A village counts as needing a pickup exactly when Planning says. Only such a village gets one, and for its whole allowance. Until its return time, a pickup isn't removed, its routes and notices don't change, and its allowance doesn't go down. Even after that time, a call for its own trip leaves a village's latest pickup its routes and notices. A call raises only its own trip's pickups, and only to their villages' allowances.
 - **The timetable's quota.** `TRIP` never gets `ERR quota` while a canceled trip that no slip has named could be dropped for it. The count of legs is only tested.
 - **A full disk.** Every write but `SEND` and `POST` may use the store's reserve. That they then go through is only tested.
 
@@ -138,12 +138,12 @@ The numbers are those of the rules in NOTES.md. A trip's *manifest* is the slips
 
 **Checked on every change,** which isn't saved if a check fails
 - Each copy, its receipt and each pickup have their room booked on every leg (1).
-- A raise adds just the difference to each leg of its way back, so it's booked only once (12).
+- A raise adds just the difference to each leg of its way back, so it's booked only once (11).
 - A slip's rides join up, from the depot to the village and back, with time for each transfer (5).
 
 **Only tested**
 - That a route is the earliest, that a bus gets just the right messages, and who gets the room when it's short (5). Random days compare every manifest, refusal and report with a plain model. They have shared buses, late calls, buses that say `back`, changed boxes, cancellations, reused trip ids, allowances, raises and villages' messages. The model lets the depot choose between equally early routes.
-- That a slip names just the legs that are booked for it (13). On those days, the stops board by the trip and the visit.
+- That a slip names just the legs that are booked for it (12). On those days, the stops board by the trip and the visit.
 - That a pickup takes no room that the plan gives to a message, and that villages take turns (10). The same days check every pickup, its notices and `PICKUPS`.
 - That a raise is made whenever it has room, takes none that the plan gives to a message, and isn't made with a ride on a canceled trip or a way back that's over (10). The same days check those too.
 - That a late trip isn't forgotten while it can still hold up another, and that a trip with none before it is on time (5, 6). Slips and the report are compared with a bus that just drives its trips in turn.
