@@ -338,7 +338,3 @@ test "a slip keeps its count when it's listed again, though that late trip ended
   office.now = at("09:41")
   office.set_up(["TRIP link red ash@10:00 elm@10:10"])
 }
-
-fn Office.loads(self, trip: Name) -> List<Int> {
-  @state.timetable.trip(trip).loads.map(load => Int(load))
-}

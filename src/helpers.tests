@@ -52,6 +52,11 @@ pub fn post_request(id: Str, address: Str, payload: Str, key: Str) -> Text {
   "POST {id} {address} {payload.size} {codec.hex(sha256.hmac_bytes(key, signed))}\n{payload}"
 }
 
+// The same for a message to oak, from the village in its id.
+pub fn for_oak(id: Str, payload: Str = "x") -> Text {
+  post_request(id, "oak 12:00", payload, key_of(id.cut('/').0))
+}
+
 // This signature was worked out by the depot's owner, and the notice's with Python's hmac.
 pub const hello_from_ash =
   "POST ash/1 elm 12:00 5 78abbeae9d65891b56899c1da1ec1dbb5a873fcb70132db1ad8a8c3a305bdb8a\nhello"
@@ -93,6 +98,13 @@ pub fn Office.call(edit self, bus: Name, trip: Str) -> List<Text> {
 // Returns the ids that the village's pickup has notices for.
 pub fn Office.notices(edit self, bus: Name, trip: Str, village: Str) -> List<Text> {
   listed_ids(@ask_as(bus, "NOTICES {trip} {village}"))
+}
+
+// Returns the bytes that are booked on each of the trip's legs.
+pub fn Office.loads(edit self, trip: Str) -> List<Int> {
+  @ask("LOADS {trip}")
+    .lines()[1..]
+    .map(line => line.words().list()[2].to_int() else panic("not a load"))
 }
 
 fn listed_ids(reply: Str) -> List<Text> {

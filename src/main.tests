@@ -78,9 +78,7 @@ fn has_box(bus: Str) -> Bool {
 test "the timetable survives a power failure" {
   with_server(() => {
     set_up(["VILLAGE ash {key_of("ash")}", "BOX blue 1000", "TRIP t1 blue depot@09:30 ash@10:00"])
-    power_loss()
-    start([])
-    reconnect()
+    restart_after(0s)
     expect has_box("blue")
     expect send("office", "LOADS t1") == "OK 1\ndepot@09:30 ash@10:00 0 1000"
   })
@@ -172,9 +170,7 @@ test "a payload of any bytes reaches the bus unchanged, even after a power failu
     payload = List.filled_by(each(0, 256), byte => u8(byte))
     request = concat([with_dates("SEND m1 ash 12:00 {payload.size}\n"), payload, "\n"])
     expect write_bytes("office", request, 1s).bytes() == "OK\n"
-    power_loss()
-    start([])
-    reconnect()
+    restart_after(0s)
     expect send("blue", "CALL t1")
       == "OK 1\nm1 ash {payload.size} 12:00 t1@09:30>ash t1@10:05>depot"
     expect write_bytes("blue", "FETCH t1 m1\n", 1s).bytes()
@@ -357,10 +353,7 @@ test "a due time outlasts a restart, and then another copy goes" {
     set_up_timetable()
     set_up([hello, "TRIP t3 red depot@12:30 ash@13:00/13:05 depot@14:00"])
     expect send("blue", "CALL t1") == hello_manifest
-    power_loss()
-    move_clock(2h + 55m)
-    start([])
-    reconnect()
+    restart_after(2h + 55m)
     expect send("red", "CALL t3") == "OK 0"
 
     move_clock(10m)

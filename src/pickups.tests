@@ -1,4 +1,4 @@
-import ./helpers { at, hello_from_ash, Office, office_with_two_trips, send_request }
+import ./helpers { at, for_oak, hello_from_ash, Office, office_with_two_trips, send_request }
 
 test "PICKUPS has the plan for each village with an allowance, and STRANDED doesn't" {
   var office = office_with_two_trips(["ALLOW oak 100", "ALLOW ash 1001", "ALLOW elm 100"])
@@ -33,10 +33,6 @@ fn Office.call_at(edit self, clock: Str, trip: Str) -> List<Text> {
   @ask_as("blue", "CALL {trip}").lines().map(line => copy line)
 }
 
-fn Office.loads(edit self, trip: Str) -> Text {
-  @ask("LOADS {trip}").lines()[1..].map(line => copy line.words().list()[2]).join(" ")
-}
-
 test "a pickup books its allowance on the way back, and the next goes once that time has come" {
   var office = office_with_two_trips(["ALLOW ash 500"])
   expect office.ask("PICKUPS") == "OK 1\nash 500 waiting 10:10"
@@ -44,7 +40,7 @@ test "a pickup books its allowance on the way back, and the next goes once that 
     expect office.call_at("07:55", "a") == ["OK 1", "+ ash 500 10:10 a@08:00>ash a@09:10>depot"]
   }
 
-  expect office.loads("a") == "0 500"
+  expect office.loads("a") == [0, 500]
   for (clock, plan) in [
     ("07:55", "out 10:10"),
     ("10:09", "out 10:10"),
@@ -60,7 +56,7 @@ test "a pickup books its allowance on the way back, and the next goes once that 
     "ash/1 elm 5 13:30 b@10:20>elm b@11:40>depot",
     "+ ash 500 12:30 b@10:20>ash b@11:10>depot",
   ]
-  expect office.loads("b") == "5 505 628"
+  expect office.loads("b") == [5, 505, 628]
   expect office.ask_as("blue", "FETCH b ash/1") == "hello"
 }
 
@@ -165,7 +161,7 @@ const short_pickup = "+ ash 400 08:25 a@08:00>ash a@08:15>depot"
 test "a bus that calls again after its pickup's return time keeps that pickup, and its notices" {
   var office = office_with_overdue_pickup(["ALLOW ash {each(400, 500)}"])
   expect office.call_at("08:30", "a") == ["OK 1", short_pickup]
-  expect office.loads("a") == "0 400"
+  expect office.loads("a") == [0, 400]
   expect office.notices("blue", "a", "ash") == ["ash/1"]
 
   office.set_up(["ALLOW ash 400"])
@@ -211,17 +207,17 @@ fn elm_on_a(allowance: Int) -> Text {
 
 test "a call raises its pickup to the village's allowance, books that once, and never lowers it" {
   var office = office_with_pickup("ash 500", ["ALLOW ash 800"])
-  expect office.loads("a") == "0 500"
+  expect office.loads("a") == [0, 500]
   expect office.ask("PICKUPS") == "OK 1\nash 800 out 10:10"
   for allowance in [800, 800, 300, 0] {
     office.set_up(["ALLOW ash {allowance}"])
     expect office.call_at("07:58", "a") == ["OK 1", ash_on_a(800)]
-    expect office.loads("a") == "0 800"
+    expect office.loads("a") == [0, 800]
   }
 
   office.set_up(["ALLOW ash 900"])
   expect office.call_at("07:58", "a back") == ["OK 1", ash_on_a(900)]
-  expect office.loads("a") == "0 900"
+  expect office.loads("a") == [0, 900]
   office.set_up(["ALLOW ash 300"])
   expect office.call_at("10:15", "b") == ["OK 1", "+ ash 300 12:30 b@10:20>ash b@11:10>depot"]
 }
@@ -229,13 +225,13 @@ test "a call raises its pickup to the village's allowance, books that once, and 
 test "a raise is booked on the way back, even if that's another trip" {
   var office = office_with_pickup("elm 100", ["ALLOW elm 300"])
   expect office.call_at("07:58", "a") == ["OK 1", elm_on_a(300)]
-  expect (office.loads("a"), office.loads("b")) == ("0 0", "0 0 300")
+  expect office.loads("a") == [0, 0] and office.loads("b") == [0, 0, 300]
 }
 
 test "a call for another of a pickup's trips doesn't raise it" {
   var office = office_with_pickup("elm 100", ["ALLOW elm 300"])
   expect office.call_at("10:15", "b") == ["OK 0"]
-  expect office.loads("b") == "0 0 100"
+  expect office.loads("b") == [0, 0, 100]
 }
 
 test "a pickup with a ride on a canceled trip isn't raised" {
@@ -253,19 +249,15 @@ test "a raised pickup takes no more notices" {
   expect office.notices("blue", "b", "ash") == ["ash/2"]
 }
 
-fn for_oak(id: Str) -> Text {
-  helpers.post_request(id, "oak 12:00", "x", helpers.key_of("ash"))
-}
-
 test "a refused call raises nothing, and a late one keeps the pickup's times" {
   var office = office_with_pickup("ash 500", ["ALLOW ash 800"])
   office.now = at("07:58")
   expect office.ask_as("red", "CALL a") == "ERR not_yours"
-  expect office.loads("a") == "0 500"
+  expect office.loads("a") == [0, 500]
   expect office.call_at("08:20", "a") == ["OK 1", ash_on_a(800)]
   office.set_up(["ALLOW ash 900"])
   expect office.call_at("09:01", "a") == ["ERR departed"]
-  expect office.loads("a") == "0 800"
+  expect office.loads("a") == [0, 800]
 }
 
 test "one call raises several pickups, and takes a new message too" {
@@ -278,18 +270,18 @@ test "one call raises several pickups, and takes a new message too" {
     "+ ash 300 12:30 b@10:20>ash b@11:10>depot",
     "+ elm 150 12:30 b@10:20>elm b@11:40>depot",
   ]
-  expect office.loads("b") == "10 310 578"
+  expect office.loads("b") == [10, 310, 578]
 }
 
 test "a raise that would overfill a box isn't made, until a later call finds room" {
   var office = office_with_pickup("ash 500", ["ALLOW ash 1001"])
   expect office.call_at("07:58", "a") == ["OK 1", ash_on_a(500)]
-  expect office.loads("a") == "0 500"
+  expect office.loads("a") == [0, 500]
 
   (request, allowance) = each(("ALLOW ash 1000", 1000), ("BOX blue 1001", 1001))
   office.set_up([request])
   expect office.call_at("07:58", "a") == ["OK 1", ash_on_a(allowance)]
-  expect office.loads("a") == "0 {allowance}"
+  expect office.loads("a") == [0, allowance]
   expect office.ask("BOX blue {allowance - 1}") == "ERR loaded"
 }
 
@@ -314,7 +306,7 @@ test "a raise is booked on every ride back, or on none" {
   for (allowance, booked) in [(301, 100), (300, 300)] {
     office.set_up(["ALLOW oak {allowance}"])
     expect office.ask_as("green", "CALL g") == oak_on_g(booked)
-    expect ["g", "r", "a"].map(trip => office.loads(trip)) == ["0 0", "{booked}", "0 {booked}"]
+    expect ["g", "r", "a"].map(trip => office.loads(trip)) == [[0, 0], [booked], [0, booked]]
   }
 }
 
@@ -326,7 +318,7 @@ test "a raise leaves room for the receipt of a message that goes with the same c
   ])
   expect office.call_at("07:58", "a")
     == ["OK 2", "m1 ash 10 11:10 a@08:00>ash a@09:10>depot", ash_on_a(booked)]
-  expect office.loads("a") == "10 {booked + 128}"
+  expect office.loads("a") == [10, booked + 128]
 }
 
 test "a raise leaves room for a message that's waiting for another bus" {
@@ -349,7 +341,7 @@ test "raises take what room there is by name, and before a new pickup does" {
   expect office.call_at("10:15", "b")[0] == "OK 2"
   office.set_up(["ALLOW elm 600", "ALLOW ash 600"])
   expect office.call_at("10:15", "b") == ["OK 2", "+ ash 600 12:30 b@10:20>ash b@11:10>depot", elm]
-  expect office.loads("b") == "0 600 800"
+  expect office.loads("b") == [0, 600, 800]
 }
 
 test "a raise adds nothing to a trip that's over, or whose box has been loaded for a later one" {
@@ -361,7 +353,7 @@ test "a raise adds nothing to a trip that's over, or whose box has been loaded f
   office.now = at("08:35")
   expect office.ask_as("red", call).lines()[0] == if has_load { "OK 1" } else { "OK 0" }
   expect office.ask_as("green", "CALL g") == oak_on_g(booked)
-  expect office.loads("r") == "{booked}"
+  expect office.loads("r") == [booked]
 }
 
 test "a pickup isn't raised once its return time has come" {

@@ -1,4 +1,4 @@
-import ./helpers { at, hello_from_ash, key_of, office_with, post_request, receipt_request }
+import ./helpers { at, for_oak, hello_from_ash, key_of, office_with, post_request, receipt_request }
 import ./messages { Envelope }
 import ./units { Name }
 
@@ -73,10 +73,6 @@ test "even a repeat has to be signed under the sender's current key" {
   var office = office_with([hello_from_ash, "VILLAGE ash a-new-key-for-ash"])
   expect office.ask(hello_from_ash) == "ERR forged"
   expect office.ask(post_request("ash/1", "elm 12:00", "hello", "a-new-key-for-ash")) == "OK"
-}
-
-fn for_oak(id: Str, payload: Str = "x") -> Text {
-  post_request(id, "oak 12:00", payload, key_of(id.cut('/').0))
 }
 
 test "a village may have sent 1,000 undelivered messages, and a pickup takes 1,000 notices" {
