@@ -61,8 +61,7 @@ test "another copy goes only once the receipt is overdue" {
     send_request("m1", "ash 13:00", 1),
   ])
   expect office.call("blue", "t1") == ["m1"]
-  office.now = at("11:00")
-  expect office.call("red", "t2") == []
+  expect office.call_at("11:00", "red", "t2") == []
   expect office.ask("STATUS m1") == "OK sent 1 11:00"
   office.now += 1ms
   expect office.ask("STATUS m1") == "OK overdue 1 11:00"
@@ -77,8 +76,8 @@ test "a late bus isn't given a transfer that it would miss, and its receipts are
     send_request("m1", "ash 13:00", 1),
     send_request("m2", "elm 13:00", 1),
   ])
-  office.now = at("08:16")
-  expect office.ask_as("blue", "CALL t1") == "OK 1\nm1 ash 1 11:16 t1@08:16>ash t1@09:21>depot"
+  expect office.call_reply_at("08:16", "blue", "t1")
+    == ["OK 1", "m1 ash 1 11:16 t1@08:16>ash t1@09:21>depot"]
 }
 
 // The blue bus has two trips close together, and a box's worth of messages for each.
@@ -93,19 +92,17 @@ fn office_with_two_full_trips() -> Office {
 
 test "a box isn't loaded for the next trip until a late one is expected back" {
   var office = office_with_two_full_trips()
-  office.now = at("08:50")
-  expect office.call("blue", "a") == ["for-ash"]
+  expect office.call_at("08:50", "blue", "a") == ["for-ash"]
   expect office.ask_as("blue", "CALL b") == "ERR early"
   office.now = at("09:30") - 1ms
   expect office.ask_as("blue", "CALL b") == "ERR early"
-  office.now = at("09:30")
-  expect office.ask_as("blue", "CALL b") == "OK 1\nfor-elm elm 1000 11:10 b@09:30>elm b@09:50>depot"
+  expect office.call_reply_at("09:30", "blue", "b")
+    == ["OK 1", "for-elm elm 1000 11:10 b@09:30>elm b@09:50>depot"]
 }
 
 test "a box that's loaded for one trip isn't loaded for an earlier one too" {
   var office = office_with_two_full_trips()
-  office.now = at(each("08:40", "08:50"))
-  expect office.call("blue", "b") == ["for-elm"]
+  expect office.call_at(each("08:40", "08:50"), "blue", "b") == ["for-elm"]
   expect office.ask_as("blue", "CALL a") == "ERR overlap"
   expect office.call("blue", "b") == ["for-elm"]
 }
@@ -113,18 +110,14 @@ test "a box that's loaded for one trip isn't loaded for an earlier one too" {
 test "a bus that called on time, but is still here, isn't loaded for its next trip" {
   var office = office_with_two_full_trips()
   expect office.call("blue", "a") == ["for-ash"]
-  office.now = at("08:01")
-  expect office.ask_as("blue", "CALL b") == "ERR early"
-  office.now = at("08:40")
-  expect office.call("blue", "b") == ["for-elm"]
+  expect office.call_reply_at("08:01", "blue", "b") == ["ERR early"]
+  expect office.call_at("08:40", "blue", "b") == ["for-elm"]
 }
 
 test "a bus that says it's back is loaded, once it could have left its last stop" {
   var office = office_with_two_full_trips()
-  office.now = at("07:55")
-  expect office.call("blue", "a") == ["for-ash"]
-  office.now = at("08:20")
-  expect office.ask_as("blue", "CALL b back") == "ERR early"
+  expect office.call_at("07:55", "blue", "a") == ["for-ash"]
+  expect office.call_reply_at("08:20", "blue", "b back") == ["ERR early"]
   office.now = each(at("08:20") + 1ms, at("08:35"))
   expect office.ask_as("blue", "CALL b") == "ERR early"
   expect office.ask_as("blue", "CALL b back")
@@ -137,12 +130,9 @@ test "a bus that says it's back is loaded, once it could have left its last stop
 
 test "a bus that didn't say it was back gets an overlap for its earlier trip" {
   var office = office_with_two_full_trips()
-  office.now = at("07:55")
-  expect office.call("blue", "a") == ["for-ash"]
-  office.now = at("08:40")
-  expect office.call("blue", "b") == ["for-elm"]
-  office.now = at("08:41")
-  expect office.ask_as("blue", "CALL a") == "ERR overlap"
+  expect office.call_at("07:55", "blue", "a") == ["for-ash"]
+  expect office.call_at("08:40", "blue", "b") == ["for-elm"]
+  expect office.call_reply_at("08:41", "blue", "a") == ["ERR overlap"]
 }
 
 test "a trip that's over takes no new load, though it was expected at a stop later on" {
@@ -151,20 +141,17 @@ test "a trip that's over takes no new load, though it was expected at a stop lat
     "TRIP b blue depot@09:30 oak@10:00",
     "TRIP r red depot@09:05 ash@09:10",
   ])
-  office.now = at("08:50")
-  expect office.call("blue", "a") == []
+  expect office.call_at("08:50", "blue", "a") == []
   office.set_up([send_request("m1", "elm 12:00", 10)])
   expect office.ask("STRANDED") == "OK 0"
-  office.now = at("09:00")
-  expect office.call("blue", "b back") == []
+  expect office.call_at("09:00", "blue", "b back") == []
   expect office.call("red", "r") == []
   expect office.ask("STRANDED") == "OK 1\nm1 elm 12:00 no_route"
 }
 
 test "a trip that's added after the bus said it was back isn't over" {
   var office = office_with([morning, "TRIP t2 blue depot@10:30 ash@11:00"])
-  office.now = at("09:50")
-  expect office.call("blue", "t2 back") == []
+  expect office.call_at("09:50", "blue", "t2 back") == []
   office.set_up(["TRIP extra blue depot@10:00 elm@10:10 depot@10:20"])
   expect office.ask_as("blue", each("CALL t2", "CALL t2 back")) == "ERR early"
   expect office.call("blue", "extra") == []
@@ -191,8 +178,7 @@ test "a late trip fills its box, since the next trip's load goes late with that 
   ])
   expect office.call("red", "feeder") == ["m1"]  // It's on b from 08:45.
   office.set_up([send_request("m2", "ash 13:00", 1000)])
-  office.now = at(each("08:15", "08:16"))
-  expect office.call("blue", "a") == ["m2"]
+  expect office.call_at(each("08:15", "08:16"), "blue", "a") == ["m2"]
   expect office.loads("a") == [1000] and office.loads("b") == [0, 1000]
 }
 
@@ -203,8 +189,7 @@ test "a message changes onto a trip at the time that its bus can get there" {
     "TRIP feeder red depot@08:20 oak@08:30",
   ])
   (clock, boards) = each(("08:00", "08:45"), ("08:05", "08:50"), ("08:06", "08:51"))
-  office.now = at(clock)
-  expect office.call("blue", "a") == []
+  expect office.call_at(clock, "blue", "a") == []
   office.set_up([send_request("m1", "elm 13:00", 1)])
   expect office.ask_as("red", "CALL feeder").contains(" feeder@08:20>oak,b@{boards}>elm ")
 }
@@ -214,8 +199,7 @@ test "a bus that called late is still late when another bus's messages change on
     "TRIP t1 blue depot@08:00 ash@09:00 elm@10:00/10:05 depot@11:00",
     "TRIP t2 red depot@08:30 ash@08:45",
   ])
-  office.now = at("08:20")
-  expect office.call("blue", "t1") == []
+  expect office.call_at("08:20", "blue", "t1") == []
   office.set_up([send_request("m1", "elm 10:10", 1)])
   expect office.ask_as("red", "CALL t2")
     == "OK 1\nm1 elm 1 12:20 t2@08:30>ash,t1@09:20>elm t1@10:25>depot"
@@ -246,8 +230,7 @@ test "a bus calls only for its own next trip from the depot, and near its time" 
   office.set_up(["CANCEL t1"])
   expect office.ask_as("blue", "CALL t1") == "ERR canceled"
   expect office.ask_as("blue", "CALL t2") == "OK 0"
-  office.now = at("09:31")
-  expect office.ask_as("blue", "CALL t2") == "ERR departed"
+  expect office.call_reply_at("09:31", "blue", "t2") == ["ERR departed"]
   expect office.ask_as("green", "CALL t4") == "OK 0"
 }
 
@@ -275,12 +258,11 @@ test "a slip says which visit to board, since a late bus's first can have the se
     "ALLOW ash 500",
   ])
   for clock in ["07:55", "08:30"] {
-    office.now = at(clock)
-    expect office.ask_as("blue", "CALL a") == """
-      OK 2
-      m1 elm 900 10:35 a@08:00>elm a@08:50>depot
-      + ash 500 09:35 a@08:00>ash a#2@09:05>depot
-      """
+    expect office.call_reply_at(clock, "blue", "a") == [
+      "OK 2",
+      "m1 elm 900 10:35 a@08:00>elm a@08:50>depot",
+      "+ ash 500 09:35 a@08:00>ash a#2@09:05>depot",
+    ]
   }
 
   expect office.loads("a") == [900, 900, 128, 628]
@@ -290,11 +272,9 @@ test "a slip says which visit to board, since a late bus's first can have the se
 fn office_with_two_changes() -> Office {
   var office =
     office_with(["{twice_at_ash} oak@09:20/09:30 depot@10:00", "TRIP r red depot@08:10 ash@08:30"])
-  office.now = at("07:55")
-  expect office.call("blue", "a") == []
+  expect office.call_at("07:55", "blue", "a") == []
   office.set_up([send_request("m1", "oak 12:00", 10), send_request("m2", "elm 12:00", 10)])
-  office.now = at("08:05")
-  expect office.call("red", "r") == ["m1", "m2"]
+  expect office.call_at("08:05", "red", "r") == ["m1", "m2"]
   office
 }
 
@@ -310,8 +290,7 @@ test "a transfer says which visit to board too, unless it's the first" {
 
 test "a bus that's over an hour late holds up the copies that were to change onto it" {
   var office = office_with_two_changes()
-  office.now = at("09:01")
-  expect office.ask_as("red", "CALL a") == "ERR not_yours"
+  expect office.call_reply_at("09:01", "red", "a") == ["ERR not_yours"]
   expect office.ask("STRANDED") == "OK 0"
   expect office.ask_as("blue", "CALL a back") == "ERR departed"
   expect office.ask("STRANDED") == "OK 2\nm1 oak 12:00 held_up\nm2 elm 12:00 held_up"
@@ -324,8 +303,7 @@ test "a slip keeps its count when it's listed again, though that late trip ended
     "TRIP a blue depot@08:20 ash@08:25",
     "TRIP home green elm@10:00 depot@11:00",
   ])
-  office.now = at("08:20")
-  expect office.call("red", "first") == []
+  expect office.call_at("08:20", "red", "first") == []
   office.set_up(["ALLOW elm 100"])
   manifest = "OK 1\n+ elm 100 11:00 a@08:20>ash,link#3@08:30>elm home@10:00>depot"
   expect office.ask_as("blue", "CALL a") == manifest

@@ -10,8 +10,7 @@ test "a bus that's later than its layover is loaded, and its way back is planned
     ("08:05", "m1 ash 10 11:10 out@08:05>ash in@09:10>depot"),
     ("08:06", "m1 ash 10 11:11 out@08:06>ash in@09:11>depot"),
   )
-  office.now = at(clock)
-  expect office.ask_as("blue", "CALL out") == "OK 1\n{slip}"
+  expect office.call_reply_at(clock, "blue", "out") == ["OK 1", slip]
   expect office.ask("STRANDED") == "OK 0"
 }
 
@@ -22,11 +21,11 @@ test "a load that boards a later trip in a village keeps its room, and doesn't l
     "TRIP r red depot@07:40 ash@08:20",
     send_request("m0", "ash 12:00", 10),
   ])
-  office.now = at("07:40")
-  expect office.ask_as("red", "CALL r") == "OK 1\nm0 ash 10 11:10 r@07:40>ash in@09:10>depot"
+  expect office.call_reply_at("07:40", "red", "r")
+    == ["OK 1", "m0 ash 10 11:10 r@07:40>ash in@09:10>depot"]
   office.set_up([send_request("m1", "ash 12:00", 10)])
-  office.now = at("08:11")
-  expect office.ask_as("blue", "CALL out") == "OK 1\nm1 ash 10 11:16 out@08:11>ash in@09:16>depot"
+  expect office.call_reply_at("08:11", "blue", "out")
+    == ["OK 1", "m1 ash 10 11:16 out@08:11>ash in@09:16>depot"]
   expect office.ask("LOADS in") == "OK 1\nash@09:10 depot@10:10 256 1000"
   expect office.ask("STATUS m0") == "OK sent 1 11:10"
 }
@@ -38,12 +37,10 @@ test "a delay is passed on from trip to trip, with a pause that's no longer than
     "TRIP c blue elm@09:45 oak@10:00/10:10 depot@11:00",
     "TRIP r red depot@08:50 elm@09:35",
   ])
-  office.now = at("08:40")
-  expect office.call("blue", "a") == []
+  expect office.call_at("08:40", "blue", "a") == []
   office.set_up([send_request("m1", "oak 10:15", 10)])
-  office.now = at("08:45")
-  expect office.ask_as("red", "CALL r")
-    == "OK 1\nm1 oak 10 12:30 r@08:50>elm,c@10:15>oak c@10:40>depot"
+  expect office.call_reply_at("08:45", "red", "r")
+    == ["OK 1", "m1 oak 10 12:30 r@08:50>elm,c@10:15>oak c@10:40>depot"]
   expect office.ask("STRANDED") == "OK 1\nm1 oak 10:15 late 10:30"
 }
 
@@ -55,8 +52,7 @@ test "a copy that changes onto its own bus's next trip is held up only by its de
   ])
   expect office.call("blue", "out") == ["m1"]
   (clock, report) = each(("08:20", "OK 0"), ("08:21", "OK 1\nm1 elm 09:45 held_up"))
-  office.now = at(clock)
-  expect office.call("blue", "out") == ["m1"]
+  expect office.call_at(clock, "blue", "out") == ["m1"]
   expect office.ask("STRANDED") == report
 }
 
@@ -66,8 +62,7 @@ fn office_with_late_loop(requests: [Str]) -> Office {
     "TRIP a blue depot@08:00 ash@09:00/09:10 depot@10:10",
     "TRIP b blue depot@10:20 elm@11:00/11:10 oak@11:30/11:40 depot@12:30",
   ])
-  office.now = at("08:20")
-  expect office.call("blue", "a") == []
+  expect office.call_at("08:20", "blue", "a") == []
   office.set_up(requests)
   office
 }
@@ -75,8 +70,7 @@ fn office_with_late_loop(requests: [Str]) -> Office {
 test "a late trip from the depot is planned as late, until its bus says that it's back" {
   var office = office_with_late_loop([send_request("m1", "elm 11:05", 10)])
   expect office.ask("STRANDED") == "OK 1\nm1 elm 11:05 late 11:10"
-  office.now = at("10:15")
-  expect office.ask_as("blue", "CALL b") == "ERR early"
+  expect office.call_reply_at("10:15", "blue", "b") == ["ERR early"]
   expect office.ask_as("blue", "CALL b back") == "OK 1\nm1 elm 10 13:30 b@10:20>elm b@11:10>depot"
   expect office.ask("STRANDED") == "OK 0"
 }
@@ -84,9 +78,8 @@ test "a late trip from the depot is planned as late, until its bus says that it'
 test "a copy is reported when the trip that it was to change onto is brought forward" {
   var office =
     office_with_late_loop(["TRIP r red depot@10:00 elm@11:12", send_request("m1", "oak 13:00", 10)])
-  office.now = at("10:00")
-  expect office.ask_as("red", "CALL r")
-    == "OK 1\nm1 oak 10 13:40 r@10:00>elm,b@11:20>oak b@11:50>depot"
+  expect office.call_reply_at("10:00", "red", "r")
+    == ["OK 1", "m1 oak 10 13:40 r@10:00>elm,b@11:20>oak b@11:50>depot"]
   expect office.ask("STRANDED") == "OK 0"
 
   office.now = at("10:15")
@@ -106,14 +99,12 @@ test "a copy is reported if its bus is back before it could have changed onto it
     "TRIP b blue depot@09:30 ash@10:00",
     "TRIP r red depot@08:50 ash@09:05",
   ])
-  office.now = at("08:50")
-  expect office.call("blue", "a") == []
+  expect office.call_at("08:50", "blue", "a") == []
   office.set_up([send_request("m1", "elm 12:00", 10)])
   expect office.call("red", "r") == ["m1"]  // It can board a at ash from 09:10.
 
   (clock, report) = each(("09:09", "OK 1\nm1 elm 12:00 held_up"), ("09:10", "OK 0"))
-  office.now = at(clock)
-  expect office.call("blue", "b back") == []
+  expect office.call_at(clock, "blue", "b back") == []
   expect office.ask("STRANDED") == report
 }
 
@@ -124,10 +115,8 @@ test "a copy that its bus carried over two trips isn't reported when the bus is 
     "TRIP c blue depot@09:30 ash@10:00",
     send_request("m1", "elm 12:00", 10),
   ])
-  office.now = at("08:50")
-  expect office.call("blue", "a") == ["m1"]
-  office.now = at("09:20")
-  expect office.call("blue", "c back") == []
+  expect office.call_at("08:50", "blue", "a") == ["m1"]
+  expect office.call_at("09:20", "blue", "c back") == []
   expect office.ask("STRANDED") == "OK 0"
 }
 
@@ -142,15 +131,13 @@ test "a call is an overlap only once a later trip has taken something on at the 
 
   (requests, reply) = each((0, "OK 0"), (1, "ERR overlap"))
   for _ in 0..requests { office.set_up([send_request("empty", "elm 12:00", 0)]) }
-  office.now = at("08:35")
-  expect office.call("blue", "b").size == requests
+  expect office.call_at("08:35", "blue", "b").size == requests
   expect office.ask_as("blue", "CALL a") == reply
 }
 
 test "a trip that was an hour late still holds up one that's added as it ends" {
   var office = office_with([out])
-  office.now = at("09:00")
-  expect office.call("blue", "out") == []
+  expect office.call_at("09:00", "blue", "out") == []
   office.now = at("10:01")
   office.set_up([
     "TRIP on blue ash@10:02 oak@10:30 elm@11:00/11:05 depot@12:00",
@@ -167,8 +154,7 @@ test "an old trip still holds up its bus when the one that was called for after 
     "TRIP c blue ash@09:00 oak@10:30 elm@11:00/11:05 depot@12:00",
   ])
   for (clock, trip) in [("08:50", "a"), ("09:20", "b")] {
-    office.now = at(clock)
-    expect office.call("blue", trip) == []
+    expect office.call_at(clock, "blue", trip) == []
   }
 
   office.now = at("09:35")
@@ -189,12 +175,10 @@ test "a copy that misses its transfer is reported, even if a BOX comes after its
     "TRIP s red ash@09:05 elm@09:20/09:30 depot@10:00",
     send_request("m1", "elm 12:00", 10),
   ])
-  office.now = at("07:55")
-  expect office.ask_as("blue", "CALL a")
-    == "OK 1\nm1 elm 10 11:00 a@08:00>ash,s@09:05>elm s@09:30>depot"
+  expect office.call_reply_at("07:55", "blue", "a")
+    == ["OK 1", "m1 elm 10 11:00 a@08:00>ash,s@09:05>elm s@09:30>depot"]
   for (clock, bus, trip) in [("08:45", "red", "r"), ("08:50", "blue", "a")] {
-    office.now = at(clock)
-    _ = office.call(bus, trip)
+    _ = office.call_at(clock, bus, trip)
   }
 
   expect office.ask("STRANDED") == "OK 0"
@@ -212,8 +196,7 @@ test "a copy that made its transfer isn't reported because the trip that delayed
     "TRIP a blue depot@08:50 ash@08:55",
     "TRIP home green elm@11:00 depot@12:00",
   ])
-  office.now = at("08:45")
-  expect office.call("red", "w") == []
+  expect office.call_at("08:45", "red", "w") == []
   office.set_up([send_request("m1", "elm 12:00", 10)])
   expect office.ask_as("blue", "CALL a").contains(" a@08:50>ash,x@09:15>elm ")
 

@@ -95,6 +95,18 @@ pub fn Office.call(edit self, bus: Name, trip: Str) -> List<Text> {
   listed_ids(@ask_as(bus, "CALL {trip}"))
 }
 
+// The same, once the clock has been set to that time.
+pub fn Office.call_at(edit self, clock: Str, bus: Name, trip: Str) -> List<Text> {
+  @now = at(clock)
+  @call(bus, trip)
+}
+
+// Makes such a call, which may be refused, and returns each line of its reply.
+pub fn Office.call_reply_at(edit self, clock: Str, bus: Name, trip: Str) -> List<Text> {
+  @now = at(clock)
+  @ask_as(bus, "CALL {trip}").lines().map(line => copy line)
+}
+
 // Returns the ids that the village's pickup has notices for.
 pub fn Office.notices(edit self, bus: Name, trip: Str, village: Str) -> List<Text> {
   listed_ids(@ask_as(bus, "NOTICES {trip} {village}"))

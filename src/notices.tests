@@ -8,15 +8,13 @@ import ./helpers {
 // Ash's first pickup has brought in ash/1, and its second has left on b with the notice.
 fn office_with_notice_sent() -> Office {
   var office = office_with_two_trips(["ALLOW ash 500"])
-  office.now = at("07:55")
-  expect office.call("blue", "a") == ["+"]
+  expect office.call_at("07:55", "blue", "a") == ["+"]
   expect office.ask_as("blue", "NOTICES a ash") == "OK 0"
 
   office.now = at("10:10")
   expect office.ask_as("blue", hello_from_ash) == "OK"
   expect office.ask_as("blue", "NOTICES a ash") == "OK 0"
-  office.now = at("10:15")
-  expect office.call("blue", "b") == ["ash/1", "+"]
+  expect office.call_at("10:15", "blue", "b") == ["ash/1", "+"]
   office
 }
 
@@ -45,8 +43,8 @@ test "a notice is owed again only if its POST comes again, even after delivery" 
   expect office.ask(post_request("ash/1", "elm 12:00", "jello", key_of("ash"))) == "ERR exists"
   expect office.ask("STATUS ash/1") == "OK delivered 1 12:30"
 
-  office.now = at("12:55")
-  expect office.ask_as("blue", "CALL c") == "OK 1\n+ ash 500 14:10 c@13:00>ash c@13:40>depot"
+  expect office.call_reply_at("12:55", "blue", "c")
+    == ["OK 1", "+ ash 500 14:10 c@13:00>ash c@13:40>depot"]
   expect office.ask_as("blue", "NOTICES c ash") == reply
 }
 
@@ -99,8 +97,7 @@ test "a notice for what a thief posted doesn't pass for the village's own messag
     "VILLAGE ash {key}",
   ])
   expect office.ask(post_request("ash/7", "oak 12:00", "hello", key)) == "ERR exists"
-  office.now = at("07:55")
-  expect office.call("blue", "a") == ["+"]
+  expect office.call_at("07:55", "blue", "a") == ["+"]
 
   // For hello, ash works out one that begins 13da2c3c.
   expect office.ask_as("blue", "NOTICES a ash")

@@ -90,8 +90,7 @@ test "a village may have sent 1,000 undelivered messages, and a pickup takes 1,0
 
   office.set_up(["ALLOW ash 500"])
   for (clock, trip, first, count) in [("07:55", "a", 0, 1_000), ("10:15", "b", 1_000, 1)] {
-    office.now = at(clock)
-    expect office.call("blue", trip) == ["+"]
+    expect office.call_at(clock, "blue", trip) == ["+"]
     expect office.notices("blue", trip, "ash")
       == List.filled_by(count, n => "ash/{(first + n).zero_pad(4)}")
   }

@@ -14,10 +14,7 @@ fn office_with_shuttle(requests: [Str]) -> Office {
   office
 }
 
-fn Office.call_late(edit self) {
-  @now = at("08:30")
-  expect @call("blue", "a") == []
-}
+fn Office.call_late(edit self) { expect @call_at("08:30", "blue", "a") == [] }
 
 test "a slip has the late times of a bus that's still behind, two trips later" {
   var office = office_with_shuttle(["TRIP feeder red depot@09:00 ash@09:30"])
@@ -66,10 +63,8 @@ test "a call is early until the trips that an earlier one held up are expected t
   office.now = at("11:00")
   office.set_up([send_request("m1", "elm 11:30", 1)])
   expect office.ask("STRANDED") == "OK 1\nm1 elm 11:30 late 12:00"
-  office.now = at("11:29")
-  expect office.ask_as("blue", "CALL d") == "ERR early"
-  office.now = at("11:30")
-  expect office.call("blue", "d") == ["m1"]
+  expect office.call_reply_at("11:29", "blue", "d") == ["ERR early"]
+  expect office.call_at("11:30", "blue", "d") == ["m1"]
 }
 
 test "a bus that has made up the time, and says so, is loaded, and its later trips are on time again" {
@@ -93,8 +88,7 @@ test "a bus that's a little late on a day of back-to-back loops is that late for
     "TRIP b blue depot@09:00 ash@09:30/09:35 depot@10:00",
     "TRIP c blue depot@10:00 elm@10:30/10:35 depot@11:00",
   ])
-  office.now = at("08:01")
-  expect office.call("blue", "a") == []
+  expect office.call_at("08:01", "blue", "a") == []
   office.set_up([send_request("m1", "ash 09:30", 1), send_request("m2", "elm 10:30", 1)])
   expect office.ask("STRANDED") == "OK 2\nm1 ash 09:30 late 09:31\nm2 elm 10:30 late 10:31"
 }
@@ -165,8 +159,7 @@ test "after a late call, each trip takes messages at its real times, and just th
 
   expect office.call("red", "feeder").size == planned.size
 
-  office.now = at(clock(8 * 60 + delay))
-  expect office.call("blue", "t0") == []
+  expect office.call_at(clock(8 * 60 + delay), "blue", "t0") == []
   for shift in shifts {
     if shift.is_added_after_call { office.set_up([shift.request()]) }
   }

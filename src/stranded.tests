@@ -76,13 +76,11 @@ test "a copy whose connection is canceled is reported, and replaced once it's ov
   ])
   expect office.call("blue", "t1") == ["m1", "m2"]
   office.set_up(["CANCEL t2"])
-  office.now = at("10:25")
-  expect office.call("blue", "t3") == []
+  expect office.call_at("10:25", "blue", "t3") == []
   expect office.ask("STRANDED") == "OK 1\nm1 elm 13:00 canceled"
 
   office.set_up([receipt_request("m2", "ash", "x", key_of("ash"))])
-  office.now = at("11:25")
-  expect office.call("green", "t4") == ["m1"]
+  expect office.call_at("11:25", "green", "t4") == ["m1"]
   expect office.ask("STRANDED") == "OK 0"
 }
 
@@ -100,8 +98,7 @@ test "a copy is reported once a late call means that it'll miss a transfer or it
     ("08:30", "OK 1\nm2 elm 13:00 held_up"),
     ("08:31", "OK 2\nm1 ash 09:30 held_up\nm2 elm 13:00 held_up"),
   ] {
-    office.now = at(clock)
-    expect office.call("blue", "t1") == ["m1", "m2"]
+    expect office.call_at(clock, "blue", "t1") == ["m1", "m2"]
     expect office.ask("STRANDED") == report
   }
 }
@@ -115,8 +112,7 @@ test "a copy is reported if the bus that it changes onto can't start that trip i
   ])
   expect office.call("red", "feeder") == ["m1"]
   (clock, report) = each(("08:00", "OK 0"), ("08:01", "OK 1\nm1 elm 09:00 held_up"))
-  office.now = at(clock)
-  expect office.call("blue", "a") == []
+  expect office.call_at(clock, "blue", "a") == []
   expect office.ask("STRANDED") == report
 }
 
@@ -128,11 +124,9 @@ test "a message whose copy was held up isn't reported once a timely one has repl
     send_request("m1", "elm 13:00", 1),
   ])
   expect office.call("blue", "t1") == ["m1"]
-  office.now = at("08:01")
-  expect office.call("blue", "t1") == ["m1"]
+  expect office.call_at("08:01", "blue", "t1") == ["m1"]
   expect office.ask("STRANDED") == "OK 1\nm1 elm 13:00 held_up"
-  office.now = at("10:31")
-  expect office.call("green", "t3") == ["m1"]
+  expect office.call_at("10:31", "green", "t3") == ["m1"]
   expect office.ask("STRANDED") == "OK 0"
 }
 
@@ -140,17 +134,15 @@ test "a message whose copy was held up isn't reported once a timely one has repl
 
 test "a copy whose bus is still here after an hour is reported, and nothing else changes" {
   var office = office_with_two_trips([send_request("m1", "ash 09:30", 10)])
-  office.now = at("07:55")
-  expect office.call("blue", "a") == ["m1"]
-  office.now = at("09:01")
-  expect office.ask_as("blue", "CALL a") == "ERR departed"
+  expect office.call_at("07:55", "blue", "a") == ["m1"]
+  expect office.call_reply_at("09:01", "blue", "a") == ["ERR departed"]
   report = "OK 1\nm1 ash 09:30 held_up"
   expect office.ask("STRANDED") == report
   expect office.ask("STATUS m1") == "OK sent 1 11:10"
 
   office.set_up([send_request("m2", "elm 12:00", 10)])
-  office.now = at("10:15")
-  expect office.ask_as("blue", "CALL b") == "OK 1\nm2 elm 10 13:30 b@10:20>elm b@11:40>depot"
+  expect office.call_reply_at("10:15", "blue", "b")
+    == ["OK 1", "m2 elm 10 13:30 b@10:20>elm b@11:40>depot"]
   expect office.ask("STRANDED") == report
   office.set_up([receipt_request("m1", "ash", "x".repeat(10), key_of("ash"))])
   expect office.ask("STRANDED") == "OK 0"
@@ -162,11 +154,10 @@ test "such a call counts until an hour after the trip was to end" {
     "TRIP r red ash@15:00 depot@16:00",
     send_request("m1", "ash 09:30", 10),
   ])
-  office.now = at("07:55")
-  expect office.ask_as("blue", "CALL a") == "OK 1\nm1 ash 10 17:00 a@08:00>ash r@15:00>depot"
+  expect office.call_reply_at("07:55", "blue", "a")
+    == ["OK 1", "m1 ash 10 17:00 a@08:00>ash r@15:00>depot"]
   (clock, report) = each(("10:00", "OK 1\nm1 ash 09:30 held_up"), ("10:01", "OK 0"))
-  office.now = at(clock)
-  expect office.ask_as("blue", "CALL a") == "ERR departed"
+  expect office.call_reply_at(clock, "blue", "a") == ["ERR departed"]
   expect office.ask("STRANDED") == report
 }
 
@@ -180,15 +171,13 @@ test "it doesn't count for a trip that's over, or that starts in a village, or f
     send_request("m1", "elm 12:00", 500),
   ])
   expect office.call("blue", "a") == ["m1"]
-  office.now = at("08:55")
-  expect office.call("blue", "b back") == []
+  expect office.call_at("08:55", "blue", "b back") == []
   for (clock, bus, trip, reply) in [
     ("09:15", "blue", "a", "ERR departed"),
     ("09:15", "green", "home", "ERR departed"),
     ("09:45", "red", "on", "ERR stops"),
   ] {
-    office.now = at(clock)
-    expect office.ask_as(bus, "CALL {trip}") == reply
+    expect office.call_reply_at(clock, bus, trip) == [reply]
     expect office.ask("STRANDED") == "OK 0"
   }
 }
