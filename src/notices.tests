@@ -1,8 +1,8 @@
 import codec
 import sha256
 import ./helpers {
-  at, hello_from_ash, key_of, notice_of_hello, Office, office_with_two_trips, post_request,
-  receipt_request,
+  at, for_oak, hello_from_ash, key_of, notice_of_hello, Office, office_with, office_with_two_trips,
+  post_request, receipt_request,
 }
 
 // Ash's first pickup has brought in ash/1, and its second has left on b with the notice.
@@ -46,6 +46,27 @@ test "a notice is owed again only if its POST comes again, even after delivery" 
   expect office.call_reply_at("12:55", "blue", "c")
     == ["OK 1", "+ ash 500 14:10 c@13:00>ash c@13:40>depot"]
   expect office.ask_as("blue", "NOTICES c ash") == reply
+}
+
+test "a notice that a canceled trip took goes again only once its POST is repeated" {
+  var office = office_with([
+    "TRIP a blue depot@08:00 ash@09:00/09:10 depot@10:10",
+    "TRIP r red depot@10:20 ash@11:00/11:10 depot@12:00",
+    "TRIP g green depot@12:10 ash@13:00/13:10 depot@14:00",
+    "ALLOW ash 500",
+    for_oak("ash/1", "x".repeat(10)),
+  ])
+  expect office.call_at("07:55", "blue", "a") == ["+"]
+  expect office.notices("blue", "a", "ash") == ["ash/1"]
+  office.set_up(["CANCEL a"])
+  expect office.call_reply_at("10:15", "red", "r")
+    == ["OK 1", "+ ash 500 12:00 r@10:20>ash r@11:10>depot"]
+  expect office.ask_as("red", "NOTICES r ash") == "OK 0"
+
+  office.now = at("12:05")
+  office.set_up([for_oak("ash/1", "x".repeat(10))])
+  expect office.call("green", "g") == ["+"]
+  expect office.notices("green", "g", "ash") == ["ash/1"]
 }
 
 test "a second call neither adds to a pickup's notices nor drops them" {
@@ -102,6 +123,20 @@ test "a notice for what a thief posted doesn't pass for the village's own messag
   // For hello, ash works out one that begins 13da2c3c.
   expect office.ask_as("blue", "NOTICES a ash")
     == "OK 1\nash/7 96e4f32618f01a22322fb070009eb00ea451d6179618f9c317c6172166420047"
+}
+
+test "a notice doesn't cover the deadline, and the depot goes by the first that it's given" {
+  (first, second) = each(("13:00", "12:00"), ("12:00", "13:00"))
+  var office = office_with([
+    "TRIP a blue depot@08:00 ash@09:00/09:10 depot@10:10",
+    "ALLOW ash 500",
+    post_request("ash/1", "oak {first}", "hello", key_of("ash")),
+  ])
+  expect office.ask(post_request("ash/1", "oak {second}", "hello", key_of("ash"))) == "ERR exists"
+  expect office.call_at("07:55", "blue", "a") == ["+"]
+  expect office.ask_as("blue", "NOTICES a ash")
+    == "OK 1\nash/1 1f0bc39eac5c77bff899249b305aa80289f46953e6761089c9597bce6b934ffc"
+  expect office.ask("STRANDED") == "OK 1\nash/1 oak {first} no_route"
 }
 
 // ## Whatever two messages share an id

@@ -185,6 +185,20 @@ test "that call sets no room aside for the village either, so another's pickup c
     == ["OK 2", short_pickup, "+ elm 700 09:20 a@08:45>ash,on@09:00>elm on@09:15>depot"]
 }
 
+test "a repeated call keeps its trip's pickup only while that's the village's latest" {
+  var office = helpers.office_with([
+    "TRIP a blue depot@08:00 ash@08:10/08:15 depot@08:25",
+    "TRIP r red depot@08:25 ash@08:30/08:35 depot@08:40",
+    "ALLOW ash 400",
+  ])
+  expect office.call_reply_at("07:55", "blue", "a") == ["OK 1", short_pickup]
+  expect office.call_reply_at("08:25", "red", "r")
+    == ["OK 1", "+ ash 400 08:40 r@08:25>ash r@08:35>depot"]
+  expect office.call_reply_at("08:45", "blue", "a")
+    == ["OK 1", "+ ash 400 09:10 a@08:45>ash a@09:00>depot"]
+  expect office.loads("a") == [0, 800]
+}
+
 test "a new trip gets a new pickup, though the village's latest left on an old one with its id" {
   var office = office_with_overdue_pickup(["CANCEL b"])
   office.now = at("10:00")

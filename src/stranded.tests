@@ -84,6 +84,19 @@ test "a copy whose connection is canceled is reported, and replaced once it's ov
   expect office.ask("STRANDED") == "OK 0"
 }
 
+test "a copy whose way back is canceled isn't reported, and keeps its due time" {
+  var office = office_with([
+    "TRIP a blue depot@08:00 ash@09:00",
+    "TRIP r red ash@15:00 depot@16:00",
+    send_request("m1", "ash 12:00", 10),
+  ])
+  expect office.call_at("07:55", "blue", "a") == ["m1"]
+  office.set_up(["CANCEL r", "TRIP g green depot@10:00 ash@10:30/10:40 depot@11:10"])
+  expect office.call_reply_at("09:55", "green", "g") == ["OK 0"]
+  expect office.ask("STRANDED") == "OK 0"
+  expect office.ask("STATUS m1") == "OK sent 1 17:00"
+}
+
 test "a copy is reported once a late call means that it'll miss a transfer or its deadline" {
   var office = office_with([
     "TRIP t1 blue depot@08:00 ash@09:00/09:05 depot@10:00",
@@ -146,6 +159,35 @@ test "a copy whose bus is still here after an hour is reported, and nothing else
   expect office.ask("STRANDED") == report
   office.set_up([receipt_request("m1", "ash", "x".repeat(10), key_of("ash"))])
   expect office.ask("STRANDED") == "OK 0"
+}
+
+test "a copy that's held up is listed as canceled once its trip is" {
+  var office = office_with([
+    "TRIP a blue depot@08:00 ash@09:00/09:10 depot@10:10",
+    send_request("m1", "ash 12:00", 10),
+  ])
+  expect office.call_at("07:55", "blue", "a") == ["m1"]
+  expect office.call_reply_at("09:01", "blue", "a") == ["ERR departed"]
+  expect office.ask("STRANDED") == "OK 1\nm1 ash 12:00 held_up"
+  office.set_up(["CANCEL a"])
+  expect office.ask("STRANDED") == "OK 1\nm1 ash 12:00 canceled"
+  expect office.ask("STATUS m1") == "OK sent 1 11:10"
+}
+
+test "a copy that's given a ride on that trip afterwards is held up only by another such call" {
+  var office = office_with([
+    "TRIP a blue depot@08:00 ash@10:00/10:10 elm@11:00/11:10 depot@12:00",
+    "TRIP r red depot@09:10 ash@09:40",
+    send_request("m1", "elm 12:00", 10),
+  ])
+  expect office.call_at("07:55", "blue", "a") == ["m1"]
+  expect office.call_reply_at("09:01", "blue", "a") == ["ERR departed"]
+  office.set_up([send_request("m2", "elm 12:00", 10)])
+  expect office.call_reply_at("09:05", "red", "r")
+    == ["OK 1", "m2 elm 10 13:00 r@09:10>ash,a@10:10>elm a@11:10>depot"]
+  expect office.ask("STRANDED") == "OK 1\nm1 elm 12:00 held_up"
+  expect office.call_reply_at("09:06", "blue", "a") == ["ERR departed"]
+  expect office.ask("STRANDED") == "OK 2\nm1 elm 12:00 held_up\nm2 elm 12:00 held_up"
 }
 
 test "such a call counts until an hour after the trip was to end" {

@@ -1,7 +1,7 @@
 import sim
 import ./commands
 import ./units { show_time }
-import ./helpers { at, office_with, send_request }
+import ./helpers { at, key_of, office_with, receipt_request, send_request }
 
 test "a trip has a leg between each stop and the next, and a bus may wait at a stop" {
   var office = office_with(["TRIP t1 blue depot@08:00 ash@09:00/09:10 depot@10:00"])
@@ -168,6 +168,25 @@ test "a transfer's trips are kept until the receipt is due, even if an earlier r
 
   commands.upgrade(edit office.state)
   expect office.state.timetable.transfers.size() == 0
+}
+
+test "a transfer's trips limit their boxes until the receipt is due, even if it comes sooner" {
+  var office = office_with([
+    "TRIP a blue depot@08:00 ash@08:30",
+    "TRIP r red ash@08:35 elm@09:00",
+    "TRIP g green elm@15:00 depot@16:00",
+    send_request("m1", "elm 12:00", 10),
+  ])
+  expect office.call_reply_at("07:55", "blue", "a")
+    == ["OK 1", "m1 elm 10 17:00 a@08:00>ash,r@08:35>elm g@15:00>depot"]
+  office.now = at("16:00")
+  office.set_up([receipt_request("m1", "elm", "x".repeat(10), key_of("elm"))])
+  for (clock, reply) in [("17:00", "ERR loaded"), ("17:01", "OK")] {
+    office.now = at(clock)
+    expect office.ask("BOX blue 9") == reply
+  }
+
+  expect office.ask("LOADS a") == "ERR no_trip"
 }
 
 // ## The quota of legs
