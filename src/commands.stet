@@ -31,7 +31,7 @@ pub fn run(edit state: State, caller: Caller, command: Command, now: Moment) -> 
     :cancel_trip(id) => {
       before = copy state.timetable.trips
       state.timetable.cancel_trip(id)
-      state.custody.mark_cut_off(id, state.timetable.trip(id))
+      state.custody.mark_copies_on(id, state.timetable.trip(id), :canceled)
       state.custody.mark_held_up(state.timetable.trips, before)
     }
     :accept(id, envelope, payload) => {
@@ -41,7 +41,7 @@ pub fn run(edit state: State, caller: Caller, command: Command, now: Moment) -> 
     :accept_post(post, payload) => posts.hand_in(edit state, post, payload)
     :call(trip, is_back) => {
       if calls.says_bus_is_stuck(state, caller, trip, now) {
-        state.custody.mark_stuck(trip, state.timetable.trip(trip))
+        state.custody.mark_copies_on(trip, state.timetable.trip(trip), :held_up)
         return refusal(:departed)  // Failing would discard the marks.
       }
 

@@ -22,7 +22,7 @@ data ModelMessage {
   arrives: Int = 0,
   due: Int = -1,
   rides_out: List<ModelRide> = [],  // The latest copy's. A trip's id is cleared once it's reused.
-  is_cut_off: Bool = false,
+  is_canceled: Bool = false,
   is_held_up: Bool = false,
   is_delivered: Bool = false,
 }
@@ -126,7 +126,7 @@ fn Model.cancel(edit self, index: Int) {
   @timetable.cancel(index)
   @office.set_up(["CANCEL {trip.id}"])
   for edit message in @messages {
-    if message.rides_out.any(ride => ride.trip == trip.id) { message.is_cut_off = true }
+    if message.rides_out.any(ride => ride.trip == trip.id) { message.is_canceled = true }
   }
 
   @note_hold_ups(before)
@@ -422,7 +422,7 @@ fn Model.call(edit self, index: Int, is_back: Bool) {
       slip,
       due: returns + 60,
       copies: message.copies + 1,
-      is_cut_off: false,
+      is_canceled: false,
       is_held_up: false,
     }
   }
@@ -504,7 +504,7 @@ fn Model.check_messages(edit self) {
     } else if @timetable.now <= message.due {
       expect status == "OK sent {message.copies} {clock(message.due)}"
       expect is_reported
-        == (message.is_cut_off or message.is_held_up or message.arrives > message.deadline)
+        == (message.is_canceled or message.is_held_up or message.arrives > message.deadline)
     } else {
       expect status
         == if message.copies == 0 {

@@ -3,7 +3,7 @@ import sha256 { sha256 }
 import server/store
 import ./delays
 import ./journeys { Dispatch }
-import ./messages { Contents, Envelope, Message }
+import ./messages { Contents, Envelope, Mark, Message }
 import ./receipts
 import ./rejection { Rejection }
 import ./timetable { Timetable, Trips }
@@ -141,21 +141,15 @@ pub fn Custody.send_copies(edit self, dispatches: [Dispatch], now: Moment) {
   }
 }
 
-// The copies that were to go out on a canceled trip are reported. They may get through even so,
-// and aren't replaced until their receipts are overdue.
-pub fn Custody.mark_cut_off(edit self, trip_id: Name, trip: Trip) {
-  claim identical(self, Custody { ..old self, held: @held })
-  claim if (old self).is_valid() { @is_valid() }
-  claim every id: MessageId {
-    spec was = (old @held).row(id)
-    spec now = @held.row(id)
-    now?.contents == was?.contents and now?.journey == was?.journey and now?.copies == was?.copies
-  }
+// Marks the copies that have an outward ride on the trip.
+pub fn Custody.mark_copies_on(edit self, trip_id: Name, trip: Trip, mark: Mark) {
+  claim @differs_only_in_marks(old self)
 
-  // Just the copies with a ride out on that trip are newly marked.
+  // Just those copies are newly marked.
   claim every id: MessageId {
     if (old @held).row(id) is some(was) {
-      @held.row(id)?.is_cut_off == (was.is_cut_off or goes_out_on(was, trip_id, trip))
+      @held.row(id) is some(message)
+        and is_marked(message, mark) == (is_marked(was, mark) or goes_out_on(was, trip_id, trip))
     }
   }
 
@@ -164,57 +158,26 @@ pub fn Custody.mark_cut_off(edit self, trip_id: Name, trip: Trip) {
     invariant every key: MessageId {
       if (old @held).row(key) is some(was) {
         @held.row(key) is some(it)
-          and (it.is_cut_off == was.is_cut_off
-            or (it.is_cut_off and goes_out_on(was, trip_id, trip)))
+          and (is_marked(it, mark) == is_marked(was, mark)
+            or (is_marked(it, mark) and goes_out_on(was, trip_id, trip)))
       }
     }
 
     invariant every i in 0..done {
-      if goes_out_on(held[i].1, trip_id, trip) { @held.row(held[i].0)?.is_cut_off == true }
+      if goes_out_on(held[i].1, trip_id, trip) {
+        @held.row(held[i].0) is some(it) and is_marked(it, mark)
+      }
     }
 
     journey = message.journey else continue
-    if journey.outward.rides.any(ride => ride.is_on(trip_id, trip)) {
-      _ = @held.update(id, each => each.mark_cut_off())
+    if not message.has_mark(mark) and journey.outward.rides.any(ride => ride.is_on(trip_id, trip)) {
+      _ = @held.update(id, each => each.add_mark(mark))
     }
   }
 }
 
-// So are those that were to go out on a trip whose bus is stuck at the depot.
-pub fn Custody.mark_stuck(edit self, trip_id: Name, trip: Trip) {
-  claim identical(self, Custody { ..old self, held: @held })
-  claim if (old self).is_valid() { @is_valid() }
-  claim every id: MessageId {
-    spec was = (old @held).row(id)
-    spec now = @held.row(id)
-    now?.contents == was?.contents and now?.journey == was?.journey and now?.copies == was?.copies
-  }
-
-  claim every id: MessageId {
-    if (old @held).row(id) is some(was) {
-      @held.row(id)?.is_held_up == (was.is_held_up or goes_out_on(was, trip_id, trip))
-    }
-  }
-
-  held = @held.all().to_list()
-  for done, (id, message) in held {
-    invariant every key: MessageId {
-      if (old @held).row(key) is some(was) {
-        @held.row(key) is some(it)
-          and (it.is_held_up == was.is_held_up
-            or (it.is_held_up and goes_out_on(was, trip_id, trip)))
-      }
-    }
-
-    invariant every i in 0..done {
-      if goes_out_on(held[i].1, trip_id, trip) { @held.row(held[i].0)?.is_held_up == true }
-    }
-
-    journey = message.journey else continue
-    if not message.is_held_up and journey.outward.rides.any(ride => ride.is_on(trip_id, trip)) {
-      _ = @held.update(id, each => each.mark_held_up())
-    }
-  }
+spec fn is_marked(message: Message, mark: Mark) -> Bool {
+  if mark is :canceled { message.is_canceled } else { message.is_held_up }
 }
 
 pub spec fn goes_out_on(message: Message, trip_id: Name, trip: Trip) -> Bool {
@@ -223,24 +186,29 @@ pub spec fn goes_out_on(message: Message, trip_id: Name, trip: Trip) -> Bool {
   }
 }
 
-// The copies that won't get there in time, as trips have moved since `before`, are reported too.
+// Marks the copies that won't get there in time, as trips have moved since `before`.
 pub fn Custody.mark_held_up(edit self, trips: Trips, before: Trips) {
-  claim identical(self, Custody { ..old self, held: @held })
-  claim if (old self).is_valid() { @is_valid() }
-  claim every id: MessageId {
-    spec was = (old @held).row(id)
-    spec now = @held.row(id)
-    now?.contents == was?.contents and now?.journey == was?.journey and now?.copies == was?.copies
-  }
+  claim @differs_only_in_marks(old self)
 
   moved = delays.moved_since(trips, before)
   if moved.is_empty() { return }
   for (id, message) in @held.all().to_list() {
     journey = message.journey else continue
     if delays.holds_up(trips, moved, journey.outward, message.contents.envelope.deadline) {
-      _ = @held.update(id, each => each.mark_held_up())
+      _ = @held.update(id, each => each.add_mark(:held_up))
     }
   }
+}
+
+// Whether it holds the same messages, with the same payloads and copies.
+pub spec fn Custody.differs_only_in_marks(self, before: Custody) -> Bool {
+  identical(self, Custody { ..before, held: @held })
+    and (if before.is_valid() { @is_valid() })
+    and every id: MessageId {
+      spec was = before.held.row(id)
+      spec now = @held.row(id)
+      now?.contents == was?.contents and now?.journey == was?.journey and now?.copies == was?.copies
+    }
 }
 
 // This is the only way that a message leaves the depot's custody. A second receipt changes nothing.

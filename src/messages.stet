@@ -26,13 +26,19 @@ pub fn Contents.new(envelope: Envelope, payload: [u8]) -> Contents {
 pub type Message {
   pub readonly number: Int,  // Messages are numbered in the order that they were accepted.
   pub readonly contents: Contents,
-  pub readonly copies: Int = 0,           // How many have been sent.
-  pub readonly journey: Journey? = none,  // The latest copy's.
-  pub readonly is_cut_off: Bool = false,  // A trip on that copy's way out has been canceled.
-  pub readonly is_held_up: Bool = false,  // One has turned out to be too late for it.
+  pub readonly copies: Int = 0,            // How many have been sent.
+  pub readonly journey: Journey? = none,   // The latest copy's.
+  pub readonly is_canceled: Bool = false,  // These two are that copy's marks.
+  pub readonly is_held_up: Bool = false,
 }
 
-pub Message is store.Row
+pub Message is store.Row { is_canceled as "is_cut_off" }
+
+// Why a copy that's on its way is in the report. It may get through even so, and isn't replaced
+// until its receipt is overdue.
+pub type Mark =
+  | canceled  // A trip on its way out has been canceled.
+  | held_up   // Such a trip's bus hasn't left, or the copy will miss a transfer or its deadline.
 
 pub fn Message.new(number: Int, contents: Contents) -> Message { Message { number, contents } }
 
@@ -55,10 +61,20 @@ pub fn Message.send_copy(edit self, take journey: Journey, now: Moment) {
 
   @copies += 1
   @journey = journey
-  @is_cut_off = false
+  @is_canceled = false
   @is_held_up = false
 }
 
-pub fn Message.mark_cut_off(edit self) { @is_cut_off = true }
+pub fn Message.has_mark(self, mark: Mark) -> Bool {
+  match mark {
+    :canceled => @is_canceled
+    :held_up => @is_held_up
+  }
+}
 
-pub fn Message.mark_held_up(edit self) { @is_held_up = true }
+pub fn Message.add_mark(edit self, mark: Mark) {
+  match mark {
+    :canceled => @is_canceled = true
+    :held_up => @is_held_up = true
+  }
+}

@@ -35,7 +35,7 @@ pub spec fn is_on_time(plans: [Plan], id: MessageId, message: Message, now: Mome
       }
     }
   } else {
-    not message.is_cut_off
+    not message.is_canceled
       and not message.is_held_up
       and message.journey is some(journey)
       and arrives_by(journey, message.contents.envelope.deadline)
@@ -100,7 +100,7 @@ fn findings(trips: Trips, custody: Custody, now: Moment) -> List<Finding> {
     if message.needs_copy(now) { continue }
     journey = message.journey else panic("a message that was never sent needs a copy")
     envelope = message.contents.envelope
-    trouble = if message.is_cut_off {
+    trouble = if message.is_canceled {
       Trouble.canceled
     } else if message.is_held_up {
       Trouble.held_up
