@@ -14,19 +14,42 @@ import ./trips { Trip }
 import ./units { depot, MessageId, Name, PayloadSize, show_time }
 
 // How long after a trip's timetabled end a call can still say that its bus hasn't left.
-const stuck_window = 1h
+const late_call_window = 1h
 
-// Assigns the messages and pickups whose earliest route begins with this trip, and raises the
-// pickups that it already has to their villages' allowances. Returns the trip's manifest, which
-// also has what earlier calls assigned, so a bus that lost the reply can call again. `is_back` is
-// the driver's word that the bus has finished its earlier trips.
+pub type Answer =
+  | accepted(manifest: List<Text>)
+  | too_late  // This refusal isn't a failure, which would discard the marks that it made.
+
+// The manifest also has what earlier calls assigned, so a bus that lost the reply can call again.
+// `is_back` is the driver's word that the bus has finished its earlier trips.
 pub fn call_in(
   edit state: State,
   caller: Caller,
   trip_id: Name,
   is_back: Bool,
   now: Moment,
-) -> List<Text> {
+) -> Answer {
+  trip = own_trip(state, caller, trip_id)
+  if trip.is_over() { fail Rejection.departed }
+  if trip.legs[0].from != depot { fail Rejection.stops }
+  if now < trip.departs() - call_window { fail Rejection.early }
+  if now > trip.ends() + late_call_window { fail Rejection.departed }
+
+  // It's too late to load the bus, but the call is word that it hasn't left.
+  if now > trip.departs() + call_window {
+    state.custody.mark_copies_on(trip_id, trip, :held_up)
+    return :too_late
+  }
+
+  state.move_trips(it => load_bus(edit it, trip_id, trip, is_back, now))
+  :accepted(manifest(state, trip_id, trip))
+}
+
+// Assigns the messages and pickups whose earliest route begins with this trip, and raises the
+// pickups that it already has to their villages' allowances.
+fn load_bus(edit state: State, trip_id: Name, trip: Trip, is_back: Bool, now: Moment) {
+  proved require identical(state.timetable.trips.row(trip_id), some(trip)) and trip.is_running()
+
   // **Handing over isn't delivery.** The depot still holds every message, and marks none delivered.
   claim every id: MessageId {
     state.custody.held.row(id)?.contents == (old state).custody.held.row(id)?.contents
@@ -56,9 +79,6 @@ pub fn call_in(
   // It moves only this trip and its bus's later ones, and this one no later than the call.
   claim timetable.moves_only(state.timetable.trips, (old state).timetable.trips, trip_id, now)
   claim booking.loads_in_turn(state.timetable.trips, (old state).timetable.trips, now)
-
-  // The reply has only this trip's slips, which say nothing of a payload but its size.
-  claim if succeeds { lists_own_slips(result, state, caller, trip_id) }
 
   // Each new copy leaves on this trip, and all of its rides are in the timetable.
   claim every id: MessageId {
@@ -99,18 +119,13 @@ pub fn call_in(
   // nor are its notices.
   claim every village: Name {
     if (old state).pickups.latest.row(village) is some(given)
-        and leaves_on_own_trip(old state, caller, trip_id, given.journey) {
+        and leaves_on_own_trip(old state, :bus(trip.bus), trip_id, given.journey) {
       state.pickups.latest.row(village) is some(pickup)
         and identical(pickup.journey, given.journey)
         and identical(state.notices.taken.row(village), (old state).notices.taken.row(village))
     }
   }
 
-  trip = own_trip(state, caller, trip_id)
-  if trip.is_over() { fail Rejection.departed }
-  if trip.legs[0].from != depot { fail Rejection.stops }
-  if now > trip.departs() + call_window { fail Rejection.departed }
-  if now < trip.departs() - call_window { fail Rejection.early }
   if is_back { state.timetable.mark_back(trip_id, now) }
   state.timetable.mark_called(trip_id, now)
 
@@ -129,15 +144,6 @@ pub fn call_in(
   state.pickups.raise(raises)
   state.pickups.send(dispatches)
   state.notices.send(dispatches)
-  manifest(state, trip_id, trip)
-}
-
-// Whether it's a call that's too late to be accepted, but is word that the bus has yet to leave.
-pub fn says_bus_is_stuck(state: State, caller: Caller, trip_id: Name, now: Moment) -> Bool {
-  trip = own_trip(state, caller, trip_id)
-  not trip.is_over()
-    and trip.legs[0].from == depot
-    and trip.departs() + call_window < now <= trip.ends() + stuck_window
 }
 
 // **Raises.** It's the same pickup, which is out and leaves on this trip, with the village's larger
@@ -235,7 +241,7 @@ fn own_trip(state: State, caller: Caller, trip_id: Name) -> Trip {
 }
 
 // Whether each line is the slip of a message or a pickup on the caller's manifest.
-spec fn lists_own_slips(lines: [Text], state: State, caller: Caller, trip_id: Name) -> Bool {
+pub spec fn lists_own_slips(lines: [Text], state: State, caller: Caller, trip_id: Name) -> Bool {
   every line in lines {
     (any id: MessageId {
       is_on_own_manifest(state, caller, trip_id, id)

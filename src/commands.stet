@@ -22,33 +22,20 @@ pub fn run(edit state: State, caller: Caller, command: Command, now: Moment) -> 
       state.pickups.allow(village, bytes)
     }
     :set_box(bus, capacity) => state.timetable.set_box(bus, capacity, now)
-    :add_trip(id, bus, stops) => {
-      // It may take up the layover in which a late bus was to catch up.
-      before = copy state.timetable.trips
-      state.timetable.add_trip(id, bus, stops, now)
-      state.custody.mark_held_up(state.timetable.trips, before)
-    }
+    // A new trip may take up the layover in which a late bus was to catch up.
+    :add_trip(id, bus, stops) => state.move_trips(it => it.timetable.add_trip(id, bus, stops, now))
     :cancel_trip(id) => {
-      before = copy state.timetable.trips
-      state.timetable.cancel_trip(id)
+      state.move_trips(it => it.timetable.cancel_trip(id))
       state.custody.mark_copies_on(id, state.timetable.trip(id), :canceled)
-      state.custody.mark_held_up(state.timetable.trips, before)
     }
     :accept(id, envelope, payload) => {
       if not state.timetable.villages.has(envelope.village) { fail Rejection.no_village }
       state.custody.accept(id, envelope, payload)
     }
     :accept_post(post, payload) => posts.hand_in(edit state, post, payload)
-    :call(trip, is_back) => {
-      if calls.says_bus_is_stuck(state, caller, trip, now) {
-        state.custody.mark_copies_on(trip, state.timetable.trip(trip), :held_up)
-        return refusal(:departed)  // Failing would discard the marks.
-      }
-
-      before = copy state.timetable.trips
-      manifest = calls.call_in(edit state, caller, trip, is_back, now)
-      state.custody.mark_held_up(state.timetable.trips, before)
-      return listing(manifest)
+    :call(trip, is_back) => return match calls.call_in(edit state, caller, trip, is_back, now) {
+      :accepted(manifest) => listing(manifest)
+      :too_late => refusal(:departed)
     }
     :receipt(id, signature) => state.custody.take_receipt(state.timetable, id, signature, now)
   }
@@ -58,9 +45,7 @@ pub fn run(edit state: State, caller: Caller, command: Command, now: Moment) -> 
 
 // Brings an earlier release's data up to date. It changes nothing that this release saved.
 pub fn upgrade(edit state: State) {
-  before = copy state.timetable.trips
-  state.timetable.pass_on_delays()
-  state.custody.mark_held_up(state.timetable.trips, before)
+  state.move_trips(it => it.timetable.pass_on_delays())
   for row in state.custody.held.all() {
     if row.value().journey is some(journey) { state.timetable.keep_trips_for(journey) }
   }

@@ -1,10 +1,25 @@
-// Proves that FETCH gives away nothing of a message that isn't the caller's to carry. Nothing calls
-// this code. It makes one request of two depots, and compares their refusals.
+// Proves that CALL and FETCH give away nothing of a message that isn't the caller's to carry.
+// Nothing calls this code.
 import ./access { Caller }
 import ./calls
 import ./rejection { Rejection }
 import ./state { State }
 import ./units { MessageId, Name }
+
+// A CALL's reply has only that trip's slips, which say nothing of a payload but its size.
+pub fn call_lists_only_own_slips(
+  edit state: State,
+  caller: Caller,
+  trip: Name,
+  is_back: Bool,
+  now: Moment,
+) -> calls.Answer {
+  claim if succeeds and result is :accepted(lines) {
+    calls.lists_own_slips(lines, state, caller, trip)
+  }
+
+  calls.call_in(edit state, caller, trip, is_back, now)
+}
 
 type Outcome<T> = replied(T) | refused(Rejection)
 

@@ -24,6 +24,13 @@ pub const database = saved_state.Database<State>.new()
 
 pub fn State.new() -> State { State {} }
 
+// Makes a change that may move trips, later or earlier, and marks the copies that this holds up.
+pub fn State.move_trips<E>(edit self, change: fn(edit State) fails E) fails E {
+  before = copy @timetable.trips
+  change(edit self)
+  @custody.mark_held_up(@timetable.trips, before)
+}
+
 pub State is saved_state.Stored {
   // This runs after every change, and nothing is saved if a rule is broken.
   fn rules(before: State, after: State, edit tx: saved_state.Tx) {

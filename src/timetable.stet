@@ -257,7 +257,7 @@ pub fn Timetable.cancel_trip(edit self, id: Name) {
 
 // Takes the driver's word that the bus has finished its trips before this one, if it could have.
 pub fn Timetable.mark_back(edit self, id: Name, now: Moment) {
-  require @trips.get(id)?.is_running() != false
+  proved require @trips.row(id)?.is_running() != false
   claim if (old self).is_valid() { @is_valid() }
   claim booking.keeps_bookings(@trips, old @trips, now)
   claim has_same_bookings(@trips, old @trips) and moves_only(@trips, old @trips, id, now)
@@ -335,7 +335,7 @@ pub spec fn moves_only(trips: Trips, before: Trips, first: Name, now: Moment) ->
 
 // Records that the trip's bus is at the depot, if its box is free to be loaded.
 pub fn Timetable.mark_called(edit self, id: Name, now: Moment) {
-  require @trips.get(id)?.is_running() != false
+  proved require @trips.row(id)?.is_running() != false
   claim if (old self).is_valid() { @is_valid() }
   claim booking.keeps_bookings(@trips, old @trips, now)
   claim has_same_bookings(@trips, old @trips) and moves_only(@trips, old @trips, id, now)
