@@ -188,7 +188,7 @@ pub fn size_to_fetch(state: State, caller: Caller, trip_id: Name, id: MessageId)
   trip = own_trip(state, caller, trip_id)
   message = state.custody.message(id)
   journey = message.journey else fail Rejection.no_message
-  if not journey.outward.first().is_on(trip_id, trip) { fail Rejection.no_message }
+  if not journey.leaves_on(trip_id, trip) { fail Rejection.no_message }
   message.contents.envelope.size
 }
 
@@ -209,7 +209,7 @@ pub fn list_notices(state: State, caller: Caller, trip_id: Name, name: Name) -> 
 
   trip = own_trip(state, caller, trip_id)
   pickup = state.pickups.latest.get(name) else fail Rejection.no_message
-  if not pickup.journey.outward.first().is_on(trip_id, trip) { fail Rejection.no_message }
+  if not pickup.journey.leaves_on(trip_id, trip) { fail Rejection.no_message }
 
   village = state.timetable.villages.get(name) else panic("villages aren't removed")
   batch = state.notices.taken.get(name) else panic("every pickup takes a batch of notices")
@@ -266,13 +266,13 @@ fn manifest(state: State, trip_id: Name, trip: Trip) -> List<Text> {
 
   var lines = List<Text>()
   for (id, message) in state.custody.held.all().to_list() {
-    if message.journey is some(journey) and journey.outward.first().is_on(trip_id, trip) {
+    if message.journey is some(journey) and journey.leaves_on(trip_id, trip) {
       lines.push(slip(state.timetable.trips, id, message.contents.envelope, journey))
     }
   }
 
   for (village, pickup) in state.pickups.latest.all().to_list() {
-    if pickup.journey.outward.first().is_on(trip_id, trip) {
+    if pickup.journey.leaves_on(trip_id, trip) {
       lines.push(pickup_slip(state.timetable.trips, village, pickup))
     }
   }
@@ -304,7 +304,5 @@ fn show_ride(trips: Trips, ride: Ride) -> Text {
 // A trip that leaves a village twice isn't forgotten while a slip that names it can be listed.
 fn visit_of(trips: Trips, ride: Ride) -> Int {
   if ride.first < 2 { return 1 }  // It takes two legs to come back, so this saves a lookup.
-  trips.read(ride.trip, trip => {
-    if ride.is_on(ride.trip, trip) { trip.visit_for(ride.first) } else { 1 }
-  }) else 1
+  ride.read_trip(trips, trip => trip.visit_for(ride.first)) else 1
 }

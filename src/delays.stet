@@ -249,15 +249,15 @@ pub fn holds_up(trips: Trips, moved: Map<Name, Trip>, route: Route, deadline: Mo
 }
 
 fn has_moved(moved: Map<Name, Trip>, ride: Ride) -> Bool {
-  moved.get(ride.trip) is some(trip) and ride.is_on(ride.trip, trip)
+  moved.get(ride.trip) is some(trip) and not ride.predates(trip)
 }
 
 // A ride's times as they're now known. If its trip is canceled, they're its slip's. So they are if
 // an earlier release or a fast clock has forgotten it.
 fn expected(trips: Trips, ride: Ride) -> Span {
   on_slip = Span { from: ride.departs, until: ride.arrives }
-  trips.read(ride.trip, trip => {
-    if not ride.is_on(ride.trip, trip) or trip.status is :canceled { return on_slip }
+  ride.read_trip(trips, trip => {
+    if trip.status is :canceled { return on_slip }
     aboard = trip.time_aboard(ride.first, ride.last)
     :over(back) = trip.status else return aboard
     Span { from: min(aboard.from, back), until: min(aboard.until, back) }
@@ -265,5 +265,5 @@ fn expected(trips: Trips, ride: Ride) -> Span {
 }
 
 fn is_over(trips: Trips, ride: Ride) -> Bool {
-  trips.read(ride.trip, trip => ride.is_on(ride.trip, trip) and trip.is_over()) == true
+  ride.read_trip(trips, trip => trip.is_over()) == true
 }

@@ -1,6 +1,7 @@
 // The way that one copy of a message travels, and the way that its receipt comes back. A pickup
 // makes the same kind of journey.
 import ./receipts { receipt_size }
+import ./timetable { Trips }
 import ./trips { Trip }
 import ./units { depot, MessageId, Name, PayloadSize, Room }
 
@@ -21,8 +22,19 @@ pub data Ride {
   arrives: Moment,
 } where first <= last and departs < arrives
 
-// A trip's name can be used again once it has ended, so the time has to match too.
-pub fn Ride.is_on(self, id: Name, trip: Trip) -> Bool { @trip == id and @departs >= trip.departs() }
+// An id can be used again once its trip has been forgotten. The rides on the old trip are those
+// that leave before the new one does.
+pub fn Ride.predates(self, trip: Trip) -> Bool { @departs < trip.departs() }
+
+pub fn Ride.is_on(self, id: Name, trip: Trip) -> Bool { @trip == id and not @predates(trip) }
+
+// Calls `look` on the ride's own trip. Returns none if that's been forgotten, even if another trip
+// now has its id.
+pub inline fn Ride.read_trip<R: Owned>(self, trips: Trips, look: fn(Trip) -> R) -> R? {
+  try trips.read(@trip, trip => if @predates(trip) { none } else { some(look(trip)) })
+}
+
+pub fn Ride.has_trip(self, trips: Trips) -> Bool { @read_trip(trips, _ => true) else false }
 
 // Whether the trip is still to run, and is expected at the ride's stops at the ride's times.
 pub fn Ride.follows(self, trip: Trip) -> Bool {
@@ -51,6 +63,8 @@ pub data Journey { outward: Route, back: Route }
     and back.first().from == outward.last().to
     and back.first().departs >= outward.arrives() + handover
     and back.last().to == depot
+
+pub fn Journey.leaves_on(self, id: Name, trip: Trip) -> Bool { @outward.first().is_on(id, trip) }
 
 // When the receipt is due at the depot.
 pub fn Journey.due(self) -> Moment {

@@ -105,7 +105,7 @@ pub fn Pickups.needed_at_call(
 }
 
 fn Pickups.leaves_on(self, village: Name, trip_id: Name, trip: Trip) -> Bool {
-  @latest.read(village, pickup => pickup.journey.outward.first().is_on(trip_id, trip)) == true
+  @latest.read(village, pickup => pickup.journey.leaves_on(trip_id, trip)) == true
 }
 
 // The raises that a call for this trip should make if there's room, in order of village.
@@ -123,7 +123,7 @@ pub fn Pickups.to_raise(self, trips: Trips, trip_id: Name, now: Moment) -> List<
     allowance = @allowances.get(village) else continue
     if pickup.allowance < allowance.bytes
         and now < pickup.returns()
-        and pickup.journey.outward.first().is_on(trip_id, trip)
+        and pickup.journey.leaves_on(trip_id, trip)
         and is_intact(trips, pickup.journey.outward)
         and is_intact(trips, pickup.journey.back) {
       raises.push(Raise { village, pickup, allowance: allowance.bytes })
@@ -135,10 +135,7 @@ pub fn Pickups.to_raise(self, trips: Trips, trip_id: Name, now: Moment) -> List<
 
 // Whether none of its trips has been canceled. One that's been forgotten may have been.
 fn is_intact(trips: Trips, route: Route) -> Bool {
-  route.rides.all(ride => {
-    trips.read(ride.trip, trip => ride.is_on(ride.trip, trip) and trip.status is not :canceled)
-      == true
-  })
+  route.rides.all(ride => ride.read_trip(trips, trip => trip.status is not :canceled) == true)
 }
 
 pub fn Pickups.raise(edit self, raises: [Raise]) {

@@ -422,8 +422,7 @@ pub fn Timetable.keep_trips_for(edit self, journey: Journey) {
   if journey.outward.rides.size == 1 { return }
   due = journey.due()
   for ride in journey.outward.rides {
-    if not @has_transfers(ride.trip, due)
-        and @trips.read(ride.trip, trip => ride.is_on(ride.trip, trip)) == true {
+    if not @has_transfers(ride.trip, due) and ride.has_trip(@trips) {
       @transfers.put(ride.trip, Transfers { until: due })
     }
   }
