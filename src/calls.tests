@@ -233,86 +233,3 @@ test "a bus calls only for its own next trip from the depot, and near its time" 
   expect office.call_reply_at("09:31", "blue", "t2") == ["ERR departed"]
   expect office.ask_as("green", "CALL t4") == "OK 0"
 }
-
-test "a bus can fetch only what's on its own manifest" {
-  var office = office_with([
-    morning,
-    "TRIP t2 red depot@08:00 elm@09:00/09:05 depot@10:00",
-    "SEND m1 ash 13:00 5\nhello",
-  ])
-  expect office.ask_as("blue", "FETCH t1 m1") == "ERR no_message"
-  expect office.call("blue", "t1") == ["m1"]
-  expect office.ask_as("blue", "FETCH t1 m1") == "hello"
-  expect office.ask_as("red", "FETCH t1 m1") == "ERR not_yours"
-  expect office.ask_as("red", "FETCH t2 m1") == "ERR no_message"
-}
-
-// ## A trip that stops in a village twice
-
-const twice_at_ash = "TRIP a blue depot@08:00 ash@08:30/08:35 elm@08:45/08:50 ash@09:00/09:05"
-
-test "a slip says which visit to board, since a late bus's first can have the second's time" {
-  var office = office_with([
-    "{twice_at_ash} depot@09:35",
-    send_request("m1", "elm 12:00", 900),
-    "ALLOW ash 500",
-  ])
-  for clock in ["07:55", "08:30"] {
-    expect office.call_reply_at(clock, "blue", "a") == [
-      "OK 2",
-      "m1 elm 900 10:35 a@08:00>elm a@08:50>depot",
-      "+ ash 500 09:35 a@08:00>ash a#2@09:05>depot",
-    ]
-  }
-
-  expect office.loads("a") == [900, 900, 128, 628]
-}
-
-// The red bus has taken m1 and m2, which change onto the blue bus at ash.
-fn office_with_two_changes() -> Office {
-  var office =
-    office_with(["{twice_at_ash} oak@09:20/09:30 depot@10:00", "TRIP r red depot@08:10 ash@08:30"])
-  expect office.call_at("07:55", "blue", "a") == []
-  office.set_up([send_request("m1", "oak 12:00", 10), send_request("m2", "elm 12:00", 10)])
-  expect office.call_at("08:05", "red", "r") == ["m1", "m2"]
-  office
-}
-
-test "a transfer says which visit to board too, unless it's the first" {
-  var office = office_with_two_changes()
-  if each(true, false) { office.set_up(["CANCEL a"]) }
-  expect office.ask_as("red", "CALL r") == """
-    OK 2
-    m1 oak 10 11:00 r@08:10>ash,a#2@09:05>oak a@09:30>depot
-    m2 elm 10 11:00 r@08:10>ash,a@08:35>elm a@08:50>depot
-    """
-}
-
-test "a bus that's over an hour late holds up the copies that were to change onto it" {
-  var office = office_with_two_changes()
-  expect office.call_reply_at("09:01", "red", "a") == ["ERR not_yours"]
-  expect office.ask("STRANDED") == "OK 0"
-  expect office.ask_as("blue", "CALL a back") == "ERR departed"
-  expect office.ask("STRANDED") == "OK 2\nm1 oak 12:00 held_up\nm2 elm 12:00 held_up"
-}
-
-test "a slip keeps its count when it's listed again, though that late trip ended long ago" {
-  var office = office_with([
-    "TRIP first red depot@07:30 oak@07:31",
-    "TRIP link red ash@07:32 oak@07:33 ash@07:34 oak@07:35 ash@07:40 elm@07:50",
-    "TRIP a blue depot@08:20 ash@08:25",
-    "TRIP home green elm@10:00 depot@11:00",
-  ])
-  expect office.call_at("08:20", "red", "first") == []
-  office.set_up(["ALLOW elm 100"])
-  manifest = "OK 1\n+ elm 100 11:00 a@08:20>ash,link#3@08:30>elm home@10:00>depot"
-  expect office.ask_as("blue", "CALL a") == manifest
-
-  office.now = at("09:20")
-  if each(true, false) { office.set_up(["CANCEL link"]) }
-  office.set_up(["BOX red 1000"])
-  expect office.ask_as("blue", "CALL a") == manifest
-
-  office.now = at("09:41")
-  office.set_up(["TRIP link red ash@10:00 elm@10:10"])
-}

@@ -4,8 +4,8 @@ import sha256
 import time
 import server/saved_state
 import ./access { Caller }
-import ./calls
 import ./commands
+import ./manifests
 import ./protocol
 import ./queries
 import ./state { State }
@@ -82,6 +82,18 @@ pub fn office_with_two_trips(requests: [Str]) -> Office {
   office
 }
 
+pub const twice_at_ash = "TRIP a blue depot@08:00 ash@08:30/08:35 elm@08:45/08:50 ash@09:00/09:05"
+
+// The red bus has taken m1 and m2, which change onto the blue bus at ash.
+pub fn office_with_two_changes() -> Office {
+  var office =
+    office_with(["{twice_at_ash} oak@09:20/09:30 depot@10:00", "TRIP r red depot@08:10 ash@08:30"])
+  expect office.call_at("07:55", "blue", "a") == []
+  office.set_up([send_request("m1", "oak 12:00", 10), send_request("m2", "elm 12:00", 10)])
+  expect office.call_at("08:05", "red", "r") == ["m1", "m2"]
+  office
+}
+
 pub fn Office.set_up(edit self, requests: [Str]) {
   for request in requests { expect (request, @ask(request)) == (request, "OK") }
 }
@@ -133,8 +145,9 @@ fn Office.respond(edit self, caller: Caller, request: Str) -> Text {
   (line, payload) = request.cut('\n')
   match protocol.parse(line) {
     :query(query) => queries.run(@state, query, @now)
-    :fetch(trip, id) => calls.fetch(@state, caller, trip, id).utf8_lossy()
-    :notices(trip, village) => protocol.listing(calls.list_notices(@state, caller, trip, village))
+    :fetch(trip, id) => manifests.fetch(@state, caller, trip, id).utf8_lossy()
+    :notices(trip, village) =>
+      protocol.listing(manifests.list_notices(@state, caller, trip, village))
     :command(command) => @change(caller, command)
     :send(id, envelope) => @change(caller, :accept(id, envelope, copy (payload else "").bytes))
     :post(post) => @change(caller, :accept_post(post, copy (payload else "").bytes))

@@ -11,11 +11,12 @@ import server/rules
 import server/saved_state
 import server/saved_state_disk
 import ./access
-import ./calls
+import ./command_claims  // so that its claims are proved
 import ./commands
 import ./custody { Custody }
+import ./manifests
 import ./posts
-import ./privacy
+import ./privacy  // so that its claims are proved
 import ./receipts
 import ./state { database, State }
 import ./talk
@@ -24,7 +25,7 @@ import ./talk
 // is signed with it.
 claim never uses receipts.is_genuine except [Custody.take_receipt, State.rules]
 claim never uses receipts.is_signed_by except [posts.hand_in]
-claim never uses receipts.sign_notice except [calls.list_notices]
+claim never uses receipts.sign_notice except [manifests.list_notices]
 
 data Options is cli.Cli {
   listen: net.Address,  // where staff and buses connect

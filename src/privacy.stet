@@ -2,6 +2,7 @@
 // Nothing calls this code.
 import ./access { Caller }
 import ./calls
+import ./manifests
 import ./rejection { Rejection }
 import ./state { State }
 import ./units { MessageId, Name }
@@ -15,7 +16,7 @@ pub fn call_lists_only_own_slips(
   now: Moment,
 ) -> calls.Answer {
   claim if succeeds and result is :accepted(lines) {
-    calls.lists_own_slips(lines, state, caller, trip)
+    manifests.lists_own_slips(lines, state, caller, trip)
   }
 
   calls.call_in(edit state, caller, trip, is_back, now)
@@ -38,13 +39,13 @@ pub fn fetch_tells_nothing_off_the_manifest(
 ) -> ProofOnly<Bool> fails nothing {
   claim result
 
-  first = outcome(() => calls.fetch(one, caller, trip, id))
-  second = outcome(() => calls.fetch(other, caller, trip, id))
-  size = outcome(() => calls.size_to_fetch(one, caller, trip, id))
+  first = outcome(() => manifests.fetch(one, caller, trip, id))
+  second = outcome(() => manifests.fetch(other, caller, trip, id))
+  size = outcome(() => manifests.size_to_fetch(one, caller, trip, id))
   proof_only(
     if identical(one.timetable.trips, other.timetable.trips)
-        and not calls.is_on_own_manifest(one, caller, trip, id)
-        and not calls.is_on_own_manifest(other, caller, trip, id) {
+        and not manifests.is_on_own_manifest(one, caller, trip, id)
+        and not manifests.is_on_own_manifest(other, caller, trip, id) {
       first is :refused(reason)
         and identical(first, second)
         and size is :refused(same)

@@ -1,4 +1,7 @@
-import ./helpers { at, key_of, office_with, office_with_two_trips, receipt_request, send_request }
+import ./helpers {
+  at, key_of, office_with, office_with_two_changes, office_with_two_trips, receipt_request,
+  send_request,
+}
 
 test "a message is reported with the reason that it has no timely route" {
   var office = office_with([
@@ -172,6 +175,14 @@ test "a copy that's held up is listed as canceled once its trip is" {
   office.set_up(["CANCEL a"])
   expect office.ask("STRANDED") == "OK 1\nm1 ash 12:00 canceled"
   expect office.ask("STATUS m1") == "OK sent 1 11:10"
+}
+
+test "a bus that's over an hour late holds up the copies that were to change onto it" {
+  var office = office_with_two_changes()
+  expect office.call_reply_at("09:01", "red", "a") == ["ERR not_yours"]
+  expect office.ask("STRANDED") == "OK 0"
+  expect office.ask_as("blue", "CALL a back") == "ERR departed"
+  expect office.ask("STRANDED") == "OK 2\nm1 oak 12:00 held_up\nm2 elm 12:00 held_up"
 }
 
 test "a copy that's given a ride on that trip afterwards is held up only by another such call" {

@@ -8,8 +8,8 @@ import server/saved_state
 import server/slots
 import server/store
 import ./access { Caller }
-import ./calls
 import ./commands
+import ./manifests
 import ./protocol { Command, Request }
 import ./queries
 import ./rejection { Rejection }
@@ -107,13 +107,13 @@ fn respond(edit connection: listener.Connection, caller: Caller, request: Reques
     }
     :fetch(trip, id) => {
       // The payload is copied twice on its way from the disk to the reply.
-      size = read_store(state => calls.size_to_fetch(state, caller, trip, id))
+      size = read_store(state => manifests.size_to_fetch(state, caller, trip, id))
       connection.reserve_memory(3 * size)
-      payload = read_store(state => calls.fetch(state, caller, trip, id))
+      payload = read_store(state => manifests.fetch(state, caller, trip, id))
       connection.send(concat(["OK {payload.size}\n", payload, "\n"]))
     }
     :notices(trip, village) => {
-      lines = read_store(state => calls.list_notices(state, caller, trip, village))
+      lines = read_store(state => manifests.list_notices(state, caller, trip, village))
       connection.send("{protocol.listing(lines)}\n")
     }
   }
