@@ -1,10 +1,23 @@
 // Books room for new copies, their receipts, pickups and raises, and says what keeps two trips'
 // loads from being in one box at the same time.
-import ./journeys { Dispatch, Ride, Route }
+import ./journeys { Dispatch, Journey, Ride, Route }
 import ./pickups { Raise }
 import ./timetable { Trips }
 import ./trips { Trip }
-import ./units { Name, Room }
+import ./units { depot, Name, Room }
+
+pub spec fn has_route(trips: Trips, route: Route) -> Bool {
+  every ride in route.rides { trips.row(ride.trip) is some(trip) and ride.follows(trip) }
+}
+
+// **Due times.** So a receipt is never due before a trip that's still to run has brought it in.
+pub proof fn due_after_scheduled_return(trips: Trips, journey: Journey) {
+  require has_route(trips, journey.back)
+  claim trips.row(journey.back.last().trip) is some(trip)
+    and trip.status is not :canceled
+    and trip.legs[journey.back.last().last].to == depot
+    and trip.legs[journey.back.last().last].arrives + 1h <= journey.due()
+}
 
 // **One load at a time.** A trip is expected to have ended before a later one starts, and a load
 // that boards in a village is in the box only between the two.

@@ -1,12 +1,12 @@
 // What's proved of loading a bus that has called. Each rule compares the state after
 // `calls.load_bus` with the one before it.
 import ./access { Caller }
-import ./booking { has_boxes }
+import ./booking { has_boxes, has_route }
 import ./custody { Custody }
 import ./journeys { Journey }
 import ./manifests { leaves_on_own_trip }
 import ./state { State }
-import ./timetable { has_route, moves_only, Timetable, Trips }
+import ./timetable { moves_only, Timetable, Trips }
 import ./units { MessageId, Name }
 
 // **Handing over isn't delivery.** The depot still holds every message, and marks none delivered.

@@ -1,11 +1,12 @@
 // What happens when a bus calls in at the depot for a trip.
 import ./access { Caller }
+import ./booking { has_route }
 import ./call_rules
 import ./manifests
 import ./planning
 import ./rejection { Rejection }
 import ./state { State }
-import ./timetable { call_window, has_route }
+import ./timetable { call_window }
 import ./trips { Trip }
 import ./units { depot, Name }
 

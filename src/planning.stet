@@ -3,13 +3,13 @@
 //
 // Every such message is planned, and not just those for the bus that's calling. Otherwise they'd
 // all wait for the same express, and those that didn't fit would have missed the slow bus too.
-import ./booking { are_boxes_free }
+import ./booking { are_boxes_free, has_route }
 import ./journeys { Cargo, Dispatch, handover, Journey, Route }
 import ./messages { Envelope, Message }
 import ./pickups { Allowance, Raise }
 import ./routing { is_carried, Network, Path, Search }
 import ./runs
-import ./timetable { has_route, Trips }
+import ./timetable { Trips }
 import ./units { depot, MessageId, Name, PayloadSize }
 
 pub type Outlook =

@@ -1,14 +1,14 @@
 // The stored data, and the rules that every change to it has to follow.
 import server/saved_state
 import server/store
-import ./booking { has_boxes }
+import ./booking { has_boxes, has_route }
 import ./custody { Custody }
 import ./journeys { Route }
 import ./messages { Message }
 import ./notices { Notices }
 import ./pickups { Pickups }
 import ./receipts
-import ./timetable { has_route, Timetable }
+import ./timetable { Timetable }
 import ./units { MessageId, Name }
 
 pub type State {
