@@ -2,7 +2,7 @@
 import ./bus_trips { first_to_run, last_to_run }
 import ./journeys { handover, Ride, Route }
 import ./timetable { are_in_turn, Trips }
-import ./trips { max_pause, Span, Trip }
+import ./trips { Span, Trip }
 import ./units { depot, Name }
 
 // **Delays.** A trip starts at the latest of its timetabled time, its own last call, and the
@@ -187,33 +187,6 @@ pub fn held_by_previous(trips: Trips, trip: Trip) -> Moment? {
 
   (_, previous) = try last_to_run(trips, trip.bus, trip.departs())
   trip.held_by(previous)
-}
-
-// Whether the bus has yet to catch up after `late`. Until it has, that trip may decide when a new
-// one starts, or one whose previous trip is canceled. A trip that `still_matters` counts as one
-// that has yet to end.
-pub fn is_behind_after(
-  trips: Trips,
-  late: Trip,
-  now: Moment,
-  still_matters: fn(Name) -> Bool,
-) -> Bool {
-  if not late.is_running() { return false }
-  if now < late.expected_end() + max_pause { return true }
-  if late.last_call is not some(called) or called <= late.departs() { return false }
-
-  var previous = copy late
-  for row in trips.all_by(it => it.by_bus).under(late.bus).from((late.bus, late.ends())) {
-    trip = row.value()
-    if trip.departs() >= previous.expected_end() + max_pause { break }
-    if not trip.is_running() { continue }
-    ready = trip.held_by(previous) else continue
-    if trip.last_call is some(time) and time >= ready { continue }
-    if now < trip.expected_end() or still_matters(row.key()) { return true }
-    previous = copy trip
-  }
-
-  false
 }
 
 // The trips whose times have changed since `before`, which is a copy from earlier in this change.

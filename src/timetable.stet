@@ -10,7 +10,7 @@ import ./journeys { Dispatch, Journey }
 import ./pickups { Raise }
 import ./receipts { Village }
 import ./rejection { Rejection }
-import ./trips { Stop, Trip }
+import ./trips { max_pause, Stop, Trip }
 import ./units { depot, Name, Room, VillageKey }
 
 const max_villages = 1_000
@@ -42,11 +42,11 @@ pub type Timetable {
   pub readonly buses: store.Table<Name, Bus> = store.Table(),
   pub readonly trips: Trips = store.Table(),
   past_trips: store.Table<Name, PastTrip, store.OnDisk> = store.Table(),
-  transfers: store.Table<Name, Transfers> = store.Table(),  // by trip
-  leg_count: Int = 0,                                       // of all the trips
+  kept_for_transfers: store.Table<Name, KeptTrip> = store.Table(),  // by trip
+  leg_count: Int = 0,                                               // of all the trips
 }
 
-pub Timetable is store.Tables
+pub Timetable is store.Tables { kept_for_transfers as "transfers" }
 
 pub fn Timetable.new() -> Timetable { Timetable {} }
 

@@ -156,7 +156,7 @@ test "a transfer's trips are kept until the receipt is due, even if an earlier r
   ])
   expect office.call("blue", "a") == ["m1"]
   if each(true, false) {
-    office.state.timetable.transfers.clear()
+    office.state.timetable.kept_for_transfers.clear()
     commands.upgrade(edit office.state)
   }
 
@@ -167,7 +167,7 @@ test "a transfer's trips are kept until the receipt is due, even if an earlier r
   }
 
   commands.upgrade(edit office.state)
-  expect office.state.timetable.transfers.size() == 0
+  expect office.state.timetable.kept_for_transfers.size() == 0
 }
 
 test "a transfer's trips limit their boxes until the receipt is due, even if it comes sooner" {
