@@ -6,7 +6,7 @@ import ./custody { Custody }
 import ./journeys { Journey }
 import ./manifests { leaves_on_own_trip }
 import ./state { State }
-import ./timetable { moves_only, Timetable, Trips }
+import ./timetable { has_called_only, moves_only, Timetable, Trips }
 import ./units { MessageId, Name }
 
 // **Handing over isn't delivery.** The depot still holds every message, and marks none delivered.
@@ -34,10 +34,8 @@ pub spec fn counts_for_one_trip(
   trip_id: Name,
   now: Moment,
 ) -> Bool {
-  moves_only(after.trips, before.trips, trip_id, now) and every id: Name {
-    spec last_call = after.trips.row(id)?.last_call
-    last_call == before.trips.row(id)?.last_call or (id == trip_id and last_call == now)
-  }
+  moves_only(after.trips, before.trips, trip_id, now)
+    and has_called_only(after.trips, before.trips, trip_id, now)
 }
 
 // A message whose receipt isn't overdue is left alone, and each new copy is well booked.

@@ -55,8 +55,7 @@ fn load_bus(edit state: State, trip_id: Name, trip: Trip, is_back: Bool, now: Mo
   claim call_rules.keeps_notices(state, old state, now)
   claim call_rules.keeps_own_pickups(state, old state, :bus(trip.bus), trip_id)
 
-  if is_back { state.timetable.mark_back(trip_id, now) }
-  state.timetable.mark_called(trip_id, now)
+  state.timetable.record_call(trip_id, is_back, now)
 
   messages = state.custody.needing_copies(now)
   needed = state.pickups.needed_at_call(trip_id, trip, now)
@@ -67,6 +66,12 @@ fn load_bus(edit state: State, trip_id: Name, trip: Trip, is_back: Bool, now: Mo
   prove every each in dispatches {
     has_route(state.timetable.trips, each.journey.outward)
       and has_route(state.timetable.trips, each.journey.back)
+  }
+
+  prove every each in dispatches {
+    if each.cargo is :pickup(village, _) and state.pickups.latest.row(village) is some(given) {
+      not given.journey.leaves_on(trip_id, trip)
+    }
   }
 
   state.custody.send_copies(dispatches, now)

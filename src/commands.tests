@@ -380,8 +380,7 @@ fn Model.call(edit self, index: Int, is_back: Bool) {
   @timetable.work_out_delays(trip.bus)
 
   var called = copy @office.state
-  if is_back { called.timetable.mark_back(name, @office.now) }
-  called.timetable.mark_called(name, @office.now)
+  called.timetable.record_call(name, is_back, @office.now)
   shares = @share_out(name, @choices_in(called, @office.now, name))
   reply = @office.ask_as(bus, request)
   expect reply.starts_with("OK ")

@@ -66,7 +66,7 @@ test "a copy can't be saved with a ride on a canceled trip, or at some other tim
   if each(true, false) {
     after.timetable.cancel_trip("t2")
   } else {
-    after.timetable.mark_called("t2", at("11:31"))
+    after.timetable.record_call("t2", false, at("11:31"))
   }
 
   expect not is_allowed(before, after, "11:01")

@@ -110,6 +110,8 @@ pub fn Timetable.book(
     booking.are_boxes_free(@trips, each.pickup.journey.back, calling)
   }
 
+  claim if (old self).is_valid() { @is_valid() }
+
   booking.book_all(edit @trips, dispatches, raises, calling)
   for each in dispatches {
     if each.cargo is :message(_, _) { @keep_trips_for(each.journey) }

@@ -2,8 +2,20 @@
 // earlier trips. delays.stet works out what that means for its later ones.
 part of timetable
 
+// `is_back` is the driver's word that the bus has finished its earlier trips.
+pub fn Timetable.record_call(edit self, id: Name, is_back: Bool, now: Moment) {
+  proved require @trips.row(id)?.is_running() != false
+  claim if (old self).is_valid() { @is_valid() }
+  claim has_same_bookings(@trips, old @trips) and moves_only(@trips, old @trips, id, now)
+  claim has_called_only(@trips, old @trips, id, now)
+  claim if succeeds { is_ready_to_load(@trips, id, now) }
+
+  if is_back { @mark_back(id, now) }
+  @mark_called(id, now)
+}
+
 // Takes the driver's word that the bus has finished its trips before this one, if it could have.
-pub fn Timetable.mark_back(edit self, id: Name, now: Moment) {
+fn Timetable.mark_back(edit self, id: Name, now: Moment) {
   proved require @trips.row(id)?.is_running() != false
   claim if (old self).is_valid() { @is_valid() }
   claim booking.keeps_bookings(@trips, old @trips, now)
@@ -57,45 +69,14 @@ fn end_earlier_trips(edit trips: Trips, next: Trip, now: Moment) {
   }
 }
 
-spec fn has_same_bookings(trips: Trips, before: Trips) -> Bool {
-  every id: Name {
-    if before.row(id) is some(was) {
-      trips.row(id) is some(trip) and trip.is_booked_like(was)
-    } else {
-      trips.row(id) is none
-    }
-  }
-}
-
-// Whether every trip starts as it was going to, but for `first` and its bus's later ones, and
-// `first` has been put off to no later than `now`.
-pub spec fn moves_only(trips: Trips, before: Trips, first: Name, now: Moment) -> Bool {
-  (if before.row(first) is some(was) and trips.row(first) is some(trip) {
-    trip.expected_start() <= max(was.expected_start(), now)
-  })
-    and every id: Name {
-      if before.row(id) is some(was) and trips.row(id)?.expected_start() != was.expected_start() {
-        before.row(first) is some(it) and was.bus == it.bus and it.departs() <= was.departs()
-      }
-    }
-}
-
 // Records that the trip's bus is at the depot, if its box is free to be loaded.
-pub fn Timetable.mark_called(edit self, id: Name, now: Moment) {
+fn Timetable.mark_called(edit self, id: Name, now: Moment) {
   proved require @trips.row(id)?.is_running() != false
   claim if (old self).is_valid() { @is_valid() }
   claim booking.keeps_bookings(@trips, old @trips, now)
   claim has_same_bookings(@trips, old @trips) and moves_only(@trips, old @trips, id, now)
-  claim every key: Name {
-    spec last_call = @trips.row(key)?.last_call
-    last_call == (old @trips).row(key)?.last_call or (key == id and last_call == now)
-  }
-
-  claim if succeeds {
-    @trips.row(id) is some(trip)
-      and trip.status is :called
-      and booking.is_free_from(@trips, trip, now)
-  }
+  claim has_called_only(@trips, old @trips, id, now)
+  claim if succeeds { is_ready_to_load(@trips, id, now) }
 
   trip = @trip(id)
   for (_, other) in trips_of(@trips, trip.bus) {
@@ -124,4 +105,41 @@ pub fn Timetable.pass_on_delays(edit self) {
       delays.pass_on(edit @trips, trip.bus, trip.ends())
     }
   }
+}
+
+// ## Terms for the claims
+
+spec fn has_same_bookings(trips: Trips, before: Trips) -> Bool {
+  every id: Name {
+    if before.row(id) is some(was) {
+      trips.row(id) is some(trip) and trip.is_booked_like(was)
+    } else {
+      trips.row(id) is none
+    }
+  }
+}
+
+// Whether every trip starts as it was going to, but for `first` and its bus's later ones, and
+// `first` has been put off to no later than `now`.
+pub spec fn moves_only(trips: Trips, before: Trips, first: Name, now: Moment) -> Bool {
+  (if before.row(first) is some(was) and trips.row(first) is some(trip) {
+    trip.expected_start() <= max(was.expected_start(), now)
+  })
+    and every id: Name {
+      if before.row(id) is some(was) and trips.row(id)?.expected_start() != was.expected_start() {
+        before.row(first) is some(it) and was.bus == it.bus and it.departs() <= was.departs()
+      }
+    }
+}
+
+// Whether no trip has a new call but `called`, and that one only at `now`.
+pub spec fn has_called_only(trips: Trips, before: Trips, called: Name, now: Moment) -> Bool {
+  every id: Name {
+    spec last_call = trips.row(id)?.last_call
+    last_call == before.row(id)?.last_call or (id == called and last_call == now)
+  }
+}
+
+spec fn is_ready_to_load(trips: Trips, id: Name, now: Moment) -> Bool {
+  trips.row(id) is some(trip) and trip.status is :called and booking.is_free_from(trips, trip, now)
 }
