@@ -51,6 +51,8 @@ type Model {
   villages: List<ModelVillage>,  // by name
 }
 
+// ## What staff and villages do
+
 fn Model.set_box(edit self, bus: Str, capacity: Int) {
   var after = copy @timetable
   after.forget_ended_trips()
@@ -169,15 +171,7 @@ fn Model.deliver(edit self, index: Int) {
   message.is_delivered = true
 }
 
-// Whether the boxes are so large that messages never compete for room.
-fn Model.is_roomy(self) -> Bool { @box_sizes.all(size => size >= 1_000_000) }
-
-// When the message would arrive and when its receipt would be back, if it had the free room to
-// itself.
-fn Model.round_trip(self, message: ModelMessage, open: [Text]) -> (Int, Int)? {
-  arrives = try @timetable.earliest("depot", @timetable.now, message.village, message.size, open)
-  (arrives, try @timetable.earliest(message.village, arrives + 5, "depot", 128, []))
-}
+// ## Sharing out the room
 
 // The routes that a message or a pickup should be given, as a slip writes them.
 data Allotment { outward: Text, back: Text, arrives: Int, returns: Int }
@@ -194,7 +188,7 @@ fn Model.route_text(self, route: Route) -> Text {
 }
 
 // Which of two equally early routes a message takes decides what room is left for the next, and the
-// rules leave that open. So these are the depot's choices, by id, for `share_out` to check.
+// rules leave that open. So these are the depot's choices, by id, for `Sharing.allot` to check.
 fn Model.choices_in(self, state: State, now: Moment, calling: Name?) -> Map<Text, (Text, Text)> {
   var choices = Map<Text, (Text, Text)>()
   messages = state.custody.needing_copies(now)
@@ -216,14 +210,44 @@ fn Model.choices_in(self, state: State, now: Moment, calling: Name?) -> Map<Text
   choices
 }
 
-// A message, a raise or a pickup that's in line for room. A pickup's id is "+" and its village.
-data Want {
-  id: Text = "",
-  village: Text,
-  deadline: Int = 0,
-  size: Int = 0,
-  size_back: Int,
-  raise_on: List<ModelRide>? = none,
+// A round trip that needs room. A pickup's id is "+" and its village.
+data Errand { id: Text, village: Text, bytes_out: Int, bytes_back: Int }
+
+fn ModelMessage.errand(self) -> Errand {
+  Errand { id: @id, village: @village, bytes_out: @size, bytes_back: 128 }
+}
+
+fn ModelVillage.errand(self) -> Errand {
+  Errand { id: "+{@name}", village: @name, bytes_out: 0, bytes_back: @allowance }
+}
+
+// The routes that have been given out so far, and a timetable with their room taken.
+data Sharing {
+  timetable: ModelTimetable,
+  here: List<Text>,  // the trip that's calling, if any
+  open: List<Text>,  // the trips that can be boarded at the depot
+  choices: Map<Text, (Text, Text)>,
+  allotted: Map<Text, Allotment> = Map(),
+}
+
+fn Sharing.earliest_by(self, errand: Errand, trips: [Text]) -> Int? {
+  @timetable.earliest("depot", @timetable.now, errand.village, errand.bytes_out, trips)
+}
+
+fn Sharing.earliest(self, errand: Errand) -> Int? { @earliest_by(errand, @open) }
+
+// Checks that the depot chose the earliest routes, there and back, and takes their room. `arrives`
+// is the errand's earliest arrival. One with no way back gets nothing.
+fn Sharing.allot(edit self, errand: Errand, arrives: Int) {
+  Errand { id, village, bytes_out, bytes_back } = errand
+  returns = @timetable.earliest(village, arrives + 5, "depot", bytes_back, []) else return
+  (outward, back) = @choices.get(id) else panic("{id} wasn't given its route")
+  if @earliest_by(errand, @here) == arrives { expect outward.starts_with("{@here[0]}@") }
+
+  expect @open.has(outward.cut('@').0)
+  expect arrival(@timetable.carry(outward, "depot", village, @timetable.now, bytes_out)) == arrives
+  expect arrival(@timetable.carry(back, village, "depot", arrives + 5, bytes_back)) == returns
+  @allotted[id] = Allotment { outward, back, arrives, returns }
 }
 
 fn Model.wants_raise(self, village: ModelVillage, calling: Name?) -> Bool {
@@ -236,6 +260,12 @@ fn Model.wants_raise(self, village: ModelVillage, calling: Name?) -> Bool {
     })
 }
 
+fn Model.wants_pickup(self, village: ModelVillage, calling: Name?) -> Bool {
+  village.allowance > 0
+    and village.returns <= @timetable.now
+    and not (calling is some(id) and village.leaves_on(id))
+}
+
 // The routes by id, and the villages whose pickups are to be raised.
 data Shares { allotted: Map<Text, Allotment>, raised: List<Text> }
 
@@ -243,64 +273,173 @@ data Shares { allotted: Map<Text, Allotment>, raised: List<Text> }
 // first, but a message that would be late goes to the back of the line. Raises come after those,
 // and then new pickups.
 fn Model.share_out(self, calling: Name?, choices: Map<Text, (Text, Text)>) -> Shares {
-  var timetable = copy @timetable, allotted = Map<Text, Allotment>(), raised = List<Text>()
-  now = timetable.now
   here: List<Text> = if calling is some(id) { [id] } else { [] }
-  open = timetable.uncalled() + here
-
-  var line = @messages
-    .filter(it => not it.is_delivered and now > it.due)
-    .sorted_by(it => it.deadline)
-    .map(it => Want {
-      id: it.id,
-      village: it.village,
-      deadline: it.deadline,
-      size: it.size,
-      size_back: 128,
-    })
-
-  raises = @villages.filter(it => @wants_raise(it, calling)).map(it => Want {
-    village: it.name,
-    size_back: it.allowance - it.booked,
-    raise_on: it.rides_back,
-  })
-
-  pickups = raises
-    + @villages
-      .filter(it => it.allowance > 0 and it.returns <= now and not here.any(id => it.leaves_on(id)))
-      .sorted_by(it => it.returns)
-      .map(it => Want { id: "+{it.name}", village: it.name, size_back: it.allowance })
-
-  first_pass = line.size
-  var turn = 0
-  while turn < line.size + pickups.size {
-    want = if turn < line.size { copy line[turn] } else { copy pickups[turn - line.size] }
-    turn += 1
-    (village, size) = (want.village, want.size)
-    if want.raise_on is some(rides) {
-      if timetable.carry_more(rides, want.size_back) { raised.push(village) }
-      continue
-    }
-
-    arrives = timetable.earliest("depot", now, village, size, open) else continue
-    if turn <= first_pass and arrives > want.deadline {
-      line.push(want)
-      continue
-    }
-
-    returns = timetable.earliest(village, arrives + 5, "depot", want.size_back, []) else continue
-    (outward, back) = choices.get(want.id) else panic("{want.id} wasn't given its route")
-    if timetable.earliest("depot", now, village, size, here) == arrives {
-      expect outward.starts_with("{here[0]}@")
-    }
-
-    expect open.has(outward.cut('@').0)
-    expect arrival(timetable.carry(outward, "depot", village, now, size)) == arrives
-    expect arrival(timetable.carry(back, village, "depot", arrives + 5, want.size_back)) == returns
-    allotted[want.id] = Allotment { outward, back, arrives, returns }
+  var sharing = Sharing {
+    timetable: copy @timetable,
+    open: @timetable.uncalled() + here,
+    here,
+    choices,
   }
 
-  Shares { allotted, raised }
+  waiting = @messages.filter(it => not it.is_delivered and @timetable.now > it.due)
+  var late = List<Errand>()
+  for message in waiting.sorted_by(it => it.deadline) {
+    errand = message.errand()
+    arrives = sharing.earliest(errand) else continue
+    if arrives > message.deadline { late.push(errand) } else { sharing.allot(errand, arrives) }
+  }
+
+  for errand in late {
+    if sharing.earliest(errand) is some(arrives) { sharing.allot(errand, arrives) }
+  }
+
+  var raised = List<Text>()
+  for village in @villages.filter(it => @wants_raise(it, calling)) {
+    extra = village.allowance - village.booked
+    if sharing.timetable.carry_more(village.rides_back, extra) { raised.push(village.name) }
+  }
+
+  for village in @villages.filter(it => @wants_pickup(it, calling)).sorted_by(it => it.returns) {
+    errand = village.errand()
+    if sharing.earliest(errand) is some(arrives) { sharing.allot(errand, arrives) }
+  }
+
+  Shares { allotted: sharing.allotted, raised }
+}
+
+// ## Calls
+
+fn Model.call(edit self, index: Int, is_back: Bool) {
+  trip = copy @timetable.trips[index]
+  request = "CALL {trip.id}{if is_back { " back" } else { "" }}"
+  if @timetable.call_refusal(trip, is_back) is some(word) {
+    return @make_refused_call(trip, request, word)
+  }
+
+  before = copy @timetable
+  @timetable.accept_call(index, is_back)
+  shares = @shares_at_call(as_name(trip.id), is_back)
+  unhindered = @unhindered_round_trips(trip.id)
+
+  (slips, pickup_slips) = split_manifest(@office.ask_as(as_name(trip.bus), request))
+  @expect_manifest(trip.id, shares.allotted, slips)
+  round_trips = @send_copies(trip.id, slips)
+  if @is_roomy() { expect round_trips == unhindered }
+  expect pickup_slips == @send_pickups(trip.id, shares)
+  @check_notices(trip)
+  @note_hold_ups(before)
+}
+
+fn Model.make_refused_call(edit self, trip: ModelTrip, request: Str, word: Str) {
+  // Most of these come long after the trip's time. If they all counted, so many copies would be
+  // held up by them that the other causes would go unchecked.
+  if word == "departed" and Sim.below(4) > 0 {
+    var office = copy @office
+    expect office.ask_as(as_name(trip.bus), request) == "ERR departed"
+    return
+  }
+
+  expect @office.ask_as(as_name(trip.bus), request) == "ERR {word}"
+  if word == "departed" and trip.is_running() and @timetable.now <= trip.ends() + 60 {
+    for edit message in @messages {
+      if message.rides_out.any(ride => ride.trip == trip.id) { message.is_held_up = true }
+    }
+  }
+}
+
+fn Model.shares_at_call(self, trip: Name, is_back: Bool) -> Shares {
+  var called = copy @office.state
+  called.timetable.record_call(trip, is_back, @office.now)
+  @share_out(trip, @choices_in(called, @office.now, trip))
+}
+
+// Whether the boxes are so large that messages never compete for room.
+fn Model.is_roomy(self) -> Bool { @box_sizes.all(size => size >= 1_000_000) }
+
+// When the message would arrive and when its receipt would be back, if it had the free room to
+// itself.
+fn Model.round_trip(self, message: ModelMessage, open: [Text]) -> (Int, Int)? {
+  arrives = try @timetable.earliest("depot", @timetable.now, message.village, message.size, open)
+  (arrives, try @timetable.earliest(message.village, arrives + 5, "depot", 128, []))
+}
+
+// For each message, its round trip if it should leave on this trip when no other is in its way.
+fn Model.unhindered_round_trips(self, trip: Text) -> List<(Int, Int)?> {
+  @messages.map(message => {
+    if message.is_delivered or @timetable.now <= message.due { return none }
+    by_this_trip = @round_trip(message, [trip])
+    by_any = @round_trip(message, @timetable.uncalled() + [trip])
+    if by_this_trip == by_any { by_this_trip } else { none }
+  })
+}
+
+// Returns the messages' slips, and then the pickups'.
+fn split_manifest(reply: Str) -> (List<Text>, List<Text>) {
+  expect reply.starts_with("OK ")
+  var slips = reply.lines()[1..].map(line => copy line)
+  pickup_slips = slips.split_off(slips.count(slip => not slip.starts_with("+")))
+  (slips, pickup_slips)
+}
+
+// It has the copies that the trip already had, and those whose allotted route begins with it.
+fn Model.expect_manifest(self, trip: Str, allotted: Map<Text, Allotment>, slips: [Text]) {
+  expected = @messages.filter_map(message => {
+    if allotted.get(message.id) is some(it) and it.outward.starts_with("{trip}@") {
+      return "{message.id} {it.outward} {it.back}"
+    }
+
+    is_aboard = not message.is_delivered and message.rides_out.first()?.trip == trip
+    if is_aboard { id_and_routes(message.slip) } else { none }
+  })
+
+  expect slips.map(slip => id_and_routes(slip)).sorted() == expected.sorted()
+}
+
+fn id_and_routes(slip: Str) -> Text {
+  [id, _, _, _, outward, back] = slip.words().list() else panic("a malformed slip")
+  "{id} {outward} {back}"
+}
+
+// Books the slips that are new. For each message, it returns the round trip of any new copy.
+fn Model.send_copies(edit self, trip: Str, slips: [Text]) -> List<(Int, Int)?> {
+  var round_trips = List<(Int, Int)?>.filled(@messages.size, none)
+  for slip in slips {
+    [id, _, _, due, outward, back] = slip.words().list() else panic("a malformed slip")
+    index = @messages.find_where(message => message.id == id) else panic("no such message")
+    edit message = @messages[index]
+    expect not message.is_delivered and outward.starts_with("{trip}@")
+    if slip == message.slip { continue }
+
+    round_trips[index] = message.send_copy(edit @timetable, outward, back)
+    message.slip = slip
+    expect minutes_in(due) == message.due
+  }
+
+  round_trips
+}
+
+// Returns when the copy arrives, and when its receipt is back.
+fn ModelMessage.send_copy(
+  edit self,
+  edit timetable: ModelTimetable,
+  outward: Str,
+  back: Str,
+) -> (Int, Int) {
+  expect timetable.now > @due
+  @rides_out = timetable.carry(outward, "depot", @village, timetable.now, @size)
+  @arrives = arrival(@rides_out)
+  returns = arrival(timetable.carry(back, @village, "depot", @arrives + 5, 128))
+  @due = returns + 60
+  @copies += 1
+  @is_canceled = false
+  @is_held_up = false
+  for edit trip in timetable.trips {
+    if @rides_out.size > 1 and @rides_out.any(ride => ride.trip == trip.id) {
+      trip.last_due = max(trip.last_due, @due)
+    }
+  }
+
+  (@arrives, returns)
 }
 
 // Books the raises, and the pickups whose allotted route begins with the trip. Returns all of its
@@ -329,115 +468,18 @@ fn Model.send_pickups(edit self, trip: Str, shares: Shares) -> List<Text> {
     .map(it => "+ {it.name} {it.booked} {clock(it.returns)} {it.routes}")
 }
 
-// It has the copies that the trip already had, and those whose allotted route begins with it.
-fn Model.expect_manifest(self, trip: Str, allotted: Map<Text, Allotment>, slips: [Str]) {
-  expected = @messages.filter_map(message => {
-    if allotted.get(message.id) is some(it) and it.outward.starts_with("{trip}@") {
-      return "{message.id} {it.outward} {it.back}"
+fn Model.check_notices(edit self, trip: ModelTrip) {
+  bus = as_name(trip.bus)
+  for village in copy @villages {
+    if village.leaves_on(trip.id) {
+      expect @office.notices(bus, trip.id, village.name) == village.notices
+    } else {
+      expect @office.ask_as(bus, "NOTICES {trip.id} {village.name}") == "ERR no_message"
     }
-
-    is_aboard = not message.is_delivered and message.rides_out.first()?.trip == trip
-    if is_aboard { id_and_routes(message.slip) } else { none }
-  })
-
-  expect slips.map(id_and_routes).sorted() == expected.sorted()
-}
-
-fn id_and_routes(slip: Str) -> Text {
-  [id, _, _, _, outward, back] = slip.words().list() else panic("a malformed slip")
-  "{id} {outward} {back}"
+  }
 }
 
 fn as_name(text: Str) -> Name { Name.of(text) else panic("not a name") }
-
-fn Model.call(edit self, index: Int, is_back: Bool) {
-  trip = copy @timetable.trips[index]
-  now = @timetable.now
-  (bus, name) = (as_name(trip.bus), as_name(trip.id))
-  request = "CALL {name}{if is_back { " back" } else { "" }}"
-  if @timetable.call_refusal(trip, is_back) is some(word) {
-    // Most of these come long after the trip's time. If they all counted, so many copies would be
-    // held up by them that the other causes would go unchecked.
-    if word == "departed" and Sim.below(4) > 0 {
-      var office = copy @office
-      expect office.ask_as(bus, request) == "ERR departed"
-      return
-    }
-
-    expect @office.ask_as(bus, request) == "ERR {word}"
-    if word == "departed" and trip.is_running() and now <= trip.ends() + 60 {
-      for edit message in @messages {
-        if message.rides_out.any(ride => ride.trip == trip.id) { message.is_held_up = true }
-      }
-    }
-
-    return
-  }
-
-  before = copy @timetable
-  if is_back { @timetable.come_back(trip) }
-  @timetable.trips[index].called_at = now
-  @timetable.work_out_delays(trip.bus)
-
-  var called = copy @office.state
-  called.timetable.record_call(name, is_back, @office.now)
-  shares = @share_out(name, @choices_in(called, @office.now, name))
-  reply = @office.ask_as(bus, request)
-  expect reply.starts_with("OK ")
-  lines = reply.lines()
-  end_of_messages = lines.count(line => not line.starts_with("+"))
-  @expect_manifest(trip.id, shares.allotted, lines[1..end_of_messages])
-
-  // The round trip of each message that should go, if nothing is in its way.
-  expected = @messages.map(message => {
-    if message.is_delivered or now <= message.due { return none }
-    by_this_trip = @round_trip(message, [trip.id])
-    by_any = @round_trip(message, @timetable.uncalled() + [trip.id])
-    if by_this_trip == by_any { by_this_trip } else { none }
-  })
-
-  var assigned = List<(Int, Int)?>.filled(@messages.size, none)
-  for slip in lines[1..end_of_messages] {
-    [id, _, _, due, outward, back] = slip.words().list() else panic("a malformed slip")
-    number = @messages.find_where(message => message.id == id) else panic("no such message")
-    var message = copy @messages[number]
-    expect not message.is_delivered and outward.starts_with("{trip.id}@")
-    if slip == message.slip { continue }
-
-    expect now > message.due
-    message.rides_out = @timetable.carry(outward, "depot", message.village, now, message.size)
-    message.arrives = arrival(message.rides_out)
-    returns = arrival(@timetable.carry(back, message.village, "depot", message.arrives + 5, 128))
-    expect minutes_in(due) == returns + 60
-    for edit ridden in @timetable.trips {
-      if message.rides_out.size > 1 and message.rides_out.any(ride => ride.trip == ridden.id) {
-        ridden.last_due = max(ridden.last_due, returns + 60)
-      }
-    }
-
-    assigned[number] = (message.arrives, returns)
-    @messages[number] = ModelMessage {
-      ..message,
-      slip,
-      due: returns + 60,
-      copies: message.copies + 1,
-      is_canceled: false,
-      is_held_up: false,
-    }
-  }
-
-  if @is_roomy() { expect assigned == expected }
-  expect lines[end_of_messages..].map(line => copy line) == @send_pickups(trip.id, shares)
-  for village in copy @villages {
-    if village.leaves_on(trip.id) {
-      expect @office.notices(bus, name, village.name) == village.notices
-    } else {
-      expect @office.ask_as(bus, "NOTICES {name} {village.name}") == "ERR no_message"
-    }
-  }
-
-  @note_hold_ups(before)
-}
 
 // Looks at each transfer and arrival that a trip has moved for since `before`.
 fn Model.note_hold_ups(edit self, before: ModelTimetable) {
@@ -462,6 +504,8 @@ fn Model.note_hold_ups(edit self, before: ModelTimetable) {
     }
   }
 }
+
+// ## What staff are told
 
 fn Model.check_loads(edit self) {
   for trip in copy @timetable.trips {
@@ -521,6 +565,8 @@ fn Model.check_messages(edit self) {
     }
   }
 }
+
+// ## A day
 
 // Staff raise the allowances, often to all of a box or all but a receipt's room, and the buses that
 // took the latest pickups call again. The allowances then go back down, so that new ones fit.

@@ -118,8 +118,15 @@ pub fn ModelTimetable.cancel(edit self, index: Int) {
   @work_out_delays(trip.bus)
 }
 
+pub fn ModelTimetable.accept_call(edit self, index: Int, is_back: Bool) {
+  trip = copy @trips[index]
+  if is_back { @come_back(trip) }
+  @trips[index].called_at = @now
+  @work_out_delays(trip.bus)
+}
+
 // The bus has finished all of its trips before this one.
-pub fn ModelTimetable.come_back(edit self, next: ModelTrip) {
+fn ModelTimetable.come_back(edit self, next: ModelTrip) {
   now = @now
   @forgotten.retain(it => it.bus != next.bus)
   for edit trip in @trips {
@@ -130,7 +137,7 @@ pub fn ModelTimetable.come_back(edit self, next: ModelTrip) {
 }
 
 // Whether the bus has an earlier trip that it won't have finished by now, or can't have.
-fn ModelTimetable.is_held_up(self, trip: ModelTrip, is_back: Bool) -> Bool {
+fn ModelTimetable.has_trip_to_finish(self, trip: ModelTrip, is_back: Bool) -> Bool {
   @day_of(trip.bus).filter(it => it.departs() < trip.departs()).any(it => {
     if is_back { it.legs.any(leg => leg.departs >= @now) } else { it.ends() + it.delay > @now }
   })
@@ -151,7 +158,7 @@ pub fn ModelTimetable.call_refusal(self, trip: ModelTrip, is_back: Bool) -> Text
   if trip.over_at is not none { return "departed" }
   if trip.legs[0].from != "depot" { return "stops" }
   if @now > trip.departs() + 60 { return "departed" }
-  if @now < trip.departs() - 60 or @is_held_up(trip, is_back) { return "early" }
+  if @now < trip.departs() - 60 or @has_trip_to_finish(trip, is_back) { return "early" }
   if @is_box_taken(trip) { "overlap" } else { none }
 }
 
