@@ -39,7 +39,7 @@ README.md explains the words that are used here, such as copy, slip and pickup.
 - Whether a copy misses a transfer goes by both trips' expected times, so one whose next trip is just as late isn't `held_up`. If that next trip is now over, the copy is `held_up` only if it couldn't have been ready for it before the bus said `back`.
 - A call that's over an hour late doesn't hold up a copy that has just its receipt on that trip, or that's given a ride on it later. If the trip starts in a village, the call gets `ERR stops`, and holds up nothing.
 - A copy stays `canceled` or `held_up` until its receipt comes or is overdue, even if the times change again. One that's both is listed as `canceled`.
-- A due time stays as it is when the receipt's return trip is canceled, and staff aren't told. A second copy goes at that time, even if a later trip has replaced the canceled one.
+- A copy isn't reported when only its receipt's way back is canceled.
 
 ### Pickups and notices
 - After `ALLOW village 0`, the village's latest pickup is still listed by `CALL` and `NOTICES`, and still counts if it's given an allowance again.
