@@ -3,6 +3,7 @@
 // its body.
 import sha256 { sha256 }
 import ./access { Caller }
+import ./call_rules
 import ./commands
 import ./custody { goes_out_on }
 import ./messages { Envelope }
@@ -50,6 +51,27 @@ pub fn bus_adds_only_what_was_signed(edit state: State, bus: Name, command: Comm
   }
 
   _ = commands.run(edit state, :bus(bus), command, now)
+}
+
+// **Calls.** What's proved of loading a bus holds for the trip and the time of the request itself.
+pub fn call_counts_for_its_own_trip(
+  edit state: State,
+  caller: Caller,
+  trip_id: Name,
+  is_back: Bool,
+  now: Moment,
+) {
+  claim call_rules.counts_for_one_trip(state.timetable, old state.timetable, trip_id, now)
+  claim call_rules.gives_only_needed_pickups(state, old state, trip_id, now)
+  claim call_rules.keeps_own_pickups(state, old state, caller, trip_id)
+  claim every id: MessageId {
+    if state.custody.held.row(id)?.journey is some(journey)
+        and (old state).custody.held.row(id)?.journey != journey {
+      journey.outward.rides[0].trip == trip_id
+    }
+  }
+
+  _ = commands.run(edit state, caller, :call(trip_id, is_back), now)
 }
 
 // **Late buses.** A bus that calls over an hour late for a trip that's still to run, up to an hour
