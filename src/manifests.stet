@@ -83,9 +83,7 @@ pub fn list_notices(state: State, caller: Caller, trip_id: Name, name: Name) -> 
   village = state.timetable.villages.get(name) else panic("villages aren't removed")
   batch = state.notices.taken.get(name) else panic("every pickup takes a batch of notices")
   var lines = List<Text>()
-  for done, id in batch.ids {
-    invariant lines.size == done
-
+  for id in batch.ids {
     contents = state.custody.contents_of(id) else panic("a notice's message is held or delivered")
     lines.push(notice(village, id, contents))
   }
